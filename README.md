@@ -1,0 +1,3 @@
+# mutations
+
+Applies and undoes the changes that Welsh and Irish make to a word's first letters.

@@ -1,0 +1,3 @@
+// Applies and undoes the changes that Welsh and Irish make to a word's first letters.
+
+pub module
