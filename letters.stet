@@ -1,0 +1,81 @@
+// Letters, words and capitals, in any language.
+
+import unicode
+
+// How a word is capitalized: caerdydd, Caerdydd or CAERDYDD.
+pub type Casing = lower | title | upper
+
+// Returns the text by which spellings are compared. It ignores case, how an accent is encoded, the
+// shape of an apostrophe and the amount of space between words.
+pub fn key(text: Str) -> Text {
+  var folded = ""
+  for word in unicode.words(text) {
+    if not folded.is_empty() { folded.push(' ') }
+    for c in word.chars {
+      folded.push_char(if is_apostrophe(c) { '\'' } else { unicode.fold_char(c) })
+    }
+  }
+
+  if folded.bytes.is_ascii() { folded } else { unicode.nfc(folded) }
+}
+
+pub fn is_apostrophe(c: Char) -> Bool { c is '\'' | '’' }
+
+fn is_accent(c: Char) -> Bool { unicode.category(c) is :nonspacing_mark }
+
+pub fn is_word_char(c: Char) -> Bool { unicode.is_letter(c) or unicode.is_digit(c) or is_accent(c) }
+
+pub fn starts_with(text: Str, is_wanted: fn(Char) -> Bool) -> Bool {
+  for c in text.chars { return is_wanted(c) }
+  false
+}
+
+// Returns the first character together with any accents that are encoded after it.
+pub fn first_letter(text: Str) -> Str {
+  base = text.first_chars(1)
+  (accents, _) = unicode.split_prefix_where(text[base.size..], is_accent)
+  text[..base.size + accents.size]
+}
+
+// Returns the word that the text starts with, which is empty if there's none. A hyphen joins the
+// parts of a word, as in Pen-y-bont, and an apostrophe starts a new one, as in i'r.
+pub fn first_word(text: Str) -> Str {
+  var end = if starts_with(text, is_apostrophe) { text.first_chars(1).size } else { 0 }
+  if not starts_with(text[end..], is_word_char) { return "" }
+  loop {
+    decreases text.size - end
+
+    (part, rest) = unicode.split_prefix_where(text[end..], is_word_char)
+    end += part.size
+    continues = rest.strip_prefix("-") is some(next) and starts_with(next, is_word_char)
+    if not continues { return text[..end] }
+    end += 1
+  }
+}
+
+pub fn is_capitalized(text: Str) -> Bool { starts_with(text, unicode.is_upper) }
+
+// Only the first word counts, and a lone capital is taken to be a title.
+pub fn casing_of(text: Str) -> Casing {
+  if not is_capitalized(text) { return :lower }
+  chars = first_word(text).char_list()
+  if chars.count(unicode.is_upper) >= 2 and not chars.any(unicode.is_lower) {
+    :upper
+  } else {
+    :title
+  }
+}
+
+// Gives lowercase text this casing.
+pub fn Casing.apply(self, text: Str) -> Text {
+  match self {
+    :lower => text
+    :title => {
+      first = text.first_chars(1)
+      capitals(first) + text[first.size..]
+    }
+    :upper => capitals(text)
+  }
+}
+
+fn capitals(text: Str) -> Text { Text.from_chars(text.char_list().map(unicode.upper_char)) }

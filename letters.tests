@@ -1,0 +1,37 @@
+test "a key ignores case, encoding, apostrophe shape and spacing" {
+  expect key("TŶ") == "tŷ"
+  expect key("Ty\u{302}") == "tŷ"
+  expect key("O’Brien") == "o'brien"
+  expect key(" Baile\u{a0}Átha \n Cliath ") == "baile átha cliath"
+  expect key("tân") != key("tan")
+}
+
+test "a letter keeps its accents" {
+  expect first_letter("e\u{301}an") == "e\u{301}"
+  expect first_letter("éan") == "é"
+  expect first_letter("") == ""
+}
+
+test "a word runs through hyphens and stops at an apostrophe" {
+  expect first_word("Pen-y-bont ar Ogwr") == "Pen-y-bont"
+  expect first_word("i'r dref") == "i"
+  expect first_word("’r dref") == "’r"
+  expect first_word("ci- a") == "ci"
+  expect first_word(each("", " ci", "-ci", "' ci")) == ""
+}
+
+test "casing is read from the first word" {
+  expect casing_of(each("ci", "iPhone", "", "4X4")) == :lower
+  expect casing_of(each("Ci", "Y", "LLanelli", "Baile ÁTHA")) == :title
+  expect casing_of(each("CI", "TŶ", "E-BOST", "BAILE Átha")) == :upper
+}
+
+test "casing is applied to any alphabet" {
+  expect Casing.lower.apply("ŵyl") == "ŵyl"
+  expect Casing.title.apply("ŵyl") == "Ŵyl"
+  expect Casing.upper.apply("ŵyl") == "ŴYL"
+}
+
+test "a first word or letter is the start of its text" (text: Text) {
+  expect text.starts_with(first_word(text)) and text.starts_with(first_letter(text))
+}
