@@ -1,0 +1,38 @@
+// Everything that a user supplies about a language, as Stet values or as JSON.
+
+import json { Json }
+
+pub data Grammar is Json {
+  vowels: Text,
+  // Groups of letters that count as one, such as "ll". A group that a table doesn't list never
+  // changes, which is how Irish "sc" escapes the change to "s".
+  units: List<Text> = [],
+  capitals: Capitals = Capitals {},
+  mutations: List<Mutation>,
+}
+
+// By default a word's capital moves to its new first letter, as in Nghaerdydd and Hynys.
+pub data Capitals is Json {
+  prefixes_stay_lowercase: Bool = false,  // As in gCorcaigh and gCORCAIGH.
+  prefixes_drop_hyphen: Bool = false,     // Before a capital, as in n-athair but nAthair.
+}
+
+// Each key is a letter, a unit, or "V" for any vowel that has no entry of its own.
+pub data Mutation is Json {
+  name: Text,
+  changes: Map<Text, Text> = Map(),   // What replaces the initial, which may be nothing.
+  prefixes: Map<Text, Text> = Map(),  // What goes in front of it.
+}
+
+// Each of these would otherwise leave a part of the grammar silently unused.
+pub type GrammarError = repeated(Text) | not_one_unit(Text) | not_letters(Text)
+
+GrammarError is Shown {
+  fn text(self) -> Text {
+    match self {
+      :repeated(name) => "\"{name}\" is listed twice"
+      :not_one_unit(initial) => "\"{initial}\" is neither one letter nor one of the units"
+      :not_letters(text) => "\"{text}\" has to start with a letter"
+    }
+  }
+}

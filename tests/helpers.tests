@@ -1,0 +1,10 @@
+import mutations { Language }
+import ../samples
+
+pub fn welsh() -> Language { Language(samples.welsh()) }
+pub fn irish() -> Language { Language(samples.irish()) }
+
+// Mutates each word of a list that's separated by spaces.
+pub fn mutate_each(language: Language, words: Str, mutation: Str) -> Text {
+  words.words().map(word => language.mutate(word, mutation)).join(" ")
+}
