@@ -9,6 +9,7 @@ pub data Grammar is Json {
   units: List<Text> = [],
   capitals: Capitals = Capitals {},
   mutations: List<Mutation>,
+  vocabulary: List<Entry> = [],
 }
 
 // By default a word's capital moves to its new first letter, as in Nghaerdydd and Hynys.
@@ -24,8 +25,29 @@ pub data Mutation is Json {
   prefixes: Map<Text, Text> = Map(),  // What goes in front of it.
 }
 
+pub type Kind = noun | adjective | other
+pub type Gender = masculine | feminine
+pub type Number = singular | plural
+
+// A word in its dictionary form, or a name, which may be several words.
+pub data Entry {
+  word: Text,
+  kind: Kind = :noun,
+  gender: Gender? = none,
+  number: Number = :singular,
+  is_unchanging: Bool = false,
+  resists: List<Text> = [],  // The mutations that this word doesn't take.
+}
+
+pub Entry is Json { is_unchanging as "unchanging" }
+
 // Each of these would otherwise leave a part of the grammar silently unused.
-pub type GrammarError = repeated(Text) | not_one_unit(Text) | not_letters(Text)
+pub type GrammarError =
+  | repeated(Text)
+  | not_one_unit(Text)
+  | not_letters(Text)
+  | not_words(Text)
+  | unknown_mutation(Text)
 
 GrammarError is Shown {
   fn text(self) -> Text {
@@ -33,6 +55,8 @@ GrammarError is Shown {
       :repeated(name) => "\"{name}\" is listed twice"
       :not_one_unit(initial) => "\"{initial}\" is neither one letter nor one of the units"
       :not_letters(text) => "\"{text}\" has to start with a letter"
+      :not_words(text) => "\"{text}\" has to start and end with a letter or a digit"
+      :unknown_mutation(name) => "there's no mutation named \"{name}\""
     }
   }
 }

@@ -53,6 +53,21 @@ pub fn first_word(text: Str) -> Str {
   }
 }
 
+pub data Span { start: Size, end: Size } where start < end
+
+// Finds the first word at or after an offset. An apostrophe only belongs to a word if it's right at
+// that offset, which is where the word before ended. Anywhere else it's a quotation mark.
+pub fn next_word(text: Str, offset: Size) -> Span? {
+  var start = offset
+  if first_word(text[start..]).is_empty() {
+    (gap, _) = unicode.split_prefix_where(text[start..], c => not is_word_char(c))
+    start += gap.size
+  }
+
+  word = first_word(text[start..])
+  if word.is_empty() { none } else { Span { start, end: start + word.size } }
+}
+
 pub fn is_capitalized(text: Str) -> Bool { starts_with(text, unicode.is_upper) }
 
 // Only the first word counts, and a lone capital is taken to be a title.

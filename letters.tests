@@ -20,6 +20,12 @@ test "a word runs through hyphens and stops at an apostrophe" {
   expect first_word(each("", " ci", "-ci", "' ci")) == ""
 }
 
+test "the next word skips spaces and punctuation" {
+  expect next_word("i 'dref'", 1) == Span { start: 3, end: 7 }
+  expect next_word("i'r dref", 1) == Span { start: 1, end: 3 }
+  expect next_word("dref!", 4) is none
+}
+
 test "casing is read from the first word" {
   expect casing_of(each("ci", "iPhone", "", "4X4")) == :lower
   expect casing_of(each("Ci", "Y", "LLanelli", "Baile ÁTHA")) == :title

@@ -6,18 +6,24 @@ import json
 import ./errors
 import ./grammar
 import ./tables { Tables }
+import ./vocabulary { Vocabulary }
 
 pub type Grammar = grammar.Grammar
 pub type Capitals = grammar.Capitals
 pub type Mutation = grammar.Mutation
+pub type Entry = grammar.Entry
+pub type Kind = grammar.Kind
+pub type Gender = grammar.Gender
+pub type Number = grammar.Number
 pub type GrammarError = grammar.GrammarError
 pub type Error = errors.Error
 
 // A grammar that has been checked and indexed. Make one, and use it for every message.
-pub type Language { tables: Tables }
+pub type Language { tables: Tables, vocabulary: Vocabulary }
 
 pub fn Language.new(supplied: Grammar) -> Language fails GrammarError {
-  Language { tables: Tables(supplied) }
+  tables = Tables(supplied)
+  Language { vocabulary: Vocabulary(tables, supplied.vocabulary), tables }
 }
 
 // A misspelled field is refused, since its rule would otherwise be silently lost.
@@ -28,5 +34,8 @@ pub fn Language.from_json(source: [u8]) -> Language fails json.Error | GrammarEr
 // Applies the named mutation to a word's dictionary form, or to the first word of a name.
 pub fn Language.mutate(self, word: Str, mutation: Str) -> Text fails Error {
   if not @tables.has(mutation) { fail Error.unknown_mutation(mutation) }
-  @tables.apply(word, mutation)
+  vocabulary.mutate(@tables, word, @look_up(word), mutation)
 }
+
+// Returns the longest entry of the vocabulary that the text starts with.
+pub fn Language.look_up(self, text: Str) -> Entry? { @vocabulary.find(text)?.entry }

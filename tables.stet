@@ -57,6 +57,10 @@ fn Table.change_for(self, alphabet: Alphabet, initial: Str) -> Change? {
 
 pub fn Tables.has(self, mutation: Str) -> Bool { @by_name.has(mutation) }
 
+pub fn Tables.check_name(self, mutation: Str) {
+  if not @has(mutation) { fail GrammarError.unknown_mutation(mutation) }
+}
+
 // Changes the text's first unit as the table says, whatever the word is.
 pub fn Tables.apply(self, text: Str, mutation: Str) -> Text {
   require @has(mutation)

@@ -17,5 +17,38 @@
     },
     {"name": "h-prefix", "prefixes": {"V": "h"}},
     {"name": "t-prefix", "prefixes": {"s": "t", "V": "t-"}}
+  ],
+  "vocabulary": [
+    {"word": "athair", "gender": "masculine"},
+    {"word": "bád", "gender": "masculine"},
+    {"word": "bord", "gender": "masculine"},
+    {"word": "cat", "gender": "masculine"},
+    {"word": "doras", "gender": "masculine"},
+    {"word": "fear", "gender": "masculine"},
+    {"word": "sagart", "gender": "masculine"},
+    {"word": "teach", "gender": "masculine"},
+    {"word": "uisce", "gender": "masculine"},
+    {"word": "úll", "gender": "masculine"},
+    {"word": "bean", "gender": "feminine"},
+    {"word": "deoch", "gender": "feminine"},
+    {"word": "fuinneog", "gender": "feminine"},
+    {"word": "máthair", "gender": "feminine"},
+    {"word": "nathair", "gender": "feminine"},
+    {"word": "oíche", "gender": "feminine"},
+    {"word": "scoil", "gender": "feminine"},
+    {"word": "sráid", "gender": "feminine"},
+    {"word": "teachtaireacht", "gender": "feminine"},
+    {"word": "éin", "gender": "masculine", "number": "plural"},
+    {"word": "beag", "kind": "adjective"},
+    {"word": "deas", "kind": "adjective"},
+    {"word": "fada", "kind": "adjective"},
+    {"word": "maith", "kind": "adjective"},
+    {"word": "mór", "kind": "adjective"},
+    {"word": "Baile Átha Cliath", "gender": "masculine"},
+    {"word": "Corcaigh", "gender": "feminine"},
+    {"word": "Éire", "gender": "feminine"},
+    {"word": "Gaillimh", "gender": "feminine"},
+    {"word": "An Post", "gender": "masculine", "unchanging": true},
+    {"word": "Google", "gender": "masculine", "unchanging": true}
   ]
 }

@@ -9,5 +9,48 @@
     {"name": "nasal", "changes": {"p": "mh", "t": "nh", "c": "ngh", "b": "m", "d": "n", "g": "ng"}},
     {"name": "aspirate", "changes": {"p": "ph", "t": "th", "c": "ch"}},
     {"name": "h-prefix", "prefixes": {"V": "h"}}
+  ],
+  "vocabulary": [
+    {"word": "afal", "gender": "masculine"},
+    {"word": "brawd", "gender": "masculine"},
+    {"word": "car", "gender": "masculine"},
+    {"word": "ci", "gender": "masculine"},
+    {"word": "drws", "gender": "masculine"},
+    {"word": "glaw", "gender": "masculine"},
+    {"word": "llyfr", "gender": "masculine"},
+    {"word": "pen", "gender": "masculine"},
+    {"word": "tad", "gender": "masculine"},
+    {"word": "tŷ", "gender": "masculine"},
+    {"word": "cath", "gender": "feminine"},
+    {"word": "chwaer", "gender": "feminine"},
+    {"word": "dinas", "gender": "feminine"},
+    {"word": "gardd", "gender": "feminine"},
+    {"word": "gwlad", "gender": "feminine"},
+    {"word": "llaw", "gender": "feminine"},
+    {"word": "mam", "gender": "feminine"},
+    {"word": "merch", "gender": "feminine"},
+    {"word": "neges", "gender": "feminine"},
+    {"word": "tref", "gender": "feminine"},
+    {"word": "wythnos", "gender": "feminine"},
+    {"word": "ysgol", "gender": "feminine"},
+    {"word": "gêm", "gender": "feminine", "resists": ["soft"]},
+    {"word": "cathod", "gender": "feminine", "number": "plural"},
+    {"word": "bach", "kind": "adjective"},
+    {"word": "coch", "kind": "adjective"},
+    {"word": "da", "kind": "adjective"},
+    {"word": "du", "kind": "adjective"},
+    {"word": "gwyn", "kind": "adjective"},
+    {"word": "llwyd", "kind": "adjective"},
+    {"word": "mawr", "kind": "adjective"},
+    {"word": "braf", "kind": "adjective", "unchanging": true},
+    {"word": "Bangor", "gender": "feminine"},
+    {"word": "Caerdydd", "gender": "feminine"},
+    {"word": "Cymru", "gender": "feminine"},
+    {"word": "Gwynedd", "gender": "feminine"},
+    {"word": "Dafydd", "gender": "masculine", "unchanging": true},
+    {"word": "Dewi Sant", "gender": "masculine", "unchanging": true},
+    {"word": "Gwyn", "gender": "masculine", "unchanging": true},
+    {"word": "Catrin", "gender": "feminine", "unchanging": true},
+    {"word": "Mair", "gender": "feminine", "unchanging": true}
   ]
 }

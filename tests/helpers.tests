@@ -1,8 +1,14 @@
-import mutations { Language }
+import mutations { Entry, Language }
 import ../samples
 
 pub fn welsh() -> Language { Language(samples.welsh()) }
 pub fn irish() -> Language { Language(samples.irish()) }
+
+pub fn welsh_with(entries: [Entry]) -> Language {
+  var grammar = samples.welsh()
+  grammar.vocabulary.extend(entries)
+  Language(grammar)
+}
 
 // Mutates each word of a list that's separated by spaces.
 pub fn mutate_each(language: Language, words: Str, mutation: Str) -> Text {

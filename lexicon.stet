@@ -1,0 +1,45 @@
+// Finds the longest listed spelling, of one word or several, that a text starts with.
+
+import ./grammar { GrammarError }
+import ./letters
+
+// The first words of a longer spelling are keys too, perhaps with no items, so that a search can
+// stop at the first word that leads nowhere.
+pub type Lexicon<Item: Owned> { by_key: Map<Text, List<Item>> }
+
+pub fn Lexicon.new() -> Lexicon<Item> { Lexicon { by_key: Map() } }
+
+pub fn Lexicon.add(edit self, spelling: Str, take item: Item) {
+  if letters.first_word(spelling).is_empty() { fail GrammarError.not_words(spelling) }
+  var end = 0
+  while end < spelling.size {
+    decreases spelling.size - end
+
+    word = letters.next_word(spelling, end) else fail GrammarError.not_words(spelling)
+    end = word.end
+    _ = @by_key.get_or_insert(letters.key(spelling[..end]), [])
+  }
+
+  @by_key.get_or_insert(letters.key(spelling), []).push(item)
+}
+
+pub fn Lexicon.get(self, spelling: Str) -> [Item] {
+  from self
+
+  items = @by_key.get(letters.key(spelling)) else return []
+  items
+}
+
+// Returns the size of the longest spelling, which is 0 if there's none.
+pub fn Lexicon.longest_match(self, text: Str) -> Size {
+  var end = 0, longest = 0
+  while letters.next_word(text, end) is some(word) {
+    decreases text.size - end
+
+    end = word.end
+    items = @by_key.get(letters.key(text[..end])) else break
+    if not items.is_empty() { longest = end }
+  }
+
+  longest
+}

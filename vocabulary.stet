@@ -1,0 +1,44 @@
+// The words that a language knows, with their genders and exceptions.
+
+import ./grammar { Entry, GrammarError }
+import ./letters
+import ./lexicon { Lexicon }
+import ./tables { Tables }
+
+pub type Vocabulary { entries: Lexicon<Entry> }
+
+// An entry, and the size of its spelling in the text where it was found.
+pub data Match { entry: Entry, size: Size }
+
+pub fn Vocabulary.new(tables: Tables, words: [Entry]) -> Vocabulary {
+  var entries = Lexicon<Entry>.new()
+  for entry in words {
+    if entries.get(entry.word).any(other => has_same_case(other.word, entry.word)) {
+      fail GrammarError.repeated(entry.word)
+    }
+
+    for mutation in entry.resists { tables.check_name(mutation) }
+    entries.add(entry.word, entry)
+  }
+
+  Vocabulary { entries }
+}
+
+fn has_same_case(a: Str, b: Str) -> Bool { letters.is_capitalized(a) == letters.is_capitalized(b) }
+
+// Finds the longest entry that the text starts with. Case only matters where it tells two entries
+// apart, as it does the name Gwyn and the adjective gwyn.
+pub fn Vocabulary.find(self, text: Str) -> Match? {
+  size = @entries.longest_match(text)
+  found = @entries.get(text[..size])
+  entry = found.first_where(each => has_same_case(each.word, text)) else try found.first()
+  Match { entry, size }
+}
+
+// Applies a mutation unless the word's entry makes it an exception.
+pub fn mutate(tables: Tables, text: Str, entry: Entry?, mutation: Str) -> Text {
+  require tables.has(mutation)
+
+  if entry is some(known) and (known.is_unchanging or known.resists.has(mutation)) { return text }
+  tables.apply(text, mutation)
+}
