@@ -18,7 +18,7 @@ pub data Capitals is Json {
   prefixes_drop_hyphen: Bool = false,     // Before a capital, as in n-athair but nAthair.
 }
 
-// Each key is a letter, a unit, or "V" for any vowel that has no entry of its own.
+// Each key is a letter or a unit. In `prefixes`, "V" is any vowel that has no entry of its own.
 pub data Mutation is Json {
   name: Text,
   changes: Map<Text, Text> = Map(),   // What replaces the initial, which may be nothing.
@@ -41,12 +41,13 @@ pub data Entry {
 
 pub Entry is Json { is_unchanging as "unchanging" }
 
-// Each of these would otherwise leave a part of the grammar silently unused.
+// Why a grammar was refused. Most of these would otherwise leave a part of it silently unused.
 pub type GrammarError =
   | repeated(Text)
   | not_one_unit(Text)
   | not_letters(Text)
   | not_words(Text)
+  | replaces_any_vowel  // This would lose the vowel's accent, so it couldn't be undone.
   | unknown_mutation(Text)
 
 GrammarError is Shown {
@@ -56,6 +57,7 @@ GrammarError is Shown {
       :not_one_unit(initial) => "\"{initial}\" is neither one letter nor one of the units"
       :not_letters(text) => "\"{text}\" has to start with a letter"
       :not_words(text) => "\"{text}\" has to start and end with a letter or a digit"
+      :replaces_any_vowel => "\"V\" can take a prefix, but can't be replaced"
       :unknown_mutation(name) => "there's no mutation named \"{name}\""
     }
   }

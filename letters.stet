@@ -37,6 +37,22 @@ pub fn first_letter(text: Str) -> Str {
   text[..base.size + accents.size]
 }
 
+// Returns what follows the given start, which is a key, if the text has it in any case.
+pub fn strip(text: Str, start: Str) -> Str? {
+  from text
+
+  var end = 0
+  while key(text[..end]) != start {
+    decreases text.size - end
+
+    letter = first_letter(text[end..])
+    if letter.is_empty() or not start.starts_with(key(text[..end])) { return none }
+    end += letter.size
+  }
+
+  text[end..]
+}
+
 // Returns the word that the text starts with, which is empty if there's none. A hyphen joins the
 // parts of a word, as in Pen-y-bont, and an apostrophe starts a new one, as in i'r.
 pub fn first_word(text: Str) -> Str {
@@ -58,6 +74,8 @@ pub data Span { start: Size, end: Size } where start < end
 // Finds the first word at or after an offset. An apostrophe only belongs to a word if it's right at
 // that offset, which is where the word before ended. Anywhere else it's a quotation mark.
 pub fn next_word(text: Str, offset: Size) -> Span? {
+  require offset <= text.size, text.is_boundary(offset)
+
   var start = offset
   if first_word(text[start..]).is_empty() {
     (gap, _) = unicode.split_prefix_where(text[start..], c => not is_word_char(c))
@@ -91,6 +109,11 @@ pub fn Casing.apply(self, text: Str) -> Text {
     }
     :upper => capitals(text)
   }
+}
+
+pub fn uncapitalized(text: Str) -> Text {
+  first = text.first_chars(1)
+  unicode.lower_simple(first) + text[first.size..]
 }
 
 fn capitals(text: Str) -> Text { Text.from_chars(text.char_list().map(unicode.upper_char)) }

@@ -4,6 +4,7 @@ pub module
 
 import json
 import ./errors
+import ./forms { Forms }
 import ./grammar
 import ./tables { Tables }
 import ./vocabulary { Vocabulary }
@@ -16,14 +17,19 @@ pub type Kind = grammar.Kind
 pub type Gender = grammar.Gender
 pub type Number = grammar.Number
 pub type GrammarError = grammar.GrammarError
+pub type Candidate = forms.Candidate
 pub type Error = errors.Error
 
 // A grammar that has been checked and indexed. Make one, and use it for every message.
-pub type Language { tables: Tables, vocabulary: Vocabulary }
+pub type Language { tables: Tables, vocabulary: Vocabulary, forms: Forms }
 
 pub fn Language.new(supplied: Grammar) -> Language fails GrammarError {
   tables = Tables(supplied)
-  Language { vocabulary: Vocabulary(tables, supplied.vocabulary), tables }
+  Language {
+    vocabulary: Vocabulary(tables, supplied.vocabulary),
+    forms: Forms(tables, supplied.vocabulary),
+    tables,
+  }
 }
 
 // A misspelled field is refused, since its rule would otherwise be silently lost.
@@ -39,3 +45,15 @@ pub fn Language.mutate(self, word: Str, mutation: Str) -> Text fails Error {
 
 // Returns the longest entry of the vocabulary that the text starts with.
 pub fn Language.look_up(self, text: Str) -> Entry? { @vocabulary.find(text)?.entry }
+
+// Lists the vocabulary's words that a form could stand for, as the vocabulary spells them. A word
+// that needs no mutation comes first, and the others follow in the vocabulary's order.
+pub fn Language.undo(self, form: Str) -> List<Candidate> {
+  @forms.candidates(@tables.form_key(form))
+}
+
+// Lists the form itself and every spelling that mutates to it, whether or not that's a real word.
+// Use it to search a dictionary that's larger than the vocabulary.
+pub fn Language.undo_by_tables(self, form: Str) -> List<Candidate> {
+  forms.undo_by_tables(@tables, @vocabulary, form)
+}

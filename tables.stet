@@ -45,6 +45,7 @@ fn new_start(text: Str) -> Text {
 
 fn Table.add(edit self, alphabet: Alphabet, initial: Str, take change: Change) {
   [sound] = alphabet.sounds(initial) else fail GrammarError.not_one_unit(initial)
+  if sound is :vowel and change is :replace(_) { fail GrammarError.replaces_any_vowel }
   if @changes.has(sound) { fail GrammarError.repeated(initial) }
   @changes[sound] = change
 }
@@ -57,6 +58,8 @@ fn Table.change_for(self, alphabet: Alphabet, initial: Str) -> Change? {
 
 pub fn Tables.has(self, mutation: Str) -> Bool { @by_name.has(mutation) }
 
+pub fn Tables.names(self) -> List<Text> { @by_name.keys() }
+
 pub fn Tables.check_name(self, mutation: Str) {
   if not @has(mutation) { fail GrammarError.unknown_mutation(mutation) }
 }
@@ -67,11 +70,11 @@ pub fn Tables.apply(self, text: Str, mutation: Str) -> Text {
 
   initial = @alphabet.initial(text)
   rest = text[initial.size..]
-  if not @can_change(initial, rest) or @split_prefix(text) is not none { return text }
+  if not @can_change(initial, rest) or @has_lowercase_prefix(text) { return text }
   change = @by_name[mutation].change_for(@alphabet, initial) else return text
   match change {
     :replace(start) => replaced(initial, start, rest)
-    :prefix(start) => @prefixed(start, initial, rest)
+    :prefix(start) => @prefixed(start, text)
   }
 }
 
@@ -91,25 +94,57 @@ fn replaced(initial: Str, start: Str, rest: Str) -> Text {
   if casing is :title { casing.apply(rest) } else { rest }
 }
 
-fn Tables.prefixed(self, prefix: Str, initial: Str, rest: Str) -> Text {
-  word = initial + rest
+fn Tables.prefixed(self, prefix: Str, word: Str) -> Text {
   casing = letters.casing_of(word)
   if casing is :lower { return prefix + word }
-  start = if @capitals.prefixes_drop_hyphen { prefix.trim_suffix("-") } else { prefix }
+  start = @before_capital(prefix)
   if @capitals.prefixes_stay_lowercase { return start + word }
-  casing.apply(start) + if casing is :title { unicode.lower_simple(initial) + rest } else { word }
+  casing.apply(start) + if casing is :title { letters.uncapitalized(word) } else { word }
 }
 
-// If the text is a lowercase prefix and then a capital, as nAthair is, returns the prefix as its
-// table has it ("n-") and the word.
-fn Tables.split_prefix(self, text: Str) -> (Text, Text)? {
-  if not @capitals.prefixes_stay_lowercase { return none }
+// Whether the text is a lowercase prefix and then a capital, as nAthair is.
+fn Tables.has_lowercase_prefix(self, text: Str) -> Bool {
+  if not @capitals.prefixes_stay_lowercase { return false }
   (start, word) = unicode.split_prefix_where(text, c => unicode.is_lower(c) or c == '-')
-  if start.is_empty() or not letters.is_capitalized(word) { return none }
-  for _, table in @by_name {
-    :prefix(prefix) = table.change_for(@alphabet, @alphabet.initial(word)) else continue
-    if prefix.trim_suffix("-") == start.trim_suffix("-") { return (prefix, word) }
+  if start.is_empty() or not letters.is_capitalized(word) { return false }
+  @by_name.any((_, table) => {
+    :prefix(prefix) = table.change_for(@alphabet, @alphabet.initial(word)) else return false
+    letters.key(start) == @before_capital(prefix)
+  })
+}
+
+fn Tables.before_capital(self, prefix: Str) -> Text {
+  if @capitals.prefixes_drop_hyphen { prefix.trim_suffix("-") } else { prefix }
+}
+
+// Compares forms without regard to case, except that nAthair ("father") isn't nathair ("snake").
+pub data FormKey { spelling: Text, has_lowercase_prefix: Bool }
+
+pub fn Tables.form_key(self, form: Str) -> FormKey {
+  FormKey { spelling: letters.key(form), has_lowercase_prefix: @has_lowercase_prefix(form) }
+}
+
+// Returns every word that the mutation might have turned into this form, and some that it didn't.
+pub fn Tables.proposals(self, form: Str, mutation: Str) -> List<Text> {
+  require @has(mutation)
+
+  casing = letters.casing_of(form)
+  var words = List<Text>()
+  for sound, change in @by_name[mutation].changes {
+    match change {
+      :replace(start) => if sound is :unit(initial) and letters.strip(form, start) is some(rest) {
+        held_capital = start.is_empty() and casing is :title
+        words.push(
+          casing.apply(initial) + if held_capital { letters.uncapitalized(rest) } else { rest }
+        )
+      }
+      :prefix(prefix) => for start in [prefix, @before_capital(prefix)] {
+        if letters.strip(form, start) is some(rest) {
+          words.push_unique(if casing is :title { casing.apply(rest) } else { rest })
+        }
+      }
+    }
   }
 
-  none
+  words
 }

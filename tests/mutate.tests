@@ -91,6 +91,7 @@ test "a table that couldn't work is refused" {
   expect with_tables(`{"name": "a"}, {"name": "a"}`) fails GrammarError.repeated("a")
   expect with_tables(`{"name": "a", "changes": {"ll": "l"}}`) fails GrammarError.not_one_unit("ll")
   expect with_tables(`{"name": "a", "changes": {"": "l"}}`) fails GrammarError.not_one_unit("")
+  expect with_tables(`{"name": "a", "changes": {"V": "h"}}`) fails GrammarError.replaces_any_vowel
   expect with_tables(`{"name": "a", "prefixes": {"c": ""}}`) fails GrammarError.not_letters("")
   expect with_tables(
     `{"name": "a", "changes": {"c": "g"}, "prefixes": {"C": "g"}}`
