@@ -49,3 +49,20 @@ pub fn Alphabet.sounds(self, pattern: Str) -> List<Sound> {
 
   sounds
 }
+
+// Compares unit by unit, so that "ffordd" doesn't start with the sound f.
+pub fn Alphabet.starts_with(self, text: Str, sounds: [Sound]) -> Bool {
+  var rest = text
+  for sound in sounds {
+    unit = @initial(rest)
+    matches = match sound {
+      :vowel => @is_vowel(unit)
+      :unit(key) => letters.key(unit) == key
+    }
+
+    if not matches { return false }
+    rest = rest[unit.size..]
+  }
+
+  true
+}

@@ -1,11 +1,18 @@
 // Why a word, a phrase or a message was refused.
 
-pub type Error = unknown_mutation(Text)
+pub type Error =
+  | unknown_mutation(Text)
+  | unknown_gender(Text)
+  | needs_sense(Text)
+  | unknown_sense(Text)
 
 Error is Shown {
   fn text(self) -> Text {
     match self {
       :unknown_mutation(name) => "the grammar has no mutation named \"{name}\""
+      :unknown_gender(word) => "the spelling depends on the gender of \"{word}\", which isn't known"
+      :needs_sense(word) => "\"{word}\" has several senses, so name one, as in \"{word}:SENSE\""
+      :unknown_sense(tagged) => "the grammar has no trigger \"{tagged}\""
     }
   }
 }

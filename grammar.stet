@@ -10,6 +10,10 @@ pub data Grammar is Json {
   capitals: Capitals = Capitals {},
   mutations: List<Mutation>,
   vocabulary: List<Entry> = [],
+  triggers: List<Trigger> = [],
+  // Stands in for a gender that the vocabulary doesn't give. Without it, such a word is refused
+  // wherever its gender matters.
+  default_gender: Gender? = none,
 }
 
 // By default a word's capital moves to its new first letter, as in Nghaerdydd and Hynys.
@@ -41,11 +45,31 @@ pub data Entry {
 
 pub Entry is Json { is_unchanging as "unchanging" }
 
+// A word, or a run of words, that affects the next one.
+pub data Trigger is Json {
+  word: Text,
+  sense: Text? = none,     // Tells apart triggers that are spelled alike. A phrase says "ei:her".
+  rules: List<Rule> = [],  // The first that fits the next word decides.
+  mutation: Text? = none,  // For a word that fits none of the rules.
+}
+
+// A rule fits a word that has the kind, gender and number that it gives. If it lists starts or
+// words, the word also has to match one of those.
+pub data Rule is Json {
+  kind: Kind? = none,
+  gender: Gender? = none,
+  number: Number? = none,
+  starts: List<Text> = [],  // Each is one or more units, with "V" for any vowel, as in "fhV".
+  words: List<Text> = [],
+  mutation: Text? = none,  // None makes the word an exception to the rules that follow.
+}
+
 // Why a grammar was refused. Most of these would otherwise leave a part of it silently unused.
 pub type GrammarError =
   | repeated(Text)
   | not_one_unit(Text)
   | not_letters(Text)
+  | not_one_word(Text)
   | not_words(Text)
   | replaces_any_vowel  // This would lose the vowel's accent, so it couldn't be undone.
   | unknown_mutation(Text)
@@ -56,6 +80,7 @@ GrammarError is Shown {
       :repeated(name) => "\"{name}\" is listed twice"
       :not_one_unit(initial) => "\"{initial}\" is neither one letter nor one of the units"
       :not_letters(text) => "\"{text}\" has to start with a letter"
+      :not_one_word(text) => "\"{text}\" has to be a single word"
       :not_words(text) => "\"{text}\" has to start and end with a letter or a digit"
       :replaces_any_vowel => "\"V\" can take a prefix, but can't be replaced"
       :unknown_mutation(name) => "there's no mutation named \"{name}\""

@@ -69,6 +69,8 @@ pub fn first_word(text: Str) -> Str {
   }
 }
 
+pub fn is_one_word(text: Str) -> Bool { not text.is_empty() and first_word(text) == text }
+
 pub data Span { start: Size, end: Size } where start < end
 
 // Finds the first word at or after an offset. An apostrophe only belongs to a word if it's right at

@@ -6,6 +6,8 @@ import json
 import ./errors
 import ./forms { Forms }
 import ./grammar
+import ./phrases { Syntax }
+import ./reading { Reader }
 import ./tables { Tables }
 import ./vocabulary { Vocabulary }
 
@@ -16,18 +18,22 @@ pub type Entry = grammar.Entry
 pub type Kind = grammar.Kind
 pub type Gender = grammar.Gender
 pub type Number = grammar.Number
+pub type Trigger = grammar.Trigger
+pub type Rule = grammar.Rule
 pub type GrammarError = grammar.GrammarError
 pub type Candidate = forms.Candidate
+pub type Decision = phrases.Decision
 pub type Error = errors.Error
 
 // A grammar that has been checked and indexed. Make one, and use it for every message.
-pub type Language { tables: Tables, vocabulary: Vocabulary, forms: Forms }
+pub type Language { tables: Tables, vocabulary: Vocabulary, forms: Forms, syntax: Syntax }
 
 pub fn Language.new(supplied: Grammar) -> Language fails GrammarError {
   tables = Tables(supplied)
   Language {
     vocabulary: Vocabulary(tables, supplied.vocabulary),
     forms: Forms(tables, supplied.vocabulary),
+    syntax: Syntax(tables, supplied),
     tables,
   }
 }
@@ -56,4 +62,28 @@ pub fn Language.undo(self, form: Str) -> List<Candidate> {
 // Use it to search a dictionary that's larger than the vocabulary.
 pub fn Language.undo_by_tables(self, form: Str) -> List<Candidate> {
   forms.undo_by_tables(@tables, @vocabulary, form)
+}
+
+// Spells a phrase whose words are all in their dictionary forms, such as "i Caerdydd".
+pub fn Language.phrase(self, text: Str) -> Text fails Error { @spell(@read_phrase(text)) }
+
+// Says what `phrase` does to each word.
+pub fn Language.explain(self, text: Str) -> List<Decision> fails Error {
+  @syntax.decide(@tables, @read_phrase(text).words)
+}
+
+fn Language.read_phrase(self, text: Str) -> Reader {
+  var reader = Reader(@vocabulary, @syntax.triggers)
+  reader.add_text(text)
+  reader
+}
+
+fn Language.spell(self, reader: Reader) -> Text {
+  var text = ""
+  for decision in @syntax.decide(@tables, reader.words) {
+    text.add(decision.gap)
+    text.add(decision.spelling)
+  }
+
+  text + reader.gap
 }

@@ -26,13 +26,16 @@ pub fn Vocabulary.new(tables: Tables, words: [Entry]) -> Vocabulary {
 
 fn has_same_case(a: Str, b: Str) -> Bool { letters.is_capitalized(a) == letters.is_capitalized(b) }
 
-// Finds the longest entry that the text starts with. Case only matters where it tells two entries
-// apart, as it does the name Gwyn and the adjective gwyn.
+// Finds the longest entry that the text starts with.
 pub fn Vocabulary.find(self, text: Str) -> Match? {
   size = @entries.longest_match(text)
-  found = @entries.get(text[..size])
-  entry = found.first_where(each => has_same_case(each.word, text)) else try found.first()
-  Match { entry, size }
+  Match { entry: try @get(text[..size]), size }
+}
+
+// Case only matters where it tells two entries apart, as with the name Gwyn and the adjective gwyn.
+pub fn Vocabulary.get(self, spelling: Str) -> Entry? {
+  found = @entries.get(spelling)
+  found.first_where(each => has_same_case(each.word, spelling)) else found.first()
 }
 
 // Applies a mutation unless the word's entry makes it an exception.

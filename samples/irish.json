@@ -50,5 +50,26 @@
     {"word": "Gaillimh", "gender": "feminine"},
     {"word": "An Post", "gender": "masculine", "unchanging": true},
     {"word": "Google", "gender": "masculine", "unchanging": true}
+  ],
+  "triggers": [
+    {"word": "ar", "mutation": "lenition"},
+    {"word": "de", "mutation": "lenition"},
+    {"word": "do", "mutation": "lenition"},
+    {"word": "faoi", "mutation": "lenition"},
+    {"word": "mo", "mutation": "lenition"},
+    {"word": "ó", "mutation": "lenition"},
+    {"word": "i", "mutation": "eclipsis"},
+    {"word": "ár", "mutation": "eclipsis"},
+    {"word": "bhur", "mutation": "eclipsis"},
+    {"word": "seacht", "mutation": "eclipsis"},
+    {"word": "go", "mutation": "h-prefix"},
+    {"word": "le", "mutation": "h-prefix"},
+    {"word": "na", "mutation": "h-prefix"},
+    {"word": "a", "sense": "his", "mutation": "lenition"},
+    {"word": "a", "sense": "her", "mutation": "h-prefix"},
+    {"word": "a", "sense": "their", "mutation": "eclipsis"},
+    {"word": "an", "rules": [{"gender": "masculine", "starts": ["V"], "mutation": "t-prefix"}, {"gender": "feminine", "starts": ["s"], "mutation": "t-prefix"}, {"starts": ["d", "t"]}, {"gender": "feminine", "mutation": "lenition"}]},
+    {"word": "ar an", "rules": [{"gender": "feminine", "starts": ["s"], "mutation": "t-prefix"}, {"starts": ["d", "t", "V"]}], "mutation": "eclipsis"},
+    {"word": "sa", "rules": [{"gender": "feminine", "starts": ["s"], "mutation": "t-prefix"}, {"starts": ["d", "t", "s"]}], "mutation": "lenition"}
   ]
 }

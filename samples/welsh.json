@@ -43,6 +43,10 @@
     {"word": "llwyd", "kind": "adjective"},
     {"word": "mawr", "kind": "adjective"},
     {"word": "braf", "kind": "adjective", "unchanging": true},
+    {"word": "dau", "kind": "other", "gender": "masculine"},
+    {"word": "dwy", "kind": "other", "gender": "feminine"},
+    {"word": "tri", "kind": "other", "gender": "masculine"},
+    {"word": "gan", "kind": "other"},
     {"word": "Bangor", "gender": "feminine"},
     {"word": "Caerdydd", "gender": "feminine"},
     {"word": "Cymru", "gender": "feminine"},
@@ -52,5 +56,37 @@
     {"word": "Gwyn", "gender": "masculine", "unchanging": true},
     {"word": "Catrin", "gender": "feminine", "unchanging": true},
     {"word": "Mair", "gender": "feminine", "unchanging": true}
+  ],
+  "triggers": [
+    {"word": "am", "mutation": "soft"},
+    {"word": "ar", "mutation": "soft"},
+    {"word": "at", "mutation": "soft"},
+    {"word": "dan", "mutation": "soft"},
+    {"word": "dau", "mutation": "soft"},
+    {"word": "dwy", "mutation": "soft"},
+    {"word": "dy", "mutation": "soft"},
+    {"word": "gan", "mutation": "soft"},
+    {"word": "heb", "mutation": "soft"},
+    {"word": "i", "mutation": "soft"},
+    {"word": "neu", "mutation": "soft"},
+    {"word": "o", "mutation": "soft"},
+    {"word": "wrth", "mutation": "soft"},
+    {"word": "a", "mutation": "aspirate"},
+    {"word": "â", "mutation": "aspirate"},
+    {"word": "gyda", "mutation": "aspirate"},
+    {"word": "tri", "mutation": "aspirate"},
+    {"word": "fy", "mutation": "nasal"},
+    {"word": "ein", "mutation": "h-prefix"},
+    {"word": "eu", "mutation": "h-prefix"},
+    {"word": "ei", "sense": "his", "mutation": "soft"},
+    {"word": "ei", "sense": "her", "rules": [{"starts": ["V"], "mutation": "h-prefix"}], "mutation": "aspirate"},
+    {"word": "yn", "sense": "in", "mutation": "nasal"},
+    {"word": "yn", "sense": "predicate", "rules": [{"starts": ["ll", "rh"]}], "mutation": "soft"},
+    {"word": "yn", "sense": "verb"},
+    {"word": "ni", "sense": "not", "rules": [{"starts": ["p", "t", "c"], "mutation": "aspirate"}], "mutation": "soft"},
+    {"word": "ni"},
+    {"word": "ar ôl"},
+    {"word": "pum", "rules": [{"words": ["blynedd", "blwydd"], "mutation": "nasal"}]},
+    {"word": "y", "rules": [{"words": ["dau", "dwy"], "mutation": "soft"}, {"kind": "noun", "starts": ["ll", "rh"]}, {"gender": "feminine", "number": "singular", "mutation": "soft"}]}
   ]
 }
