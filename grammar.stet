@@ -48,9 +48,19 @@ pub Entry is Json { is_unchanging as "unchanging" }
 // A word, or a run of words, that affects the next one.
 pub data Trigger is Json {
   word: Text,
-  sense: Text? = none,     // Tells apart triggers that are spelled alike. A phrase says "ei:her".
+  sense: Text? = none,  // Tells apart triggers that are spelled alike. A phrase says "ei:her".
   rules: List<Rule> = [],  // The first that fits the next word decides.
   mutation: Text? = none,  // For a word that fits none of the rules.
+  variants: List<Variant> = [],  // The first that fits replaces the trigger's own spelling.
+}
+
+// Another spelling of a trigger. Its starts and words are matched as a rule's are, but against the
+// next word after that has been mutated. An apostrophe joins it to the word on that side.
+pub data Variant is Json {
+  spelling: Text,
+  starts: List<Text> = [],
+  words: List<Text> = [],
+  only_after_vowel: Bool = false,
 }
 
 // A rule fits a word that has the kind, gender and number that it gives. If it lists starts or

@@ -30,6 +30,16 @@ pub fn starts_with(text: Str, is_wanted: fn(Char) -> Bool) -> Bool {
   false
 }
 
+pub fn ends_with_apostrophe(text: Str) -> Bool { text.ends_with("'") or text.ends_with("’") }
+
+// Returns the last character together with any accents that are encoded after it.
+pub fn last_letter(text: Str) -> Str {
+  (before, _) = unicode.split_suffix_where(text, is_accent)
+  var rest = before
+  _ = rest.next_back()
+  text[rest.size..]
+}
+
 // Returns the first character together with any accents that are encoded after it.
 pub fn first_letter(text: Str) -> Str {
   base = text.first_chars(1)

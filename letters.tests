@@ -10,6 +10,8 @@ test "a letter keeps its accents" {
   expect first_letter("e\u{301}an") == "e\u{301}"
   expect first_letter("éan") == "é"
   expect first_letter("") == ""
+  expect last_letter("ty\u{302}") == "y\u{302}"
+  expect last_letter("") == ""
 }
 
 test "a word runs through hyphens and stops at an apostrophe" {

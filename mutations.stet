@@ -19,6 +19,7 @@ pub type Kind = grammar.Kind
 pub type Gender = grammar.Gender
 pub type Number = grammar.Number
 pub type Trigger = grammar.Trigger
+pub type Variant = grammar.Variant
 pub type Rule = grammar.Rule
 pub type GrammarError = grammar.GrammarError
 pub type Candidate = forms.Candidate

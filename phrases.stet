@@ -1,7 +1,10 @@
 // Decides each word's mutation along a phrase, and spells the result.
 
+import unicode
+import ./alphabet { Alphabet }
 import ./errors { Error }
 import ./grammar { Gender, Grammar }
+import ./letters
 import ./reading { Word }
 import ./rules { Traits }
 import ./tables { Tables }
@@ -17,28 +20,63 @@ pub fn Syntax.new(tables: Tables, grammar: Grammar) -> Syntax {
   Syntax { triggers: Triggers(tables, grammar.triggers), default_gender: grammar.default_gender }
 }
 
+// Works from the end, since a trigger's spelling depends on the next word's: y + gardd is yr ardd.
 pub fn Syntax.decide(self, tables: Tables, words: [Word]) -> List<Decision> {
   var decisions = List<Decision>()
-  for at in 0..words.size { decisions.push(@decide_word(tables, words, at)) }
+  for at in reverse 0..words.size {
+    base = @adjusted(tables.alphabet, words, at, decisions.last()?.spelling else "")
+    decisions.push(@decide_word(tables, words, at, base))
+  }
+
+  decisions.reverse()
+  close_gaps(edit decisions)
   decisions
 }
 
+// Returns the word's spelling before its own mutation, which only differs for a trigger.
+fn Syntax.adjusted(self, alphabet: Alphabet, words: [Word], at: Size, next: Str) -> Text {
+  word = words[at]
+  if word.is_unchanging() or not is_linked(words, at + 1) { return word.text }
+  sense = @sense_of(word) else return word.text
+  is_after_vowel =
+    is_linked(words, at) and alphabet.is_vowel(letters.last_letter(words[at - 1].text))
+  sense.adjust(alphabet, word.text, is_after_vowel, next)
+}
+
+// Only space may come between a word and the one before it, for either to affect the other.
+fn is_linked(words: [Word], at: Int) -> Bool {
+  0 < at < words.size and not words[at].gap.is_empty() and unicode.trim(words[at].gap).is_empty()
+}
+
+// Joins a trigger that has gained an apostrophe to its neighbor, as in m'athair and i'r.
+fn close_gaps(edit decisions: List<Decision>) {
+  for at in 1..decisions.size {
+    before = decisions[at - 1]
+    after = decisions[at]
+    joins = (letters.ends_with_apostrophe(before.spelling)
+        and not letters.ends_with_apostrophe(before.word))
+      or (after.spelling != after.word
+        and letters.starts_with(after.spelling, letters.is_apostrophe))
+    if joins and unicode.trim(after.gap).is_empty() { decisions[at].gap = "" }
+  }
+}
+
 // A gender that isn't known is only refused if the spelling depends on it.
-fn Syntax.decide_word(self, tables: Tables, words: [Word], at: Size) -> Decision {
+fn Syntax.decide_word(self, tables: Tables, words: [Word], at: Size, base: Str) -> Decision {
   word = words[at]
   gender = word.entry?.gender else @default_gender
-  first = spell(tables, word, @choose(tables, words, at, gender else :masculine))
-  if gender is none
-      and spell(tables, word, @choose(tables, words, at, :feminine)).spelling != first.spelling {
-    fail Error.unknown_gender(word.text)
+  decision = spell(tables, word, base, @choose(tables, words, at, gender else :masculine))
+  if gender is none {
+    if_feminine = spell(tables, word, base, @choose(tables, words, at, :feminine))
+    if if_feminine.spelling != decision.spelling { fail Error.unknown_gender(word.text) }
   }
 
-  first
+  decision
 }
 
 fn Syntax.choose(self, tables: Tables, words: [Word], at: Size, gender: Gender) -> Text? {
   word = words[at]
-  if word.is_particle or at == 0 or not word.is_linked() { return none }
+  if word.is_particle or not is_linked(words, at) { return none }
   traits = Traits {
     kind: word.entry?.kind else :noun,
     gender,
@@ -56,9 +94,9 @@ fn Syntax.sense_of(self, word: Word) -> read Sense? {
   @triggers.sense(try word.senses.first())
 }
 
-fn spell(tables: Tables, word: Word, choice: Text?) -> Decision {
-  unmutated = Decision { gap: word.gap, word: word.text, spelling: word.text, mutation: none }
+fn spell(tables: Tables, word: Word, base: Str, choice: Text?) -> Decision {
+  unmutated = Decision { gap: word.gap, word: word.text, spelling: base, mutation: none }
   mutation = choice else return unmutated
-  spelling = vocabulary.mutate(tables, word.text, word.entry, mutation)
-  if spelling == word.text { unmutated } else { Decision { ..unmutated, spelling, mutation } }
+  spelling = vocabulary.mutate(tables, base, word.entry, mutation)
+  if spelling == base { unmutated } else { Decision { ..unmutated, spelling, mutation } }
 }

@@ -14,10 +14,7 @@ pub data Word {
   is_particle: Bool,   // A trigger that isn't in the vocabulary, and so is never mutated.
 }
 
-// Only space may come between a word and the one that affects it.
-pub fn Word.is_linked(self) -> Bool {
-  not @gap.is_empty() and @gap.char_list().all(c => c.is_space())
-}
+pub fn Word.is_unchanging(self) -> Bool { @entry is some(entry) and entry.is_unchanging }
 
 pub type Reader {
   vocabulary: read Vocabulary,

@@ -1,27 +1,42 @@
 // The words that mutate the word after them.
 
+import unicode
+import ./alphabet { Alphabet }
 import ./errors { Error }
-import ./grammar { GrammarError, Rule, Trigger }
-import ./letters
+import ./grammar { GrammarError, Rule, Trigger, Variant }
+import ./letters { Casing }
 import ./lexicon { Lexicon }
-import ./rules { Rules }
+import ./rules { Filter, Rules }
 import ./tables { Tables }
 
 // One meaning of a trigger word, such as "his" for Welsh ei.
-pub type Sense { name: Text?, pub readonly rules: Rules }
+pub type Sense { word: Text, name: Text?, pub readonly rules: Rules, variants: List<Alternative> }
+
+type Alternative { spelling: Text, next: Filter, only_after_vowel: Bool }
 
 pub type Triggers { senses: List<Sense>, by_spelling: Lexicon<Size> }
 
 pub fn Triggers.new(tables: Tables, supplied: [Trigger]) -> Triggers {
   var triggers = Triggers { senses: [], by_spelling: Lexicon.new() }
-  for trigger in supplied {
-    if triggers.find(trigger.word)
-        .any(id => triggers.sense(id).name == trigger.sense.map(letters.key)) {
+  for id, trigger in supplied {
+    sense = Sense(tables, trigger)
+    if triggers.find(trigger.word).any(other => triggers.sense(other).name == sense.name) {
       fail GrammarError.repeated(trigger.word)
     }
 
-    triggers.by_spelling.add(trigger.word, triggers.senses.size)
-    triggers.senses.push(Sense(tables, trigger))
+    triggers.by_spelling.add(trigger.word, id)
+    triggers.senses.push(sense)
+  }
+
+  // A text may already use a variant, as in "yr", unless that's another trigger's own spelling.
+  for id, trigger in supplied {
+    for variant in trigger.variants {
+      if letters.ends_with_apostrophe(variant.spelling) { continue }
+      key = letters.key(variant.spelling)
+      is_taken =
+        triggers.find(key).any(other => other == id or letters.key(supplied[other].word) == key)
+      if not is_taken { triggers.by_spelling.add(variant.spelling, id) }
+    }
   }
 
   triggers
@@ -34,7 +49,47 @@ fn Sense.new(tables: Tables, trigger: Trigger) -> Sense {
 
   var rules = copy trigger.rules
   if trigger.mutation is some(mutation) { rules.push(Rule { mutation }) }
-  Sense { name: trigger.sense.map(letters.key), rules: Rules(tables, rules) }
+  Sense {
+    word: unicode.lower_simple(trigger.word),
+    name: trigger.sense.map(letters.key),
+    rules: Rules(tables, rules),
+    variants: trigger.variants.map(variant => Alternative(tables.alphabet, variant)),
+  }
+}
+
+fn Alternative.new(alphabet: Alphabet, variant: Variant) -> Alternative {
+  if letters.first_word(variant.spelling).is_empty() {
+    fail GrammarError.not_words(variant.spelling)
+  }
+
+  Alternative {
+    spelling: unicode.lower_simple(variant.spelling),
+    next: Filter(alphabet, variant.starts, variant.words),
+    only_after_vowel: variant.only_after_vowel,
+  }
+}
+
+// Respells the trigger, keeping its capitals, to suit the next word's final spelling.
+pub fn Sense.adjust(
+  self,
+  alphabet: Alphabet,
+  written: Str,
+  is_after_vowel: Bool,
+  next: Str,
+) -> Text {
+  // It's already joined to the word before, as 'r is.
+  if letters.starts_with(written, letters.is_apostrophe) { return written }
+  variant = @variants.first_where(each => {
+    (is_after_vowel or not each.only_after_vowel) and each.next.accepts(alphabet, next)
+  })
+
+  spelling = variant?.spelling else @word
+  if letters.key(spelling) == letters.key(written) { return written }
+
+  // A lone capital could be a title or all capitals, so the next word settles it.
+  is_lone_capital = letters.is_capitalized(written) and letters.first_letter(written) == written
+  is_upper = is_lone_capital and letters.casing_of(next) is :upper
+  if is_upper { Casing.upper.apply(spelling) } else { letters.casing_of(written).apply(spelling) }
 }
 
 pub fn Triggers.sense(self, id: Size) -> read Sense { @senses[id] }

@@ -53,12 +53,29 @@
   ],
   "triggers": [
     {"word": "ar", "mutation": "lenition"},
-    {"word": "de", "mutation": "lenition"},
-    {"word": "do", "mutation": "lenition"},
+    {
+      "word": "de",
+      "mutation": "lenition",
+      "variants": [{"spelling": "d'", "starts": ["V", "fhV"]}]
+    },
+    {
+      "word": "do",
+      "mutation": "lenition",
+      "variants": [{"spelling": "d'", "starts": ["V", "fhV"]}]
+    },
     {"word": "faoi", "mutation": "lenition"},
-    {"word": "mo", "mutation": "lenition"},
+    {
+      "word": "mo",
+      "mutation": "lenition",
+      "variants": [{"spelling": "m'", "starts": ["V", "fhV"]}]
+    },
     {"word": "ó", "mutation": "lenition"},
-    {"word": "i", "mutation": "eclipsis"},
+    {
+      "word": "i",
+      "rules": [{"starts": ["V"]}],
+      "mutation": "eclipsis",
+      "variants": [{"spelling": "in", "starts": ["V"]}]
+    },
     {"word": "ár", "mutation": "eclipsis"},
     {"word": "bhur", "mutation": "eclipsis"},
     {"word": "seacht", "mutation": "eclipsis"},
@@ -68,8 +85,31 @@
     {"word": "a", "sense": "his", "mutation": "lenition"},
     {"word": "a", "sense": "her", "mutation": "h-prefix"},
     {"word": "a", "sense": "their", "mutation": "eclipsis"},
-    {"word": "an", "rules": [{"gender": "masculine", "starts": ["V"], "mutation": "t-prefix"}, {"gender": "feminine", "starts": ["s"], "mutation": "t-prefix"}, {"starts": ["d", "t"]}, {"gender": "feminine", "mutation": "lenition"}]},
-    {"word": "ar an", "rules": [{"gender": "feminine", "starts": ["s"], "mutation": "t-prefix"}, {"starts": ["d", "t", "V"]}], "mutation": "eclipsis"},
-    {"word": "sa", "rules": [{"gender": "feminine", "starts": ["s"], "mutation": "t-prefix"}, {"starts": ["d", "t", "s"]}], "mutation": "lenition"}
+    {
+      "word": "an",
+      "rules": [
+        {"gender": "masculine", "starts": ["V"], "mutation": "t-prefix"},
+        {"gender": "feminine", "starts": ["s"], "mutation": "t-prefix"},
+        {"starts": ["d", "t"]},
+        {"gender": "feminine", "mutation": "lenition"}
+      ]
+    },
+    {
+      "word": "ar an",
+      "rules": [
+        {"gender": "feminine", "starts": ["s"], "mutation": "t-prefix"},
+        {"starts": ["d", "t", "V"]}
+      ],
+      "mutation": "eclipsis"
+    },
+    {
+      "word": "sa",
+      "rules": [
+        {"gender": "feminine", "starts": ["s"], "mutation": "t-prefix"},
+        {"starts": ["d", "t", "s"]}
+      ],
+      "mutation": "lenition",
+      "variants": [{"spelling": "san", "starts": ["V", "fhV"]}]
+    }
   ]
 }

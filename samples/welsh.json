@@ -71,22 +71,57 @@
     {"word": "neu", "mutation": "soft"},
     {"word": "o", "mutation": "soft"},
     {"word": "wrth", "mutation": "soft"},
-    {"word": "a", "mutation": "aspirate"},
-    {"word": "â", "mutation": "aspirate"},
-    {"word": "gyda", "mutation": "aspirate"},
+    {
+      "word": "a",
+      "mutation": "aspirate",
+      "variants": [{"spelling": "ac", "starts": ["V"], "words": ["fel", "mae", "mewn", "mor"]}]
+    },
+    {"word": "â", "mutation": "aspirate", "variants": [{"spelling": "ag", "starts": ["V"]}]},
+    {"word": "gyda", "mutation": "aspirate", "variants": [{"spelling": "gydag", "starts": ["V"]}]},
     {"word": "tri", "mutation": "aspirate"},
     {"word": "fy", "mutation": "nasal"},
     {"word": "ein", "mutation": "h-prefix"},
     {"word": "eu", "mutation": "h-prefix"},
     {"word": "ei", "sense": "his", "mutation": "soft"},
-    {"word": "ei", "sense": "her", "rules": [{"starts": ["V"], "mutation": "h-prefix"}], "mutation": "aspirate"},
-    {"word": "yn", "sense": "in", "mutation": "nasal"},
+    {
+      "word": "ei",
+      "sense": "her",
+      "rules": [{"starts": ["V"], "mutation": "h-prefix"}],
+      "mutation": "aspirate"
+    },
+    {
+      "word": "yn",
+      "sense": "in",
+      "mutation": "nasal",
+      "variants": [
+        {"spelling": "ym", "starts": ["m", "mh"]},
+        {"spelling": "yng", "starts": ["ng", "ngh"]}
+      ]
+    },
     {"word": "yn", "sense": "predicate", "rules": [{"starts": ["ll", "rh"]}], "mutation": "soft"},
     {"word": "yn", "sense": "verb"},
-    {"word": "ni", "sense": "not", "rules": [{"starts": ["p", "t", "c"], "mutation": "aspirate"}], "mutation": "soft"},
+    {
+      "word": "ni",
+      "sense": "not",
+      "rules": [{"starts": ["p", "t", "c"], "mutation": "aspirate"}],
+      "mutation": "soft"
+    },
     {"word": "ni"},
     {"word": "ar ôl"},
     {"word": "pum", "rules": [{"words": ["blynedd", "blwydd"], "mutation": "nasal"}]},
-    {"word": "y", "rules": [{"words": ["dau", "dwy"], "mutation": "soft"}, {"kind": "noun", "starts": ["ll", "rh"]}, {"gender": "feminine", "number": "singular", "mutation": "soft"}]}
+    {
+      "word": "y",
+      "rules": [
+        {"words": ["dau", "dwy"], "mutation": "soft"},
+        {"kind": "noun", "starts": ["ll", "rh"]},
+        {"gender": "feminine", "number": "singular", "mutation": "soft"}
+      ],
+      "variants": [
+        {"spelling": "'r", "only_after_vowel": true},
+        {"spelling": "yr", "starts": ["wy"]},
+        {"spelling": "y", "starts": ["wV", "wl", "wn", "wr"]},
+        {"spelling": "yr", "starts": ["V", "h"]}
+      ]
+    }
   ]
 }

@@ -1,0 +1,58 @@
+import mutations { Entry, GrammarError, Language, Trigger, Variant }
+import ../samples
+import ./helpers { irish, welsh, welsh_with }
+
+test "a trigger suits the next word's mutated spelling" {
+  expect welsh().phrase("yn:in Bangor, yn:in Caerdydd, yn:in Tywyn")
+    == "ym Mangor, yng Nghaerdydd, yn Nhywyn"
+  expect welsh().phrase("yn:in Pwllheli, yn:in Machynlleth") == "ym Mhwllheli, ym Machynlleth"
+  expect welsh().phrase("yn:verb mynd") == "yn mynd"
+  expect welsh().phrase("y gardd, y gwlad, y wythnos, y haul")
+    == "yr ardd, y wlad, yr wythnos, yr haul"
+  expect welsh().phrase("ci a afal a mae") == "ci ac afal ac mae"
+  expect irish().phrase("i Éirinn, i Corcaigh, sa fuinneog")
+    == "in Éirinn, i gCorcaigh, san fhuinneog"
+}
+
+test "a trigger with an apostrophe joins its neighbor" {
+  expect irish().phrase("mo athair, mo fear, mo freagra") == "m'athair, m'fhear, mo fhreagra"
+  expect welsh().phrase("o y tref i y gardd a y ysgol") == "o'r dref i'r ardd a'r ysgol"
+  expect welsh().phrase("tŷ y ci, ty\u{302} y ci, at y ci") == "tŷ'r ci, ty\u{302}'r ci, at y ci"
+}
+
+test "a variant in the text is read as its trigger" {
+  expect welsh().phrase("yr cath, yr afal, ym Caerdydd") == "y gath, yr afal, yng Nghaerdydd"
+  expect welsh().phrase("Mae'r cath, i’r tref, Bob'r cath") == "Mae'r gath, i’r dref, Bob'r gath"
+}
+
+test "a trigger keeps its capitals" {
+  expect welsh().phrase("Yn:in Caerdydd, YN:in CAERDYDD") == "Yng Nghaerdydd, YNG NGHAERDYDD"
+  expect welsh().phrase("Y Ysgol, Y YSGOL, I Y TREF") == "Yr Ysgol, YR YSGOL, I'R DREF"
+  expect irish().phrase("Mo athair, I ÉIRINN, I CORCAIGH") == "M'athair, IN ÉIRINN, I gCORCAIGH"
+}
+
+test "a trigger with nothing to affect stays as it's written" {
+  text = each("yr", "i y", "a, afal", "ym (Bangor)")
+  expect welsh().phrase(text) == text
+}
+
+test "a trigger suits an unchanging name, but isn't respelled if it's unchanging itself" {
+  expect welsh().phrase("yn:in Mair, yn:in Catrin") == "ym Mair, yn Catrin"
+  fixed = welsh_with([Entry { word: "a", kind: :other, is_unchanging: true }])
+  expect fixed.phrase("a afal a cath") == "a afal a chath"
+}
+
+test "a trigger can be adjusted and mutated at once" {
+  var grammar = samples.welsh()
+  grammar.vocabulary.push(Entry { word: "tua", kind: :other })
+  variants: List<Variant> = [Variant { spelling: "tuag", starts: ["V"] }]
+  grammar.triggers.push(Trigger { word: "tua", mutation: "aspirate", variants })
+  expect Language(grammar).phrase("a tua awr, a tua cant") == "a thuag awr, a thua chant"
+}
+
+test "a variant has to be a word" {
+  var grammar = samples.welsh()
+  spelling = each("", "'", " x", "x.")
+  grammar.triggers.push(Trigger { word: "tua", variants: [Variant { spelling }] })
+  expect Language(grammar) fails GrammarError.not_words(spelling)
+}
