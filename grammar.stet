@@ -11,6 +11,8 @@ pub data Grammar is Json {
   mutations: List<Mutation>,
   vocabulary: List<Entry> = [],
   triggers: List<Trigger> = [],
+  // For each adjective that follows a noun. A rule's gender and number are the noun's.
+  adjectives: List<Rule> = [],
   // Stands in for a gender that the vocabulary doesn't give. Without it, such a word is refused
   // wherever its gender matters.
   default_gender: Gender? = none,

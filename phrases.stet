@@ -1,12 +1,13 @@
 // Decides each word's mutation along a phrase, and spells the result.
 
 import unicode
+import ./agreement
 import ./alphabet { Alphabet }
 import ./errors { Error }
 import ./grammar { Gender, Grammar }
 import ./letters
-import ./reading { Word }
-import ./rules { Traits }
+import ./reading { Word, is_linked }
+import ./rules { Rules, Traits }
 import ./tables { Tables }
 import ./triggers { Sense, Triggers }
 import ./vocabulary
@@ -14,18 +15,26 @@ import ./vocabulary
 // What became of one word. `mutation` is none unless a mutation changed its spelling.
 pub data Decision { gap: Text, word: Text, spelling: Text, mutation: Text? }
 
-pub type Syntax { pub readonly triggers: Triggers, default_gender: Gender? }
+pub type Syntax { pub readonly triggers: Triggers, adjectives: Rules, default_gender: Gender? }
+
+// The positions of a word and of the word that it agrees with.
+type Place { at: Size, head: Size }
 
 pub fn Syntax.new(tables: Tables, grammar: Grammar) -> Syntax {
-  Syntax { triggers: Triggers(tables, grammar.triggers), default_gender: grammar.default_gender }
+  Syntax {
+    triggers: Triggers(tables, grammar.triggers),
+    adjectives: Rules(tables, grammar.adjectives),
+    default_gender: grammar.default_gender,
+  }
 }
 
 // Works from the end, since a trigger's spelling depends on the next word's: y + gardd is yr ardd.
 pub fn Syntax.decide(self, tables: Tables, words: [Word]) -> List<Decision> {
+  heads = agreement.heads(words)
   var decisions = List<Decision>()
   for at in reverse 0..words.size {
     base = @adjusted(tables.alphabet, words, at, decisions.last()?.spelling else "")
-    decisions.push(@decide_word(tables, words, at, base))
+    decisions.push(@decide_word(tables, words, Place { at, head: heads[at] }, base))
   }
 
   decisions.reverse()
@@ -43,11 +52,6 @@ fn Syntax.adjusted(self, alphabet: Alphabet, words: [Word], at: Size, next: Str)
   sense.adjust(alphabet, word.text, is_after_vowel, next)
 }
 
-// Only space may come between a word and the one before it, for either to affect the other.
-fn is_linked(words: [Word], at: Int) -> Bool {
-  0 < at < words.size and not words[at].gap.is_empty() and unicode.trim(words[at].gap).is_empty()
-}
-
 // Joins a trigger that has gained an apostrophe to its neighbor, as in m'athair and i'r.
 fn close_gaps(edit decisions: List<Decision>) {
   for at in 1..decisions.size {
@@ -62,29 +66,36 @@ fn close_gaps(edit decisions: List<Decision>) {
 }
 
 // A gender that isn't known is only refused if the spelling depends on it.
-fn Syntax.decide_word(self, tables: Tables, words: [Word], at: Size, base: Str) -> Decision {
-  word = words[at]
-  gender = word.entry?.gender else @default_gender
-  decision = spell(tables, word, base, @choose(tables, words, at, gender else :masculine))
+fn Syntax.decide_word(self, tables: Tables, words: [Word], place: Place, base: Str) -> Decision {
+  word = words[place.at]
+  head = words[place.head]
+  gender = head.entry?.gender else @default_gender
+  decision =
+    spell(tables, word, base, @choose(tables.alphabet, words, place, gender else :masculine))
   if gender is none {
-    if_feminine = spell(tables, word, base, @choose(tables, words, at, :feminine))
-    if if_feminine.spelling != decision.spelling { fail Error.unknown_gender(word.text) }
+    if_feminine = spell(tables, word, base, @choose(tables.alphabet, words, place, :feminine))
+    if if_feminine.spelling != decision.spelling { fail Error.unknown_gender(head.text) }
   }
 
   decision
 }
 
-fn Syntax.choose(self, tables: Tables, words: [Word], at: Size, gender: Gender) -> Text? {
-  word = words[at]
-  if word.is_particle or not is_linked(words, at) { return none }
+// Picks the one mutation that a word takes. The trigger before it comes first, and then its noun.
+fn Syntax.choose(self, alphabet: Alphabet, words: [Word], place: Place, gender: Gender) -> Text? {
+  word = words[place.at]
+  if word.is_particle or not is_linked(words, place.at) { return none }
   traits = Traits {
-    kind: word.entry?.kind else :noun,
+    kind: word.kind(),
     gender,
-    number: word.entry?.number else :singular,
+    number: words[place.head].entry?.number else :singular,
   }
 
-  sense = try @sense_of(words[at - 1])
-  (try sense.rules.verdict(tables.alphabet, word.text, traits)).mutation
+  if @sense_of(words[place.at - 1]) is some(sense) {
+    if sense.rules.verdict(alphabet, word.text, traits) is some(verdict) { return verdict.mutation }
+  }
+
+  if place.head >= place.at { return none }
+  (try @adjectives.verdict(alphabet, word.text, traits)).mutation
 }
 
 fn Syntax.sense_of(self, word: Word) -> read Sense? {

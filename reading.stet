@@ -1,6 +1,7 @@
 // Splits text into words, and finds each one in the vocabulary and among the triggers.
 
-import ./grammar { Entry }
+import unicode
+import ./grammar { Entry, Kind }
 import ./letters
 import ./triggers { Triggers }
 import ./vocabulary { Vocabulary }
@@ -15,6 +16,16 @@ pub data Word {
 }
 
 pub fn Word.is_unchanging(self) -> Bool { @entry is some(entry) and entry.is_unchanging }
+
+// A word that the grammar doesn't list is taken for a noun, as most names are.
+pub fn Word.kind(self) -> Kind {
+  @entry?.kind else if @is_particle { :other } else { :noun }
+}
+
+// Only space may come between a word and the one before it, for either to affect the other.
+pub fn is_linked(words: [Word], at: Int) -> Bool {
+  0 < at < words.size and not words[at].gap.is_empty() and unicode.trim(words[at].gap).is_empty()
+}
 
 pub type Reader {
   vocabulary: read Vocabulary,

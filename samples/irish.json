@@ -111,5 +111,8 @@
       "mutation": "lenition",
       "variants": [{"spelling": "san", "starts": ["V", "fhV"]}]
     }
+  ],
+  "adjectives": [
+    {"gender": "feminine", "number": "singular", "mutation": "lenition"}
   ]
 }

@@ -30,6 +30,7 @@
     {"word": "mam", "gender": "feminine"},
     {"word": "merch", "gender": "feminine"},
     {"word": "neges", "gender": "feminine"},
+    {"word": "nos", "gender": "feminine"},
     {"word": "tref", "gender": "feminine"},
     {"word": "wythnos", "gender": "feminine"},
     {"word": "ysgol", "gender": "feminine"},
@@ -40,8 +41,10 @@
     {"word": "da", "kind": "adjective"},
     {"word": "du", "kind": "adjective"},
     {"word": "gwyn", "kind": "adjective"},
+    {"word": "hen", "kind": "adjective"},
     {"word": "llwyd", "kind": "adjective"},
     {"word": "mawr", "kind": "adjective"},
+    {"word": "prif", "kind": "adjective"},
     {"word": "braf", "kind": "adjective", "unchanging": true},
     {"word": "dau", "kind": "other", "gender": "masculine"},
     {"word": "dwy", "kind": "other", "gender": "feminine"},
@@ -108,6 +111,9 @@
     },
     {"word": "ni"},
     {"word": "ar ôl"},
+    {"word": "hen", "mutation": "soft"},
+    {"word": "prif", "mutation": "soft"},
+    {"word": "nos", "rules": [{"words": ["da"]}]},
     {"word": "pum", "rules": [{"words": ["blynedd", "blwydd"], "mutation": "nasal"}]},
     {
       "word": "y",
@@ -123,5 +129,8 @@
         {"spelling": "yr", "starts": ["V", "h"]}
       ]
     }
+  ],
+  "adjectives": [
+    {"gender": "feminine", "number": "singular", "mutation": "soft"}
   ]
 }
