@@ -5,6 +5,9 @@ pub type Error =
   | unknown_gender(Text)
   | needs_sense(Text)
   | unknown_sense(Text)
+  | bad_template(Size)  // The byte offset of the bracket.
+  | missing_value(Text)
+  | repeated_value(Text)
 
 Error is Shown {
   fn text(self) -> Text {
@@ -13,6 +16,9 @@ Error is Shown {
       :unknown_gender(word) => "the spelling depends on the gender of \"{word}\", which isn't known"
       :needs_sense(word) => "\"{word}\" has several senses, so name one, as in \"{word}:SENSE\""
       :unknown_sense(tagged) => "the grammar has no trigger \"{tagged}\""
+      :bad_template(at) => "the bracket at byte {at} doesn't start a valid slot or [word]; double it to keep it as text"
+      :missing_value(name) => "there's no value for the slot \"{name}\""
+      :repeated_value(name) => "there are two values for the slot \"{name}\""
     }
   }
 }

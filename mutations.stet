@@ -9,6 +9,7 @@ import ./grammar
 import ./phrases { Syntax }
 import ./reading { Reader }
 import ./tables { Tables }
+import ./template
 import ./vocabulary { Vocabulary }
 
 pub type Grammar = grammar.Grammar
@@ -73,9 +74,37 @@ pub fn Language.explain(self, text: Str) -> List<Decision> fails Error {
   @syntax.decide(@tables, @read_phrase(text).words)
 }
 
+// Puts values into a message, such as `Croeso i {place}!`, and mutates them to fit.
+//
+// The message's own text stays as it's written, apart from a trigger that has to suit a value.
+// `{name:unchanging}` keeps a value's spelling, and `[words]` are dictionary forms that are mutated
+// as in a phrase. A doubled bracket stands for itself.
+pub fn Language.fill(self, message: Str, values: [(Str, Str)]) -> Text fails Error {
+  var by_name = Map<Text, Text>()
+  for (name, value) in values {
+    if by_name.put(name, value) is not none { fail Error.repeated_value(name) }
+  }
+
+  var reader = @reader()
+  for piece in template.parse(message) {
+    match piece {
+      :written(text) => reader.add_text(text, :written)
+      :dictionary_forms(text) => reader.add_text(text, :dictionary_form)
+      :slot(name, is_unchanging) => {
+        value = by_name.get(name) else fail Error.missing_value(name)
+        reader.add_value(value, is_unchanging)
+      }
+    }
+  }
+
+  @spell(reader)
+}
+
+fn Language.reader(self) -> Reader { Reader(@tables, @vocabulary, @forms, @syntax.triggers) }
+
 fn Language.read_phrase(self, text: Str) -> Reader {
-  var reader = Reader(@vocabulary, @syntax.triggers)
-  reader.add_text(text)
+  var reader = @reader()
+  reader.add_text(text, :dictionary_form)
   reader
 }
 

@@ -46,6 +46,13 @@ pub fn Syntax.decide(self, tables: Tables, words: [Word]) -> List<Decision> {
 fn Syntax.adjusted(self, alphabet: Alphabet, words: [Word], at: Size, next: Str) -> Text {
   word = words[at]
   if word.is_unchanging() or not is_linked(words, at + 1) { return word.text }
+  may_change = match word.origin {
+    :dictionary_form => true
+    :written => words[at + 1].origin is :dictionary_form
+    :written_mutated => false
+  }
+
+  if not may_change { return word.text }
   sense = @sense_of(word) else return word.text
   is_after_vowel =
     is_linked(words, at) and alphabet.is_vowel(letters.last_letter(words[at - 1].text))
@@ -83,7 +90,10 @@ fn Syntax.decide_word(self, tables: Tables, words: [Word], place: Place, base: S
 // Picks the one mutation that a word takes. The trigger before it comes first, and then its noun.
 fn Syntax.choose(self, alphabet: Alphabet, words: [Word], place: Place, gender: Gender) -> Text? {
   word = words[place.at]
-  if word.is_particle or not is_linked(words, place.at) { return none }
+  if word.origin is not :dictionary_form or word.is_particle or not is_linked(words, place.at) {
+    return none
+  }
+
   traits = Traits {
     kind: word.kind(),
     gender,

@@ -1,15 +1,23 @@
 // Splits text into words, and finds each one in the vocabulary and among the triggers.
 
 import unicode
+import ./forms { Forms }
 import ./grammar { Entry, Kind }
 import ./letters
+import ./tables { Tables }
 import ./triggers { Triggers }
 import ./vocabulary { Vocabulary }
+
+pub type Origin =
+  | dictionary_form  // It takes whatever mutation its place calls for.
+  | written  // A message's own word, which is never mutated, since it may have been already.
+  | written_mutated  // The same, where it's a mutated form of its entry.
 
 // A word, or several that the grammar lists together, such as a name.
 pub data Word {
   gap: Text,  // The spaces and punctuation before it.
   text: Text,
+  origin: Origin,
   entry: Entry?,
   senses: List<Size>,  // What it could mean as a trigger.
   is_particle: Bool,   // A trigger that isn't in the vocabulary, and so is never mutated.
@@ -28,31 +36,64 @@ pub fn is_linked(words: [Word], at: Int) -> Bool {
 }
 
 pub type Reader {
+  tables: read Tables,
   vocabulary: read Vocabulary,
+  forms: read Forms,
   triggers: read Triggers,
   pub readonly words: List<Word> = [],
   pub readonly gap: Text = "",  // What has been read since the last word.
 }
 
-pub fn Reader.new(known: read Vocabulary, triggers: read Triggers) -> Reader {
-  Reader { vocabulary: known, triggers }
+pub fn Reader.new(
+  tables: read Tables,
+  known: read Vocabulary,
+  forms: read Forms,
+  triggers: read Triggers,
+) -> Reader {
+  Reader { tables, vocabulary: known, forms, triggers }
 }
 
-pub fn Reader.add_text(edit self, text: Str) {
-  var at = 0
+pub fn Reader.add_text(edit self, text: Str, origin: Origin) {
+  // An apostrophe that doesn't follow a word is an opening quotation mark.
+  follows_word = @gap.is_empty() and not @words.is_empty()
+  (quotes, _) = unicode.split_prefix_where(text, c => letters.is_apostrophe(c) and not follows_word)
+  @gap.add(quotes)
+  var at = quotes.size
   while letters.next_word(text, at) is some(next) {
     decreases text.size - at
 
     @gap.add(text[at..next.start])
-    at = next.start + @add_word(text[next.start..])
+    at = next.start + @add_word(text[next.start..], origin)
   }
 
   @gap.add(text[at..])
 }
 
+// A value is one word, however many it holds, so nothing inside it is a trigger or is mutated.
+pub fn Reader.add_value(edit self, value: Str, is_unchanging: Bool) {
+  (before, rest) = unicode.split_prefix_where(value, c => not letters.is_word_char(c))
+  (text, after) = unicode.split_suffix_where(rest, c => not letters.is_word_char(c))
+  @gap.add(before)
+  if text.is_empty() { return }
+  var entry = @vocabulary.find(text)?.entry
+  if is_unchanging {
+    entry = Entry { ..(entry else Entry { word: text }), is_unchanging }
+  }
+
+  is_particle = entry is none and @triggers.longest_match(text) > 0
+  gap = replace(edit @gap, after)
+  @words.push(Word { gap, text, origin: :dictionary_form, entry, senses: [], is_particle })
+}
+
 // Adds the word that the text starts with, and returns how much of the text that used.
-fn Reader.add_word(edit self, text: Str) -> Size {
-  var word = @identify(text[..@word_size(text)])
+fn Reader.add_word(edit self, text: Str, origin: Origin) -> Size {
+  var word = @identify(text[..@word_size(text)], origin)
+  if origin is :written and word.entry is none and not word.is_particle {
+    if @only_dictionary_form(word.text) is some(form) {
+      word = Word { ..@identify(form, :written_mutated), text: word.text }
+    }
+  }
+
   var used = word.text.size
   var sense: Str? = none
   if @triggers.has_named_sense(word.senses) and text[used..].strip_prefix(":") is some(rest) {
@@ -97,11 +138,25 @@ fn Reader.longest_match(self, text: Str) -> Size {
 }
 
 // If a name is spelled like a trigger, as Dan is like dan, a capital says which it is.
-fn Reader.identify(self, text: Str) -> Word {
+fn Reader.identify(self, text: Str, origin: Origin) -> Word {
   var entry = @vocabulary.get(text), senses = @triggers.find(text)
   if entry is some(name) and letters.is_capitalized(name.word) and not senses.is_empty() {
     if letters.is_capitalized(text) { senses = [] } else { entry = none }
   }
 
-  Word { gap: "", text, is_particle: entry is none and not senses.is_empty(), entry, senses }
+  Word {
+    gap: "",
+    text,
+    origin,
+    is_particle: entry is none and not senses.is_empty(),
+    entry,
+    senses,
+  }
+}
+
+// Lets "y gath {colour}" find the gender of cath.
+fn Reader.only_dictionary_form(self, form: Str) -> Text? {
+  candidates = @forms.candidates(@tables.form_key(form))
+  first = try candidates.first()
+  if candidates.all(each => each.word == first.word) { first.word } else { none }
 }

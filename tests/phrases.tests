@@ -10,6 +10,7 @@ test "a trigger mutates the next word and no other" {
 
 test "spaces of any kind are kept, and punctuation stops a trigger" {
   expect welsh().phrase(" i\u{a0}Bangor\n") == " i\u{a0}Fangor\n"
+  expect welsh().phrase("'i Bangor'") == "'i Fangor'"
   text = each("i, Bangor", "i 'Bangor'", "i (Bangor)", "Pen-y-pont", "", "...")
   expect welsh().phrase(text) == text
 }

@@ -1,0 +1,68 @@
+import mutations { Error, Language }
+import ./helpers { irish, welsh }
+
+// Fills the slot {x} with each value, and joins the results.
+fn fill_each(language: Language, message: Str, values: [Str]) -> Text {
+  values.map(value => language.fill(message, [("x", value)])).join(" / ")
+}
+
+test "a value is mutated, and its trigger is adjusted" {
+  expect fill_each(welsh(), `Croeso i {x}!`, ["Caerdydd", "Llanelli", "Mair"])
+    == "Croeso i Gaerdydd! / Croeso i Lanelli! / Croeso i Mair!"
+  expect fill_each(welsh(), `Byw yn:in {x}`, ["Bangor", "Gwynedd", "Aberystwyth"])
+    == "Byw ym Mangor / Byw yng Ngwynedd / Byw yn Aberystwyth"
+  expect fill_each(irish(), `Tá mé i {x}.`, ["Baile Átha Cliath", "Éirinn"])
+    == "Tá mé i mBaile Átha Cliath. / Tá mé in Éirinn."
+  expect fill_each(irish(), `mo {x}`, ["athair", "máthair"]) == "m'athair / mo mháthair"
+}
+
+test "the message's own words take no second mutation" {
+  expect welsh().fill(`O Gaerdydd i {x}, yn y dref a afal`, [("x", "Bangor")])
+    == "O Gaerdydd i Fangor, yn y dref a afal"
+}
+
+test "nothing inside a value is a trigger or markup" {
+  expect fill_each(welsh(), `i {x}`, ["Pen y Bont ar Ogwr", `Tŷ {x} [ei:her cath] ei`])
+    == `i Ben y Bont ar Ogwr / i Dŷ {x} [ei:her cath] ei`
+  expect welsh().fill(`{x} [cath]`, [("x", "i")]) == "i cath"
+}
+
+test "a value that starts with an article isn't mutated" {
+  expect irish().fill(`go {x}`, [("x", "An Daingean")]) == "go An Daingean"
+}
+
+test "a slot can mark its value as unchanging" {
+  expect fill_each(welsh(), `gan {x:unchanging}`, ["Pedr", "Bangor"]) == "gan Pedr / gan Bangor"
+  expect welsh().fill(`Ann a {x:unchanging}`, [("x", "Owen")]) == "Ann ac Owen"
+  expect welsh().fill(`{x:unchanging} [bach]`, [("x", "Cymru")]) == "Cymru fach"
+}
+
+test "bracketed words agree with a value" {
+  expect fill_each(welsh(), `Mae'r {x} [bach du] yma`, ["cath", "ci"])
+    == "Mae'r gath fach ddu yma / Mae'r ci bach du yma"
+  expect welsh().fill(`{x} [bach]`, [("x", "pont")]) fails Error.unknown_gender("pont")
+}
+
+test "a written word that's already mutated still affects a value" {
+  expect welsh().fill(`y gath fach {x}`, [("x", "du")]) == "y gath fach ddu"
+  expect welsh().fill(`y ddwy {x}`, [("x", "merch")]) == "y ddwy ferch"
+  expect welsh().fill(`dy law {x}`, [("x", "du")]) fails Error.unknown_gender("law")
+}
+
+test "a value's spaces and punctuation are kept" {
+  expect fill_each(welsh(), `i {x}.`, [" Bangor ", "'Bangor'", "", "?", "3"])
+    == "i  Fangor . / i 'Bangor'. / i . / i ?. / i 3."
+  expect welsh().fill(`i {title} {x}`, [("title", ""), ("x", "Bangor")]) == "i  Fangor"
+  expect welsh().fill(`Mae {name}'r {x}`, [("name", "Mair"), ("x", "merch")]) == "Mae Mair'r ferch"
+}
+
+test "a doubled bracket stands for itself" {
+  expect welsh().fill(`{{{x}}} [[i {x}]]`, [("x", "ci")]) == `{ci} [i gi]`
+}
+
+test "a bad message or set of values is refused" {
+  message = each(`i {x`, `i }`, `i ]`, `i {}`, `i {x:fixed}`, `i [a {x}]`, `i {x]`, `i [`)
+  expect welsh().fill(message, [("x", "ci")]) fails Error.bad_template(2)
+  expect welsh().fill(`i {y}`, [("x", "ci")]) fails Error.missing_value("y")
+  expect welsh().fill(`i {x}`, [("x", "a"), ("x", "b")]) fails Error.repeated_value("x")
+}
