@@ -1,0 +1,191 @@
+// Compares the package with a plain model of a little Welsh, which is written from the grammar
+// books and shares nothing with the code or the sample's JSON.
+
+import mutations { Entry }
+import unicode
+import ../samples
+import ./helpers { irish, welsh }
+
+type Role = trigger | masculine | feminine | adjective
+
+table Token | typed: Str | word: Str | role: Role | is_unchanging: Bool {
+  to        | "i"        | "i"       | :trigger   | false
+  also      | "a"        | "a"       | :trigger   | false
+  my        | "fy"       | "fy"      | :trigger   | false
+  her       | "ei:her"   | "ei"      | :trigger   | false
+  inside    | "yn:in"    | "yn"      | :trigger   | false
+  the       | "y"        | "y"       | :trigger   | false
+  cat       | "cath"     | "cath"    | :feminine  | false
+  garden    | "gardd"    | "gardd"   | :feminine  | false
+  hand      | "llaw"     | "llaw"    | :feminine  | false
+  sister    | "chwaer"   | "chwaer"  | :feminine  | false
+  bangor    | "Bangor"   | "Bangor"  | :feminine  | false
+  catrin    | "Catrin"   | "Catrin"  | :feminine  | true
+  dog       | "ci"       | "ci"      | :masculine | false
+  apple     | "afal"     | "afal"    | :masculine | false
+  dafydd    | "Dafydd"   | "Dafydd"  | :masculine | true
+  red       | "coch"     | "coch"    | :adjective | false
+  gray      | "llwyd"    | "llwyd"   | :adjective | false
+}
+
+table soft(word: Str) -> Str {
+  "cath"   => "gath"
+  "gardd"  => "ardd"
+  "llaw"   => "law"
+  "Bangor" => "Fangor"
+  "ci"     => "gi"
+  "coch"   => "goch"
+  "llwyd"  => "lwyd"
+  else     => word
+}
+
+table nasal(word: Str) -> Str {
+  "cath"   => "nghath"
+  "gardd"  => "ngardd"
+  "Bangor" => "Mangor"
+  "ci"     => "nghi"
+  "coch"   => "nghoch"
+  else     => word
+}
+
+table aspirate(word: Str) -> Str {
+  "cath" => "chath"
+  "ci"   => "chi"
+  "coch" => "choch"
+  else   => word
+}
+
+// Returns the role of the first word that isn't an adjective.
+fn first_role(tokens: [Token]) -> Role? {
+  tokens.first_where(each => each.role != :adjective)?.role
+}
+
+// Returns none if the word is an adjective after "y", with no noun to take a gender from.
+fn mutated(tokens: [Token], at: Int) -> Text? {
+  token = tokens[at]
+  word = token.word
+  if at == 0 or token.is_unchanging or token.role == :trigger { return word }
+  match tokens[at - 1] {
+    :to => soft(word)
+    :also => aspirate(word)
+    :my | :inside => nasal(word)
+    :her => if token == :apple { "hafal" } else { aspirate(word) }
+    :the => match first_role(tokens[at..]) else :trigger {
+      :feminine => if token == :hand { word } else { soft(word) }
+      :masculine => word
+      :trigger | :adjective => return none
+    }
+    else => {
+      agrees = token.role == :adjective and first_role(tokens[..at].reversed()) == :feminine
+      if agrees { soft(word) } else { word }
+    }
+  }
+}
+
+fn model(tokens: [Token]) -> Text? {
+  var text = ""
+  for at, token in reverse tokens {
+    var word = try mutated(tokens, at)
+    next = text.trim_start()
+    before_vowel = next.size > 0 and "aeiouy".has(next[0])
+    if token == :also and before_vowel { word = "ac" }
+    if token == :inside and next.starts_with("M") { word = "ym" }
+    if token == :inside and next.starts_with("ng") { word = "yng" }
+    if token == :the and (before_vowel or next.starts_with("h")) { word = "yr" }
+    if token == :the and at > 0 and not text.is_empty() {
+      if ["i", "a", "fy", "ei", "y", "llaw", "ci"].has(tokens[at - 1].word) { word = "'r" }
+    }
+
+    // A trigger that 'r is joined to has no next word to suit.
+    if token.role == :trigger and text.starts_with("'") and word != "'r" { word = token.word }
+    text = (if at == 0 or word == "'r" { "" } else { " " }) + word + text
+  }
+
+  text
+}
+
+fn agrees_with_model(language: mutations.Language, tokens: [Token]) -> Bool {
+  actual: Text? = language.phrase(
+    tokens.map(each => each.typed).join(" ")
+  ) catch :unknown_gender(_) {
+    none
+  }
+
+  actual == model(tokens)
+}
+
+test "every phrase of three words agrees with the model" {
+  language = welsh()
+  for a in Token.all {
+    for b in Token.all {
+      for c in Token.all { expect agrees_with_model(language, [a, b, c]) }
+    }
+  }
+}
+
+test "longer phrases agree with the model" (tokens: List<Token>) {
+  expect agrees_with_model(welsh(), tokens)
+}
+
+test "undoing lists exactly the words that mutate to a form" {
+  grammar = if each(true, false) { samples.welsh() } else { samples.irish() }
+  language = mutations.Language(grammar)
+  var forms = List<(Text, Text)>()
+  for entry in grammar.vocabulary {
+    forms.push((entry.word, entry.word))
+    for mutation in grammar.mutations {
+      forms.push((language.mutate(entry.word, mutation.name), entry.word))
+    }
+  }
+
+  for (form, _) in forms {
+    expected = forms.filter(pair => unicode.equals_no_case(pair.0, form)).map(pair => pair.1)
+    expect Set.of(language.undo(form).map(each => each.word)) == Set.of(expected)
+  }
+}
+
+test "a mutation keeps a capital, and all but the start of any text" (start: u8, rest: Text) {
+  starts = ["Caer", "Gwyr", "Llan", "Éire", "Sráid", "Fear", "Ynys", "Tŷn"]
+  name = starts[Int(start) % starts.size]
+  for grammar in [samples.welsh(), samples.irish()] {
+    language = mutations.Language(grammar)
+    for mutation in grammar.mutations {
+      form = language.mutate(name + rest, mutation.name)
+      expect form.ends_with(name[name.first_chars(2).size..] + rest)
+      expect form.trim_suffix(rest).char_list().count(unicode.is_upper) == 1
+    }
+  }
+}
+
+test "a message with no slots is never changed" (tokens: List<Token>, noise: Text) {
+  text = tokens.map(each => each.word).join(" ") + noise.replace(":", "")
+  var message = text
+  for bracket in ["\{", "}", "[", "]"] { message = message.replace(bracket, bracket + bracket) }
+  expect welsh().fill(message, []) == text
+  expect irish().fill(message, []) == text
+}
+
+test "any unchanging value is kept whole" (value: Text, token: Token) {
+  expect welsh().fill(token.typed + ` {x:unchanging}`, [("x", value)]).ends_with(value)
+  expect irish().fill(`i {x:unchanging}`, [("x", value)]).ends_with(value)
+}
+
+test "any unchanging name in the vocabulary is kept, wherever it stands" (
+  name: List<Token>,
+  before: List<Token>,
+) {
+  word = (["Pen"] + name.map(each => each.word)).join(" ")
+  language = helpers.welsh_with([Entry { word, gender: :masculine, is_unchanging: true }])
+  text = before.map(each => each.typed + " ").join("") + word
+  spelled = language.phrase(text) catch :unknown_gender(_) { return }
+  expect spelled.ends_with(word)
+}
+
+test "no text makes a call panic" (text: Text, value: Text) {
+  for language in [welsh(), irish()] {
+    _ = language.phrase("i " + text) catch _ { "" }
+    _ = language.fill(text + ` y {x} ` + text, [("x", value)]) catch _ { "" }
+    _ = language.undo(text)
+    expect language.undo_by_tables(text)[0].word == text
+  }
+}
