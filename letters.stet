@@ -52,15 +52,11 @@ pub fn strip(text: Str, start: Str) -> Str? {
   from text
 
   var end = 0
-  while key(text[..end]) != start {
-    decreases text.size - end
-
-    letter = first_letter(text[end..])
-    if letter.is_empty() or not start.starts_with(key(text[..end])) { return none }
-    end += letter.size
+  for _ in 0..start.char_list().count(c => not is_accent(c)) {
+    end += first_letter(text[end..]).size
   }
 
-  text[end..]
+  if key(text[..end]) == start { text[end..] } else { none }
 }
 
 // Returns the word that the text starts with, which is empty if there's none. A hyphen joins the

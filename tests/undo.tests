@@ -88,3 +88,8 @@ test "the tables give back any text, apart from its capitals" (
     expect candidates.any(candidate => unicode.equals_no_case(candidate.word, word))
   }
 }
+
+test "a long run of spaces is undone quickly" {
+  form = "c" + " ".repeat(200_000) + "h"
+  expect welsh().undo_by_tables(form).map(each => each.word.first_chars(2)) == ["c ", "gc"]
+}
