@@ -47,6 +47,12 @@ pub fn Language.from_json(source: [u8]) -> Language fails json.Error | GrammarEr
 
 // Applies the named mutation to a word's dictionary form, or to the first word of a name.
 pub fn Language.mutate(self, word: Str, mutation: Str) -> Text fails Error {
+  claim fails == not @tables.has(mutation)
+  claim if succeeds and @look_up(word) is some(entry) and entry.is_unchanging { result == word }
+  claim if succeeds and @look_up(word) is some(entry) and entry.resists.has(mutation) {
+    result == word
+  }
+
   if not @tables.has(mutation) { fail Error.unknown_mutation(mutation) }
   vocabulary.mutate(@tables, word, @look_up(word), mutation)
 }

@@ -28,11 +28,33 @@ pub fn Syntax.new(tables: Tables, grammar: Grammar) -> Syntax {
   }
 }
 
+// What may happen to a word, whatever the grammar and the words around it.
+spec fn is_allowed(tables: Tables, word: Word, decision: Decision) -> Bool {
+  is_name = word.entry is some(entry) and entry.is_unchanging
+  is_once = match decision.mutation {
+    none => decision.spelling == word.text
+    some(name) => tables.has(name) and decision.spelling == tables.apply(word.text, name)
+  }
+
+  (not is_name or decision.spelling == word.text)
+    and (word.origin is :dictionary_form or decision.mutation is none)
+    and (word.senses.size > 0 or is_once)
+}
+
 // Works from the end, since a trigger's spelling depends on the next word's: y + gardd is yr ardd.
 pub fn Syntax.decide(self, tables: Tables, words: [Word]) -> List<Decision> {
+  claim if succeeds {
+    result.size == words.size and every at, word in words { is_allowed(tables, word, result[at]) }
+  }
+
   heads = agreement.heads(words)
   var decisions = List<Decision>()
   for at in reverse 0..words.size {
+    invariant decisions.size == words.size - at
+    invariant every done, decision in decisions {
+      is_allowed(tables, words[words.size - 1 - done], decision)
+    }
+
     base = @adjusted(tables.alphabet, words, at, decisions.last()?.spelling else "")
     decisions.push(@decide_word(tables, words, Place { at, head: heads[at] }, base))
   }
@@ -61,6 +83,12 @@ fn Syntax.adjusted(self, alphabet: Alphabet, words: [Word], at: Size, next: Str)
 
 // Joins a trigger that has gained an apostrophe to its neighbor, as in m'athair and i'r.
 fn close_gaps(edit decisions: List<Decision>) {
+  claim decisions.size == old decisions.size
+  claim every at, decision in decisions {
+    decision.spelling == (old decisions)[at].spelling
+      and decision.mutation == (old decisions)[at].mutation
+  }
+
   for at in 1..decisions.size {
     before = decisions[at - 1]
     after = decisions[at]

@@ -42,6 +42,16 @@ pub fn Vocabulary.get(self, spelling: Str) -> Entry? {
 pub fn mutate(tables: Tables, text: Str, entry: Entry?, mutation: Str) -> Text {
   require tables.has(mutation)
 
+  claim if is_exempt(entry, mutation) {
+    result == text
+  } else {
+    result == tables.apply(text, mutation)
+  }
+
   if entry is some(known) and (known.is_unchanging or known.resists.has(mutation)) { return text }
   tables.apply(text, mutation)
+}
+
+pub spec fn is_exempt(entry: Entry?, mutation: Str) -> Bool {
+  entry is some(known) and (known.is_unchanging or known.resists.has(mutation))
 }
