@@ -12,20 +12,27 @@ pub data Candidate { word: Text, mutation: Text? }
 pub type Forms { by_key: Map<FormKey, List<Candidate>> }
 
 // The index is built by mutating, so it can't disagree with the tables or miss an exception.
-pub fn Forms.new(tables: Tables, entries: [Entry]) -> Forms {
+pub fn Forms.new(tables: Tables, known: Vocabulary, entries: [Entry]) -> Forms {
+  claim every entry in entries { result.covers(tables, known, entry.word) }
+
   var forms = Forms { by_key: Map() }
-  for entry in entries {
+  for at, entry in entries {
+    invariant every done in entries[..at] { forms.lists(tables.form_key(done.word), done.word) }
+
     forms.add(tables.form_key(entry.word), Candidate { word: entry.word, mutation: none })
   }
 
-  for entry in entries {
-    for mutation in tables.names() {
-      for spelling in spellings(entry.word) {
-        form = vocabulary.mutate(tables, spelling, entry, mutation)
-        if form != spelling {
-          forms.add(tables.form_key(form), Candidate { word: entry.word, mutation })
-        }
-      }
+  for at, entry in entries {
+    invariant every each in entries { forms.lists(tables.form_key(each.word), each.word) }
+    invariant every done in entries[..at] { forms.covers(tables, known, done.word) }
+
+    forms.add_mutations(tables, known, entry.word, entry.word)
+    for spelling in other_casings(entry.word) {
+      invariant every each in entries { forms.lists(tables.form_key(each.word), each.word) }
+      invariant every done in entries[..at + 1] { forms.covers(tables, known, done.word) }
+
+      is_same_word = known.get(spelling)?.word == entry.word
+      if is_same_word { forms.add_mutations(tables, known, entry.word, spelling) }
     }
   }
 
@@ -33,27 +40,71 @@ pub fn Forms.new(tables: Tables, entries: [Entry]) -> Forms {
 }
 
 // A capital can change more than a form's case, as in n-athair and nAthair.
-fn spellings(word: Str) -> List<Text> {
+fn other_casings(word: Str) -> List<Text> {
   lower = unicode.lower_simple(word)
-  var all: List<Text> = [word]
-  all.push_unique(Casing.title.apply(lower))
-  all.push_unique(lower)
-  all
+  [Casing.title.apply(lower), lower].filter(spelling => spelling != word)
 }
 
-fn Forms.add(edit self, key: FormKey, take candidate: Candidate) {
+fn Forms.add_mutations(edit self, tables: Tables, known: Vocabulary, word: Str, spelling: Str) {
+  claim @keeps(old self)
+  claim if word == spelling and (old self).lists(tables.form_key(word), word) {
+    @covers(tables, known, word)
+  }
+
+  names = tables.names()
+  for at, mutation in names {
+    invariant @keeps(old self)
+    invariant if word == spelling and (old self).lists(tables.form_key(word), word) {
+      every done in names[..at] {
+        @lists(tables.form_key(known.mutate(tables, word, done)), word)
+      }
+    }
+
+    form = known.mutate(tables, spelling, mutation)
+    if form != spelling { @add(tables.form_key(form), Candidate { word, mutation }) }
+  }
+}
+
+fn Forms.add(edit self, key: FormKey, candidate: Candidate) {
+  claim @lists(key, candidate.word) and @keeps(old self)
+
   _ = @by_key.get_or_insert(key, []).push_unique(candidate)
 }
 
 pub fn Forms.candidates(self, key: FormKey) -> List<Candidate> { @by_key.get(key) else [] }
 
+pub spec fn Forms.lists(self, key: FormKey, word: Str) -> Bool {
+  @by_key.get(key) is some(found) and any candidate in found { candidate.word == word }
+}
+
+// Whether the word is listed under each of its mutations.
+pub spec fn Forms.covers(self, tables: Tables, known: Vocabulary, word: Str) -> Bool {
+  every mutation in tables.names() {
+    @lists(tables.form_key(known.mutate(tables, word, mutation)), word)
+  }
+}
+
+spec fn Forms.keeps(self, earlier: Forms) -> Bool {
+  every key: FormKey, word: Text {
+    if earlier.lists(key, word) { @lists(key, word) }
+  }
+}
+
 // Runs the tables backward, and keeps each proposal that really mutates to the form.
 pub fn undo_by_tables(tables: Tables, known: Vocabulary, form: Str) -> List<Candidate> {
+  claim every candidate in result {
+    match candidate.mutation {
+      none => candidate.word == form
+      some(name) => tables.has(name)
+        and tables.form_key(known.mutate(tables, candidate.word, name)) == tables.form_key(form)
+    }
+  }
+
   key = tables.form_key(form)
   var candidates: List<Candidate> = [Candidate { word: form, mutation: none }]
   for mutation in tables.names() {
     for word in tables.proposals(form, mutation) {
-      mutated = vocabulary.mutate(tables, word, known.find(word)?.entry, mutation)
+      mutated = known.mutate(tables, word, mutation)
       if mutated != word and tables.form_key(mutated) == key {
         candidates.push_unique(Candidate { word, mutation })
       }

@@ -31,11 +31,23 @@ pub type Error = errors.Error
 pub type Language { tables: Tables, vocabulary: Vocabulary, forms: Forms, syntax: Syntax }
 
 pub fn Language.new(supplied: Grammar) -> Language fails GrammarError {
+  // Undoing any mutation of a word in the vocabulary lists that word.
+  claim if succeeds {
+    every entry in supplied.vocabulary {
+      every mutation: Text {
+        if result.mutate(entry.word, mutation) returns form {
+          any candidate in result.undo(form) { candidate.word == entry.word }
+        }
+      }
+    }
+  }
+
   tables = Tables(supplied)
+  known = Vocabulary(tables, supplied.vocabulary)
   Language {
-    vocabulary: Vocabulary(tables, supplied.vocabulary),
-    forms: Forms(tables, supplied.vocabulary),
+    forms: Forms(tables, known, supplied.vocabulary),
     syntax: Syntax(tables, supplied),
+    vocabulary: known,
     tables,
   }
 }
@@ -54,7 +66,7 @@ pub fn Language.mutate(self, word: Str, mutation: Str) -> Text fails Error {
   }
 
   if not @tables.has(mutation) { fail Error.unknown_mutation(mutation) }
-  vocabulary.mutate(@tables, word, @look_up(word), mutation)
+  @vocabulary.mutate(@tables, word, mutation)
 }
 
 // Returns the longest entry of the vocabulary that the text starts with.

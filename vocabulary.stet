@@ -38,6 +38,13 @@ pub fn Vocabulary.get(self, spelling: Str) -> Entry? {
   found.first_where(each => has_same_case(each.word, spelling)) else found.first()
 }
 
+// Applies a mutation to whichever word the text starts with.
+pub fn Vocabulary.mutate(self, tables: Tables, text: Str, mutation: Str) -> Text {
+  require tables.has(mutation)
+
+  mutate(tables, text, @find(text)?.entry, mutation)
+}
+
 // Applies a mutation unless the word's entry makes it an exception.
 pub fn mutate(tables: Tables, text: Str, entry: Entry?, mutation: Str) -> Text {
   require tables.has(mutation)
