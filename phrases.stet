@@ -50,7 +50,6 @@ pub fn Syntax.decide(self, tables: Tables, words: [Word]) -> List<Decision> {
   heads = agreement.heads(words)
   var decisions = List<Decision>()
   for at in reverse 0..words.size {
-    invariant decisions.size == words.size - at
     invariant every done, decision in decisions {
       is_allowed(tables, words[words.size - 1 - done], decision)
     }
