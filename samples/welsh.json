@@ -49,7 +49,6 @@
     {"word": "dau", "kind": "other", "gender": "masculine"},
     {"word": "dwy", "kind": "other", "gender": "feminine"},
     {"word": "tri", "kind": "other", "gender": "masculine"},
-    {"word": "gan", "kind": "other"},
     {"word": "Bangor", "gender": "feminine"},
     {"word": "Caerdydd", "gender": "feminine"},
     {"word": "Cymru", "gender": "feminine"},

@@ -25,6 +25,7 @@ test "rules look at gender, number, first sounds and the word itself" {
 
 test "a trigger is itself mutated only if it's in the vocabulary" {
   expect welsh().phrase("i dy tad") == "i dy dad"
+  expect welsh().phrase("neu gan tad") == "neu gan dad"
   expect welsh().phrase("y dwy merch a tri ci") == "y ddwy ferch a thri chi"
 }
 
