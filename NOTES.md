@@ -2,10 +2,15 @@
 
 ## Open questions
 - **Does "at most one mutation" cover a word that arrives already mutated?** In Welsh that can't be
-  told from the spelling (*gof* is a word, and also the soft form of *cof*). So the words to be
-  mutated are taken to be dictionary forms, and a message's own words are never mutated.
+  told from the spelling (*gof* is a word, and also the soft form of *cof*). So values and phrases
+  are taken to be dictionary forms, and a message's own words are never mutated. Passing *gath* as
+  a value after *i* gives *ath*.
 - **Does undoing cover words outside the vocabulary?** The spec says both "dictionary words" and
-  "always includes the original", so there is a call for each.
+  "always includes the original", so there's a call for each: `undo` and `undo_by_tables`.
+- **Should an article inside a value merge with the trigger?** A value's inside is never rewritten,
+  so *Y Bala* gives *i Y Bala* and not *i'r Bala*, and *An Fhrainc* doesn't give *sa Fhrainc*.
+- **Can one spelling have two genders,** as Welsh *gwaith* does? For now it has one entry, or two if
+  one is capitalized. A trigger with a sense of its own can cover the other meaning.
 
 ## Rules that must always hold
 1. A word takes at most one mutation.
@@ -14,3 +19,26 @@
 4. A two-letter consonant is never split: *ll* isn't *l*, and *ch* isn't *c*.
 5. Capitals follow the language's declared convention, and a name never loses its capital.
 6. Only a word's beginning and its trigger change. The rest of a name or a message is left alone.
+
+## Other rules
+- A word affects the next one only across white space. Punctuation, quotes and tags stop it.
+- A hyphen joins a word (*Pen-y-bont*), and an apostrophe starts a new one (*i* + *'r*).
+- Lookups ignore case, spacing, the shape of an apostrophe and how an accent is encoded, but not the
+  accent itself. A capital tells a name from a word or a trigger that's spelled like it (*Gwyn*).
+- The longest entry or trigger wins, unless it would take just the start of an unchanging name.
+- A word that the grammar doesn't list is taken for a singular noun of unknown gender.
+- A trigger isn't mutated unless it's in the vocabulary, and nor is an unlisted value that starts
+  with one (*An Daingean*). A trigger that's marked unchanging isn't respelled either.
+- A trigger's rules come before the rules for adjectives.
+- An adjective agrees with the noun before it, through other adjectives, or else the one after it.
+- A trigger's variant, such as *yr* or *ym*, is read as that trigger, and is respelled if need be.
+- A trigger with several senses needs one named, unless one of them has no name.
+- A message's own mutated word counts as its dictionary form if `undo` finds exactly one.
+- Initials and labels (*T. H. Parry*, *M4*, *A470*) aren't mutated. An acronym such as *BBC* is,
+  unless it's marked unchanging.
+- A word that already has a lowercase prefix before its capital (*tUisce*) isn't mutated again.
+- A word of two or more capitals and no small letters stays in capitals. A trigger that's a lone
+  capital, such as *Y*, is respelled in the case of the next word.
+- `mutate` changes nothing if its text starts with a space or punctuation.
+- An empty value passes the trigger on to the next word. A value that no slot uses is ignored.
+- Word endings never change, so the caller supplies a case form such as Irish *Éirinn*.
