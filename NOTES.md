@@ -34,11 +34,12 @@
 - A trigger's variant, such as *yr* or *ym*, is read as that trigger, and is respelled if need be.
 - A trigger with several senses needs one named, unless one of them has no name.
 - A message's own mutated word counts as its dictionary form if `undo` finds exactly one.
-- Initials and labels (*T. H. Parry*, *M4*, *A470*) aren't mutated. An acronym such as *BBC* is,
+- Initials and labels (*T. H. Parry*, *Ll Jones*, *M4*, *A470*) aren't mutated. An acronym such as *BBC* is,
   unless it's marked unchanging.
 - A word that already has a lowercase prefix before its capital (*tUisce*) isn't mutated again.
 - A word of two or more capitals and no small letters stays in capitals. A trigger that's a lone
   capital, such as *Y*, is respelled in the case of the next word.
-- `mutate` changes nothing if its text starts with a space or punctuation.
+- `mutate` changes nothing if its text starts with a space or punctuation. A grammar is refused if a
+  table lists one of those, or if a unit has a space inside it.
 - An empty value passes the trigger on to the next word. A value that no slot uses is ignored.
 - Word endings never change, so the caller supplies a case form such as Irish *Éirinn*.

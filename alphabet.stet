@@ -1,6 +1,7 @@
 // A language's vowels, and the groups of letters that it treats as one.
 
 import unicode
+import ./grammar { GrammarError }
 import ./letters
 
 pub type Alphabet { vowels: Set<Char>, units: Set<Text>, longest_unit: Size }
@@ -10,6 +11,7 @@ pub type Sound = vowel | unit(Text)
 
 pub fn Alphabet.new(vowels: Str, units: [Text]) -> Alphabet {
   keys = units.map(unit => letters.key(unit))
+  if keys.first_where(unit => unit.has(' ')) is some(unit) { fail GrammarError.not_one_word(unit) }
   Alphabet {
     vowels: Set.of(letters.key(vowels).char_list()),
     units: Set.of(keys),
@@ -24,6 +26,9 @@ pub fn Alphabet.initial(self, text: Str) -> Str {
   var end = letters.first_letter(text).size
   var longest = end
   for _ in 1..@longest_unit {
+    // A key ignores the spaces around it, so "ll " would pass for the unit ll.
+    if letters.starts_with(text, c => c.is_space()) { break }
+    if letters.starts_with(text[end..], c => c.is_space()) { break }
     end += letters.first_letter(text[end..]).size
     if @units.has(letters.key(text[..end])) { longest = end }
   }

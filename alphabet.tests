@@ -9,6 +9,17 @@ test "the initial is the longest unit, in any case" {
   expect welsh().initial("") == ""
 }
 
+test "a unit takes in no space, on either side" {
+  expect welsh().initial("Ll Jones") == "Ll"
+  expect welsh().initial("ng\u{a0}a") == "ng"
+  expect welsh().initial(" llaw") == " "
+}
+
+test "a unit can hold an apostrophe, as Breton c'h does, but not a space" {
+  expect Alphabet("a", ["ch", "c'h"]).initial("C’hoar") == "C’h"
+  expect Alphabet("a", ["c h"]) fails GrammarError.not_one_word("c h")
+}
+
 test "an accented letter is not part of a unit" { expect welsh().initial("ch\u{302}a") == "c" }
 
 test "accents don't stop a vowel from being one" {

@@ -45,6 +45,10 @@ fn new_start(text: Str) -> Text {
 
 fn Table.add(edit self, alphabet: Alphabet, initial: Str, take change: Change) {
   [sound] = alphabet.sounds(initial) else fail GrammarError.not_one_unit(initial)
+  if not letters.starts_with(initial, letters.is_word_char) {
+    fail GrammarError.not_letters(initial)
+  }
+
   if sound is :vowel and change is :replace(_) { fail GrammarError.replaces_any_vowel }
   if @changes.has(sound) { fail GrammarError.repeated(initial) }
   @changes[sound] = change
@@ -81,6 +85,7 @@ pub fn Tables.apply(self, text: Str, mutation: Str) -> Text {
 // A consonant by itself is an initial or a label, as in "T. H. Parry" and "M4". A vowel can be a
 // word, as in "Ó Briain", but not in "A470".
 fn Tables.can_change(self, initial: Str, rest: Str) -> Bool {
+  if not letters.starts_with(initial, letters.is_word_char) { return false }
   letters.starts_with(rest, unicode.is_letter)
     or (@alphabet.is_vowel(initial) and not letters.starts_with(rest, unicode.is_digit))
 }

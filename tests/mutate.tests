@@ -66,6 +66,18 @@ test "initials, labels and what isn't a word are left alone" {
   expect welsh().mutate(text, each("soft", "h-prefix")) == text
 }
 
+test "a two-letter initial is left alone too, and so are the spaces beside it" {
+  text = each("Ll Jones", "Rh\u{a0}Gwyn", "Ll. Jones", " Llanelli", "\nrhaw")
+  expect welsh().mutate(text, "soft") == text
+  expect welsh().fill(`i {x}`, [("x", "Rh Jones")]) == "i Rh Jones"
+}
+
+test "punctuation in the list of vowels doesn't take a prefix" {
+  language =
+    Language.from_json(`{"vowels": "a, e", "mutations": [{"name": "h", "prefixes": {"V": "h"}}]}`)
+  expect mutate_each(language, "afal ,afal", "h") == "hafal ,afal"
+}
+
 test "a mutated Irish word takes no second mutation" {
   language = irish()
   names = ["lenition", "eclipsis", "h-prefix", "t-prefix"]
@@ -91,6 +103,7 @@ test "a table that couldn't work is refused" {
   expect with_tables(`{"name": "a"}, {"name": "a"}`) fails GrammarError.repeated("a")
   expect with_tables(`{"name": "a", "changes": {"ll": "l"}}`) fails GrammarError.not_one_unit("ll")
   expect with_tables(`{"name": "a", "changes": {"": "l"}}`) fails GrammarError.not_one_unit("")
+  expect with_tables(`{"name": "a", "changes": {"'": "l"}}`) fails GrammarError.not_letters("'")
   expect with_tables(`{"name": "a", "changes": {"V": "h"}}`) fails GrammarError.replaces_any_vowel
   expect with_tables(`{"name": "a", "prefixes": {"c": ""}}`) fails GrammarError.not_letters("")
   expect with_tables(
