@@ -113,28 +113,43 @@ fn Reader.add_word(edit self, text: Str, origin: Origin) -> Size {
 // The longest listed spelling wins, unless it would take in just the start of an unchanging name,
 // as the trigger "ar an" would in "ar An Post".
 fn Reader.word_size(self, text: Str) -> Size {
-  size = @longest_match(text)
-  if @vocabulary.find(text) is some(found) and found.size == size and found.entry.is_unchanging {
-    return size
-  }
+  shortest = letters.first_word(text).size
+  var size = max(shortest, @longest_match(text))
+  while @end_before_split_name(text, shortest, size) is some(end) {
+    decreases size
 
-  var end = letters.first_word(text).size
-  while end < size and letters.next_word(text, end) is some(inner) {
-    decreases size - end
-
-    if @vocabulary.find(text[inner.start..]) is some(name) and name.entry.is_unchanging {
-      if inner.start + name.size > size { return @longest_match(text[..end]) }
-    }
-
-    end = inner.end
+    size = max(shortest, @longest_match(text[..end]))
   }
 
   size
 }
 
+// If an unchanging name starts inside the text's first `size` bytes and runs past them, returns
+// where the word before that name ends.
+fn Reader.end_before_split_name(self, text: Str, first_end: Size, size: Size) -> Size? {
+  if size == first_end or @unchanging_size(text[..size]) == size { return none }
+  var end = first_end
+  while end < size and letters.next_word(text, end) is some(inner) {
+    decreases size - end
+
+    if @unchanging_size(text[inner.start..]) is some(name) and inner.start + name > size {
+      return end
+    }
+
+    end = inner.end
+  }
+
+  none
+}
+
+// Returns the size of the unchanging name that the text starts with.
+fn Reader.unchanging_size(self, text: Str) -> Size? {
+  found = try @vocabulary.find(text)
+  if found.entry.is_unchanging { found.size } else { none }
+}
+
 fn Reader.longest_match(self, text: Str) -> Size {
-  listed = max(@vocabulary.find(text)?.size else 0, @triggers.longest_match(text))
-  max(listed, letters.first_word(text).size)
+  max(@vocabulary.find(text)?.size else 0, @triggers.longest_match(text))
 }
 
 // If a name is spelled like a trigger, as Dan is like dan, a capital says which it is.

@@ -43,6 +43,19 @@ test "a name is one word, and an unchanging one keeps its spelling" {
   expect language.phrase("i Pont ar Tywi") == "i Bont ar Tywi"
 }
 
+test "a trigger that gives way to one unchanging name doesn't take the start of another" {
+  var grammar = samples.welsh()
+  for word in ["Pen Coch", "Tad Du"] {
+    grammar.vocabulary.push(Entry { word, is_unchanging: true })
+  }
+
+  for word in ["i pen", "i pen coch tad"] {
+    grammar.triggers.push(Trigger { word, mutation: "soft" })
+  }
+
+  expect Language(grammar).phrase("i Pen Coch Tad Du") == "i Pen Coch Tad Du"
+}
+
 test "a sense picks one of the triggers that are spelled alike" {
   expect welsh().phrase("ei:his cath, ei:her cath, Ei:her afal") == "ei gath, ei chath, Ei hafal"
   expect welsh().phrase("ni:not cafodd, ni:not gwelodd, ni cafodd")
