@@ -23,6 +23,8 @@
 ## Other rules
 - A word affects the next one only across white space. Punctuation, quotes and tags stop it.
 - A hyphen joins a word (*Pen-y-bont*), and an apostrophe starts a new one (*i* + *'r*).
+- Text that's joined to a slot or a bracket, directly or by a hyphen, is an ending and not a trigger
+  (`{hour}am`).
 - Lookups ignore case, spacing, the shape of an apostrophe and how an accent is encoded, but not the
   accent itself. A capital tells a name from a word or a trigger that's spelled like it (*Gwyn*).
 - The longest entry or trigger wins, unless it would take just the start of an unchanging name.

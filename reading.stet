@@ -94,6 +94,7 @@ fn Reader.add_word(edit self, text: Str, origin: Origin) -> Size {
     }
   }
 
+  if @is_ending(text) { word = Word { ..word, senses: [], is_particle: false } }
   var used = word.text.size
   var sense: Str? = none
   if @triggers.has_named_sense(word.senses) and text[used..].strip_prefix(":") is some(rest) {
@@ -108,6 +109,13 @@ fn Reader.add_word(edit self, text: Str, origin: Origin) -> Size {
   word.gap = replace(edit @gap, "")
   @words.push(word)
   used
+}
+
+// Whether the text carries on the word before it, as in `{hour}am`, and so can't be a trigger.
+fn Reader.is_ending(self, text: Str) -> Bool {
+  is_joined =
+    @gap == "-" or (@gap.is_empty() and not letters.starts_with(text, letters.is_apostrophe))
+  is_joined and not @words.is_empty()
 }
 
 // The longest listed spelling wins, unless it would take in just the start of an unchanging name,

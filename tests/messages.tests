@@ -56,6 +56,13 @@ test "a value's spaces and punctuation are kept" {
   expect welsh().fill(`Mae {name}'r {x}`, [("name", "Mair"), ("x", "merch")]) == "Mae Mair'r ferch"
 }
 
+test "an ending that's joined to a value isn't a trigger" {
+  values = [("x", "Ann"), ("hour", "3"), ("nothing", ""), ("y", "afal"), ("z", "cath")]
+  expect welsh().fill(`{x}a {y}, {x}-a {y}`, values) == "Anna afal, Ann-a afal"
+  expect welsh().fill(`{hour}am {z}`, values) == "3am cath"
+  expect welsh().fill(`{nothing}a {y}, {x} {nothing}a {y}`, values) == "ac afal, Ann ac afal"
+}
+
 test "a doubled bracket stands for itself" {
   expect welsh().fill(`{{{x}}} [[i {x}]]`, [("x", "ci")]) == `{ci} [i gi]`
 }
