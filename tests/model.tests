@@ -2,9 +2,11 @@
 // books and shares nothing with the code or the sample's JSON.
 
 import mutations { Entry }
+import random
 import unicode
 import ../samples
 import ./helpers { irish, welsh }
+import ./placing { Placing, fill_words }
 
 type Role = trigger | masculine | feminine | adjective
 
@@ -82,10 +84,10 @@ fn mutated(tokens: [Token], at: Int) -> Text? {
   }
 }
 
-fn model(tokens: [Token]) -> Text? {
+fn model(tokens: [Token], placings: [Placing]) -> Text? {
   var text = ""
   for at, token in reverse tokens {
-    var word = try mutated(tokens, at)
+    var word: Text = if placings[at].may_mutate() { try mutated(tokens, at) } else { token.word }
     next = text.trim_start()
     before_vowel = next.size > 0 and "aeiouy".has(next[0])
     if token == :also and before_vowel { word = "ac" }
@@ -98,6 +100,9 @@ fn model(tokens: [Token]) -> Text? {
 
     // A trigger that 'r is joined to has no next word to suit.
     if token.role == :trigger and text.starts_with("'") and word != "'r" { word = token.word }
+
+    // Between two of a message's own words, the author has the last say.
+    if placings[at] == :written and placings.get(at + 1) == :written { word = token.word }
     text = (if at == 0 or word == "'r" { "" } else { " " }) + word + text
   }
 
@@ -111,7 +116,13 @@ fn agrees_with_model(language: mutations.Language, tokens: [Token]) -> Bool {
     none
   }
 
-  actual == model(tokens)
+  actual == model(tokens, tokens.map(_ => Placing.bracketed))
+}
+
+fn message_agrees(language: mutations.Language, words: [(Token, Placing)]) -> Bool {
+  tokens = words.map(each => each.0)
+  placings = words.map(each => if each.0.role == :trigger { each.1.for_trigger() } else { each.1 })
+  fill_words(language, tokens.map(each => each.typed), placings) == model(tokens, placings)
 }
 
 test "every phrase of three words agrees with the model" {
@@ -125,6 +136,28 @@ test "every phrase of three words agrees with the model" {
 
 test "longer phrases agree with the model" (tokens: List<Token>) {
   expect agrees_with_model(welsh(), tokens)
+}
+
+test "every message of two words agrees with the model" {
+  language = welsh()
+  first = each(Placing.all)
+  second = each(Placing.all)
+  for a in Token.all {
+    for b in Token.all { expect message_agrees(language, [(a, first), (b, second)]) }
+  }
+}
+
+// They're kept short, since a long one nearly always needs a gender that isn't known.
+test "longer messages agree with the model" (seed: u64) {
+  language = welsh()
+  var rng = random.new(seed)
+  for size in 3..10 {
+    words = List.filled_by(size, _ => {
+      (Token.all[rng.below(Token.all.size)], Placing.all[rng.below(Placing.all.size)])
+    })
+
+    expect message_agrees(language, words)
+  }
 }
 
 test "undoing lists exactly the words that mutate to a form" {

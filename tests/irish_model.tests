@@ -1,0 +1,150 @@
+// Compares phrases and messages with a plain model of a little Irish, which spells out each form
+// and shares nothing with the code or the sample's JSON.
+
+import mutations { Language }
+import random
+import ./helpers { irish }
+import ./placing { Placing, fill_words }
+
+type Role = trigger | masculine | feminine | unlisted | adjective
+
+table Token | word: Str  | role: Role | lenited: Str | eclipsed: Str | with_h: Str | with_t: Str {
+  inside    | "i"        | :trigger   | ""           | ""            | ""          | ""
+  my        | "mo"       | :trigger   | ""           | ""            | ""          | ""
+  off       | "de"       | :trigger   | ""           | ""            | ""          | ""
+  to        | "go"       | :trigger   | ""           | ""            | ""          | ""
+  her       | "a"        | :trigger   | ""           | ""            | ""          | ""
+  their     | "a"        | :trigger   | ""           | ""            | ""          | ""
+  the       | "an"       | :trigger   | ""           | ""            | ""          | ""
+  on_the    | "ar an"    | :trigger   | ""           | ""            | ""          | ""
+  in_the    | "sa"       | :trigger   | ""           | ""            | ""          | ""
+  cat       | "cat"      | :masculine | "chat"       | "gcat"        | ""          | ""
+  father    | "athair"   | :masculine | ""           | "n-athair"    | "hathair"   | "t-athair"
+  water     | "Uisce"    | :masculine | ""           | "nUisce"      | "hUisce"    | "tUisce"
+  priest    | "sagart"   | :masculine | "shagart"    | ""            | ""          | "tsagart"
+  post      | "An Post"  | :masculine | ""           | ""            | ""          | ""
+  night     | "oíche"    | :feminine  | ""           | "n-oíche"     | "hoíche"    | "t-oíche"
+  window    | "fuinneog" | :feminine  | "fhuinneog"  | "bhfuinneog"  | ""          | ""
+  street    | "Sráid"    | :feminine  | "Shráid"     | ""            | ""          | "tSráid"
+  school    | "scoil"    | :feminine  | ""           | ""            | ""          | ""
+  drink     | "deoch"    | :feminine  | "dheoch"     | "ndeoch"      | ""          | ""
+  cork      | "CORCAIGH" | :feminine  | "CHORCAIGH"  | "gCORCAIGH"   | ""          | ""
+  answer    | "freagra"  | :unlisted  | "fhreagra"   | "bhfreagra"   | ""          | ""
+  big       | "mór"      | :adjective | "mhór"       | ""            | ""          | ""
+  long      | "fada"     | :adjective | "fhada"      | "bhfada"      | ""          | ""
+}
+
+fn Token.typed(self) -> Str {
+  if self == :her { "a:her" } else if self == :their { "a:their" } else { @word }
+}
+
+fn starts_with_vowel(text: Str) -> Bool { text.size > 0 and "aeiouAEIOU".has(text[0]) }
+
+// Returns the role of the first word that isn't an adjective.
+fn first_role(tokens: [Token]) -> Role {
+  tokens.first_where(each => each.role != :adjective)?.role else :trigger
+}
+
+// Returns an empty text if the word keeps its spelling.
+fn changed(before: Token, token: Token, is_feminine: Bool) -> Str {
+  is_vowel = starts_with_vowel(token.word)
+  is_dental = token is :priest | :street | :drink
+  takes_t = is_feminine and token is :priest | :street
+  match before {
+    :inside => if is_vowel { "" } else { token.eclipsed }
+    :my | :off => token.lenited
+    :to | :her => token.with_h
+    :their => token.eclipsed
+    :the | :on_the | :in_the if takes_t => token.with_t
+    :the | :on_the | :in_the if is_dental => ""
+    :the => if is_feminine { token.lenited } else if is_vowel { token.with_t } else { "" }
+    :on_the => if is_vowel { "" } else { token.eclipsed }
+    :in_the => token.lenited
+    else => if token.role == :adjective and is_feminine { token.lenited } else { "" }
+  }
+}
+
+// Returns none if the spelling depends on a gender that isn't known.
+fn mutated(tokens: [Token], at: Int) -> Str? {
+  token = tokens[at]
+  if at == 0 { return token.word }
+  before = tokens[at - 1]
+  var role = first_role(tokens[at..])
+  if token.role == :adjective and before.role != :trigger {
+    role = first_role(tokens[..at].reversed())
+    if role == :trigger { return token.word }
+  }
+
+  form = changed(before, token, role == :feminine)
+  if role is :unlisted | :trigger and form != changed(before, token, true) { return none }
+  if form.is_empty() { token.word } else { form }
+}
+
+fn adjusted(trigger: Token, next: Str) -> Str {
+  sounds_like_vowel = starts_with_vowel(next.trim_prefix("fh"))
+  match trigger {
+    :inside if starts_with_vowel(next) => "in"
+    :my if sounds_like_vowel => "m'"
+    :off if sounds_like_vowel => "d'"
+    :in_the if sounds_like_vowel => "san"
+    else => trigger.word
+  }
+}
+
+fn model(tokens: [Token], placings: [Placing]) -> Text? {
+  var text = ""
+  for at, token in reverse tokens {
+    var word: Text = if placings[at].may_mutate() { try mutated(tokens, at) } else { token.word }
+    if token.role == :trigger and at + 1 < tokens.size {
+      if placings[at] != :written or placings[at + 1] != :written { word = adjusted(token, text) }
+    }
+
+    text = word + (if text.is_empty() or word.ends_with("'") { "" } else { " " }) + text
+  }
+
+  text
+}
+
+fn phrase_agrees(language: Language, tokens: [Token]) -> Bool {
+  text = tokens.map(each => each.typed()).join(" ")
+  actual: Text? = language.phrase(text) catch :unknown_gender(_) { none }
+  actual == model(tokens, tokens.map(_ => Placing.bracketed))
+}
+
+fn message_agrees(language: Language, words: [(Token, Placing)]) -> Bool {
+  tokens = words.map(each => each.0)
+  placings = words.map(each => if each.0.role == :trigger { each.1.for_trigger() } else { each.1 })
+  fill_words(language, tokens.map(each => each.typed()), placings) == model(tokens, placings)
+}
+
+test "every Irish phrase of three words agrees with the model" {
+  language = irish()
+  for a in Token.all {
+    for b in Token.all {
+      for c in Token.all { expect phrase_agrees(language, [a, b, c]) }
+    }
+  }
+}
+
+test "every Irish message of two words agrees with the model" {
+  language = irish()
+  first = each(Placing.all)
+  second = each(Placing.all)
+  for a in Token.all {
+    for b in Token.all { expect message_agrees(language, [(a, first), (b, second)]) }
+  }
+}
+
+// They're kept short, since a long one nearly always needs a gender that isn't known.
+test "longer Irish phrases and messages agree with the model" (seed: u64) {
+  language = irish()
+  var rng = random.new(seed)
+  for size in 3..10 {
+    words = List.filled_by(size, _ => {
+      (Token.all[rng.below(Token.all.size)], Placing.all[rng.below(Placing.all.size)])
+    })
+
+    expect phrase_agrees(language, words.map(each => each.0))
+    expect message_agrees(language, words)
+  }
+}

@@ -1,0 +1,34 @@
+// Builds messages for the models of Welsh and Irish.
+
+import mutations { Language }
+
+// The ways in which a word can get into a message.
+pub type Placing = written | bracketed | value | unchanging_value
+
+pub fn Placing.may_mutate(self) -> Bool { self is :bracketed | :value }
+
+// A value is never a trigger, so the models put a trigger in the message itself.
+pub fn Placing.for_trigger(self) -> Placing {
+  match self {
+    :written | :unchanging_value => :written
+    :bracketed | :value => :bracketed
+  }
+}
+
+// Fills a message of these words. Returns none if it's refused for want of a gender.
+pub fn fill_words(language: Language, words: [Str], placings: [Placing]) -> Text? {
+  var parts = List<Text>()
+  for at, word in words {
+    parts.push(match placings[at] {
+      :written => word
+      :bracketed => "[{word}]"
+      :value => "\{v{at}}"
+      :unchanging_value => "\{v{at}:unchanging}"
+    })
+  }
+
+  names = List.filled_by(words.size, at => "v{at}")
+  var values = List<(Str, Str)>()
+  for at, word in words { values.push((names[at], word)) }
+  language.fill(parts.join(" "), values) catch :unknown_gender(_) { none }
+}
