@@ -5,6 +5,8 @@ import ./reading { Word, is_linked }
 // Returns a position for each word. An adjective belongs to the noun before it, through any other
 // adjectives, or else to the noun after it. Any other word stands for itself.
 pub fn heads(words: [Word]) -> List<Size> {
+  claim result.size == words.size and every head in result { head < words.size }
+
   var found = List<Size>()
   for at, word in words {
     follows =

@@ -4,7 +4,7 @@ import unicode
 import ./grammar { GrammarError }
 import ./letters
 
-pub type Alphabet { vowels: Set<Char>, units: Set<Text>, longest_unit: Size }
+pub type Alphabet { vowels: Set<Char>, units: Set<Text>, longest_unit: Int }
 
 // A grammar names a unit by its letters, and any vowel by a capital V.
 pub type Sound = vowel | unit(Text)
@@ -22,6 +22,9 @@ pub fn Alphabet.new(vowels: Str, units: [Text]) -> Alphabet {
 // Returns the longest unit that the text starts with, or else its first letter.
 pub fn Alphabet.initial(self, text: Str) -> Str {
   from text
+
+  claim text.is_boundary(result.size)
+  claim if text.size > 0 { result.size > 0 }
 
   var end = letters.first_letter(text).size
   var longest = end
@@ -47,6 +50,8 @@ pub fn Alphabet.is_vowel(self, unit: Str) -> Bool {
 pub fn Alphabet.sounds(self, pattern: Str) -> List<Sound> {
   var sounds = List<Sound>(), rest = pattern
   while not rest.is_empty() {
+    decreases rest.size
+
     unit = @initial(rest)
     sounds.push(if unit == "V" { :vowel } else { :unit(letters.key(unit)) })
     rest = rest[unit.size..]

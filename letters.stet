@@ -42,9 +42,13 @@ pub fn last_letter(text: Str) -> Str {
 
 // Returns the first character together with any accents that are encoded after it.
 pub fn first_letter(text: Str) -> Str {
-  base = text.first_chars(1)
-  (accents, _) = unicode.split_prefix_where(text[base.size..], is_accent)
-  text[..base.size + accents.size]
+  claim text.starts_with(result) and text.is_boundary(result.size)
+  claim if text.size > 0 { result.size > 0 }
+
+  var rest = text
+  _ = rest.next_char()
+  (accents, _) = unicode.split_prefix_where(rest, is_accent)
+  text[..text.size - rest.size + accents.size]
 }
 
 // Returns what follows the given start, which is a key, if the text has it in any case.
@@ -83,6 +87,9 @@ pub data Span { start: Size, end: Size } where start < end
 // that offset, which is where the word before ended. Anywhere else it's a quotation mark.
 pub fn next_word(text: Str, offset: Size) -> Span? {
   require offset <= text.size, text.is_boundary(offset)
+
+  claim if result is some(word) { offset <= word.start and word.end <= text.size }
+  claim if result is some(word) { text.is_boundary(word.start) and text.is_boundary(word.end) }
 
   var start = offset
   if first_word(text[start..]).is_empty() {

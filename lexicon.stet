@@ -9,11 +9,29 @@ pub type Lexicon<Item: Owned> { by_key: Map<Text, List<Item>> }
 
 pub fn Lexicon.new() -> Lexicon<Item> { Lexicon { by_key: Map() } }
 
+// The items that are listed under a key, in the order that they were added.
+pub spec fn Lexicon.under(self, key: Str) -> [Item] {
+  items = @by_key.get(key) else return []
+  items
+}
+
+pub spec fn Lexicon.all(self, is_wanted: fn(Item) -> Bool) -> Bool {
+  every key: Text {
+    every item in @under(key) { is_wanted(item) }
+  }
+}
+
 pub fn Lexicon.add(edit self, spelling: Str, take item: Item) {
+  spec own = letters.key(spelling)
+
+  claim if succeeds { identical(@under(own), (old self).under(own) + [item]) }
+  claim every key: Text { key == own or identical(@under(key), (old self).under(key)) }
+
   if letters.first_word(spelling).is_empty() { fail GrammarError.not_words(spelling) }
   var end = 0
   while end < spelling.size {
     decreases spelling.size - end
+    invariant every key: Text { identical(@under(key), (old self).under(key)) }
 
     word = letters.next_word(spelling, end) else fail GrammarError.not_words(spelling)
     end = word.end
@@ -32,6 +50,8 @@ pub fn Lexicon.get(self, spelling: Str) -> [Item] {
 
 // Returns the size of the longest spelling, which is 0 if there's none.
 pub fn Lexicon.longest_match(self, text: Str) -> Size {
+  claim text.is_boundary(result)
+
   var end = 0, longest = 0
   while letters.next_word(text, end) is some(word) {
     decreases text.size - end

@@ -2,12 +2,15 @@
 
 pub module
 
+must only panic explicitly
+must terminate
+
 import json
 import ./errors
 import ./forms { Forms }
 import ./grammar
 import ./phrases { Syntax }
-import ./reading { Reader }
+import ./reading { Reader, has_senses_of }
 import ./tables { Tables }
 import ./template
 import ./vocabulary { Vocabulary }
@@ -29,6 +32,7 @@ pub type Error = errors.Error
 
 // A grammar that has been checked and indexed. Make one, and use it for every message.
 pub type Language { tables: Tables, vocabulary: Vocabulary, forms: Forms, syntax: Syntax }
+  claim @syntax.suits(@tables)
 
 pub fn Language.new(supplied: Grammar) -> Language fails GrammarError {
   // Undoing any mutation of a word in the vocabulary lists that word.
@@ -127,6 +131,8 @@ fn Language.read_phrase(self, text: Str) -> Reader {
 }
 
 fn Language.spell(self, reader: Reader) -> Text {
+  proved require has_senses_of(@syntax.triggers, reader.words)
+
   var text = ""
   for decision in @syntax.decide(@tables, reader.words) {
     text.add(decision.gap)

@@ -6,7 +6,7 @@ import ./alphabet { Alphabet }
 import ./errors { Error }
 import ./grammar { Gender, Grammar }
 import ./letters
-import ./reading { Word, is_linked }
+import ./reading { Word, has_senses_of, is_linked }
 import ./rules { Rules, Traits }
 import ./tables { Tables }
 import ./triggers { Sense, Triggers }
@@ -20,7 +20,14 @@ pub type Syntax { pub readonly triggers: Triggers, adjectives: Rules, default_ge
 // The positions of a word and of the word that it agrees with.
 type Place { at: Size, head: Size }
 
+// Whether there's a table for each mutation that a trigger or a rule for adjectives names.
+pub spec fn Syntax.suits(self, tables: Tables) -> Bool {
+  @triggers.suits(tables) and @adjectives.suits(tables)
+}
+
 pub fn Syntax.new(tables: Tables, grammar: Grammar) -> Syntax {
+  claim if succeeds { result.suits(tables) }
+
   Syntax {
     triggers: Triggers(tables, grammar.triggers),
     adjectives: Rules(tables, grammar.adjectives),
@@ -43,6 +50,8 @@ spec fn is_allowed(tables: Tables, word: Word, decision: Decision) -> Bool {
 
 // Works from the end, since a trigger's spelling depends on the next word's: y + gardd is yr ardd.
 pub fn Syntax.decide(self, tables: Tables, words: [Word]) -> List<Decision> {
+  proved require @suits(tables) and has_senses_of(@triggers, words)
+
   claim if succeeds {
     result.size == words.size and every at, word in words { is_allowed(tables, word, result[at]) }
   }
@@ -65,6 +74,9 @@ pub fn Syntax.decide(self, tables: Tables, words: [Word]) -> List<Decision> {
 
 // Returns the word's spelling before its own mutation, which only differs for a trigger.
 fn Syntax.adjusted(self, alphabet: Alphabet, words: [Word], at: Size, next: Str) -> Text {
+  require at < words.size
+  proved require has_senses_of(@triggers, words)
+
   word = words[at]
   if word.is_unchanging() or not is_linked(words, at + 1) { return word.text }
   may_change = match word.origin {
@@ -101,6 +113,9 @@ fn close_gaps(edit decisions: List<Decision>) {
 
 // A gender that isn't known is only refused if the spelling depends on it.
 fn Syntax.decide_word(self, tables: Tables, words: [Word], place: Place, base: Str) -> Decision {
+  require place.at < words.size, place.head < words.size
+  proved require @suits(tables) and has_senses_of(@triggers, words)
+
   word = words[place.at]
   head = words[place.head]
   gender = head.entry?.gender else @default_gender
@@ -116,6 +131,9 @@ fn Syntax.decide_word(self, tables: Tables, words: [Word], place: Place, base: S
 
 // Picks the one mutation that a word takes. The trigger before it comes first, and then its noun.
 fn Syntax.choose(self, alphabet: Alphabet, words: [Word], place: Place, gender: Gender) -> Text? {
+  require place.at < words.size, place.head < words.size
+  proved require has_senses_of(@triggers, words)
+
   word = words[place.at]
   if word.origin is not :dictionary_form or word.is_particle or not is_linked(words, place.at) {
     return none
@@ -138,11 +156,15 @@ fn Syntax.choose(self, alphabet: Alphabet, words: [Word], place: Place, gender: 
 fn Syntax.sense_of(self, word: Word) -> read Sense? {
   from self
 
+  proved require @triggers.has(word.senses)
+
   if word.senses.size > 1 { fail Error.needs_sense(word.text) }
   @triggers.sense(try word.senses.first())
 }
 
 fn spell(tables: Tables, word: Word, base: Str, choice: Text?) -> Decision {
+  proved require if choice is some(name) { tables.has(name) }
+
   unmutated = Decision { gap: word.gap, word: word.text, spelling: base, mutation: none }
   mutation = choice else return unmutated
   spelling = vocabulary.mutate(tables, base, word.entry, mutation)

@@ -35,14 +35,19 @@ pub fn is_linked(words: [Word], at: Int) -> Bool {
   0 < at < words.size and not words[at].gap.is_empty() and unicode.trim(words[at].gap).is_empty()
 }
 
+pub spec fn has_senses_of(triggers: Triggers, words: [Word]) -> Bool {
+  every word in words { triggers.has(word.senses) }
+}
+
 pub type Reader {
   tables: read Tables,
   vocabulary: read Vocabulary,
   forms: read Forms,
-  triggers: read Triggers,
+  pub readonly triggers: read Triggers,
   pub readonly words: List<Word> = [],
   pub readonly gap: Text = "",  // What has been read since the last word.
 }
+  claim has_senses_of(@triggers, @words)
 
 pub fn Reader.new(
   tables: read Tables,
@@ -63,7 +68,7 @@ pub fn Reader.add_text(edit self, text: Str, origin: Origin) {
     decreases text.size - at
 
     @gap.add(text[at..next.start])
-    at = next.start + @add_word(text[next.start..], origin)
+    at = next.start + @add_word(text[next.start..], next.end - next.start, origin)
   }
 
   @gap.add(text[at..])
@@ -85,9 +90,14 @@ pub fn Reader.add_value(edit self, value: Str, is_unchanging: Bool) {
   @words.push(Word { gap, text, origin: :dictionary_form, entry, senses: [], is_particle })
 }
 
-// Adds the word that the text starts with, and returns how much of the text that used.
-fn Reader.add_word(edit self, text: Str, origin: Origin) -> Size {
-  var word = @identify(text[..@word_size(text)], origin)
+// Adds the word that the text starts with, and returns how much of the text that used. That's at
+// least `first_size`, the size of the text's first word, and more for a name or a sense.
+fn Reader.add_word(edit self, text: Str, first_size: Size, origin: Origin) -> Size {
+  require text.is_boundary(first_size)
+
+  claim if succeeds { text.is_boundary(result) and result >= first_size }
+
+  var word = @identify(text[..@word_size(text, first_size)], origin)
   if origin is :written and word.entry is none and not word.is_particle {
     if @only_dictionary_form(word.text) is some(form) {
       word = Word { ..@identify(form, :written_mutated), text: word.text }
@@ -120,8 +130,11 @@ fn Reader.is_ending(self, text: Str) -> Bool {
 
 // The longest listed spelling wins, unless it would take in just the start of an unchanging name,
 // as the trigger "ar an" would in "ar An Post".
-fn Reader.word_size(self, text: Str) -> Size {
-  shortest = letters.first_word(text).size
+fn Reader.word_size(self, text: Str, shortest: Size) -> Size {
+  require text.is_boundary(shortest)
+
+  claim text.is_boundary(result) and result >= shortest
+
   var size = max(shortest, @longest_match(text))
   while @end_before_split_name(text, shortest, size) is some(end) {
     decreases size
@@ -135,6 +148,10 @@ fn Reader.word_size(self, text: Str) -> Size {
 // If an unchanging name starts inside the text's first `size` bytes and runs past them, returns
 // where the word before that name ends.
 fn Reader.end_before_split_name(self, text: Str, first_end: Size, size: Size) -> Size? {
+  require text.is_boundary(first_end), text.is_boundary(size)
+
+  claim if result is some(end) { first_end <= end < size and text.is_boundary(end) }
+
   if size == first_end or @unchanging_size(text[..size]) == size { return none }
   var end = first_end
   while end < size and letters.next_word(text, end) is some(inner) {
@@ -157,6 +174,8 @@ fn Reader.unchanging_size(self, text: Str) -> Size? {
 }
 
 fn Reader.longest_match(self, text: Str) -> Size {
+  claim text.is_boundary(result)
+
   max(@vocabulary.find(text)?.size else 0, @triggers.longest_match(text))
 }
 

@@ -34,7 +34,16 @@ pub data Traits { kind: Kind, gender: Gender, number: Number }
 type Checked { rule: Rule, filter: Filter }
 pub type Rules { in_order: List<Checked> }
 
+// Whether there's a table for each mutation that the rules name.
+pub spec fn Rules.suits(self, tables: Tables) -> Bool {
+  every each in @in_order {
+    if each.rule.mutation is some(name) { tables.has(name) }
+  }
+}
+
 pub fn Rules.new(tables: Tables, rules: [Rule]) -> Rules {
+  claim if succeeds { result.suits(tables) }
+
   var in_order = List<Checked>()
   for rule in rules {
     if rule.mutation is some(name) { tables.check_name(name) }

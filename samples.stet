@@ -8,9 +8,9 @@ import ./mutations { Grammar }
 const welsh_json: [u8] = embed "samples/welsh.json"
 const irish_json: [u8] = embed "samples/irish.json"
 
-pub fn welsh() -> Grammar { read_sample(welsh_json) }
-pub fn irish() -> Grammar { read_sample(irish_json) }
+// These are read when the program is built, so a bad sample stops the build.
+const welsh_grammar: Grammar = json.decode_strict<Grammar>(welsh_json)
+const irish_grammar: Grammar = json.decode_strict<Grammar>(irish_json)
 
-fn read_sample(source: [u8]) -> Grammar {
-  json.decode_strict<Grammar>(source) catch _ { panic("a sample isn't a valid grammar") }
-}
+pub fn welsh() -> Grammar { welsh_grammar }
+pub fn irish() -> Grammar { irish_grammar }

@@ -37,6 +37,8 @@ pub fn parse(template: Str) -> List<Piece> {
 
 // Returns what's between the text's first bracket and the next one, if those are a pair.
 fn enclosed(text: Str) -> Str? {
+  require text.is_boundary(1)
+
   rest = text[1..]
   size = try rest.find_in(brackets)
   if (text[0], rest[size]) is ('{', '}') | ('[', ']') { rest[..size] } else { none }

@@ -15,34 +15,54 @@ pub type Sense { word: Text, name: Text?, pub readonly rules: Rules, variants: L
 type Alternative { spelling: Text, next: Filter, only_after_vowel: Bool }
 
 pub type Triggers { senses: List<Sense>, by_spelling: Lexicon<Size> }
+  claim @by_spelling.all(id => id < @senses.size)
+
+pub spec fn Triggers.has(self, ids: [Size]) -> Bool {
+  every id in ids { id < @senses.size }
+}
+
+pub spec fn Triggers.suits(self, tables: Tables) -> Bool {
+  every sense in @senses { sense.rules.suits(tables) }
+}
 
 pub fn Triggers.new(tables: Tables, supplied: [Trigger]) -> Triggers {
-  var triggers = Triggers { senses: [], by_spelling: Lexicon.new() }
+  claim if succeeds { result.suits(tables) }
+
+  var senses = List<Sense>(), by_spelling = Lexicon<Size>.new()
   for id, trigger in supplied {
+    invariant senses.size == id and by_spelling.all(each => each < id)
+    invariant every sense in senses { sense.rules.suits(tables) }
+
     sense = Sense(tables, trigger)
-    if triggers.find(trigger.word).any(other => triggers.sense(other).name == sense.name) {
+    if by_spelling.get(trigger.word).any(other => senses[other].name == sense.name) {
       fail GrammarError.repeated(trigger.word)
     }
 
-    triggers.by_spelling.add(trigger.word, id)
-    triggers.senses.push(sense)
+    by_spelling.add(trigger.word, id)
+    senses.push(sense)
   }
 
   // A text may already use a variant, as in "yr", unless that's another trigger's own spelling.
   for id, trigger in supplied {
+    invariant by_spelling.all(each => each < supplied.size)
+
     for variant in trigger.variants {
+      invariant by_spelling.all(each => each < supplied.size)
+
       if letters.ends_with_apostrophe(variant.spelling) { continue }
       key = letters.key(variant.spelling)
       is_taken =
-        triggers.find(key).any(other => other == id or letters.key(supplied[other].word) == key)
-      if not is_taken { triggers.by_spelling.add(variant.spelling, id) }
+        by_spelling.get(key).any(other => other == id or letters.key(supplied[other].word) == key)
+      if not is_taken { by_spelling.add(variant.spelling, id) }
     }
   }
 
-  triggers
+  Triggers { senses, by_spelling }
 }
 
 fn Sense.new(tables: Tables, trigger: Trigger) -> Sense {
+  claim if succeeds { result.rules.suits(tables) }
+
   if trigger.sense is some(name) and not letters.is_one_word(name) {
     fail GrammarError.not_one_word(name)
   }
@@ -92,20 +112,34 @@ pub fn Sense.adjust(
   if is_upper { Casing.upper.apply(spelling) } else { letters.casing_of(written).apply(spelling) }
 }
 
-pub fn Triggers.sense(self, id: Size) -> read Sense { @senses[id] }
+pub fn Triggers.sense(self, id: Size) -> read Sense {
+  proved require @has([id])
+
+  @senses[id]
+}
 
 pub fn Triggers.longest_match(self, text: Str) -> Size { @by_spelling.longest_match(text) }
 
 // Returns the id of each sense that this spelling has.
-pub fn Triggers.find(self, spelling: Str) -> List<Size> { @by_spelling.get(spelling) }
+pub fn Triggers.find(self, spelling: Str) -> List<Size> {
+  claim @has(result)
+
+  @by_spelling.get(spelling)
+}
 
 pub fn Triggers.has_named_sense(self, ids: [Size]) -> Bool {
+  proved require @has(ids)
+
   ids.any(id => @sense(id).name is not none)
 }
 
 // Narrows a word's senses to the one that's named. With no name that's the unnamed one, and if it
 // has none they all remain.
 pub fn Triggers.narrow(self, word: Str, ids: [Size], name: Str?) -> List<Size> {
+  proved require @has(ids)
+
+  claim if succeeds { @has(result) }
+
   key = name.map(letters.key)
   matching = ids.filter(id => @sense(id).name == key)
   if not matching.is_empty() { return matching }
