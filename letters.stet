@@ -30,6 +30,12 @@ pub fn starts_with(text: Str, is_wanted: fn(Char) -> Bool) -> Bool {
   false
 }
 
+pub fn starts_with_letter(text: Str) -> Bool { starts_with(text, unicode.is_letter) }
+
+pub fn starts_with_word_char(text: Str) -> Bool { starts_with(text, is_word_char) }
+
+pub fn starts_with_space(text: Str) -> Bool { starts_with(text, c => c.is_space()) }
+
 pub fn ends_with_apostrophe(text: Str) -> Bool { text.ends_with("'") or text.ends_with("’") }
 
 // Returns the last character together with any accents that are encoded after it.
@@ -40,15 +46,36 @@ pub fn last_letter(text: Str) -> Str {
   text[rest.size..]
 }
 
+fn first_char(text: Str) -> Str {
+  claim text.starts_with(result) and text.is_boundary(result.size)
+  claim if text.size > 0 { result.size > 0 }
+  claim utf8_chars(result).size == min(1, text.size)
+
+  var rest = text
+  _ = rest.next_char()
+  text[..text.size - rest.size]
+}
+
 // Returns the first character together with any accents that are encoded after it.
 pub fn first_letter(text: Str) -> Str {
   claim text.starts_with(result) and text.is_boundary(result.size)
   claim if text.size > 0 { result.size > 0 }
+  claim result.size >= first_char(text).size
 
-  var rest = text
-  _ = rest.next_char()
-  (accents, _) = unicode.split_prefix_where(rest, is_accent)
-  text[..text.size - rest.size + accents.size]
+  base = first_char(text)
+  (accents, _) = unicode.split_prefix_where(text[base.size..], is_accent)
+  text[..base.size + accents.size]
+}
+
+// The size of the text's first `count` letters, or none if there's a space among them.
+pub spec fn run_size(text: Str, count: Int) -> Int? {
+  decreases count
+
+  claim if result is some(size) { text.is_boundary(size) }
+
+  if count <= 0 { return 0 }
+  before = try run_size(text, count - 1)
+  if starts_with_space(text[before..]) { none } else { before + first_letter(text[before..]).size }
 }
 
 // Returns what follows the given start, which is a key, if the text has it in any case.
@@ -105,6 +132,17 @@ pub fn is_capitalized(text: Str) -> Bool { starts_with(text, unicode.is_upper) }
 
 // Only the first word counts, and a lone capital is taken to be a title.
 pub fn casing_of(text: Str) -> Casing {
+  spec word = first_word(text).char_list()
+
+  claim (result is :lower) == not is_capitalized(text)
+  claim if result is :upper {
+    word.count(unicode.is_upper) >= 2 and not word.any(unicode.is_lower)
+  }
+
+  claim if result is :title {
+    word.count(unicode.is_upper) < 2 or word.any(unicode.is_lower)
+  }
+
   if not is_capitalized(text) { return :lower }
   chars = first_word(text).char_list()
   if chars.count(unicode.is_upper) >= 2 and not chars.any(unicode.is_lower) {
@@ -116,10 +154,25 @@ pub fn casing_of(text: Str) -> Casing {
 
 // Gives lowercase text this casing.
 pub fn Casing.apply(self, text: Str) -> Text {
+  spec chars = text.char_list()
+
+  // A title has a capital in its first place, and the rest as it was.
+  claim match self {
+    :lower => result == text
+    :title => utf8_chars(result)
+      == chars.first_items(1).map(c => Int(unicode.upper_char(c)))
+        + utf8_chars(text)[min(1, chars.size)..]
+    :upper => utf8_chars(result) == chars.map(c => Int(unicode.upper_char(c)))
+  }
+
+  claim if text.size > 0 { result.size > 0 }
+
   match self {
     :lower => text
     :title => {
-      first = text.first_chars(1)
+      first = first_char(text)
+      proof utf8_chars_cut(text, first.size)
+      proof utf8_chars_join(capitals(first), text[first.size..])
       capitals(first) + text[first.size..]
     }
     :upper => capitals(text)
@@ -127,8 +180,15 @@ pub fn Casing.apply(self, text: Str) -> Text {
 }
 
 pub fn uncapitalized(text: Str) -> Text {
-  first = text.first_chars(1)
+  claim result.ends_with(text[first_letter(text).size..])
+
+  first = first_char(text)
   unicode.lower_simple(first) + text[first.size..]
 }
 
-fn capitals(text: Str) -> Text { Text.from_chars(text.char_list().map(unicode.upper_char)) }
+fn capitals(text: Str) -> Text {
+  claim utf8_chars(result) == text.char_list().map(c => Int(unicode.upper_char(c)))
+  claim if text.size > 0 { result.size > 0 }
+
+  Text.from_chars(text.char_list().map(unicode.upper_char))
+}

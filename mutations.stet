@@ -35,6 +35,8 @@ pub type Language { tables: Tables, vocabulary: Vocabulary, forms: Forms, syntax
   claim @syntax.suits(@tables)
 
 pub fn Language.new(supplied: Grammar) -> Language fails GrammarError {
+  claim if succeeds { result.tables.follows(supplied) }
+
   // Undoing any mutation of a word in the vocabulary lists that word.
   claim if succeeds {
     every entry in supplied.vocabulary {
@@ -67,6 +69,10 @@ pub fn Language.mutate(self, word: Str, mutation: Str) -> Text fails Error {
   claim if succeeds and @look_up(word) is some(entry) and entry.is_unchanging { result == word }
   claim if succeeds and @look_up(word) is some(entry) and entry.resists.has(mutation) {
     result == word
+  }
+
+  claim if succeeds and not vocabulary.is_exempt(@look_up(word), mutation) {
+    result == @tables.apply(word, mutation)
   }
 
   if not @tables.has(mutation) { fail Error.unknown_mutation(mutation) }

@@ -10,10 +10,41 @@ type Table { changes: Map<Sound, Change> }
 
 pub type Tables { pub readonly alphabet: Alphabet, capitals: Capitals, by_name: Map<Text, Table> }
 
+// Whether these are the grammar's own units, capitals and tables.
+pub spec fn Tables.follows(self, grammar: Grammar) -> Bool {
+  @capitals == grammar.capitals
+    and every key: Text {
+      @alphabet.has_unit(key) == grammar.units.any(unit => letters.key(unit) == key)
+    }
+    and every mutation in grammar.mutations {
+      @by_name.get(mutation.name) is some(table) and table.follows(mutation)
+    }
+    and every name, _ in @by_name { grammar.mutations.any(mutation => mutation.name == name) }
+}
+
+// Whether the table has each of the mutation's rows, and no others.
+spec fn Table.follows(self, mutation: Mutation) -> Bool {
+  every initial, start in mutation.changes { @has_row(initial, :replace(letters.key(start))) }
+    and every initial, start in mutation.prefixes { @has_row(initial, :prefix(letters.key(start))) }
+    and @changes.size == mutation.changes.size + mutation.prefixes.size
+}
+
+spec fn Table.has_row(self, initial: Str, change: Change) -> Bool {
+  @changes.get(Sound.of(initial)) == change
+}
+
 pub fn Tables.new(grammar: Grammar) -> Tables {
+  claim if succeeds { result.follows(grammar) }
+
   alphabet = Alphabet(grammar.vowels, grammar.units)
   var by_name = Map<Text, Table>()
-  for mutation in grammar.mutations {
+  for at, mutation in grammar.mutations {
+    invariant every done in grammar.mutations[..at] {
+      by_name.get(done.name) is some(table) and table.follows(done)
+    }
+
+    invariant every name, _ in by_name { grammar.mutations.any(each => each.name == name) }
+
     if by_name.has(mutation.name) { fail GrammarError.repeated(mutation.name) }
     by_name[mutation.name] = Table(alphabet, mutation)
   }
@@ -22,33 +53,53 @@ pub fn Tables.new(grammar: Grammar) -> Tables {
 }
 
 fn Table.new(alphabet: Alphabet, mutation: Mutation) -> Table {
+  claim if succeeds { result.follows(mutation) }
+
   var table = Table { changes: Map() }
-  for initial, replacement in mutation.changes {
-    table.add(
-      alphabet,
-      initial,
-      :replace(if replacement.is_empty() { "" } else { new_start(replacement) }),
-    )
+  for initial, start in mutation.changes {
+    invariant table.changes.size + _rest.size() == mutation.changes.size
+    invariant every done, its_start in mutation.changes {
+      _rest.has(done) or table.has_row(done, :replace(letters.key(its_start)))
+    }
+
+    if not start.is_empty() { check_start(start) }
+    table.add(alphabet, initial, :replace(letters.key(start)))
   }
 
-  for initial, prefix in mutation.prefixes {
-    table.add(alphabet, initial, :prefix(new_start(prefix)))
+  for initial, start in mutation.prefixes {
+    invariant table.changes.size + _rest.size() == mutation.changes.size + mutation.prefixes.size
+    invariant every done, its_start in mutation.changes {
+      table.has_row(done, :replace(letters.key(its_start)))
+    }
+
+    invariant every done, its_start in mutation.prefixes {
+      _rest.has(done) or table.has_row(done, :prefix(letters.key(its_start)))
+    }
+
+    check_start(start)
+    table.add(alphabet, initial, :prefix(letters.key(start)))
   }
 
   table
 }
 
-fn new_start(text: Str) -> Text {
-  if not letters.starts_with(text, unicode.is_letter) { fail GrammarError.not_letters(text) }
-  letters.key(text)
+fn check_start(text: Str) {
+  if not letters.starts_with_letter(text) { fail GrammarError.not_letters(text) }
 }
 
 fn Table.add(edit self, alphabet: Alphabet, initial: Str, take change: Change) {
-  [sound] = alphabet.sounds(initial) else fail GrammarError.not_one_unit(initial)
-  if not letters.starts_with(initial, letters.is_word_char) {
-    fail GrammarError.not_letters(initial)
+  claim if succeeds {
+    @has_row(initial, change) and @changes.size == old @changes.size + 1
   }
 
+  claim every sound, earlier in old @changes { @changes.get(sound) == earlier }
+
+  if initial.is_empty() or alphabet.initial(initial) != initial {
+    fail GrammarError.not_one_unit(initial)
+  }
+
+  if not letters.starts_with_word_char(initial) { fail GrammarError.not_letters(initial) }
+  sound = Sound.of(initial)
   if sound is :vowel and change is :replace(_) { fail GrammarError.replaces_any_vowel }
   if @changes.has(sound) { fail GrammarError.repeated(initial) }
   @changes[sound] = change
@@ -68,38 +119,95 @@ pub fn Tables.check_name(self, mutation: Str) {
   if not @has(mutation) { fail GrammarError.unknown_mutation(mutation) }
 }
 
+// The change that the mutation makes to this text, if it makes one.
+spec fn Tables.change(self, text: Str, mutation: Str) -> Change? {
+  initial = @alphabet.initial(text)
+  if not @can_change(text, initial, text[initial.size..]) or @has_lowercase_prefix(text) {
+    return none
+  }
+
+  rows = (try @by_name.get(mutation)).changes
+  if rows.get(Sound.unit(letters.key(initial))) is some(own) { return own }
+  if @alphabet.is_vowel(initial) { rows.get(Sound.vowel) } else { none }
+}
+
 // Changes the text's first unit as the table says, whatever the word is.
 pub fn Tables.apply(self, text: Str, mutation: Str) -> Text {
   require @has(mutation)
 
+  spec after = text[@alphabet.initial(text).size..]
+  spec casing = letters.casing_of(text)
+  spec row = @change(text, mutation)
+
+  // The whole unit is replaced or given a prefix, and the new start is in the word's case.
+  claim if row is none { result == text }
+  claim if row is some(:replace(start)) and not start.is_empty() {
+    result == casing.apply(start) + after
+  }
+
+  claim if row is some(:prefix(start)) and casing is :lower { result == start + text }
+
+  // A dropped unit hands its capital on, and is kept if it's the whole word.
+  claim if row is some(:replace(start)) and start.is_empty() {
+    result
+      == if not letters.starts_with_letter(after) {
+        text
+      } else if casing is :title {
+        casing.apply(after)
+      } else {
+        after
+      }
+  }
+
+  // Before a capital, a prefix stays lowercase or takes the capital, as the grammar declares.
+  claim if row is some(:prefix(prefix)) and casing is not :lower {
+    start = @before_capital(prefix)
+    result
+      == if @capitals.prefixes_stay_lowercase {
+        start + text
+      } else if casing is :title {
+        casing.apply(start) + letters.uncapitalized(text)
+      } else {
+        casing.apply(start) + text
+      }
+  }
+
+  // Whatever the tables say, the rest of the text survives, and only a word changes.
+  claim result.ends_with(after) or result == Casing.title.apply(after)
+  claim text.is_empty() or not result.is_empty()
+  claim letters.starts_with_word_char(text) or result == text
+
   initial = @alphabet.initial(text)
   rest = text[initial.size..]
-  if not @can_change(initial, rest) or @has_lowercase_prefix(text) { return text }
+  if not @can_change(text, initial, rest) or @has_lowercase_prefix(text) { return text }
   change = @by_name[mutation].change_for(@alphabet, initial) else return text
   match change {
-    :replace(start) => replaced(initial, start, rest)
+    :replace(start) => replaced(text, start, rest)
     :prefix(start) => @prefixed(start, text)
   }
 }
 
 // A consonant by itself is an initial or a label, as in "T. H. Parry" and "M4". A vowel can be a
 // word, as in "Ó Briain", but not in "A470".
-fn Tables.can_change(self, initial: Str, rest: Str) -> Bool {
-  if not letters.starts_with(initial, letters.is_word_char) { return false }
-  letters.starts_with(rest, unicode.is_letter)
+fn Tables.can_change(self, text: Str, initial: Str, rest: Str) -> Bool {
+  if not letters.starts_with_word_char(text) { return false }
+  letters.starts_with_letter(rest)
     or (@alphabet.is_vowel(initial) and not letters.starts_with(rest, unicode.is_digit))
 }
 
-fn replaced(initial: Str, start: Str, rest: Str) -> Text {
-  casing = letters.casing_of(initial + rest)
+fn replaced(text: Str, start: Str, rest: Str) -> Text {
+  casing = letters.casing_of(text)
   if not start.is_empty() { return casing.apply(start) + rest }
 
   // No word vanishes.
-  if not letters.starts_with(rest, unicode.is_letter) { return initial + rest }
+  if not letters.starts_with_letter(rest) { return text }
   if casing is :title { casing.apply(rest) } else { rest }
 }
 
 fn Tables.prefixed(self, prefix: Str, word: Str) -> Text {
+  claim result.ends_with(word[letters.first_letter(word).size..])
+  claim word.is_empty() or not result.is_empty()
+
   casing = letters.casing_of(word)
   if casing is :lower { return prefix + word }
   start = @before_capital(prefix)
