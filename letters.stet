@@ -36,6 +36,8 @@ pub fn starts_with_word_char(text: Str) -> Bool { starts_with(text, is_word_char
 
 pub fn starts_with_space(text: Str) -> Bool { starts_with(text, c => c.is_space()) }
 
+pub fn starts_with_apostrophe(text: Str) -> Bool { starts_with(text, is_apostrophe) }
+
 pub fn ends_with_apostrophe(text: Str) -> Bool { text.ends_with("'") or text.ends_with("’") }
 
 // Returns the last character together with any accents that are encoded after it.
@@ -93,7 +95,7 @@ pub fn strip(text: Str, start: Str) -> Str? {
 // Returns the word that the text starts with, which is empty if there's none. A hyphen joins the
 // parts of a word, as in Pen-y-bont, and an apostrophe starts a new one, as in i'r.
 pub fn first_word(text: Str) -> Str {
-  var end = if starts_with(text, is_apostrophe) { text.first_chars(1).size } else { 0 }
+  var end = if starts_with_apostrophe(text) { text.first_chars(1).size } else { 0 }
   if not starts_with(text[end..], is_word_char) { return "" }
   loop {
     decreases text.size - end

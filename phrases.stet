@@ -35,32 +35,88 @@ pub fn Syntax.new(tables: Tables, grammar: Grammar) -> Syntax {
   }
 }
 
-// What may happen to a word, whatever the grammar and the words around it.
-spec fn is_allowed(tables: Tables, word: Word, decision: Decision) -> Bool {
-  is_name = word.entry is some(entry) and entry.is_unchanging
-  is_once = match decision.mutation {
-    none => decision.spelling == word.text
-    some(name) => tables.has(name) and decision.spelling == tables.apply(word.text, name)
+// What may happen to the words, whatever the grammar's rules choose.
+pub spec fn Syntax.allows(self, tables: Tables, words: [Word], decisions: [Decision]) -> Bool {
+  decisions.size == words.size and every at, word in words {
+    decisions[at].word == word.text
+      and @is_allowed(tables, words, at, decisions[at].spelling, decisions[at].mutation)
+      and (decisions[at].gap == word.gap
+        or (decisions[at].gap == "" and may_close(decisions, at, word.gap)))
   }
+}
 
-  (not is_name or decision.spelling == word.text)
-    and (word.origin is :dictionary_form or decision.mutation is none)
-    and (word.senses.size > 0 or is_once)
+// A word keeps its spelling or takes one mutation, and a trigger may first be respelled.
+spec fn Syntax.is_allowed(
+  self,
+  tables: Tables,
+  words: [Word],
+  at: Int,
+  spelling: Str,
+  mutation: Text?,
+) -> Bool {
+  0 <= at < words.size and any base: Text {
+    @may_start_as(words, at, base) and match mutation {
+      none => spelling == base
+      some(name) =>
+        may_take(words, at, name) and tables.has(name) and spelling == tables.apply(base, name)
+    }
+  }
+}
+
+// A message's own trigger is only respelled to suit a value or a bracketed word.
+spec fn Syntax.may_start_as(self, words: [Word], at: Int, base: Str) -> Bool {
+  word = words.get(at) else return false
+  if base == word.text { return true }
+  if word.is_unchanging() or word.senses.size != 1 or not is_linked(words, at + 1) { return false }
+  @triggers.can_spell(word.senses[0], base)
+    and (word.origin is :dictionary_form
+      or (word.origin is :written and words[at + 1].origin is :dictionary_form))
+}
+
+spec fn may_take(words: [Word], at: Int, mutation: Str) -> Bool {
+  is_linked(words, at)
+    and words[at].origin is :dictionary_form
+    and not words[at].is_particle
+    and not vocabulary.is_exempt(words[at].entry, mutation)
+}
+
+// Only space is lost, and only to an apostrophe that one of the two words has gained.
+spec fn may_close(decisions: [Decision], at: Int, gap: Str) -> Bool {
+  if not 0 < at < decisions.size or not unicode.trim(gap).is_empty() { return false }
+  (before, after) = (decisions[at - 1], decisions[at])
+  (before.spelling != before.word and letters.ends_with_apostrophe(before.spelling))
+    or (after.spelling != after.word and letters.starts_with_apostrophe(after.spelling))
 }
 
 // Works from the end, since a trigger's spelling depends on the next word's: y + gardd is yr ardd.
 pub fn Syntax.decide(self, tables: Tables, words: [Word]) -> List<Decision> {
   proved require @suits(tables) and has_senses_of(@triggers, words)
 
+  claim if succeeds { @allows(tables, words, result) }
+
+  // An unchanging name keeps its spelling.
   claim if succeeds {
-    result.size == words.size and every at, word in words { is_allowed(tables, word, result[at]) }
+    every at, word in words {
+      if word.is_unchanging() { result[at].spelling == word.text }
+    }
+  }
+
+  // So does a message's own word, unless the next one is a value or is in brackets.
+  claim if succeeds {
+    every at, word in words {
+      is_before_form = words.get(at + 1)?.origin is some(:dictionary_form)
+      word.origin is :dictionary_form or is_before_form or result[at].spelling == word.text
+    }
   }
 
   heads = agreement.heads(words)
   var decisions = List<Decision>()
   for at in reverse 0..words.size {
     invariant every done, decision in decisions {
-      is_allowed(tables, words[words.size - 1 - done], decision)
+      place = words.size - 1 - done
+      decision.gap == words[place].gap
+        and decision.word == words[place].text
+        and @is_allowed(tables, words, place, decision.spelling, decision.mutation)
     }
 
     base = @adjusted(tables.alphabet, words, at, decisions.last()?.spelling else "")
@@ -76,6 +132,8 @@ pub fn Syntax.decide(self, tables: Tables, words: [Word]) -> List<Decision> {
 fn Syntax.adjusted(self, alphabet: Alphabet, words: [Word], at: Size, next: Str) -> Text {
   require at < words.size
   proved require has_senses_of(@triggers, words)
+
+  claim if succeeds { @may_start_as(words, at, result) }
 
   word = words[at]
   if word.is_unchanging() or not is_linked(words, at + 1) { return word.text }
@@ -98,6 +156,12 @@ fn close_gaps(edit decisions: List<Decision>) {
   claim every at, decision in decisions {
     decision.spelling == (old decisions)[at].spelling
       and decision.mutation == (old decisions)[at].mutation
+      and decision.word == (old decisions)[at].word
+  }
+
+  claim every at, decision in old decisions {
+    decisions[at].gap == decision.gap
+      or (decisions[at].gap == "" and may_close(old decisions, at, decision.gap))
   }
 
   for at in 1..decisions.size {
@@ -105,8 +169,7 @@ fn close_gaps(edit decisions: List<Decision>) {
     after = decisions[at]
     joins = (letters.ends_with_apostrophe(before.spelling)
         and not letters.ends_with_apostrophe(before.word))
-      or (after.spelling != after.word
-        and letters.starts_with(after.spelling, letters.is_apostrophe))
+      or (after.spelling != after.word and letters.starts_with_apostrophe(after.spelling))
     if joins and unicode.trim(after.gap).is_empty() { decisions[at].gap = "" }
   }
 }
@@ -115,6 +178,14 @@ fn close_gaps(edit decisions: List<Decision>) {
 fn Syntax.decide_word(self, tables: Tables, words: [Word], place: Place, base: Str) -> Decision {
   require place.at < words.size, place.head < words.size
   proved require @suits(tables) and has_senses_of(@triggers, words)
+
+  claim if succeeds {
+    result.gap == words[place.at].gap and result.word == words[place.at].text
+  }
+
+  claim if succeeds and @may_start_as(words, place.at, base) {
+    @is_allowed(tables, words, place.at, result.spelling, result.mutation)
+  }
 
   word = words[place.at]
   head = words[place.head]

@@ -123,8 +123,7 @@ fn Reader.add_word(edit self, text: Str, first_size: Size, origin: Origin) -> Si
 
 // Whether the text carries on the word before it, as in `{hour}am`, and so can't be a trigger.
 fn Reader.is_ending(self, text: Str) -> Bool {
-  is_joined =
-    @gap == "-" or (@gap.is_empty() and not letters.starts_with(text, letters.is_apostrophe))
+  is_joined = @gap == "-" or (@gap.is_empty() and not letters.starts_with_apostrophe(text))
   is_joined and not @words.is_empty()
 }
 

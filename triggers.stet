@@ -21,6 +21,10 @@ pub spec fn Triggers.has(self, ids: [Size]) -> Bool {
   every id in ids { id < @senses.size }
 }
 
+pub spec fn Triggers.can_spell(self, id: Size, text: Str) -> Bool {
+  id < @senses.size and @senses[id].can_be_spelled(text)
+}
+
 pub spec fn Triggers.suits(self, tables: Tables) -> Bool {
   every sense in @senses { sense.rules.suits(tables) }
 }
@@ -89,6 +93,14 @@ fn Alternative.new(alphabet: Alphabet, variant: Variant) -> Alternative {
   }
 }
 
+// Whether the text is this trigger's own spelling or one of its variants, in some case.
+pub spec fn Sense.can_be_spelled(self, text: Str) -> Bool {
+  any casing: Casing {
+    text == casing.apply(@word)
+      or any variant in @variants { text == casing.apply(variant.spelling) }
+  }
+}
+
 // Respells the trigger, keeping its capitals, to suit the next word's final spelling.
 pub fn Sense.adjust(
   self,
@@ -97,8 +109,10 @@ pub fn Sense.adjust(
   is_after_vowel: Bool,
   next: Str,
 ) -> Text {
+  claim result == written or @can_be_spelled(result)
+
   // It's already joined to the word before, as 'r is.
-  if letters.starts_with(written, letters.is_apostrophe) { return written }
+  if letters.starts_with_apostrophe(written) { return written }
   variant = @variants.first_where(each => {
     (is_after_vowel or not each.only_after_vowel) and each.next.accepts(alphabet, next)
   })
