@@ -35,7 +35,32 @@ pub type Language { tables: Tables, vocabulary: Vocabulary, forms: Forms, syntax
   claim @syntax.suits(@tables)
 
 pub fn Language.new(supplied: Grammar) -> Language fails GrammarError {
-  claim if succeeds { result.tables.follows(supplied) }
+  claim if succeeds {
+    result.tables.follows(supplied) and result.syntax.triggers.follows(supplied.triggers)
+  }
+
+  // Each of the vocabulary's words is found, and one that's marked unchanging is never mutated.
+  claim if succeeds {
+    every entry in supplied.vocabulary {
+      if result.look_up(entry.word) returns found { found == entry }
+    }
+  }
+
+  claim if succeeds {
+    every entry in supplied.vocabulary {
+      if result.vocabulary.get(entry.word) returns found { found == entry }
+    }
+  }
+
+  claim if succeeds {
+    every entry in supplied.vocabulary {
+      every mutation: Text {
+        if entry.is_unchanging and result.mutate(entry.word, mutation) returns form {
+          form == entry.word
+        }
+      }
+    }
+  }
 
   // Undoing any mutation of a word in the vocabulary lists that word.
   claim if succeeds {

@@ -26,7 +26,9 @@ pub spec fn Syntax.suits(self, tables: Tables) -> Bool {
 }
 
 pub fn Syntax.new(tables: Tables, grammar: Grammar) -> Syntax {
-  claim if succeeds { result.suits(tables) }
+  claim if succeeds {
+    result.suits(tables) and result.triggers.follows(grammar.triggers)
+  }
 
   Syntax {
     triggers: Triggers(tables, grammar.triggers),

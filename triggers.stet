@@ -25,17 +25,44 @@ pub spec fn Triggers.can_spell(self, id: Size, text: Str) -> Bool {
   id < @senses.size and @senses[id].can_be_spelled(text)
 }
 
+// Whether each sense has its trigger's spellings, and is only found by one of those.
+pub spec fn Triggers.follows(self, supplied: [Trigger]) -> Bool {
+  @senses.size == supplied.size
+    and every id, trigger in supplied { @senses[id].is_spelled_as(trigger) }
+    and finds_own_spellings(@by_spelling, supplied)
+}
+
+spec fn Sense.is_spelled_as(self, trigger: Trigger) -> Bool {
+  @word == unicode.lower_simple(trigger.word)
+    and @variants.size == trigger.variants.size
+    and every at, variant in trigger.variants {
+      @variants[at].spelling == unicode.lower_simple(variant.spelling)
+    }
+}
+
+spec fn finds_own_spellings(by_spelling: Lexicon<Size>, supplied: [Trigger]) -> Bool {
+  every key: Text {
+    every id in by_spelling.under(key) {
+      supplied.get(id) is some(trigger)
+        and (letters.key(trigger.word) == key
+          or any variant in trigger.variants { letters.key(variant.spelling) == key })
+    }
+  }
+}
+
 pub spec fn Triggers.suits(self, tables: Tables) -> Bool {
   every sense in @senses { sense.rules.suits(tables) }
 }
 
 pub fn Triggers.new(tables: Tables, supplied: [Trigger]) -> Triggers {
-  claim if succeeds { result.suits(tables) }
+  claim if succeeds { result.suits(tables) and result.follows(supplied) }
 
   var senses = List<Sense>(), by_spelling = Lexicon<Size>.new()
   for id, trigger in supplied {
     invariant senses.size == id and by_spelling.all(each => each < id)
     invariant every sense in senses { sense.rules.suits(tables) }
+    invariant every at, sense in senses { sense.is_spelled_as(supplied[at]) }
+    invariant finds_own_spellings(by_spelling, supplied)
 
     sense = Sense(tables, trigger)
     if by_spelling.get(trigger.word).any(other => senses[other].name == sense.name) {
@@ -48,10 +75,10 @@ pub fn Triggers.new(tables: Tables, supplied: [Trigger]) -> Triggers {
 
   // A text may already use a variant, as in "yr", unless that's another trigger's own spelling.
   for id, trigger in supplied {
-    invariant by_spelling.all(each => each < supplied.size)
+    invariant finds_own_spellings(by_spelling, supplied)
 
     for variant in trigger.variants {
-      invariant by_spelling.all(each => each < supplied.size)
+      invariant finds_own_spellings(by_spelling, supplied)
 
       if letters.ends_with_apostrophe(variant.spelling) { continue }
       key = letters.key(variant.spelling)
@@ -65,7 +92,7 @@ pub fn Triggers.new(tables: Tables, supplied: [Trigger]) -> Triggers {
 }
 
 fn Sense.new(tables: Tables, trigger: Trigger) -> Sense {
-  claim if succeeds { result.rules.suits(tables) }
+  claim if succeeds { result.rules.suits(tables) and result.is_spelled_as(trigger) }
 
   if trigger.sense is some(name) and not letters.is_one_word(name) {
     fail GrammarError.not_one_word(name)
@@ -73,15 +100,27 @@ fn Sense.new(tables: Tables, trigger: Trigger) -> Sense {
 
   var rules = copy trigger.rules
   if trigger.mutation is some(mutation) { rules.push(Rule { mutation }) }
+  checked = Rules(tables, rules)
+  var variants = List<Alternative>()
+  for variant in trigger.variants {
+    invariant every at, done in variants {
+      done.spelling == unicode.lower_simple(trigger.variants[at].spelling)
+    }
+
+    variants.push(Alternative(tables.alphabet, variant))
+  }
+
   Sense {
     word: unicode.lower_simple(trigger.word),
     name: trigger.sense.map(letters.key),
-    rules: Rules(tables, rules),
-    variants: trigger.variants.map(variant => Alternative(tables.alphabet, variant)),
+    rules: checked,
+    variants,
   }
 }
 
 fn Alternative.new(alphabet: Alphabet, variant: Variant) -> Alternative {
+  claim if succeeds { result.spelling == unicode.lower_simple(variant.spelling) }
+
   if letters.first_word(variant.spelling).is_empty() {
     fail GrammarError.not_words(variant.spelling)
   }

@@ -11,8 +11,43 @@ pub type Vocabulary { entries: Lexicon<Entry> }
 pub data Match { entry: Entry, size: Size }
 
 pub fn Vocabulary.new(tables: Tables, words: [Entry]) -> Vocabulary {
+  // Each entry is found by its own spelling, and nothing else is ever found.
+  claim if succeeds {
+    every entry in words {
+      if result.get(entry.word) returns found { found == entry }
+    }
+  }
+
+  claim if succeeds {
+    every entry in words {
+      if result.find(entry.word) returns found { found?.entry == entry }
+    }
+  }
+
+  claim if succeeds {
+    every text: Text {
+      if result.get(text) is some(entry) {
+        words.has(entry) and letters.key(entry.word) == letters.key(text)
+      }
+    }
+  }
+
   var entries = Lexicon<Entry>.new()
-  for entry in words {
+  for at, entry in words {
+    invariant every done in words[..at] {
+      entries.reaches(done.word) and entries.under(letters.key(done.word)).has(done)
+    }
+
+    invariant every key: Text {
+      every each in entries.under(key) { words.has(each) and letters.key(each.word) == key }
+    }
+
+    invariant every key: Text {
+      every a in entries.under(key) {
+        every b in entries.under(key) { a == b or not has_same_case(a.word, b.word) }
+      }
+    }
+
     if entries.get(entry.word).any(other => has_same_case(other.word, entry.word)) {
       fail GrammarError.repeated(entry.word)
     }
@@ -28,12 +63,23 @@ fn has_same_case(a: Str, b: Str) -> Bool { letters.is_capitalized(a) == letters.
 
 // Finds the longest entry that the text starts with.
 pub fn Vocabulary.find(self, text: Str) -> Match? {
+  claim if @entries.reaches(text) and @get(text) is some(entry) { result?.entry == entry }
+
   size = @entries.longest_match(text)
   Match { entry: try @get(text[..size]), size }
 }
 
 // Case only matters where it tells two entries apart, as with the name Gwyn and the adjective gwyn.
 pub fn Vocabulary.get(self, spelling: Str) -> Entry? {
+  spec listed = @entries.under(letters.key(spelling))
+
+  claim (result is none) == listed.is_empty()
+  claim if result is some(entry) {
+    listed.has(entry) and every other in listed {
+      has_same_case(entry.word, spelling) or not has_same_case(other.word, spelling)
+    }
+  }
+
   found = @entries.get(spelling)
   found.first_where(each => has_same_case(each.word, spelling)) else found.first()
 }
