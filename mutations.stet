@@ -10,7 +10,7 @@ import ./errors
 import ./forms { Forms }
 import ./grammar
 import ./phrases { Syntax }
-import ./reading { Reader, has_senses_of }
+import ./reading { Part, Reader, has_senses_of }
 import ./tables { Tables }
 import ./template
 import ./vocabulary { Vocabulary }
@@ -120,11 +120,11 @@ pub fn Language.undo_by_tables(self, form: Str) -> List<Candidate> {
 }
 
 // Spells a phrase whose words are all in their dictionary forms, such as "i Caerdydd".
-pub fn Language.phrase(self, text: Str) -> Text fails Error { @spell(@read_phrase(text)) }
+pub fn Language.phrase(self, text: Str) -> Text fails Error { @spell([:dictionary_forms(text)]) }
 
 // Says what `phrase` does to each word.
 pub fn Language.explain(self, text: Str) -> List<Decision> fails Error {
-  @syntax.decide(@tables, @read_phrase(text).words)
+  @syntax.decide(@tables, @read_words([:dictionary_forms(text)]).words)
 }
 
 // Puts values into a message, such as `Croeso i {place}!`, and mutates them to fit.
@@ -133,37 +133,17 @@ pub fn Language.explain(self, text: Str) -> List<Decision> fails Error {
 // `{name:unchanging}` keeps a value's spelling, and `[words]` are dictionary forms that are mutated
 // as in a phrase. A doubled bracket stands for itself.
 pub fn Language.fill(self, message: Str, values: [(Str, Str)]) -> Text fails Error {
-  var by_name = Map<Text, Text>()
-  for (name, value) in values {
-    if by_name.put(name, value) is not none { fail Error.repeated_value(name) }
-  }
-
-  var reader = @reader()
-  for piece in template.parse(message) {
-    match piece {
-      :written(text) => reader.add_text(text, :written)
-      :dictionary_forms(text) => reader.add_text(text, :dictionary_form)
-      :slot(name, is_unchanging) => {
-        value = by_name.get(name) else fail Error.missing_value(name)
-        reader.add_value(value, is_unchanging)
-      }
-    }
-  }
-
-  @spell(reader)
+  @spell(template.fill_slots(message, values))
 }
 
-fn Language.reader(self) -> Reader { Reader(@tables, @vocabulary, @forms, @syntax.triggers) }
-
-fn Language.read_phrase(self, text: Str) -> Reader {
-  var reader = @reader()
-  reader.add_text(text, :dictionary_form)
+fn Language.read_words(self, parts: [Part]) -> Reader {
+  var reader = Reader(@tables, @vocabulary, @forms, @syntax.triggers)
+  for part in parts { reader.add(part) }
   reader
 }
 
-fn Language.spell(self, reader: Reader) -> Text {
-  proved require has_senses_of(@syntax.triggers, reader.words)
-
+fn Language.spell(self, parts: [Part]) -> Text {
+  reader = @read_words(parts)
   var text = ""
   for decision in @syntax.decide(@tables, reader.words) {
     text.add(decision.gap)

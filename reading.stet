@@ -8,6 +8,9 @@ import ./tables { Tables }
 import ./triggers { Triggers }
 import ./vocabulary { Vocabulary }
 
+// A stretch of a phrase, or of a message whose slots have been filled.
+pub type Part = written(Str) | dictionary_forms(Str) | value(text: Str, is_unchanging: Bool)
+
 pub type Origin =
   | dictionary_form  // It takes whatever mutation its place calls for.
   | written  // A message's own word, which is never mutated, since it may have been already.
@@ -58,7 +61,15 @@ pub fn Reader.new(
   Reader { tables, vocabulary: known, forms, triggers }
 }
 
-pub fn Reader.add_text(edit self, text: Str, origin: Origin) {
+pub fn Reader.add(edit self, part: Part) {
+  match part {
+    :written(text) => @add_text(text, :written)
+    :dictionary_forms(text) => @add_text(text, :dictionary_form)
+    :value(text, is_unchanging) => @add_value(text, is_unchanging)
+  }
+}
+
+fn Reader.add_text(edit self, text: Str, origin: Origin) {
   // An apostrophe that doesn't follow a word is an opening quotation mark.
   follows_word = @gap.is_empty() and not @words.is_empty()
   (quotes, _) = unicode.split_prefix_where(text, c => letters.is_apostrophe(c) and not follows_word)
@@ -75,7 +86,7 @@ pub fn Reader.add_text(edit self, text: Str, origin: Origin) {
 }
 
 // A value is one word, however many it holds, so nothing inside it is a trigger or is mutated.
-pub fn Reader.add_value(edit self, value: Str, is_unchanging: Bool) {
+fn Reader.add_value(edit self, value: Str, is_unchanging: Bool) {
   (before, rest) = unicode.split_prefix_where(value, c => not letters.is_word_char(c))
   (text, after) = unicode.split_suffix_where(rest, c => not letters.is_word_char(c))
   @gap.add(before)
