@@ -110,6 +110,17 @@ pub fn first_word(text: Str) -> Str {
 
 pub fn is_one_word(text: Str) -> Bool { not text.is_empty() and first_word(text) == text }
 
+// Splits off the spaces and punctuation at each end of the text.
+pub fn split_around_words(text: Str) -> (Str, Str, Str) {
+  claim result.0.bytes + result.1.bytes + result.2.bytes == text
+
+  (before, rest) = unicode.split_prefix_where(text, c => not is_word_char(c))
+  (words, after) = unicode.split_suffix_where(rest, c => not is_word_char(c))
+  (before, words, after)
+}
+
+pub spec fn trim_to_words(text: Str) -> Str { split_around_words(text).1 }
+
 pub data Span { start: Size, end: Size } where start < end
 
 // Finds the first word at or after an offset. An apostrophe only belongs to a word if it's right at

@@ -137,9 +137,9 @@ pub fn Language.fill(self, message: Str, values: [(Str, Str)]) -> Text fails Err
 }
 
 fn Language.read_words(self, parts: [Part]) -> Reader {
-  var reader = Reader(@tables, @vocabulary, @forms, @syntax.triggers)
-  for part in parts { reader.add(part) }
-  reader
+  from self
+
+  Reader(@tables, @vocabulary, @forms, @syntax.triggers, parts)
 }
 
 fn Language.spell(self, parts: [Part]) -> Text {

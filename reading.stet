@@ -11,6 +11,12 @@ import ./vocabulary { Vocabulary }
 // A stretch of a phrase, or of a message whose slots have been filled.
 pub type Part = written(Str) | dictionary_forms(Str) | value(text: Str, is_unchanging: Bool)
 
+pub spec fn Part.source(self) -> [u8] {
+  match self {
+    :written(text) | :dictionary_forms(text) | :value(text, _) => text.bytes
+  }
+}
+
 pub type Origin =
   | dictionary_form  // It takes whatever mutation its place calls for.
   | written  // A message's own word, which is never mutated, since it may have been already.
@@ -22,11 +28,30 @@ pub data Word {
   text: Text,
   origin: Origin,
   entry: Entry?,
-  senses: List<Size>,  // What it could mean as a trigger.
-  is_particle: Bool,   // A trigger that isn't in the vocabulary, and so is never mutated.
+  sense_name: Text? = none,  // As in ei:her. It's markup, so it's left out of the result.
+  senses: List<Size>,        // What it could mean as a trigger.
+  is_particle: Bool,         // A trigger that isn't in the vocabulary, and so is never mutated.
 }
 
 pub fn Word.is_unchanging(self) -> Bool { @entry is some(entry) and entry.is_unchanging }
+
+// All of the text that the word was read from.
+spec fn Word.source(self) -> [u8] {
+  @gap.bytes + @text.bytes + if @sense_name is some(name) { ":" + name.bytes } else { [] }
+}
+
+spec fn source_of(words: [Word]) -> [u8] { words.flat_map(word => word.source()) }
+
+// Whether the word, without its gap, comes from between these offsets in the source.
+spec fn lies_between(words: [Word], at: Int, start: Int, end: Int) -> Bool {
+  0 <= at < words.size
+    and start <= source_of(words[..at]).size + words[at].gap.size
+    and source_of(words[..at]).size + words[at].source().size <= end
+}
+
+spec fn offset_of(parts: [Part], at: Int) -> Int {
+  parts.first_items(at).flat_map(part => part.source()).size
+}
 
 // A word that the grammar doesn't list is taken for a noun, as most names are.
 pub fn Word.kind(self) -> Kind {
@@ -44,7 +69,7 @@ pub spec fn has_senses_of(triggers: Triggers, words: [Word]) -> Bool {
 
 pub type Reader {
   tables: read Tables,
-  vocabulary: read Vocabulary,
+  pub readonly vocabulary: read Vocabulary,
   forms: read Forms,
   pub readonly triggers: read Triggers,
   pub readonly words: List<Word> = [],
@@ -52,16 +77,103 @@ pub type Reader {
 }
   claim has_senses_of(@triggers, @words)
 
+spec fn Reader.source(self) -> [u8] { source_of(@words) + @gap.bytes }
+
+// Whether the words and gaps make up the parts, with nothing lost, and each word is read as the
+// part that it lies in calls for.
+pub spec fn Reader.has_read(self, parts: [Part]) -> Bool {
+  @source() == parts.flat_map(part => part.source())
+    and every at, word in @words {
+      any place, part in parts {
+        lies_between(@words, at, offset_of(parts, place), offset_of(parts, place + 1))
+          and is_read_as(@vocabulary, @triggers, word, part)
+      }
+    }
+    and every part in parts {
+      if part is :value(value, _) and not letters.trim_to_words(value).is_empty() {
+        any word in @words { is_read_as(@vocabulary, @triggers, word, part) }
+      }
+    }
+}
+
+spec fn is_read_as(known: Vocabulary, triggers: Triggers, word: Word, part: Part) -> Bool {
+  match part {
+    :written(_) => word.origin is not :dictionary_form and is_looked_up(known, triggers, word)
+    :dictionary_forms(_) => word.origin is :dictionary_form and is_looked_up(known, triggers, word)
+    :value(value, is_unchanging) => is_value(known, word, value, is_unchanging)
+  }
+}
+
+// A word has the entry and the senses that its spelling has, unless it's a mutated form. The one
+// entry that's passed over is a name's, for a lowercase trigger that's spelled like it.
+spec fn is_looked_up(known: Vocabulary, triggers: Triggers, word: Word) -> Bool {
+  (word.sense_name is none or triggers.are_named(word.senses, word.sense_name))
+    and (word.origin is :written_mutated or is_identified(known, triggers, word))
+}
+
+spec fn is_identified(known: Vocabulary, triggers: Triggers, word: Word) -> Bool {
+  listed = triggers.find(word.text)
+  every id in word.senses { listed.has(id) }
+    and (word.entry == known.get(word.text)
+      or (listed.size > 0 and not letters.is_capitalized(word.text)))
+}
+
+spec fn is_value(known: Vocabulary, word: Word, value: Str, is_unchanging: Bool) -> Bool {
+  word.text == letters.trim_to_words(value)
+    and word.origin is :dictionary_form
+    and word.senses.is_empty()
+    and word.sense_name is none
+    and if is_unchanging {
+      word.is_unchanging()
+    } else {
+      word.entry == known.find(word.text)?.entry
+    }
+}
+
+// Whether this reader is the earlier one, with just this part's text and words added.
+spec fn Reader.continues(self, earlier: Reader, added: [u8], part: Part) -> Bool {
+  identical(@vocabulary, earlier.vocabulary)
+    and identical(@triggers, earlier.triggers)
+    and @source() == earlier.source() + added
+    and earlier.words.is_prefix_of(@words)
+    and every at in earlier.words.size..@words.size {
+      lies_between(@words, at, earlier.source().size, @source().size)
+        and is_read_as(@vocabulary, @triggers, @words[at], part)
+    }
+}
+
 pub fn Reader.new(
   tables: read Tables,
   known: read Vocabulary,
   forms: read Forms,
   triggers: read Triggers,
+  parts: [Part],
 ) -> Reader {
-  Reader { tables, vocabulary: known, forms, triggers }
+  from tables, known, forms, triggers
+
+  claim if succeeds {
+    identical(result.vocabulary, known) and identical(result.triggers, triggers)
+  }
+
+  claim if succeeds { result.has_read(parts) }
+
+  var reader = Reader { tables, vocabulary: known, forms, triggers }
+  for at, part in parts {
+    invariant identical(reader.vocabulary, known) and identical(reader.triggers, triggers)
+    invariant reader.has_read(parts[..at])
+
+    reader.add(part)
+  }
+
+  reader
 }
 
-pub fn Reader.add(edit self, part: Part) {
+fn Reader.add(edit self, part: Part) {
+  claim if succeeds { @continues(old self, part.source(), part) }
+  claim if succeeds and part is :value(value, _) and not letters.trim_to_words(value).is_empty() {
+    @words.size > old @words.size
+  }
+
   match part {
     :written(text) => @add_text(text, :written)
     :dictionary_forms(text) => @add_text(text, :dictionary_form)
@@ -70,6 +182,12 @@ pub fn Reader.add(edit self, part: Part) {
 }
 
 fn Reader.add_text(edit self, text: Str, origin: Origin) {
+  proved require origin is not :written_mutated
+
+  spec part = if origin is :written { Part.written(text) } else { Part.dictionary_forms(text) }
+
+  claim if succeeds { @continues(old self, text, part) }
+
   // An apostrophe that doesn't follow a word is an opening quotation mark.
   follows_word = @gap.is_empty() and not @words.is_empty()
   (quotes, _) = unicode.split_prefix_where(text, c => letters.is_apostrophe(c) and not follows_word)
@@ -77,6 +195,7 @@ fn Reader.add_text(edit self, text: Str, origin: Origin) {
   var at = quotes.size
   while letters.next_word(text, at) is some(next) {
     decreases text.size - at
+    invariant text.is_boundary(at) and @continues(old self, text[..at], part)
 
     @gap.add(text[at..next.start])
     at = next.start + @add_word(text[next.start..], next.end - next.start, origin)
@@ -87,10 +206,16 @@ fn Reader.add_text(edit self, text: Str, origin: Origin) {
 
 // A value is one word, however many it holds, so nothing inside it is a trigger or is mutated.
 fn Reader.add_value(edit self, value: Str, is_unchanging: Bool) {
-  (before, rest) = unicode.split_prefix_where(value, c => not letters.is_word_char(c))
-  (text, after) = unicode.split_suffix_where(rest, c => not letters.is_word_char(c))
+  claim @continues(old self, value, :value(value, is_unchanging))
+  claim letters.trim_to_words(value).is_empty() or @words.size > old @words.size
+
+  (before, text, after) = letters.split_around_words(value)
   @gap.add(before)
-  if text.is_empty() { return }
+  if text.is_empty() {
+    @gap.add(after)
+    return
+  }
+
   var entry = @vocabulary.find(text)?.entry
   if is_unchanging {
     entry = Entry { ..(entry else Entry { word: text }), is_unchanging }
@@ -107,6 +232,16 @@ fn Reader.add_word(edit self, text: Str, first_size: Size, origin: Origin) -> Si
   require text.is_boundary(first_size)
 
   claim if succeeds { text.is_boundary(result) and result >= first_size }
+  claim identical(@vocabulary, old @vocabulary) and identical(@triggers, old @triggers)
+  claim if succeeds {
+    @words.last() is some(word)
+      and @words == old @words + [word]
+      and @gap == ""
+      and word.gap == old @gap
+      and word.source() == old @gap.bytes + text.bytes[..result]
+      and (word.origin is :dictionary_form) == (origin is :dictionary_form)
+      and is_looked_up(@vocabulary, @triggers, word)
+  }
 
   var word = @identify(text[..@word_size(text, first_size)], origin)
   if origin is :written and word.entry is none and not word.is_particle {
@@ -117,16 +252,15 @@ fn Reader.add_word(edit self, text: Str, first_size: Size, origin: Origin) -> Si
 
   if @is_ending(text) { word = Word { ..word, senses: [], is_particle: false } }
   var used = word.text.size
-  var sense: Str? = none
   if @triggers.has_named_sense(word.senses) and text[used..].strip_prefix(":") is some(rest) {
     name = letters.first_word(rest)
     if not name.is_empty() {
-      sense = name
+      word.sense_name = name
       used += 1 + name.size
     }
   }
 
-  word.senses = @triggers.narrow(word.text, word.senses, sense)
+  word.senses = @triggers.narrow(word.text, word.senses, word.sense_name)
   word.gap = replace(edit @gap, "")
   @words.push(word)
   used

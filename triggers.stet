@@ -21,6 +21,12 @@ pub spec fn Triggers.has(self, ids: [Size]) -> Bool {
   every id in ids { id < @senses.size }
 }
 
+pub spec fn Triggers.are_named(self, ids: [Size], name: Text?) -> Bool {
+  ids.size > 0 and every id in ids {
+    id < @senses.size and name is some(given) and @senses[id].name == letters.key(given)
+  }
+}
+
 pub spec fn Triggers.can_spell(self, id: Size, text: Str) -> Bool {
   id < @senses.size and @senses[id].can_be_spelled(text)
 }
@@ -188,12 +194,16 @@ pub fn Triggers.has_named_sense(self, ids: [Size]) -> Bool {
 
 // Narrows a word's senses to the one that's named. With no name that's the unnamed one, and if it
 // has none they all remain.
-pub fn Triggers.narrow(self, word: Str, ids: [Size], name: Str?) -> List<Size> {
+pub fn Triggers.narrow(self, word: Str, ids: [Size], name: Text?) -> List<Size> {
   proved require @has(ids)
 
-  claim if succeeds { @has(result) }
+  claim if succeeds {
+    every id in result { ids.has(id) }
+  }
 
-  key = name.map(letters.key)
+  claim if succeeds and name is not none { @are_named(result, name) }
+
+  key: Text? = if name is some(given) { letters.key(given) } else { none }
   matching = ids.filter(id => @sense(id).name == key)
   if not matching.is_empty() { return matching }
   if name is some(unknown) { fail Error.unknown_sense("{word}:{unknown}") }
