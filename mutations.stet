@@ -9,6 +9,7 @@ import json
 import ./errors
 import ./forms { Forms }
 import ./grammar
+import ./letters
 import ./phrases { Syntax }
 import ./reading { Part, Reader, has_senses_of }
 import ./tables { Tables }
@@ -120,10 +121,28 @@ pub fn Language.undo_by_tables(self, form: Str) -> List<Candidate> {
 }
 
 // Spells a phrase whose words are all in their dictionary forms, such as "i Caerdydd".
-pub fn Language.phrase(self, text: Str) -> Text fails Error { @spell([:dictionary_forms(text)]) }
+pub fn Language.phrase(self, text: Str) -> Text fails Error {
+  claim if succeeds { @is_spelling_of([:dictionary_forms(text)], result) }
+  claim if succeeds and @explain(text) returns decisions {
+    result.starts_with(phrases.joined(decisions))
+  }
+
+  @spell([:dictionary_forms(text)])
+}
 
 // Says what `phrase` does to each word.
 pub fn Language.explain(self, text: Str) -> List<Decision> fails Error {
+  // A name that the vocabulary marks unchanging keeps its spelling.
+  claim if succeeds {
+    every decision in result {
+      if letters.is_capitalized(decision.word)
+          and @vocabulary.get(decision.word) returns some(entry)
+          and entry.is_unchanging {
+        decision.spelling == decision.word
+      }
+    }
+  }
+
   @syntax.decide(@tables, @read_words([:dictionary_forms(text)]).words)
 }
 
@@ -133,7 +152,35 @@ pub fn Language.explain(self, text: Str) -> List<Decision> fails Error {
 // `{name:unchanging}` keeps a value's spelling, and `[words]` are dictionary forms that are mutated
 // as in a phrase. A doubled bracket stands for itself.
 pub fn Language.fill(self, message: Str, values: [(Str, Str)]) -> Text fails Error {
+  claim if succeeds {
+    @is_spelling_of(template.fill_slots(message, values), result)
+  }
+
+  // A value that's marked unchanging is in the result, spelled as it was given.
+  claim if succeeds {
+    every piece in template.parse(message) {
+      every pair in values {
+        if piece == :slot(pair.0, is_unchanging: true) {
+          result.contains(letters.trim_to_words(pair.1))
+        }
+      }
+    }
+  }
+
+  // A message with no markup is never changed.
+  claim if succeeds and message.find_in(template.brackets) is none and not message.has(':') {
+    result == message
+  }
+
   @spell(template.fill_slots(message, values))
+}
+
+// Whether the text is the parts' words and gaps, in order, each changed only as the syntax allows.
+spec fn Language.is_spelling_of(self, parts: [Part], text: Str) -> Bool {
+  @read_words(parts) returns reader and reader.has_read(parts) and any decisions: List<Decision> {
+    @syntax.allows(@tables, reader.words, decisions)
+      and text == phrases.joined(decisions) + reader.gap
+  }
 }
 
 fn Language.read_words(self, parts: [Part]) -> Reader {
@@ -143,12 +190,22 @@ fn Language.read_words(self, parts: [Part]) -> Reader {
 }
 
 fn Language.spell(self, parts: [Part]) -> Text {
-  reader = @read_words(parts)
-  var text = ""
-  for decision in @syntax.decide(@tables, reader.words) {
-    text.add(decision.gap)
-    text.add(decision.spelling)
+  claim if succeeds { @is_spelling_of(parts, result) }
+  claim if succeeds {
+    result.starts_with(phrases.joined(@syntax.decide(@tables, @read_words(parts).words)))
   }
 
-  text + reader.gap
+  claim if succeeds {
+    every part in parts {
+      if part is :value(value, true) { result.contains(letters.trim_to_words(value)) }
+    }
+  }
+
+  claim if succeeds and parts is [:written(text)] and not text.has(':') { result == text }
+
+  reader = @read_words(parts)
+  decisions = @syntax.decide(@tables, reader.words)
+  proof reading.plain_text_is_kept(reader, parts)
+  proof phrases.written_words_are_kept(@syntax, @tables, reader.words, decisions)
+  phrases.join(decisions) + reader.gap
 }

@@ -243,3 +243,46 @@ fn spell(tables: Tables, word: Word, base: Str, choice: Text?) -> Decision {
   spelling = vocabulary.mutate(tables, base, word.entry, mutation)
   if spelling == base { unmutated } else { Decision { ..unmutated, spelling, mutation } }
 }
+
+pub spec fn joined(decisions: [Decision]) -> [u8] {
+  decisions.flat_map(decision => decision.gap.bytes + decision.spelling.bytes)
+}
+
+pub fn join(decisions: [Decision]) -> Text {
+  claim result == joined(decisions)
+  claim every decision in decisions { result.contains(decision.spelling) }
+
+  var text = ""
+  for at, decision in decisions {
+    invariant text == joined(decisions[..at])
+    invariant every done in decisions[..at] { text.contains(done.spelling) }
+
+    text.add(decision.gap)
+    text.add(decision.spelling)
+  }
+
+  text
+}
+
+pub proof fn written_words_are_kept(
+  syntax: Syntax,
+  tables: Tables,
+  words: [Word],
+  decisions: [Decision],
+) {
+  require syntax.allows(tables, words, decisions)
+
+  claim if every word in words { word.origin is not :dictionary_form } {
+    joined(decisions) == words.flat_map(word => word.with_gap())
+  }
+
+  if words.any(word => word.origin is :dictionary_form) { return }
+  prove every at, word in words { decisions[at].spelling == word.text }
+  prove every at, word in words { decisions[at].gap == word.gap }
+  flat_map_same(
+    decisions,
+    each => each.gap.bytes + each.spelling.bytes,
+    words,
+    word => word.with_gap(),
+  )
+}

@@ -35,9 +35,11 @@ pub data Word {
 
 pub fn Word.is_unchanging(self) -> Bool { @entry is some(entry) and entry.is_unchanging }
 
+pub spec fn Word.with_gap(self) -> [u8] { @gap.bytes + @text.bytes }
+
 // All of the text that the word was read from.
 spec fn Word.source(self) -> [u8] {
-  @gap.bytes + @text.bytes + if @sense_name is some(name) { ":" + name.bytes } else { [] }
+  @with_gap() + if @sense_name is some(name) { ":" + name.bytes } else { [] }
 }
 
 spec fn source_of(words: [Word]) -> [u8] { words.flat_map(word => word.source()) }
@@ -94,6 +96,30 @@ pub spec fn Reader.has_read(self, parts: [Part]) -> Bool {
         any word in @words { is_read_as(@vocabulary, @triggers, word, part) }
       }
     }
+}
+
+// Text with no colon names no sense, so its words and gaps are all that there is to it.
+pub proof fn plain_text_is_kept(reader: Reader, parts: [Part]) {
+  require reader.has_read(parts)
+
+  claim if parts is [:written(text)] and not text.has(':') {
+    every word in reader.words { word.origin is not :dictionary_form }
+      and reader.words.flat_map(word => word.with_gap()) + reader.gap.bytes == text
+  }
+
+  [:written(text)] = parts else return
+  if text.has(':') { return }
+  prove reader.source() == text
+  prove every at, word in reader.words { word.sense_name is none } by {
+    prove reader.words == reader.words[..at] + [word] + reader.words[at + 1..]
+    prove source_of(reader.words)
+      == source_of(reader.words[..at]) + word.source() + source_of(reader.words[at + 1..])
+    prove if word.sense_name is not none {
+      text[source_of(reader.words[..at]).size + word.gap.size + word.text.size] == ':'
+    }
+  }
+
+  flat_map_same(reader.words, word => word.source(), reader.words, word => word.with_gap())
 }
 
 spec fn is_read_as(known: Vocabulary, triggers: Triggers, word: Word, part: Part) -> Bool {

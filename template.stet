@@ -5,7 +5,7 @@ import ./reading { Part }
 
 pub type Piece = written(Str) | dictionary_forms(Str) | slot(name: Str, is_unchanging: Bool)
 
-const brackets = ascii_set("\{}[]")
+pub const brackets = ascii_set("\{}[]")
 
 // How a message writes this piece. Its own text has a bracket only at the end, which is doubled.
 spec fn Piece.markup(self) -> [u8] {
@@ -48,6 +48,8 @@ pub fn fill_slots(message: Str, values: [(Str, Str)]) -> List<Part> {
     pieces = parse(message)
     result.size == pieces.size and every at, piece in pieces { piece.becomes(values, result[at]) }
   }
+
+  claim if succeeds and message.find_in(brackets) is none { result == [Part.written(message)] }
 
   var by_name = Map<Str, Str>()
   for at, (name, value) in values {
