@@ -14,10 +14,12 @@ pub type Forms { by_key: Map<FormKey, List<Candidate>> }
 // The index is built by mutating, so it can't disagree with the tables or miss an exception.
 pub fn Forms.new(tables: Tables, known: Vocabulary, entries: [Entry]) -> Forms {
   claim every entry in entries { result.covers(tables, known, entry.word) }
+  claim result.is_sound(tables, known, entries)
 
   var forms = Forms { by_key: Map() }
   for at, entry in entries {
     invariant every done in entries[..at] { forms.lists(tables.form_key(done.word), done.word) }
+    invariant forms.is_sound(tables, known, entries)
 
     forms.add(tables.form_key(entry.word), Candidate { word: entry.word, mutation: none })
   }
@@ -25,11 +27,13 @@ pub fn Forms.new(tables: Tables, known: Vocabulary, entries: [Entry]) -> Forms {
   for at, entry in entries {
     invariant every each in entries { forms.lists(tables.form_key(each.word), each.word) }
     invariant every done in entries[..at] { forms.covers(tables, known, done.word) }
+    invariant forms.is_sound(tables, known, entries)
 
     forms.add_mutations(tables, known, entry.word, entry.word)
     for spelling in other_casings(entry.word) {
       invariant every each in entries { forms.lists(tables.form_key(each.word), each.word) }
       invariant every done in entries[..at + 1] { forms.covers(tables, known, done.word) }
+      invariant forms.is_sound(tables, known, entries)
 
       is_same_word = known.get(spelling)?.word == entry.word
       if is_same_word { forms.add_mutations(tables, known, entry.word, spelling) }
@@ -46,14 +50,16 @@ fn other_casings(word: Str) -> List<Text> {
 }
 
 fn Forms.add_mutations(edit self, tables: Tables, known: Vocabulary, word: Str, spelling: Str) {
-  claim @keeps(old self)
+  proved require spelling == word or known.get(spelling)?.word == word
+
+  claim @keeps(old self) and @adds_only_forms_of(old self, tables, known, word)
   claim if word == spelling and (old self).lists(tables.form_key(word), word) {
     @covers(tables, known, word)
   }
 
   names = tables.names()
   for at, mutation in names {
-    invariant @keeps(old self)
+    invariant @keeps(old self) and @adds_only_forms_of(old self, tables, known, word)
     invariant if word == spelling and (old self).lists(tables.form_key(word), word) {
       every done in names[..at] {
         @lists(tables.form_key(known.mutate(tables, word, done)), word)
@@ -67,6 +73,11 @@ fn Forms.add_mutations(edit self, tables: Tables, known: Vocabulary, word: Str, 
 
 fn Forms.add(edit self, key: FormKey, candidate: Candidate) {
   claim @lists(key, candidate.word) and @keeps(old self)
+  claim every other: FormKey, each: Candidate {
+    if @has(other, each) {
+      (old self).has(other, each) or (other == key and each == candidate)
+    }
+  }
 
   _ = @by_key.get_or_insert(key, []).push_unique(candidate)
 }
@@ -81,6 +92,45 @@ pub spec fn Forms.lists(self, key: FormKey, word: Str) -> Bool {
 pub spec fn Forms.covers(self, tables: Tables, known: Vocabulary, word: Str) -> Bool {
   every mutation in tables.names() {
     @lists(tables.form_key(known.mutate(tables, word, mutation)), word)
+  }
+}
+
+spec fn Forms.has(self, key: FormKey, candidate: Candidate) -> Bool {
+  @by_key.get(key) is some(found) and found.has(candidate)
+}
+
+// Whether the candidate has a form with this key. It may be mutated in any spelling that finds it.
+pub spec fn gives(tables: Tables, known: Vocabulary, candidate: Candidate, key: FormKey) -> Bool {
+  mutation = candidate.mutation else return tables.form_key(candidate.word) == key
+  tables.has(mutation) and any spelling: Text {
+    form = known.mutate(tables, spelling, mutation)
+    (spelling == candidate.word or known.get(spelling)?.word == candidate.word)
+      and form != spelling
+      and tables.form_key(form) == key
+  }
+}
+
+// Whether only the vocabulary's words are listed, and only under forms that they have.
+pub spec fn Forms.is_sound(self, tables: Tables, known: Vocabulary, entries: [Entry]) -> Bool {
+  every key: FormKey, candidate: Candidate {
+    if @has(key, candidate) {
+      gives(tables, known, candidate, key) and any entry in entries { entry.word == candidate.word }
+    }
+  }
+}
+
+spec fn Forms.adds_only_forms_of(
+  self,
+  earlier: Forms,
+  tables: Tables,
+  known: Vocabulary,
+  word: Str,
+) -> Bool {
+  every key: FormKey, candidate: Candidate {
+    if @has(key, candidate) {
+      earlier.has(key, candidate)
+        or (candidate.word == word and gives(tables, known, candidate, key))
+    }
   }
 }
 

@@ -74,6 +74,18 @@ pub fn Language.new(supplied: Grammar) -> Language fails GrammarError {
     }
   }
 
+  // Undoing lists only the vocabulary's words, and only those that give the form.
+  claim if succeeds {
+    every form: Text {
+      if result.undo(form) returns candidates {
+        every candidate in candidates {
+          forms.gives(result.tables, result.vocabulary, candidate, result.tables.form_key(form))
+            and any entry in supplied.vocabulary { entry.word == candidate.word }
+        }
+      }
+    }
+  }
+
   tables = Tables(supplied)
   known = Vocabulary(tables, supplied.vocabulary)
   Language {
