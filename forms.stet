@@ -140,20 +140,55 @@ spec fn Forms.keeps(self, earlier: Forms) -> Bool {
   }
 }
 
+// Whether the mutation changes the word into the form, and leaves a trace of its capitals.
+// The same as `Tables.is_source`, for a word that the vocabulary doesn't exempt.
+spec fn is_source(tables: Tables, known: Vocabulary, word: Str, mutation: Str, form: Str) -> Bool {
+  tables.is_source(word, mutation, form) and known.mutate(tables, word, mutation) == form
+}
+
+spec fn mutates_to(tables: Tables, known: Vocabulary, candidate: Candidate, form: Str) -> Bool {
+  match candidate.mutation {
+    none => candidate.word == form
+    some(name) => tables.has(name)
+      and tables.form_key(known.mutate(tables, candidate.word, name)) == tables.form_key(form)
+  }
+}
+
 // Runs the tables backward, and keeps each proposal that really mutates to the form.
 pub fn undo_by_tables(tables: Tables, known: Vocabulary, form: Str) -> List<Candidate> {
-  claim every candidate in result {
-    match candidate.mutation {
-      none => candidate.word == form
-      some(name) => tables.has(name)
-        and tables.form_key(known.mutate(tables, candidate.word, name)) == tables.form_key(form)
+  claim every candidate in result { mutates_to(tables, known, candidate, form) }
+
+  claim result.first() == Candidate { word: form, mutation: none }
+  claim every word: Text, mutation: Text {
+    if tables.has(mutation) and is_source(tables, known, word, mutation, form) {
+      result.has(Candidate { word, mutation })
     }
   }
 
   key = tables.form_key(form)
   var candidates: List<Candidate> = [Candidate { word: form, mutation: none }]
-  for mutation in tables.names() {
-    for word in tables.proposals(form, mutation) {
+  names = tables.names()
+  for at, mutation in names {
+    invariant every candidate in candidates { mutates_to(tables, known, candidate, form) }
+    invariant every word: Text {
+      every done in names[..at] {
+        if is_source(tables, known, word, done, form) {
+          candidates.has(Candidate { word, mutation: done })
+        }
+      }
+    }
+
+    spec earlier = candidates
+    proposals = tables.proposals(form, mutation)
+    for place, word in proposals {
+      invariant every candidate in candidates { mutates_to(tables, known, candidate, form) }
+      invariant every candidate in earlier { candidates.has(candidate) }
+      invariant every done in proposals[..place] {
+        if is_source(tables, known, done, mutation, form) {
+          candidates.has(Candidate { word: done, mutation })
+        }
+      }
+
       mutated = known.mutate(tables, word, mutation)
       if mutated != word and tables.form_key(mutated) == key {
         candidates.push_unique(Candidate { word, mutation })

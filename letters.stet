@@ -178,7 +178,7 @@ pub fn Casing.apply(self, text: Str) -> Text {
     :upper => utf8_chars(result) == chars.map(c => Int(unicode.upper_char(c)))
   }
 
-  claim if text.size > 0 { result.size > 0 }
+  claim result.is_empty() == text.is_empty()
 
   match self {
     :lower => text

@@ -129,6 +129,15 @@ pub fn Language.undo(self, form: Str) -> List<Candidate> {
 // Lists the form itself and every spelling that mutates to it, whether or not that's a real word.
 // Use it to search a dictionary that's larger than the vocabulary.
 pub fn Language.undo_by_tables(self, form: Str) -> List<Candidate> {
+  // The original word is listed, letter for letter, if the form shows how it was capitalized.
+  claim every word: Text, mutation: Text {
+    if @mutate(word, mutation) returns mutated
+        and mutated == form
+        and @tables.shows_capitals(word, mutation, form) {
+      any candidate in result { candidate.word == word }
+    }
+  }
+
   forms.undo_by_tables(@tables, @vocabulary, form)
 }
 

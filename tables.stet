@@ -1,12 +1,16 @@
 // Applies one mutation table to the start of a word.
 
+part proofs/tables
+
 import unicode
 import ./alphabet { Alphabet, Sound }
 import ./grammar { Capitals, Grammar, GrammarError, Mutation }
 import ./letters { Casing }
 
 type Change = replace(Text) | prefix(Text)
+
 type Table { changes: Map<Sound, Change> }
+  claim @changes.get(Sound.vowel) is not some(:replace(_))
 
 pub type Tables { pub readonly alphabet: Alphabet, capitals: Capitals, by_name: Map<Text, Table> }
 
@@ -237,27 +241,94 @@ pub fn Tables.form_key(self, form: Str) -> FormKey {
   FormKey { spelling: letters.key(form), has_lowercase_prefix: @has_lowercase_prefix(form) }
 }
 
+// Whether the form still shows how the word was capitalized. It doesn't for LLanelli, which gives
+// the same Lanelli as Llanelli does, or for GA, whose lone A looks like a title.
+pub spec fn Tables.shows_capitals(self, word: Str, mutation: Str, form: Str) -> Bool {
+  initial = @alphabet.initial(word)
+  after = word[initial.size..]
+  casing = letters.casing_of(word)
+  match @change(word, mutation) {
+    none => true
+    some(:replace(start)) => letters.casing_of(form) == casing
+      and initial == casing.apply(letters.key(initial))
+      and (casing is not :title
+        or not start.is_empty()
+        or letters.uncapitalized(casing.apply(after)) == after)
+    some(:prefix(_)) => if @capitals.prefixes_stay_lowercase {
+      letters.casing_of(form) is :lower
+    } else {
+      letters.casing_of(form) == casing
+        and (casing is not :title or casing.apply(letters.uncapitalized(word)) == word)
+    }
+  }
+}
+
+// Whether the table changes the word into a form that shows its capitals.
+pub spec fn Tables.is_source(self, word: Str, mutation: Str, form: Str) -> Bool {
+  @has(mutation)
+    and word != form
+    and @apply(word, mutation) returns _
+    and @apply(word, mutation) == form
+    and @shows_capitals(word, mutation, form)
+}
+
 // Returns every word that the mutation might have turned into this form, and some that it didn't.
 pub fn Tables.proposals(self, form: Str, mutation: Str) -> List<Text> {
   require @has(mutation)
 
+  claim every word: Text {
+    if @is_source(word, mutation, form) { result.has(word) }
+  }
+
   casing = letters.casing_of(form)
   var words = List<Text>()
-  for sound, change in @by_name[mutation].changes {
+  rows = @by_name[mutation].changes
+  for sound, change in rows {
+    invariant every done, its_change in rows {
+      _rest.has(done) or @has_undone(words, form, done, its_change)
+    }
+
     match change {
-      :replace(start) => if sound is :unit(initial) and letters.strip(form, start) is some(rest) {
-        held_capital = start.is_empty() and casing is :title
-        words.push(
-          casing.apply(initial) + if held_capital { letters.uncapitalized(rest) } else { rest }
-        )
+      :replace(start) => if sound is :unit(initial)
+          and unreplaced(form, casing, initial, start) is some(word) {
+        words.push(word)
       }
-      :prefix(prefix) => for start in [prefix, @before_capital(prefix)] {
-        if letters.strip(form, start) is some(rest) {
-          words.push_unique(if casing is :title { casing.apply(rest) } else { rest })
+      :prefix(prefix) => {
+        if unprefixed(form, casing, prefix) is some(word) { words.push_unique(word) }
+        if unprefixed(form, casing, @before_capital(prefix)) is some(word) {
+          words.push_unique(word)
         }
       }
     }
   }
 
+  prove every word: Text {
+    if @is_source(word, mutation, form) { words.has(word) }
+  } by {
+    source_is_proposed(self, word, mutation, form, words)
+  }
+
   words
+}
+
+fn unreplaced(form: Str, casing: Casing, initial: Str, start: Str) -> Text? {
+  rest = try without_start(form, casing, start)
+  held_capital = start.is_empty() and casing is :title
+  casing.apply(initial) + if held_capital { letters.uncapitalized(rest) } else { rest }
+}
+
+fn unprefixed(form: Str, casing: Casing, prefix: Str) -> Text? {
+  rest = try without_start(form, casing, prefix)
+  if casing is :title { casing.apply(rest) } else { rest }
+}
+
+// A mutation writes its start in the word's case, but a form may come in any, as NGhaerdydd does.
+fn without_start(form: Str, casing: Casing, start: Str) -> Str? {
+  from form
+
+  claim every rest: Text {
+    if form == casing.apply(start) + rest { result == rest }
+  }
+
+  form.strip_prefix(casing.apply(start)) else letters.strip(form, start)
 }

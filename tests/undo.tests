@@ -58,6 +58,13 @@ test "the tables undo words that aren't in the vocabulary" {
   expect listed(welsh().undo_by_tables("Ddafydd")) == "Ddafydd:none Tdafydd:soft Gddafydd:soft"
 }
 
+test "the tables undo a form whose capitals are odd" {
+  expect welsh().undo_by_tables("NGhaerdydd").has(Candidate { word: "Caerdydd", mutation: "nasal" })
+
+  // An Irish prefix is lowercase before a capital, so this isn't eclipsis.
+  expect listed(irish().undo_by_tables("BHFRAINC")) == "BHFRAINC:none BFRAINC:lenition"
+}
+
 test "the tables give back the very spelling of every short word" {
   grammar = if each(true, false) { samples.welsh() } else { samples.irish() }
   language = Language(grammar)
