@@ -72,6 +72,10 @@ test "a two-letter initial is left alone too, and so are the spaces beside it" {
   expect welsh().fill(`i {x}`, [("x", "Rh Jones")]) == "i Rh Jones"
 }
 
+test "a word isn't dropped, even if the table drops its only letter" {
+  expect mutate_each(with_tables(`{"name": "m", "changes": {"a": ""}}`), "a A Ab", "m") == "a A B"
+}
+
 test "punctuation in the list of vowels doesn't take a prefix" {
   language =
     Language.from_json(`{"vowels": "a, e", "mutations": [{"name": "h", "prefixes": {"V": "h"}}]}`)

@@ -50,6 +50,12 @@ test "a trigger can be adjusted and mutated at once" {
   expect Language(grammar).phrase("a tua awr, a tua cant") == "a thuag awr, a thua chant"
 }
 
+test "a variant that's another trigger's own spelling is read as that trigger" {
+  var grammar = samples.welsh()
+  grammar.triggers.push(Trigger { word: "ac", mutation: "soft" })
+  expect Language(grammar).phrase("ac cath, a afal") == "ac gath, ac afal"
+}
+
 test "a variant has to be a word" {
   var grammar = samples.welsh()
   spelling = each("", "'", " x", "x.")

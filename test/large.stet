@@ -1,0 +1,43 @@
+// Runs inputs that are far larger than real ones, which would take hours if a call were quadratic.
+
+import mutations { Entry, Language }
+import ../samples
+
+const count = 100_000
+
+type Wrong { input: Text }
+
+fn check(input: Str, actual: Str, expected: Str) {
+  if actual != expected { fail Wrong { input } }
+}
+
+fn main() {
+  var grammar = samples.welsh()
+  for number in 0..count {
+    grammar.vocabulary.push(Entry { word: "cae{number}", gender: :feminine })
+  }
+
+  welsh = Language(grammar)
+  check("many words", welsh.phrase("y cae7"), "y gae7")
+  check("many forms", welsh.undo("nghae7").map(each => each.word).join(" "), "cae7")
+  check(
+    "a long phrase",
+    welsh.phrase("i y gardd yn:in Caerdydd a Dewi Sant, ".repeat(count)),
+    "i'r ardd yng Nghaerdydd a Dewi Sant, ".repeat(count),
+  )
+  check(
+    "many adjectives",
+    welsh.phrase("y " + "du ".repeat(count) + "cath" + " du".repeat(count)),
+    "y ddu " + "du ".repeat(count - 1) + "cath" + " ddu".repeat(count),
+  )
+  check(
+    "many slots",
+    welsh.fill(`i {x} a {x:unchanging} [[`.repeat(count), [("x", "Caerdydd")]),
+    "i Gaerdydd a Caerdydd [".repeat(count),
+  )
+  for filler in [" ", "-", "'", "'a", "-a", "\u{302}"] {
+    rest = filler.repeat(count)
+    check("a run of {filler}", welsh.phrase("i cath" + rest + "x"), "i gath" + rest + "x")
+    check("a value of {filler}", welsh.fill(`i {x}`, [("x", "cath" + rest)]), "i gath" + rest)
+  }
+}
