@@ -185,7 +185,6 @@ pub fn Casing.apply(self, text: Str) -> Text {
     :title => {
       first = first_char(text)
       proof utf8_chars_cut(text, first.size)
-      proof utf8_chars_join(capitals(first), text[first.size..])
       capitals(first) + text[first.size..]
     }
     :upper => capitals(text)

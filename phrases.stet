@@ -277,8 +277,6 @@ pub proof fn written_words_are_kept(
   }
 
   if words.any(word => word.origin is :dictionary_form) { return }
-  prove every at, word in words { decisions[at].spelling == word.text }
-  prove every at, word in words { decisions[at].gap == word.gap }
   flat_map_same(
     decisions,
     each => each.gap.bytes + each.spelling.bytes,

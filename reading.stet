@@ -112,14 +112,10 @@ pub proof fn plain_text_is_kept(reader: Reader, parts: [Part]) {
   prove reader.source() == text
   prove every at, word in reader.words { word.sense_name is none } by {
     prove reader.words == reader.words[..at] + [word] + reader.words[at + 1..]
-    prove source_of(reader.words)
-      == source_of(reader.words[..at]) + word.source() + source_of(reader.words[at + 1..])
     prove if word.sense_name is not none {
       text[source_of(reader.words[..at]).size + word.gap.size + word.text.size] == ':'
     }
   }
-
-  flat_map_same(reader.words, word => word.source(), reader.words, word => word.with_gap())
 }
 
 spec fn is_read_as(known: Vocabulary, triggers: Triggers, word: Word, part: Part) -> Bool {

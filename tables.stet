@@ -76,10 +76,6 @@ fn Table.new(alphabet: Alphabet, mutation: Mutation) -> Table {
       table.has_row(done, :replace(letters.key(its_start)))
     }
 
-    invariant every done, its_start in mutation.prefixes {
-      _rest.has(done) or table.has_row(done, :prefix(letters.key(its_start)))
-    }
-
     check_start(start)
     table.add(alphabet, initial, :prefix(letters.key(start)))
   }

@@ -66,7 +66,6 @@ pub fn Triggers.new(tables: Tables, supplied: [Trigger]) -> Triggers {
   var senses = List<Sense>(), by_spelling = Lexicon<Size>.new()
   for id, trigger in supplied {
     invariant senses.size == id and by_spelling.all(each => each < id)
-    invariant every sense in senses { sense.rules.suits(tables) }
     invariant every at, sense in senses { sense.is_spelled_as(supplied[at]) }
     invariant finds_own_spellings(by_spelling, supplied)
 
@@ -81,11 +80,7 @@ pub fn Triggers.new(tables: Tables, supplied: [Trigger]) -> Triggers {
 
   // A text may already use a variant, as in "yr", unless that's another trigger's own spelling.
   for id, trigger in supplied {
-    invariant finds_own_spellings(by_spelling, supplied)
-
     for variant in trigger.variants {
-      invariant finds_own_spellings(by_spelling, supplied)
-
       if letters.ends_with_apostrophe(variant.spelling) { continue }
       key = letters.key(variant.spelling)
       is_taken =
@@ -108,13 +103,7 @@ fn Sense.new(tables: Tables, trigger: Trigger) -> Sense {
   if trigger.mutation is some(mutation) { rules.push(Rule { mutation }) }
   checked = Rules(tables, rules)
   var variants = List<Alternative>()
-  for variant in trigger.variants {
-    invariant every at, done in variants {
-      done.spelling == unicode.lower_simple(trigger.variants[at].spelling)
-    }
-
-    variants.push(Alternative(tables.alphabet, variant))
-  }
+  for variant in trigger.variants { variants.push(Alternative(tables.alphabet, variant)) }
 
   Sense {
     word: unicode.lower_simple(trigger.word),

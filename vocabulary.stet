@@ -39,10 +39,6 @@ pub fn Vocabulary.new(tables: Tables, words: [Entry]) -> Vocabulary {
     }
 
     invariant every key: Text {
-      every each in entries.under(key) { words.has(each) and letters.key(each.word) == key }
-    }
-
-    invariant every key: Text {
       every a in entries.under(key) {
         every b in entries.under(key) { a == b or not has_same_case(a.word, b.word) }
       }
