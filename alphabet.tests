@@ -27,6 +27,10 @@ test "accents don't stop a vowel from being one" {
   expect not welsh().is_vowel(each("ll", "ĉ", "", "8"))
 }
 
+test "a letter can be a vowel only with its accent" {
+  expect Alphabet("ŵ", []).is_vowel("ŵ") and not Alphabet("ŵ", []).is_vowel("w")
+}
+
 test "a pattern is split into units and vowels" {
   expect welsh().sounds("ChVl") == [Sound.unit("ch"), Sound.vowel, Sound.unit("l")]
 }

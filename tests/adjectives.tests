@@ -15,6 +15,8 @@ test "agreement passes through words that keep their spelling" {
 
 test "agreement stops at punctuation, a trigger or another noun" {
   expect welsh().phrase("cath, du") == "cath, du"
+  expect welsh().phrase("cath, coch du") == "cath, coch du"
+  expect welsh().phrase("y coch, cath") fails Error.unknown_gender("coch")
   expect welsh().phrase("cath du a gwyn") == "cath ddu a gwyn"
   expect welsh().phrase("mam ci bach") == "mam ci bach"
   expect welsh().phrase("cath Gwyn") == "cath Gwyn"

@@ -1,5 +1,5 @@
-import mutations { Error, Language }
-import ./helpers { irish, welsh }
+import mutations { Entry, Error, Language }
+import ./helpers { irish, welsh, welsh_with }
 
 // Fills the slot {x} with each value, and joins the results.
 fn fill_each(language: Language, message: Str, values: [Str]) -> Text {
@@ -31,6 +31,14 @@ test "a value that starts with an article isn't mutated" {
   expect irish().fill(`go {x}`, [("x", "An Daingean")]) == "go An Daingean"
 }
 
+test "a value that's a trigger is mutated if it's in the vocabulary" {
+  expect welsh().fill(`i {x}`, [("x", "dau gi")]) == "i ddau gi"
+}
+
+test "a rule's words are matched against a value's first word" {
+  expect welsh().fill(`pum {x}`, [("x", "blynedd arall")]) == "pum mlynedd arall"
+}
+
 test "a slot can mark its value as unchanging" {
   expect fill_each(welsh(), `gan {x:unchanging}`, ["Pedr", "Bangor"]) == "gan Pedr / gan Bangor"
   expect welsh().fill(`Ann a {x:unchanging}`, [("x", "Owen")]) == "Ann ac Owen"
@@ -47,6 +55,15 @@ test "a written word that's already mutated still affects a value" {
   expect welsh().fill(`y gath fach {x}`, [("x", "du")]) == "y gath fach ddu"
   expect welsh().fill(`y ddwy {x}`, [("x", "merch")]) == "y ddwy ferch"
   expect welsh().fill(`dy law {x}`, [("x", "du")]) fails Error.unknown_gender("law")
+}
+
+test "a written trigger isn't taken for another word's mutated form" {
+  expect welsh_with([Entry { word: "can" }]).fill(`gan {x}`, [("x", "tad")]) == "gan dad"
+}
+
+test "a value's punctuation stops agreement, and a quotation mark isn't part of a trigger" {
+  expect fill_each(welsh(), `{x} [bach]`, ["cath!", "cath "]) == "cath! bach / cath  fach"
+  expect welsh().fill(`Gweler [['i {x}']]`, [("x", "cath")]) == "Gweler ['i gath']"
 }
 
 test "a value's spaces and punctuation are kept" {

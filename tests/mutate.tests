@@ -55,6 +55,17 @@ test "a grammar can keep the hyphen, as Scottish Gaelic does" {
   expect gaelic.mutate("Alba", "h") == "h-Alba"
 }
 
+test "a prefix that keeps its hyphen isn't added twice" {
+  language = Language.from_json(`
+    {
+      "vowels": "aeiou",
+      "capitals": {"prefixes_stay_lowercase": true},
+      "mutations": [{"name": "again", "prefixes": {"V": "ath-"}}]
+    }
+    `)
+  expect mutate_each(language, "Alba ath-Alba", "again") == "ath-Alba ath-Alba"
+}
+
 test "only the start of a name changes" {
   expect welsh().mutate("Pen-y-bont ar Ogwr", "nasal") == "Mhen-y-bont ar Ogwr"
   expect irish().mutate("Baile Átha Cliath", "eclipsis") == "mBaile Átha Cliath"

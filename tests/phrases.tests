@@ -56,6 +56,16 @@ test "a trigger that gives way to one unchanging name doesn't take the start of 
   expect Language(grammar).phrase("i Pen Coch Tad Du") == "i Pen Coch Tad Du"
 }
 
+test "an entry may end with an unchanging name, and two such names may overlap" {
+  language = welsh_with([
+    Entry { word: "Capel Mair", gender: :masculine },
+    Entry { word: "Tad Bach", is_unchanging: true },
+    Entry { word: "Bach Ifan", is_unchanging: true },
+  ])
+  expect language.phrase("i Capel Mair bach") == "i Gapel Mair bach"
+  expect language.phrase("i Tad Bach Ifan") == "i Tad Bach Ifan"
+}
+
 test "a sense picks one of the triggers that are spelled alike" {
   expect welsh().phrase("ei:his cath, ei:her cath, Ei:her afal") == "ei gath, ei chath, Ei hafal"
   expect welsh().phrase("ni:not cafodd, ni:not gwelodd, ni cafodd")
@@ -85,6 +95,11 @@ fn with_trigger(trigger: Trigger) -> Language {
   var grammar = samples.welsh()
   grammar.triggers.push(trigger)
   Language(grammar)
+}
+
+test "a sense is named in any case" {
+  language = with_trigger(Trigger { word: "x", sense: "Hers", mutation: "soft" })
+  expect language.phrase("x:hers cath, x:HERS cath") == "x gath, x gath"
 }
 
 test "a trigger that couldn't work is refused" {

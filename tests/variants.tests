@@ -31,6 +31,14 @@ test "a trigger keeps its capitals" {
   expect irish().phrase("Mo athair, I ÉIRINN, I CORCAIGH") == "M'athair, IN ÉIRINN, I gCORCAIGH"
 }
 
+test "a trigger's own capitals win over the next word's" {
+  expect welsh().phrase("Yn:in CAERDYDD") == "Yng NGHAERDYDD"
+}
+
+test "a trigger that already suits the next word is left as it's written" {
+  expect welsh().phrase("a\u{302} cath, GyDa cath") == "a\u{302} chath, GyDa chath"
+}
+
 test "a trigger with nothing to affect stays as it's written" {
   text = each("yr", "i y", "a, afal", "ym (Bangor)")
   expect welsh().phrase(text) == text
