@@ -43,3 +43,10 @@ test "casing is applied to any alphabet" {
 test "a first word or letter is the start of its text" (text: Text) {
   expect text.starts_with(first_word(text)) and text.starts_with(first_letter(text))
 }
+
+test "only spaces and punctuation are split from a text's ends, and all of them" (text: Text) {
+  (before, words, after) = split_around_words(text)
+  expect not (before + after).char_list().any(is_word_char)
+  chars = words.char_list()
+  expect chars.is_empty() or (is_word_char(chars[0]) and is_word_char(chars[chars.size - 1]))
+}

@@ -5,7 +5,7 @@ import ../samples
 
 const count = 100_000
 
-type Wrong { input: Text }
+data Wrong { input: Text }
 
 fn check(input: Str, actual: Str, expected: Str) {
   if actual != expected { fail Wrong { input } }
