@@ -7,6 +7,9 @@
   a value after *i* gives *ath*.
 - **Does undoing cover words outside the vocabulary?** The spec says both "dictionary words" and
   "always includes the original", so there's a call for each: `undo` and `undo_by_tables`.
+- **Must undoing give back odd capitals?** A form can't show them, so `undo_by_tables` lists
+  *Llanelli* for *LLanelli* and *Ga* for *GA*. For *gWyn* it lists nothing like it, since the usual
+  spelling, *Gwyn*, is an unchanging name.
 - **Should an article inside a value merge with the trigger?** A value's inside is never rewritten,
   so *Y Bala* gives *i Y Bala* and not *i'r Bala*, and *An Fhrainc* doesn't give *sa Fhrainc*.
 - **Can one spelling have two genders,** as Welsh *gwaith* does? For now it has one entry, or two if
@@ -43,5 +46,6 @@
   capital, such as *Y*, is respelled in the case of the next word.
 - `mutate` changes nothing if its text starts with a space or punctuation. A grammar is refused if a
   table lists one of those, or if a unit has a space inside it.
+- A trigger that gains an apostrophe takes the space beside it, even if that came from a value.
 - An empty value passes the trigger on to the next word. A value that no slot uses is ignored.
 - Word endings never change, so the caller supplies a case form such as Irish *Éirinn*.

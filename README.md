@@ -94,22 +94,59 @@ an Irish one to start from. They're small, and aren't a full account of either l
 
 ## What's proved
 
-For every grammar, and for calls that return:
+These hold for every grammar and every text. Those about a result cover the calls that succeed.
 
-- Once a phrase or a message has been split into words, each word that isn't a trigger comes out as
-  it went in, or changed once by one table. A message's own words are given no mutation.
-- A word that has been found to be unchanging keeps its spelling, in `mutate` and in a phrase or a
-  message. `mutate` also leaves a word alone if it resists that mutation.
+**One word**
+
+- `mutate` leaves a word alone if its entry is unchanging or resists the mutation, and otherwise
+  applies the table. Each entry is found by its own spelling.
+- A table replaces a word's first unit or puts a prefix before it, just as your grammar's row says.
+  That unit takes in the whole of any listed unit that the word starts with, so *ll* isn't *l*.
+- The new start is in the word's case. A dropped unit hands its capital to the next letter, and a
+  prefix stays lowercase before a capital if the grammar says so.
+- The rest of the text is kept, apart from that capital. No word vanishes, and text that starts with
+  a space or punctuation doesn't change.
+
+**`phrase` and `fill`**
+
+- A message is split at its own slots and brackets, and each slot gets the value with its name.
+- The result has every word of the input, in order, with the text that was between them. All that's
+  left out is markup, and the space beside a word that has changed and starts or ends with an
+  apostrophe on that side (*i'r*).
+- Each word is unchanged or takes one mutation, and never one that it resists. A value counts as one
+  word, and a message's own words take none.
+- A trigger may first be respelled, but only as a spelling that the grammar gives it, and only if
+  nothing but space separates it from the next word. A message's own trigger is respelled only
+  before a value or a bracketed word.
+- A `{name:unchanging}` value is in the result, spelled as it was given, from its first letter or
+  digit to its last. A word that the vocabulary marks unchanging keeps its spelling too, unless it's
+  in lowercase and is also a trigger.
+- A message with no brackets or colons comes back as it was.
+
+**Undoing**
+
 - Undoing any mutation of a vocabulary word, spelled as the vocabulary has it, lists that word.
-- Everything that `undo_by_tables` lists is the form itself, or mutates to it, apart from case,
-  spacing and how accents and apostrophes are encoded.
+- `undo` lists only the vocabulary's words, and `undo` and `undo_by_tables` list only what is the
+  form or mutates to it, apart from case, spacing and how accents and apostrophes are encoded.
+- `undo_by_tables` lists the original word, letter for letter, if the form shows how that word was
+  capitalized, and its first unit is encoded in the usual way (NFC). It doesn't show for *LLanelli*
+  or *GA*, which come back as *Llanelli* and *Ga*.
+
+**Any call**
+
+- The package's own code never panics, and each of its loops ends. That doesn't cover running out of
+  memory, or the insides of Stet's `unicode` and `json`.
 
 ## What's only tested
 
-- Splitting text into words, finding them in the vocabulary, and joining the result.
-- Choosing the right mutation, and respelling a trigger, which is also mutated once at most. These
-  are compared with a plain model of a little Welsh, and with examples in both languages.
-- What a table does to a word: units, capitals, and keeping the rest of it.
-- That `undo` finds a word in any casing and lists no others, and that `undo_by_tables` always
-  includes the original.
-- That no text makes a call panic. Indexes that aren't proved are checked at run time.
+- **Choosing** the mutation and the trigger's spelling, and when a call is refused. The proofs limit
+  what may change in a phrase, and don't say that anything does. Phrases and messages are compared
+  with plain models of a little Welsh and a little Irish.
+- **Where a word begins and ends,** which includes taking a name of several words as one, and finding
+  an entry in another case or at the start of longer text.
+- **What counts as** a letter, a vowel, a capital or the same spelling, and which words a table passes
+  over, such as initials and *tUisce*. The proofs use the code's own definitions of these. The tables
+  are compared with a plain model, on generated grammars.
+- That `undo` finds a word in any casing, and that words written in the usual ways meet the condition
+  on `undo_by_tables`. Undoing is tried on generated grammars and on both samples.
+- That very long phrases, messages and vocabularies stay quick.
