@@ -119,8 +119,8 @@ These hold for every grammar and every text. Those about a result cover the call
   nothing but space separates it from the next word. A message's own trigger is respelled only
   before a value or a bracketed word.
 - A `{name:unchanging}` value is in the result, spelled as it was given, from its first letter or
-  digit to its last. A word that the vocabulary marks unchanging keeps its spelling too, unless it's
-  in lowercase and is also a trigger.
+  digit to its last. A word that the vocabulary marks unchanging keeps its spelling too. A lowercase
+  trigger that's spelled like a name (*dan*, *Dan*) counts as the trigger.
 - A message with no brackets or colons comes back as it was.
 
 **Undoing**
@@ -142,8 +142,8 @@ These hold for every grammar and every text. Those about a result cover the call
 - **Choosing** the mutation and the trigger's spelling, and when a call is refused. The proofs limit
   what may change in a phrase, and don't say that anything does. Phrases and messages are compared
   with plain models of a little Welsh and a little Irish.
-- **Where a word begins and ends,** which includes taking a name of several words as one, and finding
-  an entry in another case or at the start of longer text.
+- **Where a word begins and ends,** which includes trimming a value's punctuation, taking a name of
+  several words as one, and finding an entry in another case or at the start of longer text.
 - **What counts as** a letter, a vowel, a capital or the same spelling, and which words a table passes
   over, such as initials and *tUisce*. The proofs use the code's own definitions of these. The tables
   are compared with a plain model, on generated grammars.

@@ -146,7 +146,7 @@ spec fn is_source(tables: Tables, known: Vocabulary, word: Str, mutation: Str, f
   tables.is_source(word, mutation, form) and known.mutate(tables, word, mutation) == form
 }
 
-spec fn mutates_to(tables: Tables, known: Vocabulary, candidate: Candidate, form: Str) -> Bool {
+pub spec fn mutates_to(tables: Tables, known: Vocabulary, candidate: Candidate, form: Str) -> Bool {
   match candidate.mutation {
     none => candidate.word == form
     some(name) => tables.has(name)

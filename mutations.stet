@@ -129,6 +129,8 @@ pub fn Language.undo(self, form: Str) -> List<Candidate> {
 // Lists the form itself and every spelling that mutates to it, whether or not that's a real word.
 // Use it to search a dictionary that's larger than the vocabulary.
 pub fn Language.undo_by_tables(self, form: Str) -> List<Candidate> {
+  claim every candidate in result { forms.mutates_to(@tables, @vocabulary, candidate, form) }
+
   // The original word is listed, letter for letter, if the form shows how it was capitalized.
   claim every word: Text, mutation: Text {
     if @mutate(word, mutation) returns mutated
@@ -145,7 +147,7 @@ pub fn Language.undo_by_tables(self, form: Str) -> List<Candidate> {
 pub fn Language.phrase(self, text: Str) -> Text fails Error {
   claim if succeeds { @is_spelling_of([:dictionary_forms(text)], result) }
   claim if succeeds and @explain(text) returns decisions {
-    result.starts_with(phrases.joined(decisions))
+    result == phrases.joined(decisions) + @read_words([:dictionary_forms(text)]).gap
   }
 
   @spell([:dictionary_forms(text)])
@@ -153,6 +155,10 @@ pub fn Language.phrase(self, text: Str) -> Text fails Error {
 
 // Says what `phrase` does to each word.
 pub fn Language.explain(self, text: Str) -> List<Decision> fails Error {
+  claim if succeeds {
+    @syntax.allows(@tables, @read_words([:dictionary_forms(text)]).words, result)
+  }
+
   // A name that the vocabulary marks unchanging keeps its spelling.
   claim if succeeds {
     every decision in result {
@@ -213,7 +219,8 @@ fn Language.read_words(self, parts: [Part]) -> Reader {
 fn Language.spell(self, parts: [Part]) -> Text {
   claim if succeeds { @is_spelling_of(parts, result) }
   claim if succeeds {
-    result.starts_with(phrases.joined(@syntax.decide(@tables, @read_words(parts).words)))
+    words_read = @read_words(parts)
+    result == phrases.joined(@syntax.decide(@tables, words_read.words)) + words_read.gap
   }
 
   claim if succeeds {

@@ -135,9 +135,12 @@ spec fn is_looked_up(known: Vocabulary, triggers: Triggers, word: Word) -> Bool 
 
 spec fn is_identified(known: Vocabulary, triggers: Triggers, word: Word) -> Bool {
   listed = triggers.find(word.text)
+  is_like_name = listed.size > 0
+    and not letters.is_capitalized(word.text)
+    and known.get(word.text) is some(name)
+    and letters.is_capitalized(name.word)
   every id in word.senses { listed.has(id) }
-    and (word.entry == known.get(word.text)
-      or (listed.size > 0 and not letters.is_capitalized(word.text)))
+    and (word.entry == known.get(word.text) or (word.entry is none and is_like_name))
 }
 
 spec fn is_value(known: Vocabulary, word: Word, value: Str, is_unchanging: Bool) -> Bool {
