@@ -23,6 +23,10 @@ pub fn is_apostrophe(c: Char) -> Bool { c is '\'' | '’' }
 
 fn is_accent(c: Char) -> Bool { unicode.category(c) is :nonspacing_mark }
 
+fn is_line_break(c: Char) -> Bool { c is '\n'..='\r' | '\u{85}' | '\u{2028}' | '\u{2029}' }
+
+pub fn has_line_break(text: Str) -> Bool { text.char_list().any(is_line_break) }
+
 pub fn is_word_char(c: Char) -> Bool { unicode.is_letter(c) or unicode.is_digit(c) or is_accent(c) }
 
 pub fn starts_with(text: Str, is_wanted: fn(Char) -> Bool) -> Bool {

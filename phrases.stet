@@ -82,9 +82,10 @@ spec fn may_take(words: [Word], at: Int, mutation: Str) -> Bool {
     and not vocabulary.is_exempt(words[at].entry, mutation)
 }
 
-// Only space is lost, and only to an apostrophe that one of the two words has gained.
+// Only space within a line is lost, and only to an apostrophe that one of the two words has gained.
 spec fn may_close(decisions: [Decision], at: Int, gap: Str) -> Bool {
   if not 0 < at < decisions.size or not unicode.trim(gap).is_empty() { return false }
+  if letters.has_line_break(gap) { return false }
   (before, after) = (decisions[at - 1], decisions[at])
   (before.spelling != before.word and letters.ends_with_apostrophe(before.spelling))
     or (after.spelling != after.word and letters.starts_with_apostrophe(after.spelling))
