@@ -47,5 +47,6 @@
 - `mutate` changes nothing if its text starts with a space or punctuation. A grammar is refused if a
   table lists one of those, or if a unit has a space inside it.
 - A trigger that gains an apostrophe takes the space beside it, even if that came from a value.
+  It never takes a line break, and a line's first word isn't shortened to suit the line before.
 - An empty value passes the trigger on to the next word. A value that no slot uses is ignored.
 - Word endings never change, so the caller supplies a case form such as Irish *Éirinn*.

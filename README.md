@@ -112,7 +112,7 @@ These hold for every grammar and every text. Those about a result cover the call
 - A message is split at its own slots and brackets, and each slot gets the value with its name.
 - The result has every word of the input, in order, with the text that was between them. All that's
   left out is markup, and the space beside a word that has changed and starts or ends with an
-  apostrophe on that side (*i'r*).
+  apostrophe on that side (*i'r*). No line break is lost.
 - Each word is unchanged or takes one mutation, and never one that it resists. A value counts as one
   word, and a message's own words take none.
 - A trigger may first be respelled, but only as a spelling that the grammar gives it, and only if

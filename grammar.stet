@@ -62,7 +62,7 @@ pub data Variant is Json {
   spelling: Text,
   starts: List<Text> = [],
   words: List<Text> = [],
-  only_after_vowel: Bool = false,
+  only_after_vowel: Bool = false,  // The word before has to end in one, on the same line.
 }
 
 // A rule fits a word that has the kind, gender and number that it gives. If it lists starts or

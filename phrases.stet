@@ -148,8 +148,9 @@ fn Syntax.adjusted(self, alphabet: Alphabet, words: [Word], at: Size, next: Str)
 
   if not may_change { return word.text }
   sense = @sense_of(word) else return word.text
-  is_after_vowel =
-    is_linked(words, at) and alphabet.is_vowel(letters.last_letter(words[at - 1].text))
+  is_after_vowel = is_linked(words, at)
+    and not letters.has_line_break(word.gap)
+    and alphabet.is_vowel(letters.last_letter(words[at - 1].text))
   sense.adjust(alphabet, word.text, is_after_vowel, next)
 }
 
@@ -173,7 +174,9 @@ fn close_gaps(edit decisions: List<Decision>) {
     joins = (letters.ends_with_apostrophe(before.spelling)
         and not letters.ends_with_apostrophe(before.word))
       or (after.spelling != after.word and letters.starts_with_apostrophe(after.spelling))
-    if joins and unicode.trim(after.gap).is_empty() { decisions[at].gap = "" }
+    if joins and unicode.trim(after.gap).is_empty() and not letters.has_line_break(after.gap) {
+      decisions[at].gap = ""
+    }
   }
 }
 
