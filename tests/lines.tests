@@ -6,3 +6,11 @@ test "a trigger doesn't join two lines" {
   expect welsh().phrase("i\r\ny gardd") == "i\r\nyr ardd"
   expect irish().phrase("mo\nathair") == "m'\nathair"
 }
+
+test "a word doesn't affect the next paragraph" {
+  letter = "Annwyl \{name}\n\n\{body}"
+  name = each("Catrin", "Siân")
+  expect welsh().fill(letter, [("name", name), ("body", "Da iawn!")]) == "Annwyl {name}\n\nDa iawn!"
+  expect welsh().fill("Grŵp A\r\n\r\n\{x}", [("x", "Owen")]) == "Grŵp A\r\n\r\nOwen"
+  expect irish().phrase("ar\n\nan bord") == "ar\n\nan bord"
+}
