@@ -1,3 +1,6 @@
+import mutations { Grammar, Language }
+import random { Rng }
+import ../samples
 import ./helpers { irish, welsh }
 
 test "a trigger doesn't join two lines" {
@@ -13,4 +16,45 @@ test "a word doesn't affect the next paragraph" {
   expect welsh().fill(letter, [("name", name), ("body", "Da iawn!")]) == "Annwyl {name}\n\nDa iawn!"
   expect welsh().fill("Grŵp A\r\n\r\n\{x}", [("x", "Owen")]) == "Grŵp A\r\n\r\nOwen"
   expect irish().phrase("ar\n\nan bord") == "ar\n\nan bord"
+}
+
+// Returns the grammar's words and triggers, as a phrase would name them.
+fn spellings(grammar: Grammar) -> List<Text> {
+  grammar.vocabulary.map(entry => entry.word)
+    + grammar.triggers.map(each => each.word + (each.sense.map(name => ":{name}") else ""))
+}
+
+fn draw_words(edit rng: Rng, grammar: Grammar) -> List<Text> {
+  all = spellings(grammar)
+  text = List.filled_by(4, _ => all[rng.below(all.size)]).join(" ")
+  text.words().map(word => copy word)
+}
+
+// Returns none if the phrase is refused.
+fn spelled(language: Language, text: Str) -> Text? {
+  language.phrase(text) catch _ { none }
+}
+
+test "each paragraph is spelled as if it stood alone" (seed: u64, is_welsh: Bool) {
+  grammar = if is_welsh { samples.welsh() } else { samples.irish() }
+  language = Language(grammar)
+  var rng = random.new(seed)
+  words = draw_words(edit rng, grammar)
+  for cut in 1..words.size {
+    (first, second) = (words[..cut].join(" "), words[cut..].join(" "))
+    for gap in ["\n\n", "\r\n\r\n", "\r\r", " \n\t\n  ", "\u{2029}"] {
+      apart: Text? = match (spelled(language, first), spelled(language, second)) {
+        (some(before), some(after)) => before + gap + after
+        else => none
+      }
+
+      expect spelled(language, first + gap + second) == apart
+    }
+  }
+}
+
+test "a phrase carries on over a line that's only wrapped" {
+  gap = each("\n", "\r\n", " \r", "\n  ", "\u{2028}")
+  expect welsh().phrase("i{gap}cath{gap}du") == "i{gap}gath{gap}ddu"
+  expect irish().phrase("ar{gap}an bord") == "ar{gap}an mbord"
 }
