@@ -24,7 +24,8 @@
 6. Only a word's beginning and its trigger change. The rest of a name or a message is left alone.
 
 ## Other rules
-- A word affects the next one only across white space. Punctuation, quotes and tags stop it.
+- A word affects the next one only across white space. Punctuation, quotes, tags and a blank line
+  stop it.
 - A hyphen joins a word (*Pen-y-bont*), and an apostrophe starts a new one (*i* + *'r*).
 - Text that's joined to a slot or a bracket, directly or by a hyphen, is an ending and not a trigger
   (`{hour}am`).

@@ -27,6 +27,25 @@ fn is_line_break(c: Char) -> Bool { c is '\n'..='\r' | '\u{85}' | '\u{2028}' | '
 
 pub fn has_line_break(text: Str) -> Bool { text.char_list().any(is_line_break) }
 
+// Returns where the text's first paragraph ends, which is at a blank line or the end of the text.
+pub fn paragraph_size(text: Str) -> Size {
+  claim text.is_boundary(result)
+
+  var at = 0, is_line_blank = false
+  while at < text.size {
+    decreases text.size - at
+    invariant text.is_boundary(at)
+
+    char = first_char(text[at..])
+    is_break = starts_with(char, is_line_break) and not text[at..].starts_with("\r\n")
+    if char == "\u{2029}" or (is_break and is_line_blank) { return at }
+    is_line_blank = is_break or (is_line_blank and starts_with_space(char))
+    at += char.size
+  }
+
+  at
+}
+
 pub fn is_word_char(c: Char) -> Bool { unicode.is_letter(c) or unicode.is_digit(c) or is_accent(c) }
 
 pub fn starts_with(text: Str, is_wanted: fn(Char) -> Bool) -> Bool {

@@ -60,9 +60,12 @@ pub fn Word.kind(self) -> Kind {
   @entry?.kind else if @is_particle { :other } else { :noun }
 }
 
-// Only space may come between a word and the one before it, for either to affect the other.
+// For a word and the one before it to affect each other, they have to be in one paragraph, with
+// only space between them.
 pub fn is_linked(words: [Word], at: Int) -> Bool {
-  0 < at < words.size and not words[at].gap.is_empty() and unicode.trim(words[at].gap).is_empty()
+  if not 0 < at < words.size { return false }
+  gap = words[at].gap
+  not gap.is_empty() and unicode.trim(gap).is_empty() and letters.paragraph_size(gap) == gap.size
 }
 
 pub spec fn has_senses_of(triggers: Triggers, words: [Word]) -> Bool {
@@ -217,13 +220,17 @@ fn Reader.add_text(edit self, text: Str, origin: Origin) {
   follows_word = @gap.is_empty() and not @words.is_empty()
   (quotes, _) = unicode.split_prefix_where(text, c => letters.is_apostrophe(c) and not follows_word)
   @gap.add(quotes)
-  var at = quotes.size
+  var at = quotes.size, paragraph_end = 0
   while letters.next_word(text, at) is some(next) {
     decreases text.size - at
     invariant text.is_boundary(at) and @continues(old self, text[..at], part)
 
+    if paragraph_end < next.end {
+      paragraph_end = next.end + letters.paragraph_size(text[next.end..])
+    }
+
     @gap.add(text[at..next.start])
-    at = next.start + @add_word(text[next.start..], next.end - next.start, origin)
+    at = next.start + @add_word(text[next.start..paragraph_end], next.end - next.start, origin)
   }
 
   @gap.add(text[at..])
