@@ -83,6 +83,11 @@ test "a two-letter initial is left alone too, and so are the spaces beside it" {
   expect welsh().fill(`i {x}`, [("x", "Rh Jones")]) == "i Rh Jones"
 }
 
+test "an initial that's a vowel takes no prefix" {
+  expect welsh().fill(`ei:her {x}`, [("x", "E. M. Forster")]) == "ei E. M. Forster"
+  expect irish().phrase("le E. M. Forster") == "le E. M. Forster"
+}
+
 test "a word isn't dropped, even if the table drops its only letter" {
   expect mutate_each(with_tables(`{"name": "m", "changes": {"a": ""}}`), "a A Ab", "m") == "a A B"
 }
