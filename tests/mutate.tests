@@ -1,5 +1,6 @@
 import json
-import mutations { Error, GrammarError, Language }
+import mutations { Error, GrammarError, Language, Trigger }
+import ../samples
 import ./helpers { irish, mutate_each, welsh }
 
 test "the Welsh tables" {
@@ -86,6 +87,27 @@ test "a two-letter initial is left alone too, and so are the spaces beside it" {
 test "an initial that's a vowel takes no prefix" {
   expect welsh().fill(`ei:her {x}`, [("x", "E. M. Forster")]) == "ei E. M. Forster"
   expect irish().phrase("le E. M. Forster") == "le E. M. Forster"
+}
+
+test "no mutation changes an initial, however it gets into the text" {
+  var grammar = if each(true, false) { samples.welsh() } else { samples.irish() }
+  mutation = grammar.mutations[each(0..4)].name
+  grammar.triggers = [Trigger { word: "ger", mutation }]
+  language = Language(grammar)
+  for letter in "ABCDEFGHIJKLMNOPQRSTUVWXYZÉŴ".char_list().map(c => "{c}") + ["E\u{301}", "Ll"] {
+    for rest in [".", ". Jones", ".M. Jones"] {
+      name = letter + rest
+      expect language.mutate(name, mutation) == name
+      expect language.phrase("ger {name}") == "ger {name}"
+      expect language.fill(`ger {x}`, [("x", name)]) == "ger {name}"
+      expect language.fill(`ger {x}` + rest, [("x", letter)]) == "ger {name}"
+    }
+  }
+}
+
+test "a vowel that's a word is still mutated" {
+  expect irish().fill(`le {x}, le {y}.`, [("x", "É"), ("y", "é")]) == "le hÉ, le hé."
+  expect irish().phrase("le Éire.") == "le hÉire."
 }
 
 test "a word isn't dropped, even if the table drops its only letter" {
