@@ -40,8 +40,8 @@
 - A trigger's variant, such as *yr* or *ym*, is read as that trigger, and is respelled if need be.
 - A trigger with several senses needs one named, unless one of them has no name.
 - A message's own mutated word counts as its dictionary form if `undo` finds exactly one.
-- Initials and labels (*T. H. Parry*, *Ll Jones*, *M4*, *A470*) aren't mutated. An acronym such as *BBC* is,
-  unless it's marked unchanging.
+- Initials and labels (*T. H. Parry*, *Ll Jones*, *M4*, *A470*) aren't mutated. A capital vowel is an
+  initial only before a full stop. An acronym such as *BBC* is mutated, unless it's marked unchanging.
 - A word that already has a lowercase prefix before its capital (*tUisce*) isn't mutated again.
 - A word of two or more capitals and no small letters stays in capitals. A trigger that's a lone
   capital, such as *Y*, is respelled in the case of the next word.

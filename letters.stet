@@ -166,6 +166,11 @@ pub fn next_word(text: Str, offset: Size) -> Span? {
 
 pub fn is_capitalized(text: Str) -> Bool { starts_with(text, unicode.is_upper) }
 
+// Whether the word is one capital with a full stop after it, as in "E. M. Forster".
+pub fn is_abbreviated(word: Str, after: Str) -> Bool {
+  after.starts_with(".") and is_capitalized(word) and first_letter(word) == word
+}
+
 // Only the first word counts, and a lone capital is taken to be a title.
 pub fn casing_of(text: Str) -> Casing {
   spec word = first_word(text).char_list()

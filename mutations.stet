@@ -170,7 +170,8 @@ pub fn Language.explain(self, text: Str) -> List<Decision> fails Error {
     }
   }
 
-  @syntax.decide(@tables, @read_words([:dictionary_forms(text)]).words)
+  reader = @read_words([:dictionary_forms(text)])
+  @syntax.decide(@tables, reader.words, reader.gap)
 }
 
 // Puts values into a message, such as `Croeso i {place}!`, and mutates them to fit.
@@ -220,7 +221,8 @@ fn Language.spell(self, parts: [Part]) -> Text {
   claim if succeeds { @is_spelling_of(parts, result) }
   claim if succeeds {
     words_read = @read_words(parts)
-    result == phrases.joined(@syntax.decide(@tables, words_read.words)) + words_read.gap
+    result
+      == phrases.joined(@syntax.decide(@tables, words_read.words, words_read.gap)) + words_read.gap
   }
 
   claim if succeeds {
@@ -232,7 +234,7 @@ fn Language.spell(self, parts: [Part]) -> Text {
   claim if succeeds and parts is [:written(text)] and not text.has(':') { result == text }
 
   reader = @read_words(parts)
-  decisions = @syntax.decide(@tables, reader.words)
+  decisions = @syntax.decide(@tables, reader.words, reader.gap)
   proof reading.plain_text_is_kept(reader, parts)
   proof phrases.written_words_are_kept(@syntax, @tables, reader.words, decisions)
   phrases.join(decisions) + reader.gap

@@ -17,8 +17,8 @@ pub data Decision { gap: Text, word: Text, spelling: Text, mutation: Text? }
 
 pub type Syntax { pub readonly triggers: Triggers, adjectives: Rules, default_gender: Gender? }
 
-// The positions of a word and of the word that it agrees with.
-type Place { at: Size, head: Size }
+// The positions of a word and of the word that it agrees with, and whether it stands as an initial.
+type Place { at: Size, head: Size, is_abbreviated: Bool }
 
 // Whether there's a table for each mutation that a trigger or a rule for adjectives names.
 pub spec fn Syntax.suits(self, tables: Tables) -> Bool {
@@ -92,7 +92,8 @@ spec fn may_close(decisions: [Decision], at: Int, gap: Str) -> Bool {
 }
 
 // Works from the end, since a trigger's spelling depends on the next word's: y + gardd is yr ardd.
-pub fn Syntax.decide(self, tables: Tables, words: [Word]) -> List<Decision> {
+// `ending` is the text after the last word.
+pub fn Syntax.decide(self, tables: Tables, words: [Word], ending: Str) -> List<Decision> {
   proved require @suits(tables) and has_senses_of(@triggers, words)
 
   claim if succeeds { @allows(tables, words, result) }
@@ -123,7 +124,8 @@ pub fn Syntax.decide(self, tables: Tables, words: [Word]) -> List<Decision> {
     }
 
     base = @adjusted(tables.alphabet, words, at, decisions.last()?.spelling else "")
-    decisions.push(@decide_word(tables, words, Place { at, head: heads[at] }, base))
+    is_abbreviated = letters.is_abbreviated(words[at].text, words.get(at + 1)?.gap else ending)
+    decisions.push(@decide_word(tables, words, Place { at, head: heads[at], is_abbreviated }, base))
   }
 
   decisions.reverse()
@@ -212,9 +214,8 @@ fn Syntax.choose(self, alphabet: Alphabet, words: [Word], place: Place, gender: 
   proved require has_senses_of(@triggers, words)
 
   word = words[place.at]
-  if word.origin is not :dictionary_form or word.is_particle or not is_linked(words, place.at) {
-    return none
-  }
+  if word.origin is not :dictionary_form or not is_linked(words, place.at) { return none }
+  if word.is_particle or place.is_abbreviated { return none }
 
   traits = Traits {
     kind: word.kind(),

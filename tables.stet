@@ -188,9 +188,12 @@ pub fn Tables.apply(self, text: Str, mutation: Str) -> Text {
 }
 
 // A consonant by itself is an initial or a label, as in "T. H. Parry" and "M4". A vowel can be a
-// word, as in "Ó Briain", but not in "A470".
+// word, as in "Ó Briain", but not in "A470" or "E. M. Forster".
 fn Tables.can_change(self, text: Str, initial: Str, rest: Str) -> Bool {
-  if not letters.starts_with_word_char(text) { return false }
+  if not letters.starts_with_word_char(text) or letters.is_abbreviated(initial, rest) {
+    return false
+  }
+
   letters.starts_with_letter(rest)
     or (@alphabet.is_vowel(initial) and not letters.starts_with(rest, unicode.is_digit))
 }
