@@ -17,6 +17,12 @@ test "a capital tells a name from a common word" {
   expect mutate_each(welsh(), "Gwyn GWYN gwyn", "soft") == "Gwyn GWYN wyn"
 }
 
+test "ordinary words aren't taken for a name of several words" {
+  expect irish().phrase("ar an post, ar An Post") == "ar an bpost, ar An Post"
+  language = welsh_with([Entry { word: "Tŷ Mawr", is_unchanging: true }])
+  expect language.phrase("i tŷ mawr, i Tŷ Mawr") == "i dŷ mawr, i Tŷ Mawr"
+}
+
 test "the longest entry decides" {
   language = welsh_with([Entry { word: "Cath O'Brien", is_unchanging: true }])
   expect language.mutate("Cath O’Brien", "soft") == "Cath O’Brien"
