@@ -14,3 +14,8 @@ pub fn welsh_with(entries: [Entry]) -> Language {
 pub fn mutate_each(language: Language, words: Str, mutation: Str) -> Text {
   words.words().map(word => language.mutate(word, mutation)).join(" ")
 }
+
+// Returns none if the phrase is refused.
+pub fn spelled(language: Language, text: Str) -> Text? {
+  language.phrase(text) catch _ { none }
+}

@@ -1,7 +1,7 @@
 import mutations { Grammar, Language }
 import random { Rng }
 import ../samples
-import ./helpers { irish, welsh }
+import ./helpers { irish, spelled, welsh }
 
 test "a trigger doesn't join two lines" {
   values = [("name", "Mari"), ("x", "cath")]
@@ -28,11 +28,6 @@ fn draw_words(edit rng: Rng, grammar: Grammar) -> List<Text> {
   all = spellings(grammar)
   text = List.filled_by(4, _ => all[rng.below(all.size)]).join(" ")
   text.words().map(word => copy word)
-}
-
-// Returns none if the phrase is refused.
-fn spelled(language: Language, text: Str) -> Text? {
-  language.phrase(text) catch _ { none }
 }
 
 test "each paragraph is spelled as if it stood alone" (seed: u64, is_welsh: Bool) {

@@ -1,5 +1,8 @@
-import mutations { Entry, GrammarError }
-import ./helpers { irish, mutate_each, welsh, welsh_with }
+import mutations { Entry, GrammarError, Language }
+import random
+import unicode
+import ../samples
+import ./helpers { irish, mutate_each, spelled, welsh, welsh_with }
 
 test "an unchanging name keeps its spelling, however it's written" {
   name =
@@ -21,6 +24,45 @@ test "ordinary words aren't taken for a name of several words" {
   expect irish().phrase("ar an post, ar An Post") == "ar an bpost, ar An Post"
   language = welsh_with([Entry { word: "Tŷ Mawr", is_unchanging: true }])
   expect language.phrase("i tŷ mawr, i Tŷ Mawr") == "i dŷ mawr, i Tŷ Mawr"
+}
+
+fn capitalized(word: Str) -> Text {
+  first = word.first_chars(1)
+  unicode.upper(first) + word[first.size..]
+}
+
+test "listing a name changes nothing for the lowercase words that it's made of" (
+  seed: u64,
+  is_welsh: Bool,
+  is_unchanging: Bool,
+) {
+  var rng = random.new(seed)
+  var grammar = if is_welsh { samples.welsh() } else { samples.irish() }
+  without = Language(grammar)
+  triggers = grammar.triggers.filter(each => each.sense is none).map(each => each.word)
+  common = grammar.vocabulary.map(each => each.word).filter(word => word == unicode.lower(word))
+  starts = triggers + common
+  words = starts[rng.below(starts.size)] + " " + common[rng.below(common.size)]
+  name = words.words().map(capitalized).join(" ")
+  grammar.vocabulary.push(Entry { word: name, gender: :feminine, is_unchanging })
+  language = Language(grammar)
+  for trigger in triggers {
+    text = "{trigger} {words}"
+    expect spelled(language, text) == spelled(without, text)
+  }
+
+  // One word is mutated by the vocabulary alone, without the triggers.
+  if not common.has(words.cut(' ').0) { return }
+  for mutation in grammar.mutations {
+    form = without.mutate(words, mutation.name)
+    expect language.mutate(words, mutation.name) == form
+    expect not is_unchanging or form == words or language.undo(form).is_empty()
+  }
+}
+
+test "one capital is enough to show a name, and none is needed if it can't be anything else" {
+  language = welsh_with([Entry { word: "Y Bala", is_unchanging: true }])
+  expect language.phrase("yn:in y Bala, i dewi sant") == "yn y Bala, i dewi sant"
 }
 
 test "the longest entry decides" {
