@@ -31,6 +31,7 @@
   (`{hour}am`).
 - Lookups ignore case, spacing, the shape of an apostrophe and how an accent is encoded, but not the
   accent itself. A capital tells a name from a word or a trigger that's spelled like it (*Gwyn*).
+  So text with no capitals isn't a name if it starts with one of those (*an post*, *tŷ mawr*).
 - The longest entry or trigger wins, unless it would take just the start of an unchanging name.
 - A word that the grammar doesn't list is taken for a singular noun of unknown gender.
 - A trigger isn't mutated unless it's in the vocabulary, and nor is an unlisted value that starts

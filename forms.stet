@@ -35,7 +35,7 @@ pub fn Forms.new(tables: Tables, known: Vocabulary, entries: [Entry]) -> Forms {
       invariant every done in entries[..at + 1] { forms.covers(tables, known, done.word) }
       invariant forms.is_sound(tables, known, entries)
 
-      is_same_word = known.get(spelling)?.word == entry.word
+      is_same_word = known.is_spelling_of(entry.word, spelling)
       if is_same_word { forms.add_mutations(tables, known, entry.word, spelling) }
     }
   }
@@ -50,7 +50,7 @@ fn other_casings(word: Str) -> List<Text> {
 }
 
 fn Forms.add_mutations(edit self, tables: Tables, known: Vocabulary, word: Str, spelling: Str) {
-  proved require spelling == word or known.get(spelling)?.word == word
+  proved require spelling == word or known.is_spelling_of(word, spelling)
 
   claim @keeps(old self) and @adds_only_forms_of(old self, tables, known, word)
   claim if word == spelling and (old self).lists(tables.form_key(word), word) {
@@ -104,7 +104,7 @@ pub spec fn gives(tables: Tables, known: Vocabulary, candidate: Candidate, key: 
   mutation = candidate.mutation else return tables.form_key(candidate.word) == key
   tables.has(mutation) and any spelling: Text {
     form = known.mutate(tables, spelling, mutation)
-    (spelling == candidate.word or known.get(spelling)?.word == candidate.word)
+    (spelling == candidate.word or known.is_spelling_of(candidate.word, spelling))
       and form != spelling
       and tables.form_key(form) == key
   }

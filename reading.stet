@@ -6,7 +6,7 @@ import ./grammar { Entry, Kind }
 import ./letters
 import ./tables { Tables }
 import ./triggers { Triggers }
-import ./vocabulary { Vocabulary }
+import ./vocabulary { Match, Vocabulary }
 
 // A stretch of a phrase, or of a message whose slots have been filled.
 pub type Part = written(Str) | dictionary_forms(Str) | value(text: Str, is_unchanging: Bool)
@@ -345,14 +345,22 @@ fn Reader.end_before_split_name(self, text: Str, first_end: Size, size: Size) ->
 
 // Returns the size of the unchanging name that the text starts with.
 fn Reader.unchanging_size(self, text: Str) -> Size? {
-  found = try @vocabulary.find(text)
+  found = try @find_entry(text)
   if found.entry.is_unchanging { found.size } else { none }
 }
 
 fn Reader.longest_match(self, text: Str) -> Size {
   claim text.is_boundary(result)
 
-  max(@vocabulary.find(text)?.size else 0, @triggers.longest_match(text))
+  max(@find_entry(text)?.size else 0, @triggers.longest_match(text))
+}
+
+// A name that lacks its capitals gives way to a trigger, so "an post" isn't An Post.
+fn Reader.find_entry(self, text: Str) -> Match? {
+  claim if result is some(found) { text.is_boundary(found.size) }
+
+  found = try @vocabulary.find(text)
+  if found.lacks_capitals and @triggers.longest_match(text) > 0 { none } else { found }
 }
 
 // If a name is spelled like a trigger, as Dan is like dan, a capital says which it is.

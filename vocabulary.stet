@@ -8,7 +8,11 @@ import ./tables { Tables }
 pub type Vocabulary { entries: Lexicon<Entry> }
 
 // An entry, and the size of its spelling in the text where it was found.
-pub data Match { entry: Entry, size: Size }
+pub data Match {
+  entry: Entry,
+  size: Size,
+  lacks_capitals: Bool = false,  // The entry has a capital, and that spelling has none.
+}
 
 pub fn Vocabulary.new(tables: Tables, words: [Entry]) -> Vocabulary {
   // Each entry is found by its own spelling, and nothing else is ever found.
@@ -57,12 +61,29 @@ pub fn Vocabulary.new(tables: Tables, words: [Entry]) -> Vocabulary {
 
 fn has_same_case(a: Str, b: Str) -> Bool { letters.is_capitalized(a) == letters.is_capitalized(b) }
 
-// Finds the longest entry that the text starts with.
+// Finds the longest entry that the text starts with. A name that lacks its capitals gives way to a
+// common word, so tŷ mawr is a big house even if Tŷ Mawr is listed.
 pub fn Vocabulary.find(self, text: Str) -> Match? {
-  claim if @entries.reaches(text) and @get(text) is some(entry) { result?.entry == entry }
+  claim if @entries.reaches(text) and @get(text) is some(entry) and entry.word == text {
+    result?.entry == entry
+  }
 
   size = @entries.longest_match(text)
-  Match { entry: try @get(text[..size]), size }
+  entry = try @get(text[..size])
+  lacks_capitals = letters.has_capital(entry.word) and not letters.has_capital(text[..size])
+  if lacks_capitals {
+    first = letters.first_word(text)
+    if @get(first) is some(common) and not letters.has_capital(common.word) {
+      return Match { entry: common, size: first.size }
+    }
+  }
+
+  Match { entry, size, lacks_capitals }
+}
+
+// Whether all of the spelling stands for this word's entry.
+pub fn Vocabulary.is_spelling_of(self, word: Str, spelling: Str) -> Bool {
+  @get(spelling)?.word == word and @find(spelling)?.entry.word == word
 }
 
 // Case only matters where it tells two entries apart, as with the name Gwyn and the adjective gwyn.
