@@ -51,6 +51,12 @@ test "bracketed words agree with a value" {
   expect welsh().fill(`{x} [bach]`, [("x", "pont")]) fails Error.unknown_gender("pont")
 }
 
+test "a value's gender isn't guessed because it starts with an article or an adjective" {
+  expect irish().fill(`{x} [mór]`, [("x", "An Fhrainc")]) fails Error.unknown_gender("An Fhrainc")
+  expect welsh().fill(`{x} [du]`, [("x", "hen gath")]) fails Error.unknown_gender("hen gath")
+  expect welsh().fill(`{x} [du]`, [("x", "dwy gath")]) == "dwy gath ddu"
+}
+
 test "a written word that's already mutated still affects a value" {
   expect welsh().fill(`y gath fach {x}`, [("x", "du")]) == "y gath fach ddu"
   expect welsh().fill(`y ddwy {x}`, [("x", "merch")]) == "y ddwy ferch"
