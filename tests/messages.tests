@@ -1,4 +1,5 @@
 import mutations { Entry, Error, Language }
+import ../samples
 import ./helpers { irish, welsh, welsh_with }
 
 // Fills the slot {x} with each value, and joins the results.
@@ -55,6 +56,36 @@ test "a value's gender isn't guessed because it starts with an article or an adj
   expect irish().fill(`{x} [mór]`, [("x", "An Fhrainc")]) fails Error.unknown_gender("An Fhrainc")
   expect welsh().fill(`{x} [du]`, [("x", "hen gath")]) fails Error.unknown_gender("hen gath")
   expect welsh().fill(`{x} [du]`, [("x", "dwy gath")]) == "dwy gath ddu"
+}
+
+test "an adjective agrees with the noun inside a value, or the call is refused" {
+  (grammar, adjective, if_feminine) = if each(true, false) {
+    (samples.welsh(), "du", "ddu")
+  } else {
+    (samples.irish(), "mór", "mhór")
+  }
+
+  language = Language(grammar)
+  for first in grammar.triggers.map(each => each.word) + grammar.vocabulary.map(each => each.word) {
+    entry = language.look_up(first)
+    if entry?.kind is some(:noun) { continue }
+    for noun in grammar.vocabulary.filter(each => each.kind is :noun and each.number is :singular) {
+      // A number such as dwy only goes with its own gender.
+      if entry?.gender is some(gender) and gender != noun.gender { continue }
+      value = "{first} {noun.word}"
+      filled = language.fill(`{x} [` + adjective + "]", [("x", value)]) catch :unknown_gender(_) {
+        continue
+      }
+
+      expect filled == value + " " + if noun.gender == :feminine { if_feminine } else { adjective }
+    }
+  }
+}
+
+test "a value that is an adjective still agrees with the noun beside it" {
+  expect fill_each(welsh(), `cath {x} [du]`, ["coch", "coch iawn"])
+    == "cath goch ddu / cath goch iawn ddu"
+  expect welsh().fill(`y {x} [neges]`, [("x", "prif")]) == "y brif neges"
 }
 
 test "a written word that's already mutated still affects a value" {
