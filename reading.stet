@@ -29,8 +29,9 @@ pub data Word {
   origin: Origin,
   entry: Entry?,
   sense_name: Text? = none,  // As in ei:her. It's markup, so it's left out of the result.
-  senses: List<Size>,        // What it could mean as a trigger.
-  is_particle: Bool,         // A trigger that isn't in the vocabulary, and so is never mutated.
+  senses: List<Size>,  // What it could mean as a trigger.
+  is_particle: Bool,  // A trigger that isn't in the vocabulary, and so is never mutated.
+  has_unread_words: Bool = false,  // A value that holds more than its entry, as "hen gath" does.
 }
 
 pub fn Word.is_unchanging(self) -> Bool { @entry is some(entry) and entry.is_unchanging }
@@ -59,6 +60,9 @@ spec fn offset_of(parts: [Part], at: Int) -> Int {
 pub fn Word.kind(self) -> Kind {
   @entry?.kind else if @is_particle { :other } else { :noun }
 }
+
+// Whether adjectives could agree with this word, or with a noun that's inside it.
+pub fn Word.may_hold_noun(self) -> Bool { @kind() is :noun or @has_unread_words }
 
 // For a word and the one before it to affect each other, they have to be in one paragraph, with
 // only space between them.
@@ -248,14 +252,24 @@ fn Reader.add_value(edit self, value: Str, is_unchanging: Bool) {
     return
   }
 
-  var entry = @vocabulary.find(text)?.entry
+  found = @vocabulary.find(text)
+  var entry = found?.entry
   if is_unchanging {
     entry = Entry { ..(entry else Entry { word: text }), is_unchanging }
   }
 
   is_particle = entry is none and @triggers.longest_match(text) > 0
   gap = replace(edit @gap, after)
-  @words.push(Word { gap, text, origin: :dictionary_form, entry, senses: [], is_particle })
+  has_unread_words = (found?.size else 0) < text.size
+  @words.push(Word {
+    gap,
+    text,
+    origin: :dictionary_form,
+    entry,
+    senses: [],
+    is_particle,
+    has_unread_words,
+  })
 }
 
 // Adds the word that the text starts with, and returns how much of the text that used. That's at
