@@ -1,4 +1,4 @@
-import mutations { Entry, GrammarError, Language, Trigger, Variant }
+import mutations { Entry, Grammar, GrammarError, Language, Trigger, Variant }
 import ../samples
 import ./helpers { irish, welsh, welsh_with }
 
@@ -50,12 +50,23 @@ test "a trigger suits an unchanging name, but isn't respelled if it's unchanging
   expect fixed.phrase("a afal a cath") == "a afal a chath"
 }
 
-test "a trigger can be adjusted and mutated at once" {
+// Adds a trigger that has a variant, and that's mutated itself.
+fn grammar_with_tua() -> Grammar {
   var grammar = samples.welsh()
   grammar.vocabulary.push(Entry { word: "tua", kind: :other })
   variants: List<Variant> = [Variant { spelling: "tuag", starts: ["V"] }]
   grammar.triggers.push(Trigger { word: "tua", mutation: "aspirate", variants })
-  expect Language(grammar).phrase("a tua awr, a tua cant") == "a thuag awr, a thua chant"
+  grammar
+}
+
+test "a trigger can be adjusted and mutated at once" {
+  expect Language(grammar_with_tua()).phrase("a tua awr, a tua cant") == "a thuag awr, a thua chant"
+}
+
+test "a variant is mutated, and is followed by 'r, as its trigger would be" {
+  expect welsh().phrase("ci ac y cath") == "ci a'r gath"
+  expect welsh().fill(`gydag [y] {x}`, [("x", "gardd")]) == "gyda'r ardd"
+  expect Language(grammar_with_tua()).phrase("a tuag awr") == "a thuag awr"
 }
 
 test "a variant that's another trigger's own spelling is read as that trigger" {
