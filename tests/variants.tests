@@ -1,6 +1,6 @@
-import mutations { Entry, Grammar, GrammarError, Language, Trigger, Variant }
+import mutations { Entry, Grammar, GrammarError, Language, Rule, Trigger, Variant }
 import ../samples
-import ./helpers { irish, welsh, welsh_with }
+import ./helpers { irish, spelled, welsh, welsh_with }
 
 test "a trigger suits the next word's mutated spelling" {
   expect welsh().phrase("yn:in Bangor, yn:in Caerdydd, yn:in Tywyn")
@@ -67,6 +67,32 @@ test "a variant is mutated, and is followed by 'r, as its trigger would be" {
   expect welsh().phrase("ci ac y cath") == "ci a'r gath"
   expect welsh().fill(`gydag [y] {x}`, [("x", "gardd")]) == "gyda'r ardd"
   expect Language(grammar_with_tua()).phrase("a tuag awr") == "a thuag awr"
+}
+
+test "a phrase comes out the same whichever spelling of a trigger it's written with" {
+  var grammar = if each(true, false) { grammar_with_tua() } else { samples.irish() }
+  grammar.triggers.push(Trigger {
+    word: "ger",
+    rules: [Rule { words: ["tua"], mutation: grammar.mutations[0].name }],
+  })
+
+  language = Language(grammar)
+  endings = ["afal", "cath", "y gardd", "y ci du", "ei:her tad", "Bangor", "fear", "an bord"]
+  for trigger in grammar.triggers {
+    sense = trigger.sense.map(name => ":{name}") else ""
+    for variant in trigger.variants.filter(each => not each.spelling.has('\'')) {
+      for before in ["", "a ", "i ", "ger ", "cath ", "ar "] {
+        for after in endings {
+          expect spelled(language, "{before}{variant.spelling}{sense} {after}")
+            == spelled(language, "{before}{trigger.word}{sense} {after}")
+        }
+      }
+    }
+  }
+}
+
+test "a variant that the message has to keep isn't followed by 'r" {
+  expect welsh().fill(`gydag y {x}`, [("x", "gardd")]) == "gydag yr ardd"
 }
 
 test "a variant that's another trigger's own spelling is read as that trigger" {
