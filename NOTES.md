@@ -40,7 +40,8 @@
   with one (*An Daingean*). A trigger that's marked unchanging isn't respelled either.
 - A trigger's rules come before the rules for adjectives.
 - An adjective agrees with the noun before it, through other adjectives, or else the one after it.
-- A trigger's variant, such as *yr* or *ym*, is read as that trigger, and is respelled if need be.
+- A trigger's variant, such as *yr* or *ym*, is read as that trigger, with its entry in the vocabulary,
+  and is respelled if need be.
 - A trigger with several senses needs one named, unless one of them has no name.
 - A message's own mutated word counts as its dictionary form if `undo` finds exactly one.
 - Initials and labels (*T. H. Parry*, *Ll Jones*, *M4*, *A470*) aren't mutated. A capital vowel is an

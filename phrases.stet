@@ -141,19 +141,36 @@ fn Syntax.adjusted(self, alphabet: Alphabet, words: [Word], at: Size, next: Str)
   claim if succeeds { @may_start_as(words, at, result) }
 
   word = words[at]
-  if word.is_unchanging() or not is_linked(words, at + 1) { return word.text }
-  may_change = match word.origin {
+  if not may_respell(words, at) { return word.text }
+  sense = @sense_of(word) else return word.text
+  is_after_vowel = is_linked(words, at)
+    and not letters.has_line_break(word.gap)
+    and alphabet.is_vowel(letters.last_letter(@own_spelling(words, at - 1)))
+  sense.adjust(alphabet, word.text, is_after_vowel, next)
+}
+
+fn may_respell(words: [Word], at: Size) -> Bool {
+  require at < words.size
+
+  if words[at].is_unchanging() or not is_linked(words, at + 1) { return false }
+  match words[at].origin {
     :dictionary_form => true
     :written => words[at + 1].origin is :dictionary_form
     :written_mutated => false
   }
+}
 
-  if not may_change { return word.text }
-  sense = @sense_of(word) else return word.text
-  is_after_vowel = is_linked(words, at)
-    and not letters.has_line_break(word.gap)
-    and alphabet.is_vowel(letters.last_letter(words[at - 1].text))
-  sense.adjust(alphabet, word.text, is_after_vowel, next)
+// A variant that's about to be respelled counts as its trigger, so "ac y" joins as "a y" does.
+fn Syntax.own_spelling(self, words: [Word], at: Size) -> Str {
+  from self, words
+
+  require at < words.size
+  proved require has_senses_of(@triggers, words)
+
+  word = words[at]
+  [id] = word.senses else return word.text
+  if not may_respell(words, at) or letters.starts_with_apostrophe(word.text) { return word.text }
+  @triggers.sense(id).word
 }
 
 // Joins a trigger that has gained an apostrophe to its neighbor, as in m'athair and i'r.
@@ -223,12 +240,13 @@ fn Syntax.choose(self, alphabet: Alphabet, words: [Word], place: Place, gender: 
     number: words[place.head].entry?.number else :singular,
   }
 
+  text = @own_spelling(words, place.at)
   if @sense_of(words[place.at - 1]) is some(sense) {
-    if sense.rules.verdict(alphabet, word.text, traits) is some(verdict) { return verdict.mutation }
+    if sense.rules.verdict(alphabet, text, traits) is some(verdict) { return verdict.mutation }
   }
 
   if place.head >= place.at { return none }
-  (try @adjectives.verdict(alphabet, word.text, traits)).mutation
+  (try @adjectives.verdict(alphabet, text, traits)).mutation
 }
 
 fn Syntax.sense_of(self, word: Word) -> read Sense? {

@@ -134,7 +134,8 @@ spec fn is_read_as(known: Vocabulary, triggers: Triggers, word: Word, part: Part
 }
 
 // A word has the entry and the senses that its spelling has, unless it's a mutated form. The one
-// entry that's passed over is a name's, for a lowercase trigger that's spelled like it.
+// entry that's passed over is a name's, for a lowercase trigger that's spelled like it. A variant
+// with no entry of its own may have its trigger's.
 spec fn is_looked_up(known: Vocabulary, triggers: Triggers, word: Word) -> Bool {
   (word.sense_name is none or triggers.are_named(word.senses, word.sense_name))
     and (word.origin is :written_mutated or is_identified(known, triggers, word))
@@ -146,8 +147,12 @@ spec fn is_identified(known: Vocabulary, triggers: Triggers, word: Word) -> Bool
     and not letters.is_capitalized(word.text)
     and known.get(word.text) is some(name)
     and letters.is_capitalized(name.word)
-  every id in word.senses { listed.has(id) }
-    and (word.entry == known.get(word.text) or (word.entry is none and is_like_name))
+  is_unlisted = known.get(word.text) is none or is_like_name
+  has_triggers_entry =
+    word.senses is [id] and triggers.has([id]) and word.entry == known.get(triggers.sense(id).word)
+  every each in word.senses { listed.has(each) }
+    and (word.entry == known.get(word.text)
+      or (is_unlisted and (word.entry is none or has_triggers_entry)))
 }
 
 spec fn is_value(known: Vocabulary, word: Word, value: Str, is_unchanging: Bool) -> Bool {
@@ -307,9 +312,22 @@ fn Reader.add_word(edit self, text: Str, first_size: Size, origin: Origin) -> Si
   }
 
   word.senses = @triggers.narrow(word.text, word.senses, word.sense_name)
+  if word.is_particle and @entry_of_trigger(word.senses) is some(entry) {
+    word = Word { ..word, entry, is_particle: false }
+  }
+
   word.gap = replace(edit @gap, "")
   @words.push(word)
   used
+}
+
+// A variant, such as tuag, has the entry that its trigger has. That's never a name's.
+fn Reader.entry_of_trigger(self, senses: [Size]) -> Entry? {
+  proved require @triggers.has(senses)
+
+  [id] = senses else return none
+  entry = try @vocabulary.get(@triggers.sense(id).word)
+  if letters.is_capitalized(entry.word) { none } else { entry }
 }
 
 // Whether the text carries on the word before it, as in `{hour}am`, and so can't be a trigger.

@@ -10,7 +10,12 @@ import ./rules { Filter, Rules }
 import ./tables { Tables }
 
 // One meaning of a trigger word, such as "his" for Welsh ei.
-pub type Sense { word: Text, name: Text?, pub readonly rules: Rules, variants: List<Alternative> }
+pub type Sense {
+  pub readonly word: Text,
+  name: Text?,
+  pub readonly rules: Rules,
+  variants: List<Alternative>,
+}
 
 type Alternative { spelling: Text, next: Filter, only_after_vowel: Bool }
 
