@@ -94,6 +94,12 @@ test "a written word that's already mutated still affects a value" {
   expect welsh().fill(`dy law {x}`, [("x", "du")]) fails Error.unknown_gender("law")
 }
 
+test "a written name of several words keeps its gender when it's mutated" {
+  language = welsh_with([Entry { word: "Capel Mair", gender: :masculine }])
+  expect language.fill(`i Gapel Mair {x}`, [("x", "bach")]) == "i Gapel Mair bach"
+  expect irish().fill(`i mBaile Átha Cliath [mór]`, []) == "i mBaile Átha Cliath mór"
+}
+
 test "a written trigger isn't taken for another word's mutated form" {
   expect welsh_with([Entry { word: "can" }]).fill(`gan {x}`, [("x", "tad")]) == "gan dad"
 }
