@@ -100,6 +100,46 @@ test "a written name of several words keeps its gender when it's mutated" {
   expect irish().fill(`i mBaile Átha Cliath [mór]`, []) == "i mBaile Átha Cliath mór"
 }
 
+// Returns what an adjective becomes after a message's own text, or none if it's refused.
+fn adjective_after(language: Language, text: Str, adjective: Str) -> Text? {
+  filled = language.fill(text + ` {x}`, [("x", adjective)]) catch :unknown_gender(_) { return none }
+  filled.trim_prefix(text)
+}
+
+test "a written entry affects a value in the same way under each of its mutations" {
+  (sample, adjective) = if each(true, false) {
+    (samples.welsh(), "du")
+  } else {
+    (samples.irish(), "mór")
+  }
+
+  var grammar = sample
+  for word in [
+    "Capel Mair", "Pont ar Tywi", "Baile an Athair", "Úll Bean Mór", "bord oíche", "Cath O'Brien",
+  ] {
+    grammar.vocabulary.push(Entry {
+      word,
+      gender: if word.size % 2 == 0 { :masculine } else { :feminine },
+    })
+  }
+
+  language = Language(grammar)
+  for entry in grammar.vocabulary {
+    for mutation in grammar.mutations {
+      form = language.mutate(entry.word, mutation.name)
+      if language.undo(form).any(each => each.word != entry.word) { continue }
+      expect adjective_after(language, form, adjective)
+        == adjective_after(language, entry.word, adjective)
+    }
+  }
+}
+
+test "a message's ordinary words aren't taken for a mutated name" {
+  language = welsh_with([Entry { word: "Tŷ Mawr", gender: :feminine }])
+  expect language.fill(`i dŷ mawr {x}, i Dŷ Mawr {x}`, [("x", "du")])
+    == "i dŷ mawr du, i Dŷ Mawr ddu"
+}
+
 test "a written trigger isn't taken for another word's mutated form" {
   expect welsh_with([Entry { word: "can" }]).fill(`gan {x}`, [("x", "tad")]) == "gan dad"
 }
