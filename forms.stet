@@ -3,20 +3,27 @@
 import unicode
 import ./grammar { Entry }
 import ./letters { Casing }
+import ./lexicon { Lexicon }
 import ./tables { FormKey, Tables }
 import ./vocabulary { Vocabulary }
 
 // A dictionary form, and the mutation that it would have taken, or none if it stands as it is.
 pub data Candidate { word: Text, mutation: Text? }
 
-pub type Forms { by_key: Map<FormKey, List<Candidate>> }
+pub type Forms {
+  by_key: Map<FormKey, List<Candidate>>,
+  long_words: Lexicon<Text>,  // Each entry of several words, under its mutated forms.
+}
 
 // The index is built by mutating, so it can't disagree with the tables or miss an exception.
 pub fn Forms.new(tables: Tables, known: Vocabulary, entries: [Entry]) -> Forms {
-  claim every entry in entries { result.covers(tables, known, entry.word) }
-  claim result.is_sound(tables, known, entries)
+  claim if succeeds {
+    every entry in entries { result.covers(tables, known, entry.word) }
+  }
 
-  var forms = Forms { by_key: Map() }
+  claim if succeeds { result.is_sound(tables, known, entries) }
+
+  var forms = Forms { by_key: Map(), long_words: index_long_words(tables, known, entries) }
   for at, entry in entries {
     invariant every done in entries[..at] { forms.lists(tables.form_key(done.word), done.word) }
     invariant forms.is_sound(tables, known, entries)
@@ -41,6 +48,30 @@ pub fn Forms.new(tables: Tables, known: Vocabulary, entries: [Entry]) -> Forms {
   }
 
   forms
+}
+
+fn index_long_words(tables: Tables, known: Vocabulary, entries: [Entry]) -> Lexicon<Text> {
+  var words = Lexicon<Text>.new()
+  for entry in entries {
+    if letters.is_one_word(entry.word) { continue }
+    for mutation in tables.names() {
+      form = known.mutate(tables, entry.word, mutation)
+      if form != entry.word { words.add(form, entry.word) }
+    }
+  }
+
+  words
+}
+
+// If the text starts with a mutated entry of several words, returns its size. A name has to show a
+// capital.
+pub fn Forms.long_form_size(self, text: Str) -> Size? {
+  claim if result is some(size) { text.is_boundary(size) }
+
+  form = text[..@long_words.longest_match(text)]
+  fits =
+    @long_words.get(form).any(word => letters.has_capital(form) or not letters.has_capital(word))
+  if fits { form.size } else { none }
 }
 
 // A capital can change more than a form's case, as in n-athair and nAthair.

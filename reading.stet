@@ -294,7 +294,9 @@ fn Reader.add_word(edit self, text: Str, first_size: Size, origin: Origin) -> Si
       and is_looked_up(@vocabulary, @triggers, word)
   }
 
-  var word = @identify(text[..@word_size(text, first_size)], origin)
+  var size = @word_size(text, first_size)
+  if origin is :written and @forms.long_form_size(text) is some(long) { size = max(size, long) }
+  var word = @identify(text[..size], origin)
   if origin is :written and word.entry is none and not word.is_particle {
     if @only_dictionary_form(word.text) is some(form) {
       word = Word { ..@identify(form, :written_mutated), text: word.text }
