@@ -35,7 +35,7 @@
 - The longest entry or trigger wins, unless it would take just the start of an unchanging name.
 - A word that the grammar doesn't list is taken for a singular noun of unknown gender.
 - A value has the gender of the entry that it starts with. If that has none (*An Fhrainc*, *hen gath*),
-  the gender is unknown, unless the value is an adjective that agrees with a noun beside it.
+  the gender is unknown, unless the value is only a trigger, or an adjective that agrees with a noun.
 - A trigger isn't mutated unless it's in the vocabulary, and nor is an unlisted value that starts
   with one (*An Daingean*). A trigger that's marked unchanging isn't respelled either.
 - A trigger's rules come before the rules for adjectives.

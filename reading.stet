@@ -31,7 +31,7 @@ pub data Word {
   sense_name: Text? = none,  // As in ei:her. It's markup, so it's left out of the result.
   senses: List<Size>,  // What it could mean as a trigger.
   is_particle: Bool,  // A trigger that isn't in the vocabulary, and so is never mutated.
-  has_unread_words: Bool = false,  // A value that holds more than its entry, as "hen gath" does.
+  has_unread_words: Bool = false,  // A value that goes on past its first entry or trigger.
 }
 
 pub fn Word.is_unchanging(self) -> Bool { @entry is some(entry) and entry.is_unchanging }
@@ -263,9 +263,10 @@ fn Reader.add_value(edit self, value: Str, is_unchanging: Bool) {
     entry = Entry { ..(entry else Entry { word: text }), is_unchanging }
   }
 
-  is_particle = entry is none and @triggers.longest_match(text) > 0
+  trigger_size = @triggers.longest_match(text)
+  is_particle = entry is none and trigger_size > 0
+  has_unread_words = max(found?.size else 0, trigger_size) < text.size
   gap = replace(edit @gap, after)
-  has_unread_words = (found?.size else 0) < text.size
   @words.push(Word {
     gap,
     text,

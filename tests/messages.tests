@@ -82,6 +82,10 @@ test "an adjective agrees with the noun inside a value, or the call is refused" 
   }
 }
 
+test "a value that's only a trigger has no gender to ask for" {
+  expect irish().fill(`{x} [maith]`, [("x", "go")]) == "go maith"
+}
+
 test "a value that is an adjective still agrees with the noun beside it" {
   expect fill_each(welsh(), `cath {x} [du]`, ["coch", "coch iawn"])
     == "cath goch ddu / cath goch iawn ddu"
