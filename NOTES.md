@@ -14,6 +14,18 @@
   so *Y Bala* gives *i Y Bala* and not *i'r Bala*, and *An Fhrainc* doesn't give *sa Fhrainc*.
 - **Can one spelling have two genders,** as Welsh *gwaith* does? For now it has one entry, or two if
   one is capitalized. A trigger with a sense of its own can cover the other meaning.
+- **Should a name or a trigger of several words be found across a bracket or a slot?** It isn't, and
+  nothing warns of it. `ar [an] {x}` gives *ar an bord* and not *ar an mbord*, and
+  `gan {first} {last}` gives *gan Ddewi Sant*. Joining the pieces needs a rule for which of them may
+  change.
+- **Should a message's own trigger be respelled if it's already mutated or joined?** It isn't.
+  `a thua {x}` gives *a thua awr* and not *a thuag awr*, and `{name}'r` gives *Bob'r*. *thuag*, *m'*
+  and *d'* aren't read as triggers, so `m'{x}` gives *m'fear*. `a [tua] {x}`, `{name} y {x}` and
+  `mo {x}` work.
+- **Should a value act as a trigger?** It doesn't, so `{a} {b}` gives *hen cath* and not *hen gath*.
+- **Should one line break end a phrase?** It's taken for a wrapped line, and only a blank line ends
+  one. So in a list of values, one to a line, *Da* under *Cymru* becomes *Dda*.
+- **Should an acronym be mutated?** It is, so *i GP* gives *i P* unless *GP* is marked unchanging.
 
 ## Rules that must always hold
 1. A word takes at most one mutation.
@@ -34,18 +46,21 @@
   So text with no capitals isn't a name if it starts with one of those (*an post*, *tŷ mawr*).
 - The longest entry or trigger wins, unless it would take just the start of an unchanging name.
 - A word that the grammar doesn't list is taken for a singular noun of unknown gender.
-- A value has the gender of the entry that it starts with. If that has none (*An Fhrainc*, *hen gath*),
-  the gender is unknown, unless the value is only a trigger, or an adjective that agrees with a noun.
+- A value has the gender of the entry that it starts with. If that has none (*An Fhrainc*, *hen
+  gath*), the gender is unknown, unless the value is only a trigger, or an adjective that agrees
+  with a noun.
 - A trigger isn't mutated unless it's in the vocabulary, and nor is an unlisted value that starts
   with one (*An Daingean*). A trigger that's marked unchanging isn't respelled either.
 - A trigger's rules come before the rules for adjectives.
 - An adjective agrees with the noun before it, through other adjectives, or else the one after it.
-- A trigger's variant, such as *yr* or *ym*, is read as that trigger, with its entry in the vocabulary,
-  and is respelled if need be.
+- A trigger's variant, such as *yr* or *ym*, is read as that trigger, with its entry in the
+  vocabulary, and is respelled if need be. One that ends with an apostrophe, such as *m'*, is plain
+  text.
 - A trigger with several senses needs one named, unless one of them has no name.
 - A message's own mutated word counts as its dictionary form if `undo` finds exactly one.
-- Initials and labels (*T. H. Parry*, *Ll Jones*, *M4*, *A470*) aren't mutated. A capital vowel is an
-  initial only before a full stop. An acronym such as *BBC* is mutated, unless it's marked unchanging.
+- Initials and labels (*T. H. Parry*, *Ll Jones*, *M4*, *A470*) aren't mutated. A capital vowel is
+  an initial only before a full stop. An acronym such as *BBC* is mutated, unless it's marked
+  unchanging.
 - A word that already has a lowercase prefix before its capital (*tUisce*) isn't mutated again.
 - A word of two or more capitals and no small letters stays in capitals. A trigger that's a lone
   capital, such as *Y*, is respelled in the case of the next word.

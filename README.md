@@ -50,6 +50,10 @@ value. Write it between backticks, so that Stet leaves its braces alone.
 | `ei:her` | One sense of a trigger that has several. This works in a phrase too. |
 | `{{` `}}` `[[` `]]` | The bracket itself. |
 
+Write a trigger in full and unmutated (`mo {x}`, not `m'{x}`), and put it in brackets if it should
+mutate too. Keep a name or a trigger of several words within one value or on one side of a bracket.
+A value never acts as a trigger.
+
 A call fails with an `Error` if the spelling depends on a gender that the vocabulary doesn't give,
 or on a sense that the text doesn't name. To assume a gender, set the grammar's `default_gender`.
 
@@ -112,15 +116,16 @@ These hold for every grammar and every text. Those about a result cover the call
 - A message is split at its own slots and brackets, and each slot gets the value with its name.
 - The result has every word of the input, in order, with the text that was between them. All that's
   left out is markup, and the space beside a word that has changed and starts or ends with an
-  apostrophe on that side (*i'r*). No line break is lost.
+  apostrophe on that side (*i'r*). That space is never a line break.
 - Each word is unchanged or takes one mutation, and never one that it resists. A value counts as one
   word, and a message's own words take none.
 - A trigger may first be respelled, but only as a spelling that the grammar gives it, and only if
-  nothing but space separates it from the next word. A message's own trigger is respelled only
-  before a value or a bracketed word.
+  nothing but space separates it from the next word. One of several words takes the grammar's
+  spacing too. A message's own trigger is respelled only before a value or a bracketed word.
 - A `{name:unchanging}` value is in the result, spelled as it was given, from its first letter or
-  digit to its last. A word that the vocabulary marks unchanging keeps its spelling too. A lowercase
-  trigger that's spelled like a name (*dan*, *Dan*) counts as the trigger.
+  digit to its last. A word that the vocabulary marks unchanging keeps its spelling too, once it's
+  been found. Without its capitals, a name gives way to a trigger or a common word that the text
+  starts with (*dan*, *an post*).
 - A message with no brackets or colons comes back as it was.
 
 **Undoing**
@@ -142,11 +147,12 @@ These hold for every grammar and every text. Those about a result cover the call
 - **Choosing** the mutation and the trigger's spelling, and when a call is refused. The proofs limit
   what may change in a phrase, and don't say that anything does. Phrases and messages are compared
   with plain models of a little Welsh and a little Irish.
-- **Where a word begins and ends,** which includes trimming a value's punctuation, taking a name of
-  several words as one, and finding an entry in another case or at the start of longer text.
-- **What counts as** a letter, a vowel, a capital or the same spelling, and which words a table passes
-  over, such as initials and *tUisce*. The proofs use the code's own definitions of these. The tables
-  are compared with a plain model, on generated grammars.
-- That `undo` finds a word in any casing, and that words written in the usual ways meet the condition
-  on `undo_by_tables`. Undoing is tried on generated grammars and on both samples.
+- **Where a word or a paragraph begins and ends,** which includes trimming a value's punctuation,
+  taking a name of several words as one, and finding an entry in another case or at the start of
+  longer text.
+- **What counts as** a letter, a vowel, a capital, a line break or the same spelling, and which
+  words a table passes over, such as initials and *tUisce*. The proofs use the code's own
+  definitions of these. The tables are compared with a plain model, on generated grammars.
+- That `undo` finds a word in any casing, and that words written in the usual ways meet the
+  condition on `undo_by_tables`. Undoing is tried on generated grammars and on both samples.
 - That very long phrases, messages and vocabularies stay quick.

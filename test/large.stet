@@ -25,6 +25,7 @@ fn main() {
     welsh.phrase("i y gardd yn:in Caerdydd a Dewi Sant, ".repeat(count)),
     "i'r ardd yng Nghaerdydd a Dewi Sant, ".repeat(count),
   )
+  check("many paragraphs", welsh.phrase("i cath i\n\n".repeat(count)), "i gath i\n\n".repeat(count))
   check(
     "many adjectives",
     welsh.phrase("y " + "du ".repeat(count) + "cath" + " du".repeat(count)),
