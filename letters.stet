@@ -34,7 +34,6 @@ pub fn paragraph_size(text: Str) -> Size {
   var at = 0, is_line_blank = false
   while at < text.size {
     decreases text.size - at
-    invariant text.is_boundary(at)
 
     char = first_char(text[at..])
     is_break = starts_with(char, is_line_break) and not text[at..].starts_with("\r\n")

@@ -116,9 +116,10 @@ pub proof fn plain_text_is_kept(reader: Reader, parts: [Part]) {
 
   [:written(text)] = parts else return
   if text.has(':') { return }
-  prove reader.source() == text
   prove every at, word in reader.words { word.sense_name is none } by {
     prove reader.words == reader.words[..at] + [word] + reader.words[at + 1..]
+
+    // A word that named a sense would have a colon after it in the text.
     prove if word.sense_name is not none {
       text[source_of(reader.words[..at]).size + word.gap.size + word.text.size] == ':'
     }
