@@ -1,30 +1,13 @@
 # Notes
 
 ## Open questions
-- **Does "at most one mutation" cover a word that arrives already mutated?** In Welsh that can't be
-  told from the spelling (*gof* is a word, and also the soft form of *cof*). So values and phrases
-  are taken to be dictionary forms, and a message's own words are never mutated. Passing *gath* as
-  a value after *i* gives *ath*.
-- **Does undoing cover words outside the vocabulary?** The spec says both "dictionary words" and
-  "always includes the original", so there's a call for each: `undo` and `undo_by_tables`.
-- **Must undoing give back odd capitals?** A form can't show them, so `undo_by_tables` lists
-  *Llanelli* for *LLanelli* and *Ga* for *GA*. For *gWyn* it lists nothing like it, since the usual
-  spelling, *Gwyn*, is an unchanging name.
 - **Should an article inside a value merge with the trigger?** A value's inside is never rewritten,
   so *Y Bala* gives *i Y Bala* and not *i'r Bala*, and *An Fhrainc* doesn't give *sa Fhrainc*.
-- **Can one spelling have two genders,** as Welsh *gwaith* does? For now it has one entry, or two if
-  one is capitalized. A trigger with a sense of its own can cover the other meaning.
 - **Should a name or a trigger of several words be found across a bracket or a slot?** It isn't, and
   nothing warns of it. `ar [an] {x}` gives *ar an bord* and not *ar an mbord*, and
   `gan {first} {last}` gives *gan Ddewi Sant*. Joining the pieces needs a rule for which of them may
   change.
-- **Should a message's own trigger be respelled if it's already mutated or joined?** It isn't.
-  `a thua {x}` gives *a thua awr* and not *a thuag awr*, and `{name}'r` gives *Bob'r*. *thuag*, *m'*
-  and *d'* aren't read as triggers, so `m'{x}` gives *m'fear*. `a [tua] {x}`, `{name} y {x}` and
-  `mo {x}` work.
 - **Should a value act as a trigger?** It doesn't, so `{a} {b}` gives *hen cath* and not *hen gath*.
-- **Should one line break end a phrase?** It's taken for a wrapped line, and only a blank line ends
-  one. So in a list of values, one to a line, *Da* under *Cymru* becomes *Dda*.
 - **Should an acronym be mutated?** It is, so *i GP* gives *i P* unless *GP* is marked unchanging.
 
 ## Rules that must always hold

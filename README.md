@@ -50,12 +50,26 @@ value. Write it between backticks, so that Stet leaves its braces alone.
 | `ei:her` | One sense of a trigger that has several. This works in a phrase too. |
 | `{{` `}}` `[[` `]]` | The bracket itself. |
 
-Write a trigger in full and unmutated (`mo {x}`, not `m'{x}`), and put it in brackets if it should
-mutate too. Keep a name or a trigger of several words within one value or on one side of a bracket.
-A value never acts as a trigger.
+Keep a name or a trigger of several words within one value or on one side of a bracket. A value
+never acts as a trigger.
 
 A call fails with an `Error` if the spelling depends on a gender that the vocabulary doesn't give,
 or on a sense that the text doesn't name. To assume a gender, set the grammar's `default_gender`.
+
+## Limits
+
+- **Values and phrases are dictionary forms.** Spelling can't show that a word is already mutated
+  (*gof* is a word, and also the soft form of *cof*), so the value *gath* after *i* gives *ath*.
+- **There are two ways to undo.** `undo` knows only the vocabulary, and `undo_by_tables` also lists
+  spellings that aren't words. Odd capitals needn't come back: *LLanelli* comes back as *Llanelli*,
+  *GA* as *Ga*, and *gWyn* not at all, since *Gwyn* is an unchanging name.
+- **A spelling has one gender,** though Welsh *gwaith* has two. It has one entry, or two if one is
+  capitalized. A trigger with a sense of its own can cover the other meaning.
+- **A message's trigger that's already mutated or joined isn't respelled.** `a thua {x}` gives
+  *a thua awr*, `{name}'r` gives *Bob'r*, and `m'{x}` gives *m'fear*. Write a trigger in full and
+  unmutated, and put it in brackets if it should mutate too: `a [tua] {x}`, `{name} y {x}`, `mo {x}`.
+- **One line break is a wrapped line,** and only a blank line ends a phrase. So in a list of values,
+  one to a line, *Da* under *Cymru* becomes *Dda*.
 
 ## Writing a grammar
 
