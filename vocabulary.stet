@@ -64,7 +64,8 @@ fn has_same_case(a: Str, b: Str) -> Bool { letters.is_capitalized(a) == letters.
 // Finds the longest entry that the text starts with. A name that lacks its capitals gives way to a
 // common word, so tŷ mawr is a big house even if Tŷ Mawr is listed.
 pub fn Vocabulary.find(self, text: Str) -> Match? {
-  claim if @entries.reaches(text) and @get(text) is some(entry) and entry.word == text {
+  // Whatever spelling `get` takes for an entry finds it, such as DEWI SANT, unless it gives way.
+  claim if @entries.reaches(text) and @get(text) is some(entry) and not @gives_way(entry, text) {
     result?.entry == entry
   }
 
@@ -79,6 +80,14 @@ pub fn Vocabulary.find(self, text: Str) -> Match? {
   }
 
   Match { entry, size, lacks_capitals }
+}
+
+// Whether the text is a name that's written with no capitals, and starts with a common word.
+spec fn Vocabulary.gives_way(self, entry: Entry, text: Str) -> Bool {
+  letters.has_capital(entry.word)
+    and not letters.has_capital(text)
+    and @get(letters.first_word(text)) is some(common)
+    and not letters.has_capital(common.word)
 }
 
 // Whether all of the spelling stands for this word's entry.

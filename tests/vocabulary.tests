@@ -11,6 +11,10 @@ test "an unchanging name keeps its spelling, however it's written" {
   expect irish().mutate("An Post", "eclipsis") == "An Post"
 }
 
+test "a name of several words is found in any case" {
+  expect welsh().look_up(each("DEWI SANT", "dewi SANT", "dewi sant"))?.word == "Dewi Sant"
+}
+
 test "a name isn't found in a part of another word" {
   expect mutate_each(welsh(), "Mairwen Dewi", "soft") == "Fairwen Ddewi"
   expect welsh().look_up("Dewi Santes") is none
