@@ -1,4 +1,7 @@
-import ./helpers { irish, welsh }
+import mutations { Error, Language }
+import unicode
+import ../samples
+import ./helpers { irish, typed_triggers, welsh }
 
 test "an acronym takes no mutation, and needs no gender" {
   expect welsh().fill(`Allforio i {x}`, [("x", "PDF")]) == "Allforio i PDF"
@@ -16,3 +19,73 @@ test "a listed name, a two-letter consonant and a sign in capitals aren't acrony
 }
 
 test "a named mutation still applies to an acronym" { expect welsh().mutate("GP", "soft") == "P" }
+
+test "any acronym after any trigger is spelled as an unchanging name would be" {
+  grammar = if each(true, false) { samples.welsh() } else { samples.irish() }
+  language = Language(grammar)
+  alphabet = "A B C D E F G H I L M N O P R S T U W Y Â É E\u{301}".words().map(each => copy each)
+  units =
+    grammar.units.flat_map(unit => [unicode.upper(unit), unicode.upper(unit[..1]) + unit[1..]])
+  for trigger in typed_triggers(grammar) {
+    for first in alphabet + units {
+      for rest in ["B", "ÓC", "Bs", "B-2 cath"] {
+        acronym = first + rest
+        if grammar.units.has(unicode.lower(first + "B")) { continue }
+        expected = language.fill(trigger + ` {x:unchanging}`, [("x", acronym)])
+        expect expected.ends_with(acronym)
+        expect language.fill(trigger + ` {x}`, [("x", acronym)]) == expected
+        expect language.phrase("{trigger} {acronym}") == expected
+      }
+    }
+  }
+}
+
+test "an acronym that's spelled like a trigger comes out letter for letter" {
+  grammar = if each(true, false) { samples.welsh() } else { samples.irish() }
+  language = Language(grammar)
+  for trigger in grammar.triggers.filter(each => each.sense is none) {
+    for spelling in [trigger.word] + trigger.variants.map(each => each.spelling) {
+      acronym = unicode.upper(spelling)
+      if acronym.char_count() < 2 or acronym.has('\'') { continue }
+      if language.look_up(acronym) is not none { continue }
+      for next in ["afal", "cath", "athair", "fear", "bord"] {
+        filled = language.fill("ó {acronym} " + `{x}`, [("x", next)]) catch :unknown_gender(_) {
+          continue
+        }
+
+        expect filled.starts_with("ó {acronym} ")
+      }
+    }
+  }
+
+  expect welsh().phrase("cath AC y ci") == "cath AC y ci"
+}
+
+test "a paragraph has acronyms only if it has a small letter of its own" {
+  values = [("x", "CAERNARFON"), ("small", each("a", "ŵ")), ("nothing", "")]
+  small = values[1].1
+  for gap in [" ", ", ", "\n", "\n\n", "\r\n \r\n", "\u{2029}"] {
+    sign = if gap.size > 1 and gap != ", " { "I GAERNARFON" } else { "I CAERNARFON" }
+    expect welsh().fill(`I {x}` + gap + `{small}`, values) == sign + gap + small
+    expect welsh().fill(`({small})` + gap + `I {x}`, values) == "({small})" + gap + sign
+    expect welsh().fill(`I {x}`, [("x", "CAERNARFON" + gap + small)]) == sign + gap + small
+    expect welsh().fill(`{y}. I {x}`, [("y", small + gap + "3"), values[0]])
+      == small + gap + "3. " + sign
+  }
+
+  expect welsh().fill("da\n\{nothing}\nI \{x}", values) == "da\n\nI GAERNARFON"
+}
+
+test "slot names and senses aren't a sign's small letters" {
+  values = [("place", "CAERNARFON"), ("name", "PEDR")]
+  expect welsh().fill(`{name:unchanging} YN:in {place}`, values) == "PEDR YNG NGHAERNARFON"
+  expect welsh().phrase("EI:his CADAIR") == "EI GADAIR"
+}
+
+test "an acronym is explained as taking no mutation" {
+  expect welsh().explain("i PDF").map(each => each.mutation else "-") == ["-", "-"]
+}
+
+test "an adjective still needs an acronym's gender" {
+  expect welsh().phrase("y BBC bach") fails Error.unknown_gender("BBC")
+}

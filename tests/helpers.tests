@@ -1,4 +1,4 @@
-import mutations { Entry, Language }
+import mutations { Entry, Grammar, Language }
 import ../samples
 
 pub fn welsh() -> Language { Language(samples.welsh()) }
@@ -18,4 +18,9 @@ pub fn mutate_each(language: Language, words: Str, mutation: Str) -> Text {
 // Returns none if the phrase is refused.
 pub fn spelled(language: Language, text: Str) -> Text? {
   language.phrase(text) catch _ { none }
+}
+
+// Returns the grammar's triggers, as a phrase would name them.
+pub fn typed_triggers(grammar: Grammar) -> List<Text> {
+  grammar.triggers.map(each => each.word + (each.sense.map(name => ":{name}") else ""))
 }

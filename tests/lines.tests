@@ -1,7 +1,7 @@
 import mutations { Grammar, Language }
 import random { Rng }
 import ../samples
-import ./helpers { irish, spelled, welsh }
+import ./helpers { irish, spelled, typed_triggers, welsh }
 
 test "a trigger doesn't join two lines" {
   values = [("name", "Mari"), ("x", "cath")]
@@ -20,8 +20,7 @@ test "a word doesn't affect the next paragraph" {
 
 // Returns the grammar's words and triggers, as a phrase would name them.
 fn spellings(grammar: Grammar) -> List<Text> {
-  grammar.vocabulary.map(entry => entry.word)
-    + grammar.triggers.map(each => each.word + (each.sense.map(name => ":{name}") else ""))
+  grammar.vocabulary.map(entry => entry.word) + typed_triggers(grammar)
 }
 
 fn draw_words(edit rng: Rng, grammar: Grammar) -> List<Text> {
