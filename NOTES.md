@@ -8,7 +8,6 @@
   `gan {first} {last}` gives *gan Ddewi Sant*. Joining the pieces needs a rule for which of them may
   change.
 - **Should a value act as a trigger?** It doesn't, so `{a} {b}` gives *hen cath* and not *hen gath*.
-- **Should an acronym be mutated?** It is, so *i GP* gives *i P* unless *GP* is marked unchanging.
 
 ## Rules that must always hold
 1. A word takes at most one mutation.
@@ -17,6 +16,7 @@
 4. A two-letter consonant is never split: *ll* isn't *l*, and *ch* isn't *c*.
 5. Capitals follow the language's declared convention, and a name never loses its capital.
 6. Only a word's beginning and its trigger change. The rest of a name or a message is left alone.
+7. An acronym comes out letter for letter as it went in.
 
 ## Other rules
 - A word affects the next one only across white space. Punctuation, quotes, tags and a blank line
@@ -42,8 +42,10 @@
 - A trigger with several senses needs one named, unless one of them has no name.
 - A message's own mutated word counts as its dictionary form if `undo` finds exactly one.
 - Initials and labels (*T. H. Parry*, *Ll Jones*, *M4*, *A470*) aren't mutated. A capital vowel is
-  an initial only before a full stop. An acronym such as *BBC* is mutated, unless it's marked
-  unchanging.
+  an initial only before a full stop.
+- An acronym that's spelled like a trigger (*AC*) isn't respelled, but still affects the next word.
+  A trigger whose sense is named (`YN:in`) is never an acronym.
+- An adjective that agrees with an acronym still needs its gender.
 - A word that already has a lowercase prefix before its capital (*tUisce*) isn't mutated again.
 - A word of two or more capitals and no small letters stays in capitals. A trigger that's a lone
   capital, such as *Y*, is respelled in the case of the next word.

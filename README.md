@@ -53,11 +53,20 @@ value. Write it between backticks, so that Stet leaves its braces alone.
 Keep a name or a trigger of several words within one value or on one side of a bracket. A value
 never acts as a trigger.
 
+An acronym (*PDF*, *GPs*, *LlC*) keeps its spelling in a message or a phrase, and the trigger before
+it is still respelled to suit (*ac ODT*). It's a word that starts with two capital letters and that
+the vocabulary doesn't list, where a two-letter consonant counts as one letter. A paragraph with no
+small letters, slot names and senses aside, is a sign and has no acronyms.
+
 A call fails with an `Error` if the spelling depends on a gender that the vocabulary doesn't give,
 or on a sense that the text doesn't name. To assume a gender, set the grammar's `default_gender`.
 
 ## Limits
 
+- **Spelling can't always tell an acronym from a word in capitals.** `Croeso i {x}` leaves
+  *CAERNARFON* alone unless the vocabulary lists it, and `GYDA {x}` doesn't become *GYDAG* before
+  *afal*. In a sign, `ALLFORIO I {x}` turns *PDF* into *BDF*, unless it's marked unchanging. Any
+  small letter stops a paragraph from being a sign, even the *g* of *gCORCAIGH*.
 - **Values and phrases are dictionary forms.** Spelling can't show that a word is already mutated
   (*gof* is a word, and also the soft form of *cof*), so the value *gath* after *i* gives *ath*.
 - **There are two ways to undo.** `undo` knows only the vocabulary, and `undo_by_tables` also lists

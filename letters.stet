@@ -167,6 +167,8 @@ pub fn is_capitalized(text: Str) -> Bool { starts_with(text, unicode.is_upper) }
 
 pub fn has_capital(text: Str) -> Bool { text.char_list().any(unicode.is_upper) }
 
+pub fn has_small_letter(text: Str) -> Bool { text.chars.any(unicode.is_lower) }
+
 // Whether the word is one capital with a full stop after it, as in "E. M. Forster".
 pub fn is_abbreviated(word: Str, after: Str) -> Bool {
   after.starts_with(".") and is_capitalized(word) and first_letter(word) == word

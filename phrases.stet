@@ -10,6 +10,7 @@ import ./reading { Word, has_senses_of, is_linked }
 import ./rules { Rules, Traits }
 import ./tables { Tables }
 import ./triggers { Sense, Triggers }
+import ./verbatim
 import ./vocabulary
 
 // What became of one word. `mutation` is none unless a mutation changed its spelling.
@@ -17,8 +18,12 @@ pub data Decision { gap: Text, word: Text, spelling: Text, mutation: Text? }
 
 pub type Syntax { pub readonly triggers: Triggers, adjectives: Rules, default_gender: Gender? }
 
-// The positions of a word and of the word that it agrees with, and whether it stands as an initial.
-type Place { at: Size, head: Size, is_abbreviated: Bool }
+// The positions of a word and of the word that it agrees with.
+type Place {
+  at: Size,
+  head: Size,
+  is_spared: Bool,  // It stands as an initial or an acronym, and so takes no mutation.
+}
 
 // Whether there's a table for each mutation that a trigger or a rule for adjectives names.
 pub spec fn Syntax.suits(self, tables: Tables) -> Bool {
@@ -105,6 +110,13 @@ pub fn Syntax.decide(self, tables: Tables, words: [Word], ending: Str) -> List<D
     }
   }
 
+  // So does an acronym.
+  claim if succeeds {
+    every at, is_verbatim in verbatim.find(tables.alphabet, words, ending) {
+      if is_verbatim { result[at].spelling == words[at].text }
+    }
+  }
+
   // So does a message's own word, unless the next one is a value or is in brackets.
   claim if succeeds {
     every at, word in words {
@@ -114,6 +126,7 @@ pub fn Syntax.decide(self, tables: Tables, words: [Word], ending: Str) -> List<D
   }
 
   heads = agreement.heads(words)
+  is_verbatim = verbatim.find(tables.alphabet, words, ending)
   var decisions = List<Decision>()
   for at in reverse 0..words.size {
     invariant every done, decision in decisions {
@@ -121,11 +134,13 @@ pub fn Syntax.decide(self, tables: Tables, words: [Word], ending: Str) -> List<D
       decision.gap == words[place].gap
         and decision.word == words[place].text
         and @is_allowed(tables, words, place, decision.spelling, decision.mutation)
+        and (not is_verbatim[place] or decision.spelling == words[place].text)
     }
 
-    base = @adjusted(tables.alphabet, words, at, decisions.last()?.spelling else "")
-    is_abbreviated = letters.is_abbreviated(words[at].text, words.get(at + 1)?.gap else ending)
-    decisions.push(@decide_word(tables, words, Place { at, head: heads[at], is_abbreviated }, base))
+    base = @adjusted(tables.alphabet, words, is_verbatim, at, decisions.last()?.spelling else "")
+    is_spared =
+      is_verbatim[at] or letters.is_abbreviated(words[at].text, words.get(at + 1)?.gap else ending)
+    decisions.push(@decide_word(tables, words, Place { at, head: heads[at], is_spared }, base))
   }
 
   decisions.reverse()
@@ -134,18 +149,29 @@ pub fn Syntax.decide(self, tables: Tables, words: [Word], ending: Str) -> List<D
 }
 
 // Returns the word's spelling before its own mutation, which only differs for a trigger.
-fn Syntax.adjusted(self, alphabet: Alphabet, words: [Word], at: Size, next: Str) -> Text {
-  require at < words.size
+fn Syntax.adjusted(
+  self,
+  alphabet: Alphabet,
+  words: [Word],
+  is_verbatim: [Bool],
+  at: Size,
+  next: Str,
+) -> Text {
+  require at < words.size, is_verbatim.size == words.size
   proved require has_senses_of(@triggers, words)
 
   claim if succeeds { @may_start_as(words, at, result) }
 
   word = words[at]
-  if not may_respell(words, at) { return word.text }
+  if is_verbatim[at] or not may_respell(words, at) { return word.text }
   sense = @sense_of(word) else return word.text
   is_after_vowel = is_linked(words, at)
     and not letters.has_line_break(word.gap)
-    and alphabet.is_vowel(letters.last_letter(@own_spelling(words, at - 1)))
+    and alphabet.is_vowel(
+      letters.last_letter(
+        if is_verbatim[at - 1] { words[at - 1].text } else { @own_spelling(words, at - 1) }
+      )
+    )
   sense.adjust(alphabet, word.text, is_after_vowel, next)
 }
 
@@ -232,7 +258,7 @@ fn Syntax.choose(self, alphabet: Alphabet, words: [Word], place: Place, gender: 
 
   word = words[place.at]
   if word.origin is not :dictionary_form or not is_linked(words, place.at) { return none }
-  if word.is_particle or place.is_abbreviated { return none }
+  if word.is_particle or place.is_spared { return none }
 
   traits = Traits {
     kind: word.kind(),

@@ -1,0 +1,58 @@
+// Finds the acronyms, which come out letter for letter as they went in.
+
+import ./alphabet { Alphabet }
+import ./letters { Span }
+import ./reading { Word }
+
+// Says of each word whether it's one of those. `ending` is the text after the last word.
+pub fn find(alphabet: Alphabet, words: [Word], ending: Str) -> List<Bool> {
+  claim result.size == words.size
+
+  // This is the text as a reader would see it, with no slot names or senses.
+  var text = "", starts = List<Size>()
+  for word in words {
+    invariant every start in starts { text.is_boundary(start) }
+
+    text.add(word.gap)
+    starts.push(text.size)
+    text.add(word.text)
+  }
+
+  text.add(ending)
+  signs = paragraphs_in_capitals(text)
+  var found = List<Bool>()
+  for at, word in words {
+    start = starts[at]
+    found.push(looks_like_acronym(alphabet, word, text[start..]) and not covers(signs, start))
+  }
+
+  found
+}
+
+// `text` starts with the word. A named sense, as in YN:in, shows that it's meant as a trigger.
+fn looks_like_acronym(alphabet: Alphabet, word: Word, text: Str) -> Bool {
+  word.entry is none
+    and word.sense_name is none
+    and letters.is_capitalized(text)
+    and letters.is_capitalized(text[alphabet.initial(text).size..])
+}
+
+fn paragraphs_in_capitals(text: Str) -> List<Span> {
+  var spans = List<Span>(), end = 0
+  while letters.next_word(text, end) is some(first) {
+    decreases text.size - end
+
+    end = first.end + letters.paragraph_size(text[first.end..])
+    if not letters.has_small_letter(text[first.start..end]) {
+      spans.push(Span { start: first.start, end })
+    }
+  }
+
+  spans
+}
+
+// The spans are in order.
+fn covers(spans: [Span], offset: Size) -> Bool {
+  spans.get(spans.partition_point(span => span.end <= offset)) is some(span)
+    and span.start <= offset
+}
