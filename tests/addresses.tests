@@ -1,4 +1,7 @@
-import ./helpers { welsh }
+import mutations { Grammar, Language }
+import random
+import ../samples
+import ./helpers { irish, typed_triggers, welsh }
 
 test "an address takes no mutation, and its trigger still suits it" {
   address = each("mam@example.org", "gareth@example.org", "gareth_2.jones@example.org")
@@ -9,4 +12,65 @@ test "an address takes no mutation, and its trigger still suits it" {
 
 test "a full stop that ends a sentence doesn't make an address" {
   expect welsh().fill(`Ewch i {x}.`, [("x", "Caerdydd")]) == "Ewch i Gaerdydd."
+}
+
+// Returns the grammar's spellings of one word, since an address may be made of any of them.
+fn single_words(grammar: Grammar) -> List<Text> {
+  listed = grammar.vocabulary.map(entry => entry.word) + grammar.triggers.flat_map(
+    each => each.variants.map(variant => variant.spelling) + [each.word]
+  )
+  listed.filter(word => not word.has(' ') and not word.has('\''))
+}
+
+test "any address after any trigger is spelled as an unchanging name would be" (
+  seed: u64,
+  is_welsh: Bool,
+) {
+  grammar = if is_welsh { samples.welsh() } else { samples.irish() }
+  language = Language(grammar)
+  var rng = random.new(seed)
+  words = single_words(grammar)
+  middles = ["", "2", "_", "-", "_2-b", "--é", "-e\u{301}__"]
+  endings = ["@", "@example.org", "@2", ".wales", ".Éire", ".b/c"]
+  for trigger in typed_triggers(grammar) {
+    start = words[rng.below(words.size)]
+    rest = middles[rng.below(middles.size)] + endings[rng.below(endings.size)]
+    values = [("x", start[..]), ("rest", rest[..]), ("whole", "{start}{rest}"[..])]
+    expected = language.fill(trigger + ` {whole:unchanging}`, values)
+    expect expected.ends_with(start + rest)
+    expect language.phrase("{trigger} {start}{rest}") == expected
+    for message in [`{whole}`, `{x}{rest}`, `{x}` + rest, "[{start}]{rest}"] {
+      expect language.fill("{trigger} {message}", values) == expected
+    }
+  }
+}
+
+test "an address that ends like a trigger comes out letter for letter" {
+  grammar = if each(true, false) { samples.welsh() } else { samples.irish() }
+  language = Language(grammar)
+  start = each("example.", "mam@", "a.b@c_", "gov.wales/", "gov.wales/?lang=", "(2 gov.")
+  for last in single_words(grammar) {
+    for next in ["afal", "Bangor", "athair", "bord"] {
+      values = [("start", start), ("x", next)]
+      for message in [start + last + ` {x}`, `{start}` + "[{last} {next}]"] {
+        filled = language.fill(message, values) catch :needs_sense(_) | :unknown_gender(_) {
+          continue
+        }
+
+        expect filled.starts_with("{start}{last} ")
+      }
+    }
+  }
+}
+
+test "a word that doesn't run on into an address is still mutated" {
+  rest = each(".", ". Da", ".2", "..da", " @b", " b@c", "_b", ",b@c", "'n.b")
+  expect welsh().fill(`at {x}`, [("x", "mam" + rest)]) == "at fam" + rest
+  expect welsh().phrase("at mam" + rest) == "at fam" + rest
+}
+
+test "a trigger that's only near an address is still respelled" {
+  before = each("gov.wales ", "gov.wales\">", "gov.wales—", "Da...", "cath/")
+  expect welsh().phrase(before + "a afal") == before + "ac afal"
+  expect irish().phrase("do ann@example.org") == "d'ann@example.org"
 }
