@@ -16,7 +16,7 @@
 4. A two-letter consonant is never split: *ll* isn't *l*, and *ch* isn't *c*.
 5. Capitals follow the language's declared convention, and a name never loses its capital.
 6. Only a word's beginning and its trigger change. The rest of a name or a message is left alone.
-7. An acronym comes out letter for letter as it went in.
+7. An acronym or an address comes out letter for letter as it went in.
 
 ## Other rules
 - A word affects the next one only across white space. Punctuation, quotes, tags and a blank line
@@ -43,9 +43,9 @@
 - A message's own mutated word counts as its dictionary form if `undo` finds exactly one.
 - Initials and labels (*T. H. Parry*, *Ll Jones*, *M4*, *A470*) aren't mutated. A capital vowel is
   an initial only before a full stop.
-- An acronym that's spelled like a trigger (*AC*) isn't respelled, but still affects the next word.
-  A trigger whose sense is named (`YN:in`) is never an acronym.
-- An adjective that agrees with an acronym still needs its gender.
+- A trigger whose sense is named (`YN:in`) is never an acronym.
+- An address goes on through letters, digits and any of `-_@./:?=&#%+~`.
+- An adjective that agrees with an acronym or an address still needs its gender.
 - A word that already has a lowercase prefix before its capital (*tUisce*) isn't mutated again.
 - A word of two or more capitals and no small letters stays in capitals. A trigger that's a lone
   capital, such as *Y*, is respelled in the case of the next word.

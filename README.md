@@ -53,10 +53,14 @@ value. Write it between backticks, so that Stet leaves its braces alone.
 Keep a name or a trigger of several words within one value or on one side of a bracket. A value
 never acts as a trigger.
 
-An acronym (*PDF*, *GPs*, *LlC*) keeps its spelling in a message or a phrase, and the trigger before
-it is still respelled to suit (*ac ODT*). It's a word that starts with two capital letters and that
-the vocabulary doesn't list, where a two-letter consonant counts as one letter. A paragraph with no
-small letters, slot names and senses aside, is a sign and has no acronyms.
+An acronym or an address keeps its spelling in a message or a phrase, and the trigger before it is
+still respelled to suit (*ac ODT*).
+
+- An acronym (*PDF*, *GPs*, *LlC*) is a word that starts with two capital letters and that the
+  vocabulary doesn't list. A two-letter consonant counts as one letter. A paragraph with no small
+  letters, slot names and senses aside, is a sign and has no acronyms.
+- An address (*mam@example.org*, *gov.wales*) starts with a word that runs on, through any letters,
+  digits, hyphens and underscores, into an @ or into a full stop with a letter straight after it.
 
 A call fails with an `Error` if the spelling depends on a gender that the vocabulary doesn't give,
 or on a sense that the text doesn't name. To assume a gender, set the grammar's `default_gender`.
@@ -67,6 +71,10 @@ or on a sense that the text doesn't name. To assume a gender, set the grammar's 
   *CAERNARFON* alone unless the vocabulary lists it, and `GYDA {x}` doesn't become *GYDAG* before
   *afal*. In a sign, `ALLFORIO I {x}` turns *PDF* into *BDF*, unless it's marked unchanging. Any
   small letter stops a paragraph from being a sign, even the *g* of *gCORCAIGH*.
+- **Nor can it always tell an address.** *Caerdydd.Mae* is taken for one, and *gareth+x@example.org*
+  and *mailto:gareth@example.org* aren't, so mark those unchanging.
+- **An acronym, or the end of an address, may be spelled like a trigger** (*AC*, *europa.eu*). It
+  isn't respelled, but it does affect the next word, unless it's in a value.
 - **Values and phrases are dictionary forms.** Spelling can't show that a word is already mutated
   (*gof* is a word, and also the soft form of *cof*), so the value *gath* after *i* gives *ath*.
 - **There are two ways to undo.** `undo` knows only the vocabulary, and `undo_by_tables` also lists

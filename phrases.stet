@@ -22,7 +22,7 @@ pub type Syntax { pub readonly triggers: Triggers, adjectives: Rules, default_ge
 type Place {
   at: Size,
   head: Size,
-  is_spared: Bool,  // It stands as an initial or an acronym, and so takes no mutation.
+  is_spared: Bool,  // It stands as an initial, an acronym or an address, so it takes no mutation.
 }
 
 // Whether there's a table for each mutation that a trigger or a rule for adjectives names.
@@ -110,7 +110,7 @@ pub fn Syntax.decide(self, tables: Tables, words: [Word], ending: Str) -> List<D
     }
   }
 
-  // So does an acronym.
+  // So does an acronym or an address.
   claim if succeeds {
     every at, is_verbatim in verbatim.find(tables.alphabet, words, ending) {
       if is_verbatim { result[at].spelling == words[at].text }

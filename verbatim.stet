@@ -1,5 +1,6 @@
-// Finds the acronyms, which come out letter for letter as they went in.
+// Finds the acronyms and addresses, which come out letter for letter as they went in.
 
+import unicode
 import ./alphabet { Alphabet }
 import ./letters { Span }
 import ./reading { Word }
@@ -20,10 +21,12 @@ pub fn find(alphabet: Alphabet, words: [Word], ending: Str) -> List<Bool> {
 
   text.add(ending)
   signs = paragraphs_in_capitals(text)
+  in_addresses = addresses(text)
   var found = List<Bool>()
   for at, word in words {
     start = starts[at]
-    found.push(looks_like_acronym(alphabet, word, text[start..]) and not covers(signs, start))
+    is_acronym = looks_like_acronym(alphabet, word, text[start..]) and not covers(signs, start)
+    found.push(is_acronym or covers(in_addresses, start))
   }
 
   found
@@ -49,6 +52,31 @@ fn paragraphs_in_capitals(text: Str) -> List<Span> {
   }
 
   spans
+}
+
+// Each span goes on to the address's end, since its last word may be spelled like a trigger.
+fn addresses(text: Str) -> List<Span> {
+  var spans = List<Span>(), end = 0
+  while letters.next_word(text, end) is some(first) {
+    decreases text.size - end
+
+    (run, rest) = unicode.split_prefix_where(text[first.end..], is_name_char)
+    end = first.end + run.size
+    has_dot = rest.strip_prefix(".") is some(next) and letters.starts_with_letter(next)
+    if has_dot or rest.starts_with("@") {
+      (remainder, _) = unicode.split_prefix_where(rest, is_address_char)
+      end += remainder.size
+      spans.push(Span { start: first.start, end })
+    }
+  }
+
+  spans
+}
+
+fn is_name_char(c: Char) -> Bool { letters.is_word_char(c) or c is '-' | '_' }
+
+fn is_address_char(c: Char) -> Bool {
+  is_name_char(c) or c is '@' | '.' | '/' | ':' | '?' | '=' | '&' | '#' | '%' | '+' | '~'
 }
 
 // The spans are in order.
