@@ -24,3 +24,8 @@ pub fn spelled(language: Language, text: Str) -> Text? {
 pub fn typed_triggers(grammar: Grammar) -> List<Text> {
   grammar.triggers.map(each => each.word + (each.sense.map(name => ":{name}") else ""))
 }
+
+// Returns the reason in place of the text if the message is refused.
+pub fn filled(language: Language, message: Str, values: [(Str, Str)]) -> Text {
+  language.fill(message, values) catch error { "refused: {error}" }
+}

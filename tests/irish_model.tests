@@ -113,7 +113,12 @@ fn phrase_agrees(language: Language, tokens: [Token]) -> Bool {
 
 fn message_agrees(language: Language, words: [(Token, Placing)]) -> Bool {
   tokens = words.map(each => each.0)
-  placings = words.map(each => if each.0.role == :trigger { each.1.for_trigger() } else { each.1 })
+  placings = words.map(each => if each.0.role == :trigger {
+    each.1.for_trigger(each.0.typed())
+  } else {
+    each.1
+  })
+
   fill_words(language, tokens.map(each => each.typed()), placings) == model(tokens, placings)
 }
 

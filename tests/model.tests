@@ -121,7 +121,12 @@ fn agrees_with_model(language: mutations.Language, tokens: [Token]) -> Bool {
 
 fn message_agrees(language: mutations.Language, words: [(Token, Placing)]) -> Bool {
   tokens = words.map(each => each.0)
-  placings = words.map(each => if each.0.role == :trigger { each.1.for_trigger() } else { each.1 })
+  placings = words.map(each => if each.0.role == :trigger {
+    each.1.for_trigger(each.0.typed)
+  } else {
+    each.1
+  })
+
   fill_words(language, tokens.map(each => each.typed), placings) == model(tokens, placings)
 }
 

@@ -7,11 +7,13 @@ pub type Placing = written | bracketed | value | unchanging_value
 
 pub fn Placing.may_mutate(self) -> Bool { self is :bracketed | :value }
 
-// A value is never a trigger, so the models put a trigger in the message itself.
-pub fn Placing.for_trigger(self) -> Placing {
+// A value can't name a sense, and one that's marked unchanging is never a trigger. So the models
+// put such a trigger in the message itself.
+pub fn Placing.for_trigger(self, typed: Str) -> Placing {
   match self {
     :written | :unchanging_value => :written
-    :bracketed | :value => :bracketed
+    :bracketed => :bracketed
+    :value => if typed.has(':') { :bracketed } else { :value }
   }
 }
 
