@@ -7,7 +7,6 @@
   nothing warns of it. `ar [an] {x}` gives *ar an bord* and not *ar an mbord*, and
   `gan {first} {last}` gives *gan Ddewi Sant*. Joining the pieces needs a rule for which of them may
   change.
-- **Should a value act as a trigger?** It doesn't, so `{a} {b}` gives *hen cath* and not *hen gath*.
 
 ## Rules that must always hold
 1. A word takes at most one mutation.
@@ -53,5 +52,6 @@
   table lists one of those, or if a unit has a space inside it.
 - A trigger that gains an apostrophe takes the space beside it, even if that came from a value.
   It never takes a line break, and a line's first word isn't shortened to suit the line before.
+- A value may have space around it and still be only a trigger, but not punctuation (*#i*).
 - An empty value passes the trigger on to the next word. A value that no slot uses is ignored.
 - Word endings never change, so the caller supplies a case form such as Irish *Éirinn*.

@@ -50,8 +50,12 @@ value. Write it between backticks, so that Stet leaves its braces alone.
 | `ei:her` | One sense of a trigger that has several. This works in a phrase too. |
 | `{{` `}}` `[[` `]]` | The bracket itself. |
 
-Keep a name or a trigger of several words within one value or on one side of a bracket. A value
-never acts as a trigger.
+Keep a name or a trigger of several words within one value or on one side of a bracket.
+
+A value that's a trigger, and nothing more, acts just as it would in brackets, if it has no capital
+or the vocabulary lists it. So `{n} {x}` gives *dwy gath* and *Tri chi*, but *Dan Morgan*. A value
+can't name a sense, so one that needs a sense (*ei*) is refused before another word. A value that's
+marked unchanging is never a trigger.
 
 An acronym or an address keeps its spelling in a message or a phrase, and the trigger before it is
 still respelled to suit (*ac ODT*).

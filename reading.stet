@@ -99,7 +99,9 @@ pub spec fn Reader.has_read(self, parts: [Part]) -> Bool {
       }
     }
     and every part in parts {
-      if part is :value(value, _) and not letters.trim_to_words(value).is_empty() {
+      if part is :value(value, _)
+          and not is_like_text(@vocabulary, @triggers, part)
+          and not letters.trim_to_words(value).is_empty() {
         any word in @words { is_read_as(@vocabulary, @triggers, word, part) }
       }
     }
@@ -130,7 +132,11 @@ spec fn is_read_as(known: Vocabulary, triggers: Triggers, word: Word, part: Part
   match part {
     :written(_) => word.origin is not :dictionary_form and is_looked_up(known, triggers, word)
     :dictionary_forms(_) => word.origin is :dictionary_form and is_looked_up(known, triggers, word)
-    :value(value, is_unchanging) => is_value(known, word, value, is_unchanging)
+    :value(value, is_unchanging) => if is_like_text(known, triggers, part) {
+      word.origin is :dictionary_form and is_looked_up(known, triggers, word)
+    } else {
+      is_value(known, word, value, is_unchanging)
+    }
   }
 }
 
@@ -208,15 +214,31 @@ pub fn Reader.new(
 
 fn Reader.add(edit self, part: Part) {
   claim if succeeds { @continues(old self, part.source(), part) }
-  claim if succeeds and part is :value(value, _) and not letters.trim_to_words(value).is_empty() {
+  claim if succeeds
+      and part is :value(value, _)
+      and not is_like_text(@vocabulary, @triggers, part)
+      and not letters.trim_to_words(value).is_empty() {
     @words.size > old @words.size
   }
 
   match part {
     :written(text) => @add_text(text, :written)
     :dictionary_forms(text) => @add_text(text, :dictionary_form)
+    :value(text, _) if is_like_text(@vocabulary, @triggers, part) =>
+      @add_text(text, :dictionary_form)
     :value(text, is_unchanging) => @add_value(text, is_unchanging)
   }
+}
+
+// Whether the part is read word by word. A value is if it's a trigger and nothing more, unless a
+// capital says that it may be a name, as Dan is.
+fn is_like_text(known: Vocabulary, triggers: Triggers, part: Part) -> Bool {
+  :value(value, is_unchanging) = part else return true
+  senses = triggers.find(value)
+  if is_unchanging or senses.is_empty() { return false }
+  not letters.has_capital(value)
+    or known.get(value) is not none
+    or entry_of_trigger(known, triggers, senses) is not none
 }
 
 fn Reader.add_text(edit self, text: Str, origin: Origin) {
@@ -246,7 +268,8 @@ fn Reader.add_text(edit self, text: Str, origin: Origin) {
   @gap.add(text[at..])
 }
 
-// A value is one word, however many it holds, so nothing inside it is a trigger or is mutated.
+// Any other value is one word, however many it holds, so nothing inside it is a trigger or is
+// mutated.
 fn Reader.add_value(edit self, value: Str, is_unchanging: Bool) {
   claim @continues(old self, value, :value(value, is_unchanging))
   claim letters.trim_to_words(value).is_empty() or @words.size > old @words.size
@@ -316,7 +339,7 @@ fn Reader.add_word(edit self, text: Str, first_size: Size, origin: Origin) -> Si
   }
 
   word.senses = @triggers.narrow(word.text, word.senses, word.sense_name)
-  if word.is_particle and @entry_of_trigger(word.senses) is some(entry) {
+  if word.is_particle and entry_of_trigger(@vocabulary, @triggers, word.senses) is some(entry) {
     word = Word { ..word, entry, is_particle: false }
   }
 
@@ -326,11 +349,11 @@ fn Reader.add_word(edit self, text: Str, first_size: Size, origin: Origin) -> Si
 }
 
 // A variant, such as tuag, has the entry that its trigger has. That's never a name's.
-fn Reader.entry_of_trigger(self, senses: [Size]) -> Entry? {
-  proved require @triggers.has(senses)
+fn entry_of_trigger(known: Vocabulary, triggers: Triggers, senses: [Size]) -> Entry? {
+  proved require triggers.has(senses)
 
   [id] = senses else return none
-  entry = try @vocabulary.get(@triggers.sense(id).word)
+  entry = try known.get(triggers.sense(id).word)
   if letters.is_capitalized(entry.word) { none } else { entry }
 }
 

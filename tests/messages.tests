@@ -25,7 +25,7 @@ test "the message's own words take no second mutation" {
 test "nothing inside a value is a trigger or markup" {
   expect fill_each(welsh(), `i {x}`, ["Pen y Bont ar Ogwr", `Tŷ {x} [ei:her cath] ei`])
     == `i Ben y Bont ar Ogwr / i Dŷ {x} [ei:her cath] ei`
-  expect welsh().fill(`{x} [cath]`, [("x", "i")]) == "i cath"
+  expect welsh().fill(`{x} [cath]`, [("x", "mynd i")]) == "mynd i cath"
 }
 
 test "a value that starts with an article isn't mutated" {
