@@ -17,19 +17,20 @@ pub fn Placing.for_trigger(self, typed: Str) -> Placing {
   }
 }
 
+// How a message writes the text, if any slot that it needs has this name.
+pub fn Placing.markup(self, text: Str, name: Str) -> Text {
+  match self {
+    :written => text
+    :bracketed => "[{text}]"
+    :value => "\{{name}}"
+    :unchanging_value => "\{{name}:unchanging}"
+  }
+}
+
 // Fills a message of these words. Returns none if it's refused for want of a gender.
 pub fn fill_words(language: Language, words: [Str], placings: [Placing]) -> Text? {
-  var parts = List<Text>()
-  for at, word in words {
-    parts.push(match placings[at] {
-      :written => word
-      :bracketed => "[{word}]"
-      :value => "\{v{at}}"
-      :unchanging_value => "\{v{at}:unchanging}"
-    })
-  }
-
   names = List.filled_by(words.size, at => "v{at}")
+  parts = List.filled_by(words.size, at => placings[at].markup(words[at], names[at]))
   var values = List<(Str, Str)>()
   for at, word in words { values.push((names[at], word)) }
   language.fill(parts.join(" "), values) catch :unknown_gender(_) { none }
