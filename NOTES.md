@@ -3,14 +3,11 @@
 ## Open questions
 - **Should an article inside a value merge with the trigger?** A value's inside is never rewritten,
   so *Y Bala* gives *i Y Bala* and not *i'r Bala*, and *An Fhrainc* doesn't give *sa Fhrainc*.
-- **Should a name or a trigger of several words be found across a bracket or a slot?** It isn't, and
-  nothing warns of it. `ar [an] {x}` gives *ar an bord* and not *ar an mbord*, and
-  `gan {first} {last}` gives *gan Ddewi Sant*. Joining the pieces needs a rule for which of them may
-  change.
 
 ## Rules that must always hold
 1. A word takes at most one mutation.
-2. A name that's marked unchanging keeps its spelling.
+2. A name that's marked unchanging keeps its spelling, however a message divides it among slots and
+   brackets.
 3. Undoing a mutation always lists the original word, and no word that couldn't give that form.
 4. A two-letter consonant is never split: *ll* isn't *l*, and *ch* isn't *c*.
 5. Capitals follow the language's declared convention, and a name never loses its capital.
@@ -22,7 +19,10 @@
   stop it.
 - A hyphen joins a word (*Pen-y-bont*), and an apostrophe starts a new one (*i* + *'r*).
 - Text that's joined to a slot or a bracket, directly or by a hyphen, is an ending and not a trigger
-  (`{hour}am`).
+  (`{hour}am`). If the two spell an entry, they're read as that entry (`{x}od` with *cath*).
+- An entry that runs into a value takes all of that value with it, so the rest of the value isn't
+  mutated and has the entry's gender. An entry may also start partway through a value.
+- A divided entry isn't mutated or respelled if that would alter an unchanging value inside it.
 - Lookups ignore case, spacing, the shape of an apostrophe and how an accent is encoded, but not the
   accent itself. A capital tells a name from a word or a trigger that's spelled like it (*Gwyn*).
   So text with no capitals isn't a name if it starts with one of those (*an post*, *tŷ mawr*).

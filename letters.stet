@@ -145,6 +145,11 @@ pub spec fn trim_to_words(text: Str) -> Str { split_around_words(text).1 }
 
 pub data Span { start: Size, end: Size } where start < end
 
+// The spans have to be in order.
+pub fn first_ending_after(spans: [Span], offset: Int) -> Span? {
+  spans.get(spans.partition_point(span => span.end <= offset))
+}
+
 // Finds the first word at or after an offset. An apostrophe only belongs to a word if it's right at
 // that offset, which is where the word before ended. Anywhere else it's a quotation mark.
 pub fn next_word(text: Str, offset: Size) -> Span? {

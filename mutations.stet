@@ -181,7 +181,7 @@ pub fn Language.explain(self, text: Str) -> List<Decision> fails Error {
 // as in a phrase. A doubled bracket stands for itself.
 pub fn Language.fill(self, message: Str, values: [(Str, Str)]) -> Text fails Error {
   claim if succeeds {
-    @is_spelling_of(template.fill_slots(message, values), result)
+    @is_spelling_of(@join(template.fill_slots(message, values)), result)
   }
 
   // A value that's marked unchanging is in the result, spelled as it was given.
@@ -200,7 +200,7 @@ pub fn Language.fill(self, message: Str, values: [(Str, Str)]) -> Text fails Err
     result == message
   }
 
-  @spell(template.fill_slots(message, values))
+  @spell(@join(template.fill_slots(message, values)))
 }
 
 // Whether the text is the parts' words and gaps, in order, each changed only as the syntax allows.
@@ -209,6 +209,12 @@ spec fn Language.is_spelling_of(self, parts: [Part], text: Str) -> Bool {
     @syntax.allows(@tables, reader.words, decisions)
       and text == phrases.joined(decisions) + reader.gap
   }
+}
+
+fn Language.join(self, parts: [Part]) -> List<Part> {
+  from parts
+
+  reading.join(@tables, @vocabulary, @forms, @syntax.triggers, parts)
 }
 
 fn Language.read_words(self, parts: [Part]) -> Reader {

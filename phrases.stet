@@ -178,7 +178,8 @@ fn Syntax.adjusted(
 fn may_respell(words: [Word], at: Size) -> Bool {
   require at < words.size
 
-  if words[at].is_unchanging() or not is_linked(words, at + 1) { return false }
+  if words[at].is_unchanging() or not words[at].kept.is_empty() { return false }
+  if not is_linked(words, at + 1) { return false }
   match words[at].origin {
     :dictionary_form => true
     :written => words[at + 1].origin is :dictionary_form
@@ -290,7 +291,8 @@ fn spell(tables: Tables, word: Word, base: Str, choice: Text?) -> Decision {
   unmutated = Decision { gap: word.gap, word: word.text, spelling: base, mutation: none }
   mutation = choice else return unmutated
   spelling = vocabulary.mutate(tables, base, word.entry, mutation)
-  if spelling == base { unmutated } else { Decision { ..unmutated, spelling, mutation } }
+  if spelling == base or not spelling.ends_with(word.kept) { return unmutated }
+  Decision { ..unmutated, spelling, mutation }
 }
 
 pub spec fn joined(decisions: [Decision]) -> [u8] {

@@ -1,19 +1,38 @@
 // Splits text into words, and finds each one in the vocabulary and among the triggers.
 
+part joining
+
 import unicode
 import ./forms { Forms }
 import ./grammar { Entry, Kind }
-import ./letters
+import ./letters { Span }
 import ./tables { Tables }
 import ./triggers { Triggers }
 import ./vocabulary { Match, Vocabulary }
 
 // A stretch of a phrase, or of a message whose slots have been filled.
-pub type Part = written(Str) | dictionary_forms(Str) | value(text: Str, is_unchanging: Bool)
+pub type Part =
+  | written(Str)
+  | dictionary_forms(Str)
+  | value(text: Str, is_unchanging: Bool)
+  | joined(Joined)
 
-pub spec fn Part.source(self) -> [u8] {
+pub fn Part.text(self) -> Str {
+  from self
+
   match self {
-    :written(text) | :dictionary_forms(text) | :value(text, _) => text.bytes
+    :written(text) | :dictionary_forms(text) | :value(text, _) => text
+    :joined(joined) => joined.text
+  }
+}
+
+pub spec fn Part.source(self) -> [u8] { @text().bytes }
+
+fn Part.origin(self) -> Origin {
+  match self {
+    :written(_) => :written
+    :dictionary_forms(_) | :value(_, _) => :dictionary_form
+    :joined(joined) => joined.origin
   }
 }
 
@@ -32,6 +51,7 @@ pub data Word {
   senses: List<Size>,  // What it could mean as a trigger.
   is_particle: Bool,  // A trigger that isn't in the vocabulary, and so is never mutated.
   has_unread_words: Bool = false,  // A value that goes on past its first entry or trigger.
+  kept: Text = "",  // The end of a joined word, from a value that's marked unchanging.
 }
 
 pub fn Word.is_unchanging(self) -> Bool { @entry is some(entry) and entry.is_unchanging }
@@ -129,14 +149,11 @@ pub proof fn plain_text_is_kept(reader: Reader, parts: [Part]) {
 }
 
 spec fn is_read_as(known: Vocabulary, triggers: Triggers, word: Word, part: Part) -> Bool {
-  match part {
-    :written(_) => word.origin is not :dictionary_form and is_looked_up(known, triggers, word)
-    :dictionary_forms(_) => word.origin is :dictionary_form and is_looked_up(known, triggers, word)
-    :value(value, is_unchanging) => if is_like_text(known, triggers, part) {
-      word.origin is :dictionary_form and is_looked_up(known, triggers, word)
-    } else {
+  (word.origin is :dictionary_form) == (part.origin() is :dictionary_form) and match part {
+    :value(value, is_unchanging) if not is_like_text(known, triggers, part) =>
       is_value(known, word, value, is_unchanging)
-    }
+    :joined(joined) if joined.has_value => word.text == joined.text
+    else => is_looked_up(known, triggers, word)
   }
 }
 
@@ -222,17 +239,17 @@ fn Reader.add(edit self, part: Part) {
   }
 
   match part {
-    :written(text) => @add_text(text, :written)
-    :dictionary_forms(text) => @add_text(text, :dictionary_form)
-    :value(text, _) if is_like_text(@vocabulary, @triggers, part) =>
-      @add_text(text, :dictionary_form)
-    :value(text, is_unchanging) => @add_value(text, is_unchanging)
+    :value(text, is_unchanging) if not is_like_text(@vocabulary, @triggers, part) =>
+      @add_value(text, is_unchanging)
+    :joined(joined) if joined.has_value => @add_joined(joined)
+    else => @add_text(part.text(), part.origin())
   }
 }
 
 // Whether the part is read word by word. A value is if it's a trigger and nothing more, unless a
 // capital says that it may be a name, as Dan is.
 fn is_like_text(known: Vocabulary, triggers: Triggers, part: Part) -> Bool {
+  if part is :joined(joined) { return not joined.has_value }
   :value(value, is_unchanging) = part else return true
   senses = triggers.find(value)
   if is_unchanging or senses.is_empty() { return false }
@@ -282,11 +299,7 @@ fn Reader.add_value(edit self, value: Str, is_unchanging: Bool) {
   }
 
   found = @vocabulary.find(text)
-  var entry = found?.entry
-  if is_unchanging {
-    entry = Entry { ..(entry else Entry { word: text }), is_unchanging }
-  }
-
+  entry: Entry? = if is_unchanging { unchanging(found?.entry, text) } else { found?.entry }
   trigger_size = @triggers.longest_match(text)
   is_particle = entry is none and trigger_size > 0
   has_unread_words = max(found?.size else 0, trigger_size) < text.size
@@ -300,6 +313,10 @@ fn Reader.add_value(edit self, value: Str, is_unchanging: Bool) {
     is_particle,
     has_unread_words,
   })
+}
+
+fn unchanging(entry: Entry?, text: Str) -> Entry {
+  Entry { ..(entry else Entry { word: text }), is_unchanging: true }
 }
 
 // Adds the word that the text starts with, and returns how much of the text that used. That's at
@@ -319,23 +336,12 @@ fn Reader.add_word(edit self, text: Str, first_size: Size, origin: Origin) -> Si
       and is_looked_up(@vocabulary, @triggers, word)
   }
 
-  var size = @word_size(text, first_size)
-  if origin is :written and @forms.long_form_size(text) is some(long) { size = max(size, long) }
-  var word = @identify(text[..size], origin)
-  if origin is :written and word.entry is none and not word.is_particle {
-    if @only_dictionary_form(word.text) is some(form) {
-      word = Word { ..@identify(form, :written_mutated), text: word.text }
-    }
-  }
-
+  var word = @read_word(text, first_size, text.size, origin)
   if @is_ending(text) { word = Word { ..word, senses: [], is_particle: false } }
   var used = word.text.size
-  if @triggers.has_named_sense(word.senses) and text[used..].strip_prefix(":") is some(rest) {
-    name = letters.first_word(rest)
-    if not name.is_empty() {
-      word.sense_name = name
-      used += 1 + name.size
-    }
+  if @sense_after(word, text[used..]) is some(name) {
+    word.sense_name = name
+    used += 1 + name.size
   }
 
   word.senses = @triggers.narrow(word.text, word.senses, word.sense_name)
@@ -346,6 +352,33 @@ fn Reader.add_word(edit self, text: Str, first_size: Size, origin: Origin) -> Si
   word.gap = replace(edit @gap, "")
   @words.push(word)
   used
+}
+
+// Finds the word that the text starts with. A trigger has to fit in the first `room` bytes.
+fn Reader.read_word(self, text: Str, first_size: Size, room: Int, origin: Origin) -> Word {
+  require text.is_boundary(first_size)
+
+  var size = @word_size(text, first_size, room)
+  if origin is :written and @forms.long_form_size(text) is some(long) { size = max(size, long) }
+  word = @identify(text[..size], origin)
+  if origin is :written and word.entry is none and not word.is_particle {
+    if @only_dictionary_form(word.text) is some(form) {
+      return Word { ..@identify(form, :written_mutated), text: word.text }
+    }
+  }
+
+  word
+}
+
+// Returns the name of the sense that the text after a trigger gives it, as in ei:her.
+fn Reader.sense_after(self, word: Word, after: Str) -> Str? {
+  from after
+
+  proved require @triggers.has(word.senses)
+
+  if not @triggers.has_named_sense(word.senses) { return none }
+  name = letters.first_word(try after.strip_prefix(":"))
+  if name.is_empty() { none } else { name }
 }
 
 // A variant, such as tuag, has the entry that its trigger has. That's never a name's.
@@ -365,16 +398,16 @@ fn Reader.is_ending(self, text: Str) -> Bool {
 
 // The longest listed spelling wins, unless it would take in just the start of an unchanging name,
 // as the trigger "ar an" would in "ar An Post".
-fn Reader.word_size(self, text: Str, shortest: Size) -> Size {
+fn Reader.word_size(self, text: Str, shortest: Size, room: Int) -> Size {
   require text.is_boundary(shortest)
 
   claim text.is_boundary(result) and result >= shortest
 
-  var size = max(shortest, @longest_match(text))
+  var size = max(shortest, @longest_match(text, room))
   while @end_before_split_name(text, shortest, size) is some(end) {
     decreases size
 
-    size = max(shortest, @longest_match(text[..end]))
+    size = max(shortest, @longest_match(text[..end], room))
   }
 
   size
@@ -408,10 +441,10 @@ fn Reader.unchanging_size(self, text: Str) -> Size? {
   if found.entry.is_unchanging { found.size } else { none }
 }
 
-fn Reader.longest_match(self, text: Str) -> Size {
+fn Reader.longest_match(self, text: Str, room: Int) -> Size {
   claim text.is_boundary(result)
 
-  max(@find_entry(text)?.size else 0, @triggers.longest_match(text))
+  max(@find_entry(text)?.size else 0, @triggers.longest_match(text.first_bytes(room)))
 }
 
 // A name that lacks its capitals gives way to a trigger, so "an post" isn't An Post.

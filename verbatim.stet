@@ -79,8 +79,6 @@ fn is_address_char(c: Char) -> Bool {
   is_name_char(c) or c is '@' | '.' | '/' | ':' | '?' | '=' | '&' | '#' | '%' | '+' | '~'
 }
 
-// The spans are in order.
 fn covers(spans: [Span], offset: Size) -> Bool {
-  spans.get(spans.partition_point(span => span.end <= offset)) is some(span)
-    and span.start <= offset
+  letters.first_ending_after(spans, offset) is some(span) and span.start <= offset
 }

@@ -36,6 +36,28 @@ fn main() {
     welsh.fill(`i {x} a {x:unchanging} [[`.repeat(count), [("x", "Caerdydd")]),
     "i Gaerdydd a Caerdydd [".repeat(count),
   )
+  values = [("first", "Dewi"), ("last", "Sant"), ("n", "dwy"), ("nothing", "")]
+  check(
+    "many divided names",
+    welsh.fill(`gan {first} {last} ar [ôl] {n} [cath], `.repeat(count), values),
+    "gan Dewi Sant ar ôl dwy gath, ".repeat(count),
+  )
+  check(
+    "a name across many slots",
+    welsh.fill(`gan {first} ` + `{nothing}`.repeat(count) + `{last}`, values),
+    "gan Dewi Sant",
+  )
+  check("one word of many slots", welsh.fill(`{n}`.repeat(count), values), "dwy".repeat(count))
+  check(
+    "many acronyms and addresses",
+    welsh.phrase("i PDF at mam@gov.wales\n\nI CAERNARFON\n\n".repeat(count)),
+    "i PDF at mam@gov.wales\n\nI GAERNARFON\n\n".repeat(count),
+  )
+  for filler in ["_a", ".a", "@a"] {
+    address = "cath" + filler.repeat(count) + "@a"
+    check("an address of {filler}", welsh.phrase("i " + address), "i " + address)
+  }
+
   for filler in [" ", "-", "'", "'a", "-a", "\u{302}"] {
     rest = filler.repeat(count)
     check("a run of {filler}", welsh.phrase("i cath" + rest + "x"), "i gath" + rest + "x")
