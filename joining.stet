@@ -1,13 +1,100 @@
-// Brings together each name or trigger that a message divides among its slots and brackets.
+// Prepares a message's parts for reading. A value that's a trigger is put in brackets, and each
+// name or trigger that's divided among parts is brought together.
 
 part of reading
 
 // A listed spelling that was divided, with all the words of any value that it runs into.
-pub data Joined {
-  text: Text = "",
-  origin: Origin,  // That of the part where it starts.
-  has_value: Bool = false,
-  kept: Text = "",  // The end of the text, from the first value that's marked unchanging.
+pub type Joined {
+  pub readonly text: Text = "",
+  is_written: Bool,  // It starts in the message's own text.
+  pub readonly has_value: Bool = false,
+  pub readonly kept: Text = "",  // The text from the first value that's marked unchanging.
+}
+  claim @text.ends_with(@kept)
+
+// How many bytes of a listed spelling lie on each side of a part's end.
+data Division { before: Size, after: Size }
+
+// Puts each value that's a trigger, and nothing more, in brackets.
+pub fn bracket_triggers(known: Vocabulary, triggers: Triggers, given: [Part]) -> List<Part> {
+  from given
+
+  claim result.size == given.size and every at, part in given {
+    result[at] == part
+      or (part is :value(value, false)
+        and result[at] == :dictionary_forms(value)
+        and triggers.find(value).size > 0)
+  }
+
+  var parts = List<Part>()
+  for part in given {
+    parts.push(match part {
+      :value(value, false) if is_trigger(known, triggers, value) => :dictionary_forms(value)
+      else => part
+    })
+  }
+
+  parts
+}
+
+// With a capital, a word that the vocabulary doesn't list may be a name, as Dan is.
+fn is_trigger(known: Vocabulary, triggers: Triggers, value: Str) -> Bool {
+  senses = triggers.find(value)
+  if senses.is_empty() { return false }
+  not letters.has_capital(value)
+    or known.get(value) is not none
+    or entry_of_trigger(known, triggers, senses) is not none
+}
+
+// Whether the parts make up the same text as the given ones, and divide none of their values.
+pub spec fn is_joining_of(parts: [Part], given: [Part]) -> Bool {
+  text_of(parts) == text_of(given) and all_start_in(parts, given) and every each in given {
+    if each.is_value_of_words() {
+      any part in parts { part.holds(each) }
+    }
+  }
+}
+
+spec fn text_of(parts: [Part]) -> [u8] { parts.flat_map(part => part.source()) }
+
+spec fn all_start_in(parts: [Part], given: [Part]) -> Bool {
+  every at, part in parts {
+    size = if part is :joined(_) { 0 } else { part.source().size }
+    lies_in(given, part.origin(), offset_of(parts, at), size)
+  }
+}
+
+// Whether a stretch of the text lies in one of the given parts, and that part has this origin.
+spec fn lies_in(given: [Part], origin: Origin, start: Int, size: Int) -> Bool {
+  any place, part in given {
+    part.origin() == origin
+      and offset_of(given, place) <= start
+      and start + size <= offset_of(given, place + 1)
+  }
+}
+
+pub spec fn Part.holds(self, value: Part) -> Bool {
+  self == value or (self is :joined(joined) and joined.holds(value))
+}
+
+// Whether this has all of the value's words, and keeps them if they're marked unchanging.
+pub spec fn Joined.holds(self, value: Part) -> Bool {
+  opaque
+
+  words = letters.trim_to_words(value.text())
+  @has_value
+    and @text.bytes.contains(words)
+    and (value is not :value(_, true) or @kept.bytes.contains(words))
+}
+
+// Whether the text has each value that's marked unchanging, as it was given.
+pub spec fn keeps_marked_values(text: Str, parts: [Part]) -> Bool {
+  every part in parts {
+    if part is :value(value, true) { text.contains(letters.trim_to_words(value)) }
+  }
+    and every part in parts {
+      if part is :joined(joined) and joined.has_value { text.contains(joined.kept) }
+    }
 }
 
 // Returns the same text, with each divided spelling moved into a part of its own.
@@ -16,90 +103,150 @@ pub fn join(
   known: read Vocabulary,
   forms: read Forms,
   triggers: read Triggers,
-  parts: [Part],
+  given: [Part],
 ) -> List<Part> {
-  from parts
+  from given
 
-  reader = Reader { tables, vocabulary: known, forms, triggers }
-  listed = reader.find_listed(parts)
-  var joined_parts = List<Part>(), open: Joined? = none, end = 0
-  for part in parts {
-    start = end
-    end += part.text().size
-    (before, after) = (span_across(listed, start), span_across(listed, end))
-    if open is none and after is none {
-      joined_parts.push(part)
+  claim is_joining_of(result, given)
+  claim if given.size == 1 { result == given }
+
+  if given.size == 1 { return given }
+  divisions = Reader { tables, vocabulary: known, forms, triggers }.find_divisions(given)
+  var parts = List<Part>(), open: Joined? = none, missing: Size = 0
+  for at, part in given {
+    invariant text_of(parts) + (open?.text else "").bytes == text_of(given[..at])
+    invariant all_start_in(parts, given)
+    invariant if open is some(joined) {
+      lies_in(given, Part.joined(joined).origin(), text_of(parts).size, 0)
+    }
+
+    invariant every each in given[..at] {
+      if each.is_value_of_words() {
+        (open is some(joined) and joined.holds(each)) or any done in parts { done.holds(each) }
+      }
+    }
+
+    prove text_of(given[..at + 1]) == text_of(given[..at]) + part.source()
+    prove offset_of(given, at) == text_of(given[..at]).size
+    prove offset_of(given, at + 1) == offset_of(given, at) + part.source().size
+
+    division = divisions[at]
+    if open is none and division is none {
+      push_part(edit parts, part, given)
       continue
     }
 
-    // The head ends a spelling that's open, and the tail starts one. A value is never divided.
-    is_whole = reader.is_whole(part)
+    // The part's head may end a spelling that's open, and its tail may start another.
+    is_value = part.is_value_of_words()
     var rest = part.text()
     if edit open is some(joined) {
-      goes_on = after is not none and (is_whole or after == before)
-      head = if goes_on {
-        rest
-      } else if is_whole {
-        rest[..rest.size - letters.split_around_words(rest).2.size]
-      } else {
-        rest.first_bytes((before?.end else start) - start)
-      }
-
-      joined.add(head, part, is_whole)
+      goes_on = missing > rest.size or (is_value and division is not none)
+      head = if goes_on { rest } else { head_of(rest, missing, is_value) }
+      prove if is_value { head.contains(letters.trim_to_words(part.text())) }
+      joined.add(head, part)
+      prove if is_value { joined.holds(part) }
+      missing = division?.after else 0
       if goes_on { continue }
       rest = rest[head.size..]
-      joined_parts.push(:joined(joined))
+      push_part(edit parts, :joined(joined), given)
       open = none
     }
 
-    if after is some(span) {
-      tail = if is_whole {
-        rest[letters.split_around_words(rest).0.size..]
-      } else {
-        rest.last_bytes(end - span.start)
-      }
-
-      var joined = Joined { origin: part.origin() }
-      joined.add(tail, part, is_whole)
+    if division is some(next) {
+      tail = tail_of(rest, next.before, is_value)
+      var joined = Joined { is_written: part.origin() is :written }
+      joined.add(tail, part)
       open = joined
+      missing = next.after
       rest = rest[..rest.size - tail.size]
     }
 
-    joined_parts.push(if part is :written(_) { :written(rest) } else { :dictionary_forms(rest) })
+    push_part(
+      edit parts,
+      if part.origin() is :written { :written(rest) } else { :dictionary_forms(rest) },
+      given,
+    )
   }
 
-  if open is some(joined) { joined_parts.push(:joined(joined)) }
-  joined_parts
+  if open is some(joined) { push_part(edit parts, :joined(joined), given) }
+  parts
 }
 
-fn Joined.add(edit self, text: Str, part: Part, is_whole: Bool) {
+fn push_part(edit parts: List<Part>, take part: Part, given: [Part]) {
+  proved require all_start_in(parts, given)
+  proved require lies_in(
+    given,
+    part.origin(),
+    text_of(parts).size,
+    if part is :joined(_) { 0 } else { part.source().size },
+  )
+
+  claim parts == old parts + [part] and text_of(parts) == text_of(old parts) + part.source()
+  claim all_start_in(parts, given)
+
+  parts.push(part)
+}
+
+// A value is never divided, so it gives all of its words.
+fn head_of(text: Str, size: Size, is_value: Bool) -> Str {
+  claim text.starts_with(result) and text.is_boundary(result.size)
+  claim if is_value { result.contains(letters.trim_to_words(text)) }
+
+  if not is_value { return text.first_bytes(size) }
+  (_, _, after) = letters.split_around_words(text)
+  text[..text.size - after.size]
+}
+
+fn tail_of(text: Str, size: Size, is_value: Bool) -> Str {
+  claim text.ends_with(result) and text.is_boundary(text.size - result.size)
+  claim if is_value { result.contains(letters.trim_to_words(text)) }
+
+  if not is_value { return text.last_bytes(size) }
+  (before, _, _) = letters.split_around_words(text)
+  text[before.size..]
+}
+
+fn Joined.add(edit self, text: Str, part: Part) {
+  claim @text == old @text + text and @is_written == old @is_written
+  claim every value: Part {
+    if (old self).holds(value) { @holds(value) }
+  }
+
+  claim if part.is_value_of_words() and text.contains(letters.trim_to_words(part.text())) {
+    @holds(part)
+  }
+
+  is_value = part.is_value_of_words()
+  if is_value { @has_value = true }
+  if not @kept.is_empty() or (is_value and part is :value(_, true)) { @kept.add(text) }
   @text.add(text)
-  if is_whole { @has_value = true }
-  if not @kept.is_empty() or (is_whole and part is :value(_, true)) { @kept.add(text) }
 }
 
-// Whether the part is a value whose words count as one. No trigger is found in it, or across it.
-fn Reader.is_whole(self, part: Part) -> Bool {
-  not is_like_text(@vocabulary, @triggers, part)
-    and not letters.split_around_words(part.text()).1.is_empty()
-}
+// Says how the end of each part divides an entry or a trigger, if it does.
+fn Reader.find_divisions(self, parts: [Part]) -> List<Division?> {
+  claim result.size == parts.size
 
-// Returns the span that has text on both sides of the offset.
-fn span_across(spans: [Span], offset: Int) -> Span? {
-  span = try letters.first_ending_after(spans, offset)
-  if span.start < offset { span } else { none }
-}
-
-// Reads the parts as if they were written together, and returns where each entry or trigger lies.
-fn Reader.find_listed(self, parts: [Part]) -> List<Span> {
   var text = "", ends = List<Size>(), values = List<Span>()
   for part in parts {
     start = text.size
     text.add(part.text())
     ends.push(text.size)
-    if @is_whole(part) { values.push(Span { start, end: text.size }) }
+    if part.is_value_of_words() { values.push(Span { start, end: text.size }) }
   }
 
+  listed = @find_listed(parts, text, ends, values)
+  ends.map(end => {
+    span = try letters.first_ending_after(listed, end)
+    if span.start < end {
+      Division { before: end - span.start, after: span.end - end }
+    } else {
+      none
+    }
+  })
+}
+
+// Returns where each entry or trigger lies in the parts' text, when that's read as a whole.
+fn Reader.find_listed(self, parts: [Part], text: Str, ends: [Size], values: [Span]) -> List<Span> {
   (quotes, _) = unicode.split_prefix_where(text, letters.is_apostrophe)
   var spans = List<Span>(), at = quotes.size, paragraph_end = 0
   while letters.next_word(text, at) is some(next) {
@@ -112,17 +259,19 @@ fn Reader.find_listed(self, parts: [Part]) -> List<Span> {
       paragraph_end = next.end + letters.paragraph_size(text[next.end..])
     }
 
+    // A trigger has to end before the next value starts.
     room = (letters.first_ending_after(values, next.start)?.start else text.size) - next.start
     rest = text[next.start..paragraph_end]
     word = @read_word(rest, next.end - next.start, room, parts[place].origin())
     at = next.start + word.text.size
-    is_trigger = not word.senses.is_empty() and word.text.size <= room
-    if is_trigger {
-      part_end = ends[ends.partition_point(end => end < at)]
-      if @sense_after(word, text[at..part_end]) is some(name) { at += 1 + name.size }
+    can_act = not word.senses.is_empty() and word.text.size <= room
+
+    // A sense is named in the part where its trigger ends.
+    if can_act and ends.get(ends.partition_point(end => end < at)) is some(end) {
+      if @sense_after(word, text[at..].first_bytes(end - at)) is some(name) { at += 1 + name.size }
     }
 
-    if is_trigger or word.entry is not none { spans.push(Span { start: next.start, end: at }) }
+    if can_act or word.entry is not none { spans.push(Span { start: next.start, end: at }) }
   }
 
   spans
@@ -130,17 +279,26 @@ fn Reader.find_listed(self, parts: [Part]) -> List<Span> {
 
 // Like a value, this is one word however many it holds, and has the entry that it starts with.
 fn Reader.add_joined(edit self, joined: Joined) {
+  proved require joined.has_value
+
+  claim if succeeds { @continues(old self, joined.text, :joined(joined)) }
+  claim if succeeds { @words.size > old @words.size }
+
   text = joined.text
   size = max(letters.first_word(text).size, @longest_match(text, text.size))
-  var word = @read_word(text, size, text.size, joined.origin)
+  var word =
+    @read_word(text, size, text.size, if joined.is_written { :written } else { :dictionary_form })
   word.senses = @triggers.narrow(word.text, word.senses, none)
   if word.text != text {
     word = Word { ..word, text, senses: [], has_unread_words: true }
   }
 
   if joined.kept == text {
-    word = Word { ..word, entry: unchanging(word.entry, text), senses: [] }
+    word.entry = unchanging(word.entry, text)
+    word.senses = []
   }
 
-  @words.push(Word { ..word, gap: replace(edit @gap, ""), kept: joined.kept })
+  word.kept = joined.kept
+  word.gap = replace(edit @gap, "")
+  @words.push(word)
 }

@@ -143,6 +143,11 @@ pub fn split_around_words(text: Str) -> (Str, Str, Str) {
 
 pub spec fn trim_to_words(text: Str) -> Str { split_around_words(text).1 }
 
+pub proof fn contains_inner(text: [u8], middle: [u8], inner: [u8]) {
+  claim if text.contains(middle) and middle.contains(inner) { text.contains(inner) }
+  claim if text.contains(middle) and middle.ends_with(inner) { text.contains(inner) }
+}
+
 pub data Span { start: Size, end: Size } where start < end
 
 // The spans have to be in order.

@@ -181,7 +181,8 @@ pub fn Language.explain(self, text: Str) -> List<Decision> fails Error {
 // as in a phrase. A doubled bracket stands for itself.
 pub fn Language.fill(self, message: Str, values: [(Str, Str)]) -> Text fails Error {
   claim if succeeds {
-    @is_spelling_of(@join(template.fill_slots(message, values)), result)
+    given = @bracket_triggers(template.fill_slots(message, values))
+    reading.is_joining_of(@join(given), given) and @is_spelling_of(@join(given), result)
   }
 
   // A value that's marked unchanging is in the result, spelled as it was given.
@@ -200,7 +201,7 @@ pub fn Language.fill(self, message: Str, values: [(Str, Str)]) -> Text fails Err
     result == message
   }
 
-  @spell(@join(template.fill_slots(message, values)))
+  @spell_message(template.fill_slots(message, values))
 }
 
 // Whether the text is the parts' words and gaps, in order, each changed only as the syntax allows.
@@ -209,6 +210,37 @@ spec fn Language.is_spelling_of(self, parts: [Part], text: Str) -> Bool {
     @syntax.allows(@tables, reader.words, decisions)
       and text == phrases.joined(decisions) + reader.gap
   }
+}
+
+fn Language.spell_message(self, filled: [Part]) -> Text {
+  claim if succeeds {
+    given = @bracket_triggers(filled)
+    reading.is_joining_of(@join(given), given) and @is_spelling_of(@join(given), result)
+  }
+
+  claim if succeeds {
+    every part in filled {
+      if part is :value(value, true) { result.contains(letters.trim_to_words(value)) }
+    }
+  }
+
+  claim if succeeds and filled is [:written(text)] and not text.has(':') { result == text }
+
+  given = @bracket_triggers(filled)
+  parts = @join(given)
+  text = @spell(parts)
+  prove every at, part in filled {
+    if part is :value(_, true) { given[at] == part }
+  }
+
+  proof reading.marked_values_are_kept(parts, given, text)
+  text
+}
+
+fn Language.bracket_triggers(self, parts: [Part]) -> List<Part> {
+  from parts
+
+  reading.bracket_triggers(@vocabulary, @syntax.triggers, parts)
 }
 
 fn Language.join(self, parts: [Part]) -> List<Part> {
@@ -231,17 +263,25 @@ fn Language.spell(self, parts: [Part]) -> Text {
       == phrases.joined(@syntax.decide(@tables, words_read.words, words_read.gap)) + words_read.gap
   }
 
-  claim if succeeds {
-    every part in parts {
-      if part is :value(value, true) { result.contains(letters.trim_to_words(value)) }
-    }
-  }
-
+  claim if succeeds { reading.keeps_marked_values(result, parts) }
   claim if succeeds and parts is [:written(text)] and not text.has(':') { result == text }
 
   reader = @read_words(parts)
   decisions = @syntax.decide(@tables, reader.words, reader.gap)
   proof reading.plain_text_is_kept(reader, parts)
   proof phrases.written_words_are_kept(@syntax, @tables, reader.words, decisions)
-  phrases.join(decisions) + reader.gap
+  text = phrases.join(decisions) + reader.gap
+  prove every at, _ in reader.words { text.contains(decisions[at].spelling) }
+  prove every at, word in reader.words {
+    if word.text.ends_with(word.kept) { text.contains(word.kept) }
+  } by {
+    letters.contains_inner(text, decisions[at].spelling, word.kept)
+  }
+
+  prove every word in reader.words {
+    if word.is_unchanging() { text.contains(word.text) }
+  }
+
+  proof reading.marked_words_are_kept(reader, parts, text)
+  text
 }

@@ -117,6 +117,13 @@ pub fn Syntax.decide(self, tables: Tables, words: [Word], ending: Str) -> List<D
     }
   }
 
+  // So does an unchanging value at the end of a joined word.
+  claim if succeeds {
+    every at, word in words {
+      if word.text.ends_with(word.kept) { result[at].spelling.ends_with(word.kept) }
+    }
+  }
+
   // So does a message's own word, unless the next one is a value or is in brackets.
   claim if succeeds {
     every at, word in words {
@@ -135,6 +142,8 @@ pub fn Syntax.decide(self, tables: Tables, words: [Word], ending: Str) -> List<D
         and decision.word == words[place].text
         and @is_allowed(tables, words, place, decision.spelling, decision.mutation)
         and (not is_verbatim[place] or decision.spelling == words[place].text)
+        and (decision.spelling == words[place].text
+          or decision.spelling.ends_with(words[place].kept))
     }
 
     base = @adjusted(tables.alphabet, words, is_verbatim, at, decisions.last()?.spelling else "")

@@ -1,6 +1,6 @@
 // Splits text into words, and finds each one in the vocabulary and among the triggers.
 
-part joining
+part joining, proofs/reading
 
 import unicode
 import ./forms { Forms }
@@ -32,8 +32,12 @@ fn Part.origin(self) -> Origin {
   match self {
     :written(_) => :written
     :dictionary_forms(_) | :value(_, _) => :dictionary_form
-    :joined(joined) => joined.origin
+    :joined(joined) => if joined.is_written { :written } else { :dictionary_form }
   }
+}
+
+fn Part.is_value_of_words(self) -> Bool {
+  self is :value(value, _) and not letters.split_around_words(value).1.is_empty()
 }
 
 pub type Origin =
@@ -119,12 +123,14 @@ pub spec fn Reader.has_read(self, parts: [Part]) -> Bool {
       }
     }
     and every part in parts {
-      if part is :value(value, _)
-          and not is_like_text(@vocabulary, @triggers, part)
-          and not letters.trim_to_words(value).is_empty() {
+      if part.is_one_word() {
         any word in @words { is_read_as(@vocabulary, @triggers, word, part) }
       }
     }
+}
+
+spec fn Part.is_one_word(self) -> Bool {
+  @is_value_of_words() or (self is :joined(joined) and joined.has_value)
 }
 
 // Text with no colon names no sense, so its words and gaps are all that there is to it.
@@ -149,10 +155,11 @@ pub proof fn plain_text_is_kept(reader: Reader, parts: [Part]) {
 }
 
 spec fn is_read_as(known: Vocabulary, triggers: Triggers, word: Word, part: Part) -> Bool {
+  opaque
+
   (word.origin is :dictionary_form) == (part.origin() is :dictionary_form) and match part {
-    :value(value, is_unchanging) if not is_like_text(known, triggers, part) =>
-      is_value(known, word, value, is_unchanging)
-    :joined(joined) if joined.has_value => word.text == joined.text
+    :value(value, is_unchanging) => is_value(known, word, value, is_unchanging)
+    :joined(joined) if joined.has_value => is_joined(known, triggers, word, joined)
     else => is_looked_up(known, triggers, word)
   }
 }
@@ -191,6 +198,17 @@ spec fn is_value(known: Vocabulary, word: Word, value: Str, is_unchanging: Bool)
     }
 }
 
+spec fn is_joined(known: Vocabulary, triggers: Triggers, word: Word, joined: Joined) -> Bool {
+  word.text == joined.text
+    and word.kept == joined.kept
+    and word.sense_name is none
+    and if joined.kept == joined.text {
+      word.is_unchanging()
+    } else {
+      word.has_unread_words or is_looked_up(known, triggers, word)
+    }
+}
+
 // Whether this reader is the earlier one, with just this part's text and words added.
 spec fn Reader.continues(self, earlier: Reader, added: [u8], part: Part) -> Bool {
   identical(@vocabulary, earlier.vocabulary)
@@ -223,7 +241,11 @@ pub fn Reader.new(
     invariant identical(reader.vocabulary, known) and identical(reader.triggers, triggers)
     invariant reader.has_read(parts[..at])
 
+    spec earlier = reader
     reader.add(part)
+    prove if part.is_one_word() {
+      is_read_as(known, triggers, reader.words[earlier.words.size], part)
+    }
   }
 
   reader
@@ -231,31 +253,13 @@ pub fn Reader.new(
 
 fn Reader.add(edit self, part: Part) {
   claim if succeeds { @continues(old self, part.source(), part) }
-  claim if succeeds
-      and part is :value(value, _)
-      and not is_like_text(@vocabulary, @triggers, part)
-      and not letters.trim_to_words(value).is_empty() {
-    @words.size > old @words.size
-  }
+  claim if succeeds and part.is_one_word() { @words.size > old @words.size }
 
   match part {
-    :value(text, is_unchanging) if not is_like_text(@vocabulary, @triggers, part) =>
-      @add_value(text, is_unchanging)
+    :value(text, is_unchanging) => @add_value(text, is_unchanging)
     :joined(joined) if joined.has_value => @add_joined(joined)
     else => @add_text(part.text(), part.origin())
   }
-}
-
-// Whether the part is read word by word. A value is if it's a trigger and nothing more, unless a
-// capital says that it may be a name, as Dan is.
-fn is_like_text(known: Vocabulary, triggers: Triggers, part: Part) -> Bool {
-  if part is :joined(joined) { return not joined.has_value }
-  :value(value, is_unchanging) = part else return true
-  senses = triggers.find(value)
-  if is_unchanging or senses.is_empty() { return false }
-  not letters.has_capital(value)
-    or known.get(value) is not none
-    or entry_of_trigger(known, triggers, senses) is not none
 }
 
 fn Reader.add_text(edit self, text: Str, origin: Origin) {
@@ -285,8 +289,7 @@ fn Reader.add_text(edit self, text: Str, origin: Origin) {
   @gap.add(text[at..])
 }
 
-// Any other value is one word, however many it holds, so nothing inside it is a trigger or is
-// mutated.
+// A value is one word, however many it holds, so nothing inside it is a trigger or is mutated.
 fn Reader.add_value(edit self, value: Str, is_unchanging: Bool) {
   claim @continues(old self, value, :value(value, is_unchanging))
   claim letters.trim_to_words(value).is_empty() or @words.size > old @words.size
@@ -315,7 +318,7 @@ fn Reader.add_value(edit self, value: Str, is_unchanging: Bool) {
   })
 }
 
-fn unchanging(entry: Entry?, text: Str) -> Entry {
+fn unchanging(take entry: Entry?, text: Str) -> Entry {
   Entry { ..(entry else Entry { word: text }), is_unchanging: true }
 }
 
@@ -357,6 +360,12 @@ fn Reader.add_word(edit self, text: Str, first_size: Size, origin: Origin) -> Si
 // Finds the word that the text starts with. A trigger has to fit in the first `room` bytes.
 fn Reader.read_word(self, text: Str, first_size: Size, room: Int, origin: Origin) -> Word {
   require text.is_boundary(first_size)
+
+  claim text.is_boundary(result.text.size) and result.text == text[..result.text.size]
+  claim result.text.size >= first_size
+    and result.sense_name is none
+    and @triggers.has(result.senses)
+  claim result.origin == origin or (origin is :written and result.origin is :written_mutated)
 
   var size = @word_size(text, first_size, room)
   if origin is :written and @forms.long_form_size(text) is some(long) { size = max(size, long) }

@@ -59,6 +59,7 @@ fn addresses(text: Str) -> List<Span> {
   var spans = List<Span>(), end = 0
   while letters.next_word(text, end) is some(first) {
     decreases text.size - end
+    invariant text.is_boundary(end)
 
     (run, rest) = unicode.split_prefix_where(text[first.end..], is_name_char)
     end = first.end + run.size

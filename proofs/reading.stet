@@ -1,0 +1,50 @@
+// Follows a value that's marked unchanging from the result back to the message's slot.
+
+part of reading
+
+pub proof fn marked_words_are_kept(reader: Reader, parts: [Part], text: Str) {
+  require reader.has_read(parts)
+  require every word in reader.words {
+    if word.is_unchanging() { text.contains(word.text) }
+  }
+
+  require every word in reader.words {
+    if word.text.ends_with(word.kept) { text.contains(word.kept) }
+  }
+
+  claim keeps_marked_values(text, parts)
+
+  prove every part in parts {
+    if part is :value(value, true) and not letters.trim_to_words(value).is_empty() {
+      any word in reader.words {
+        word.is_unchanging() and word.text == letters.trim_to_words(value)
+      }
+    }
+  }
+
+  prove every part in parts {
+    if part is :joined(joined) and joined.has_value {
+      any word in reader.words { word.kept == joined.kept and word.text.ends_with(word.kept) }
+    }
+  }
+}
+
+pub proof fn marked_values_are_kept(parts: [Part], given: [Part], text: Str) {
+  require is_joining_of(parts, given), keeps_marked_values(text, parts)
+
+  claim every each in given {
+    if each is :value(value, true) { text.contains(letters.trim_to_words(value)) }
+  }
+
+  prove every part in parts {
+    every each in given {
+      if each is :value(value, true) and part.holds(each) {
+        text.contains(letters.trim_to_words(value))
+      }
+    }
+  } by {
+    if part is :joined(joined) {
+      letters.contains_inner(text, joined.kept, letters.trim_to_words(each.text()))
+    }
+  }
+}
