@@ -8,6 +8,9 @@ pub type Casing = lower | title | upper
 // Returns the text by which spellings are compared. It ignores case, how an accent is encoded, the
 // shape of an apostrophe and the amount of space between words.
 pub fn key(text: Str) -> Text {
+  // Most keys are of one plain word, and a message needs several for each of its words.
+  if text.bytes.all(byte => ' ' < byte < 0x80) { return text.lower_ascii() }
+
   var folded = ""
   for word in unicode.words(text) {
     if not folded.is_empty() { folded.push(' ') }

@@ -6,6 +6,11 @@ test "a key ignores case, encoding, apostrophe shape and spacing" {
   expect key("tân") != key("tan")
 }
 
+test "a plain word has the same key with or without space around it" {
+  word = "A{Char(each(u8(0)..0x80))}z"
+  expect key(word) == key(" {word} ")
+}
+
 test "a letter keeps its accents" {
   expect first_letter("e\u{301}an") == "e\u{301}"
   expect first_letter("éan") == "é"
