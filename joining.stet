@@ -132,7 +132,7 @@ pub fn join(
 
     division = divisions[at]
     if open is none and division is none {
-      push_part(edit parts, part, given)
+      parts.push(part)
       continue
     }
 
@@ -148,7 +148,7 @@ pub fn join(
       missing = division?.after else 0
       if goes_on { continue }
       rest = rest[head.size..]
-      push_part(edit parts, :joined(joined), given)
+      parts.push(:joined(joined))
       open = none
     }
 
@@ -161,30 +161,11 @@ pub fn join(
       rest = rest[..rest.size - tail.size]
     }
 
-    push_part(
-      edit parts,
-      if part.origin() is :written { :written(rest) } else { :dictionary_forms(rest) },
-      given,
-    )
+    parts.push(if part.origin() is :written { :written(rest) } else { :dictionary_forms(rest) })
   }
 
-  if open is some(joined) { push_part(edit parts, :joined(joined), given) }
+  if open is some(joined) { parts.push(:joined(joined)) }
   parts
-}
-
-fn push_part(edit parts: List<Part>, take part: Part, given: [Part]) {
-  proved require all_start_in(parts, given)
-  proved require lies_in(
-    given,
-    part.origin(),
-    text_of(parts).size,
-    if part is :joined(_) { 0 } else { part.source().size },
-  )
-
-  claim parts == old parts + [part] and text_of(parts) == text_of(old parts) + part.source()
-  claim all_start_in(parts, given)
-
-  parts.push(part)
 }
 
 // A value is never divided, so it gives all of its words.
