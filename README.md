@@ -141,7 +141,9 @@ These hold for every grammar and every text. Those about a result cover the call
 **One word**
 
 - `mutate` leaves a word alone if its entry is unchanging or resists the mutation, and otherwise
-  applies the table. Each entry is found by its own spelling.
+  applies the table. Each entry is found by its own spelling. It's also found in any other, such as
+  *DEWI SANT*, whose words the search gets through, unless it's a name with no capitals that starts
+  with a common word.
 - A table replaces a word's first unit or puts a prefix before it, just as your grammar's row says.
   That unit takes in the whole of any listed unit that the word starts with, so *ll* isn't *l*.
 - The new start is in the word's case. A dropped unit hands its capital to the next letter, and a
@@ -156,14 +158,17 @@ These hold for every grammar and every text. Those about a result cover the call
   left out is markup, and the space beside a word that has changed and starts or ends with an
   apostrophe on that side (*i'r*). That space is never a line break.
 - Each word is unchanged or takes one mutation, and never one that it resists. A value counts as one
-  word, and a message's own words take none.
+  word, or as part of one, unless it's spelled as a trigger and is read as bracketed text. A
+  message's own words take none, unless they're joined to what starts in a slot or a bracket.
 - A trigger may first be respelled, but only as a spelling that the grammar gives it, and only if
   nothing but space separates it from the next word. One of several words takes the grammar's
   spacing too. A message's own trigger is respelled only before a value or a bracketed word.
 - A `{name:unchanging}` value is in the result, spelled as it was given, from its first letter or
-  digit to its last. A word that the vocabulary marks unchanging keeps its spelling too, once it's
-  been found. Without its capitals, a name gives way to a trigger or a common word that the text
-  starts with (*dan*, *an post*).
+  digit to its last. Where it's part of a divided name, that's checked on every call, and the
+  mutation is dropped if it would alter the value. A word that the vocabulary marks unchanging keeps
+  its spelling too, once it's been found. Without its capitals, a name gives way to a trigger or a
+  common word that the text starts with (*dan*, *an post*).
+- A word that's been found to be an acronym or part of an address keeps its spelling.
 - A message with no brackets or colons comes back as it was.
 
 **Undoing**
@@ -188,6 +193,9 @@ These hold for every grammar and every text. Those about a result cover the call
 - **Where a word or a paragraph begins and ends,** which includes trimming a value's punctuation,
   taking a name of several words as one, and finding an entry in another case or at the start of
   longer text.
+- **Finding** an acronym, an address, a value that's a trigger, and an entry or a trigger that a
+  message divides. So it's only tested that a divided name from the vocabulary keeps its spelling.
+  Entries and triggers are cut at drawn places, and compared with the whole.
 - **What counts as** a letter, a vowel, a capital, a line break or the same spelling, and which
   words a table passes over, such as initials and *tUisce*. The proofs use the code's own
   definitions of these. The tables are compared with a plain model, on generated grammars.
