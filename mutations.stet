@@ -230,9 +230,6 @@ fn Language.spell_message(self, filled: [Part]) -> Text {
   given = @bracket_triggers(filled)
   parts = @join(given)
   text = @spell(parts)
-  prove every at, part in filled {
-    if part is :value(_, true) { given[at] == part }
-  }
 
   proof reading.marked_values_are_kept(parts, given, text)
   text

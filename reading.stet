@@ -145,8 +145,6 @@ pub proof fn plain_text_is_kept(reader: Reader, parts: [Part]) {
   [:written(text)] = parts else return
   if text.has(':') { return }
   prove every at, word in reader.words { word.sense_name is none } by {
-    prove reader.words == reader.words[..at] + [word] + reader.words[at + 1..]
-
     // A word that named a sense would have a colon after it in the text.
     prove if word.sense_name is not none {
       text[source_of(reader.words[..at]).size + word.gap.size + word.text.size] == ':'
@@ -238,7 +236,6 @@ pub fn Reader.new(
 
   var reader = Reader { tables, vocabulary: known, forms, triggers }
   for at, part in parts {
-    invariant identical(reader.vocabulary, known) and identical(reader.triggers, triggers)
     invariant reader.has_read(parts[..at])
 
     spec earlier = reader

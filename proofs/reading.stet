@@ -42,9 +42,5 @@ pub proof fn marked_values_are_kept(parts: [Part], given: [Part], text: Str) {
         text.contains(letters.trim_to_words(value))
       }
     }
-  } by {
-    if part is :joined(joined) {
-      letters.contains_inner(text, joined.kept, letters.trim_to_words(each.text()))
-    }
   }
 }
