@@ -91,7 +91,8 @@ or on a sense that the text doesn't name. To assume a gender, set the grammar's 
   capitalized. A trigger with a sense of its own can cover the other meaning.
 - **A message's trigger that's already mutated or joined isn't respelled.** `a thua {x}` gives
   *a thua awr*, `{name}'r` gives *Bob'r*, and `m'{x}` gives *m'fear*. Write a trigger in full and
-  unmutated, and put it in brackets if it should mutate too: `a [tua] {x}`, `{name} y {x}`, `mo {x}`.
+  unmutated, and put it in brackets if it should mutate too: `a [tua] {x}`, `{name} y {x}` and
+  `mo {x}` all work.
 - **One line break is a wrapped line,** and only a blank line ends a phrase. So in a list of values,
   one to a line, *Da* under *Cymru* becomes *Dda*.
 
@@ -141,9 +142,9 @@ These hold for every grammar and every text. Those about a result cover the call
 **One word**
 
 - `mutate` leaves a word alone if its entry is unchanging or resists the mutation, and otherwise
-  applies the table. Each entry is found by its own spelling. It's also found in any other, such as
-  *DEWI SANT*, whose words the search gets through, unless it's a name with no capitals that starts
-  with a common word.
+  applies the table. Each entry is found by its own spelling. It's also found by any other spelling
+  of the same words, such as *DEWI SANT*, unless it's a name that's written with no capitals and
+  starts with a common word.
 - A table replaces a word's first unit or puts a prefix before it, just as your grammar's row says.
   That unit takes in the whole of any listed unit that the word starts with, so *ll* isn't *l*.
 - The new start is in the word's case. A dropped unit hands its capital to the next letter, and a
@@ -191,8 +192,8 @@ These hold for every grammar and every text. Those about a result cover the call
   what may change in a phrase, and don't say that anything does. Phrases and messages are compared
   with plain models of a little Welsh and a little Irish.
 - **Where a word or a paragraph begins and ends,** which includes trimming a value's punctuation,
-  taking a name of several words as one, and finding an entry in another case or at the start of
-  longer text.
+  taking a name of several words as one, that a spelling in another case has the same words, and
+  finding an entry at the start of longer text.
 - **Finding** an acronym, an address, a value that's a trigger, and an entry or a trigger that a
   message divides. So it's only tested that a divided name from the vocabulary keeps its spelling.
   Entries and triggers are cut at drawn places, and compared with the whole.
