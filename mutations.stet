@@ -88,12 +88,18 @@ pub fn Language.new(supplied: Grammar) -> Language fails GrammarError {
 
   tables = Tables(supplied)
   known = Vocabulary(tables, supplied.vocabulary)
-  Language {
-    forms: Forms(tables, known, supplied.vocabulary),
-    syntax: Syntax(tables, supplied),
-    vocabulary: known,
-    tables,
+  index = Forms(tables, known, supplied.vocabulary)
+
+  // This step keeps the claim on undoing quick to prove.
+  prove every entry in supplied.vocabulary {
+    every mutation: Text {
+      if tables.has(mutation) and known.mutate(tables, entry.word, mutation) returns form {
+        index.lists(tables.form_key(form), entry.word)
+      }
+    }
   }
+
+  Language { forms: index, syntax: Syntax(tables, supplied), vocabulary: known, tables }
 }
 
 // A misspelled field is refused, since its rule would otherwise be silently lost.
