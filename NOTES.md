@@ -1,18 +1,21 @@
 # Notes
 
 ## Open questions
-- **Should an article inside a value merge with the trigger?** A value's inside is never rewritten,
-  so *Y Bala* gives *i Y Bala* and not *i'r Bala*, and *An Fhrainc* doesn't give *sa Fhrainc*.
+- **Should an article in capitals be fitted outside a sign?** There *YR* and *AN* are acronyms, and
+  rule 7 keeps them. So `Croeso i {x}` gives *Croeso i YR WYDDGRUG*, unless the name is listed.
 
 ## Rules that must always hold
-1. A word takes at most one mutation.
+1. A word takes at most one mutation. The one that a name's article made is replaced, and never
+   added to.
 2. A name that's marked unchanging keeps its spelling, however a message divides it among slots and
    brackets.
 3. Undoing a mutation always lists the original word, and no word that couldn't give that form.
 4. A two-letter consonant is never split: *ll* isn't *l*, and *ch* isn't *c*.
-5. Capitals follow the language's declared convention, and a name never loses its capital.
-6. Only a word's beginning and its trigger change. The rest of a name or a message is left alone.
+5. Capitals follow the language's declared convention, and only a name's article may lose a capital.
+6. Only a word's beginning and its trigger change. The rest of a name or a message is left alone, so
+   past its article and the start of the next word, a name comes out letter for letter.
 7. An acronym or an address comes out letter for letter as it went in.
+8. No word is lost, except into the contraction that's listed for it, or as a doubled article.
 
 ## Other rules
 - A word affects the next one only across white space. Punctuation, quotes, tags and a blank line
@@ -27,12 +30,13 @@
   accent itself. A capital tells a name from a word or a trigger that's spelled like it (*Gwyn*).
   So text with no capitals isn't a name if it starts with one of those (*an post*, *tŷ mawr*).
 - The longest entry or trigger wins, unless it would take just the start of an unchanging name.
+  Nor does a trigger hide a listed name by taking its article (*ar An Ghearmáin*).
 - A word that the grammar doesn't list is taken for a singular noun of unknown gender.
-- A value has the gender of the entry that it starts with. If that has none (*An Fhrainc*, *hen
-  gath*), the gender is unknown, unless the value is only a trigger, or an adjective that agrees
-  with a noun.
+- A value has the gender of the entry that it starts with. If that has none (*hen gath*), the
+  gender is unknown, unless the value is only a trigger, an adjective that agrees with a noun, or an
+  article and a listed word.
 - A trigger isn't mutated unless it's in the vocabulary, and nor is an unlisted value that starts
-  with one (*An Daingean*). A trigger that's marked unchanging isn't respelled either.
+  with one (*dan glo*). A trigger that's marked unchanging isn't respelled either.
 - A trigger's rules come before the rules for adjectives.
 - An adjective agrees with the noun before it, through other adjectives, or else the one after it.
 - A trigger's variant, such as *yr* or *ym*, is read as that trigger, with its entry in the
@@ -55,3 +59,20 @@
 - A value may have space around it and still be only a trigger, but not punctuation (*#i*).
 - An empty value passes the trigger on to the next word. A value that no slot uses is ignored.
 - Word endings never change, so the caller supplies a case form such as Irish *Éirinn*.
+- A contraction names each trigger by its own spelling, and not by a variant.
+- A trigger that can't be respelled doesn't contract: one that's unchanging, an acronym, the end of
+  an address, already mutated or joined to the word before.
+- A contraction counts as the message's own word if its first word was, so it isn't mutated and the
+  message's trigger before it stays as written.
+- A pair with a word in brackets contracts even before a message's own word, and needs its senses.
+- A name in a message's own text stays as written, article included, and so does one that starts a
+  line, even after an article on the line before.
+- An entry that's a trigger too is read as that trigger, even if it starts with an article.
+- A dropped article takes the space before it, and an explanation shows it with the word before.
+- An acronym or an address that's spelled like an article counts as one before a name.
+- If the word after a name's article could have either gender, it has that of the name's entry, or
+  else the default. If nothing would give its spelling (*Na Oileáin*), it's a dictionary form.
+- That word resists whatever its own entry or the name's does. It's no acronym if it's a form of a
+  listed word, or if the name's entry spells it with small letters.
+- A listed word gives a name its gender only if it's spelled as the article calls for, so *y gath*
+  has one and *y cath* doesn't. It also stands in for an entry that has no gender.
