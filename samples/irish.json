@@ -82,11 +82,23 @@
     {"word": "go", "mutation": "h-prefix"},
     {"word": "le", "mutation": "h-prefix"},
     {"word": "na", "mutation": "h-prefix"},
+    {"word": "sna", "mutation": "h-prefix"},
+    {"word": "leis na", "mutation": "h-prefix"},
+    {"word": "go dtí na", "mutation": "h-prefix"},
     {"word": "a", "sense": "his", "mutation": "lenition"},
     {"word": "a", "sense": "her", "mutation": "h-prefix"},
     {"word": "a", "sense": "their", "mutation": "eclipsis"},
     {
       "word": "an",
+      "rules": [
+        {"gender": "masculine", "starts": ["V"], "mutation": "t-prefix"},
+        {"gender": "feminine", "starts": ["s"], "mutation": "t-prefix"},
+        {"starts": ["d", "t"]},
+        {"gender": "feminine", "mutation": "lenition"}
+      ]
+    },
+    {
+      "word": "go dtí an",
       "rules": [
         {"gender": "masculine", "starts": ["V"], "mutation": "t-prefix"},
         {"gender": "feminine", "starts": ["s"], "mutation": "t-prefix"},
@@ -103,6 +115,30 @@
       "mutation": "eclipsis"
     },
     {
+      "word": "ón",
+      "rules": [
+        {"gender": "feminine", "starts": ["s"], "mutation": "t-prefix"},
+        {"starts": ["d", "t", "V"]}
+      ],
+      "mutation": "eclipsis"
+    },
+    {
+      "word": "faoin",
+      "rules": [
+        {"gender": "feminine", "starts": ["s"], "mutation": "t-prefix"},
+        {"starts": ["d", "t", "V"]}
+      ],
+      "mutation": "eclipsis"
+    },
+    {
+      "word": "leis an",
+      "rules": [
+        {"gender": "feminine", "starts": ["s"], "mutation": "t-prefix"},
+        {"starts": ["d", "t", "V"]}
+      ],
+      "mutation": "eclipsis"
+    },
+    {
       "word": "sa",
       "rules": [
         {"gender": "feminine", "starts": ["s"], "mutation": "t-prefix"},
@@ -110,6 +146,22 @@
       ],
       "mutation": "lenition",
       "variants": [{"spelling": "san", "starts": ["V", "fhV"]}]
+    },
+    {
+      "word": "den",
+      "rules": [
+        {"gender": "feminine", "starts": ["s"], "mutation": "t-prefix"},
+        {"starts": ["d", "t", "s"]}
+      ],
+      "mutation": "lenition"
+    },
+    {
+      "word": "don",
+      "rules": [
+        {"gender": "feminine", "starts": ["s"], "mutation": "t-prefix"},
+        {"starts": ["d", "t", "s"]}
+      ],
+      "mutation": "lenition"
     }
   ],
   "adjectives": [

@@ -91,6 +91,28 @@
       "rules": [{"starts": ["V"], "mutation": "h-prefix"}],
       "mutation": "aspirate"
     },
+    {"word": "a'i", "sense": "his", "mutation": "soft"},
+    {
+      "word": "a'i",
+      "sense": "her",
+      "rules": [{"starts": ["V"], "mutation": "h-prefix"}],
+      "mutation": "aspirate"
+    },
+    {"word": "o'i", "sense": "his", "mutation": "soft"},
+    {
+      "word": "o'i",
+      "sense": "her",
+      "rules": [{"starts": ["V"], "mutation": "h-prefix"}],
+      "mutation": "aspirate"
+    },
+    {"word": "i'w", "sense": "his", "mutation": "soft"},
+    {
+      "word": "i'w",
+      "sense": "her",
+      "rules": [{"starts": ["V"], "mutation": "h-prefix"}],
+      "mutation": "aspirate"
+    },
+    {"word": "i'w", "sense": "their", "mutation": "h-prefix"},
     {
       "word": "yn",
       "sense": "in",
@@ -100,8 +122,14 @@
         {"spelling": "yng", "starts": ["ng", "ngh"]}
       ]
     },
-    {"word": "yn", "sense": "predicate", "rules": [{"starts": ["ll", "rh"]}], "mutation": "soft"},
-    {"word": "yn", "sense": "verb"},
+    {
+      "word": "yn",
+      "sense": "predicate",
+      "rules": [{"starts": ["ll", "rh"]}],
+      "mutation": "soft",
+      "variants": [{"spelling": "'n", "only_after_vowel": true}]
+    },
+    {"word": "yn", "sense": "verb", "variants": [{"spelling": "'n", "only_after_vowel": true}]},
     {
       "word": "ni",
       "sense": "not",
