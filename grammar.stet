@@ -11,6 +11,7 @@ pub data Grammar is Json {
   mutations: List<Mutation>,
   vocabulary: List<Entry> = [],
   triggers: List<Trigger> = [],
+  contractions: List<Contraction> = [],
   // For each adjective that follows a noun. A rule's gender and number are the noun's.
   adjectives: List<Rule> = [],
   // Stands in for a gender that the vocabulary doesn't give. Without it, such a word is refused
@@ -65,6 +66,10 @@ pub data Variant is Json {
   only_after_vowel: Bool = false,  // The word before has to end in one, on the same line.
 }
 
+// Two triggers that merge into a third, as i and an do into sa. Each is named by its own spelling,
+// with a sense if it needs one, as in "ei:his".
+pub data Contraction is Json { first: Text, second: Text, gives: Text }
+
 // A rule fits a word that has the kind, gender and number that it gives. If it lists starts or
 // words, the word also has to match one of those.
 pub data Rule is Json {
@@ -85,6 +90,7 @@ pub type GrammarError =
   | not_words(Text)
   | replaces_any_vowel  // This would lose the vowel's accent, so it couldn't be undone.
   | unknown_mutation(Text)
+  | unknown_trigger(Text)
 
 GrammarError is Shown {
   fn text(self) -> Text {
@@ -96,6 +102,7 @@ GrammarError is Shown {
       :not_words(text) => "\"{text}\" has to start and end with a letter or a digit"
       :replaces_any_vowel => "\"V\" can take a prefix, but can't be replaced"
       :unknown_mutation(name) => "there's no mutation named \"{name}\""
+      :unknown_trigger(name) => "\"{name}\" has to be a trigger, with its sense if it has several"
     }
   }
 }

@@ -25,6 +25,7 @@ pub type Gender = grammar.Gender
 pub type Number = grammar.Number
 pub type Trigger = grammar.Trigger
 pub type Variant = grammar.Variant
+pub type Contraction = grammar.Contraction
 pub type Rule = grammar.Rule
 pub type GrammarError = grammar.GrammarError
 pub type Candidate = forms.Candidate
@@ -37,7 +38,7 @@ pub type Language { tables: Tables, vocabulary: Vocabulary, forms: Forms, syntax
 
 pub fn Language.new(supplied: Grammar) -> Language fails GrammarError {
   claim if succeeds {
-    result.tables.follows(supplied) and result.syntax.triggers.follows(supplied.triggers)
+    result.tables.follows(supplied) and result.syntax.triggers.follows(supplied)
   }
 
   // Each of the vocabulary's words is found, and one that's marked unchanging is never mutated.

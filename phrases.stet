@@ -31,12 +31,10 @@ pub spec fn Syntax.suits(self, tables: Tables) -> Bool {
 }
 
 pub fn Syntax.new(tables: Tables, grammar: Grammar) -> Syntax {
-  claim if succeeds {
-    result.suits(tables) and result.triggers.follows(grammar.triggers)
-  }
+  claim if succeeds { result.suits(tables) and result.triggers.follows(grammar) }
 
   Syntax {
-    triggers: Triggers(tables, grammar.triggers),
+    triggers: Triggers(tables, grammar),
     adjectives: Rules(tables, grammar.adjectives),
     default_gender: grammar.default_gender,
   }

@@ -3,7 +3,7 @@
 import unicode
 import ./alphabet { Alphabet }
 import ./errors { Error }
-import ./grammar { GrammarError, Rule, Trigger, Variant }
+import ./grammar { Contraction, Grammar, GrammarError, Rule, Trigger, Variant }
 import ./letters { Casing }
 import ./lexicon { Lexicon }
 import ./rules { Filter, Rules }
@@ -19,8 +19,13 @@ pub type Sense {
 
 type Alternative { spelling: Text, next: Filter, only_after_vowel: Bool }
 
-pub type Triggers { senses: List<Sense>, by_spelling: Lexicon<Size> }
+pub type Triggers {
+  senses: List<Sense>,
+  by_spelling: Lexicon<Size>,
+  contractions: Map<(Size, Size), Size>,  // What each pair of senses gives.
+}
   claim @by_spelling.all(id => id < @senses.size)
+  claim every _, id in @contractions { id < @senses.size }
 
 pub spec fn Triggers.has(self, ids: [Size]) -> Bool {
   every id in ids { id < @senses.size }
@@ -36,11 +41,31 @@ pub spec fn Triggers.can_spell(self, id: Size, text: Str) -> Bool {
   id < @senses.size and @senses[id].can_be_spelled(text)
 }
 
-// Whether each sense has its trigger's spellings, and is only found by one of those.
-pub spec fn Triggers.follows(self, supplied: [Trigger]) -> Bool {
-  @senses.size == supplied.size
-    and every id, trigger in supplied { @senses[id].is_spelled_as(trigger) }
-    and finds_own_spellings(@by_spelling, supplied)
+// Whether each sense has its trigger's spellings, and is only found by one of those, and the only
+// contractions are those that the grammar lists.
+pub spec fn Triggers.follows(self, grammar: Grammar) -> Bool {
+  @senses.size == grammar.triggers.size
+    and every id, trigger in grammar.triggers { @senses[id].is_spelled_as(trigger) }
+    and finds_own_spellings(@by_spelling, grammar.triggers)
+    and are_listed(@contractions, grammar)
+}
+
+spec fn are_listed(contractions: Map<(Size, Size), Size>, grammar: Grammar) -> Bool {
+  every pair, id in contractions {
+    any listed in grammar.contractions {
+      is_named(grammar.triggers, pair.0, listed.first)
+        and is_named(grammar.triggers, pair.1, listed.second)
+        and is_named(grammar.triggers, id, listed.gives)
+    }
+  }
+}
+
+// Whether the name is this trigger's spelling, and any sense that it gives is the trigger's.
+spec fn is_named(supplied: [Trigger], id: Size, name: Str) -> Bool {
+  trigger = supplied.get(id) else return false
+  (word, sense) = name.cut(':')
+  letters.key(trigger.word) == letters.key(word)
+    and (sense is none or trigger.sense.map(letters.key) == sense.map(letters.key))
 }
 
 spec fn Sense.is_spelled_as(self, trigger: Trigger) -> Bool {
@@ -65,9 +90,10 @@ pub spec fn Triggers.suits(self, tables: Tables) -> Bool {
   every sense in @senses { sense.rules.suits(tables) }
 }
 
-pub fn Triggers.new(tables: Tables, supplied: [Trigger]) -> Triggers {
-  claim if succeeds { result.suits(tables) and result.follows(supplied) }
+pub fn Triggers.new(tables: Tables, grammar: Grammar) -> Triggers {
+  claim if succeeds { result.suits(tables) and result.follows(grammar) }
 
+  supplied = grammar.triggers
   var senses = List<Sense>(), by_spelling = Lexicon<Size>.new()
   for id, trigger in supplied {
     invariant senses.size == id and by_spelling.all(each => each < id)
@@ -94,7 +120,39 @@ pub fn Triggers.new(tables: Tables, supplied: [Trigger]) -> Triggers {
     }
   }
 
-  Triggers { senses, by_spelling }
+  Triggers { senses, by_spelling, contractions: index_contractions(grammar) }
+}
+
+fn index_contractions(grammar: Grammar) -> Map<(Size, Size), Size> {
+  claim if succeeds { are_listed(result, grammar) }
+
+  var by_pair = Map<(Size, Size), Size>()
+  for listed in grammar.contractions {
+    invariant are_listed(by_pair, grammar)
+
+    pair = (find_named(grammar.triggers, listed.first), find_named(grammar.triggers, listed.second))
+    if by_pair.has(pair) { fail GrammarError.repeated("{listed.first} {listed.second}") }
+    by_pair[pair] = find_named(grammar.triggers, listed.gives)
+  }
+
+  by_pair
+}
+
+// As in a phrase, a name with no sense means the unnamed one, or else the only one.
+fn find_named(supplied: [Trigger], name: Str) -> Size {
+  claim if succeeds { is_named(supplied, result, name) }
+
+  (word, sense) = name.cut(':')
+  (key, sense_key) = (letters.key(word), sense.map(letters.key))
+  var alike = List<Size>()
+  for id, trigger in supplied {
+    if letters.key(trigger.word) != key { continue }
+    if trigger.sense.map(letters.key) == sense_key { return id }
+    alike.push(id)
+  }
+
+  if sense is none and alike is [only] { return only }
+  fail GrammarError.unknown_trigger(name)
 }
 
 fn Sense.new(tables: Tables, trigger: Trigger) -> Sense {

@@ -164,6 +164,18 @@
       "mutation": "lenition"
     }
   ],
+  "contractions": [
+    {"first": "i", "second": "an", "gives": "sa"},
+    {"first": "de", "second": "an", "gives": "den"},
+    {"first": "do", "second": "an", "gives": "don"},
+    {"first": "ó", "second": "an", "gives": "ón"},
+    {"first": "faoi", "second": "an", "gives": "faoin"},
+    {"first": "le", "second": "an", "gives": "leis an"},
+    {"first": "go", "second": "an", "gives": "go dtí an"},
+    {"first": "i", "second": "na", "gives": "sna"},
+    {"first": "le", "second": "na", "gives": "leis na"},
+    {"first": "go", "second": "na", "gives": "go dtí na"}
+  ],
   "adjectives": [
     {"gender": "feminine", "number": "singular", "mutation": "lenition"}
   ]

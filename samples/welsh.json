@@ -157,6 +157,15 @@
       ]
     }
   ],
+  "contractions": [
+    {"first": "a", "second": "ei:his", "gives": "a'i:his"},
+    {"first": "a", "second": "ei:her", "gives": "a'i:her"},
+    {"first": "o", "second": "ei:his", "gives": "o'i:his"},
+    {"first": "o", "second": "ei:her", "gives": "o'i:her"},
+    {"first": "i", "second": "ei:his", "gives": "i'w:his"},
+    {"first": "i", "second": "ei:her", "gives": "i'w:her"},
+    {"first": "i", "second": "eu", "gives": "i'w:their"}
+  ],
   "adjectives": [
     {"gender": "feminine", "number": "singular", "mutation": "soft"}
   ]

@@ -1,4 +1,4 @@
-import mutations { Error, Grammar, Language }
+import mutations { Contraction, Error, Grammar, GrammarError, Language, Trigger }
 import ../samples
 import ./helpers { filled, irish, welsh }
 
@@ -40,4 +40,31 @@ test "each of the samples' contractions mutates as the trigger that it's modeled
   }
 
   expect mutate_alike(samples.welsh(), "i'w:their", "eu")
+}
+
+fn with_contraction(take grammar: Grammar, first: Str, second: Str, gives: Str) -> Language {
+  grammar.contractions.push(Contraction { first, second, gives })
+  Language(grammar)
+}
+
+test "a contraction is refused unless it names three triggers" {
+  var grammar = samples.irish()
+  grammar.triggers.retain(each => each.word != "sa")
+  expect Language(grammar) fails GrammarError.unknown_trigger("sa")
+
+  name = each("cath", "", "ei", "ei:their", "i:to", "i:", "yr")
+  expect with_contraction(samples.welsh(), name, "eu", "am") fails GrammarError.unknown_trigger(
+    name
+  )
+  expect with_contraction(samples.welsh(), "at", name, "am") fails GrammarError.unknown_trigger(
+    name
+  )
+  expect with_contraction(samples.welsh(), "at", "eu", name) fails GrammarError.unknown_trigger(
+    name
+  )
+}
+
+test "a pair can't be listed twice, however it's written" {
+  expect with_contraction(samples.irish(), "i", "an", "sa") fails GrammarError.repeated("i an")
+  expect with_contraction(samples.welsh(), "A", "Ei:HIS", "am") fails GrammarError.repeated(_)
 }

@@ -93,6 +93,7 @@ test "no mutation changes an initial, however it gets into the text" {
   var grammar = if each(true, false) { samples.welsh() } else { samples.irish() }
   mutation = grammar.mutations[each(0..4)].name
   grammar.triggers = [Trigger { word: "ger", mutation }]
+  grammar.contractions = []
   language = Language(grammar)
   for letter in "ABCDEFGHIJKLMNOPQRSTUVWXYZÉŴ".char_list().map(c => "{c}") + ["E\u{301}", "Ll"] {
     for rest in [".", ". Jones", ".M. Jones"] {
