@@ -6,12 +6,13 @@ must only panic explicitly
 must terminate
 
 import json
+import ./contractions
 import ./errors
 import ./forms { Forms }
 import ./grammar
 import ./letters
 import ./phrases { Syntax }
-import ./reading { Part, Reader, has_senses_of }
+import ./reading { Part, Reader, Word, has_senses_of }
 import ./tables { Tables }
 import ./template
 import ./vocabulary { Vocabulary }
@@ -163,7 +164,8 @@ pub fn Language.phrase(self, text: Str) -> Text fails Error {
 // Says what `phrase` does to each word.
 pub fn Language.explain(self, text: Str) -> List<Decision> fails Error {
   claim if succeeds {
-    @syntax.allows(@tables, @read_words([:dictionary_forms(text)]).words, result)
+    words_read = @read_words([:dictionary_forms(text)])
+    @syntax.allows(@tables, @fit(words_read.words, words_read.gap), result)
   }
 
   // A name that the vocabulary marks unchanging keeps its spelling.
@@ -178,7 +180,7 @@ pub fn Language.explain(self, text: Str) -> List<Decision> fails Error {
   }
 
   reader = @read_words([:dictionary_forms(text)])
-  @syntax.decide(@tables, reader.words, reader.gap)
+  @syntax.decide(@tables, @fit(reader.words, reader.gap), reader.gap)
 }
 
 // Puts values into a message, such as `Croeso i {place}!`, and mutates them to fit.
@@ -214,10 +216,12 @@ pub fn Language.fill(self, message: Str, values: [(Str, Str)]) -> Text fails Err
 
 // Whether the text is the parts' words and gaps, in order, each changed only as the syntax allows.
 spec fn Language.is_spelling_of(self, parts: [Part], text: Str) -> Bool {
-  @read_words(parts) returns reader and reader.has_read(parts) and any decisions: List<Decision> {
-    @syntax.allows(@tables, reader.words, decisions)
-      and text == phrases.joined(decisions) + reader.gap
-  }
+  @read_words(parts) returns reader
+    and reader.has_read(parts)
+    and @fit(reader.words, reader.gap) returns words
+    and any decisions: List<Decision> {
+      @syntax.allows(@tables, words, decisions) and text == phrases.joined(decisions) + reader.gap
+    }
 }
 
 fn Language.spell_message(self, filled: [Part]) -> Text {
@@ -260,33 +264,47 @@ fn Language.read_words(self, parts: [Part]) -> Reader {
   Reader(@tables, @vocabulary, @forms, @syntax.triggers, parts)
 }
 
+// Most texts have nothing to fit, and aren't copied.
+fn Language.fit(self, take words: List<Word>, ending: Str) -> List<Word> {
+  proved require has_senses_of(@syntax.triggers, words)
+
+  claim if succeeds { has_senses_of(@syntax.triggers, result) }
+
+  if not contractions.has_pair(@syntax.triggers, words) { return words }
+  contractions.contract(@tables.alphabet, @vocabulary, @syntax.triggers, words, ending)
+}
+
 fn Language.spell(self, parts: [Part]) -> Text {
   claim if succeeds { @is_spelling_of(parts, result) }
   claim if succeeds {
     words_read = @read_words(parts)
     result
-      == phrases.joined(@syntax.decide(@tables, words_read.words, words_read.gap)) + words_read.gap
+      == phrases.joined(
+        @syntax.decide(@tables, @fit(words_read.words, words_read.gap), words_read.gap)
+      ) + words_read.gap
   }
 
   claim if succeeds { reading.keeps_marked_values(result, parts) }
   claim if succeeds and parts is [:written(text)] and not text.has(':') { result == text }
 
   reader = @read_words(parts)
-  decisions = @syntax.decide(@tables, reader.words, reader.gap)
-  proof reading.plain_text_is_kept(reader, parts)
-  proof phrases.written_words_are_kept(@syntax, @tables, reader.words, decisions)
+  spec before = reader
+  words = @fit(reader.words, reader.gap)
+  decisions = @syntax.decide(@tables, words, reader.gap)
+  proof reading.plain_text_is_kept(before, parts)
+  proof phrases.written_words_are_kept(@syntax, @tables, words, decisions)
   text = phrases.join(decisions) + reader.gap
-  prove every at, _ in reader.words { text.contains(decisions[at].spelling) }
-  prove every at, word in reader.words {
+  prove every at, _ in words { text.contains(decisions[at].spelling) }
+  prove every at, word in words {
     if word.text.ends_with(word.kept) { text.contains(word.kept) }
   } by {
     letters.contains_inner(text, decisions[at].spelling, word.kept)
   }
 
-  prove every word in reader.words {
+  prove every word in before.words {
     if word.is_unchanging() { text.contains(word.text) }
   }
 
-  proof reading.marked_words_are_kept(reader, parts, text)
+  proof reading.marked_words_are_kept(before, parts, text)
   text
 }

@@ -6,14 +6,15 @@ import ./alphabet { Alphabet }
 import ./errors { Error }
 import ./grammar { Gender, Grammar }
 import ./letters
-import ./reading { Word, has_senses_of, is_linked }
+import ./reading { Word, has_senses_of, is_beside, is_linked }
 import ./rules { Rules, Traits }
 import ./tables { Tables }
 import ./triggers { Sense, Triggers }
 import ./verbatim
 import ./vocabulary
 
-// What became of one word. `mutation` is none unless a mutation changed its spelling.
+// What became of one word, or of several that merged. `mutation` is none unless a mutation changed
+// its spelling.
 pub data Decision { gap: Text, word: Text, spelling: Text, mutation: Text? }
 
 pub type Syntax { pub readonly triggers: Triggers, adjectives: Rules, default_gender: Gender? }
@@ -43,7 +44,7 @@ pub fn Syntax.new(tables: Tables, grammar: Grammar) -> Syntax {
 // What may happen to the words, whatever the grammar's rules choose.
 pub spec fn Syntax.allows(self, tables: Tables, words: [Word], decisions: [Decision]) -> Bool {
   decisions.size == words.size and every at, word in words {
-    decisions[at].word == word.text
+    decisions[at].word == word.as_given()
       and @is_allowed(tables, words, at, decisions[at].spelling, decisions[at].mutation)
       and (decisions[at].gap == word.gap
         or (decisions[at].gap == "" and may_close(decisions, at, word.gap)))
@@ -68,13 +69,15 @@ spec fn Syntax.is_allowed(
   }
 }
 
-// A message's own trigger is only respelled to suit a value or a bracketed word.
+// A message's own trigger is only respelled to suit a value or a bracketed word, unless it has
+// contracted with one.
 spec fn Syntax.may_start_as(self, words: [Word], at: Int, base: Str) -> Bool {
   word = words.get(at) else return false
   if base == word.text { return true }
   if word.is_unchanging() or word.senses.size != 1 or not is_linked(words, at + 1) { return false }
   @triggers.can_spell(word.senses[0], base)
     and (word.origin is :dictionary_form
+      or word.role is :contraction
       or (word.origin is :written and words[at + 1].origin is :dictionary_form))
 }
 
@@ -126,7 +129,10 @@ pub fn Syntax.decide(self, tables: Tables, words: [Word], ending: Str) -> List<D
   claim if succeeds {
     every at, word in words {
       is_before_form = words.get(at + 1)?.origin is some(:dictionary_form)
-      word.origin is :dictionary_form or is_before_form or result[at].spelling == word.text
+      word.origin is :dictionary_form
+        or word.role is :contraction
+        or is_before_form
+        or result[at].spelling == word.text
     }
   }
 
@@ -137,7 +143,7 @@ pub fn Syntax.decide(self, tables: Tables, words: [Word], ending: Str) -> List<D
     invariant every done, decision in decisions {
       place = words.size - 1 - done
       decision.gap == words[place].gap
-        and decision.word == words[place].text
+        and decision.word == words[place].as_given()
         and @is_allowed(tables, words, place, decision.spelling, decision.mutation)
         and (not is_verbatim[place] or decision.spelling == words[place].text)
         and (decision.spelling == words[place].text
@@ -172,14 +178,13 @@ fn Syntax.adjusted(
   word = words[at]
   if is_verbatim[at] or not may_respell(words, at) { return word.text }
   sense = @sense_of(word) else return word.text
-  is_after_vowel = is_linked(words, at)
-    and not letters.has_line_break(word.gap)
+  is_after_vowel = is_beside(words, at)
     and alphabet.is_vowel(
       letters.last_letter(
         if is_verbatim[at - 1] { words[at - 1].text } else { @own_spelling(words, at - 1) }
       )
     )
-  sense.adjust(alphabet, word.text, is_after_vowel, next)
+  sense.adjust(alphabet, word.text, is_after_vowel, word.is_in_sign, next)
 }
 
 fn may_respell(words: [Word], at: Size) -> Bool {
@@ -189,7 +194,7 @@ fn may_respell(words: [Word], at: Size) -> Bool {
   if not is_linked(words, at + 1) { return false }
   match words[at].origin {
     :dictionary_form => true
-    :written => words[at + 1].origin is :dictionary_form
+    :written => words[at + 1].origin is :dictionary_form or words[at].role is :contraction
     :written_mutated => false
   }
 }
@@ -239,7 +244,7 @@ fn Syntax.decide_word(self, tables: Tables, words: [Word], place: Place, base: S
   proved require @suits(tables) and has_senses_of(@triggers, words)
 
   claim if succeeds {
-    result.gap == words[place.at].gap and result.word == words[place.at].text
+    result.gap == words[place.at].gap and result.word == words[place.at].as_given()
   }
 
   claim if succeeds and @may_start_as(words, place.at, base) {
@@ -295,7 +300,7 @@ fn Syntax.sense_of(self, word: Word) -> read Sense? {
 fn spell(tables: Tables, word: Word, base: Str, choice: Text?) -> Decision {
   proved require if choice is some(name) { tables.has(name) }
 
-  unmutated = Decision { gap: word.gap, word: word.text, spelling: base, mutation: none }
+  unmutated = Decision { gap: word.gap, word: word.as_given(), spelling: base, mutation: none }
   mutation = choice else return unmutated
   spelling = vocabulary.mutate(tables, base, word.entry, mutation)
   if spelling == base or not spelling.ends_with(word.kept) { return unmutated }
@@ -330,11 +335,13 @@ pub proof fn written_words_are_kept(
 ) {
   require syntax.allows(tables, words, decisions)
 
-  claim if every word in words { word.origin is not :dictionary_form } {
+  claim if every word in words {
+    word.origin is not :dictionary_form and word.role is :as_read
+  } {
     joined(decisions) == words.flat_map(word => word.with_gap())
   }
 
-  if words.any(word => word.origin is :dictionary_form) { return }
+  if words.any(word => word.origin is :dictionary_form or word.role is not :as_read) { return }
   flat_map_same(
     decisions,
     each => each.gap.bytes + each.spelling.bytes,

@@ -45,6 +45,9 @@ pub type Origin =
   | written  // A message's own word, which is never mutated, since it may have been already.
   | written_mutated  // The same, where it's a mutated form of its entry.
 
+// What fitting a word to its neighbors has made of it.
+pub type Role = as_read | contraction
+
 // A word, or several that the grammar lists together, such as a name.
 pub data Word {
   gap: Text,  // The spaces and punctuation before it.
@@ -56,6 +59,15 @@ pub data Word {
   is_particle: Bool,  // A trigger that isn't in the vocabulary, and so is never mutated.
   has_unread_words: Bool = false,  // A value that goes on past its first entry or trigger.
   kept: Text = "",  // The end of a joined word, from a value that's marked unchanging.
+  role: Role = :as_read,
+  given: Text? = none,       // The words that it was made from, with the space between them.
+  is_in_sign: Bool = false,  // It was made in a sign, so any spelling of it is in capitals.
+}
+
+pub fn Word.as_given(self) -> Str {
+  from self
+
+  @given else @text
 }
 
 pub fn Word.is_unchanging(self) -> Bool { @entry is some(entry) and entry.is_unchanging }
@@ -94,6 +106,11 @@ pub fn is_linked(words: [Word], at: Int) -> Bool {
   if not 0 < at < words.size { return false }
   gap = words[at].gap
   not gap.is_empty() and unicode.trim(gap).is_empty() and letters.paragraph_size(gap) == gap.size
+}
+
+// Whether the word is linked to the one before it, and is on the same line.
+pub fn is_beside(words: [Word], at: Int) -> Bool {
+  is_linked(words, at) and not letters.has_line_break(words[at].gap)
 }
 
 pub spec fn has_senses_of(triggers: Triggers, words: [Word]) -> Bool {
@@ -388,7 +405,7 @@ fn Reader.sense_after(self, word: Word, after: Str) -> Str? {
 }
 
 // A variant, such as tuag, has the entry that its trigger has. That's never a name's.
-fn entry_of_trigger(known: Vocabulary, triggers: Triggers, senses: [Size]) -> Entry? {
+pub fn entry_of_trigger(known: Vocabulary, triggers: Triggers, senses: [Size]) -> Entry? {
   proved require triggers.has(senses)
 
   [id] = senses else return none

@@ -204,6 +204,7 @@ pub fn Sense.adjust(
   alphabet: Alphabet,
   written: Str,
   is_after_vowel: Bool,
+  is_in_sign: Bool,
   next: Str,
 ) -> Text {
   claim result == written or @can_be_spelled(result)
@@ -219,7 +220,7 @@ pub fn Sense.adjust(
 
   // A lone capital could be a title or all capitals, so the next word settles it.
   is_lone_capital = letters.is_capitalized(written) and letters.first_letter(written) == written
-  is_upper = is_lone_capital and letters.casing_of(next) is :upper
+  is_upper = is_in_sign or (is_lone_capital and letters.casing_of(next) is :upper)
   if is_upper { Casing.upper.apply(spelling) } else { letters.casing_of(written).apply(spelling) }
 }
 
@@ -236,6 +237,12 @@ pub fn Triggers.find(self, spelling: Str) -> List<Size> {
   claim @has(result)
 
   @by_spelling.get(spelling)
+}
+
+pub fn Triggers.contraction(self, first: Size, second: Size) -> Size? {
+  claim if result is some(id) { @has([id]) }
+
+  @contractions.get((first, second))
 }
 
 pub fn Triggers.has_named_sense(self, ids: [Size]) -> Bool {

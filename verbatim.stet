@@ -9,17 +9,7 @@ import ./reading { Word }
 pub fn find(alphabet: Alphabet, words: [Word], ending: Str) -> List<Bool> {
   claim result.size == words.size
 
-  // This is the text as a reader would see it, with no slot names or senses.
-  var text = "", starts = List<Size>()
-  for word in words {
-    invariant every start in starts { text.is_boundary(start) }
-
-    text.add(word.gap)
-    starts.push(text.size)
-    text.add(word.text)
-  }
-
-  text.add(ending)
+  (text, starts) = lay_out(words, ending)
   signs = paragraphs_in_capitals(text)
   in_addresses = addresses(text)
   var found = List<Bool>()
@@ -32,10 +22,37 @@ pub fn find(alphabet: Alphabet, words: [Word], ending: Str) -> List<Bool> {
   found
 }
 
+// Says of each word whether its paragraph is a sign.
+pub fn find_signs(words: [Word], ending: Str) -> List<Bool> {
+  claim result.size == words.size
+
+  (text, starts) = lay_out(words, ending)
+  signs = paragraphs_in_capitals(text)
+  starts.map(start => covers(signs, start))
+}
+
+// Returns the text as it was given, with no slot names or senses, and where each word starts in it.
+fn lay_out(words: [Word], ending: Str) -> (Text, List<Size>) {
+  claim result.1.size == words.size and every start in result.1 { result.0.is_boundary(start) }
+
+  var text = "", starts = List<Size>()
+  for word in words {
+    invariant every start in starts { text.is_boundary(start) }
+
+    text.add(word.gap)
+    starts.push(text.size)
+    text.add(word.as_given())
+  }
+
+  text.add(ending)
+  (text, starts)
+}
+
 // `text` starts with the word. A named sense, as in YN:in, shows that it's meant as a trigger.
 fn looks_like_acronym(alphabet: Alphabet, word: Word, text: Str) -> Bool {
   word.entry is none
     and word.sense_name is none
+    and word.role is not :contraction
     and letters.is_capitalized(text)
     and letters.is_capitalized(text[alphabet.initial(text).size..])
 }

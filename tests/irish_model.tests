@@ -8,30 +8,32 @@ import ./placing { Placing, fill_words }
 
 type Role = trigger | masculine | feminine | unlisted | adjective
 
-table Token | word: Str  | role: Role | lenited: Str | eclipsed: Str | with_h: Str | with_t: Str {
-  inside    | "i"        | :trigger   | ""           | ""            | ""          | ""
-  my        | "mo"       | :trigger   | ""           | ""            | ""          | ""
-  off       | "de"       | :trigger   | ""           | ""            | ""          | ""
-  to        | "go"       | :trigger   | ""           | ""            | ""          | ""
-  her       | "a"        | :trigger   | ""           | ""            | ""          | ""
-  their     | "a"        | :trigger   | ""           | ""            | ""          | ""
-  the       | "an"       | :trigger   | ""           | ""            | ""          | ""
-  on_the    | "ar an"    | :trigger   | ""           | ""            | ""          | ""
-  in_the    | "sa"       | :trigger   | ""           | ""            | ""          | ""
-  cat       | "cat"      | :masculine | "chat"       | "gcat"        | ""          | ""
-  father    | "athair"   | :masculine | ""           | "n-athair"    | "hathair"   | "t-athair"
-  water     | "Uisce"    | :masculine | ""           | "nUisce"      | "hUisce"    | "tUisce"
-  priest    | "sagart"   | :masculine | "shagart"    | ""            | ""          | "tsagart"
-  post      | "An Post"  | :masculine | ""           | ""            | ""          | ""
-  night     | "oíche"    | :feminine  | ""           | "n-oíche"     | "hoíche"    | "t-oíche"
-  window    | "fuinneog" | :feminine  | "fhuinneog"  | "bhfuinneog"  | ""          | ""
-  street    | "Sráid"    | :feminine  | "Shráid"     | ""            | ""          | "tSráid"
-  school    | "scoil"    | :feminine  | ""           | ""            | ""          | ""
-  drink     | "deoch"    | :feminine  | "dheoch"     | "ndeoch"      | ""          | ""
-  cork      | "CORCAIGH" | :feminine  | "CHORCAIGH"  | "gCORCAIGH"   | ""          | ""
-  answer    | "freagra"  | :unlisted  | "fhreagra"   | "bhfreagra"   | ""          | ""
-  big       | "mór"      | :adjective | "mhór"       | ""            | ""          | ""
-  long      | "fada"     | :adjective | "fhada"      | "bhfada"      | ""          | ""
+table Token | word: Str   | role: Role | lenited: Str | eclipsed: Str | with_h: Str | with_t: Str {
+  inside    | "i"         | :trigger   | ""           | ""            | ""          | ""
+  my        | "mo"        | :trigger   | ""           | ""            | ""          | ""
+  off       | "de"        | :trigger   | ""           | ""            | ""          | ""
+  to        | "go"        | :trigger   | ""           | ""            | ""          | ""
+  her       | "a"         | :trigger   | ""           | ""            | ""          | ""
+  their     | "a"         | :trigger   | ""           | ""            | ""          | ""
+  the       | "an"        | :trigger   | ""           | ""            | ""          | ""
+  on_the    | "ar an"     | :trigger   | ""           | ""            | ""          | ""
+  in_the    | "sa"        | :trigger   | ""           | ""            | ""          | ""
+  off_the   | "den"       | :trigger   | ""           | ""            | ""          | ""
+  to_the    | "go dtí an" | :trigger   | ""           | ""            | ""          | ""
+  cat       | "cat"       | :masculine | "chat"       | "gcat"        | ""          | ""
+  father    | "athair"    | :masculine | ""           | "n-athair"    | "hathair"   | "t-athair"
+  water     | "Uisce"     | :masculine | ""           | "nUisce"      | "hUisce"    | "tUisce"
+  priest    | "sagart"    | :masculine | "shagart"    | ""            | ""          | "tsagart"
+  post      | "An Post"   | :masculine | ""           | ""            | ""          | ""
+  night     | "oíche"     | :feminine  | ""           | "n-oíche"     | "hoíche"    | "t-oíche"
+  window    | "fuinneog"  | :feminine  | "fhuinneog"  | "bhfuinneog"  | ""          | ""
+  street    | "Sráid"     | :feminine  | "Shráid"     | ""            | ""          | "tSráid"
+  school    | "scoil"     | :feminine  | ""           | ""            | ""          | ""
+  drink     | "deoch"     | :feminine  | "dheoch"     | "ndeoch"      | ""          | ""
+  cork      | "CORCAIGH"  | :feminine  | "CHORCAIGH"  | "gCORCAIGH"   | ""          | ""
+  answer    | "freagra"   | :unlisted  | "fhreagra"   | "bhfreagra"   | ""          | ""
+  big       | "mór"       | :adjective | "mhór"       | ""            | ""          | ""
+  long      | "fada"      | :adjective | "fhada"      | "bhfada"      | ""          | ""
 }
 
 fn Token.typed(self) -> Str {
@@ -55,11 +57,11 @@ fn changed(before: Token, token: Token, is_feminine: Bool) -> Str {
     :my | :off => token.lenited
     :to | :her => token.with_h
     :their => token.eclipsed
-    :the | :on_the | :in_the if takes_t => token.with_t
-    :the | :on_the | :in_the if is_dental => ""
-    :the => if is_feminine { token.lenited } else if is_vowel { token.with_t } else { "" }
+    :the | :to_the | :on_the | :in_the | :off_the if takes_t => token.with_t
+    :the | :to_the | :on_the | :in_the | :off_the if is_dental => ""
+    :the | :to_the => if is_feminine { token.lenited } else if is_vowel { token.with_t } else { "" }
     :on_the => if is_vowel { "" } else { token.eclipsed }
-    :in_the => token.lenited
+    :in_the | :off_the => token.lenited
     else => if token.role == :adjective and is_feminine { token.lenited } else { "" }
   }
 }
@@ -91,12 +93,32 @@ fn adjusted(trigger: Token, next: Str) -> Str {
   }
 }
 
-fn model(tokens: [Token], placings: [Placing]) -> Text? {
+table with_article(token: Token) -> Token? {
+  :inside => :in_the
+  :off    => :off_the
+  :to     => :to_the
+  else    => none
+}
+
+fn model(given: [Token], given_placings: [Placing]) -> Text? {
+  var tokens = copy given, placings = copy given_placings, merged = given.map(_ => false)
+  for at in reverse 2..given.size {
+    if given[at - 1] != :the or given_placings[at - 2..at].all(each => each == :written) {
+      continue
+    }
+
+    tokens[at - 2] = with_article(given[at - 2]) else continue
+    merged[at - 2] = true
+    _ = (tokens.remove(at - 1), placings.remove(at - 1), merged.remove(at - 1))
+  }
+
   var text = ""
   for at, token in reverse tokens {
     var word: Text = if placings[at].may_mutate() { try mutated(tokens, at) } else { token.word }
     if token.role == :trigger and at + 1 < tokens.size {
-      if placings[at] != :written or placings[at + 1] != :written { word = adjusted(token, text) }
+      if merged[at] or placings[at] != :written or placings[at + 1] != :written {
+        word = adjusted(token, text)
+      }
     }
 
     text = word + (if text.is_empty() or word.ends_with("'") { "" } else { " " }) + text

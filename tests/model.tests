@@ -15,6 +15,8 @@ table Token | typed: Str | word: Str | role: Role | is_unchanging: Bool {
   also      | "a"        | "a"       | :trigger   | false
   my        | "fy"       | "fy"      | :trigger   | false
   her       | "ei:her"   | "ei"      | :trigger   | false
+  to_her    | "i'w:her"  | "i'w"     | :trigger   | false
+  and_her   | "a'i:her"  | "a'i"     | :trigger   | false
   inside    | "yn:in"    | "yn"      | :trigger   | false
   the       | "y"        | "y"       | :trigger   | false
   cat       | "cath"     | "cath"    | :feminine  | false
@@ -71,7 +73,7 @@ fn mutated(tokens: [Token], at: Int) -> Text? {
     :to => soft(word)
     :also => aspirate(word)
     :my | :inside => nasal(word)
-    :her => if token == :apple { "hafal" } else { aspirate(word) }
+    :her | :to_her | :and_her => if token == :apple { "hafal" } else { aspirate(word) }
     :the => match first_role(tokens[at..]) else :trigger {
       :feminine => if token == :hand { word } else { soft(word) }
       :masculine => word
@@ -84,7 +86,15 @@ fn mutated(tokens: [Token], at: Int) -> Text? {
   }
 }
 
-fn model(tokens: [Token], placings: [Placing]) -> Text? {
+fn model(given: [Token], given_placings: [Placing]) -> Text? {
+  var tokens = copy given, placings = copy given_placings
+  for at in reverse 2..given.size {
+    if given[at - 2] is not :to | :also or given[at - 1] != :her { continue }
+    if given_placings[at - 2..at].all(each => each == :written) { continue }
+    tokens[at - 2] = if given[at - 2] == :to { :to_her } else { :and_her }
+    _ = (tokens.remove(at - 1), placings.remove(at - 1))
+  }
+
   var text = ""
   for at, token in reverse tokens {
     var word: Text = if placings[at].may_mutate() { try mutated(tokens, at) } else { token.word }
@@ -95,7 +105,9 @@ fn model(tokens: [Token], placings: [Placing]) -> Text? {
     if token == :inside and next.starts_with("ng") { word = "yng" }
     if token == :the and (before_vowel or next.starts_with("h")) { word = "yr" }
     if token == :the and at > 0 and not text.is_empty() {
-      if ["i", "a", "fy", "ei", "y", "llaw", "ci"].has(tokens[at - 1].word) { word = "'r" }
+      if ["i", "a", "i'w", "a'i", "fy", "ei", "y", "llaw", "ci"].has(tokens[at - 1].word) {
+        word = "'r"
+      }
     }
 
     // A trigger that 'r is joined to has no next word to suit.

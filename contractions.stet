@@ -1,0 +1,103 @@
+// Merges each pair of triggers that the grammar lists into the trigger that it gives.
+
+import ./alphabet { Alphabet }
+import ./errors { Error }
+import ./letters { Casing }
+import ./reading { Word, has_senses_of, is_beside, is_linked }
+import ./triggers { Triggers }
+import ./verbatim
+import ./vocabulary { Vocabulary }
+
+// Where pairs overlap the earlier wins. `ending` is the text after the last word.
+pub fn contract(
+  alphabet: Alphabet,
+  known: Vocabulary,
+  triggers: Triggers,
+  words: [Word],
+  ending: Str,
+) -> List<Word> {
+  proved require has_senses_of(triggers, words)
+
+  claim if succeeds { has_senses_of(triggers, result) }
+
+  is_verbatim = verbatim.find(alphabet, words, ending)
+  is_in_sign = verbatim.find_signs(words, ending)
+  var contracted = List<Word>(), at = 0
+  while at < words.size {
+    decreases words.size - at
+
+    if may_contract(triggers, words, at)
+        and not is_verbatim[at]
+        and not is_verbatim[at + 1]
+        and merge(known, triggers, words[at], words[at + 1], is_in_sign[at]) is some(merged) {
+      contracted.push(merged)
+      at += 2
+    } else {
+      contracted.push(words[at])
+      at += 1
+    }
+  }
+
+  contracted
+}
+
+pub fn has_pair(triggers: Triggers, words: [Word]) -> Bool {
+  for at in 0..words.size {
+    if may_contract(triggers, words, at) { return true }
+  }
+
+  false
+}
+
+// Whether this word and the next are a listed pair, in any of their senses, and are placed so that
+// they contract.
+fn may_contract(triggers: Triggers, words: [Word], at: Size) -> Bool {
+  if at + 2 >= words.size { return false }
+  (first, second) = (words[at], words[at + 1])
+  first.senses.any(one => second.senses.any(other => triggers.contraction(one, other) is not none))
+    and is_beside(words, at + 1)
+    and is_linked(words, at + 2)
+    and (first.origin is :dictionary_form or second.origin is :dictionary_form)
+    and can_be_replaced(first)
+    and can_be_replaced(second)
+}
+
+// A word that starts with an apostrophe is already joined to the one before, as 'r is.
+fn can_be_replaced(word: Word) -> Bool {
+  not word.is_unchanging()
+    and word.kept.is_empty()
+    and word.origin is not :written_mutated
+    and not letters.starts_with_apostrophe(word.text)
+}
+
+fn merge(
+  known: Vocabulary,
+  triggers: Triggers,
+  first: Word,
+  second: Word,
+  is_in_sign: Bool,
+) -> Word? {
+  [one] = first.senses else fail Error.needs_sense(first.text)
+  [other] = second.senses else fail Error.needs_sense(second.text)
+  id = try triggers.contraction(one, other)
+  casing: Casing = if is_in_sign {
+    :upper
+  } else if letters.is_capitalized(first.text) {
+    :title
+  } else {
+    :lower
+  }
+
+  entry = reading.entry_of_trigger(known, triggers, [id])
+  Word {
+    gap: first.gap,
+    text: casing.apply(triggers.sense(id).word),
+    origin: first.origin,
+    is_particle: entry is none,
+    entry,
+    senses: [id],
+    role: :contraction,
+    given: first.as_given() + second.gap + second.as_given(),
+    is_in_sign,
+  }
+}
