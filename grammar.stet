@@ -49,13 +49,16 @@ pub data Entry {
 pub Entry is Json { is_unchanging as "unchanging" }
 
 // A word, or a run of words, that affects the next one.
-pub data Trigger is Json {
+pub data Trigger {
   word: Text,
   sense: Text? = none,  // Tells apart triggers that are spelled alike. A phrase says "ei:her".
   rules: List<Rule> = [],  // The first that fits the next word decides.
   mutation: Text? = none,  // For a word that fits none of the rules.
   variants: List<Variant> = [],  // The first that fits replaces the trigger's own spelling.
+  is_article: Bool = false,  // A name may start with it, as Y Bala does.
 }
+
+pub Trigger is Json { is_article as "article" }
 
 // Another spelling of a trigger. Its starts and words are matched as a rule's are, but against the
 // next word after that has been mutated. An apostrophe joins it to the word on that side.

@@ -11,6 +11,7 @@ import ./errors
 import ./forms { Forms }
 import ./grammar
 import ./letters
+import ./names { Names }
 import ./phrases { Syntax }
 import ./reading { Part, Reader, Word, has_senses_of }
 import ./tables { Tables }
@@ -270,6 +271,8 @@ fn Language.fit(self, take words: List<Word>, ending: Str) -> List<Word> {
 
   claim if succeeds { has_senses_of(@syntax.triggers, result) }
 
+  names = Names { tables: @tables, vocabulary: @vocabulary, triggers: @syntax.triggers }
+  if words.any(word => names.is_name(word)) { words = names.fit(words) }
   if not contractions.has_pair(@syntax.triggers, words) { return words }
   contractions.contract(@tables.alphabet, @vocabulary, @syntax.triggers, words, ending)
 }

@@ -173,7 +173,7 @@ spec fn is_read_as(known: Vocabulary, triggers: Triggers, word: Word, part: Part
   opaque
 
   (word.origin is :dictionary_form) == (part.origin() is :dictionary_form) and match part {
-    :value(value, is_unchanging) => is_value(known, word, value, is_unchanging)
+    :value(value, is_unchanging) => is_value(known, triggers, word, value, is_unchanging)
     :joined(joined) if joined.has_value => is_joined(known, triggers, word, joined)
     else => is_looked_up(known, triggers, word)
   }
@@ -201,13 +201,21 @@ spec fn is_identified(known: Vocabulary, triggers: Triggers, word: Word) -> Bool
       or (is_unlisted and (word.entry is none or has_triggers_entry)))
 }
 
-spec fn is_value(known: Vocabulary, word: Word, value: Str, is_unchanging: Bool) -> Bool {
+spec fn is_value(
+  known: Vocabulary,
+  triggers: Triggers,
+  word: Word,
+  value: Str,
+  is_unchanging: Bool,
+) -> Bool {
   word.text == letters.trim_to_words(value)
     and word.origin is :dictionary_form
     and word.senses.is_empty()
     and word.sense_name is none
     and if is_unchanging {
       word.is_unchanging()
+    } else if gives_way_to_article(triggers, known.find(word.text), word.text) {
+      word.entry is none
     } else {
       word.entry == known.find(word.text)?.entry
     }
@@ -315,7 +323,8 @@ fn Reader.add_value(edit self, value: Str, is_unchanging: Bool) {
     return
   }
 
-  found = @vocabulary.find(text)
+  var found = @vocabulary.find(text)
+  if not is_unchanging and gives_way_to_article(@triggers, found, text) { found = none }
   entry: Entry? = if is_unchanging { unchanging(found?.entry, text) } else { found?.entry }
   trigger_size = @triggers.longest_match(text)
   is_particle = entry is none and trigger_size > 0
@@ -330,6 +339,11 @@ fn Reader.add_value(edit self, value: Str, is_unchanging: Bool) {
     is_particle,
     has_unread_words,
   })
+}
+
+// Without its capitals, "an post" isn't An Post.
+fn gives_way_to_article(triggers: Triggers, found: Match?, text: Str) -> Bool {
+  found is some(name) and name.lacks_capitals and triggers.article_size(text) > 0
 }
 
 fn unchanging(take entry: Entry?, text: Str) -> Entry {

@@ -3,11 +3,12 @@
 import unicode
 import ./alphabet { Alphabet }
 import ./errors { Error }
-import ./grammar { Contraction, Grammar, GrammarError, Rule, Trigger, Variant }
+import ./grammar { Entry, Gender, Grammar, GrammarError, Rule, Trigger, Variant }
 import ./letters { Casing }
 import ./lexicon { Lexicon }
-import ./rules { Filter, Rules }
+import ./rules { Filter, Rules, Traits }
 import ./tables { Tables }
+import ./vocabulary
 
 // One meaning of a trigger word, such as "his" for Welsh ei.
 pub type Sense {
@@ -15,13 +16,18 @@ pub type Sense {
   name: Text?,
   pub readonly rules: Rules,
   variants: List<Alternative>,
+  is_article: Bool,
 }
+
+// A dictionary form and a gender that a word could have. The entry says what else is known of it.
+pub data Reading { form: Text, entry: Entry, gender: Gender }
 
 type Alternative { spelling: Text, next: Filter, only_after_vowel: Bool }
 
 pub type Triggers {
   senses: List<Sense>,
   by_spelling: Lexicon<Size>,
+  articles: Lexicon<Size>,  // These are found even where a longer trigger starts with one.
   contractions: Map<(Size, Size), Size>,  // What each pair of senses gives.
 }
   claim @by_spelling.all(id => id < @senses.size)
@@ -120,7 +126,25 @@ pub fn Triggers.new(tables: Tables, grammar: Grammar) -> Triggers {
     }
   }
 
-  Triggers { senses, by_spelling, contractions: index_contractions(grammar) }
+  Triggers {
+    senses,
+    by_spelling,
+    articles: index_articles(supplied),
+    contractions: index_contractions(grammar),
+  }
+}
+
+fn index_articles(supplied: [Trigger]) -> Lexicon<Size> {
+  var articles = Lexicon<Size>.new()
+  for id, trigger in supplied {
+    if not trigger.is_article { continue }
+    articles.add(trigger.word, id)
+    for variant in trigger.variants {
+      if not letters.ends_with_apostrophe(variant.spelling) { articles.add(variant.spelling, id) }
+    }
+  }
+
+  articles
 }
 
 fn index_contractions(grammar: Grammar) -> Map<(Size, Size), Size> {
@@ -173,6 +197,7 @@ fn Sense.new(tables: Tables, trigger: Trigger) -> Sense {
     name: trigger.sense.map(letters.key),
     rules: checked,
     variants,
+    is_article: trigger.is_article,
   }
 }
 
@@ -224,6 +249,17 @@ pub fn Sense.adjust(
   if is_upper { Casing.upper.apply(spelling) } else { letters.casing_of(written).apply(spelling) }
 }
 
+// Returns how the word is spelled after this trigger, and the mutation that changed it, if one did.
+pub fn Sense.mutate(self, tables: Tables, reading: Reading) -> (Text, Text?) {
+  proved require @rules.suits(tables)
+
+  traits = Traits { kind: reading.entry.kind, gender: reading.gender, number: reading.entry.number }
+  mutation =
+    @rules.verdict(tables.alphabet, reading.form, traits)?.mutation else return (reading.form, none)
+  spelling = vocabulary.mutate(tables, reading.form, reading.entry, mutation)
+  if spelling == reading.form { (spelling, none) } else { (spelling, mutation) }
+}
+
 pub fn Triggers.sense(self, id: Size) -> read Sense {
   proved require @has([id])
 
@@ -237,6 +273,23 @@ pub fn Triggers.find(self, spelling: Str) -> List<Size> {
   claim @has(result)
 
   @by_spelling.get(spelling)
+}
+
+// Returns the size of the article that the text starts with, which is 0 if there's none.
+pub fn Triggers.article_size(self, text: Str) -> Size {
+  claim text.is_boundary(result)
+
+  @articles.longest_match(text)
+}
+
+// Returns the senses in which this spelling is an article. One that has no name comes before
+// others.
+pub fn Triggers.find_article(self, spelling: Str) -> List<Size> {
+  claim @has(result)
+
+  ids = @find(spelling).filter(id => @sense(id).is_article)
+  unnamed = ids.filter(id => @sense(id).name is none)
+  if unnamed.is_empty() { ids } else { unnamed }
 }
 
 pub fn Triggers.contraction(self, first: Size, second: Size) -> Size? {

@@ -81,7 +81,7 @@
     {"word": "seacht", "mutation": "eclipsis"},
     {"word": "go", "mutation": "h-prefix"},
     {"word": "le", "mutation": "h-prefix"},
-    {"word": "na", "mutation": "h-prefix"},
+    {"word": "na", "article": true, "mutation": "h-prefix"},
     {"word": "sna", "mutation": "h-prefix"},
     {"word": "leis na", "mutation": "h-prefix"},
     {"word": "go dtí na", "mutation": "h-prefix"},
@@ -90,6 +90,7 @@
     {"word": "a", "sense": "their", "mutation": "eclipsis"},
     {
       "word": "an",
+      "article": true,
       "rules": [
         {"gender": "masculine", "starts": ["V"], "mutation": "t-prefix"},
         {"gender": "feminine", "starts": ["s"], "mutation": "t-prefix"},

@@ -144,6 +144,7 @@
     {"word": "pum", "rules": [{"words": ["blynedd", "blwydd"], "mutation": "nasal"}]},
     {
       "word": "y",
+      "article": true,
       "rules": [
         {"words": ["dau", "dwy"], "mutation": "soft"},
         {"kind": "noun", "starts": ["ll", "rh"]},
