@@ -271,8 +271,14 @@ fn Language.fit(self, take words: List<Word>, ending: Str) -> List<Word> {
 
   claim if succeeds { has_senses_of(@syntax.triggers, result) }
 
-  names = Names { tables: @tables, vocabulary: @vocabulary, triggers: @syntax.triggers }
-  if words.any(word => names.is_name(word)) { words = names.fit(words) }
+  names = Names {
+    tables: @tables,
+    vocabulary: @vocabulary,
+    triggers: @syntax.triggers,
+    default_gender: @syntax.default_gender,
+  }
+
+  if words.any(word => names.is_name(word)) { words = names.fit(words, ending) }
   if not contractions.has_pair(@syntax.triggers, words) { return words }
   contractions.contract(@tables.alphabet, @vocabulary, @syntax.triggers, words, ending)
 }

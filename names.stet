@@ -4,12 +4,18 @@ import unicode
 import ./forms
 import ./grammar { Entry, Gender }
 import ./letters
-import ./reading { Word, has_senses_of }
+import ./reading { Name, Word, has_senses_of, is_beside }
 import ./tables { Tables }
 import ./triggers { Reading, Triggers }
+import ./verbatim
 import ./vocabulary { Vocabulary }
 
-pub data Names { tables: read Tables, vocabulary: read Vocabulary, triggers: read Triggers }
+pub data Names {
+  tables: read Tables,
+  vocabulary: read Vocabulary,
+  triggers: read Triggers,
+  default_gender: Gender?,
+}
 
 // A name's text, divided after its article.
 data Split { article: Str, space: Str, rest: Str, senses: List<Size> }
@@ -43,41 +49,116 @@ fn Names.split(self, text: Str) -> Split? {
   Split { article: text[..size], space, rest, senses }
 }
 
-pub fn Names.fit(self, words: [Word]) -> List<Word> {
+// Divides each name that follows a word into its article and the rest, so that the article acts as
+// a trigger. `ending` is the text after the last word.
+pub fn Names.fit(self, words: [Word], ending: Str) -> List<Word> {
   proved require @triggers.suits(@tables) and has_senses_of(@triggers, words)
 
   claim has_senses_of(@triggers, result)
 
+  is_verbatim = verbatim.find(@tables.alphabet, words, ending)
+  is_in_sign = verbatim.find_signs(words, ending)
   var fitted = List<Word>()
-  for word in words {
+  for at, word in words {
     split = @split_name(word) else {
       fitted.push(word)
       continue
     }
 
-    // The entry that a value starts with may be just the article's.
-    own: Entry? = if @split(word.entry?.word else "") is none { none } else { word.entry }
-    entry = agreeing_entry(word.text, own, @listed_readings(split))
-    fitted.push(Word { ..word, entry, is_particle: true })
+    rest = @past_article(word, split)
+    if is_beside(words, at) and not is_verbatim[at] and split.rest.ends_with(word.kept) {
+      fitted.push(@article(word, split, is_in_sign[at]))
+      fitted.push(rest)
+    } else {
+      fitted.push(Word { ..word, entry: rest.entry, is_particle: true })
+    }
   }
 
   fitted
 }
 
-// Returns each of the vocabulary's words that the article would spell as the name does.
-fn Names.listed_readings(self, split: Split) -> List<Reading> {
+fn Names.article(self, name: Word, split: Split, is_in_sign: Bool) -> Word {
+  proved require @triggers.has(split.senses)
+
+  entry = reading.entry_of_trigger(@vocabulary, @triggers, split.senses)
+  Word {
+    gap: name.gap,
+    text: if is_in_sign { split.article } else { unicode.lower_simple(split.article) },
+    origin: :dictionary_form,
+    is_particle: entry is none,
+    entry,
+    senses: split.senses,
+    role: :article,
+    given: split.article,
+    is_in_sign,
+  }
+}
+
+fn Names.past_article(self, name: Word, split: Split) -> Word {
   proved require @triggers.suits(@tables) and @triggers.has(split.senses)
 
-  var readings = List<Reading>()
+  // The entry that a value starts with may be just the article's.
+  listed_as = @split(name.entry?.word else "")
+  own: Entry? = if listed_as is none { none } else { name.entry }
+  (readings, is_listed) = @readings(split, own)
+  is_word = listed_as is some(spelled)
+    and not verbatim.starts_with_two_capitals(@tables.alphabet, spelled.rest)
+  Word {
+    gap: split.space,
+    text: split.rest,
+    origin: :dictionary_form,
+    entry: if is_listed { agreeing_entry(name.text, own, readings) } else { own },
+    senses: [],
+    is_particle: true,
+    has_unread_words: true,
+    kept: name.kept,
+    role: :past_article(Name {
+      text: name.text,
+      article: split.senses,
+      readings: narrow_genders(readings, own?.gender else @default_gender),
+      is_listed: is_listed or is_word,
+    }),
+  }
+}
+
+// Returns the likeliest readings that the article would spell as the name does, and whether they're
+// listed words. Those come first, then mutated readings and then unmutated ones.
+fn Names.readings(self, split: Split, own: Entry?) -> (List<Reading>, Bool) {
+  proved require @triggers.suits(@tables) and @triggers.has(split.senses)
+
+  var listed = List<Reading>(), unlisted = List<Reading>()
   for candidate in forms.undo_by_tables(@tables, @vocabulary, split.rest) {
-    entry = @vocabulary.find(candidate.word)?.entry else continue
+    form = candidate.word
+    found = @vocabulary.find(form)?.entry
+    resists = (found?.resists else []) + (own?.resists else [])
     for gender in Gender.all {
-      reading = Reading { form: candidate.word, entry, gender }
-      if (entry.gender else gender) == gender and @gives(reading, split) { readings.push(reading) }
+      unlisted.push(Reading {
+        form,
+        entry: Entry { word: form, number: own?.number else :singular, resists },
+        gender,
+      })
+
+      if found is some(entry) and (entry.gender else gender) == gender {
+        listed.push(Reading { form, entry: Entry { ..entry, resists }, gender })
+      }
     }
   }
 
-  readings
+  listed.retain(each => @gives(each, split))
+  if not listed.is_empty() { return (listed, true) }
+  mutated = unlisted.filter(each => each.form != split.rest and @gives(each, split))
+  if not mutated.is_empty() { return (mutated, false) }
+  unlisted.retain(each => each.form == split.rest)
+  unmutated = unlisted.filter(each => @gives(each, split))
+  (if unmutated.is_empty() { unlisted } else { unmutated }, false)
+}
+
+// Where a form could have either gender, keeps only the one that's expected.
+fn narrow_genders(readings: [Reading], expected: Gender?) -> List<Reading> {
+  readings.filter(each => {
+    each.gender == expected
+      or not readings.any(other => other.form == each.form and other.gender == expected)
+  })
 }
 
 fn Names.gives(self, reading: Reading, split: Split) -> Bool {

@@ -6,10 +6,10 @@ import ./alphabet { Alphabet }
 import ./errors { Error }
 import ./grammar { Gender, Grammar }
 import ./letters
-import ./reading { Word, has_senses_of, is_beside, is_linked }
+import ./reading { Name, Word, has_senses_of, is_beside, is_linked }
 import ./rules { Rules, Traits }
 import ./tables { Tables }
-import ./triggers { Sense, Triggers }
+import ./triggers { Reading, Sense, Triggers }
 import ./verbatim
 import ./vocabulary
 
@@ -17,7 +17,11 @@ import ./vocabulary
 // its spelling.
 pub data Decision { gap: Text, word: Text, spelling: Text, mutation: Text? }
 
-pub type Syntax { pub readonly triggers: Triggers, adjectives: Rules, default_gender: Gender? }
+pub type Syntax {
+  pub readonly triggers: Triggers,
+  adjectives: Rules,
+  pub readonly default_gender: Gender?,
+}
 
 // The positions of a word and of the word that it agrees with.
 type Place {
@@ -51,7 +55,8 @@ pub spec fn Syntax.allows(self, tables: Tables, words: [Word], decisions: [Decis
   }
 }
 
-// A word keeps its spelling or takes one mutation, and a trigger may first be respelled.
+// A word keeps its spelling or takes one mutation, and a trigger may first be respelled. The word
+// after a name's article takes it in place of the article's.
 spec fn Syntax.is_allowed(
   self,
   tables: Tables,
@@ -60,13 +65,32 @@ spec fn Syntax.is_allowed(
   spelling: Str,
   mutation: Text?,
 ) -> Bool {
-  0 <= at < words.size and any base: Text {
+  if not 0 <= at < words.size { return false }
+  if words[at].role is :past_article(name) {
+    return (spelling == words[at].text and mutation is none)
+      or (is_article_replaced(words, at, name)
+        and any each in name.readings { is_form_of(tables, each, spelling, mutation) })
+  }
+
+  any base: Text {
     @may_start_as(words, at, base) and match mutation {
       none => spelling == base
       some(name) =>
         may_take(words, at, name) and tables.has(name) and spelling == tables.apply(base, name)
     }
   }
+}
+
+spec fn is_form_of(tables: Tables, each: Reading, spelling: Str, mutation: Text?) -> Bool {
+  name = mutation else return spelling == each.form
+  tables.has(name)
+    and not vocabulary.is_exempt(each.entry, name)
+    and spelling == tables.apply(each.form, name)
+}
+
+// Whether another trigger stands before the rest of the name, in its article's place.
+fn is_article_replaced(words: [Word], at: Int, name: Name) -> Bool {
+  is_linked(words, at) and words[at - 1].senses is [id] and not name.article.has(id)
 }
 
 // A message's own trigger is only respelled to suit a value or a bracketed word, unless it has
@@ -252,16 +276,52 @@ fn Syntax.decide_word(self, tables: Tables, words: [Word], place: Place, base: S
   }
 
   word = words[place.at]
+  if word.role is :past_article(name) { return @decide_past_article(tables, words, place, name) }
   head = words[place.head]
   gender = head.entry?.gender else @default_gender
   decision =
     spell(tables, word, base, @choose(tables.alphabet, words, place, gender else :masculine))
   if gender is none {
     if_feminine = spell(tables, word, base, @choose(tables.alphabet, words, place, :feminine))
-    if if_feminine.spelling != decision.spelling { fail Error.unknown_gender(head.text) }
+    if if_feminine.spelling != decision.spelling {
+      fail Error.unknown_gender(
+        if head.role is :past_article(name) { name.text } else { head.text }
+      )
+    }
   }
 
   decision
+}
+
+// Several readings of the word are only refused if the spelling depends on which is right.
+fn Syntax.decide_past_article(
+  self,
+  tables: Tables,
+  words: [Word],
+  place: Place,
+  name: Name,
+) -> Decision {
+  require place.at < words.size
+  proved require @suits(tables) and has_senses_of(@triggers, words)
+
+  word = words[place.at]
+  unchanged = Decision { gap: word.gap, word: word.as_given(), spelling: word.text, mutation: none }
+  if place.is_spared or not is_article_replaced(words, place.at, name) { return unchanged }
+  sense = @triggers.sense(words[place.at - 1].senses[0])
+  var decision: Decision? = none
+  for each in name.readings {
+    (spelling, mutation) = sense.mutate(tables, each)
+    changes =
+      tables.form_key(spelling) != tables.form_key(word.text) and spelling.ends_with(word.kept)
+    outcome = if changes { Decision { ..unchanged, spelling, mutation } } else { unchanged }
+    if decision is some(other) and other.spelling != outcome.spelling {
+      fail Error.unclear_name(name.text)
+    }
+
+    decision = outcome
+  }
+
+  decision else unchanged
 }
 
 // Picks the one mutation that a word takes. The trigger before it comes first, and then its noun.

@@ -7,7 +7,7 @@ import ./forms { Forms }
 import ./grammar { Entry, Kind }
 import ./letters { Span }
 import ./tables { Tables }
-import ./triggers { Triggers }
+import ./triggers { Reading, Triggers }
 import ./vocabulary { Match, Vocabulary }
 
 // A stretch of a phrase, or of a message whose slots have been filled.
@@ -46,7 +46,15 @@ pub type Origin =
   | written_mutated  // The same, where it's a mutated form of its entry.
 
 // What fitting a word to its neighbors has made of it.
-pub type Role = as_read | contraction
+pub type Role = as_read | contraction | article | past_article(Name)
+
+// A name that has been divided after its article.
+pub data Name {
+  text: Text,               // All of it, for errors.
+  article: List<Size>,      // Its article's senses.
+  readings: List<Reading>,  // What the word after the article could be.
+  is_listed: Bool,          // The vocabulary shows that word to be no acronym.
+}
 
 // A word, or several that the grammar lists together, such as a name.
 pub data Word {
@@ -60,7 +68,7 @@ pub data Word {
   has_unread_words: Bool = false,  // A value that goes on past its first entry or trigger.
   kept: Text = "",  // The end of a joined word, from a value that's marked unchanging.
   role: Role = :as_read,
-  given: Text? = none,       // The words that it was made from, with the space between them.
+  given: Text? = none,  // The word or words that it was made from, if they're spelled otherwise.
   is_in_sign: Bool = false,  // It was made in a sign, so any spelling of it is in capitals.
 }
 

@@ -50,11 +50,17 @@ fn lay_out(words: [Word], ending: Str) -> (Text, List<Size>) {
 
 // `text` starts with the word. A named sense, as in YN:in, shows that it's meant as a trigger.
 fn looks_like_acronym(alphabet: Alphabet, word: Word, text: Str) -> Bool {
-  word.entry is none
-    and word.sense_name is none
-    and word.role is not :contraction
-    and letters.is_capitalized(text)
-    and letters.is_capitalized(text[alphabet.initial(text).size..])
+  is_known = match word.role {
+    :as_read => word.entry is not none or word.sense_name is not none
+    :contraction | :article => true
+    :past_article(name) => name.is_listed
+  }
+
+  not is_known and starts_with_two_capitals(alphabet, text)
+}
+
+pub fn starts_with_two_capitals(alphabet: Alphabet, text: Str) -> Bool {
+  letters.is_capitalized(text) and letters.is_capitalized(text[alphabet.initial(text).size..])
 }
 
 fn paragraphs_in_capitals(text: Str) -> List<Span> {

@@ -29,7 +29,7 @@ test "nothing inside a value is a trigger or markup" {
 }
 
 test "a value that starts with an article isn't mutated" {
-  expect irish().fill(`go {x}`, [("x", "An Daingean")]) == "go An Daingean"
+  expect irish().fill(`go {x}`, [("x", "An Daingean")]) == "go dtí an Daingean"
 }
 
 test "a value that's a trigger is mutated if it's in the vocabulary" {

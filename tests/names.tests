@@ -1,4 +1,4 @@
-import mutations { Entry, Error, Language }
+import mutations { Contraction, Entry, Error, Gender, Language, Rule, Trigger }
 import ../samples
 import ./helpers { irish, welsh, welsh_with }
 
@@ -6,6 +6,10 @@ fn irish_with(entries: [Entry]) -> Language {
   var grammar = samples.irish()
   grammar.vocabulary.extend(entries)
   Language(grammar)
+}
+
+fn fit(language: Language, message: Str, name: Str) -> Text {
+  language.fill(message, [("x", name)])
 }
 
 test "an adjective agrees with the listed word after a name's article" {
@@ -34,4 +38,127 @@ test "a name stays as given unless only space separates it from an earlier word 
   before = each("", "go\n", "go\n\n", "go (", "go, ", "an\n")
   name = each("An Daingean", "An Fhrainc")
   expect language.fill(before + `{x}`, [("x", name)]) == before + name
+}
+
+test "a name's article loses its capital after a word, except in a sign, and is respelled" {
+  expect fit(welsh(), `Croeso i {x}!`, "Y Bala") == "Croeso i'r Bala!"
+  expect fit(welsh(), `Croeso i {x}!`, "Yr Wyddgrug") == "Croeso i'r Wyddgrug!"
+  expect fit(welsh(), `Byw yn:in {x}`, "Y Fenni") == "Byw yn y Fenni"
+  expect fit(welsh(), `Bangor ac {x}`, "Y Barri") == "Bangor a'r Barri"
+  expect fit(welsh(), `Gweler {x}`, "Yr Wyddgrug") == "Gweler yr Wyddgrug"
+  expect fit(welsh(), `CROESO I {x}`, "Y BALA") == "CROESO I'R BALA"
+  expect fit(welsh(), `CROESO I {x}`, "Y 3 CHOPA") == "CROESO I'R 3 CHOPA"
+  expect fit(welsh(), `BYW YN:in {x}`, "Y FENNI") == "BYW YN Y FENNI"
+}
+
+test "a name's article contracts" {
+  expect fit(irish(), `i {x}`, "An Fhrainc") == "sa Fhrainc"
+  expect fit(irish(), `i {x}`, "An Cabhán") == "sa Chabhán"
+  expect fit(irish(), `i {x}`, "An tAonach") == "san Aonach"
+  expect fit(irish(), `i {x}`, "An tSeapáin") == "sa tSeapáin"
+  expect fit(irish(), `i {x}`, "An Sruthán") == "sa Sruthán"
+  expect fit(irish(), `i {x}`, "Na Forbacha") == "sna Forbacha"
+  expect fit(irish(), `I {x}`, "An Daingean") == "Sa Daingean"
+}
+
+test "the article's mutation is replaced by that of the trigger that takes its place" {
+  expect fit(irish(), `ó {x}`, "An Bhreatain Bheag") == "ón mBreatain Bheag"
+  expect fit(irish(), `ó {x}`, "An Spidéal") == "ón Spidéal"
+  expect fit(irish(), `ó {x}`, "An BBC") == "ón BBC"
+  expect fit(irish(), `ó {x}`, "Na Forbacha") == "ó na Forbacha"
+  expect fit(irish(), `do {x}`, "An Iodáil") == "don Iodáil"
+  expect fit(irish(), `go {x}`, "An Fhrainc") == "go dtí an Fhrainc"
+  expect fit(irish(), `ó {x} [beag]`, "an fhuinneog") == "ón bhfuinneog bheag"
+  expect fit(irish(), `Ó {x}, DO [CAT]`, "AN FHRAINC") == "ÓN bhFRAINC, DO CHAT"
+}
+
+test "a name that's marked unchanging keeps its article" {
+  expect fit(irish(), `i {x}`, "An Post") == "in An Post"
+  expect fit(irish(), `i {x}`, "an post") == "sa phost"
+  expect fit(welsh(), `i {x:unchanging}`, "Y Bala") == "i Y Bala"
+}
+
+test "a name needs an article, space and another word" {
+  value = each("Y", "Y-Bala", "Y 'Bala", "Y\n\nBala", "Y. Bala", "Ynys Môn")
+  expect fit(welsh(), `i {x}`, value) == "i {value}"
+  expect fit(irish_with([Entry { word: "An" }]), `ó {x}`, "An Nguyen") == "ó An Nguyen"
+}
+
+test "an article is found even where a longer trigger starts with it" {
+  var grammar = samples.welsh()
+  grammar.triggers.push(Trigger { word: "y holl", mutation: "soft" })
+  expect fit(Language(grammar), `i {x}`, "y holl bobl") == "i'r holl bobl"
+}
+
+test "an entry is a name in a phrase, in brackets or in pieces, but not in a message's own text" {
+  language = irish_with([Entry { word: "An Fhrainc", gender: :feminine }])
+  values = [("a", "An"), ("b", "Fhrainc")]
+  message = each(`ó [An Fhrainc]`, `ó {a} {b}`, `ó [An] {b}`, `ó {a} Fhrainc`)
+  expect language.fill(message + ` [mór]`, values) == "ón bhFrainc mhór"
+  expect language.fill(`[ó] An Fhrainc [mór]`, values) == "ó An Fhrainc mhór"
+  expect language.fill(`ó {a} {b:unchanging}`, values) == "ón Fhrainc"
+  expect language.fill(`ó {a:unchanging} {b}`, values) == "ó An Fhrainc"
+
+  decisions = language.explain("ó An Fhrainc")
+  expect decisions.map(each => each.word) == ["ó An", "Fhrainc"]
+  expect decisions.map(each => each.spelling) == ["ón", "bhFrainc"]
+  expect decisions.map(each => each.mutation else "-") == ["-", "eclipsis"]
+}
+
+test "an acronym or an address in a name is kept, even one that's spelled like the article" {
+  expect fit(welsh(), `Croeso i {x}`, "YR WYDDGRUG") == "Croeso i YR WYDDGRUG"
+  expect fit(irish(), `ó {x}`, "an chat@example.org") == "ón chat@example.org"
+  expect fit(irish(), `ó {x}.ie`, "an bord") == "ón bord.ie"
+  expect fit(irish(), `Féach: DE {x}`, "An Fhrainc") == "Féach: DE an Fhrainc"
+  language = irish_with([Entry { word: "An BBC" }, Entry { word: "An Fhrainc" }])
+  expect language.phrase("ó An BBC, ó AN FHRAINC") == "ón BBC, ón bhFRAINC"
+  expect fit(language, `ó {x}`, "an BHEAN") == "ón mBEAN"
+}
+
+test "the word after the article keeps its exceptions, and the name's" {
+  expect fit(irish(), `ó {x}`, "An Google") == "ón Google"
+  language = irish_with([Entry { word: each("Cabhán", "An Cabhán"), resists: ["eclipsis"] }])
+  expect fit(language, `ó {x}`, "An Cabhán") == "ón Cabhán"
+}
+
+// In this Welsh, "at y" contracts to a trigger that has these rules.
+fn welsh_contracting(rules: [Rule], entries: [Entry], default_gender: Gender? = none) -> Language {
+  var grammar = samples.welsh()
+  grammar.triggers.push(Trigger { word: "aty", rules })
+  grammar.contractions.push(Contraction { first: "at", second: "y", gives: "aty" })
+  grammar.vocabulary.extend(entries)
+  grammar.default_gender = default_gender
+  Language(grammar)
+}
+
+test "a listed word comes first, then a mutated reading, and then an unmutated one" {
+  rules = [Rule { mutation: "aspirate" }]
+  expect fit(welsh_contracting(rules, []), `at {x}`, "y gath") == "aty chath"
+  expect fit(
+    welsh_contracting(rules, [Entry { word: "gof", gender: :masculine }]),
+    `at {x}`,
+    "y gof",
+  ) == "aty gof"
+  expect fit(irish(), `ó {x}`, "an chat") == "ón gcat"
+  expect fit(irish(), `i {x}`, "Na Oileáin") == "sna hOileáin"
+}
+
+test "several readings are refused only if they give different results" {
+  expect fit(welsh_contracting([Rule { mutation: "soft" }], []), `at {x}`, "Y Fenni") == "aty Fenni"
+  expect fit(welsh_contracting([], []), `at {x}`, "Y Fenni") fails Error.unclear_name("Y Fenni")
+  expect fit(welsh_contracting([], [Entry { word: "Benni" }]), `at {x}`, "Y Fenni") == "aty Benni"
+}
+
+test "a gender that the spelling leaves open is the name's, or else the default" {
+  var grammar = samples.irish()
+  for edit trigger in grammar.triggers {
+    if trigger.word == "ón" { trigger.rules = [Rule { gender: :masculine }] }
+  }
+
+  expect fit(Language(grammar), `ó {x}`, "An Daingean") fails Error.unclear_name("An Daingean")
+  grammar.default_gender = Gender.feminine
+  expect fit(Language(grammar), `ó {x}`, "An Daingean") == "ón nDaingean"
+  expect fit(Language(grammar), `ó {x}`, "An Cabhán") == "ón Cabhán"
+  grammar.vocabulary.push(Entry { word: "An Daingean", gender: :masculine })
+  expect fit(Language(grammar), `ó {x}`, "An Daingean") == "ón Daingean"
 }
