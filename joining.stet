@@ -279,6 +279,7 @@ fn Reader.add_joined(edit self, joined: Joined) {
     word.senses = []
   }
 
+  word.is_value = true
   word.kept = joined.kept
   word.gap = replace(edit @gap, "")
   @words.push(word)

@@ -176,6 +176,21 @@ pub fn next_word(text: Str, offset: Size) -> Span? {
   if word.is_empty() { none } else { Span { start, end: start + word.size } }
 }
 
+// Returns where each of the text's words starts.
+pub fn word_starts(text: Str) -> List<Size> {
+  claim every start in result { text.is_boundary(start) }
+
+  var starts = List<Size>(), end = 0
+  while next_word(text, end) is some(word) {
+    decreases text.size - end
+
+    starts.push(word.start)
+    end = word.end
+  }
+
+  starts
+}
+
 pub fn is_capitalized(text: Str) -> Bool { starts_with(text, unicode.is_upper) }
 
 pub fn has_capital(text: Str) -> Bool { text.char_list().any(unicode.is_upper) }

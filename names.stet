@@ -67,7 +67,7 @@ pub fn Names.fit(self, words: [Word], ending: Str) -> List<Word> {
 
     rest = @past_article(word, split)
     if is_beside(words, at) and not is_verbatim[at] and split.rest.ends_with(word.kept) {
-      fitted.push(@article(word, split, is_in_sign[at]))
+      @add_article(edit fitted, @article(word, split, is_in_sign[at]))
       fitted.push(rest)
     } else {
       fitted.push(Word { ..word, entry: rest.entry, is_particle: true })
@@ -92,6 +92,61 @@ fn Names.article(self, name: Word, split: Split, is_in_sign: Bool) -> Word {
     given: split.article,
     is_in_sign,
   }
+}
+
+// The article may end a longer trigger, as in "ar an", which then replaces the words that it
+// covers.
+fn Names.add_article(self, edit fitted: List<Word>, take article: Word) {
+  start = @longer_trigger_start(fitted, article) else {
+    fitted.push(article)
+    return
+  }
+
+  first = fitted[start]
+  var before = copy first.text
+  for word in fitted[start + 1..] { before.add(word.gap + word.text) }
+  before.add(article.gap)
+  text = before + article.text
+  senses = @triggers.without_sense(@triggers.find(text))
+  entry = reading.entry_of_trigger(@vocabulary, @triggers, senses)
+  longer = Word {
+    gap: first.gap,
+    text,
+    origin: if first.origin is :dictionary_form { :dictionary_form } else { :written },
+    is_particle: entry is none,
+    entry,
+    senses,
+    given: before + article.as_given(),
+  }
+
+  fitted.truncate(start)
+  fitted.push(longer)
+}
+
+// Returns the earliest of the words from which they spell a trigger, once the article is added.
+fn Names.longer_trigger_start(self, words: [Word], article: Word) -> Size? {
+  claim if result is some(start) { start < words.size and words[start..].all(may_join_trigger) }
+
+  var found: Size? = none, text = article.gap + article.text
+  for at in reverse max(0, words.size + 1 - @triggers.most_words)..words.size {
+    word = words[at]
+    if not may_join_trigger(word) { break }
+    is_ending = at > 0 and reading.is_ending(word.gap, word.text)
+    if not is_ending and not @triggers.find(word.text + text).is_empty() { found = at }
+    if letters.paragraph_size(word.gap) < word.gap.size { break }
+    text = word.gap + word.text + text
+  }
+
+  found
+}
+
+fn may_join_trigger(word: Word) -> Bool {
+  word.role is :as_read
+    and word.given is none
+    and word.sense_name is none
+    and word.kept.is_empty()
+    and not word.is_value
+    and not word.is_unchanging()
 }
 
 fn Names.past_article(self, name: Word, split: Split) -> Word {

@@ -65,6 +65,7 @@ pub data Word {
   sense_name: Text? = none,  // As in ei:her. It's markup, so it's left out of the result.
   senses: List<Size>,  // What it could mean as a trigger.
   is_particle: Bool,  // A trigger that isn't in the vocabulary, and so is never mutated.
+  is_value: Bool = false,  // It's a value that isn't only a trigger, or it runs into one.
   has_unread_words: Bool = false,  // A value that goes on past its first entry or trigger.
   kept: Text = "",  // The end of a joined word, from a value that's marked unchanging.
   role: Role = :as_read,
@@ -345,6 +346,7 @@ fn Reader.add_value(edit self, value: Str, is_unchanging: Bool) {
     entry,
     senses: [],
     is_particle,
+    is_value: true,
     has_unread_words,
   })
 }
@@ -376,7 +378,10 @@ fn Reader.add_word(edit self, text: Str, first_size: Size, origin: Origin) -> Si
   }
 
   var word = @read_word(text, first_size, text.size, origin)
-  if @is_ending(text) { word = Word { ..word, senses: [], is_particle: false } }
+  if not @words.is_empty() and is_ending(@gap, text) {
+    word = Word { ..word, senses: [], is_particle: false }
+  }
+
   var used = word.text.size
   if @sense_after(word, text[used..]) is some(name) {
     word.sense_name = name
@@ -436,9 +441,8 @@ pub fn entry_of_trigger(known: Vocabulary, triggers: Triggers, senses: [Size]) -
 }
 
 // Whether the text carries on the word before it, as in `{hour}am`, and so can't be a trigger.
-fn Reader.is_ending(self, text: Str) -> Bool {
-  is_joined = @gap == "-" or (@gap.is_empty() and not letters.starts_with_apostrophe(text))
-  is_joined and not @words.is_empty()
+pub fn is_ending(gap: Str, text: Str) -> Bool {
+  gap == "-" or (gap.is_empty() and not letters.starts_with_apostrophe(text))
 }
 
 // The longest listed spelling wins, unless it would take in just the start of an unchanging name,

@@ -29,6 +29,7 @@ pub type Triggers {
   by_spelling: Lexicon<Size>,
   articles: Lexicon<Size>,  // These are found even where a longer trigger starts with one.
   contractions: Map<(Size, Size), Size>,  // What each pair of senses gives.
+  pub readonly most_words: Size,  // In any one spelling.
 }
   claim @by_spelling.all(id => id < @senses.size)
   claim every _, id in @contractions { id < @senses.size }
@@ -131,7 +132,14 @@ pub fn Triggers.new(tables: Tables, grammar: Grammar) -> Triggers {
     by_spelling,
     articles: index_articles(supplied),
     contractions: index_contractions(grammar),
+    most_words: most_words(supplied),
   }
+}
+
+fn most_words(supplied: [Trigger]) -> Size {
+  spellings =
+    supplied.flat_map(each => each.variants.map(variant => variant.spelling) + [each.word])
+  spellings.map(spelling => letters.word_starts(spelling).size).max() else 0
 }
 
 fn index_articles(supplied: [Trigger]) -> Lexicon<Size> {
@@ -282,12 +290,19 @@ pub fn Triggers.article_size(self, text: Str) -> Size {
   @articles.longest_match(text)
 }
 
-// Returns the senses in which this spelling is an article. One that has no name comes before
-// others.
+// Returns the senses in which this spelling is an article.
 pub fn Triggers.find_article(self, spelling: Str) -> List<Size> {
   claim @has(result)
 
-  ids = @find(spelling).filter(id => @sense(id).is_article)
+  @without_sense(@find(spelling).filter(id => @sense(id).is_article))
+}
+
+// Where no sense can be named, a word has its unnamed one, and if it has none they all remain.
+pub fn Triggers.without_sense(self, ids: [Size]) -> List<Size> {
+  proved require @has(ids)
+
+  claim every id in result { ids.has(id) }
+
   unnamed = ids.filter(id => @sense(id).name is none)
   if unnamed.is_empty() { ids } else { unnamed }
 }

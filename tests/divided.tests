@@ -142,12 +142,12 @@ test "a name that starts in the rest of such a value is found too" {
     == "i Bont Mair a Tad Du"
 }
 
-test "a trigger isn't found across a slot, unless the value is a trigger itself" {
+test "a trigger isn't found across a slot, unless the value is a trigger or starts with the article" {
   values = [("ar", "ar"), ("an", "an"), ("An", "An"), ("both", "an bord"), ("x", "bord")]
   expect irish().fill(each(`ar {an} {x}`, `{ar} an {x}`, `{ar} {an} {x}`), values) == "ar an mbord"
   expect irish().fill(`ar {an:unchanging} {x}`, values) == "ar an bord"
   expect irish().fill(`ar {An} {x}`, values) == "ar An bord"
-  expect irish().fill(`ar {both}`, values) == "ar an bord"
+  expect irish().fill(`ar {both}`, values) == "ar an mbord"
 }
 
 test "an empty value doesn't divide a name or a trigger" {

@@ -162,3 +162,26 @@ test "a gender that the spelling leaves open is the name's, or else the default"
   grammar.vocabulary.push(Entry { word: "An Daingean", gender: :masculine })
   expect fit(Language(grammar), `ó {x}`, "An Daingean") == "ón Daingean"
 }
+
+test "a name's article ends a longer trigger" {
+  values = [("x", "An Ghearmáin"), ("ar", "ar")]
+  message = each(`ar {x}`, `[ar] {x}`, `{ar} {x}`)
+  expect irish().fill(message, values) == "ar an nGearmáin"
+  expect irish().fill(`leis {x}, AR {x}`, values) == "leis an nGearmáin, AR an nGearmáin"
+  expect fit(irish(), `ar {x}`, "Na Forbacha") == "ar na Forbacha"
+}
+
+test "the longest such trigger wins, if its words would be read together" {
+  var grammar = samples.irish()
+  grammar.triggers.push(Trigger { word: "thall ar an" })
+  language = Language(grammar)
+  expect fit(language, "thall\n[ar] \{x}", "An Ghearmáin") == "thall\nar an Gearmáin"
+  before = each("thall\n\n", "thall, ")
+  expect fit(language, before + `ar {x}`, "An Ghearmáin") == before + "ar an nGearmáin"
+}
+
+test "a longer trigger doesn't start in a value or an ending" {
+  values = [("x", "An Ghearmáin"), ("ar", "ar"), ("Ar", "Ar"), ("leis", "leis"), ("n", "3")]
+  expect irish().fill(`{ar:unchanging} {x}, {Ar} {x}, {leis} {x}, {n}ar {x}`, values)
+    == "ar an Ghearmáin, Ar an Ghearmáin, leis an Ghearmáin, 3ar an Ghearmáin"
+}
