@@ -271,16 +271,21 @@ fn Language.fit(self, take words: List<Word>, ending: Str) -> List<Word> {
 
   claim if succeeds { has_senses_of(@syntax.triggers, result) }
 
-  names = Names {
+  triggers = @syntax.triggers
+  finder = Names {
     tables: @tables,
     vocabulary: @vocabulary,
-    triggers: @syntax.triggers,
+    triggers,
     default_gender: @syntax.default_gender,
   }
 
-  if words.any(word => names.is_name(word)) { words = names.fit(words, ending) }
-  if not contractions.has_pair(@syntax.triggers, words) { return words }
-  contractions.contract(@tables.alphabet, @vocabulary, @syntax.triggers, words, ending)
+  has_name = words.any(word => finder.is_name(word))
+  if has_name { words = finder.fit(words, ending) }
+  if contractions.has_pair(triggers, words) {
+    words = contractions.contract(@tables.alphabet, @vocabulary, triggers, words, ending)
+  }
+
+  if has_name { names.drop_doubled_articles(triggers, words) } else { words }
 }
 
 fn Language.spell(self, parts: [Part]) -> Text {

@@ -1,6 +1,7 @@
 // Fits a value or an entry that starts with the article to the words around it.
 
 import unicode
+import ./errors { Error }
 import ./forms
 import ./grammar { Entry, Gender }
 import ./letters
@@ -231,4 +232,36 @@ fn agreeing_entry(name: Str, own: Entry?, listed: [Reading]) -> Entry? {
     listed.all(each => each.entry.gender == first.gender and each.entry.number == first.number)
   if not is_clear or first.gender is none { return own }
   Entry { ..(own else Entry { word: name }), gender: first.gender, number: first.number }
+}
+
+// Drops a name's article after a trigger that already has it. This comes after contracting, which
+// can make such a trigger.
+pub fn drop_doubled_articles(triggers: Triggers, take words: List<Word>) -> List<Word> {
+  proved require has_senses_of(triggers, words)
+
+  claim if succeeds { has_senses_of(triggers, result) }
+
+  var kept = List<Word>()
+  for word in take words {
+    if word.role is :article
+        and edit kept.last() is some(before)
+        and is_doubled(triggers, before, word) {
+      before.given = before.as_given() + word.gap + word.as_given()
+    } else {
+      kept.push(word)
+    }
+  }
+
+  kept
+}
+
+// Fails if the word before has some other article.
+fn is_doubled(triggers: Triggers, before: Word, article: Word) -> Bool {
+  proved require triggers.has(before.senses)
+
+  held = before.senses.flat_map(id => triggers.articles_in(id))
+  if held.is_empty() { return false }
+  if before.senses.size > 1 { fail Error.needs_sense(before.text) }
+  if not article.senses.any(id => held.has(id)) { fail Error.other_article(before.text) }
+  true
 }

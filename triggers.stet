@@ -32,7 +32,7 @@ pub type Triggers {
   pub readonly most_words: Size,  // In any one spelling.
 }
   claim @by_spelling.all(id => id < @senses.size)
-  claim every _, id in @contractions { id < @senses.size }
+  claim every pair, id in @contractions { pair.1 < @senses.size and id < @senses.size }
 
 pub spec fn Triggers.has(self, ids: [Size]) -> Bool {
   every id in ids { id < @senses.size }
@@ -305,6 +305,29 @@ pub fn Triggers.without_sense(self, ids: [Size]) -> List<Size> {
 
   unnamed = ids.filter(id => @sense(id).name is none)
   if unnamed.is_empty() { ids } else { unnamed }
+}
+
+// Returns each article that this trigger is, ends with or contracts.
+pub fn Triggers.articles_in(self, id: Size) -> List<Size> {
+  proved require @has([id])
+
+  var found = @final_articles(id)
+  for pair, gives in @contractions {
+    if gives == id { found.append(@final_articles(pair.1)) }
+  }
+
+  found
+}
+
+// Returns the trigger itself if it's an article, and otherwise any article that it ends with.
+fn Triggers.final_articles(self, id: Size) -> List<Size> {
+  proved require @has([id])
+
+  sense = @sense(id)
+  if sense.is_article { return [id] }
+  letters.word_starts(sense.word)
+    .filter(start => start > 0)
+    .flat_map(start => @find_article(sense.word[start..]))
 }
 
 pub fn Triggers.contraction(self, first: Size, second: Size) -> Size? {

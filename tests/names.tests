@@ -185,3 +185,46 @@ test "a longer trigger doesn't start in a value or an ending" {
   expect irish().fill(`{ar:unchanging} {x}, {Ar} {x}, {leis} {x}, {n}ar {x}`, values)
     == "ar an Ghearmáin, Ar an Ghearmáin, leis an Ghearmáin, 3ar an Ghearmáin"
 }
+
+test "the article isn't doubled" {
+  expect fit(welsh(), `Mynd i'r {x}`, "Y Bala") == "Mynd i'r Bala"
+  expect fit(welsh(), `y {x}`, "Yr Wyddgrug") == "yr Wyddgrug"
+  expect fit(welsh(), `i [y] {x}`, "Y Fenni") == "i'r Fenni"
+  expect fit(irish(), `An {x}`, "An tSeapáin") == "An tSeapáin"
+  expect fit(irish(), each(`ón {x}`, `ó [an] {x}`), "An Fhrainc") == "ón bhFrainc"
+  expect fit(irish(), `ar an {x}`, "An Fhrainc") == "ar an bhFrainc"
+  expect fit(irish(), `sa {x}`, "An tAonach") == "san Aonach"
+  expect fit(irish(), `leis na {x}`, "Na hOileáin") == "leis na hOileáin"
+}
+
+test "a name is refused after a different article" {
+  expect fit(irish(), `sa {x}`, "Na Forbacha") fails Error.other_article("sa")
+  expect fit(
+    irish(),
+    each(`an {x}`, `ar an {x}`, `ó [an] {x}`),
+    "Na Forbacha",
+  ) fails Error.other_article(_)
+  expect fit(
+    irish(),
+    each(`na {x}`, `sna {x}`, `go dtí na {x}`),
+    "An Fhrainc",
+  ) fails Error.other_article(_)
+}
+
+test "the article isn't doubled after a contraction that brings its own" {
+  var grammar = samples.irish()
+  grammar.contractions.push(Contraction { first: "ar", second: "go", gives: "go dtí an" })
+  expect fit(Language(grammar), `ar [go] {x}`, "An Fhrainc") == "go dtí an Fhrainc"
+}
+
+test "a dropped article is explained with the word before it" {
+  decisions = welsh_with([Entry { word: "Yr Wyddgrug" }]).explain("y Yr Wyddgrug")
+  expect decisions.map(each => each.word) == ["y Yr", "Wyddgrug"]
+  expect decisions.map(each => each.spelling) == ["yr", "Wyddgrug"]
+}
+
+test "only the sense that's an article counts as one" {
+  var grammar = samples.welsh()
+  grammar.triggers.push(Trigger { word: "y", sense: "that" })
+  expect fit(Language(grammar), `y:that {x}, y {x}`, "Y Bala") == "y'r Bala, y Bala"
+}
