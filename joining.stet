@@ -243,7 +243,13 @@ fn Reader.find_listed(self, parts: [Part], text: Str, ends: [Size], values: [Spa
     // A trigger has to end before the next value starts.
     room = (letters.first_ending_after(values, next.start)?.start else text.size) - next.start
     rest = text[next.start..paragraph_end]
-    word = @read_word(rest, next.end - next.start, room, parts[place].origin())
+    var word = @read_word(rest, next.end - next.start, room, parts[place].origin())
+    if @hidden_name_start(word, rest) is some(start)
+        and parts.get(ends.partition_point(end => end <= next.start + start)) is some(holder)
+        and holder.origin() is :dictionary_form {
+      word = @read_word(rest, next.end - next.start, start, parts[place].origin())
+    }
+
     at = next.start + word.text.size
     can_act = not word.senses.is_empty() and word.text.size <= room
 

@@ -378,6 +378,10 @@ fn Reader.add_word(edit self, text: Str, first_size: Size, origin: Origin) -> Si
   }
 
   var word = @read_word(text, first_size, text.size, origin)
+  if origin is :dictionary_form and @hidden_name_start(word, text) is some(start) {
+    word = @read_word(text, first_size, start, origin)
+  }
+
   if not @words.is_empty() and is_ending(@gap, text) {
     word = Word { ..word, senses: [], is_particle: false }
   }
@@ -418,6 +422,22 @@ fn Reader.read_word(self, text: Str, first_size: Size, room: Int, origin: Origin
   }
 
   word
+}
+
+// The text starts with the word. If that's a trigger that has taken a listed name's article, as
+// "ar an" has in "ar An Ghearmáin", returns where the name starts.
+fn Reader.hidden_name_start(self, word: Word, text: Str) -> Size? {
+  require text.starts_with(word.text)
+
+  if word.senses.is_empty() or letters.is_one_word(word.text) { return none }
+  for start in letters.word_starts(word.text) {
+    size = word.text.size - start
+    if start == 0 or @triggers.article_size(word.text[start..]) != size { continue }
+    found = @find_entry(text[start..]) else continue
+    if found.size > size and letters.starts_with_space(text[word.text.size..]) { return start }
+  }
+
+  none
 }
 
 // Returns the name of the sense that the text after a trigger gives it, as in ei:her.

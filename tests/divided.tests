@@ -71,8 +71,8 @@ test "any entry that's divided comes out as if it stood whole where it starts" (
     var pieces = divide(edit rng, entry.word, [:written, :bracketed, :value])
     pieces[0].1 = Placing.all[rng.below(Placing.all.size)]
 
-    // The trigger before it could take a bracket's first word for its own, as in "ar [An]".
-    if before == "ar " and entry.word == "An Daingean" { continue }
+    // The trigger before it could take the message's own article, as in "ar An {x}".
+    if before == "ar " and entry.word == "An Daingean" and pieces[0].1 == :written { continue }
     expect fill_pieces(language, before, pieces, after)
       == fill_pieces(language, before, [(entry.word, pieces[0].1)], after)
   }

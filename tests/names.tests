@@ -228,3 +228,16 @@ test "only the sense that's an article counts as one" {
   grammar.triggers.push(Trigger { word: "y", sense: "that" })
   expect fit(Language(grammar), `y:that {x}, y {x}`, "Y Bala") == "y'r Bala, y Bala"
 }
+
+test "a longer trigger doesn't hide a listed name by taking its article" {
+  language =
+    irish_with([Entry { word: "An Ghearmáin", gender: :feminine }, Entry { word: "An Cabhán" }])
+  expect language.phrase("ar An Ghearmáin mór, leis An Ghearmáin")
+    == "ar an nGearmáin mhór, leis an nGearmáin"
+  message = each(`ar [An Ghearmáin]`, `[ar An] {x}`, `ar [An] {x}`, `[ar] [An] Ghearmáin`)
+  expect fit(language, message, "Ghearmáin") == "ar an nGearmáin"
+
+  // A message's own article is no part of the value after it.
+  expect fit(language, `ar an {x}`, "Cabhán") == "ar an gCabhán"
+  expect fit(language, `[ar] an {x}`, "Cabhán") == "ar an gCabhán"
+}
