@@ -53,6 +53,15 @@ fn main() {
     welsh.phrase("i PDF at mam@gov.wales\n\nI CAERNARFON\n\n".repeat(count)),
     "i PDF at mam@gov.wales\n\nI GAERNARFON\n\n".repeat(count),
   )
+  irish = Language(samples.irish())
+  check("many contractions", irish.phrase("i an bord ".repeat(count)), "sa bhord ".repeat(count))
+  check(
+    "many names with the article",
+    irish.fill(`ó {x} ar {x} sa {x} `.repeat(count), [("x", "An Fhrainc")]),
+    "ón bhFrainc ar an bhFrainc sa Fhrainc ".repeat(count),
+  )
+  tail = " an bord".repeat(count)
+  check("a long name", irish.fill(`ó {x}`, [("x", "An Fhrainc" + tail)]), "ón bhFrainc" + tail)
   for filler in ["_a", ".a", "@a"] {
     address = "cath" + filler.repeat(count) + "@a"
     check("an address of {filler}", welsh.phrase("i " + address), "i " + address)

@@ -175,3 +175,27 @@ test "longer Irish phrases and messages agree with the model" (seed: u64) {
     expect message_agrees(language, words)
   }
 }
+
+// A noun with the article, as it stands alone.
+fn with_the(noun: Token) -> Text {
+  form = changed(:the, noun, noun.role == :feminine)
+  "An " + if form.is_empty() { noun.word } else { form }
+}
+
+test "a name that starts with the article agrees with the model of its two words" (seed: u64) {
+  language = irish()
+  var rng = random.new(seed)
+  for noun in Token.all.filter(each => each.role is :masculine | :feminine and each != :post) {
+    var tokens = List.filled_by(1 + rng.below(3), _ => Token.all[rng.below(Token.all.size)])
+    var placings = tokens.map(_ => if rng.below(2) == 0 { Placing.written } else { :bracketed })
+    name = with_the(noun)
+    typed: List<Str> = tokens.map(each => each.typed()) + [name[..], "mór"]
+    actual = fill_words(language, typed, placings + [Placing.value, :bracketed])
+    if tokens.last() is not some(:the | :on_the | :in_the | :off_the | :to_the) {
+      tokens.push(:the)
+      placings.push(:bracketed)
+    }
+
+    expect actual == model(tokens + [noun, :big], placings + [Placing.value, :bracketed])
+  }
+}

@@ -1,6 +1,8 @@
 import mutations { Contraction, Entry, Error, Gender, Language, Rule, Trigger }
+import random
+import unicode
 import ../samples
-import ./helpers { irish, welsh, welsh_with }
+import ./helpers { filled, irish, typed_triggers, welsh, welsh_with }
 
 fn irish_with(entries: [Entry]) -> Language {
   var grammar = samples.irish()
@@ -240,4 +242,58 @@ test "a longer trigger doesn't hide a listed name by taking its article" {
   // A message's own article is no part of the value after it.
   expect fit(language, `ar an {x}`, "Cabhán") == "ar an gCabhán"
   expect fit(language, `[ar] an {x}`, "Cabhán") == "ar an gCabhán"
+}
+
+test "any unlisted name comes out as its article and dictionary form would if they were listed" {
+  gender = each(Gender.all)
+  article = each("an", "na")
+  starts = "A B C D É F Fl G I L M N Ó P R S Sr Sp T Ú b f o s".words()
+  nouns = starts.map(start => Entry { word: start + "anna Mór", gender })
+  knows = irish_with(nouns)
+  language = irish()
+  for noun in nouns {
+    name = knows.phrase("{article} {noun.word}")
+    for trigger in ["i", "de", "do", "ó", "faoi", "le", "go", "ar", "leis", "mo", "cat"] {
+      expect fit(language, trigger + ` {x}`, name)
+        == knows.phrase("{trigger} {article} {noun.word}")
+    }
+  }
+}
+
+test "past its article and the start of the next word, any name comes out letter for letter" (
+  seed: u64,
+  is_welsh: Bool,
+  rest: Text,
+) {
+  grammar = if is_welsh { samples.welsh() } else { samples.irish() }
+  language = Language(grammar)
+  var rng = random.new(seed)
+  articles = if is_welsh { ["Y ", "Yr  ", "y\n"] } else { ["An ", "Na  ", "an\n"] }
+  starts = ["Fhr", "tS", "Ca", "hO", "tA", "Ar", "Gw", "BB", "Lla", "Bhr", "E\u{301}"]
+  for trigger in typed_triggers(grammar) {
+    ending = "ín ar an Bord" + rest
+    name = articles[rng.below(3)] + starts[rng.below(starts.size)] + ending
+    text = language.fill(trigger + ` {x}`, [("x", name)]) catch :other_article(_) { continue }
+    expect text.ends_with(ending)
+    expect text.char_list().count(unicode.is_upper) >= name[1..].char_list().count(unicode.is_upper)
+  }
+}
+
+test "an explanation accounts for each word of any phrase" (seed: u64, is_welsh: Bool) {
+  var grammar = if is_welsh { samples.welsh() } else { samples.irish() }
+  names: List<Text> = ["Y Fenni", "Yr Wyddgrug", "An Fhrainc", "An tAonach", "Na Forbacha"]
+  grammar.vocabulary.extend(names.map(word => Entry { word, gender: :feminine }))
+  language = Language(grammar)
+  var rng = random.new(seed)
+  words = grammar.contractions.flat_map(each => [each.first, each.second, each.gives])
+    + names
+    + names
+    + ["ar", "y"]
+  for _ in 0..20 {
+    typed = List.filled_by(5, _ => words[rng.below(words.size)])
+    decisions = language.explain(typed.join(" ")) catch :other_article(_) { continue }
+    expect decisions.map(each => each.word).join(" ")
+      == typed.map(each => each.cut(':').0).join(" ")
+    expect decisions.all(each => not each.spelling.is_empty())
+  }
 }
