@@ -244,7 +244,7 @@ fn Reader.find_listed(self, parts: [Part], text: Str, ends: [Size], values: [Spa
     room = (letters.first_ending_after(values, next.start)?.start else text.size) - next.start
     rest = text[next.start..paragraph_end]
     var word = @read_word(rest, next.end - next.start, room, parts[place].origin())
-    if @hidden_name_start(word, rest) is some(start)
+    if @hidden_name_start(word, rest, next.end - next.start) is some(start)
         and parts.get(ends.partition_point(end => end <= next.start + start)) is some(holder)
         and holder.origin() is :dictionary_form {
       word = @read_word(rest, next.end - next.start, start, parts[place].origin())

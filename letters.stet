@@ -34,6 +34,9 @@ pub fn has_line_break(text: Str) -> Bool { text.char_list().any(is_line_break) }
 pub fn paragraph_size(text: Str) -> Size {
   claim text.is_boundary(result)
 
+  // Most texts are one plain line, such as the space between two words.
+  if text.bytes.all(byte => ' ' <= byte < 0x80) { return text.size }
+
   var at = 0, is_line_blank = false
   while at < text.size {
     decreases text.size - at

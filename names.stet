@@ -27,7 +27,8 @@ fn Names.split_name(self, word: Word) -> Split? {
   from word
 
   if word.origin is not :dictionary_form or not word.senses.is_empty() { return none }
-  if word.is_unchanging() or letters.is_one_word(word.text) { return none }
+  if word.is_unchanging() or not may_have_space(word.text) { return none }
+  split = try @split(word.text)
 
   // With a capital, a listed name that's spelled like the article isn't one.
   if word.entry is some(entry)
@@ -36,8 +37,11 @@ fn Names.split_name(self, word: Word) -> Split? {
     return none
   }
 
-  @split(word.text)
+  split
 }
+
+// This spares most words a search among the articles.
+fn may_have_space(text: Str) -> Bool { text.bytes.any(byte => byte <= ' ' or byte >= 0x80) }
 
 fn Names.split(self, text: Str) -> Split? {
   from text
@@ -182,11 +186,12 @@ fn Names.past_article(self, name: Word, split: Split) -> Word {
 fn Names.readings(self, split: Split, own: Entry?) -> (List<Reading>, Bool) {
   proved require @triggers.suits(@tables) and @triggers.has(split.senses)
 
+  own_resists = own?.resists else []
   var listed = List<Reading>(), unlisted = List<Reading>()
   for candidate in forms.undo_by_tables(@tables, @vocabulary, split.rest) {
     form = candidate.word
     found = @vocabulary.find(form)?.entry
-    resists = (found?.resists else []) + (own?.resists else [])
+    resists = (found?.resists else []) + own_resists
     for gender in Gender.all {
       unlisted.push(Reading {
         form,

@@ -378,7 +378,7 @@ fn Reader.add_word(edit self, text: Str, first_size: Size, origin: Origin) -> Si
   }
 
   var word = @read_word(text, first_size, text.size, origin)
-  if origin is :dictionary_form and @hidden_name_start(word, text) is some(start) {
+  if origin is :dictionary_form and @hidden_name_start(word, text, first_size) is some(start) {
     word = @read_word(text, first_size, start, origin)
   }
 
@@ -426,15 +426,22 @@ fn Reader.read_word(self, text: Str, first_size: Size, room: Int, origin: Origin
 
 // The text starts with the word. If that's a trigger that has taken a listed name's article, as
 // "ar an" has in "ar An Ghearmáin", returns where the name starts.
-fn Reader.hidden_name_start(self, word: Word, text: Str) -> Size? {
-  require text.starts_with(word.text)
+fn Reader.hidden_name_start(self, word: Word, text: Str, first_size: Size) -> Size? {
+  require text.is_boundary(word.text.size), text.is_boundary(first_size)
 
-  if word.senses.is_empty() or letters.is_one_word(word.text) { return none }
-  for start in letters.word_starts(word.text) {
-    size = word.text.size - start
-    if start == 0 or @triggers.article_size(word.text[start..]) != size { continue }
-    found = @find_entry(text[start..]) else continue
-    if found.size > size and letters.starts_with_space(text[word.text.size..]) { return start }
+  if word.senses.is_empty() { return none }
+  var end = first_size
+  while end < word.text.size and letters.next_word(text, end) is some(inner) {
+    decreases word.text.size - end
+
+    end = inner.end
+    size = word.text.size - inner.start
+    found = @find_entry(text[inner.start..]) else continue
+    if found.size > size
+        and @triggers.article_size(text[inner.start..]) == size
+        and letters.starts_with_space(text[word.text.size..]) {
+      return inner.start
+    }
   }
 
   none
