@@ -3,10 +3,45 @@
 import ./alphabet { Alphabet }
 import ./errors { Error }
 import ./letters { Casing }
-import ./reading { Word, has_senses_of, is_beside, is_linked }
+import ./reading { Word, given_text, has_senses_of, is_beside, is_linked, keeps_words }
 import ./triggers { Triggers }
 import ./verbatim
 import ./vocabulary { Vocabulary }
+
+// Whether each word is one of the given ones, or is the contraction that's listed for two of them.
+pub spec fn is_contracting_of(
+  alphabet: Alphabet,
+  triggers: Triggers,
+  contracted: [Word],
+  words: [Word],
+  ending: Str,
+) -> Bool {
+  every word in contracted {
+    words.has(word) or any at in 0..words.size - 1 {
+      is_contraction(triggers, word, words, at)
+        and not verbatim.is_found(alphabet, words, ending, at)
+        and not verbatim.is_found(alphabet, words, ending, at + 1)
+    }
+  }
+}
+
+spec fn is_contraction(triggers: Triggers, word: Word, words: [Word], at: Int) -> Bool {
+  if not 0 <= at < words.size - 1 { return false }
+  (first, second) = (words[at], words[at + 1])
+  first.senses is [one]
+    and second.senses is [other]
+    and word.senses is [id]
+    and triggers.contraction(one, other) == id
+    and triggers.can_spell(id, word.text)
+    and word.as_given().bytes == first.as_given().bytes + second.gap.bytes + second.as_given().bytes
+    and word.origin == first.origin
+    and word.role is :contraction
+    and (first.origin is :dictionary_form or second.origin is :dictionary_form)
+    and not first.has_fixed_text()
+    and not second.has_fixed_text()
+    and is_beside(words, at + 1)
+    and is_linked(words, at + 2)
+}
 
 // Where pairs overlap the earlier wins. `ending` is the text after the last word.
 pub fn contract(
@@ -18,13 +53,20 @@ pub fn contract(
 ) -> List<Word> {
   proved require has_senses_of(triggers, words)
 
-  claim if succeeds { has_senses_of(triggers, result) }
+  claim if succeeds {
+    has_senses_of(triggers, result) and keeps_words(result, words)
+  }
+
+  claim if succeeds { is_contracting_of(alphabet, triggers, result, words, ending) }
 
   is_verbatim = verbatim.find(alphabet, words, ending)
   is_in_sign = verbatim.find_signs(words, ending)
   var contracted = List<Word>(), at = 0
   while at < words.size {
     decreases words.size - at
+    invariant 0 <= at <= words.size and has_senses_of(triggers, contracted)
+    invariant keeps_words(contracted, words[..at])
+    invariant is_contracting_of(alphabet, triggers, contracted, words, ending)
 
     if may_contract(triggers, words, at)
         and not is_verbatim[at]
@@ -42,6 +84,10 @@ pub fn contract(
 }
 
 pub fn has_pair(triggers: Triggers, words: [Word]) -> Bool {
+  claim if result {
+    any word in words { word.origin is :dictionary_form }
+  }
+
   for at in 0..words.size {
     if may_contract(triggers, words, at) { return true }
   }

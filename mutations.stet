@@ -6,8 +6,8 @@ must only panic explicitly
 must terminate
 
 import json
-import ./contractions
 import ./errors
+import ./fitting
 import ./forms { Forms }
 import ./grammar
 import ./letters
@@ -166,18 +166,25 @@ pub fn Language.phrase(self, text: Str) -> Text fails Error {
 pub fn Language.explain(self, text: Str) -> List<Decision> fails Error {
   claim if succeeds {
     words_read = @read_words([:dictionary_forms(text)])
-    @syntax.allows(@tables, @fit(words_read.words, words_read.gap), result)
+    words = @fit(words_read.words, words_read.gap)
+    fitting.is_fitting_of(@names(), words, words_read.words, words_read.gap)
+      and @syntax.allows(@tables, words, result)
   }
 
   // A name that the vocabulary marks unchanging keeps its spelling.
   claim if succeeds {
-    every decision in result {
-      if letters.is_capitalized(decision.word)
-          and @vocabulary.get(decision.word) returns some(entry)
+    words_read = @read_words([:dictionary_forms(text)])
+    words = @fit(words_read.words, words_read.gap)
+    every word in words_read.words {
+      if letters.is_capitalized(word.text)
+          and @vocabulary.get(word.text) returns some(entry)
           and entry.is_unchanging {
-        decision.spelling == decision.word
+        word.is_unchanging()
       }
     }
+      and every at, word in words {
+        if word.is_unchanging() { result[at].spelling == word.text }
+      }
   }
 
   reader = @read_words([:dictionary_forms(text)])
@@ -212,17 +219,42 @@ pub fn Language.fill(self, message: Str, values: [(Str, Str)]) -> Text fails Err
     result == message
   }
 
-  @spell_message(template.fill_slots(message, values))
+  filled = template.fill_slots(message, values)
+  text = @spell_message(filled)
+  prove @is_spelling_of(@join(@bracket_triggers(filled)), text)
+  text
 }
 
 // Whether the text is the parts' words and gaps, in order, each changed only as the syntax allows.
 spec fn Language.is_spelling_of(self, parts: [Part], text: Str) -> Bool {
+  opaque
+
   @read_words(parts) returns reader
     and reader.has_read(parts)
-    and @fit(reader.words, reader.gap) returns words
-    and any decisions: List<Decision> {
-      @syntax.allows(@tables, words, decisions) and text == phrases.joined(decisions) + reader.gap
-    }
+    and @spells(reader.words, reader.gap, text)
+}
+
+spec fn Language.spells(self, words: [Word], ending: Str, text: Str) -> Bool {
+  opaque
+
+  any fitted: List<Word> {
+    any decisions: List<Decision> { @spells_by(words, ending, fitted, decisions, text) }
+  }
+}
+
+spec fn Language.spells_by(
+  self,
+  words: [Word],
+  ending: Str,
+  fitted: [Word],
+  decisions: [Decision],
+  text: Str,
+) -> Bool {
+  opaque
+
+  fitting.is_fitting_of(@names(), fitted, words, ending)
+    and @syntax.allows(@tables, fitted, decisions)
+    and text == phrases.joined(decisions) + ending
 }
 
 fn Language.spell_message(self, filled: [Part]) -> Text {
@@ -243,6 +275,8 @@ fn Language.spell_message(self, filled: [Part]) -> Text {
   parts = @join(given)
   text = @spell(parts)
 
+  prove @is_spelling_of(parts, text)
+  prove parts == @join(given)
   proof reading.marked_values_are_kept(parts, given, text)
   text
 }
@@ -262,30 +296,30 @@ fn Language.join(self, parts: [Part]) -> List<Part> {
 fn Language.read_words(self, parts: [Part]) -> Reader {
   from self
 
+  claim if succeeds {
+    result.has_read(parts)
+      and identical(result.vocabulary, @vocabulary)
+      and identical(result.triggers, @syntax.triggers)
+  }
+
   Reader(@tables, @vocabulary, @forms, @syntax.triggers, parts)
 }
 
-// Most texts have nothing to fit, and aren't copied.
+fn Language.names(self) -> Names {
+  from self
+
+  Names {
+    tables: @tables,
+    vocabulary: @vocabulary,
+    triggers: @syntax.triggers,
+    default_gender: @syntax.default_gender,
+  }
+}
+
 fn Language.fit(self, take words: List<Word>, ending: Str) -> List<Word> {
   proved require has_senses_of(@syntax.triggers, words)
 
-  claim if succeeds { has_senses_of(@syntax.triggers, result) }
-
-  triggers = @syntax.triggers
-  finder = Names {
-    tables: @tables,
-    vocabulary: @vocabulary,
-    triggers,
-    default_gender: @syntax.default_gender,
-  }
-
-  has_name = words.any(word => finder.is_name(word))
-  if has_name { words = finder.fit(words, ending) }
-  if contractions.has_pair(triggers, words) {
-    words = contractions.contract(@tables.alphabet, @vocabulary, triggers, words, ending)
-  }
-
-  if has_name { names.drop_doubled_articles(triggers, words) } else { words }
+  fitting.fit(@names(), words, ending)
 }
 
 fn Language.spell(self, parts: [Part]) -> Text {
@@ -303,22 +337,49 @@ fn Language.spell(self, parts: [Part]) -> Text {
 
   reader = @read_words(parts)
   spec before = reader
-  words = @fit(reader.words, reader.gap)
-  decisions = @syntax.decide(@tables, words, reader.gap)
+  proof reading.words_are_as_read(before, parts)
   proof reading.plain_text_is_kept(before, parts)
-  proof phrases.written_words_are_kept(@syntax, @tables, words, decisions)
-  text = phrases.join(decisions) + reader.gap
-  prove every at, _ in words { text.contains(decisions[at].spelling) }
-  prove every at, word in words {
+  text = @spell_words(reader.words, reader.gap)
+  prove @spells(before.words, before.gap, text)
+  prove @read_words(parts) returns again and again.words == before.words and again.gap == before.gap
+  prove @read_words(parts) returns again and again.has_read(parts)
+  prove @read_words(parts) returns again and @spells(again.words, again.gap, text)
+  proof reading.marked_words_are_kept(before, parts, text)
+  text
+}
+
+fn Language.spell_words(self, take words: List<Word>, ending: Str) -> Text {
+  proved require has_senses_of(@syntax.triggers, words)
+    and every word in words { word.role is :as_read }
+
+  claim if succeeds {
+    @spells(old words, ending, result) and reading.has_fixed_texts(result, old words)
+  }
+
+  claim if succeeds {
+    result == phrases.joined(@syntax.decide(@tables, @fit(old words, ending), ending)) + ending
+  }
+
+  claim if succeeds and every word in old words { word.is_written_as_read() } {
+    result == (old words).flat_map(word => word.with_gap()) + ending.bytes
+  }
+
+  fitted = @fit(words, ending)
+  decisions = @syntax.decide(@tables, fitted, ending)
+  proof phrases.written_words_are_kept(@syntax, @tables, fitted, decisions)
+  text = phrases.join(decisions) + ending
+  prove @spells_by(old words, ending, fitted, decisions, text)
+  prove every at, _ in fitted { text.contains(decisions[at].spelling) }
+  prove every at, word in fitted {
     if word.text.ends_with(word.kept) { text.contains(word.kept) }
   } by {
     letters.contains_inner(text, decisions[at].spelling, word.kept)
   }
 
-  prove every word in before.words {
+  prove every word in fitted {
     if word.is_unchanging() { text.contains(word.text) }
   }
 
-  proof reading.marked_words_are_kept(before, parts, text)
+  proof reading.fixed_text_is_kept(fitted, old words, text)
   text
 }

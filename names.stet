@@ -5,7 +5,7 @@ import ./errors { Error }
 import ./forms
 import ./grammar { Entry, Gender }
 import ./letters
-import ./reading { Name, Word, has_senses_of, is_beside }
+import ./reading { Name, Word, given_text, has_senses_of, is_beside, keeps_words }
 import ./tables { Tables }
 import ./triggers { Reading, Triggers }
 import ./verbatim
@@ -26,7 +26,13 @@ pub fn Names.is_name(self, word: Word) -> Bool { @split_name(word) is not none }
 fn Names.split_name(self, word: Word) -> Split? {
   from word
 
+  claim if result is some(split) {
+    split.article.bytes + split.space.bytes + split.rest.bytes == word.text
+      and @triggers.has(split.senses)
+  }
+
   if word.origin is not :dictionary_form or not word.senses.is_empty() { return none }
+  if word.role is not :as_read or word.given is not none { return none }
   if word.is_unchanging() or not may_have_space(word.text) { return none }
   split = try @split(word.text)
 
@@ -54,28 +60,106 @@ fn Names.split(self, text: Str) -> Split? {
   Split { article: text[..size], space, rest, senses }
 }
 
+// Whether each word is one of the given ones, or is made from a name among them.
+pub spec fn Names.is_dividing_of(self, divided: [Word], words: [Word], ending: Str) -> Bool {
+  every word in divided {
+    words.has(word) or any at in 0..words.size { @is_made_from(word, words, ending, at) }
+  }
+}
+
+spec fn Names.is_made_from(self, word: Word, words: [Word], ending: Str, at: Int) -> Bool {
+  opaque
+
+  name = words.get(at) else return false
+  split = @split_name(name) else return false
+  is_as_given(word, name)
+    or (is_beside(words, at)
+      and not verbatim.is_found(@tables.alphabet, words, ending, at)
+      and (@is_article_of(word, split) or @is_rest_of(word, split)))
+}
+
+// The name keeps its text, and takes no mutation.
+spec fn is_as_given(word: Word, name: Word) -> Bool {
+  word.text == name.text
+    and word.is_particle
+    and word.senses.is_empty()
+    and word.role is :as_read
+    and word.given == name.given
+}
+
+// The word is the article, perhaps at the end of a longer trigger, and only that has lost capitals.
+spec fn Names.is_article_of(self, word: Word, split: Split) -> Bool {
+  lower = unicode.lower_simple(split.article)
+  if word.role is :article {
+    return word.given == split.article
+      and word.senses == split.senses
+      and (word.text == split.article or word.text == lower)
+  }
+
+  @ends_longer_trigger(word, split.article, split.article)
+    or @ends_longer_trigger(word, split.article, lower)
+}
+
+spec fn Names.ends_longer_trigger(self, word: Word, given: Str, article: Str) -> Bool {
+  word.role is :as_read
+    and (every id in word.senses { @triggers.find(word.text).has(id) })
+    and word.as_given().ends_with(given)
+    and word.text.bytes
+      == word.as_given().bytes[..word.as_given().size - given.size] + article.bytes
+}
+
+// Each reading of the rest is either its own spelling, or one that the article would give that.
+spec fn Names.is_rest_of(self, word: Word, split: Split) -> Bool {
+  word.text == split.rest
+    and word.given is none
+    and word.senses.is_empty()
+    and word.role is :past_article(name)
+    and name.article == split.senses
+    and every each in name.readings { @is_reading_of(each, split) }
+}
+
+spec fn Names.is_reading_of(self, each: Reading, split: Split) -> Bool {
+  each.form == split.rest
+    or (@triggers.suits(@tables) and @triggers.has(split.senses) and @gives(each, split))
+}
+
 // Divides each name that follows a word into its article and the rest, so that the article acts as
 // a trigger. `ending` is the text after the last word.
-pub fn Names.fit(self, words: [Word], ending: Str) -> List<Word> {
+pub fn Names.divide(self, words: [Word], ending: Str) -> List<Word> {
   proved require @triggers.suits(@tables) and has_senses_of(@triggers, words)
 
-  claim has_senses_of(@triggers, result)
+  claim has_senses_of(@triggers, result) and keeps_words(result, words)
+  claim @is_dividing_of(result, words, ending)
 
   is_verbatim = verbatim.find(@tables.alphabet, words, ending)
   is_in_sign = verbatim.find_signs(words, ending)
   var fitted = List<Word>()
   for at, word in words {
+    invariant has_senses_of(@triggers, fitted) and keeps_words(fitted, words[..at])
+    invariant @is_dividing_of(fitted, words, ending)
+
+    prove given_text(words[..at + 1])
+      == given_text(words[..at]) + word.gap.bytes + word.as_given().bytes
     split = @split_name(word) else {
       fitted.push(word)
       continue
     }
 
+    spec earlier = fitted
     rest = @past_article(word, split)
     if is_beside(words, at) and not is_verbatim[at] and split.rest.ends_with(word.kept) {
       @add_article(edit fitted, @article(word, split, is_in_sign[at]))
+      prove every each in fitted { earlier.has(each) or @is_article_of(each, split) }
+      prove every each in fitted { earlier.has(each) or @is_made_from(each, words, ending, at) }
+      prove @is_made_from(rest, words, ending, at)
+      prove rest.keeps(word)
       fitted.push(rest)
+      prove given_text(fitted) == given_text(words[..at + 1])
     } else {
-      fitted.push(Word { ..word, entry: rest.entry, is_particle: true })
+      as_given = Word { ..word, entry: rest.entry, is_particle: true }
+      prove @is_made_from(as_given, words, ending, at)
+      prove as_given.keeps(word)
+      fitted.push(as_given)
     }
   }
 
@@ -102,19 +186,51 @@ fn Names.article(self, name: Word, split: Split, is_in_sign: Bool) -> Word {
 // The article may end a longer trigger, as in "ar an", which then replaces the words that it
 // covers.
 fn Names.add_article(self, edit fitted: List<Word>, take article: Word) {
+  proved require has_senses_of(@triggers, fitted) and @triggers.has(article.senses)
+
+  claim has_senses_of(@triggers, fitted)
+  claim given_text(fitted)
+    == given_text(old fitted) + (old article).gap.bytes + (old article).as_given().bytes
+  claim every word in old fitted { may_join_trigger(word) or fitted.has(word) }
+  claim every word in fitted {
+    (old fitted).has(word)
+      or word == old article
+      or @ends_longer_trigger(word, (old article).as_given(), (old article).text)
+  }
+
   start = @longer_trigger_start(fitted, article) else {
     fitted.push(article)
     return
   }
 
-  first = fitted[start]
-  var before = copy first.text
-  for word in fitted[start + 1..] { before.add(word.gap + word.text) }
+  prove given_text(fitted) == given_text(fitted[..start]) + given_text(fitted[start..])
+  longer = @longer_trigger(fitted[start..], article)
+  fitted.truncate(start)
+  fitted.push(longer)
+}
+
+fn Names.longer_trigger(self, words: [Word], article: Word) -> Word {
+  require words.size > 0
+
+  claim @triggers.has(result.senses)
+    and @ends_longer_trigger(result, article.as_given(), article.text)
+  claim result.gap.bytes + result.as_given().bytes
+    == given_text(words) + article.gap.bytes + article.as_given().bytes
+
+  first = words[0]
+  var before: Text = first.as_given()
+  for at in 1..words.size {
+    invariant first.gap.bytes + before.bytes == given_text(words[..at])
+
+    before.add(words[at].gap)
+    before.add(words[at].as_given())
+  }
+
   before.add(article.gap)
   text = before + article.text
   senses = @triggers.without_sense(@triggers.find(text))
   entry = reading.entry_of_trigger(@vocabulary, @triggers, senses)
-  longer = Word {
+  Word {
     gap: first.gap,
     text,
     origin: if first.origin is :dictionary_form { :dictionary_form } else { :written },
@@ -123,9 +239,6 @@ fn Names.add_article(self, edit fitted: List<Word>, take article: Word) {
     senses,
     given: before + article.as_given(),
   }
-
-  fitted.truncate(start)
-  fitted.push(longer)
 }
 
 // Returns the earliest of the words from which they spell a trigger, once the article is added.
@@ -157,6 +270,8 @@ fn may_join_trigger(word: Word) -> Bool {
 fn Names.past_article(self, name: Word, split: Split) -> Word {
   proved require @triggers.suits(@tables) and @triggers.has(split.senses)
 
+  claim @is_rest_of(result, split) and result.gap == split.space and result.kept == name.kept
+
   // The entry that a value starts with may be just the article's.
   listed_as = @split(name.entry?.word else "")
   own: Entry? = if listed_as is none { none } else { name.entry }
@@ -185,6 +300,8 @@ fn Names.past_article(self, name: Word, split: Split) -> Word {
 // listed words. Those come first, then mutated readings and then unmutated ones.
 fn Names.readings(self, split: Split, own: Entry?) -> (List<Reading>, Bool) {
   proved require @triggers.suits(@tables) and @triggers.has(split.senses)
+
+  claim every each in result.0 { @is_reading_of(each, split) }
 
   own_resists = own?.resists else []
   var listed = List<Reading>(), unlisted = List<Reading>()
@@ -239,19 +356,51 @@ fn agreeing_entry(name: Str, own: Entry?, listed: [Reading]) -> Entry? {
   Entry { ..(own else Entry { word: name }), gender: first.gender, number: first.number }
 }
 
+// Whether each word is one of the given ones, perhaps with a name's article that it already holds.
+pub spec fn is_dropping_of(triggers: Triggers, kept: [Word], words: [Word]) -> Bool {
+  every word in kept {
+    words.has(word) or any before in words {
+      word == Word { ..before, given: word.given } and any article in words {
+        article.role is :article
+          and word.as_given().ends_with(article.as_given())
+          and triggers.has(before.senses)
+          and is_doubled(triggers, before, article) returns true
+      }
+    }
+  }
+}
+
 // Drops a name's article after a trigger that already has it. This comes after contracting, which
 // can make such a trigger.
 pub fn drop_doubled_articles(triggers: Triggers, take words: List<Word>) -> List<Word> {
   proved require has_senses_of(triggers, words)
 
-  claim if succeeds { has_senses_of(triggers, result) }
+  claim if succeeds {
+    has_senses_of(triggers, result) and keeps_words(result, old words)
+  }
+
+  claim if succeeds { is_dropping_of(triggers, result, old words) }
 
   var kept = List<Word>()
-  for word in take words {
+  for at, word in take words {
+    invariant has_senses_of(triggers, kept) and keeps_words(kept, (old words)[..at])
+    invariant is_dropping_of(triggers, kept, old words)
+
+    prove given_text((old words)[..at + 1])
+      == given_text((old words)[..at]) + word.gap.bytes + word.as_given().bytes
+    spec earlier = kept
     if word.role is :article
         and edit kept.last() is some(before)
         and is_doubled(triggers, before, word) {
       before.given = before.as_given() + word.gap + word.as_given()
+      prove kept[..kept.size - 1] == earlier[..kept.size - 1]
+      prove given_text(kept)
+        == given_text(kept[..kept.size - 1]) + given_text(kept[kept.size - 1..])
+      prove given_text(earlier)
+        == given_text(earlier[..kept.size - 1]) + given_text(earlier[kept.size - 1..])
+      prove every place, each in earlier {
+        kept[place] == Word { ..each, given: kept[place].given }
+      }
     } else {
       kept.push(word)
     }

@@ -66,10 +66,10 @@ spec fn Syntax.is_allowed(
   mutation: Text?,
 ) -> Bool {
   if not 0 <= at < words.size { return false }
-  if words[at].role is :past_article(name) {
-    return (spelling == words[at].text and mutation is none)
-      or (is_article_replaced(words, at, name)
-        and any each in name.readings { is_form_of(tables, each, spelling, mutation) })
+  if words[at].role is :past_article(name)
+      and is_article_replaced(words, at, name)
+      and any each in name.readings { is_form_of(tables, each, spelling, mutation) } {
+    return true
   }
 
   any base: Text {
@@ -88,9 +88,13 @@ spec fn is_form_of(tables: Tables, each: Reading, spelling: Str, mutation: Text?
     and spelling == tables.apply(each.form, name)
 }
 
-// Whether another trigger stands before the rest of the name, in its article's place.
+// Whether the rest of the name may change, since another trigger stands in its article's place.
 fn is_article_replaced(words: [Word], at: Int, name: Name) -> Bool {
-  is_linked(words, at) and words[at - 1].senses is [id] and not name.article.has(id)
+  is_linked(words, at)
+    and words[at].origin is :dictionary_form
+    and not words[at].is_unchanging()
+    and words[at - 1].senses is [id]
+    and not name.article.has(id)
 }
 
 // A message's own trigger is only respelled to suit a value or a bracketed word, unless it has
@@ -275,8 +279,21 @@ fn Syntax.decide_word(self, tables: Tables, words: [Word], place: Place, base: S
     @is_allowed(tables, words, place.at, result.spelling, result.mutation)
   }
 
+  claim if succeeds {
+    result.spelling == base
+      or (not place.is_spared
+        and (result.spelling == words[place.at].text
+          or result.spelling.ends_with(words[place.at].kept)))
+  }
+
   word = words[place.at]
-  if word.role is :past_article(name) { return @decide_past_article(tables, words, place, name) }
+  prove @may_start_as(words, place.at, word.text)
+  if word.role is :past_article(name)
+      and not place.is_spared
+      and is_article_replaced(words, place.at, name) {
+    return @decide_past_article(tables, word, words[place.at - 1].senses[0], name)
+  }
+
   head = words[place.head]
   gender = head.entry?.gender else @default_gender
   decision =
@@ -297,19 +314,20 @@ fn Syntax.decide_word(self, tables: Tables, words: [Word], place: Place, base: S
 fn Syntax.decide_past_article(
   self,
   tables: Tables,
-  words: [Word],
-  place: Place,
+  word: Word,
+  trigger: Size,
   name: Name,
 ) -> Decision {
-  require place.at < words.size
-  proved require @suits(tables) and has_senses_of(@triggers, words)
+  proved require @suits(tables) and @triggers.has([trigger])
 
-  word = words[place.at]
+  claim if succeeds { is_outcome(tables, word, name, result) }
+
   unchanged = Decision { gap: word.gap, word: word.as_given(), spelling: word.text, mutation: none }
-  if place.is_spared or not is_article_replaced(words, place.at, name) { return unchanged }
-  sense = @triggers.sense(words[place.at - 1].senses[0])
+  sense = @triggers.sense(trigger)
   var decision: Decision? = none
   for each in name.readings {
+    invariant if decision is some(other) { is_outcome(tables, word, name, other) }
+
     (spelling, mutation) = sense.mutate(tables, each)
     changes =
       tables.form_key(spelling) != tables.form_key(word.text) and spelling.ends_with(word.kept)
@@ -322,6 +340,15 @@ fn Syntax.decide_past_article(
   }
 
   decision else unchanged
+}
+
+spec fn is_outcome(tables: Tables, word: Word, name: Name, decision: Decision) -> Bool {
+  decision.gap == word.gap
+    and decision.word == word.as_given()
+    and ((decision.spelling == word.text and decision.mutation is none)
+      or (decision.spelling.ends_with(word.kept) and any each in name.readings {
+        is_form_of(tables, each, decision.spelling, decision.mutation)
+      }))
 }
 
 // Picks the one mutation that a word takes. The trigger before it comes first, and then its noun.
@@ -395,13 +422,11 @@ pub proof fn written_words_are_kept(
 ) {
   require syntax.allows(tables, words, decisions)
 
-  claim if every word in words {
-    word.origin is not :dictionary_form and word.role is :as_read
-  } {
+  claim if every word in words { word.is_written_as_read() } {
     joined(decisions) == words.flat_map(word => word.with_gap())
   }
 
-  if words.any(word => word.origin is :dictionary_form or word.role is not :as_read) { return }
+  if words.any(word => not word.is_written_as_read()) { return }
   flat_map_same(
     decisions,
     each => each.gap.bytes + each.spelling.bytes,

@@ -81,6 +81,10 @@ pub fn Word.as_given(self) -> Str {
 
 pub fn Word.is_unchanging(self) -> Bool { @entry is some(entry) and entry.is_unchanging }
 
+pub spec fn Word.is_written_as_read(self) -> Bool {
+  @origin is not :dictionary_form and @role is :as_read and @given is none
+}
+
 pub spec fn Word.with_gap(self) -> [u8] { @gap.bytes + @text.bytes }
 
 // All of the text that the word was read from.
@@ -89,6 +93,31 @@ spec fn Word.source(self) -> [u8] {
 }
 
 spec fn source_of(words: [Word]) -> [u8] { words.flat_map(word => word.source()) }
+
+pub spec fn given_text(words: [Word]) -> [u8] {
+  words.flat_map(word => word.gap.bytes + word.as_given().bytes)
+}
+
+// Whether the fitted words stand for the same text as the others, and still have what's unchanging.
+pub spec fn keeps_words(fitted: [Word], words: [Word]) -> Bool {
+  given_text(fitted) == given_text(words) and every word in words {
+    if word.has_fixed_text() {
+      any each in fitted { each.keeps(word) }
+    }
+  }
+}
+
+// A name's article may be dropped, whatever its own entry says.
+pub spec fn Word.has_fixed_text(self) -> Bool {
+  @role is not :article and (@is_unchanging() or not @kept.is_empty())
+}
+
+pub spec fn Word.keeps(self, word: Word) -> Bool {
+  @role is not :article
+    and @kept == word.kept
+    and (not word.text.ends_with(word.kept) or @text.ends_with(@kept))
+    and (not word.is_unchanging() or (@is_unchanging() and @text == word.text))
+}
 
 // Whether the word, without its gap, comes from between these offsets in the source.
 spec fn lies_between(words: [Word], at: Int, start: Int, end: Int) -> Bool {
@@ -141,6 +170,8 @@ spec fn Reader.source(self) -> [u8] { source_of(@words) + @gap.bytes }
 // Whether the words and gaps make up the parts, with nothing lost, and each word is read as the
 // part that it lies in calls for.
 pub spec fn Reader.has_read(self, parts: [Part]) -> Bool {
+  opaque
+
   @source() == parts.flat_map(part => part.source())
     and every at, word in @words {
       any place, part in parts {
@@ -159,12 +190,18 @@ spec fn Part.is_one_word(self) -> Bool {
   @is_value_of_words() or (self is :joined(joined) and joined.has_value)
 }
 
+pub proof fn words_are_as_read(reader: Reader, parts: [Part]) {
+  require reader.has_read(parts)
+
+  claim every word in reader.words { word.role is :as_read }
+}
+
 // Text with no colon names no sense, so its words and gaps are all that there is to it.
 pub proof fn plain_text_is_kept(reader: Reader, parts: [Part]) {
   require reader.has_read(parts)
 
   claim if parts is [:written(text)] and not text.has(':') {
-    every word in reader.words { word.origin is not :dictionary_form }
+    every word in reader.words { word.is_written_as_read() }
       and reader.words.flat_map(word => word.with_gap()) + reader.gap.bytes == text
   }
 
@@ -181,11 +218,14 @@ pub proof fn plain_text_is_kept(reader: Reader, parts: [Part]) {
 spec fn is_read_as(known: Vocabulary, triggers: Triggers, word: Word, part: Part) -> Bool {
   opaque
 
-  (word.origin is :dictionary_form) == (part.origin() is :dictionary_form) and match part {
-    :value(value, is_unchanging) => is_value(known, triggers, word, value, is_unchanging)
-    :joined(joined) if joined.has_value => is_joined(known, triggers, word, joined)
-    else => is_looked_up(known, triggers, word)
-  }
+  (word.origin is :dictionary_form) == (part.origin() is :dictionary_form)
+    and word.role is :as_read
+    and word.given is none
+    and match part {
+      :value(value, is_unchanging) => is_value(known, triggers, word, value, is_unchanging)
+      :joined(joined) if joined.has_value => is_joined(known, triggers, word, joined)
+      else => is_looked_up(known, triggers, word)
+    }
 }
 
 // A word has the entry and the senses that its spelling has, unless it's a mutated form. The one
@@ -372,6 +412,8 @@ fn Reader.add_word(edit self, text: Str, first_size: Size, origin: Origin) -> Si
       and @words == old @words + [word]
       and @gap == ""
       and word.gap == old @gap
+      and word.role is :as_read
+      and word.given is none
       and word.source() == old @gap.bytes + text.bytes[..result]
       and (word.origin is :dictionary_form) == (origin is :dictionary_form)
       and is_looked_up(@vocabulary, @triggers, word)
@@ -409,6 +451,8 @@ fn Reader.read_word(self, text: Str, first_size: Size, room: Int, origin: Origin
   claim text.is_boundary(result.text.size) and result.text == text[..result.text.size]
   claim result.text.size >= first_size
     and result.sense_name is none
+    and result.role is :as_read
+    and result.given is none
     and @triggers.has(result.senses)
   claim result.origin == origin or (origin is :written and result.origin is :written_mutated)
 

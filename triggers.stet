@@ -118,7 +118,11 @@ pub fn Triggers.new(tables: Tables, grammar: Grammar) -> Triggers {
 
   // A text may already use a variant, as in "yr", unless that's another trigger's own spelling.
   for id, trigger in supplied {
+    invariant finds_own_spellings(by_spelling, supplied)
+
     for variant in trigger.variants {
+      invariant finds_own_spellings(by_spelling, supplied)
+
       if letters.ends_with_apostrophe(variant.spelling) { continue }
       key = letters.key(variant.spelling)
       is_taken =

@@ -22,6 +22,10 @@ pub fn find(alphabet: Alphabet, words: [Word], ending: Str) -> List<Bool> {
   found
 }
 
+pub spec fn is_found(alphabet: Alphabet, words: [Word], ending: Str, at: Int) -> Bool {
+  find(alphabet, words, ending) returns _ and find(alphabet, words, ending).get(at) == true
+}
+
 // Says of each word whether its paragraph is a sign.
 pub fn find_signs(words: [Word], ending: Str) -> List<Bool> {
   claim result.size == words.size

@@ -2,15 +2,24 @@
 
 part of reading
 
-pub proof fn marked_words_are_kept(reader: Reader, parts: [Part], text: Str) {
-  require reader.has_read(parts)
-  require every word in reader.words {
+pub proof fn fixed_text_is_kept(fitted: [Word], words: [Word], text: Str) {
+  require keeps_words(fitted, words), every word in words { word.role is :as_read }
+  require has_fixed_texts(text, fitted)
+
+  claim has_fixed_texts(text, words)
+}
+
+pub spec fn has_fixed_texts(text: Str, words: [Word]) -> Bool {
+  every word in words {
     if word.is_unchanging() { text.contains(word.text) }
   }
+    and every word in words {
+      if word.text.ends_with(word.kept) { text.contains(word.kept) }
+    }
+}
 
-  require every word in reader.words {
-    if word.text.ends_with(word.kept) { text.contains(word.kept) }
-  }
+pub proof fn marked_words_are_kept(reader: Reader, parts: [Part], text: Str) {
+  require reader.has_read(parts), has_fixed_texts(text, reader.words)
 
   claim keeps_marked_values(text, parts)
 
