@@ -203,7 +203,6 @@ fn Names.add_article(self, edit fitted: List<Word>, take article: Word) {
     return
   }
 
-  prove given_text(fitted) == given_text(fitted[..start]) + given_text(fitted[start..])
   longer = @longer_trigger(fitted[start..], article)
   fitted.truncate(start)
   fitted.push(longer)

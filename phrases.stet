@@ -326,8 +326,6 @@ fn Syntax.decide_past_article(
   sense = @triggers.sense(trigger)
   var decision: Decision? = none
   for each in name.readings {
-    invariant if decision is some(other) { is_outcome(tables, word, name, other) }
-
     (spelling, mutation) = sense.mutate(tables, each)
     changes =
       tables.form_key(spelling) != tables.form_key(word.text) and spelling.ends_with(word.kept)

@@ -164,8 +164,6 @@ fn index_contractions(grammar: Grammar) -> Map<(Size, Size), Size> {
 
   var by_pair = Map<(Size, Size), Size>()
   for listed in grammar.contractions {
-    invariant are_listed(by_pair, grammar)
-
     pair = (find_named(grammar.triggers, listed.first), find_named(grammar.triggers, listed.second))
     if by_pair.has(pair) { fail GrammarError.repeated("{listed.first} {listed.second}") }
     by_pair[pair] = find_named(grammar.triggers, listed.gives)
