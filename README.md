@@ -15,11 +15,13 @@ fn main() {
   Console.print(welsh.fill(`Croeso i {place}!`, [("place", "Caerdydd")]))  // Croeso i Gaerdydd!
   Console.print(welsh.fill(`Byw yn:in {place}`, [("place", "Bangor")]))  // Byw ym Mangor
   Console.print(welsh.fill(`Gan {user:unchanging}`, [("user", "Pedr")]))  // Gan Pedr
+  Console.print(welsh.fill(`Croeso i {place}!`, [("place", "Y Bala")]))  // Croeso i'r Bala!
   Console.print(welsh.phrase("y gardd bach"))  // yr ardd fach
   Console.print(welsh.undo("law").map(each => each.word).join(", "))  // glaw, llaw
 
   irish = Language(samples.irish())
   Console.print(irish.fill(`i {place}`, [("place", "Corcaigh")]))  // i gCorcaigh
+  Console.print(irish.fill(`ó {place}`, [("place", "An Fhrainc")]))  // ón bhFrainc
   Console.print(irish.mutate("Athair", "eclipsis"))  // nAthair
 }
 ```
@@ -40,11 +42,11 @@ fn main() {
 | `look_up(text)` | Returns the longest vocabulary entry that the text starts with. |
 
 A message is finished text, and stays as you wrote it, apart from a trigger that has to suit a
-value. Write it between backticks, so that Stet leaves its braces alone.
+value or contract with one. Write it between backticks, so that Stet leaves its braces alone.
 
 | In a message | Means |
 |-|-|
-| `{place}` | A value in its dictionary form. Only its first word is mutated. |
+| `{place}` | A value in its dictionary form. Only its first word is mutated, or the one after its article. |
 | `{user:unchanging}` | A value that keeps its spelling, such as a person's name. |
 | `[bach]` | Dictionary forms, which are mutated as in a phrase: `y {animal} [bach]`. |
 | `ei:her` | One sense of a trigger that has several. This works in a phrase too. |
@@ -72,6 +74,35 @@ still respelled to suit (*ac ODT*).
 A call fails with an `Error` if the spelling depends on a gender that the vocabulary doesn't give,
 or on a sense that the text doesn't name. To assume a gender, set the grammar's `default_gender`.
 
+## Contractions
+
+A grammar may list pairs of triggers that merge into a third, whose own rules and variants then
+apply. So the phrase `i an bord` gives *sa bhord*, and `a ei:his cath` gives *a'i gath*.
+
+- The pair has to stand on one line with only space between, before a word that it could affect.
+- Two words of a message's own text don't contract, so write `i [an] {x}` or `sa {x}`.
+- The contraction takes the first word's capital, or all capitals in a sign.
+- Where pairs overlap the earlier wins, and a contraction doesn't contract again.
+- `explain` shows the pair as one word: *i an*, spelled *sa*.
+
+## Names that start with the article
+
+Give a value or an entry that starts with an article as it stands alone, with the article's mutation
+already made: *Y Fenni*, *An Fhrainc*, *an bhean*.
+
+- If only space separates it from an earlier word on its line, its article loses its capital, except
+  in a sign, and acts as it would in brackets: *i'r Bala*, *sa Fhrainc*, *ar an nGearmáin*.
+  Otherwise the name stays as given: *Lle: Y Bala*.
+- The article isn't doubled, so `i'r {x}` gives *i'r Bala* too. After a different article, as with
+  `sa {x}` and *Na Forbacha*, the call fails with `other_article`.
+- Where another trigger takes the article's place, the next word has that trigger's mutation instead
+  (*ón bhFrainc*). Its dictionary form and gender are whatever would give its spelling after the
+  article: a listed word, or else a mutated reading, or else an unmutated one. If that leaves several
+  results, the call fails with `unclear_name`, and listing the word settles it.
+- A later adjective agrees with the name's entry, or else with the listed word after the article
+  (*y gath ddu*). With neither, the gender is unknown.
+- A name that's marked unchanging keeps its article as it is: *in An Post*.
+
 ## Limits
 
 - **Spelling can't always tell an acronym from a word in capitals.** `Croeso i {x}` leaves
@@ -82,8 +113,14 @@ or on a sense that the text doesn't name. To assume a gender, set the grammar's 
   and *mailto:gareth@example.org* aren't, so mark those unchanging.
 - **An acronym, or the end of an address, may be spelled like a trigger** (*AC*, *europa.eu*). It
   isn't respelled, but it does affect the next word, unless it's in a value.
-- **Values and phrases are dictionary forms.** Spelling can't show that a word is already mutated
-  (*gof* is a word, and also the soft form of *cof*), so the value *gath* after *i* gives *ath*.
+- **Nor can it tell a person from a place.** `ó {x}` turns *An Nguyen* into *ón Nguyen*, so mark a
+  person's name unchanging.
+- **An article in capitals is an acronym outside a sign,** unless the vocabulary lists the name. So
+  `Croeso i {x}` gives *Croeso i YR WYDDGRUG*.
+- **Values and phrases are dictionary forms,** apart from those names. In a phrase or in brackets,
+  a name that starts with the article is only known for one if the vocabulary lists it. Spelling can't
+  show that a word is already mutated (*gof* is a word, and also the soft form of *cof*), so the
+  value *gath* after *i* gives *ath*.
 - **There are two ways to undo.** `undo` knows only the vocabulary, and `undo_by_tables` also lists
   spellings that aren't words. Odd capitals needn't come back: *LLanelli* comes back as *Llanelli*,
   *GA* as *Ga*, and *gWyn* not at all, since *Gwyn* is an unchanging name.
@@ -118,12 +155,16 @@ an Irish one to start from. They're small, and aren't a full account of either l
   ],
   "triggers": [
     {"word": "i", "mutation": "soft"},
+    {"word": "eu", "mutation": "h-prefix"},
+    {"word": "i'w", "mutation": "h-prefix"},
     {
       "word": "y",
+      "article": true,
       "rules": [{"starts": ["ll"]}, {"gender": "feminine", "mutation": "soft"}],
       "variants": [{"spelling": "yr", "starts": ["V", "h"]}]
     }
   ],
+  "contractions": [{"first": "i", "second": "eu", "gives": "i'w"}],
   "adjectives": [{"gender": "feminine", "number": "singular", "mutation": "soft"}]
 }
 ```
@@ -132,6 +173,8 @@ an Irish one to start from. They're small, and aren't a full account of either l
   or without an accent.
 - The first of the `rules` that fits a word decides, and one with no `mutation` is an exception.
 - `variants` respell a trigger to suit the next word, after that word has been mutated.
+- All three parts of a contraction are triggers, with a sense where one is needed (`ei:his`). A
+  grammar is refused if one isn't, or if it lists a pair twice.
 - A capital moves to the new first letter (*Nghaerdydd*). For Irish (*gCorcaigh*, *nAthair*), add
   `"capitals": {"prefixes_stay_lowercase": true, "prefixes_drop_hyphen": true}`.
 
@@ -155,21 +198,31 @@ These hold for every grammar and every text. Those about a result cover the call
 **`phrase` and `fill`**
 
 - A message is split at its own slots and brackets, and each slot gets the value with its name.
-- The result has every word of the input, in order, with the text that was between them. All that's
-  left out is markup, and the space beside a word that has changed and starts or ends with an
-  apostrophe on that side (*i'r*). That space is never a line break.
+- The result has every word of the input, in order, with the text that was between them, apart from
+  a pair that contracts and a name's article that's found to be doubled. All else that's left out
+  is markup, and the space beside a word that has changed and starts or ends with an apostrophe on
+  that side (*i'r*). That space is never a line break.
+- A pair contracts only into the trigger that the grammar lists for it, and only on one line, before
+  a next word. Neither word is unchanging, and they aren't both the message's own.
 - Each word is unchanged or takes one mutation, and never one that it resists. A value counts as one
-  word, or as part of one, unless it's spelled as a trigger and is read as bracketed text. A
-  message's own words take none, unless they're joined to what starts in a slot or a bracket.
+  word, or as part of one, unless it's spelled as a trigger and is read as bracketed text, or is
+  divided after its article. A message's own words take none, unless they're read as one word with
+  something from a slot or a bracket.
+- A name is divided only after a word on its line. The word after its article then changes only if
+  another trigger stands before it. It takes at most one mutation, starting from its own spelling or
+  from one that the article would give that spelling. Which of those is chosen, and what it resists,
+  are only tested.
 - A trigger may first be respelled, but only as a spelling that the grammar gives it, and only if
   nothing but space separates it from the next word. One of several words takes the grammar's
-  spacing too. A message's own trigger is respelled only before a value or a bracketed word.
+  spacing too. A message's own trigger is respelled only before a value or a bracketed word, or
+  once it has contracted with one.
 - A `{name:unchanging}` value is in the result, spelled as it was given, from its first letter or
   digit to its last. Where it's part of a divided name, that's checked on every call, and the
   mutation is dropped if it would alter the value. A word that the vocabulary marks unchanging keeps
   its spelling too, once it's been found. Without its capitals, a name gives way to a trigger or a
   common word that the text starts with (*dan*, *an post*).
-- A word that's been found to be an acronym or part of an address keeps its spelling.
+- A word that's been found to be an acronym or part of an address keeps its spelling. It isn't
+  contracted, or taken for a name's article.
 - A message with no brackets or colons comes back as it was.
 
 **Undoing**
@@ -197,6 +250,12 @@ These hold for every grammar and every text. Those about a result cover the call
 - **Finding** an acronym, an address, a value that's a trigger, and an entry or a trigger that a
   message divides. So it's only tested that a divided name from the vocabulary keeps its spelling.
   Entries and triggers are cut at drawn places, and compared with the whole.
+- **Fitting a name:** finding its article, any longer trigger that this ends, and whether the word
+  before already has an article. So are the name's gender, that the article's mutation is undone
+  before another is made, and that the rest of the name keeps its letters and capitals. Names are
+  compared with the Irish model, and with their articles and dictionary forms written as a phrase.
+- **Contracting:** that a listed pair does contract, which of two pairs wins, the capitals that it
+  takes, and that a bad list of contractions is refused.
 - **What counts as** a letter, a vowel, a capital, a line break or the same spelling, and which
   words a table passes over, such as initials and *tUisce*. The proofs use the code's own
   definitions of these. The tables are compared with a plain model, on generated grammars.

@@ -196,7 +196,8 @@ pub fn Language.explain(self, text: Str) -> List<Decision> fails Error {
 // The message's own text stays as it's written, apart from a trigger that has to suit a value.
 // `{name:unchanging}` keeps a value's spelling, and `[words]` are dictionary forms that are mutated
 // as in a phrase. A doubled bracket stands for itself. A value that's only a trigger acts as it
-// would in brackets, and a name that's divided among slots is read as if it stood in the first.
+// would in brackets, and a name that's divided among slots is read as if it stood in the first. A
+// name that starts with the article is given as it stands alone, as An Fhrainc is.
 pub fn Language.fill(self, message: Str, values: [(Str, Str)]) -> Text fails Error {
   claim if succeeds {
     given = @bracket_triggers(template.fill_slots(message, values))

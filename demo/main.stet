@@ -15,12 +15,12 @@ fn print_candidates(language: Language, form: Str) {
 
 fn main() {
   welsh = Language(samples.welsh())
-  print_messages(welsh, `Croeso i {it}!`, ["Caerdydd", "Llanelli", "Gwynedd", "Dafydd"])
+  print_messages(welsh, `Croeso i {it}!`, ["Caerdydd", "Llanelli", "Gwynedd", "Dafydd", "Y Bala"])
   print_messages(welsh, `Rydych yn:in {it}.`, ["Bangor", "Caerdydd", "Tywyn", "Aberystwyth"])
   print_messages(welsh, `Llun o y {it} [bach]`, ["cath", "ci", "gardd"])
 
   irish = Language(samples.irish())
-  print_messages(irish, `Tá tú i {it}.`, ["Baile Átha Cliath", "Corcaigh", "Inis"])
+  print_messages(irish, `Tá tú i {it}.`, ["Baile Átha Cliath", "Corcaigh", "Inis", "An Fhrainc"])
   print_messages(irish, `Seo an {it} [mór].`, ["fuinneog", "úll", "sráid"])
 
   print_candidates(welsh, "law")

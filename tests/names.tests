@@ -77,6 +77,8 @@ test "the article's mutation is replaced by that of the trigger that takes its p
 test "a name that's marked unchanging keeps its article" {
   expect fit(irish(), `i {x}`, "An Post") == "in An Post"
   expect fit(irish(), `i {x}`, "an post") == "sa phost"
+  expect fit(irish(), `ó {x}`, "An Nguyen") == "ón Nguyen"
+  expect fit(irish(), `ó {x:unchanging}`, "An Nguyen") == "ó An Nguyen"
   expect fit(welsh(), `i {x:unchanging}`, "Y Bala") == "i Y Bala"
 }
 
