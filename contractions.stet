@@ -37,8 +37,10 @@ spec fn is_contraction(triggers: Triggers, word: Word, words: [Word], at: Int) -
     and word.origin == first.origin
     and word.role is :contraction
     and (first.origin is :dictionary_form or second.origin is :dictionary_form)
-    and not first.has_fixed_text()
-    and not second.has_fixed_text()
+    and not first.is_unchanging()
+    and not second.is_unchanging()
+    and first.kept.is_empty()
+    and second.kept.is_empty()
     and is_beside(words, at + 1)
     and is_linked(words, at + 2)
 }

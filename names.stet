@@ -112,6 +112,7 @@ spec fn Names.ends_longer_trigger(self, word: Word, given: Str, article: Str) ->
 spec fn Names.is_rest_of(self, word: Word, split: Split) -> Bool {
   word.text == split.rest
     and word.given is none
+    and word.is_particle
     and word.senses.is_empty()
     and word.role is :past_article(name)
     and name.article == split.senses
