@@ -1,14 +1,13 @@
 # Notes
 
 ## Open questions
-- **Should an article in capitals be fitted outside a sign?** There *YR* and *AN* are acronyms, and
-  rule 7 keeps them. So `Croeso i {x}` gives *Croeso i YR WYDDGRUG*, unless the name is listed.
+None.
 
 ## Rules that must always hold
 1. A word takes at most one mutation. The one that a name's article made is replaced, and never
    added to.
-2. A name that's marked unchanging keeps its spelling, however a message divides it among slots and
-   brackets.
+2. A name that's marked unchanging keeps its spelling, however a message divides it among slots,
+   brackets and inline tags.
 3. Undoing a mutation always lists the original word, and no word that couldn't give that form.
 4. A two-letter consonant is never split: *ll* isn't *l*, and *ch* isn't *c*.
 5. Capitals follow the language's declared convention, and only a name's article may lose a capital.
@@ -16,10 +15,13 @@
    past its article and the start of the next word, a name comes out letter for letter.
 7. An acronym or an address comes out letter for letter as it went in.
 8. No word is lost, except into the contraction that's listed for it, or as a doubled article.
+9. No inline tag is lost, added or reordered. Apart from its slots and what's in its quotes, each
+   comes out as written.
+10. The rules for inline tags change nothing in a message that has none.
 
 ## Other rules
-- A word affects the next one only across white space. Punctuation, quotes, tags and a blank line
-  stop it.
+- A word affects the next one only across white space, which may have inline tags in it.
+  Punctuation, quotes, other tags and a blank line stop it.
 - A hyphen joins a word (*Pen-y-bont*), and an apostrophe starts a new one (*i* + *'r*).
 - Text that's joined to a slot or a bracket, directly or by a hyphen, is an ending and not a trigger
   (`{hour}am`). If the two spell an entry, they're read as that entry (`{x}od` with *cath*).
@@ -76,3 +78,14 @@
   listed word, or if the name's entry spells it with small letters.
 - A listed word gives a name its gender only if it's spelled as the article calls for, so *y gath*
   has one and *y cath* doesn't. It also stands in for an entry that has no gender.
+- An inline tag with no space beside it doesn't part two words. So `i<b>{x}</b>` isn't mutated,
+  `<b>{hour}</b>am` has an ending, and `<b>{x}</b>@example.org` is an address.
+- An entry or a trigger is found across inline tags (`ar <b>an</b> {x}`), but a sense isn't. A line
+  with only inline tags on it is blank.
+- A tag's name is followed by space, `/` or `>`, and its quotes are `"` or `'`. A `>` or a quote in
+  a value or in brackets ends nothing. Outside a tag's quotes, those are put in with no mutation.
+- An inline tag is found even in a comment or in the quotes of some other kind of tag.
+- For the text in an inline tag's quotes, every small letter of the paragraph stops a sign, even a
+  tag's. So `<a title="ALLFORIO I {x}">` keeps *PDF*.
+- Two words that merge with no tag between them keep the space after the second: `<b>i [y]</b> {x}`
+  gives `<b>i'r</b> gath`. Where more merge, the first space that has a tag is the one that's kept.
