@@ -6,6 +6,7 @@ must only panic explicitly
 must terminate
 
 import json
+import ./cutting
 import ./errors
 import ./fitting
 import ./forms { Forms }
@@ -15,6 +16,7 @@ import ./names { Names }
 import ./phrases { Syntax }
 import ./reading { Part, Reader, Word, has_senses_of }
 import ./tables { Tables }
+import ./tags { Stretch }
 import ./template
 import ./vocabulary { Vocabulary }
 
@@ -197,7 +199,8 @@ pub fn Language.explain(self, text: Str) -> List<Decision> fails Error {
 // `{name:unchanging}` keeps a value's spelling, and `[words]` are dictionary forms that are mutated
 // as in a phrase. A doubled bracket stands for itself. A value that's only a trigger acts as it
 // would in brackets, and a name that's divided among slots is read as if it stood in the first. A
-// name that starts with the article is given as it stands alone, as An Fhrainc is.
+// name that starts with the article is given as it stands alone, as An Fhrainc is. A word reaches
+// the next one across inline tags, such as <b> and <a href="{url}">.
 pub fn Language.fill(self, message: Str, values: [(Str, Str)]) -> Text fails Error {
   claim if succeeds {
     given = @bracket_triggers(template.fill_slots(message, values))
@@ -221,6 +224,11 @@ pub fn Language.fill(self, message: Str, values: [(Str, Str)]) -> Text fails Err
   }
 
   filled = template.fill_slots(message, values)
+  if tags.may_have_tag(filled) {
+    stretches = tags.divide(filled)
+    if stretches.size > 1 { return @spell_tagged(stretches) }
+  }
+
   text = @spell_message(filled)
   prove @is_spelling_of(@join(@bracket_triggers(filled)), text)
   text
@@ -280,6 +288,27 @@ fn Language.spell_message(self, filled: [Part]) -> Text {
   prove parts == @join(given)
   proof reading.marked_values_are_kept(parts, given, text)
   text
+}
+
+// What a reader sees is spelled as one text with no tags, and what's in their quotes apart from it.
+fn Language.spell_tagged(self, stretches: [Stretch]) -> Text {
+  shown = @spell_stretches(stretches.filter(each => each.place is :shown).map(each => each.parts))
+  quoted: List<Text> = if stretches.any(each => each.place is :quoted) {
+    @spell_stretches(stretches.map(each => each.parts_for_quotes()))
+  } else {
+    []
+  }
+
+  tags.assemble(stretches, shown, quoted)
+}
+
+// Spells the stretches as one message, and returns the text of each.
+fn Language.spell_stretches(self, stretches: [List<Part>]) -> List<Text> {
+  given = @bracket_triggers(stretches.flat_map(parts => parts))
+  reader = @read_words(@join(given))
+  cuts = cutting.find_cuts(stretches, reader.words)
+  words = @fit(reader.words, reader.gap)
+  cutting.cut(words, @syntax.decide(@tables, words, reader.gap), reader.gap, cuts)
 }
 
 fn Language.bracket_triggers(self, parts: [Part]) -> List<Part> {

@@ -49,6 +49,50 @@ pub fn divide(parts: [Part]) -> List<Stretch> {
   stretches
 }
 
+pub fn may_have_tag(parts: [Part]) -> Bool {
+  parts.any(part => part is :written(text) and text.has('<'))
+}
+
+// The stretch's parts for spelling what's in quotes. The rest of the message can only show whether
+// a paragraph is a sign, so it's all given as the message's own text.
+pub fn Stretch.parts_for_quotes(self) -> List<Part> {
+  from self
+
+  if @place is :quoted { return @parts }
+  var parts = List<Part>()
+  for part in @parts {
+    if @place is :shown and part is not :value(_, _) {
+      parts.push(:written(part.text()))
+    } else {
+      // This text names no sense, and none is read across two parts.
+      for text in part.text().split_inclusive(':') { parts.push(:written(text)) }
+    }
+  }
+
+  parts
+}
+
+// Puts a message together, from a spelling of each stretch that's shown, and another of every
+// stretch, which is only needed for those in quotes.
+pub fn assemble(stretches: [Stretch], shown: [Text], quoted: [Text]) -> Text {
+  require shown.size == stretches.count(stretch => stretch.place is :shown)
+  require quoted.size == stretches.size or not stretches.any(stretch => stretch.place is :quoted)
+
+  var text = "", next = 0
+  for at, stretch in stretches {
+    match stretch.place {
+      :shown => {
+        text.add(shown[next])
+        next += 1
+      }
+      :markup => for part in stretch.parts { text.add(part.text()) }
+      :quoted => text.add(quoted[at])
+    }
+  }
+
+  text
+}
+
 // Blots out all but the space in values and brackets, so that they can't start, name or end a tag.
 fn own_text(parts: [Part]) -> List<u8> {
   var text = List<u8>()

@@ -1,0 +1,106 @@
+import mutations { Entry, Error, Language }
+import ./helpers { irish, welsh, welsh_with }
+
+fn fit(language: Language, message: Str, value: Str) -> Text {
+  language.fill(message, [("x", value)])
+}
+
+test "a trigger reaches across inline tags, and is respelled to suit" {
+  expect fit(welsh(), `Croeso i <b>{x}</b>!`, "Caerdydd") == "Croeso i <b>Gaerdydd</b>!"
+  expect fit(welsh(), `Byw yn:in <em><b>{x}</b></em>`, "Bangor") == "Byw ym <em><b>Mangor</b></em>"
+  expect fit(welsh(), `<i>Bangor a</i> {x}`, "Abertawe") == "<i>Bangor ac</i> Abertawe"
+  expect fit(welsh(), `<i>yn:in</i> {x} a<u> [afal]</u>`, "Cymru")
+    == "<i>yng</i> Nghymru ac<u> afal</u>"
+  expect fit(irish(), `ár <b>{x}</b>`, "athair") == "ár <b>n-athair</b>"
+}
+
+test "an adjective agrees across inline tags, and a gender is still needed" {
+  expect fit(welsh(), `y <strong>{x}</strong> [bach]`, "gardd") == "yr <strong>ardd</strong> fach"
+  expect fit(welsh(), `y <b>{x}</b>`, "pont") fails Error.unknown_gender("pont")
+}
+
+test "an inline tag's small letters don't stop a sign" {
+  expect fit(welsh(), `CROESO I <b>{x}</b>`, "CAERNARFON") == "CROESO I <b>GAERNARFON</b>"
+  expect welsh().fill(`I <a href="{url}" id="x">{x}</a>`, [("url", "/lle"), ("x", "CAERNARFON")])
+    == `I <a href="/lle" id="x">GAERNARFON</a>`
+  expect fit(welsh(), `Allforio i <b>{x}</b>`, "PDF") == "Allforio i <b>PDF</b>"
+}
+
+test "a tag's attributes may have slots" {
+  values = [("url", each("/lle/1", `">`, "i cath", "yn:in", "")), ("x", "Caerdydd")]
+  expect welsh().fill(`Ewch i <a href="{url}" title="a > b">{x}</a>`, values)
+    == `Ewch i <a href="` + values[0].1 + `" title="a > b">Gaerdydd</a>`
+}
+
+test "what's in a tag's quotes is spelled, apart from the text around the tag" {
+  expect fit(welsh(), `<a title="Croeso i {x}">`, "Caerdydd") == `<a title="Croeso i Gaerdydd">`
+  expect fit(welsh(), `i <a title='{x}' id="yn:in {x} [du]">{x}</a>`, "Bangor")
+    == `i <a title='Bangor' id="ym Mangor ddu">Fangor</a>`
+  expect fit(welsh(), `<a title="i {x}, i <b>{x}</b>">`, "Y Bala")
+    == `<a title="i'r Bala, i <b>Y Bala</b>">`
+  expect fit(welsh(), `<a title="y {x}">`, "pont") fails Error.unknown_gender("pont")
+}
+
+test "any small letter in the paragraph stops a tag's quotes from being a sign" {
+  expect fit(welsh(), `I <a title="I {x}">{x}</a>`, "PDF") == `I <a title="I PDF">BDF</a>`
+  expect fit(welsh(), `<A TITLE="I {x}">yma</A>`, "PDF") == `<A TITLE="I PDF">yma</A>`
+  expect fit(welsh(), `YN:in <A TITLE="I {x}">{x}</A>`, "CAERNARFON")
+    == `YNG <A TITLE="I GAERNARFON">NGHAERNARFON</A>`
+}
+
+test "outside its quotes, a tag comes out as written" {
+  value = each(`class="x"`, `id="x"`, "Y Bala", "yn:foo", "ei")
+  expect fit(welsh(), `<a {x} y {x} yn:in="" [i] [cath]>`, value)
+    == `<a ` + value + " y " + value + ` yn:in="" i cath>`
+}
+
+test "a trigger that gains a final apostrophe takes the space, and leaves the tags" {
+  expect fit(irish(), `do <B>{x}</B>`, "Aoife") == "d'<B>Aoife</B>"
+  expect fit(irish(), `<i>do </i> <b> {x}</b>`, "Aoife") == "<i>d'</i><b>Aoife</b>"
+  expect fit(irish(), "<i>do</i>\n<b>\{x}</b>", "Aoife") == "<i>d'</i>\n<b>Aoife</b>"
+}
+
+test "any other tag or markup stops a trigger" {
+  message = each(
+    `i <br> {x}`,
+    `<td>i</td> <td>{x}</td>`,
+    `i **{x}**`,
+    `i <b>"{x}"</b>`,
+    `i <b {x}`,
+    "i\n\n<b>\{x}</b>",
+    "i\n<b>\n\{x}</b>",
+    `i <b><br>{x}</b>`,
+    `i <b id="> {x}`,
+  )
+  expect fit(welsh(), message, "Caerdydd") == message.replace(`{x}`, "Caerdydd")
+}
+
+test "so does a tag in a value, in brackets or in a phrase" {
+  expect fit(welsh(), `i {x}`, "<b>Caerdydd</b>") == "i <b>Caerdydd</b>"
+  expect fit(welsh(), `<u>i {x}</u>`, "<b>Caerdydd</b>") == "<u>i <b>Caerdydd</b></u>"
+  expect fit(welsh(), `i [<b>]{x}</b>`, "Caerdydd") == "i <b>Caerdydd</b>"
+  expect welsh().phrase("i <b>Caerdydd</b>") == "i <b>Caerdydd</b>"
+}
+
+test "a tag with no space beside it doesn't part two words" {
+  expect fit(welsh(), `i<b>{x}</b>`, "cath") == "i<b>cath</b>"
+  expect fit(welsh(), `<b>3</b>am {x}`, "cath") == "<b>3</b>am cath"
+  expect fit(welsh(), `at <b>{x}</b>@example.org`, "mam") == "at <b>mam</b>@example.org"
+  expect fit(welsh(), `<b>i</b>'r {x}`, "cath") == "<b>i</b>'r gath"
+  expect fit(welsh(), `i <b>{x}</b>od [du]`, "cath") == "i <b>gath</b>od du"
+  expect fit(welsh(), `yn:in <b>{x}</b>[aerdydd]`, "C") == "yng <b>Ngh</b>aerdydd"
+  expect fit(welsh(), `i <b>{x}</b>[ardd]`, "g") == "i <b></b>ardd"
+}
+
+test "an entry or a trigger is found across inline tags" {
+  expect fit(welsh(), `gan <b>{x}</b> Sant`, "Dewi") == "gan <b>Dewi</b> Sant"
+  expect fit(irish(), `i <b>[Baile] {x:unchanging}</b> Cliath [mór]`, "Átha")
+    == "i <b>mBaile Átha</b> Cliath mór"
+  expect fit(irish(), `ar <a id="">an {x}</a>`, "cathair") == `ar <a id="">an gcathair</a>`
+  language = welsh_with([Entry { word: "Tŷ Mawr", gender: :feminine }])
+  expect fit(language, `i Dŷ <i>Mawr</i> {x}`, "du") == "i Dŷ <i>Mawr</i> ddu"
+}
+
+test "a sense isn't read across a tag" {
+  expect fit(welsh(), `<b>Ni:</b>da {x}`, "cath") == "<b>Ni:</b>da cath"
+}
