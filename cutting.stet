@@ -1,10 +1,15 @@
 // Cuts a spelled text where the given text was divided, so that inline tags can go back in.
 
+import unicode
+import ./letters
 import ./phrases { Decision }
 import ./reading { Part, Word }
 
 // A word or a gap, as it was given and as it's spelled.
 data Change { given: Str, spelled: Str }
+
+// A word and the gap before it.
+data Token { gap: Change, word: Change }
 
 // Returns where each stretch meets the next, in the text of the words that were read from them.
 // That text leaves out the senses.
@@ -36,16 +41,111 @@ pub fn find_cuts(stretches: [List<Part>], words: [Word]) -> List<Int> {
 pub fn cut(words: [Word], decisions: [Decision], ending: Str, cuts: [Int]) -> List<Text> {
   require decisions.size == words.size
 
-  var changes = List<Change>()
+  var tokens = List<Token>()
   for at, decision in decisions {
-    changes.push(Change { given: words[at].gap, spelled: decision.gap })
-    changes.push(Change { given: decision.word, spelled: decision.spelling })
+    token = Token {
+      gap: Change { given: words[at].gap, spelled: decision.gap },
+      word: Change { given: decision.word, spelled: decision.spelling },
+    }
+
+    if words[at].senses.is_empty() {
+      tokens.push(token)
+    } else {
+      own_words = if words[at].role is :contraction {
+        1
+      } else {
+        unicode.words(words[at].text).size
+      }
+
+      tokens.append(split_trigger(token, own_words))
+    }
   }
 
-  changes.push(Change { given: ending, spelled: ending })
-  cut_changes(changes, cuts)
+  nothing = Change { given: "", spelled: "" }
+  tokens.push(Token { gap: Change { given: ending, spelled: ending }, word: nothing })
+  cut_changes(place_merged_words(tokens, cuts), cuts)
 }
 
+// Gives each word that a trigger stands for a token. The first `own_words` of them share its
+// spelling, and the rest have none, since they contracted or were dropped.
+fn split_trigger(trigger: Token, own_words: Int) -> List<Token> {
+  from trigger
+
+  var tokens = List<Token>(), rest = trigger
+  loop {
+    decreases rest.word.given.size
+
+    (given, given_gap, given_rest) = split_at_space(rest.word.given)
+    if given_gap.is_empty() { break }
+    (spelled, gap, spelled_rest) = if tokens.size + 1 < own_words {
+      split_at_space(rest.word.spelled)
+    } else {
+      (rest.word.spelled, "", "")
+    }
+
+    tokens.push(Token { gap: rest.gap, word: Change { given, spelled } })
+    rest = Token {
+      gap: Change { given: given_gap, spelled: gap },
+      word: Change { given: given_rest, spelled: spelled_rest },
+    }
+  }
+
+  tokens.push(rest)
+  tokens
+}
+
+fn split_at_space(text: Str) -> (Str, Str, Str) {
+  (word, after) = unicode.split_prefix_where(text, c => not c.is_space())
+  (space, rest) = unicode.split_prefix_where(after, c => c.is_space())
+  (word, space, rest)
+}
+
+fn is_space(text: Str) -> Bool { not text.is_empty() and unicode.trim(text).is_empty() }
+
+// Whether the word has joined the one before it, contracted with it or been dropped after it.
+fn Token.has_merged(self) -> Bool {
+  @gap.spelled.is_empty()
+    and is_space(@gap.given)
+    and (@word.spelled.is_empty() or letters.starts_with_apostrophe(@word.spelled))
+}
+
+// Puts what's left of each merged word in the place of the word before it. If there was a cut
+// between the two, the space there is kept instead of the one after them.
+fn place_merged_words(tokens: [Token], cuts: [Int]) -> List<Change> {
+  from tokens
+
+  var changes = List<Change>(), start = 0
+  var emptied = List<Change>(), first_cut_gap: Size? = none
+  for token in tokens {
+    gap_end = start + token.gap.given.size
+    if token.has_merged() {
+      changes.push(Change { given: "", spelled: token.word.spelled })
+      if first_cut_gap is none and has_cut(cuts, start, gap_end) { first_cut_gap = emptied.size }
+      emptied.push(token.gap)
+      emptied.push(Change { given: token.word.given, spelled: "" })
+    } else {
+      var gap = token.gap
+      if first_cut_gap.take() is some(at) and is_space(gap.spelled) {
+        emptied[at].spelled = emptied[at].given
+        if not letters.has_line_break(gap.spelled) { gap.spelled = "" }
+      }
+
+      changes.append(replace(edit emptied, []))
+      changes.push(gap)
+      changes.push(token.word)
+    }
+
+    start = gap_end + token.word.given.size
+  }
+
+  changes
+}
+
+fn has_cut(cuts: [Int], start: Int, end: Int) -> Bool {
+  cuts.get(cuts.partition_point(offset => offset < start)) is some(first) and first <= end
+}
+
+// A cut goes after a change that had no text, as the 'r of i'r hasn't.
 fn cut_changes(changes: [Change], cuts: [Int]) -> List<Text> {
   var pieces = List<Text>(), piece = "", start = 0
   for change in changes {

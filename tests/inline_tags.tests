@@ -1,4 +1,5 @@
-import mutations { Entry, Error, Language }
+import mutations { Entry, Error, Language, Variant }
+import ../samples
 import ./helpers { irish, welsh, welsh_with }
 
 fn fit(language: Language, message: Str, value: Str) -> Text {
@@ -103,4 +104,64 @@ test "an entry or a trigger is found across inline tags" {
 
 test "a sense isn't read across a tag" {
   expect fit(welsh(), `<b>Ni:</b>da {x}`, "cath") == "<b>Ni:</b>da cath"
+}
+
+test "a name's article joins the word before, or is dropped, in that word's place" {
+  expect fit(welsh(), `Croeso i <b>{x}</b>`, "Y Bala") == "Croeso i'r <b>Bala</b>"
+  expect fit(welsh(), `Mynd i'r <b>{x}</b>`, "Y Bala") == "Mynd i'r <b>Bala</b>"
+  expect fit(welsh(), `<b>Mynd i</b> {x}`, "Y Bala") == "<b>Mynd i'r</b> Bala"
+  expect fit(welsh(), `<b>Mynd i</b>'r {x}`, "Y Bala") == "<b>Mynd i</b>'r Bala"
+  expect fit(welsh(), `Lle: <b>{x}</b>`, "Y Bala") == "Lle: <b>Y Bala</b>"
+  expect fit(welsh(), `Gweler <b>{x}</b>`, "Y Bala") == "Gweler <b>y Bala</b>"
+  expect fit(welsh(), `<i>y</i> <b>{x}</b>`, "Yr Wyddgrug") == "<i>yr</i> <b>Wyddgrug</b>"
+  expect fit(irish(), `sa <b>{x}</b>`, "Na Forbacha") fails Error.other_article("sa")
+}
+
+test "a contraction stands in its first word's place" {
+  expect fit(irish(), `ó <b>{x}</b>`, "An Fhrainc") == "ón <b>bhFrainc</b>"
+  expect fit(irish(), `<i>le</i> <b>{x}</b>`, "An Fhrainc") == "<i>leis an</i> <b>bhFrainc</b>"
+  expect fit(irish(), `i <b>[an] {x}</b>`, "fuinneog") == "san <b>fhuinneog</b>"
+  expect fit(welsh(), `a <b>[ei:her] {x}</b>`, "cath") == "a'i <b>chath</b>"
+  expect fit(irish(), `i <b>an {x}</b>`, "bord") == "i <b>an bord</b>"
+}
+
+test "a name's article stays in its place where it ends a longer trigger" {
+  expect fit(irish(), `ar <b>{x}</b>`, "An Ghearmáin") == "ar <b>an nGearmáin</b>"
+  expect fit(irish(), `ar <i>an</i> <b>{x}</b>`, "An Ghearmáin") == "ar <i>an</i> <b>nGearmáin</b>"
+}
+
+test "the space between merged words is kept, and the one after goes unless it has a line break" {
+  expect fit(welsh(), "i  <b>\t\{x}</b>", "Y   Bala") == "i'r  <b>\tBala</b>"
+  expect fit(welsh(), `i <b>y</b> {x}`, "cath") == "i'r <b></b>gath"
+  expect fit(welsh(), `i <b>{x}</b>`, "Y\nBala") == "i'r <b>\nBala</b>"
+  expect fit(irish(), "i <b>[an]</b> \n\{x}", "bord") == "sa <b></b> \nbhord"
+  expect fit(welsh(), "i\n<b>\{x}</b>", "Y Bala") == "i\n<b>Y Bala</b>"
+}
+
+test "two words that merge with no tag between them keep the space after the second" {
+  expect fit(welsh(), `<b>i  [y]</b> {x}`, "cath") == "<b>i'r</b> gath"
+  expect fit(irish(), `<b>ó  {x}</b>`, "An Fhrainc") == "<b>ón bhFrainc</b>"
+}
+
+test "where three words merge, the first space that has a tag is kept" {
+  expect fit(welsh(), `i <i>[y]</i>  <b>{x}</b>`, "Y Bala") == "i'r <i></i><b>Bala</b>"
+  expect fit(irish(), `<i>ó [an]</i>  <b>{x}</b>`, "An Fhrainc") == "<i>ón</i>  <b>bhFrainc</b>"
+}
+
+fn irish_with_variant(word: Str, spelling: Str) -> Language {
+  var grammar = samples.irish()
+  for edit trigger in grammar.triggers {
+    if trigger.word == word { trigger.variants = [Variant { spelling, starts: ["V"] }] }
+  }
+
+  Language(grammar)
+}
+
+test "a trigger's variant may have more words or fewer, or a final apostrophe" {
+  message = `<i>ar</i> <b>an {x}</b>`
+  expect fit(irish_with_variant("ar an", "air ann"), message, "úll") == "<i>air</i> <b>ann úll</b>"
+  expect fit(irish_with_variant("ar an", "ar'n"), message, "úll") == "<i>ar'n</i> <b>úll</b>"
+  expect fit(irish_with_variant("sa", "ins an"), `sa <b>{x}</b>`, "An tAonach")
+    == "ins an <b>Aonach</b>"
+  expect fit(irish_with_variant("sa", "s'"), `i <b>{x}</b>`, "An tAonach") == "s'<b>Aonach</b>"
 }
