@@ -4,7 +4,7 @@
 import mutations { Language }
 import random
 import ./helpers { irish }
-import ./placing { Placing, fill_words }
+import ./placing { Placing, draw_gaps, fill_words, merged_gap, spaces }
 
 type Role = trigger | masculine | feminine | unlisted | adjective
 
@@ -100,8 +100,9 @@ table with_article(token: Token) -> Token? {
   else    => none
 }
 
-fn model(given: [Token], given_placings: [Placing]) -> Text? {
+fn model(given: [Token], given_placings: [Placing], given_gaps: [Text]) -> Text? {
   var tokens = copy given, placings = copy given_placings, merged = given.map(_ => false)
+  var gaps = given_gaps + [""]
   for at in reverse 2..given.size {
     if given[at - 1] != :the or given_placings[at - 2..at].all(each => each == :written) {
       continue
@@ -109,31 +110,34 @@ fn model(given: [Token], given_placings: [Placing]) -> Text? {
 
     tokens[at - 2] = with_article(given[at - 2]) else continue
     merged[at - 2] = true
-    _ = (tokens.remove(at - 1), placings.remove(at - 1), merged.remove(at - 1))
+    gaps[at] = merged_gap(gaps[at - 1], gaps[at])
+    _ = (tokens.remove(at - 1), placings.remove(at - 1), merged.remove(at - 1), gaps.remove(at - 1))
   }
 
-  var text = ""
+  var text = "", next = ""
   for at, token in reverse tokens {
     var word: Text = if placings[at].may_mutate() { try mutated(tokens, at) } else { token.word }
     if token.role == :trigger and at + 1 < tokens.size {
       if merged[at] or placings[at] != :written or placings[at + 1] != :written {
-        word = adjusted(token, text)
+        word = adjusted(token, next)
       }
     }
 
-    text = word + (if text.is_empty() or word.ends_with("'") { "" } else { " " }) + text
+    text =
+      word + (if word.ends_with("'") { gaps[at + 1].replace(" ", "") } else { gaps[at + 1] }) + text
+    next = word
   }
 
-  text
+  gaps[0] + text
 }
 
 fn phrase_agrees(language: Language, tokens: [Token]) -> Bool {
   text = tokens.map(each => each.typed()).join(" ")
   actual: Text? = language.phrase(text) catch :unknown_gender(_) { none }
-  actual == model(tokens, tokens.map(_ => Placing.bracketed))
+  actual == model(tokens, tokens.map(_ => Placing.bracketed), spaces(tokens.size))
 }
 
-fn message_agrees(language: Language, words: [(Token, Placing)]) -> Bool {
+fn message_agrees(language: Language, words: [(Token, Placing)], gaps: [Text]) -> Bool {
   tokens = words.map(each => each.0)
   placings = words.map(each => if each.0.role == :trigger {
     each.1.for_trigger(each.0.typed())
@@ -141,7 +145,8 @@ fn message_agrees(language: Language, words: [(Token, Placing)]) -> Bool {
     each.1
   })
 
-  fill_words(language, tokens.map(each => each.typed()), placings) == model(tokens, placings)
+  fill_words(language, tokens.map(each => each.typed()), placings, gaps)
+    == model(tokens, placings, gaps)
 }
 
 test "every Irish phrase of three words agrees with the model" {
@@ -158,7 +163,9 @@ test "every Irish message of two words agrees with the model" {
   first = each(Placing.all)
   second = each(Placing.all)
   for a in Token.all {
-    for b in Token.all { expect message_agrees(language, [(a, first), (b, second)]) }
+    for b in Token.all {
+      expect message_agrees(language, [(a, first), (b, second)], spaces(2))
+    }
   }
 }
 
@@ -172,7 +179,8 @@ test "longer Irish phrases and messages agree with the model" (seed: u64) {
     })
 
     expect phrase_agrees(language, words.map(each => each.0))
-    expect message_agrees(language, words)
+    expect message_agrees(language, words, spaces(size))
+    expect message_agrees(language, words, draw_gaps(edit rng, size))
   }
 }
 
@@ -190,12 +198,20 @@ test "a name that starts with the article agrees with the model of its two words
     var placings = tokens.map(_ => if rng.below(2) == 0 { Placing.written } else { :bracketed })
     name = with_the(noun)
     typed: List<Str> = tokens.map(each => each.typed()) + [name[..], "mór"]
-    actual = fill_words(language, typed, placings + [Placing.value, :bracketed])
+    var all_gaps = [spaces(typed.size), draw_gaps(edit rng, typed.size)]
+    actual = all_gaps.map(
+      gaps => fill_words(language, typed, placings + [Placing.value, :bracketed], gaps)
+    )
+
+    // If the article isn't dropped, it has the name's place, and a space follows it.
     if tokens.last() is not some(:the | :on_the | :in_the | :off_the | :to_the) {
       tokens.push(:the)
       placings.push(:bracketed)
+      for edit gaps in all_gaps { gaps.insert(tokens.size, " ") }
     }
 
-    expect actual == model(tokens + [noun, :big], placings + [Placing.value, :bracketed])
+    expect actual == all_gaps.map(
+      gaps => model(tokens + [noun, :big], placings + [Placing.value, :bracketed], gaps)
+    )
   }
 }

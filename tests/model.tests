@@ -6,7 +6,7 @@ import random
 import unicode
 import ../samples
 import ./helpers { irish, welsh }
-import ./placing { Placing, fill_words }
+import ./placing { Placing, draw_gaps, fill_words, merged_gap, spaces }
 
 type Role = trigger | masculine | feminine | adjective
 
@@ -86,39 +86,47 @@ fn mutated(tokens: [Token], at: Int) -> Text? {
   }
 }
 
-fn model(given: [Token], given_placings: [Placing]) -> Text? {
-  var tokens = copy given, placings = copy given_placings
+fn model(given: [Token], given_placings: [Placing], given_gaps: [Text]) -> Text? {
+  var tokens = copy given, placings = copy given_placings, gaps = given_gaps + [""]
   for at in reverse 2..given.size {
     if given[at - 2] is not :to | :also or given[at - 1] != :her { continue }
     if given_placings[at - 2..at].all(each => each == :written) { continue }
     tokens[at - 2] = if given[at - 2] == :to { :to_her } else { :and_her }
-    _ = (tokens.remove(at - 1), placings.remove(at - 1))
+    gaps[at] = merged_gap(gaps[at - 1], gaps[at])
+    _ = (tokens.remove(at - 1), placings.remove(at - 1), gaps.remove(at - 1))
   }
 
-  var text = ""
+  // The text is what follows the next gap, and `joined` has the words that have moved before that.
+  var text = "", joined = "", next = ""
   for at, token in reverse tokens {
     var word: Text = if placings[at].may_mutate() { try mutated(tokens, at) } else { token.word }
-    next = text.trim_start()
     before_vowel = next.size > 0 and "aeiouy".has(next[0])
     if token == :also and before_vowel { word = "ac" }
     if token == :inside and next.starts_with("M") { word = "ym" }
     if token == :inside and next.starts_with("ng") { word = "yng" }
     if token == :the and (before_vowel or next.starts_with("h")) { word = "yr" }
-    if token == :the and at > 0 and not text.is_empty() {
+    if token == :the and at > 0 and not next.is_empty() {
       if ["i", "a", "i'w", "a'i", "fy", "ei", "y", "llaw", "ci"].has(tokens[at - 1].word) {
         word = "'r"
       }
     }
 
     // A trigger that 'r is joined to has no next word to suit.
-    if token.role == :trigger and text.starts_with("'") and word != "'r" { word = token.word }
+    if token.role == :trigger and next.starts_with("'") and word != "'r" { word = token.word }
 
     // Between two of a message's own words, the author has the last say.
     if placings[at] == :written and placings.get(at + 1) == :written { word = token.word }
-    text = (if at == 0 or word == "'r" { "" } else { " " }) + word + text
+    if word == "'r" {
+      joined = word + joined
+      gaps[at] = merged_gap(gaps[at], gaps[at + 1])
+    } else {
+      text = word + replace(edit joined, "") + gaps[at + 1] + text
+    }
+
+    next = word
   }
 
-  text
+  gaps[0] + text
 }
 
 fn agrees_with_model(language: mutations.Language, tokens: [Token]) -> Bool {
@@ -128,10 +136,10 @@ fn agrees_with_model(language: mutations.Language, tokens: [Token]) -> Bool {
     none
   }
 
-  actual == model(tokens, tokens.map(_ => Placing.bracketed))
+  actual == model(tokens, tokens.map(_ => Placing.bracketed), spaces(tokens.size))
 }
 
-fn message_agrees(language: mutations.Language, words: [(Token, Placing)]) -> Bool {
+fn message_agrees(language: mutations.Language, words: [(Token, Placing)], gaps: [Text]) -> Bool {
   tokens = words.map(each => each.0)
   placings = words.map(each => if each.0.role == :trigger {
     each.1.for_trigger(each.0.typed)
@@ -139,7 +147,8 @@ fn message_agrees(language: mutations.Language, words: [(Token, Placing)]) -> Bo
     each.1
   })
 
-  fill_words(language, tokens.map(each => each.typed), placings) == model(tokens, placings)
+  fill_words(language, tokens.map(each => each.typed), placings, gaps)
+    == model(tokens, placings, gaps)
 }
 
 test "every phrase of three words agrees with the model" {
@@ -160,7 +169,9 @@ test "every message of two words agrees with the model" {
   first = each(Placing.all)
   second = each(Placing.all)
   for a in Token.all {
-    for b in Token.all { expect message_agrees(language, [(a, first), (b, second)]) }
+    for b in Token.all {
+      expect message_agrees(language, [(a, first), (b, second)], spaces(2))
+    }
   }
 }
 
@@ -173,7 +184,19 @@ test "longer messages agree with the model" (seed: u64) {
       (Token.all[rng.below(Token.all.size)], Placing.all[rng.below(Placing.all.size)])
     })
 
-    expect message_agrees(language, words)
+    expect message_agrees(language, words, spaces(size))
+    expect message_agrees(language, words, draw_gaps(edit rng, size))
+  }
+}
+
+test "triggers that may merge agree with the model, among inline tags" (seed: u64) {
+  language = welsh()
+  var rng = random.new(seed)
+  triggers = [Token.to, :also, :her, :the]
+  for size in 2..6 {
+    tokens = List.filled_by(size, _ => triggers[rng.below(triggers.size)]) + [Token.garden]
+    words = tokens.map(token => (token, Placing.all[rng.below(Placing.all.size)]))
+    expect message_agrees(language, words, draw_gaps(edit rng, words.size))
   }
 }
 
