@@ -42,47 +42,65 @@ pub fn cut(words: [Word], decisions: [Decision], ending: Str, cuts: [Int]) -> Li
   require decisions.size == words.size
 
   var tokens = List<Token>()
-  for at, decision in decisions {
-    token = Token {
-      gap: Change { given: words[at].gap, spelled: decision.gap },
-      word: Change { given: decision.word, spelled: decision.spelling },
-    }
-
-    if words[at].senses.is_empty() {
-      tokens.push(token)
-    } else {
-      own_words = if words[at].role is :contraction {
-        1
-      } else {
-        unicode.words(words[at].text).size
-      }
-
-      tokens.append(split_trigger(token, own_words))
-    }
-  }
-
+  for at, decision in decisions { tokens.append(tokens_of(words[at], decision)) }
   nothing = Change { given: "", spelled: "" }
   tokens.push(Token { gap: Change { given: ending, spelled: ending }, word: nothing })
   cut_changes(place_merged_words(tokens, cuts), cuts)
 }
 
-// Gives each word that a trigger stands for a token. The first `own_words` of them share its
-// spelling, and the rest have none, since they contracted or were dropped.
-fn split_trigger(trigger: Token, own_words: Int) -> List<Token> {
-  from trigger
+// Returns the words' own text before, between and after the cuts.
+pub fn cut_as_given(words: [Word], ending: Str, cuts: [Int]) -> List<Text> {
+  var text = ""
+  for word in words { text.add(word.gap + word.text) }
+  text.add(ending)
+  cut_changes([Change { given: text, spelled: text }], cuts)
+}
 
-  var tokens = List<Token>(), rest = trigger
+// A decision may also cover words that have no spelling left, since they contracted with the first
+// or were dropped after it.
+fn tokens_of(word: Word, decision: Decision) -> List<Token> {
+  from word, decision
+
+  given = if word.role is :contraction {
+    split_at_space(decision.word).0
+  } else {
+    decision.word.first_chars(word.text.char_count())
+  }
+
+  own = Token {
+    gap: Change { given: word.gap, spelled: decision.gap },
+    word: Change { given, spelled: decision.spelling },
+  }
+
+  // Only a trigger that may be respelled can change past its first word.
+  var tokens: List<Token> = if word.senses.is_empty() or not word.kept.is_empty() {
+    [own]
+  } else {
+    pair_words(own)
+  }
+
+  (_, space, gone) = split_at_space(decision.word[given.size..])
+  if not gone.is_empty() {
+    tokens.append(pair_words(Token {
+      gap: Change { given: space, spelled: "" },
+      word: Change { given: gone, spelled: "" },
+    }))
+  }
+
+  tokens
+}
+
+// Pairs each given word with a spelled one, if there are enough. The last takes any that are over.
+fn pair_words(token: Token) -> List<Token> {
+  from token
+
+  var tokens = List<Token>(), rest = token
   loop {
     decreases rest.word.given.size
 
     (given, given_gap, given_rest) = split_at_space(rest.word.given)
     if given_gap.is_empty() { break }
-    (spelled, gap, spelled_rest) = if tokens.size + 1 < own_words {
-      split_at_space(rest.word.spelled)
-    } else {
-      (rest.word.spelled, "", "")
-    }
-
+    (spelled, gap, spelled_rest) = split_at_space(rest.word.spelled)
     tokens.push(Token { gap: rest.gap, word: Change { given, spelled } })
     rest = Token {
       gap: Change { given: given_gap, spelled: gap },

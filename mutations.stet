@@ -292,14 +292,24 @@ fn Language.spell_message(self, filled: [Part]) -> Text {
 
 // What a reader sees is spelled as one text with no tags, and what's in their quotes apart from it.
 fn Language.spell_tagged(self, stretches: [Stretch]) -> Text {
-  shown = @spell_stretches(stretches.filter(each => each.place is :shown).map(each => each.parts))
-  quoted: List<Text> = if stretches.any(each => each.place is :quoted) {
-    @spell_stretches(stretches.map(each => each.parts_for_quotes()))
-  } else {
-    []
+  shown = tags.shown_parts(stretches)
+  var texts = tags.replace_shown(stretches, @spell_stretches(shown))
+  if stretches.any(stretch => stretch.place is :quoted) {
+    given = tags.replace_shown(stretches, @without_senses(shown))
+    quoted = @spell_stretches(tags.quoted_parts(stretches, given))
+    for at, stretch in stretches {
+      if stretch.place is :quoted { texts[at] = quoted[at] }
+    }
   }
 
-  tags.assemble(stretches, shown, quoted)
+  texts.join("")
+}
+
+// Returns the text of each stretch as it was given, but with no senses named.
+fn Language.without_senses(self, stretches: [List<Part>]) -> List<Text> {
+  given = @bracket_triggers(stretches.flat_map(parts => parts))
+  reader = @read_words(@join(given))
+  cutting.cut_as_given(reader.words, reader.gap, cutting.find_cuts(stretches, reader.words))
 }
 
 // Spells the stretches as one message, and returns the text of each.

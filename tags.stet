@@ -53,44 +53,48 @@ pub fn may_have_tag(parts: [Part]) -> Bool {
   parts.any(part => part is :written(text) and text.has('<'))
 }
 
-// The stretch's parts for spelling what's in quotes. The rest of the message can only show whether
-// a paragraph is a sign, so it's all given as the message's own text.
-pub fn Stretch.parts_for_quotes(self) -> List<Part> {
-  from self
+pub fn shown_parts(stretches: [Stretch]) -> List<List<Part>> {
+  from stretches
 
-  if @place is :quoted { return @parts }
-  var parts = List<Part>()
-  for part in @parts {
-    if @place is :shown and part is not :value(_, _) {
-      parts.push(:written(part.text()))
+  stretches.filter(stretch => stretch.place is :shown).map(stretch => stretch.parts)
+}
+
+// Returns the text of each stretch, with these texts in the place of those that are shown.
+pub fn replace_shown(stretches: [Stretch], shown: [Text]) -> List<Text> {
+  require shown.size == stretches.count(stretch => stretch.place is :shown)
+
+  var texts = List<Text>(), next = 0
+  for stretch in stretches {
+    if stretch.place is :shown {
+      texts.push(shown[next])
+      next += 1
     } else {
-      // This text names no sense, and none is read across two parts.
-      for text in part.text().split_inclusive(':') { parts.push(:written(text)) }
+      texts.push(stretch.parts.map(part => part.text()).join(""))
     }
+  }
+
+  texts
+}
+
+// Returns the parts of each stretch that's in quotes. Any other is just its text, kept as it is,
+// which still shows whether a paragraph is a sign.
+pub fn quoted_parts(stretches: [Stretch], texts: [Text]) -> List<List<Part>> {
+  from stretches, texts
+
+  require texts.size == stretches.size
+
+  var parts = List<List<Part>>()
+  for at, stretch in stretches {
+    parts.push(
+      if stretch.place is :quoted {
+        stretch.parts
+      } else {
+        [Part.value(texts[at], is_unchanging: true)]
+      }
+    )
   }
 
   parts
-}
-
-// Puts a message together, from a spelling of each stretch that's shown, and another of every
-// stretch, which is only needed for those in quotes.
-pub fn assemble(stretches: [Stretch], shown: [Text], quoted: [Text]) -> Text {
-  require shown.size == stretches.count(stretch => stretch.place is :shown)
-  require quoted.size == stretches.size or not stretches.any(stretch => stretch.place is :quoted)
-
-  var text = "", next = 0
-  for at, stretch in stretches {
-    match stretch.place {
-      :shown => {
-        text.add(shown[next])
-        next += 1
-      }
-      :markup => for part in stretch.parts { text.add(part.text()) }
-      :quoted => text.add(quoted[at])
-    }
-  }
-
-  text
 }
 
 // Blots out all but the space in values and brackets, so that they can't start, name or end a tag.

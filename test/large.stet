@@ -62,6 +62,18 @@ fn main() {
   )
   tail = " an bord".repeat(count)
   check("a long name", irish.fill(`ó {x}`, [("x", "An Fhrainc" + tail)]), "ón bhFrainc" + tail)
+  check(
+    "many inline tags",
+    irish.fill(`ó <a title="i {x}">{x}</a> `.repeat(count), [("x", "An Fhrainc")]),
+    `ón <a title="sa Fhrainc">bhFrainc</a> `.repeat(count),
+  )
+  run = "<b></b>".repeat(count)
+  check("a run of tags", welsh.fill("i " + run + `{x}`, [("x", "Y Bala")]), "i'r {run}Bala")
+  for filler in ["<b ", `<a b="' `, "<<"] {
+    start = filler.repeat(count)
+    check("a run of {filler}", welsh.fill(start + `i {x}`, [("x", "cath")]), start + "i gath")
+  }
+
   for filler in ["_a", ".a", "@a"] {
     address = "cath" + filler.repeat(count) + "@a"
     check("an address of {filler}", welsh.phrase("i " + address), "i " + address)

@@ -1,6 +1,8 @@
-import mutations { Entry, Error, Language, Variant }
+import mutations { Entry, Error, Language, Mutation, Trigger, Variant }
+import random { Rng }
 import ../samples
-import ./helpers { irish, welsh, welsh_with }
+import ./helpers { filled, irish, typed_triggers, welsh, welsh_with }
+import ./placing { Placing }
 
 fn fit(language: Language, message: Str, value: Str) -> Text {
   language.fill(message, [("x", value)])
@@ -86,6 +88,7 @@ test "so does a tag in a value, in brackets or in a phrase" {
 test "a tag with no space beside it doesn't part two words" {
   expect fit(welsh(), `i<b>{x}</b>`, "cath") == "i<b>cath</b>"
   expect fit(welsh(), `<b>3</b>am {x}`, "cath") == "<b>3</b>am cath"
+  expect fit(irish(), `<a id="">{x}</a>a:b`, "Ann") == `<a id="">Ann</a>a:b`
   expect fit(welsh(), `at <b>{x}</b>@example.org`, "mam") == "at <b>mam</b>@example.org"
   expect fit(welsh(), `<b>i</b>'r {x}`, "cath") == "<b>i</b>'r gath"
   expect fit(welsh(), `i <b>{x}</b>od [du]`, "cath") == "i <b>gath</b>od du"
@@ -164,4 +167,70 @@ test "a trigger's variant may have more words or fewer, or a final apostrophe" {
   expect fit(irish_with_variant("sa", "ins an"), `sa <b>{x}</b>`, "An tAonach")
     == "ins an <b>Aonach</b>"
   expect fit(irish_with_variant("sa", "s'"), `i <b>{x}</b>`, "An tAonach") == "s'<b>Aonach</b>"
+}
+
+test "a mutation that adds a space doesn't move a tag off an unchanging value" {
+  var grammar = samples.irish()
+  grammar.mutations.push(Mutation { name: "odd", prefixes: Map.of_pairs([("g", "x y")]) })
+  grammar.triggers.push(Trigger { word: "um", mutation: "odd" })
+  grammar.vocabulary.push(Entry { word: "go dtí an" })
+  expect fit(Language(grammar), `um [go] <b>{x:unchanging}</b> an`, "dtí")
+    == "um x ygo <b>dtí</b> an"
+}
+
+// Returns a few words, cut at drawn places, as often inside a word as beside a space.
+fn draw_pieces(edit rng: Rng, words: [Text]) -> List<Text> {
+  gaps = [" ", " ", " ", " ", "  ", "\n", ", ", "", "\n\n", "'"]
+  text = List.filled_by(4, _ => words[rng.below(words.size)] + gaps[rng.below(gaps.size)]).join("")
+  var pieces: List<Text> = [""], last = ' '
+  for char in text.chars {
+    if rng.below(if char == ' ' or last == ' ' { 2 } else { 6 }) == 0 { pieces.push("") }
+    pieces[pieces.size - 1].push_char(char)
+    last = char
+  }
+
+  pieces
+}
+
+fn without_space(text: Str) -> Text { text.words().list().join("") }
+
+test "tags anywhere come out in order, and change nothing but space" (seed: u64, is_welsh: Bool) {
+  var grammar = if is_welsh { samples.welsh() } else { samples.irish() }
+  grammar.default_gender = :feminine
+  language = Language(grammar)
+  var rng = random.new(seed)
+  names: List<Text> = ["Y Bala", "Yr Wyddgrug", "An Fhrainc", "An tAonach", "PDF", "i", "y", "an"]
+  words = grammar.vocabulary.map(entry => entry.word)
+    + typed_triggers(grammar)
+    + List.filled(6, names).flat_map(each => each)
+  for _ in 0..20 {
+    pieces = draw_pieces(edit rng, words)
+    slots = List.filled_by(pieces.size, at => "v{at}")
+    placings = pieces.map(_ => Placing.all[rng.below(Placing.all.size)])
+    tags = slots.map(slot => if rng.below(2) == 0 { "<a id='{slot}'>" } else { "</B {slot}>" })
+    var values: List<(Str, Str)> = [("nothing", "")], plain = "", tagged = ""
+    for at, piece in pieces {
+      values.push((slots[at], piece))
+      plain.add(placings[at].markup(piece, slots[at]) + `{nothing}`)
+      tagged.add(placings[at].markup(piece, slots[at]) + tags[at])
+    }
+
+    expected = filled(language, plain, values)
+    var rest = filled(language, tagged, values), shown = ""
+    if expected.starts_with("refused") {
+      expect rest == expected
+      continue
+    }
+
+    for at, tag in tags {
+      (before, after) = rest.cut_text(tag)
+      expect placings[at] != :unchanging_value or before.contains(pieces[at].trim())
+      shown.add(before)
+      rest = after else panic("{tag} is missing")
+    }
+
+    expect rest == ""
+    expect without_space(shown) == without_space(expected)
+    expect shown.words().count() == expected.words().count()
+  }
 }
