@@ -5,24 +5,56 @@ import ./letters
 import ./phrases { Decision }
 import ./reading { Part, Word }
 
+// A count of bytes from the start of the given text.
+pub type Offset = i128
+
 // A word or a gap, as it was given and as it's spelled.
 data Change { given: Str, spelled: Str }
 
 // A word and the gap before it.
 data Token { gap: Change, word: Change }
 
+spec fn Token.spelled(self) -> [u8] { @gap.spelled.bytes + @word.spelled.bytes }
+
+spec fn spelling_of(tokens: [Token]) -> [u8] { tokens.flat_map(token => token.spelled()) }
+
+spec fn text_of(changes: [Change]) -> [u8] { changes.flat_map(change => change.spelled.bytes) }
+
+pub spec fn whole(pieces: [Text]) -> [u8] { pieces.flat_map(piece => piece.bytes) }
+
+// A word and the gap before it. If other space has moved there, the gap needn't be kept.
+data Spacing { gap: Text, moved: Text, kept: Text, word: Text }
+
+// Whether the text is the original, except that some of its space may have become other space.
+pub spec fn is_respacing_of(text: [u8], original: [u8]) -> Bool {
+  opaque
+
+  any spacings: List<Spacing> { respaces(spacings, text, original) }
+}
+
+spec fn respaces(spacings: [Spacing], text: [u8], original: [u8]) -> Bool {
+  original == spacings.flat_map(each => each.gap.bytes + each.word.bytes)
+    and text == spacings.flat_map(each => each.moved.bytes + each.kept.bytes + each.word.bytes)
+    and every each in spacings {
+      (each.moved == "" and each.kept == each.gap)
+        or (is_space(each.moved)
+          and is_space(each.gap)
+          and (each.kept == each.gap or each.kept == ""))
+    }
+}
+
 // Returns where each stretch meets the next, in the text of the words that were read from them.
 // That text leaves out the senses.
-pub fn find_cuts(stretches: [List<Part>], words: [Word]) -> List<Int> {
-  var cuts = List<Int>(), end = 0
-  for at in 1..stretches.size {
-    for part in stretches[at - 1] { end += part.text().size }
-    cuts.push(end)
-  }
+pub fn find_cuts(stretches: [List<Part>], words: [Word]) -> List<Offset> {
+  claim result.size == max(0, stretches.size - 1)
 
-  var next = 0, kept = 0, left_out = 0
-  for edit cut in cuts {
-    while words.get(next) is some(word) and kept + left_out + word.gap.size + word.text.size < cut {
+  var cuts = List<Offset>(), end: Offset = 0
+  var next = 0, kept: Offset = 0, left_out: Offset = 0
+  for at in 1..stretches.size {
+    invariant end >= 0 and left_out >= 0
+
+    for part in stretches[at - 1] { end += part.text().size }
+    while words.get(next) is some(word) and kept + left_out + word.gap.size + word.text.size < end {
       decreases words.size - next
 
       kept += word.gap.size + word.text.size
@@ -30,7 +62,7 @@ pub fn find_cuts(stretches: [List<Part>], words: [Word]) -> List<Int> {
       next += 1
     }
 
-    cut -= left_out
+    cuts.push(end - left_out)
   }
 
   cuts
@@ -38,18 +70,28 @@ pub fn find_cuts(stretches: [List<Part>], words: [Word]) -> List<Int> {
 
 // Returns the spelling of the text before, between and after the cuts. `ending` is the text after
 // the last word.
-pub fn cut(words: [Word], decisions: [Decision], ending: Str, cuts: [Int]) -> List<Text> {
+pub fn cut(words: [Word], decisions: [Decision], ending: Str, cuts: [Offset]) -> List<Text> {
   require decisions.size == words.size
 
+  claim result.size == cuts.size + 1
+  claim is_respacing_of(whole(result), phrases.joined(decisions) + ending.bytes)
+
   var tokens = List<Token>()
-  for at, decision in decisions { tokens.append(tokens_of(words[at], decision)) }
+  for at, decision in decisions {
+    invariant spelling_of(tokens) == phrases.joined(decisions[..at])
+
+    tokens.append(tokens_of(words[at], decision))
+  }
+
   nothing = Change { given: "", spelled: "" }
   tokens.push(Token { gap: Change { given: ending, spelled: ending }, word: nothing })
   cut_changes(place_merged_words(tokens, cuts), cuts)
 }
 
 // Returns the words' own text before, between and after the cuts.
-pub fn cut_as_given(words: [Word], ending: Str, cuts: [Int]) -> List<Text> {
+pub fn cut_as_given(words: [Word], ending: Str, cuts: [Offset]) -> List<Text> {
+  claim result.size == cuts.size + 1
+
   var text = ""
   for word in words { text.add(word.gap + word.text) }
   text.add(ending)
@@ -60,6 +102,8 @@ pub fn cut_as_given(words: [Word], ending: Str, cuts: [Int]) -> List<Text> {
 // or were dropped after it.
 fn tokens_of(word: Word, decision: Decision) -> List<Token> {
   from word, decision
+
+  claim spelling_of(result) == decision.gap.bytes + decision.spelling.bytes
 
   given = if word.role is :contraction {
     split_at_space(decision.word).0
@@ -94,9 +138,12 @@ fn tokens_of(word: Word, decision: Decision) -> List<Token> {
 fn pair_words(token: Token) -> List<Token> {
   from token
 
+  claim spelling_of(result) == token.spelled()
+
   var tokens = List<Token>(), rest = token
   loop {
     decreases rest.word.given.size
+    invariant spelling_of(tokens) + rest.spelled() == token.spelled()
 
     (given, given_gap, given_rest) = split_at_space(rest.word.given)
     if given_gap.is_empty() { break }
@@ -113,6 +160,8 @@ fn pair_words(token: Token) -> List<Token> {
 }
 
 fn split_at_space(text: Str) -> (Str, Str, Str) {
+  claim result.0.bytes + result.1.bytes + result.2.bytes == text
+
   (word, after) = unicode.split_prefix_where(text, c => not c.is_space())
   (space, rest) = unicode.split_prefix_where(after, c => c.is_space())
   (word, space, rest)
@@ -129,25 +178,39 @@ fn Token.has_merged(self) -> Bool {
 
 // Puts what's left of each merged word in the place of the word before it. If there was a cut
 // between the two, the space there is kept instead of the one after them.
-fn place_merged_words(tokens: [Token], cuts: [Int]) -> List<Change> {
+fn place_merged_words(tokens: [Token], cuts: [Offset]) -> List<Change> {
   from tokens
 
-  var changes = List<Change>(), start = 0
+  claim is_respacing_of(text_of(result), spelling_of(tokens))
+
+  var changes = List<Change>(), start: Offset = 0
   var emptied = List<Change>(), first_cut_gap: Size? = none
-  for token in tokens {
+  spec var spacings = List<Spacing>()
+  for done, token in tokens {
+    invariant respaces(spacings, text_of(changes), spelling_of(tokens[..done]))
+    invariant every change in emptied { change.spelled == "" }
+    invariant if first_cut_gap is some(at) { at < emptied.size and is_space(emptied[at].given) }
+
     gap_end = start + token.gap.given.size
     if token.has_merged() {
       changes.push(Change { given: "", spelled: token.word.spelled })
       if first_cut_gap is none and has_cut(cuts, start, gap_end) { first_cut_gap = emptied.size }
       emptied.push(token.gap)
       emptied.push(Change { given: token.word.given, spelled: "" })
+      spec spacings += [Spacing { gap: "", moved: "", kept: "", word: token.word.spelled }]
     } else {
       var gap = token.gap
+      spec var moved = ""
       if first_cut_gap.take() is some(at) and is_space(gap.spelled) {
         emptied[at].spelled = emptied[at].given
+        spec moved = emptied[at].given
         if not letters.has_line_break(gap.spelled) { gap.spelled = "" }
       }
 
+      prove text_of(emptied) == moved
+      spec spacings += [
+        Spacing { gap: token.gap.spelled, moved, kept: gap.spelled, word: token.word.spelled },
+      ]
       changes.append(replace(edit emptied, []))
       changes.push(gap)
       changes.push(token.word)
@@ -159,22 +222,29 @@ fn place_merged_words(tokens: [Token], cuts: [Int]) -> List<Change> {
   changes
 }
 
-fn has_cut(cuts: [Int], start: Int, end: Int) -> Bool {
+fn has_cut(cuts: [Offset], start: Offset, end: Offset) -> Bool {
   cuts.get(cuts.partition_point(offset => offset < start)) is some(first) and first <= end
 }
 
 // A cut goes after a change that had no text, as the 'r of i'r hasn't.
-fn cut_changes(changes: [Change], cuts: [Int]) -> List<Text> {
-  var pieces = List<Text>(), piece = "", start = 0
-  for change in changes {
+fn cut_changes(changes: [Change], cuts: [Offset]) -> List<Text> {
+  claim result.size == cuts.size + 1 and whole(result) == text_of(changes)
+
+  var pieces = List<Text>(), piece = "", start: Offset = 0
+  for at, change in changes {
+    invariant pieces.size <= cuts.size and whole(pieces) + piece.bytes == text_of(changes[..at])
+
     end = start + change.given.size
     same_end = change.given.common_suffix(change.spelled).size
     var rest = change.spelled
     while cuts.get(pieces.size) is some(offset) and offset < end {
       decreases cuts.size - pieces.size
+      invariant pieces.size <= cuts.size
+      invariant whole(pieces) + piece.bytes + rest.bytes == text_of(changes[..at + 1])
 
       written = change.spelled.size - rest.size
-      head = rest.first_bytes(change.place_of(offset - start, same_end) - written)
+      inside = if offset <= start { 0 } else { Int(offset - start) }
+      head = rest.first_bytes(change.place_of(inside, same_end) - written)
       pieces.push(replace(edit piece, "") + head)
       rest = rest[head.size..]
     }
@@ -190,12 +260,43 @@ fn cut_changes(changes: [Change], cuts: [Int]) -> List<Text> {
 
 // Turns an offset in the given text into one in the spelled text. Those end with the same
 // `same_end` bytes, where a cut keeps its distance from the end. A prefix stays with its word.
-fn Change.place_of(self, offset: Int, same_end: Size) -> Int {
-  if offset <= 0 { return 0 }
+fn Change.place_of(self, offset: Size, same_end: Size) -> Int {
+  if offset == 0 { return 0 }
   distance = @given.size - offset
   if distance <= same_end {
     @spelled.size - distance
   } else {
     min(offset, @spelled.size - same_end)
+  }
+}
+
+pub fn join(pieces: [Text]) -> Text {
+  claim result == whole(pieces)
+
+  var text = ""
+  for at, piece in pieces {
+    invariant text == whole(pieces[..at])
+
+    text.add(piece)
+  }
+
+  text
+}
+
+// No cut should fall inside a value that's marked unchanging. That isn't proved, so it's checked.
+pub fn check_marked_values(text: Str, parts: [Part]) {
+  claim every part in parts {
+    if part is :value(value, true) { text.contains(letters.trim_to_words(value)) }
+  }
+
+  var rest = text
+  for at, part in parts {
+    invariant text.ends_with(rest) and every done in parts[..at] {
+      if done is :value(value, true) { text.contains(letters.trim_to_words(value)) }
+    }
+
+    :value(value, true) = part else continue
+    (_, after) = rest.cut_text(letters.split_around_words(value).1)
+    rest = after else panic("an inline tag was put back inside an unchanging value")
   }
 }

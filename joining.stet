@@ -55,7 +55,7 @@ pub spec fn is_joining_of(parts: [Part], given: [Part]) -> Bool {
   }
 }
 
-spec fn text_of(parts: [Part]) -> [u8] { parts.flat_map(part => part.source()) }
+pub spec fn text_of(parts: [Part]) -> [u8] { parts.flat_map(part => part.source()) }
 
 spec fn all_start_in(parts: [Part], given: [Part]) -> Bool {
   every at, part in parts {

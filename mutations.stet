@@ -202,9 +202,18 @@ pub fn Language.explain(self, text: Str) -> List<Decision> fails Error {
 // name that starts with the article is given as it stands alone, as An Fhrainc is. A word reaches
 // the next one across inline tags, such as <b> and <a href="{url}">.
 pub fn Language.fill(self, message: Str, values: [(Str, Str)]) -> Text fails Error {
-  claim if succeeds {
+  claim if succeeds and tags.divide(template.fill_slots(message, values)) is none {
     given = @bracket_triggers(template.fill_slots(message, values))
     reading.is_joining_of(@join(given), given) and @is_spelling_of(@join(given), result)
+  }
+
+  claim if succeeds and tags.divide(template.fill_slots(message, values)) is some(stretches) {
+    if is_plain(message) {
+      result == message
+    } else {
+      texts = @spell_tagged(stretches)
+      result == cutting.whole(texts) and tags.keeps_markup(stretches, texts)
+    }
   }
 
   // A value that's marked unchanging is in the result, spelled as it was given.
@@ -224,14 +233,22 @@ pub fn Language.fill(self, message: Str, values: [(Str, Str)]) -> Text fails Err
   }
 
   filled = template.fill_slots(message, values)
-  if tags.may_have_tag(filled) {
-    stretches = tags.divide(filled)
-    if stretches.size > 1 { return @spell_tagged(stretches) }
+  if tags.divide(filled) is some(stretches) {
+    if is_plain(message) { return message }
+    tagged = cutting.join(@spell_tagged(stretches))
+    cutting.check_marked_values(tagged, filled)
+    return tagged
   }
 
   text = @spell_message(filled)
   prove @is_spelling_of(@join(@bracket_triggers(filled)), text)
+  prove @is_spelling_of(@join(@bracket_triggers(template.fill_slots(message, values))), text)
   text
+}
+
+// Whether the message has no slot, bracket or sense, and so nothing to spell.
+fn is_plain(message: Str) -> Bool {
+  message.find_in(template.brackets) is none and not message.has(':')
 }
 
 // Whether the text is the parts' words and gaps, in order, each changed only as the syntax allows.
@@ -290,35 +307,90 @@ fn Language.spell_message(self, filled: [Part]) -> Text {
   text
 }
 
-// What a reader sees is spelled as one text with no tags, and what's in their quotes apart from it.
-fn Language.spell_tagged(self, stretches: [Stretch]) -> Text {
-  shown = tags.shown_parts(stretches)
-  var texts = tags.replace_shown(stretches, @spell_stretches(shown))
-  if stretches.any(stretch => stretch.place is :quoted) {
-    given = tags.replace_shown(stretches, @without_senses(shown))
-    quoted = @spell_stretches(tags.quoted_parts(stretches, given))
-    for at, stretch in stretches {
-      if stretch.place is :quoted { texts[at] = quoted[at] }
+// Returns the text of each stretch. What a reader sees is spelled as one message with no tags, and
+// what's in their quotes as another.
+fn Language.spell_tagged(self, stretches: [Stretch]) -> List<Text> {
+  proved require tags.count_shown(stretches) > 0
+
+  claim if succeeds { tags.keeps_markup(stretches, result) }
+  claim if succeeds {
+    tags.has_shown(stretches, result, @spell_stretches(tags.shown_parts(stretches)))
+  }
+
+  claim if succeeds {
+    every at, stretch in stretches {
+      if stretch.place is :quoted { result[at] == @spell_quotes(stretches)[at] }
     }
   }
 
-  texts.join("")
+  var texts = tags.replace_shown(stretches, @spell_stretches(tags.shown_parts(stretches)))
+  if not stretches.any(stretch => stretch.place is :quoted) { return texts }
+  quoted = @spell_quotes(stretches)
+  spec before = texts
+  for at, stretch in stretches {
+    invariant texts.size == stretches.size and every place, text in texts {
+      text
+        == if place < at and stretches[place].place is :quoted {
+          quoted[place]
+        } else {
+          before[place]
+        }
+    }
+
+    if stretch.place is :quoted { texts[at] = quoted[at] }
+  }
+
+  texts
 }
 
-// Returns the text of each stretch as it was given, but with no senses named.
-fn Language.without_senses(self, stretches: [List<Part>]) -> List<Text> {
-  given = @bracket_triggers(stretches.flat_map(parts => parts))
+// Returns a text for each stretch, though only those in quotes are spelled. The others are read
+// first to leave out their senses, whose small letters don't stop a sign.
+fn Language.spell_quotes(self, stretches: [Stretch]) -> List<Text> {
+  proved require tags.count_shown(stretches) > 0
+
+  claim if succeeds { result.size == stretches.size }
+
+  shown = tags.shown_parts(stretches)
+  filled = unite(shown)
+  given = @bracket_triggers(filled)
   reader = @read_words(@join(given))
-  cutting.cut_as_given(reader.words, reader.gap, cutting.find_cuts(stretches, reader.words))
+  texts = cutting.cut_as_given(reader.words, reader.gap, cutting.find_cuts(shown, reader.words))
+  around = tags.replace_shown(stretches, texts)
+  @spell_stretches(tags.quoted_parts(stretches, around))
 }
 
 // Spells the stretches as one message, and returns the text of each.
 fn Language.spell_stretches(self, stretches: [List<Part>]) -> List<Text> {
-  given = @bracket_triggers(stretches.flat_map(parts => parts))
+  proved require stretches.size > 0
+
+  claim if succeeds { result.size == stretches.size }
+  claim if succeeds {
+    given = @bracket_triggers(unite(stretches))
+    reader = @read_words(@join(given))
+    fitted = @fit(reader.words, reader.gap)
+    decisions = @syntax.decide(@tables, fitted, reader.gap)
+    reading.is_joining_of(@join(given), given)
+      and reader.has_read(@join(given))
+      and fitting.is_fitting_of(@names(), fitted, reader.words, reader.gap)
+      and @syntax.allows(@tables, fitted, decisions)
+      and cutting.is_respacing_of(
+        cutting.whole(result),
+        phrases.joined(decisions) + reader.gap.bytes,
+      )
+  }
+
+  filled = unite(stretches)
+  given = @bracket_triggers(filled)
   reader = @read_words(@join(given))
   cuts = cutting.find_cuts(stretches, reader.words)
-  words = @fit(reader.words, reader.gap)
-  cutting.cut(words, @syntax.decide(@tables, words, reader.gap), reader.gap, cuts)
+  fitted = @fit(reader.words, reader.gap)
+  cutting.cut(fitted, @syntax.decide(@tables, fitted, reader.gap), reader.gap, cuts)
+}
+
+fn unite(stretches: [List<Part>]) -> List<Part> {
+  from stretches
+
+  stretches.flat_map(parts => parts)
 }
 
 fn Language.bracket_triggers(self, parts: [Part]) -> List<Part> {

@@ -1,7 +1,7 @@
 // Finds the inline tags in a message's own text, such as <b> and <a href="…">.
 
 import ./letters { Span }
-import ./reading { Part }
+import ./reading { Part, text_of }
 
 pub type Place =
   | shown   // Outside the inline tags.
@@ -16,14 +16,52 @@ data Edge { at: Size, place: Place }
 const names: List<Text> = ["a", "b", "em", "i", "span", "strong", "u"]
 const after_name = ascii_set(" \t\n\u{c}\r/>")
 
-// Divides a message at the ends of its inline tags and their quotes. One that has no inline tag is
-// a single stretch.
-pub fn divide(parts: [Part]) -> List<Stretch> {
+fn Stretch.text(self) -> Text {
+  claim result == text_of(@parts)
+
+  var text = ""
+  for at, part in @parts {
+    invariant text == text_of(@parts[..at])
+
+    text.add(part.text())
+  }
+
+  text
+}
+
+// Whether the stretches make up the parts' text, and have each value and bracket whole, in order.
+pub spec fn is_dividing_of(stretches: [Stretch], parts: [Part]) -> Bool {
+  has_same_parts(stretches.flat_map(stretch => stretch.parts), parts)
+}
+
+spec fn has_same_parts(divided: [Part], parts: [Part]) -> Bool {
+  text_of(divided) == text_of(parts)
+    and divided.filter(part => part is not :written(_))
+      == parts.filter(part => part is not :written(_))
+}
+
+// Divides a message at the ends of its inline tags and their quotes, or returns none if it has no
+// inline tag.
+pub fn divide(parts: [Part]) -> List<Stretch>? {
   from parts
 
-  edges = find_edges(own_text(parts))
+  claim if result is some(stretches) {
+    is_dividing_of(stretches, parts) and count_shown(stretches) > 0
+  }
+
+  claim result is none or any part in parts { part is :written(text) and text.has('<') }
+
+  if not parts.any(part => part is :written(text) and text.has('<')) { return none }
+  own = own_text(parts)
+  edges = find_edges(own)
+  if edges.is_empty() { return none }
   var stretches = List<Stretch>(), open = Stretch { place: :shown }, offset = 0
-  for part in parts {
+  for at, part in parts {
+    invariant has_same_parts(stretches.flat_map(stretch => stretch.parts) + open.parts, parts[..at])
+    invariant count_shown(stretches) > 0 or open.place is :shown
+    invariant offset == text_of(parts[..at]).size
+
+    prove text_of(parts[..at + 1]).size == offset + part.text().size <= own.size
     :written(text) = part else {
       open.parts.push(part)
       offset += part.text().size
@@ -33,6 +71,12 @@ pub fn divide(parts: [Part]) -> List<Stretch> {
     var rest = text
     while edges.get(stretches.size) is some(edge) and edge.at - offset <= rest.size {
       decreases edges.size - stretches.size
+      invariant has_same_parts(
+        stretches.flat_map(stretch => stretch.parts) + open.parts + [Part.written(rest)],
+        parts[..at + 1],
+      )
+      invariant count_shown(stretches) > 0 or open.place is :shown
+      invariant offset + rest.size == text_of(parts[..at + 1]).size
 
       head = rest.first_bytes(edge.at - offset)
       open.parts.push(:written(head))
@@ -49,27 +93,66 @@ pub fn divide(parts: [Part]) -> List<Stretch> {
   stretches
 }
 
-pub fn may_have_tag(parts: [Part]) -> Bool {
-  parts.any(part => part is :written(text) and text.has('<'))
-}
-
 pub fn shown_parts(stretches: [Stretch]) -> List<List<Part>> {
   from stretches
 
-  stretches.filter(stretch => stretch.place is :shown).map(stretch => stretch.parts)
+  claim result.size == count_shown(stretches)
+  claim every at, stretch in stretches {
+    if stretch.place is :shown { result.get(count_shown(stretches[..at])) == stretch.parts }
+  }
+
+  var shown = List<List<Part>>()
+  for at, stretch in stretches {
+    invariant shown.size == count_shown(stretches[..at])
+    invariant every done, each in stretches[..at] {
+      if each.place is :shown { shown.get(count_shown(stretches[..done])) == each.parts }
+    }
+
+    if stretch.place is :shown { shown.push(stretch.parts) }
+  }
+
+  shown
+}
+
+pub spec fn count_shown(stretches: [Stretch]) -> Int {
+  stretches.count(stretch => stretch.place is :shown)
+}
+
+// Whether there's a text for each stretch, and those that are shown have these texts, in order.
+pub spec fn has_shown(stretches: [Stretch], texts: [Text], shown: [Text]) -> Bool {
+  texts.size == stretches.size and every at, stretch in stretches {
+    if stretch.place is :shown { shown.get(count_shown(stretches[..at])) == texts[at] }
+  }
+}
+
+// Whether there's a text for each stretch, and a tag's markup is as it was written.
+pub spec fn keeps_markup(stretches: [Stretch], texts: [Text]) -> Bool {
+  texts.size == stretches.size and every at, stretch in stretches {
+    if stretch.place is :markup { texts[at] == text_of(stretch.parts) }
+  }
 }
 
 // Returns the text of each stretch, with these texts in the place of those that are shown.
 pub fn replace_shown(stretches: [Stretch], shown: [Text]) -> List<Text> {
-  require shown.size == stretches.count(stretch => stretch.place is :shown)
+  proved require shown.size == count_shown(stretches)
+
+  claim has_shown(stretches, result, shown)
+  claim every at, stretch in stretches {
+    stretch.place is :shown or result[at] == text_of(stretch.parts)
+  }
 
   var texts = List<Text>(), next = 0
-  for stretch in stretches {
+  for at, stretch in stretches {
+    invariant next == count_shown(stretches[..at]) and has_shown(stretches[..at], texts, shown)
+    invariant every done, text in texts {
+      stretches[done].place is :shown or text == text_of(stretches[done].parts)
+    }
+
     if stretch.place is :shown {
       texts.push(shown[next])
       next += 1
     } else {
-      texts.push(stretch.parts.map(part => part.text()).join(""))
+      texts.push(stretch.text())
     }
   }
 
@@ -82,6 +165,10 @@ pub fn quoted_parts(stretches: [Stretch], texts: [Text]) -> List<List<Part>> {
   from stretches, texts
 
   require texts.size == stretches.size
+
+  claim result.size == stretches.size and every at, stretch in stretches {
+    if stretch.place is :quoted { result[at] == stretch.parts }
+  }
 
   var parts = List<List<Part>>()
   for at, stretch in stretches {
@@ -99,11 +186,14 @@ pub fn quoted_parts(stretches: [Stretch], texts: [Text]) -> List<List<Part>> {
 
 // Blots out all but the space in values and brackets, so that they can't start, name or end a tag.
 fn own_text(parts: [Part]) -> List<u8> {
+  claim result.size == text_of(parts).size
+
   var text = List<u8>()
-  for part in parts {
-    for byte in part.text().bytes {
-      text.push(if part is :written(_) or byte.is_space() { byte } else { '_' })
-    }
+  for at, part in parts {
+    invariant text.size == text_of(parts[..at]).size
+
+    text.append(part.text().bytes
+      .map(byte => if part is :written(_) or byte.is_space() { byte } else { '_' }))
   }
 
   text
@@ -135,6 +225,8 @@ fn find_edges(text: [u8]) -> List<Edge> {
 // Returns each inline tag in order, even one that lies inside another. This works from the end,
 // since a search from each start would be slow if many tags never ended.
 fn possible_tags(text: [u8]) -> List<Span> {
+  claim every tag in result { tag.end <= text.size }
+
   // Where a tag would end if it were open here: outside quotes, and inside each kind.
   var outside: Size? = none, in_double: Size? = none, in_single: Size? = none
   var tags = List<Span>()

@@ -3,7 +3,8 @@ import ./template
 
 // Puts each tag's markup in «», and what's in its quotes in ‹›.
 fn marked(message: Str, value: Str = "") -> Text {
-  stretches = divide(template.fill_slots(message, [("x", value)]))
+  parts = template.fill_slots(message, [("x", value)])
+  stretches = divide(parts) else return parts.map(part => part.text()).join("")
   stretches
     .map(stretch => {
       text = stretch.parts.map(part => part.text()).join("")

@@ -1,5 +1,6 @@
 import mutations { Entry, Error, Language, Mutation, Trigger, Variant }
 import random { Rng }
+import unicode
 import ../samples
 import ./helpers { filled, irish, typed_triggers, welsh, welsh_with }
 import ./placing { Placing }
@@ -135,6 +136,7 @@ test "a name's article stays in its place where it ends a longer trigger" {
 
 test "the space between merged words is kept, and the one after goes unless it has a line break" {
   expect fit(welsh(), "i  <b>\t\{x}</b>", "Y   Bala") == "i'r  <b>\tBala</b>"
+  expect fit(irish(), "ó\u{a0}<b>\{x}</b>", "An\u{2003}Fhrainc") == "ón\u{a0}<b>bhFrainc</b>"
   expect fit(welsh(), `i <b>y</b> {x}`, "cath") == "i'r <b></b>gath"
   expect fit(welsh(), `i <b>{x}</b>`, "Y\nBala") == "i'r <b>\nBala</b>"
   expect fit(irish(), "i <b>[an]</b> \n\{x}", "bord") == "sa <b></b> \nbhord"
@@ -180,7 +182,7 @@ test "a mutation that adds a space doesn't move a tag off an unchanging value" {
 
 // Returns a few words, cut at drawn places, as often inside a word as beside a space.
 fn draw_pieces(edit rng: Rng, words: [Text]) -> List<Text> {
-  gaps = [" ", " ", " ", " ", "  ", "\n", ", ", "", "\n\n", "'"]
+  gaps = [" ", " ", " ", " ", "  ", "\u{a0}", "\n", ", ", "", "\n\n", "'"]
   text = List.filled_by(4, _ => words[rng.below(words.size)] + gaps[rng.below(gaps.size)]).join("")
   var pieces: List<Text> = [""], last = ' '
   for char in text.chars {
@@ -191,8 +193,6 @@ fn draw_pieces(edit rng: Rng, words: [Text]) -> List<Text> {
 
   pieces
 }
-
-fn without_space(text: Str) -> Text { text.words().list().join("") }
 
 test "tags anywhere come out in order, and change nothing but space" (seed: u64, is_welsh: Bool) {
   var grammar = if is_welsh { samples.welsh() } else { samples.irish() }
@@ -224,13 +224,12 @@ test "tags anywhere come out in order, and change nothing but space" (seed: u64,
 
     for at, tag in tags {
       (before, after) = rest.cut_text(tag)
-      expect placings[at] != :unchanging_value or before.contains(pieces[at].trim())
+      expect placings[at] != :unchanging_value or before.contains(unicode.trim(pieces[at]))
       shown.add(before)
       rest = after else panic("{tag} is missing")
     }
 
     expect rest == ""
-    expect without_space(shown) == without_space(expected)
-    expect shown.words().count() == expected.words().count()
+    expect unicode.words(shown) == unicode.words(expected)
   }
 }
