@@ -51,8 +51,6 @@ pub fn find_cuts(stretches: [List<Part>], words: [Word]) -> List<Offset> {
   var cuts = List<Offset>(), end: Offset = 0
   var next = 0, kept: Offset = 0, left_out: Offset = 0
   for at in 1..stretches.size {
-    invariant end >= 0 and left_out >= 0
-
     for part in stretches[at - 1] { end += part.text().size }
     while words.get(next) is some(word) and kept + left_out + word.gap.size + word.text.size < end {
       decreases words.size - next
@@ -143,7 +141,6 @@ fn pair_words(token: Token) -> List<Token> {
   var tokens = List<Token>(), rest = token
   loop {
     decreases rest.word.given.size
-    invariant spelling_of(tokens) + rest.spelled() == token.spelled()
 
     (given, given_gap, given_rest) = split_at_space(rest.word.given)
     if given_gap.is_empty() { break }
@@ -239,7 +236,6 @@ fn cut_changes(changes: [Change], cuts: [Offset]) -> List<Text> {
     var rest = change.spelled
     while cuts.get(pieces.size) is some(offset) and offset < end {
       decreases cuts.size - pieces.size
-      invariant pieces.size <= cuts.size
       invariant whole(pieces) + piece.bytes + rest.bytes == text_of(changes[..at + 1])
 
       written = change.spelled.size - rest.size
@@ -274,11 +270,7 @@ pub fn join(pieces: [Text]) -> Text {
   claim result == whole(pieces)
 
   var text = ""
-  for at, piece in pieces {
-    invariant text == whole(pieces[..at])
-
-    text.add(piece)
-  }
+  for piece in pieces { text.add(piece) }
 
   text
 }

@@ -326,17 +326,7 @@ fn Language.spell_tagged(self, stretches: [Stretch]) -> List<Text> {
   var texts = tags.replace_shown(stretches, @spell_stretches(tags.shown_parts(stretches)))
   if not stretches.any(stretch => stretch.place is :quoted) { return texts }
   quoted = @spell_quotes(stretches)
-  spec before = texts
   for at, stretch in stretches {
-    invariant texts.size == stretches.size and every place, text in texts {
-      text
-        == if place < at and stretches[place].place is :quoted {
-          quoted[place]
-        } else {
-          before[place]
-        }
-    }
-
     if stretch.place is :quoted { texts[at] = quoted[at] }
   }
 

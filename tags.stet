@@ -20,11 +20,7 @@ fn Stretch.text(self) -> Text {
   claim result == text_of(@parts)
 
   var text = ""
-  for at, part in @parts {
-    invariant text == text_of(@parts[..at])
-
-    text.add(part.text())
-  }
+  for part in @parts { text.add(part.text()) }
 
   text
 }
@@ -104,9 +100,6 @@ pub fn shown_parts(stretches: [Stretch]) -> List<List<Part>> {
   var shown = List<List<Part>>()
   for at, stretch in stretches {
     invariant shown.size == count_shown(stretches[..at])
-    invariant every done, each in stretches[..at] {
-      if each.place is :shown { shown.get(count_shown(stretches[..done])) == each.parts }
-    }
 
     if stretch.place is :shown { shown.push(stretch.parts) }
   }
@@ -144,9 +137,6 @@ pub fn replace_shown(stretches: [Stretch], shown: [Text]) -> List<Text> {
   var texts = List<Text>(), next = 0
   for at, stretch in stretches {
     invariant next == count_shown(stretches[..at]) and has_shown(stretches[..at], texts, shown)
-    invariant every done, text in texts {
-      stretches[done].place is :shown or text == text_of(stretches[done].parts)
-    }
 
     if stretch.place is :shown {
       texts.push(shown[next])
@@ -189,9 +179,7 @@ fn own_text(parts: [Part]) -> List<u8> {
   claim result.size == text_of(parts).size
 
   var text = List<u8>()
-  for at, part in parts {
-    invariant text.size == text_of(parts[..at]).size
-
+  for part in parts {
     text.append(part.text().bytes
       .map(byte => if part is :written(_) or byte.is_space() { byte } else { '_' }))
   }
