@@ -22,7 +22,7 @@ spec fn text_of(changes: [Change]) -> [u8] { changes.flat_map(change => change.s
 
 pub spec fn whole(pieces: [Text]) -> [u8] { pieces.flat_map(piece => piece.bytes) }
 
-// A word and the gap before it. If other space has moved there, the gap needn't be kept.
+// A word and the gap before it. If other space has moved there, a gap with no line break may go.
 data Spacing { gap: Text, moved: Text, kept: Text, word: Text }
 
 // Whether the text is the original, except that some of its space may have become other space.
@@ -39,7 +39,7 @@ spec fn respaces(spacings: [Spacing], text: [u8], original: [u8]) -> Bool {
       (each.moved == "" and each.kept == each.gap)
         or (is_space(each.moved)
           and is_space(each.gap)
-          and (each.kept == each.gap or each.kept == ""))
+          and (each.kept == each.gap or (each.kept == "" and not letters.has_line_break(each.gap))))
     }
 }
 
