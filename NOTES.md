@@ -1,7 +1,9 @@
 # Notes
 
 ## Open questions
-None.
+- **Should inline tags with no space beside them part two words?** They don't, since a reader sees
+  one word in `<b>{hour}</b>am`. But a style sheet may part `<span>Lle</span><span>I {x}</span>`,
+  where *I* is now an ending and no longer a trigger. A space between the tags mends that.
 
 ## Rules that must always hold
 1. A word takes at most one mutation. The one that a name's article made is replaced, and never

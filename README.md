@@ -16,6 +16,7 @@ fn main() {
   Console.print(welsh.fill(`Byw yn:in {place}`, [("place", "Bangor")]))  // Byw ym Mangor
   Console.print(welsh.fill(`Gan {user:unchanging}`, [("user", "Pedr")]))  // Gan Pedr
   Console.print(welsh.fill(`Croeso i {place}!`, [("place", "Y Bala")]))  // Croeso i'r Bala!
+  Console.print(welsh.fill(`i <b>{place}</b>`, [("place", "Bangor")]))  // i <b>Fangor</b>
   Console.print(welsh.phrase("y gardd bach"))  // yr ardd fach
   Console.print(welsh.undo("law").map(each => each.word).join(", "))  // glaw, llaw
 
@@ -67,7 +68,7 @@ still respelled to suit (*ac ODT*).
 
 - An acronym (*PDF*, *GPs*, *LlC*) is a word that starts with two capital letters and that the
   vocabulary doesn't list. A two-letter consonant counts as one letter. A paragraph with no small
-  letters, slot names and senses aside, is a sign and has no acronyms.
+  letters, slot names, senses and inline tags aside, is a sign and has no acronyms.
 - An address (*mam@example.org*, *gov.wales*) starts with a word that runs on, through any letters,
   digits, hyphens and underscores, into an @ or into a full stop with a letter straight after it.
 
@@ -103,8 +104,35 @@ already made: *Y Fenni*, *An Fhrainc*, *an bhean*.
   (*y gath ddu*). With neither, the gender is unknown.
 - A name that's marked unchanging keeps its article as it is: *in An Post*.
 
+## Bold text and links
+
+An inline tag is an opening or closing HTML tag named `a`, `b`, `em`, `i`, `span`, `strong` or `u`,
+in either case, in a message's own text. It ends at the first `>` outside quotes. A reader doesn't
+see one, so the words around it are spelled as if it weren't there.
+
+| Message | Value | Result |
+|-|-|-|
+| `Croeso i <b>{x}</b>` | *Caerdydd* | `Croeso i <b>Gaerdydd</b>` |
+| `y <em>{x}</em> [bach]` | *gardd* | `yr <em>ardd</em> fach` |
+| `Croeso i <b>{x}</b>` | *Y Bala* | `Croeso i'r <b>Bala</b>` |
+| `ó <b>{x}</b>` | *An Fhrainc* | `ón <b>bhFrainc</b>` |
+| `do <b>{x}</b>` | *Aoife* | `d'<b>Aoife</b>` |
+
+- Where a word joins the one before it, contracts with it or is dropped as a doubled article, the
+  result stands in the first word's place. The space and tags that were between them follow it, and
+  the space after the second word goes, unless it has a line break.
+- A trigger that gains a final apostrophe takes the space, and leaves the tags.
+- A tag's attributes may have slots. What's between their quotes is spelled like any other text, but
+  apart from the words around the tag: `<a title="Croeso i {x}">`. The rest comes out as written.
+
 ## Limits
 
+- **Any other tag or markup stops a trigger,** as in `i <br> {x}`, `<td>i</td> <td>{x}</td>` and
+  `i **{x}**`. So does a tag that never ends, or that's in a value, in brackets or in a phrase.
+- **An inline tag isn't a space.** `<span>Lle</span><span>i {x}</span>` is read as *Llei*, whatever
+  a style sheet makes of it.
+- **Nothing is escaped for HTML,** so escape each value first. Put an attribute in double quotes,
+  since a trigger may gain an apostrophe (*i'r*).
 - **Spelling can't always tell an acronym from a word in capitals.** `Croeso i {x}` leaves
   *CAERNARFON* alone unless the vocabulary lists it, and `GYDA {x}` doesn't become *GYDAG* before
   *afal*. In a sign, `ALLFORIO I {x}` turns *PDF* into *BDF*, unless it's marked unchanging. Any
@@ -225,6 +253,15 @@ These hold for every grammar and every text. Those about a result cover the call
   contracted, or taken for a name's article.
 - A message with no brackets or colons comes back as it was.
 
+**Inline tags**
+
+- Each tag that's been found is in the result, whole and in order, and is as it was written, apart
+  from its slots and what's in its quotes.
+- The text outside those tags is spelled as one message, and all that's proved of `fill` holds for
+  it, except that space may be replaced by other space. That never loses a line break.
+- That no tag is put back inside a `{name:unchanging}` value is checked on every call, and so is
+  that such a value survives inside a tag.
+
 **Undoing**
 
 - Undoing any mutation of a vocabulary word, spelled as the vocabulary has it, lists that word.
@@ -236,8 +273,8 @@ These hold for every grammar and every text. Those about a result cover the call
 
 **Any call**
 
-- The package's own code never panics, and each of its loops ends. That doesn't cover running out of
-  memory, or the insides of Stet's `unicode` and `json`.
+- The package's own code never panics, unless that check on unchanging values fails, and each of its
+  loops ends. That doesn't cover running out of memory, or the insides of Stet's `unicode` and `json`.
 
 ## What's only tested
 
@@ -256,6 +293,9 @@ These hold for every grammar and every text. Those about a result cover the call
   compared with the Irish model, and with their articles and dictionary forms written as a phrase.
 - **Contracting:** that a listed pair does contract, which of two pairs wins, the capitals that it
   takes, and that a bad list of contractions is refused.
+- **Inline tags:** finding them, where among the words each goes back, which space is kept, and what
+  becomes of the text in their quotes. Finding is compared with a plain search, and placing with both
+  models. Tags are also put at drawn places, and the result is compared with the untagged message's.
 - **What counts as** a letter, a vowel, a capital, a line break or the same spelling, and which
   words a table passes over, such as initials and *tUisce*. The proofs use the code's own
   definitions of these. The tables are compared with a plain model, on generated grammars.

@@ -18,6 +18,7 @@ fn main() {
   print_messages(welsh, `Croeso i {it}!`, ["Caerdydd", "Llanelli", "Gwynedd", "Dafydd", "Y Bala"])
   print_messages(welsh, `Rydych yn:in {it}.`, ["Bangor", "Caerdydd", "Tywyn", "Aberystwyth"])
   print_messages(welsh, `Llun o y {it} [bach]`, ["cath", "ci", "gardd"])
+  print_messages(welsh, `Ewch i <a href="/lle">{it}</a>`, ["Caerdydd", "Y Bala"])
 
   irish = Language(samples.irish())
   print_messages(irish, `Tá tú i {it}.`, ["Baile Átha Cliath", "Corcaigh", "Inis", "An Fhrainc"])
