@@ -259,8 +259,8 @@ These hold for every grammar and every text. Those about a result cover the call
   from its slots and what's in its quotes.
 - The text outside those tags is spelled as one message, and all that's proved of `fill` holds for
   it, except that space may be replaced by other space. That never loses a line break.
-- That no tag is put back inside a `{name:unchanging}` value is checked on every call, and so is
-  that such a value survives inside a tag.
+- In a message with inline tags, it's checked on every call that each `{name:unchanging}` value is
+  in the result with no tag inside it.
 
 **Undoing**
 
@@ -274,7 +274,8 @@ These hold for every grammar and every text. Those about a result cover the call
 **Any call**
 
 - The package's own code never panics, unless that check on unchanging values fails, and each of its
-  loops ends. That doesn't cover running out of memory, or the insides of Stet's `unicode` and `json`.
+  loops ends. That doesn't cover running out of memory, or the insides of Stet's `unicode` and
+  `json`.
 
 ## What's only tested
 
