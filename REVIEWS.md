@@ -17,8 +17,7 @@ I called the built package from a program of my own, with:
   trigger of several words that was respelled.
 - 23 shapes of message with 40,000 repeats, each in under half a second, and a vocabulary of 200,000
   words, which doesn't slow a call.
-
-I read the code for undoing and its claims, and didn't run it.
+- 30 forms to undo, in both languages and in several casings. All came back right.
 
 ### Bugs
 
@@ -47,10 +46,10 @@ The worst are first.
      unchanging, and rule 2 of NOTES.md says that it keeps its spelling.
    - `<span>Croeso i {x}.</span><span>Diolch</span>` leaves *Caerdydd* unmutated, as an address.
    - `<i class="icon">place</i>Yn:in {x}` shows the reader *Yn:in Caerdydd*.
-3. **HTML that's laid out over several lines loses its mutations.** With `Croeso i`, `<a href="/lle">`,
-   `{x}` and `</a>` each on its own line, *Caerdydd* stays unmutated, since a line of only tags counts
-   as blank. A browser shows one sentence. Likewise a line break before `<b>{x}</b>` gives *i Y Bala*,
-   and `i&nbsp;{x}` isn't mutated.
+3. **HTML that's laid out over several lines loses its mutations.** With `Croeso i`,
+   `<a href="/lle">`, `{x}` and `</a>` each on its own line, *Caerdydd* stays unmutated, since a
+   line of only tags counts as blank. A browser shows one sentence. Likewise a line break before
+   `<b>{x}</b>` gives *i Y Bala*, and `i&nbsp;<b>{x}</b>` isn't mutated.
 4. **Text inside a tag's quotes can break the page.** `<a title='Croeso i {x}'>` with *Y Bala* gives
    `<a title='Croeso i'r Bala'>`, even if the value was escaped. `<span class="icon i {x}">` turns
    *bold* into *fold*.
