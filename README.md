@@ -225,42 +225,43 @@ These hold for every grammar and every text. Those about a result cover the call
 
 **`phrase` and `fill`**
 
-- A message is split at its own slots and brackets, and each slot gets the value with its name.
-- The result has every word of the input, in order, with the text that was between them, apart from
-  a pair that contracts and a name's article that's found to be doubled. All else that's left out
-  is markup, and the space beside a word that has changed and starts or ends with an apostrophe on
-  that side (*i'r*). That space is never a line break.
+These limit what may change. That the right thing does change is only tested, and so is finding each
+listed word, acronym, address and tag in the first place.
+
+- A message is split at its own slots and brackets, and each slot gets the value with its name. One
+  with no `{}`, `[]` or colon comes back as it was.
+- The result has every word of the input, in order, with the text that was between them, except that:
+  - Markup is left out.
+  - A listed pair may contract.
+  - A name's doubled article may be dropped. That no other word goes with it is only tested.
+  - A word that has changed may lose the space beside its apostrophe (*i'r*), but never a line break.
+- Each word is unchanged or takes one mutation, and never one that it resists.
+- Only the start of a value is mutated, or the word after its article. The exception is a value
+  that's spelled as a trigger, which may be read as if it were in brackets.
+- A message's own words aren't mutated, unless they're read as one word with something from a slot
+  or a bracket.
+- A trigger is respelled only as the grammar spells it, spacing included, and only if nothing but
+  space separates it from the next word. A message's own trigger is respelled only before a value or
+  a bracketed word, or once it has contracted with one.
 - A pair contracts only into the trigger that the grammar lists for it, and only on one line, before
   a next word. Neither word is unchanging, and they aren't both the message's own.
-- Each word is unchanged or takes one mutation, and never one that it resists. A value counts as one
-  word, or as part of one, unless it's spelled as a trigger and is read as bracketed text, or is
-  divided after its article. A message's own words take none, unless they're read as one word with
-  something from a slot or a bracket.
-- A name is divided only after a word on its line. The word after its article then changes only if
-  another trigger stands before it. It takes at most one mutation, starting from its own spelling or
-  from one that the article would give that spelling. Which of those is chosen, and what it resists,
-  are only tested.
-- A trigger may first be respelled, but only as a spelling that the grammar gives it, and only if
-  nothing but space separates it from the next word. One of several words takes the grammar's
-  spacing too. A message's own trigger is respelled only before a value or a bracketed word, or
-  once it has contracted with one.
+- A name's article acts as a trigger only after a word on its line. The word after the article
+  changes only if another trigger has taken the article's place, and then gains at most one
+  mutation. That the article's own mutation is undone first, and that the word takes none that it
+  resists, are only tested.
 - A `{name:unchanging}` value is in the result, spelled as it was given, from its first letter or
-  digit to its last. Where it's part of a divided name, that's checked on every call, and the
-  mutation is dropped if it would alter the value. A word that the vocabulary marks unchanging keeps
-  its spelling too, once it's been found. Without its capitals, a name gives way to a trigger or a
-  common word that the text starts with (*dan*, *an post*).
-- A word that's been found to be an acronym or part of an address keeps its spelling. It isn't
-  contracted, or taken for a name's article.
-- A message with no brackets or colons comes back as it was.
+  digit to its last. Where it's only part of a listed name, or the message has inline tags, that's
+  checked on every call.
+- A word that the vocabulary marks unchanging keeps its spelling. Without its capitals, though, a
+  name gives way to a trigger or a common word that the text starts with (*dan*, *an post*).
+- An acronym or an address keeps its spelling. It isn't contracted, or taken for a name's article.
 
 **Inline tags**
 
-- Each tag that's been found is in the result, whole and in order, and is as it was written, apart
-  from its slots and what's in its quotes.
-- The text outside those tags is spelled as one message, and all that's proved of `fill` holds for
-  it, except that space may be replaced by other space. That never loses a line break.
-- In a message with inline tags, it's checked on every call that each `{name:unchanging}` value is
-  in the result with no tag inside it.
+- Each tag that's found is in the result, whole and in order, and is as it was written, apart from
+  its slots and what's in its quotes.
+- The rules for `fill` hold for the text outside those tags, read as one message. The space between
+  two words may differ, but no line break is lost to a tag.
 
 **Undoing**
 
@@ -273,25 +274,25 @@ These hold for every grammar and every text. Those about a result cover the call
 
 **Any call**
 
-- The package's own code never panics, unless that check on unchanging values fails, and each of its
-  loops ends. That doesn't cover running out of memory, or the insides of Stet's `unicode` and
-  `json`.
+- Each of the package's loops ends, and it can panic in only one place. That's the check that an
+  unchanging value has come out whole in a message with inline tags, which no test has made fail.
+  This doesn't cover running out of memory, or the insides of Stet's `unicode` and `json`.
 
 ## What's only tested
 
-- **Choosing** the mutation and the trigger's spelling, and when a call is refused. The proofs limit
-  what may change in a phrase, and don't say that anything does. Phrases and messages are compared
-  with plain models of a little Welsh and a little Irish.
+- **Choosing** the mutation and the trigger's spelling, and when a call is refused. Phrases and
+  messages are compared with plain models of a little Welsh and a little Irish.
 - **Where a word or a paragraph begins and ends,** which includes trimming a value's punctuation,
   taking a name of several words as one, that a spelling in another case has the same words, and
   finding an entry at the start of longer text.
 - **Finding** an acronym, an address, a value that's a trigger, and an entry or a trigger that a
-  message divides. So it's only tested that a divided name from the vocabulary keeps its spelling.
-  Entries and triggers are cut at drawn places, and compared with the whole.
+  message divides among slots and brackets. So it's only tested that `{first} {last}` keeps an
+  unchanging name from the vocabulary. Entries and triggers are cut at drawn places, and compared
+  with the whole.
 - **Fitting a name:** finding its article, any longer trigger that this ends, and whether the word
-  before already has an article. So are the name's gender, that the article's mutation is undone
-  before another is made, and that the rest of the name keeps its letters and capitals. Names are
-  compared with the Irish model, and with their articles and dictionary forms written as a phrase.
+  before already has an article. So are the name's gender and dictionary form, and that the rest of
+  the name keeps its letters and capitals. Names are compared with the Irish model, and with their
+  articles and dictionary forms written as a phrase.
 - **Contracting:** that a listed pair does contract, which of two pairs wins, the capitals that it
   takes, and that a bad list of contractions is refused.
 - **Inline tags:** finding them, where among the words each goes back, which space is kept, and what
