@@ -10,6 +10,27 @@ test "an address takes no mutation, and its trigger still suits it" {
   expect welsh().fill(`Mair a {x}`, [("x", "ann@example.org")]) == "Mair ac ann@example.org"
 }
 
+test "an e-mail address may have any of its usual characters before the @" {
+  address = each(
+    "gareth.1990@example.org",
+    "mari.123@example.org",
+    "gareth+x@example.org",
+    "mailto:gareth@example.org",
+  )
+  expect welsh().fill(`Anfon at {x}`, [("x", address)]) == "Anfon at {address}"
+  expect welsh().phrase("at {address}") == "at {address}"
+  expect irish().fill(`le {x}`, [("x", "o'brien@example.org")]) == "le o'brien@example.org"
+  expect welsh().fill(`at <b>{x}</b>+x@example.org`, [("x", "gareth")])
+    == "at <b>gareth</b>+x@example.org"
+  expect welsh().fill(`Mair a {x}`, [("x", "ann.1990@example.org")])
+    == "Mair ac ann.1990@example.org"
+}
+
+test "a slash, or an @ after a space, doesn't make an address" {
+  expect welsh().fill(`Ewch i {x}`, [("x", "Caerdydd/Bangor")]) == "Ewch i Gaerdydd/Bangor"
+  expect welsh().fill(`Diolch i {x} @cyngor`, [("x", "Caerdydd")]) == "Diolch i Gaerdydd @cyngor"
+}
+
 test "a full stop that ends a sentence doesn't make an address" {
   expect welsh().fill(`Ewch i {x}.`, [("x", "Caerdydd")]) == "Ewch i Gaerdydd."
 }
