@@ -66,6 +66,37 @@ test "any address after any trigger is spelled as an unchanging name would be" (
   }
 }
 
+test "any run of address characters into an @ comes out letter for letter" (
+  seed: u64,
+  is_welsh: Bool,
+) {
+  grammar = if is_welsh { samples.welsh() } else { samples.irish() }
+  language = Language(grammar)
+  var rng = random.new(seed)
+  triggers = typed_triggers(grammar).filter(each => not each.has(' '))
+  words = single_words(grammar) + triggers + triggers + ["1990", "é", "e\u{301}"]
+  marks = "-_./:?=&#%+~'’".char_list()
+  for trigger in typed_triggers(grammar) {
+    start = words[rng.below(words.size)]
+    var rest = ""
+    for _ in 0..rng.below(4) {
+      rest.push_char(marks[rng.below(marks.size)])
+      if rng.below(4) > 0 { rest.add(words[rng.below(words.size)]) }
+    }
+
+    rest.add("@example.org")
+    address = start + rest
+    values = [("x", start[..]), ("rest", rest[..]), ("whole", address[..])]
+    expected = language.fill(trigger + ` {whole:unchanging}`, values)
+    expect expected.ends_with(address)
+    expect language.phrase("{trigger} {address}") == expected
+    for message in [`{whole}`, `{x}{rest}`, `{x}` + rest, "[{address}]", `<b>{x}</b>` + rest] {
+      filled = language.fill("{trigger} {message}", values)
+      expect filled.replace("<b>", "").replace("</b>", "") == expected
+    }
+  }
+}
+
 test "an address that ends like a trigger comes out letter for letter" {
   grammar = if each(true, false) { samples.welsh() } else { samples.irish() }
   language = Language(grammar)
