@@ -51,7 +51,10 @@
 - Initials and labels (*T. H. Parry*, *Ll Jones*, *M4*, *A470*) aren't mutated. A capital vowel is
   an initial only before a full stop.
 - A trigger whose sense is named (`YN:in`) is never an acronym.
-- An address goes on through letters, digits and any of `-_@./:?=&#%+~`.
+- An address goes on through letters, digits and any of `-_@./:?=&#%+~`, and before an @ through
+  apostrophes too.
+- A colon that runs on into an @ is the address's and names no sense (*ni:not@example.org*), unless
+  a slot, a bracket or a tag comes between them.
 - An adjective that agrees with an acronym or an address still needs its gender.
 - A word that already has a lowercase prefix before its capital (*tUisce*) isn't mutated again.
 - A word of two or more capitals and no small letters stays in capitals. A trigger that's a lone

@@ -70,7 +70,8 @@ still respelled to suit (*ac ODT*).
   vocabulary doesn't list. A two-letter consonant counts as one letter. A paragraph with no small
   letters, slot names, senses and inline tags aside, is a sign and has no acronyms.
 - An address (*mam@example.org*, *gov.wales*) starts with a word that runs on, through any letters,
-  digits, hyphens and underscores, into an @ or into a full stop with a letter straight after it.
+  digits, hyphens and underscores, into a full stop with a letter straight after it. Or it runs
+  on into an @, through any letters, digits, apostrophes and `-_./:?=&#%+~` (*o'brien+x@example.org*).
 
 A call fails with an `Error` if the spelling depends on a gender that the vocabulary doesn't give,
 or on a sense that the text doesn't name. To assume a gender, set the grammar's `default_gender`.
@@ -137,8 +138,8 @@ see one, so the words around it are spelled as if it weren't there.
   *CAERNARFON* alone unless the vocabulary lists it, and `GYDA {x}` doesn't become *GYDAG* before
   *afal*. In a sign, `ALLFORIO I {x}` turns *PDF* into *BDF*, unless it's marked unchanging. Any
   small letter stops a paragraph from being a sign, even the *g* of *gCORCAIGH*.
-- **Nor can it always tell an address.** *Caerdydd.Mae* is taken for one, and *gareth+x@example.org*
-  and *mailto:gareth@example.org* aren't, so mark those unchanging.
+- **Nor can it always tell an address.** *Caerdydd.Mae* is taken for one, and *data/report.csv*
+  isn't, so mark that unchanging.
 - **An acronym, or the end of an address, may be spelled like a trigger** (*AC*, *europa.eu*). It
   isn't respelled, but it does affect the next word, unless it's in a value.
 - **Nor can it tell a person from a place.** `ó {x}` turns *An Nguyen* into *ón Nguyen*, so mark a

@@ -207,15 +207,16 @@ fn Joined.add(edit self, text: Str, part: Part) {
 fn Reader.find_divisions(self, parts: [Part]) -> List<Division?> {
   claim result.size == parts.size
 
-  var text = "", ends = List<Size>(), values = List<Span>()
+  var text = "", ends = List<Size>(), values = List<Span>(), mailboxes = List<Span>()
   for part in parts {
     start = text.size
     text.add(part.text())
     ends.push(text.size)
     if part.is_value_of_words() { values.push(Span { start, end: text.size }) }
+    mailboxes.append(verbatim.find_mailboxes(text, start))
   }
 
-  listed = @find_listed(parts, text, ends, values)
+  listed = @find_listed(parts, text, ends, values, mailboxes)
   ends.map(end => {
     span = try letters.first_ending_after(listed, end)
     if span.start < end {
@@ -227,7 +228,14 @@ fn Reader.find_divisions(self, parts: [Part]) -> List<Division?> {
 }
 
 // Returns where each entry or trigger lies in the parts' text, when that's read as a whole.
-fn Reader.find_listed(self, parts: [Part], text: Str, ends: [Size], values: [Span]) -> List<Span> {
+fn Reader.find_listed(
+  self,
+  parts: [Part],
+  text: Str,
+  ends: [Size],
+  values: [Span],
+  mailboxes: [Span],
+) -> List<Span> {
   (quotes, _) = unicode.split_prefix_where(text, letters.is_apostrophe)
   var spans = List<Span>(), at = quotes.size, paragraph_end = 0
   while letters.next_word(text, at) is some(next) {
@@ -254,7 +262,9 @@ fn Reader.find_listed(self, parts: [Part], text: Str, ends: [Size], values: [Spa
     can_act = not word.senses.is_empty() and word.text.size <= room
 
     // A sense is named in the part where its trigger ends.
-    if can_act and ends.get(ends.partition_point(end => end < at)) is some(end) {
+    if can_act
+        and not letters.covers(mailboxes, at)
+        and ends.get(ends.partition_point(end => end < at)) is some(end) {
       if @sense_after(word, text[at..].first_bytes(end - at)) is some(name) { at += 1 + name.size }
     }
 

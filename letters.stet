@@ -161,6 +161,10 @@ pub fn first_ending_after(spans: [Span], offset: Int) -> Span? {
   spans.get(spans.partition_point(span => span.end <= offset))
 }
 
+pub fn covers(spans: [Span], offset: Int) -> Bool {
+  first_ending_after(spans, offset) is some(span) and span.start <= offset
+}
+
 // Finds the first word at or after an offset. An apostrophe only belongs to a word if it's right at
 // that offset, which is where the word before ended. Anywhere else it's a quotation mark.
 pub fn next_word(text: Str, offset: Size) -> Span? {

@@ -8,6 +8,7 @@ import ./grammar { Entry, Kind }
 import ./letters { Span }
 import ./tables { Tables }
 import ./triggers { Reading, Triggers }
+import ./verbatim
 import ./vocabulary { Match, Vocabulary }
 
 // A stretch of a phrase, or of a message whose slots have been filled.
@@ -344,6 +345,7 @@ fn Reader.add_text(edit self, text: Str, origin: Origin) {
   follows_word = @gap.is_empty() and not @words.is_empty()
   (quotes, _) = unicode.split_prefix_where(text, c => letters.is_apostrophe(c) and not follows_word)
   @gap.add(quotes)
+  mailboxes = verbatim.find_mailboxes(text, 0)
   var at = quotes.size, paragraph_end = 0
   while letters.next_word(text, at) is some(next) {
     decreases text.size - at
@@ -354,7 +356,10 @@ fn Reader.add_text(edit self, text: Str, origin: Origin) {
     }
 
     @gap.add(text[at..next.start])
-    at = next.start + @add_word(text[next.start..paragraph_end], next.end - next.start, origin)
+    at = next.start
+      + @add_word(text[next.start..paragraph_end], next.end - next.start, origin, offset => {
+        letters.covers(mailboxes, next.start + offset)
+      })
   }
 
   @gap.add(text[at..])
@@ -401,8 +406,15 @@ fn unchanging(take entry: Entry?, text: Str) -> Entry {
 }
 
 // Adds the word that the text starts with, and returns how much of the text that used. That's at
-// least `first_size`, the size of the text's first word, and more for a name or a sense.
-fn Reader.add_word(edit self, text: Str, first_size: Size, origin: Origin) -> Size {
+// least `first_size`, the size of the text's first word, and more for a name or a sense. A colon in
+// an e-mail address names no sense.
+fn Reader.add_word(
+  edit self,
+  text: Str,
+  first_size: Size,
+  origin: Origin,
+  is_in_mailbox: fn(Size) -> Bool,
+) -> Size {
   require text.is_boundary(first_size)
 
   claim if succeeds { text.is_boundary(result) and result >= first_size }
@@ -429,7 +441,7 @@ fn Reader.add_word(edit self, text: Str, first_size: Size, origin: Origin) -> Si
   }
 
   var used = word.text.size
-  if @sense_after(word, text[used..]) is some(name) {
+  if @sense_after(word, text[used..]) is some(name) and not is_in_mailbox(used) {
     word.sense_name = name
     used += 1 + name.size
   }

@@ -2,7 +2,7 @@
 
 import unicode
 import ./alphabet { Alphabet }
-import ./letters { Span }
+import ./letters { Span, covers }
 import ./reading { Word }
 
 // Says of each word whether it's one of those. `ending` is the text after the last word.
@@ -83,13 +83,19 @@ fn paragraphs_in_capitals(text: Str) -> List<Span> {
 
 // Each span goes on to the address's end, since its last word may be spelled like a trigger.
 fn addresses(text: Str) -> List<Span> {
+  mailboxes = find_mailboxes(text, 0)
   var spans = List<Span>(), end = 0
   while letters.next_word(text, end) is some(first) {
     decreases text.size - end
     invariant text.is_boundary(end)
 
-    (run, rest) = unicode.split_prefix_where(text[first.end..], is_name_char)
-    end = first.end + run.size
+    end = first.end
+    if letters.first_ending_after(mailboxes, end) is some(mailbox) and mailbox.start < end {
+      end = max(end, mailbox.end)
+    }
+
+    (run, rest) = unicode.split_prefix_where(text[end..], is_name_char)
+    end += run.size
     has_dot = rest.strip_prefix(".") is some(next) and letters.starts_with_letter(next)
     if has_dot or rest.starts_with("@") {
       (remainder, _) = unicode.split_prefix_where(rest, is_address_char)
@@ -101,12 +107,33 @@ fn addresses(text: Str) -> List<Span> {
   spans
 }
 
+// Returns the part of each e-mail address that's before its @, from an offset on.
+pub fn find_mailboxes(text: Str, offset: Size) -> List<Span> {
+  require text.is_boundary(offset)
+
+  claim every span in result { text.is_boundary(span.end) }
+
+  if not text[offset..].has('@') { return [] }
+  var spans = List<Span>(), end = offset
+  while letters.next_word(text, end) is some(first) {
+    decreases text.size - end
+    invariant text.is_boundary(end)
+
+    (run, _) = unicode.split_prefix_where(text[first.end..], c => {
+      is_address_char(c) or letters.is_apostrophe(c)
+    })
+
+    end = first.end + run.size
+    if run.find_last('@') is some(at) {
+      spans.push(Span { start: first.start, end: first.end + at })
+    }
+  }
+
+  spans
+}
+
 fn is_name_char(c: Char) -> Bool { letters.is_word_char(c) or c is '-' | '_' }
 
 fn is_address_char(c: Char) -> Bool {
   is_name_char(c) or c is '@' | '.' | '/' | ':' | '?' | '=' | '&' | '#' | '%' | '+' | '~'
-}
-
-fn covers(spans: [Span], offset: Size) -> Bool {
-  letters.first_ending_after(spans, offset) is some(span) and span.start <= offset
 }

@@ -74,12 +74,12 @@ fn main() {
     check("a run of {filler}", welsh.fill(start + `i {x}`, [("x", "cath")]), start + "i gath")
   }
 
-  for filler in ["_a", ".a", "@a"] {
+  for filler in ["_a", ".a", "@a", ".1", "'a", "+ni:not"] {
     address = "cath" + filler.repeat(count) + "@a"
     check("an address of {filler}", welsh.phrase("i " + address), "i " + address)
   }
 
-  for filler in [" ", "-", "'", "'a", "-a", "\u{302}"] {
+  for filler in [" ", "-", "'", "'a", "-a", ".1", "+a", "\u{302}"] {
     rest = filler.repeat(count)
     check("a run of {filler}", welsh.phrase("i cath" + rest + "x"), "i gath" + rest + "x")
     check("a value of {filler}", welsh.fill(`i {x}`, [("x", "cath" + rest)]), "i gath" + rest)
