@@ -10,26 +10,28 @@ import ./placing { Placing, draw_gaps, fill_words, merged_gap, spaces }
 
 type Role = trigger | masculine | feminine | adjective
 
-table Token | typed: Str | word: Str | role: Role | is_unchanging: Bool {
-  to        | "i"        | "i"       | :trigger   | false
-  also      | "a"        | "a"       | :trigger   | false
-  my        | "fy"       | "fy"      | :trigger   | false
-  her       | "ei:her"   | "ei"      | :trigger   | false
-  to_her    | "i'w:her"  | "i'w"     | :trigger   | false
-  and_her   | "a'i:her"  | "a'i"     | :trigger   | false
-  inside    | "yn:in"    | "yn"      | :trigger   | false
-  the       | "y"        | "y"       | :trigger   | false
-  cat       | "cath"     | "cath"    | :feminine  | false
-  garden    | "gardd"    | "gardd"   | :feminine  | false
-  hand      | "llaw"     | "llaw"    | :feminine  | false
-  sister    | "chwaer"   | "chwaer"  | :feminine  | false
-  bangor    | "Bangor"   | "Bangor"  | :feminine  | false
-  catrin    | "Catrin"   | "Catrin"  | :feminine  | true
-  dog       | "ci"       | "ci"      | :masculine | false
-  apple     | "afal"     | "afal"    | :masculine | false
-  dafydd    | "Dafydd"   | "Dafydd"  | :masculine | true
-  red       | "coch"     | "coch"    | :adjective | false
-  gray      | "llwyd"    | "llwyd"   | :adjective | false
+table Token | typed: Str     | word: Str | role: Role | is_unchanging: Bool {
+  to        | "i"            | "i"       | :trigger   | false
+  also      | "a"            | "a"       | :trigger   | false
+  my        | "fy"           | "fy"      | :trigger   | false
+  her       | "ei:her"       | "ei"      | :trigger   | false
+  to_her    | "i'w:her"      | "i'w"     | :trigger   | false
+  and_her   | "a'i:her"      | "a'i"     | :trigger   | false
+  inside    | "yn:in"        | "yn"      | :trigger   | false
+  being     | "yn:predicate" | "yn"      | :trigger   | false
+  doing     | "yn:verb"      | "yn"      | :trigger   | false
+  the       | "y"            | "y"       | :trigger   | false
+  cat       | "cath"         | "cath"    | :feminine  | false
+  garden    | "gardd"        | "gardd"   | :feminine  | false
+  hand      | "llaw"         | "llaw"    | :feminine  | false
+  sister    | "chwaer"       | "chwaer"  | :feminine  | false
+  bangor    | "Bangor"       | "Bangor"  | :feminine  | false
+  catrin    | "Catrin"       | "Catrin"  | :feminine  | true
+  dog       | "ci"           | "ci"      | :masculine | false
+  apple     | "afal"         | "afal"    | :masculine | false
+  dafydd    | "Dafydd"       | "Dafydd"  | :masculine | true
+  red       | "coch"         | "coch"    | :adjective | false
+  gray      | "llwyd"        | "llwyd"   | :adjective | false
 }
 
 table soft(word: Str) -> Str {
@@ -72,6 +74,7 @@ fn mutated(tokens: [Token], at: Int) -> Text? {
   match tokens[at - 1] {
     :to => soft(word)
     :also => aspirate(word)
+    :being => if word.starts_with("ll") { word } else { soft(word) }
     :my | :inside => nasal(word)
     :her | :to_her | :and_her => if token == :apple { "hafal" } else { aspirate(word) }
     :the => match first_role(tokens[at..]) else :trigger {
@@ -105,18 +108,23 @@ fn model(given: [Token], given_placings: [Placing], given_gaps: [Text]) -> Text?
     if token == :inside and next.starts_with("M") { word = "ym" }
     if token == :inside and next.starts_with("ng") { word = "yng" }
     if token == :the and (before_vowel or next.starts_with("h")) { word = "yr" }
-    if token == :the and at > 0 and not next.is_empty() {
+    if at > 0 and not next.is_empty() {
       if ["i", "a", "i'w", "a'i", "fy", "ei", "y", "llaw", "ci"].has(tokens[at - 1].word) {
-        word = "'r"
+        if token == :the { word = "'r" }
+
+        // A'n would mean "and our".
+        if token is :being | :doing and tokens[at - 1] != :also { word = "'n" }
       }
     }
 
-    // A trigger that 'r is joined to has no next word to suit.
-    if token.role == :trigger and next.starts_with("'") and word != "'r" { word = token.word }
+    // A trigger that 'r or 'n is joined to has no next word to suit.
+    if token.role == :trigger and next.starts_with("'") and not word.starts_with("'") {
+      word = token.word
+    }
 
     // Between two of a message's own words, the author has the last say.
     if placings[at] == :written and placings.get(at + 1) == :written { word = token.word }
-    if word == "'r" {
+    if word.starts_with("'") {
       joined = word + joined
       gaps[at] = merged_gap(gaps[at], gaps[at + 1])
     } else {
@@ -192,7 +200,7 @@ test "longer messages agree with the model" (seed: u64) {
 test "triggers that may merge agree with the model, among inline tags" (seed: u64) {
   language = welsh()
   var rng = random.new(seed)
-  triggers = [Token.to, :also, :her, :the]
+  triggers = [Token.to, :also, :her, :being, :the]
   for size in 2..6 {
     tokens = List.filled_by(size, _ => triggers[rng.below(triggers.size)]) + [Token.garden]
     words = tokens.map(token => (token, Placing.all[rng.below(Placing.all.size)]))
