@@ -66,7 +66,10 @@
 - A value may have space around it and still be only a trigger, but not punctuation (*#i*).
 - An empty value passes the trigger on to the next word. A value that no slot uses is ignored.
 - Word endings never change, so the caller supplies a case form such as Irish *Éirinn*.
-- A contraction names each trigger by its own spelling, and not by a variant.
+- A contraction or a variant's `not_after` names each trigger by its own spelling, and not by a
+  variant.
+- `not_after` only looks at a word that's read as a trigger. So *yn* is still shortened after an
+  ending or a name (*Anna'n*, *Fitamin A'n*).
 - A trigger that can't be respelled doesn't contract: one that's unchanging, an acronym, the end of
   an address, already mutated or joined to the word before.
 - A contraction counts as the message's own word if its first word was, so it isn't mutated and the

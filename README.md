@@ -201,7 +201,9 @@ an Irish one to start from. They're small, and aren't a full account of either l
 - `units` are letters that count as one, so *chwaer* doesn't start with *c*. `V` is any vowel, with
   or without an accent.
 - The first of the `rules` that fits a word decides, and one with no `mutation` is an exception.
-- `variants` respell a trigger to suit the next word, after that word has been mutated.
+- `variants` respell a trigger to suit the next word, after that word has been mutated. One may be
+  `only_after_vowel`, and `not_after` lists triggers that it can't follow, in any of their spellings.
+  That's how the Welsh sample has *hi'n*, but *ac yn*.
 - All three parts of a contraction are triggers, with a sense where one is needed (`ei:his`). A
   grammar is refused if one isn't, or if it lists a pair twice.
 - A capital moves to the new first letter (*Nghaerdydd*). For Irish (*gCorcaigh*, *nAthair*), add

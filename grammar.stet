@@ -67,6 +67,8 @@ pub data Variant is Json {
   starts: List<Text> = [],
   words: List<Text> = [],
   only_after_vowel: Bool = false,  // The word before has to end in one, on the same line.
+  // Triggers that it can't follow on a line, named as in a contraction.
+  not_after: List<Text> = [],
 }
 
 // Two triggers that merge into a third, as i and an do into sa. Each is named by its own spelling,

@@ -9,7 +9,7 @@ import ./letters
 import ./reading { Name, Word, has_senses_of, is_beside, is_linked }
 import ./rules { Rules, Traits }
 import ./tables { Tables }
-import ./triggers { Reading, Sense, Triggers }
+import ./triggers { Preceding, Reading, Sense, Triggers }
 import ./verbatim
 import ./vocabulary
 
@@ -206,13 +206,14 @@ fn Syntax.adjusted(
   word = words[at]
   if is_verbatim[at] or not may_respell(words, at) { return word.text }
   sense = @sense_of(word) else return word.text
-  is_after_vowel = is_beside(words, at)
-    and alphabet.is_vowel(
-      letters.last_letter(
-        if is_verbatim[at - 1] { words[at - 1].text } else { @own_spelling(words, at - 1) }
-      )
-    )
-  sense.adjust(alphabet, word.text, is_after_vowel, word.is_in_sign, next)
+  var before = Preceding {}
+  if is_beside(words, at) {
+    text = if is_verbatim[at - 1] { words[at - 1].text } else { @own_spelling(words, at - 1) }
+    before.ends_in_vowel = alphabet.is_vowel(letters.last_letter(text))
+    before.senses = words[at - 1].senses
+  }
+
+  sense.adjust(alphabet, word.text, before, word.is_in_sign, next)
 }
 
 fn may_respell(words: [Word], at: Size) -> Bool {

@@ -22,7 +22,10 @@ pub type Sense {
 // A dictionary form and a gender that a word could have. The entry says what else is known of it.
 pub data Reading { form: Text, entry: Entry, gender: Gender }
 
-type Alternative { spelling: Text, next: Filter, only_after_vowel: Bool }
+type Alternative { spelling: Text, next: Filter, only_after_vowel: Bool, not_after: List<Size> }
+
+// What a variant may ask of the word before it on its line.
+pub data Preceding { ends_in_vowel: Bool = false, senses: List<Size> = [] }
 
 pub type Triggers {
   senses: List<Sense>,
@@ -107,7 +110,7 @@ pub fn Triggers.new(tables: Tables, grammar: Grammar) -> Triggers {
     invariant every at, sense in senses { sense.is_spelled_as(supplied[at]) }
     invariant finds_own_spellings(by_spelling, supplied)
 
-    sense = Sense(tables, trigger)
+    sense = Sense(tables, trigger, supplied)
     if by_spelling.get(trigger.word).any(other => senses[other].name == sense.name) {
       fail GrammarError.repeated(trigger.word)
     }
@@ -189,7 +192,7 @@ fn find_named(supplied: [Trigger], name: Str) -> Size {
   fail GrammarError.unknown_trigger(name)
 }
 
-fn Sense.new(tables: Tables, trigger: Trigger) -> Sense {
+fn Sense.new(tables: Tables, trigger: Trigger, supplied: [Trigger]) -> Sense {
   claim if succeeds { result.rules.suits(tables) and result.is_spelled_as(trigger) }
 
   if trigger.sense is some(name) and not letters.is_one_word(name) {
@@ -200,7 +203,9 @@ fn Sense.new(tables: Tables, trigger: Trigger) -> Sense {
   if trigger.mutation is some(mutation) { rules.push(Rule { mutation }) }
   checked = Rules(tables, rules)
   var variants = List<Alternative>()
-  for variant in trigger.variants { variants.push(Alternative(tables.alphabet, variant)) }
+  for variant in trigger.variants {
+    variants.push(Alternative(tables.alphabet, variant, supplied))
+  }
 
   Sense {
     word: unicode.lower_simple(trigger.word),
@@ -211,7 +216,7 @@ fn Sense.new(tables: Tables, trigger: Trigger) -> Sense {
   }
 }
 
-fn Alternative.new(alphabet: Alphabet, variant: Variant) -> Alternative {
+fn Alternative.new(alphabet: Alphabet, variant: Variant, supplied: [Trigger]) -> Alternative {
   claim if succeeds { result.spelling == unicode.lower_simple(variant.spelling) }
 
   if letters.first_word(variant.spelling).is_empty() {
@@ -222,7 +227,13 @@ fn Alternative.new(alphabet: Alphabet, variant: Variant) -> Alternative {
     spelling: unicode.lower_simple(variant.spelling),
     next: Filter(alphabet, variant.starts, variant.words),
     only_after_vowel: variant.only_after_vowel,
+    not_after: variant.not_after.map(name => find_named(supplied, name)),
   }
+}
+
+fn Alternative.may_follow(self, before: Preceding) -> Bool {
+  (before.ends_in_vowel or not @only_after_vowel)
+    and not before.senses.any(id => @not_after.has(id))
 }
 
 // Whether the text is this trigger's own spelling or one of its variants, in some case.
@@ -238,7 +249,7 @@ pub fn Sense.adjust(
   self,
   alphabet: Alphabet,
   written: Str,
-  is_after_vowel: Bool,
+  before: Preceding,
   is_in_sign: Bool,
   next: Str,
 ) -> Text {
@@ -246,10 +257,8 @@ pub fn Sense.adjust(
 
   // It's already joined to the word before, as 'r is.
   if letters.starts_with_apostrophe(written) { return written }
-  variant = @variants.first_where(each => {
-    (is_after_vowel or not each.only_after_vowel) and each.next.accepts(alphabet, next)
-  })
-
+  variant =
+    @variants.first_where(each => each.may_follow(before) and each.next.accepts(alphabet, next))
   spelling = variant?.spelling else @word
   if letters.key(spelling) == letters.key(written) { return written }
 

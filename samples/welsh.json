@@ -127,9 +127,13 @@
       "sense": "predicate",
       "rules": [{"starts": ["ll", "rh"]}],
       "mutation": "soft",
-      "variants": [{"spelling": "'n", "only_after_vowel": true}]
+      "variants": [{"spelling": "'n", "only_after_vowel": true, "not_after": ["a"]}]
     },
-    {"word": "yn", "sense": "verb", "variants": [{"spelling": "'n", "only_after_vowel": true}]},
+    {
+      "word": "yn",
+      "sense": "verb",
+      "variants": [{"spelling": "'n", "only_after_vowel": true, "not_after": ["a"]}]
+    },
     {
       "word": "ni",
       "sense": "not",

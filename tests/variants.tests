@@ -126,3 +126,11 @@ test "a variant has to be a word" {
   grammar.triggers.push(Trigger { word: "tua", variants: [Variant { spelling }] })
   expect Language(grammar) fails GrammarError.not_words(spelling)
 }
+
+test "a variant can only be kept from following a trigger" {
+  var grammar = samples.welsh()
+  name = each("cath", "ac", "ei", "a:b")
+  variants: List<Variant> = [Variant { spelling: "tuag", not_after: [name] }]
+  grammar.triggers.push(Trigger { word: "tua", variants })
+  expect Language(grammar) fails GrammarError.unknown_trigger(name)
+}
