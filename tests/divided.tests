@@ -179,3 +179,15 @@ test "a name is still found before an ending that's joined to it" {
   expect welsh().fill(each(`gan {x}iaid`, `gan [Dewi Sant]iaid`), [("x", "Dewi Sant")])
     == "gan Dewi Santiaid"
 }
+
+test "so is a divided name, if it ends where a slot or a bracket does" {
+  values = [("first", "Dewi"), ("last", "Sant"), ("other", "Santos")]
+  name = each(`{first} {last}`, `{first} [Sant]`)
+  expect welsh().fill("<span>gan {name}</span><span>Heddiw</span>", values)
+    == "<span>gan Dewi Sant</span><span>Heddiw</span>"
+  expect welsh().fill("gan {name}-Jones", values) == "gan Dewi Sant-Jones"
+  expect welsh().fill(`gan {first} {other}`, values) == "gan Ddewi Santos"
+  expect welsh().fill(`gan {first} Sant<b>os</b>`, values) == "gan Ddewi Sant<b>os</b>"
+  expect irish().fill(each(`ar [An] {x}a`, `ar An {x}a`, `ar [An Post]a`), [("x", "Post")])
+    == "ar An Posta"
+}
