@@ -78,6 +78,27 @@ test "any entry that's divided comes out as if it stood whole where it starts" (
   }
 }
 
+test "so does one that ends with a slot or a bracket, whatever is joined on after it" (
+  seed: u64,
+  is_welsh: Bool,
+) {
+  grammar = with_long_spellings(if is_welsh { samples.welsh() } else { samples.irish() })
+  language = Language(grammar)
+  var rng = random.new(seed)
+  triggers = typed_triggers(grammar)
+  joined = ["Heddiw", "-Jones", "od", "edd", "2", "[x]", "<b>é</b>", "</i>-[du]", "ar [an]", "'n"]
+  for entry in grammar.vocabulary {
+    before = triggers[rng.below(triggers.size)] + " "
+    after = joined[rng.below(joined.size)] + endings[rng.below(endings.size)]
+    var pieces = divide(edit rng, entry.word, [:written, :bracketed, :value])
+    pieces.retain(piece => not piece.0.is_empty())
+    pieces[0].1 = [Placing.bracketed, :value, :unchanging_value][rng.below(3)]
+    pieces[pieces.size - 1].1 = [Placing.bracketed, :value][rng.below(2)]
+    expect fill_pieces(language, before, pieces, after)
+      == fill_pieces(language, before, [(entry.word, pieces[0].1)], after)
+  }
+}
+
 test "any trigger that's divided among brackets comes out as if it stood whole where it starts" (
   seed: u64,
   is_welsh: Bool,
