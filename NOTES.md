@@ -1,10 +1,5 @@
 # Notes
 
-## Open questions
-- **Should inline tags with no space beside them part two words?** They don't, since a reader sees
-  one word in `<b>{hour}</b>am`. But a style sheet may part `<span>Lle</span><span>I {x}</span>`,
-  where *I* is now an ending and no longer a trigger. A space between the tags mends that.
-
 ## Rules that must always hold
 1. A word takes at most one mutation. The one that a name's article made is replaced, and never
    added to.
@@ -27,6 +22,8 @@
 - A hyphen joins a word (*Pen-y-bont*), and an apostrophe starts a new one (*i* + *'r*).
 - Text that's joined to a slot or a bracket, directly or by a hyphen, is an ending and not a trigger
   (`{hour}am`). If the two spell an entry, they're read as that entry (`{x}od` with *cath*).
+- Any divided entry, and not only a name, is found before an ending if its last letter is a slot's
+  or a bracket's. So `{first} {last}os` has *Dewi Sant*, and `{first} Sant<b>os</b>` doesn't.
 - An entry that runs into a value takes all of that value with it, so the rest of the value isn't
   mutated and has the entry's gender. An entry may also start partway through a value.
 - A divided entry isn't mutated or respelled if that would alter an unchanging value inside it.

@@ -56,7 +56,9 @@ value or contract with one. Write it between backticks, so that Stet leaves its 
 A vocabulary entry is found across slots and brackets, and a trigger across brackets, wherever its
 words would be found if written together. The result is as if they all stood in the slot, bracket or
 text that holds the first of them. So `gan {first} {last}` gives *gan Dewi Sant*, and `ar [an] {x}`
-gives *ar an mbord*. A value that's marked unchanging keeps its spelling regardless.
+gives *ar an mbord*. An entry that ends where a slot or a bracket does is found whatever is joined on
+after it, as in `{first} {last}-Jones`. A value that's marked unchanging keeps its spelling
+regardless.
 
 A value that's a trigger, and nothing more, acts just as it would in brackets, if it has no capital
 or the vocabulary lists it. So `{n} {x}` gives *dwy gath* and *Tri chi*, but *Dan Morgan*. A value

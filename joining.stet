@@ -203,41 +203,96 @@ fn Joined.add(edit self, text: Str, part: Part) {
   @text.add(text)
 }
 
+// The parts' text as a whole, and where things lie in it.
+data Layout {
+  text: Text = "",
+  ends: List<Size> = [],
+  values: List<Span> = [],
+  mailboxes: List<Span> = [],
+}
+
+fn Layout.new(parts: [Part]) -> Layout {
+  claim result.ends.size == parts.size
+
+  var layout = Layout {}
+  for part in parts {
+    start = layout.text.size
+    layout.text.add(part.text())
+    layout.ends.push(layout.text.size)
+    if part.is_value_of_words() { layout.values.push(Span { start, end: layout.text.size }) }
+    layout.mailboxes.append(verbatim.find_mailboxes(layout.text, start))
+  }
+
+  layout
+}
+
 // Says how the end of each part divides an entry or a trigger, if it does.
 fn Reader.find_divisions(self, parts: [Part]) -> List<Division?> {
   claim result.size == parts.size
 
-  var text = "", ends = List<Size>(), values = List<Span>(), mailboxes = List<Span>()
-  for part in parts {
-    start = text.size
-    text.add(part.text())
-    ends.push(text.size)
-    if part.is_value_of_words() { values.push(Span { start, end: text.size }) }
-    mailboxes.append(verbatim.find_mailboxes(text, start))
-  }
+  layout = Layout(parts)
+  var listed = @find_listed(parts, layout, stops: [])
 
-  listed = @find_listed(parts, text, ends, values, mailboxes)
-  ends.map(end => {
-    span = try letters.first_ending_after(listed, end)
-    if span.start < end {
-      Division { before: end - span.start, after: span.end - end }
-    } else {
-      none
-    }
-  })
+  // A word that's listed whole, as cathod is in `{x}od`, isn't stopped short.
+  seams = find_seams(parts, layout).filter(seam => division_at(listed, seam) is none)
+  stops = @find_stops(layout.text, seams)
+  if not stops.is_empty() { listed = @find_listed(parts, layout, stops) }
+  layout.ends.map(end => division_at(listed, end))
 }
 
-// Returns where each entry or trigger lies in the parts' text, when that's read as a whole.
-fn Reader.find_listed(
-  self,
-  parts: [Part],
-  text: Str,
-  ends: [Size],
-  values: [Span],
-  mailboxes: [Span],
-) -> List<Span> {
-  (quotes, _) = unicode.split_prefix_where(text, letters.is_apostrophe)
-  var spans = List<Span>(), at = quotes.size, paragraph_end = 0
+fn division_at(listed: [Span], offset: Size) -> Division? {
+  span = try letters.first_ending_after(listed, offset)
+  if span.start < offset {
+    Division { before: offset - span.start, after: span.end - offset }
+  } else {
+    none
+  }
+}
+
+// Returns each place where a slot's or a bracket's last word ends, and an ending is joined to it.
+fn find_seams(parts: [Part], layout: Layout) -> List<Size> {
+  require layout.ends.size == parts.size
+
+  var seams = List<Size>()
+  for at, part in parts {
+    if part is :written(_) { continue }
+    (_, words, after) = letters.split_around_words(part.text())
+    rest = layout.text.last_bytes(layout.text.size - layout.ends[at] + after.size)
+    if not words.is_empty() and letters.starts_with_word_char(rest.trim_prefix("-")) {
+      seams.push(layout.text.size - rest.size)
+    }
+  }
+
+  seams
+}
+
+// Returns the seams where an entry ends. Of those that start at one word, the longest wins.
+fn Reader.find_stops(self, text: Str, seams: [Size]) -> List<Size> {
+  var stops = List<Size>(), at = letters.opening_quotes(text).size
+  while at < (seams.last() else 0) and letters.next_word(text, at) is some(next) {
+    decreases text.size - at
+
+    at = next.end
+    rest = @vocabulary.within_reach(text[next.start..])
+    passed = max(next.start, stops.last() else 0)
+    var stop: Size? = none
+    for seam in seams[seams.partition_point(each => each <= passed)..] {
+      spelling = rest.slice(0, seam - next.start) else break
+      is_entry = @find_entry(spelling)?.size == spelling.size
+      if is_entry and letters.paragraph_size(spelling) == spelling.size { stop = seam }
+    }
+
+    if stop is some(longest) { stops.push(longest) }
+  }
+
+  stops
+}
+
+// Returns where each entry or trigger lies in the parts' text, when that's read as a whole. None of
+// them runs past one of the stops.
+fn Reader.find_listed(self, parts: [Part], layout: Layout, stops: [Size]) -> List<Span> {
+  (text, ends) = (layout.text[..], layout.ends[..])
+  var spans = List<Span>(), at = letters.opening_quotes(text).size, paragraph_end = 0
   while letters.next_word(text, at) is some(next) {
     decreases text.size - at
 
@@ -248,14 +303,18 @@ fn Reader.find_listed(
       paragraph_end = next.end + letters.paragraph_size(text[next.end..])
     }
 
+    stop = stops.get(stops.partition_point(each => each <= next.start)) else text.size
+    rest = text[next.start..paragraph_end].first_bytes(stop - next.start)
+    first_size = min(next.end - next.start, rest.size)
+
     // A trigger has to end before the next value starts.
-    room = (letters.first_ending_after(values, next.start)?.start else text.size) - next.start
-    rest = text[next.start..paragraph_end]
-    var word = @read_word(rest, next.end - next.start, room, parts[place].origin())
-    if @hidden_name_start(word, rest, next.end - next.start) is some(start)
+    room =
+      (letters.first_ending_after(layout.values, next.start)?.start else text.size) - next.start
+    var word = @read_word(rest, first_size, room, parts[place].origin())
+    if @hidden_name_start(word, rest, first_size) is some(start)
         and parts.get(ends.partition_point(end => end <= next.start + start)) is some(holder)
         and holder.origin() is :dictionary_form {
-      word = @read_word(rest, next.end - next.start, start, parts[place].origin())
+      word = @read_word(rest, first_size, start, parts[place].origin())
     }
 
     at = next.start + word.text.size
@@ -263,12 +322,15 @@ fn Reader.find_listed(
 
     // A sense is named in the part where its trigger ends.
     if can_act
-        and not letters.covers(mailboxes, at)
+        and not letters.covers(layout.mailboxes, at)
         and ends.get(ends.partition_point(end => end < at)) is some(end) {
       if @sense_after(word, text[at..].first_bytes(end - at)) is some(name) { at += 1 + name.size }
     }
 
     if can_act or word.entry is not none { spans.push(Span { start: next.start, end: at }) }
+
+    // What's joined on after a stop is an ending, so nothing starts there.
+    if at == stop and letters.next_word(text, at) is some(ending) { at = ending.end }
   }
 
   spans

@@ -343,7 +343,7 @@ fn Reader.add_text(edit self, text: Str, origin: Origin) {
 
   // An apostrophe that doesn't follow a word is an opening quotation mark.
   follows_word = @gap.is_empty() and not @words.is_empty()
-  (quotes, _) = unicode.split_prefix_where(text, c => letters.is_apostrophe(c) and not follows_word)
+  quotes = if follows_word { "" } else { letters.opening_quotes(text) }
   @gap.add(quotes)
   mailboxes = verbatim.find_mailboxes(text, 0)
   var at = quotes.size, paragraph_end = 0

@@ -1,11 +1,15 @@
 // The words that a language knows, with their genders and exceptions.
 
+import unicode
 import ./grammar { Entry, GrammarError }
 import ./letters
 import ./lexicon { Lexicon }
 import ./tables { Tables }
 
-pub type Vocabulary { entries: Lexicon<Entry> }
+pub type Vocabulary {
+  entries: Lexicon<Entry>,
+  most_chars: Size,  // In any one entry, however its accents are encoded.
+}
 
 // An entry, and the size of its spelling in the text where it was found.
 pub data Match {
@@ -56,7 +60,10 @@ pub fn Vocabulary.new(tables: Tables, words: [Entry]) -> Vocabulary {
     entries.add(entry.word, entry)
   }
 
-  Vocabulary { entries }
+  Vocabulary {
+    entries,
+    most_chars: words.map(entry => unicode.nfd(entry.word).char_count()).max() else 0,
+  }
 }
 
 fn has_same_case(a: Str, b: Str) -> Bool { letters.is_capitalized(a) == letters.is_capitalized(b) }
@@ -80,6 +87,20 @@ pub fn Vocabulary.find(self, text: Str) -> Match? {
   }
 
   Match { entry, size, lacks_capitals }
+}
+
+// Returns enough of the text's start to hold any entry. Spaces don't count, since a lookup ignores
+// how many there are.
+pub fn Vocabulary.within_reach(self, text: Str) -> Str {
+  from text
+
+  var rest = text
+  for _ in 0..@most_chars {
+    rest = unicode.split_prefix_where(rest, c => c.is_space()).1
+    if rest.next_char() is none { break }
+  }
+
+  text.first_bytes(text.size - rest.size)
 }
 
 // Whether the text is a name that's written with no capitals, and starts with a common word.

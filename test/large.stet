@@ -47,6 +47,13 @@ fn main() {
     welsh.fill(`gan {first} ` + `{nothing}`.repeat(count) + `{last}`, values),
     "gan Dewi Sant",
   )
+  check(
+    "many divided names with endings",
+    welsh.fill(`gan {first} {last}-Jones `.repeat(count), values),
+    "gan Dewi Sant-Jones ".repeat(count),
+  )
+  words = "cath, ".repeat(count)
+  check("a long bracket with an ending", welsh.fill("[{words}ci]x", []), words + "cix")
   check("one word of many slots", welsh.fill(`{n}`.repeat(count), values), "dwy".repeat(count))
   check(
     "many acronyms and addresses",
