@@ -1,4 +1,7 @@
-import ./helpers { welsh }
+import mutations { Entry, Language, Trigger }
+import random { Rng }
+import ../samples
+import ./helpers { filled, welsh }
 
 test "a sense on a trigger that's joined to a slot is left out, whatever the value ends in" {
   name = each("Mari", "Mari (hi)", "Mari A.", "Mari ", "")
@@ -22,4 +25,48 @@ test "any other apostrophe that doesn't follow a word is still a quotation mark"
   expect welsh().fill(`[Mari!]'r {x}`, values) == "Mari!'r cath"
   expect welsh().fill(`<b>Mari!</b>'r {x}`, values) == "<b>Mari!</b>'r cath"
   expect welsh().fill(`<a title="'r {x}">`, values) == `<a title="'r cath">`
+}
+
+fn draw(edit rng: Rng, choices: [Str]) -> Text { choices[rng.below(choices.size)] }
+
+// The value may be a trigger, or the end of a divided name, and may end in anything or be empty.
+fn draw_value(edit rng: Rng) -> Text {
+  ends = ["", "", " ", "!", ")", ".", " 🌸", "'", "’", "-", "\n", "\n\n", "@", ":"]
+  draw(edit rng, ["", "", "Mari", "Sant", "i", "ac", "yr", "cath", "3", "Y Bala", "a@b.c"])
+    + draw(edit rng, ends)
+    + draw(edit rng, ends)
+}
+
+test "a trigger that's joined to a slot acts as it does after Mari, and leaves the value alone" (
+  seed: u64,
+) {
+  var grammar = samples.welsh()
+  grammar.triggers.push(Trigger { word: "'r un", mutation: "nasal" })
+  grammar.vocabulary.push(Entry { word: "R Williams" })
+  language = Language(grammar)
+  var rng = random.new(seed)
+  for _ in 0..40 {
+    start = draw(edit rng, ["", "Mae ", "gan ", "[ac] ", "gan [Dewi] "])
+      + draw(edit rng, [`{x}`, `{x:unchanging}`, `<b>{x}</b>`, `{x}</i><u>`, `{x}{nothing}`])
+    rest = draw(edit rng, [
+      "'r",
+      "’r",
+      "'R",
+      "['r]",
+      "'<b>r</b>",
+      `{r}`,
+      "'r [un]",
+      "'n:verb",
+      "'n:predicate",
+      "'n",
+      "'n:x",
+    ]) + draw(edit rng, [` {y}`, ` <b>{y}</b> [du]`, " [gardd]", " gardd"])
+    value = draw_value(edit rng)
+    next = draw(edit rng, ["cath", "coch", "pont", "Y Bala", "Williams"])
+    others: List<(Str, Str)> = [("y", next[..]), ("r", "'r"), ("nothing", "")]
+    after_mari = filled(language, `<b>{x}</b>` + rest, others + [("x", "Mari")])
+    alone = filled(language, start, others + [("x", value[..])])
+    expect filled(language, start + rest, others + [("x", value[..])])
+      == if after_mari.strip_prefix("<b>Mari</b>") is some(end) { alone + end } else { after_mari }
+  }
 }
