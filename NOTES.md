@@ -20,6 +20,8 @@
 - A word affects the next one only across white space, which may have inline tags in it.
   Punctuation, quotes, other tags and a blank line stop it.
 - A hyphen joins a word (*Pen-y-bont*), and an apostrophe starts a new one (*i* + *'r*).
+- An apostrophe that follows no word is a quotation mark, unless it starts a trigger that's joined
+  to a slot. That trigger doesn't affect the word before it, or take a value's space.
 - Text that's joined to a slot or a bracket, directly or by a hyphen, is an ending and not a trigger
   (`{hour}am`). If the two spell an entry, they're read as that entry (`{x}od` with *cath*).
 - Any divided entry, and not only a name, is found before an ending if its last letter is a slot's

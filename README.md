@@ -65,6 +65,9 @@ or the vocabulary lists it. So `{n} {x}` gives *dwy gath* and *Tri chi*, but *Da
 can't name a sense, so one that needs a sense (*ei*) is refused before another word. A value that's
 marked unchanging is never a trigger.
 
+A trigger that starts with an apostrophe may be joined to a slot, as in `{name}'n:verb` and
+`{name}'r {x}`. It acts on what follows whatever the value ends in, and even if that's empty.
+
 An acronym or an address keeps its spelling in a message or a phrase, and the trigger before it is
 still respelled to suit (*ac ODT*).
 

@@ -208,6 +208,7 @@ data Layout {
   text: Text = "",
   ends: List<Size> = [],
   values: List<Span> = [],
+  slot_ends: List<Size> = [],
   mailboxes: List<Span> = [],
 }
 
@@ -220,10 +221,16 @@ fn Layout.new(parts: [Part]) -> Layout {
     layout.text.add(part.text())
     layout.ends.push(layout.text.size)
     if part.is_value_of_words() { layout.values.push(Span { start, end: layout.text.size }) }
+    if part is :slot_end { layout.slot_ends.push(start) }
     layout.mailboxes.append(verbatim.find_mailboxes(layout.text, start))
   }
 
   layout
+}
+
+// A trigger has to end before the next value starts.
+fn Layout.room_at(self, offset: Size) -> Int {
+  (letters.first_ending_after(@values, offset)?.start else @text.size) - offset
 }
 
 // Says how the end of each part divides an entry or a trigger, if it does.
@@ -293,8 +300,13 @@ fn Reader.find_stops(self, text: Str, seams: [Size]) -> List<Size> {
 fn Reader.find_listed(self, parts: [Part], layout: Layout, stops: [Size]) -> List<Span> {
   (text, ends) = (layout.text[..], layout.ends[..])
   var spans = List<Span>(), at = letters.opening_quotes(text).size, paragraph_end = 0
-  while letters.next_word(text, at) is some(next) {
+  while letters.next_word(text, at) is some(found) {
     decreases text.size - at
+
+    next = Span {
+      start: @joined_trigger_start(layout, found.start) else found.start,
+      end: found.end,
+    }
 
     // Nothing that starts in the last part is divided.
     place = ends.partition_point(end => end <= next.start)
@@ -307,9 +319,7 @@ fn Reader.find_listed(self, parts: [Part], layout: Layout, stops: [Size]) -> Lis
     rest = text[next.start..paragraph_end].first_bytes(stop - next.start)
     first_size = min(next.end - next.start, rest.size)
 
-    // A trigger has to end before the next value starts.
-    room =
-      (letters.first_ending_after(layout.values, next.start)?.start else text.size) - next.start
+    room = layout.room_at(next.start)
     var word = @read_word(rest, first_size, room, parts[place].origin())
     if @hidden_name_start(word, rest, first_size) is some(start)
         and parts.get(ends.partition_point(end => end <= next.start + start)) is some(holder)
@@ -334,6 +344,17 @@ fn Reader.find_listed(self, parts: [Part], layout: Layout, stops: [Size]) -> Lis
   }
 
   spans
+}
+
+// If the apostrophe before this word starts a trigger that's joined to a slot, returns where it is.
+fn Reader.joined_trigger_start(self, layout: Layout, word_start: Size) -> Size? {
+  claim if result is some(start) { start < word_start and layout.text.is_boundary(start) }
+
+  ends = layout.slot_ends[..layout.slot_ends.partition_point(end => end < word_start)]
+  start = try ends.last()
+  if layout.text.slice(start, word_start) is not some("'" | "’") { return none }
+  text = layout.text[start..].first_bytes(layout.room_at(start))
+  if @starts_with_joined_trigger(text) { start } else { none }
 }
 
 // Like a value, this is one word however many it holds, and has the entry that it starts with.

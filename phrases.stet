@@ -260,7 +260,8 @@ fn close_gaps(edit decisions: List<Decision>) {
     after = decisions[at]
     joins = (letters.ends_with_apostrophe(before.spelling)
         and not letters.ends_with_apostrophe(before.word))
-      or (after.spelling != after.word and letters.starts_with_apostrophe(after.spelling))
+      or (letters.starts_with_apostrophe(after.spelling)
+        and not letters.starts_with_apostrophe(after.word))
     if joins and unicode.trim(after.gap).is_empty() and not letters.has_line_break(after.gap) {
       decisions[at].gap = ""
     }

@@ -17,6 +17,7 @@ pub type Part =
   | dictionary_forms(Str)
   | value(text: Str, is_unchanging: Bool)
   | joined(Joined)
+  | slot_end  // It has no text, and still shows where a value was once that's bracketed or joined.
 
 pub fn Part.text(self) -> Str {
   from self
@@ -24,6 +25,7 @@ pub fn Part.text(self) -> Str {
   match self {
     :written(text) | :dictionary_forms(text) | :value(text, _) => text
     :joined(joined) => joined.text
+    :slot_end => ""
   }
 }
 
@@ -31,7 +33,7 @@ pub spec fn Part.source(self) -> [u8] { @text().bytes }
 
 fn Part.origin(self) -> Origin {
   match self {
-    :written(_) => :written
+    :written(_) | :slot_end => :written
     :dictionary_forms(_) | :value(_, _) => :dictionary_form
     :joined(joined) => if joined.is_written { :written } else { :dictionary_form }
   }
@@ -140,9 +142,13 @@ pub fn Word.kind(self) -> Kind {
 pub fn Word.may_hold_noun(self) -> Bool { @kind() is :noun or @has_unread_words }
 
 // For a word and the one before it to affect each other, they have to be in one paragraph, with
-// only space between them.
+// only space between them. One that starts with an apostrophe is joined to a slot, whatever space
+// the value has left before it.
 pub fn is_linked(words: [Word], at: Int) -> Bool {
-  if not 0 < at < words.size { return false }
+  if not 0 < at < words.size or letters.starts_with_apostrophe(words[at].as_given()) {
+    return false
+  }
+
   gap = words[at].gap
   not gap.is_empty() and unicode.trim(gap).is_empty() and letters.paragraph_size(gap) == gap.size
 }
@@ -163,6 +169,7 @@ pub type Reader {
   pub readonly triggers: read Triggers,
   pub readonly words: List<Word> = [],
   pub readonly gap: Text = "",  // What has been read since the last word.
+  is_at_slot_end: Bool = false,
 }
   claim has_senses_of(@triggers, @words)
 
@@ -330,8 +337,11 @@ fn Reader.add(edit self, part: Part) {
   match part {
     :value(text, is_unchanging) => @add_value(text, is_unchanging)
     :joined(joined) if joined.has_value => @add_joined(joined)
+    :slot_end => @is_at_slot_end = true
     else => @add_text(part.text(), part.origin())
   }
+
+  if not part.text().is_empty() { @is_at_slot_end = false }
 }
 
 fn Reader.add_text(edit self, text: Str, origin: Origin) {
@@ -341,8 +351,10 @@ fn Reader.add_text(edit self, text: Str, origin: Origin) {
 
   claim if succeeds { @continues(old self, text, part) }
 
-  // An apostrophe that doesn't follow a word is an opening quotation mark.
-  follows_word = @gap.is_empty() and not @words.is_empty()
+  // An apostrophe that doesn't follow a word is an opening quotation mark. Before a trigger, any
+  // slot counts as a word.
+  follows_word = (@gap.is_empty() and not @words.is_empty())
+    or (@is_at_slot_end and @starts_with_joined_trigger(text))
   quotes = if follows_word { "" } else { letters.opening_quotes(text) }
   @gap.add(quotes)
   mailboxes = verbatim.find_mailboxes(text, 0)
@@ -363,6 +375,10 @@ fn Reader.add_text(edit self, text: Str, origin: Origin) {
   }
 
   @gap.add(text[at..])
+}
+
+fn Reader.starts_with_joined_trigger(self, text: Str) -> Bool {
+  letters.starts_with_apostrophe(text) and @triggers.longest_match(text) > 0
 }
 
 // A value is one word, however many it holds, so nothing inside it is a trigger or is mutated.
@@ -525,7 +541,7 @@ pub fn entry_of_trigger(known: Vocabulary, triggers: Triggers, senses: [Size]) -
 
 // Whether the text carries on the word before it, as in `{hour}am`, and so can't be a trigger.
 pub fn is_ending(gap: Str, text: Str) -> Bool {
-  gap == "-" or (gap.is_empty() and not letters.starts_with_apostrophe(text))
+  (gap == "-" or gap.is_empty()) and not letters.starts_with_apostrophe(text)
 }
 
 // The longest listed spelling wins, unless it would take in just the start of an unchanging name,

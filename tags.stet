@@ -13,6 +13,11 @@ pub data Stretch { place: Place, parts: List<Part> = [] }
 // Where a stretch starts in the message's text.
 data Edge { at: Size, place: Place }
 
+// Markup starts in the part that has its first byte, so an empty slot before it isn't taken in.
+fn Edge.lies_in(self, start: Size, size: Size) -> Bool {
+  if @place is :markup { @at - start < size } else { @at - start <= size }
+}
+
 const names: List<Text> = ["a", "b", "em", "i", "span", "strong", "u"]
 const after_name = ascii_set(" \t\n\u{c}\r/>")
 
@@ -65,7 +70,7 @@ pub fn divide(parts: [Part]) -> List<Stretch>? {
     }
 
     var rest = text
-    while edges.get(stretches.size) is some(edge) and edge.at - offset <= rest.size {
+    while edges.get(stretches.size) is some(edge) and edge.lies_in(offset, rest.size) {
       decreases edges.size - stretches.size
       invariant has_same_parts(
         stretches.flat_map(stretch => stretch.parts) + open.parts + [Part.written(rest)],

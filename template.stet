@@ -3,7 +3,11 @@
 import ./errors { Error }
 import ./reading { Part }
 
-pub type Piece = written(Str) | dictionary_forms(Str) | slot(name: Str, is_unchanging: Bool)
+pub type Piece =
+  | written(Str)
+  | dictionary_forms(Str)
+  | slot(name: Str, is_unchanging: Bool)
+  | slot_end
 
 pub const brackets = ascii_set("\{}[]")
 
@@ -16,6 +20,7 @@ spec fn Piece.markup(self) -> [u8] {
     :slot(name, is_unchanging) => "\{"
       + name.bytes
       + if is_unchanging { ":unchanging}" } else { "}" }
+    :slot_end => []
   }
 }
 
@@ -25,6 +30,7 @@ spec fn Piece.is_plain(self) -> Bool {
     :written(text) => every at in 0..text.size - 1 { not brackets.has(text[at]) }
     :dictionary_forms(text) => every byte in text.bytes { not brackets.has(byte) }
     :slot(name, _) => every byte in name.bytes { not brackets.has(byte) and byte != ':' }
+    :slot_end => true
   }
 }
 
@@ -39,6 +45,7 @@ pub spec fn Piece.becomes(self, values: [(Str, Str)], part: Part) -> Bool {
       and every pair in values {
         if pair.0 == name { pair.1 == value }
       }
+    :slot_end => part is :slot_end
   }
 }
 
@@ -71,6 +78,7 @@ pub fn fill_slots(message: Str, values: [(Str, Str)]) -> List<Part> {
       :dictionary_forms(text) => :dictionary_forms(text)
       :slot(name, is_unchanging) =>
         :value(by_name.get(name) else fail Error.missing_value(name), is_unchanging)
+      :slot_end => :slot_end
     })
   }
 
@@ -102,13 +110,13 @@ pub fn parse(template: Str) -> List<Piece> {
 
     inside = enclosed(template[start..]) else fail Error.bad_template(start)
     pieces.push(:written(template[at..start]))
-    pieces.push(
-      if bracket == '[' {
-        :dictionary_forms(inside)
-      } else {
-        slot(inside) else fail Error.bad_template(start)
-      }
-    )
+    if bracket == '[' {
+      pieces.push(:dictionary_forms(inside))
+    } else {
+      pieces.push(slot(inside) else fail Error.bad_template(start))
+      pieces.push(:slot_end)
+    }
+
     at = start + inside.size + 2
   }
 

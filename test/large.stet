@@ -54,6 +54,11 @@ fn main() {
   )
   words = "cath, ".repeat(count)
   check("a long bracket with an ending", welsh.fill("[{words}ci]x", []), words + "cix")
+  check(
+    "many triggers joined to slots",
+    welsh.fill(`{nothing}'r [cath] `.repeat(count), values),
+    "'r gath ".repeat(count),
+  )
   check("one word of many slots", welsh.fill(`{n}`.repeat(count), values), "dwy".repeat(count))
   check(
     "many acronyms and addresses",

@@ -15,6 +15,8 @@ test "such a trigger acts on what follows it" {
   name = each("Mari 🌸", "Mari ", "")
   expect welsh().fill(message, [("x", name), ("y", "cath")]) == "Gwelodd {name}'r gath"
   expect welsh().fill(message, [("x", name), ("y", "Y Bala")]) == "Gwelodd {name}'r Bala"
+  expect welsh().fill(`Mae <b>{x}</b>'r {y}`, [("x", name), ("y", "cath")])
+    == "Mae <b>{name}</b>'r gath"
 }
 
 test "any other apostrophe that doesn't follow a word is still a quotation mark" {
