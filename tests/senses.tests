@@ -1,7 +1,7 @@
 import mutations { Entry, Language, Trigger }
 import random { Rng }
 import ../samples
-import ./helpers { filled, welsh }
+import ./helpers { filled, welsh, welsh_with }
 
 test "a sense on a trigger that's joined to a slot is left out, whatever the value ends in" {
   name = each("Mari", "Mari (hi)", "Mari A.", "Mari ", "")
@@ -27,6 +27,23 @@ test "any other apostrophe that doesn't follow a word is still a quotation mark"
   expect welsh().fill(`[Mari!]'r {x}`, values) == "Mari!'r cath"
   expect welsh().fill(`<b>Mari!</b>'r {x}`, values) == "<b>Mari!</b>'r cath"
   expect welsh().fill(`<a title="'r {x}">`, values) == `<a title="'r cath">`
+}
+
+test "a name in the vocabulary doesn't hide a trigger whose sense is named" {
+  names = ["NI", "YN", "Tŷ Ni"].map(word => Entry { word, is_unchanging: true })
+  language = welsh_with(names.list())
+  values = [("x", "clywais"), ("house", "Tŷ"), ("place", "Bangor")]
+  expect language.fill(`Ni:not {x}`, values) == "Ni chlywais"
+  expect language.fill(`Yn:in {place}`, values) == "Ym Mangor"
+  expect language.fill(`gan {house} ni:not {x}`, values) == "gan Dŷ ni chlywais"
+  expect language.phrase("Ni:not clywais, gan Tŷ Ni, Ni clywais")
+    == "Ni chlywais, gan Tŷ Ni, Ni clywais"
+}
+
+test "a sense is left out even where a value makes its trigger an ending" {
+  name = each("Mari", "Mari-", "Gw")
+  expect welsh().fill(`{x}yn:in {y}`, [("x", name), ("y", "Bangor")]) == name + "yn Bangor"
+  expect welsh().fill(`{x}'yn:in {y}'`, [("x", name), ("y", "Bangor")]) == name + "'ym Mangor'"
 }
 
 fn draw(edit rng: Rng, choices: [Str]) -> Text { choices[rng.below(choices.size)] }
