@@ -1,7 +1,8 @@
 import mutations { Entry, Language, Trigger }
 import random { Rng }
+import unicode
 import ../samples
-import ./helpers { filled, welsh, welsh_with }
+import ./helpers { filled, typed_triggers, welsh, welsh_with }
 
 test "a sense on a trigger that's joined to a slot is left out, whatever the value ends in" {
   name = each("Mari", "Mari (hi)", "Mari A.", "Mari ", "")
@@ -87,5 +88,50 @@ test "a trigger that's joined to a slot acts as it does after Mari, and leaves t
     alone = filled(language, start, others + [("x", value[..])])
     expect filled(language, start + rest, others + [("x", value[..])])
       == if after_mari.strip_prefix("<b>Mari</b>") is some(end) { alone + end } else { after_mari }
+  }
+}
+
+test "a sense never reaches the reader, whatever the values and the vocabulary are" (
+  seed: u64,
+  is_welsh: Bool,
+) {
+  var grammar = if is_welsh { samples.welsh() } else { samples.irish() }
+  grammar.default_gender = :feminine
+  grammar.triggers.push(Trigger { word: "o dan a", sense: "under" })
+  var rng = random.new(seed)
+  named = typed_triggers(grammar).filter(each => each.has(':'))
+    + if is_welsh { ["'n:verb"] } else { [] }
+  typed = named[rng.below(named.size)]
+  (word, sense) = typed.cut(':')
+  trigger = if rng.below(2) == 0 { unicode.upper(word) } else { copy word }
+  mark = ":" + (sense else "")
+  value = draw_value(edit rng).replace(":", "")
+  gap = draw(edit rng, ["", "", " ", " ", "-", "'", "!"])
+
+  // Any stretch of the text around the trigger may be listed.
+  for start in [value + gap, "Tŷ" + gap, ""] {
+    for spelling in [
+      trigger[..],
+      trigger.first_chars(1),
+      trigger + mark,
+      trigger + mark + " cath",
+    ] {
+      entry = Entry { word: start + spelling, is_unchanging: rng.below(2) == 0 }
+      var wider = copy grammar
+      wider.vocabulary.push(entry)
+      wider.vocabulary.push(Entry { word: mark[1..] + " Cath" })
+      language = Language(wider) catch :repeated(_) | :not_words(_) { continue }
+      (first, rest) = (trigger.first_chars(1), trigger[trigger.first_chars(1).size..])
+      var placed = [trigger + mark, "[{trigger}{mark}]", "<b>{trigger}{mark}</b>"].list()
+      if not rest.is_empty() { placed.push("[{first}]{rest}{mark}") }
+      for before in [`{x}`, `gan {x:unchanging}`, "Tŷ", "[Tŷ]", "i Dŷ"] {
+        for each in placed {
+          // With no gap, a message's own letters and the trigger would be one word.
+          if gap is "" | "-" and not before.ends_with("}") { continue }
+          text = language.fill(before + gap + each + ` {y}`, [("x", value), ("y", "Cath")])
+          expect not text.has(':')
+        }
+      }
+    }
   }
 }
