@@ -15,6 +15,8 @@
 9. No inline tag is lost, added or reordered. Apart from its slots and what's in its quotes, each
    comes out as written.
 10. The rules for inline tags change nothing in a message that has none.
+11. A sense that's written on a trigger never reaches the reader, whatever the values and the
+    vocabulary are.
 
 ## Other rules
 - A word affects the next one only across white space, which may have inline tags in it.
@@ -49,7 +51,9 @@
 - A message's own mutated word counts as its dictionary form if `undo` finds exactly one.
 - Initials and labels (*T. H. Parry*, *Ll Jones*, *M4*, *A470*) aren't mutated. A capital vowel is
   an initial only before a full stop.
-- A trigger whose sense is named (`YN:in`) is never an acronym.
+- A trigger that has one of its own senses written on it (`YN:in`) is never an acronym, a name, a
+  part of a name or the start of a quotation. As an ending it does nothing, but the sense is still
+  left out.
 - An address goes on through letters, digits and any of `-_@./:?=&#%+~`, and before an @ through
   apostrophes too.
 - A colon that runs on into an @ is the address's and names no sense (*ni:not@example.org*), unless

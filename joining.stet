@@ -210,22 +210,36 @@ data Layout {
   values: List<Span> = [],
   slot_ends: List<Size> = [],
   mailboxes: List<Span> = [],
+  named: List<Span> = [],  // Each trigger that has a sense written on it, with that sense.
 }
 
-fn Layout.new(parts: [Part]) -> Layout {
+fn Layout.new(triggers: Triggers, parts: [Part]) -> Layout {
   claim result.ends.size == parts.size
 
-  var layout = Layout {}
-  for part in parts {
+  var layout = Layout {}, value_end = 0
+  for at, part in parts {
     start = layout.text.size
     layout.text.add(part.text())
     layout.ends.push(layout.text.size)
     if part.is_value_of_words() { layout.values.push(Span { start, end: layout.text.size }) }
     if part is :slot_end { layout.slot_ends.push(start) }
     layout.mailboxes.append(verbatim.find_mailboxes(layout.text, start))
+    if part is not :value(_, _) { layout.add_named(triggers, start, value_end) }
+    if parts.get(at + 1) is some(:slot_end) and not part.text().is_empty() {
+      value_end = layout.text.size
+    }
   }
 
   layout
+}
+
+// Finds the senses that are named in the last part. A trigger may start in an earlier one, or in a
+// value that has been bracketed.
+fn Layout.add_named(edit self, triggers: Triggers, part_start: Size, value_end: Size) {
+  free = max(@values.last()?.end else 0, @named.last()?.end else 0)
+  for span in senses.find(triggers, @text[free..], part_start - free, max(0, value_end - free)) {
+    @named.push(Span { start: free + span.start, end: free + span.end })
+  }
 }
 
 // A trigger has to end before the next value starts.
@@ -237,7 +251,7 @@ fn Layout.room_at(self, offset: Size) -> Int {
 fn Reader.find_divisions(self, parts: [Part]) -> List<Division?> {
   claim result.size == parts.size
 
-  layout = Layout(parts)
+  layout = Layout(@triggers, parts)
   var listed = @find_listed(parts, layout, stops: [])
 
   // A word that's listed whole, as cathod is in `{x}od`, isn't stopped short.
@@ -296,7 +310,7 @@ fn Reader.find_stops(self, text: Str, seams: [Size]) -> List<Size> {
 }
 
 // Returns where each entry or trigger lies in the parts' text, when that's read as a whole. None of
-// them runs past one of the stops.
+// them runs past one of the stops, or into a trigger whose sense is named.
 fn Reader.find_listed(self, parts: [Part], layout: Layout, stops: [Size]) -> List<Span> {
   (text, ends) = (layout.text[..], layout.ends[..])
   var spans = List<Span>(), at = letters.opening_quotes(text).size, paragraph_end = 0
@@ -308,6 +322,13 @@ fn Reader.find_listed(self, parts: [Part], layout: Layout, stops: [Size]) -> Lis
       end: found.end,
     }
 
+    named = letters.first_ending_after(layout.named, at)
+    if named is some(trigger) and trigger.start <= next.start {
+      spans.push(trigger)
+      at = trigger.end
+      continue
+    }
+
     // Nothing that starts in the last part is divided.
     place = ends.partition_point(end => end <= next.start)
     if place >= parts.size - 1 { break }
@@ -315,7 +336,10 @@ fn Reader.find_listed(self, parts: [Part], layout: Layout, stops: [Size]) -> Lis
       paragraph_end = next.end + letters.paragraph_size(text[next.end..])
     }
 
-    stop = stops.get(stops.partition_point(each => each <= next.start)) else text.size
+    stop = min(
+      stops.get(stops.partition_point(each => each <= next.start)) else text.size,
+      named?.start else text.size,
+    )
     rest = text[next.start..paragraph_end].first_bytes(stop - next.start)
     first_size = min(next.end - next.start, rest.size)
 

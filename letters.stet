@@ -70,6 +70,12 @@ pub fn opening_quotes(text: Str) -> Str { unicode.split_prefix_where(text, is_ap
 
 pub fn ends_with_apostrophe(text: Str) -> Bool { text.ends_with("'") or text.ends_with("’") }
 
+pub fn without_apostrophe(text: Str) -> Str {
+  claim text.is_boundary(result.size)
+
+  text.strip_suffix("'") else text.trim_suffix("’")
+}
+
 // Returns the last character together with any accents that are encoded after it.
 pub fn last_letter(text: Str) -> Str {
   (before, _) = unicode.split_suffix_where(text, is_accent)

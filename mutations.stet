@@ -173,12 +173,13 @@ pub fn Language.explain(self, text: Str) -> List<Decision> fails Error {
       and @syntax.allows(@tables, words, result)
   }
 
-  // A name that the vocabulary marks unchanging keeps its spelling.
+  // A name that the vocabulary marks unchanging keeps its spelling. A word with a sense isn't one.
   claim if succeeds {
     words_read = @read_words([:dictionary_forms(text)])
     words = @fit(words_read.words, words_read.gap)
     every word in words_read.words {
       if letters.is_capitalized(word.text)
+          and word.sense_name is none
           and @vocabulary.get(word.text) returns some(entry)
           and entry.is_unchanging {
         word.is_unchanging()

@@ -6,6 +6,7 @@ import unicode
 import ./forms { Forms }
 import ./grammar { Entry, Kind }
 import ./letters { Span }
+import ./senses
 import ./tables { Tables }
 import ./triggers { Reading, Triggers }
 import ./verbatim
@@ -142,8 +143,8 @@ pub fn Word.kind(self) -> Kind {
 pub fn Word.may_hold_noun(self) -> Bool { @kind() is :noun or @has_unread_words }
 
 // For a word and the one before it to affect each other, they have to be in one paragraph, with
-// only space between them. One that starts with an apostrophe is joined to a slot, whatever space
-// the value has left before it.
+// only space between them. One that starts with an apostrophe is already joined to something, even
+// if a value has left only space before it.
 pub fn is_linked(words: [Word], at: Int) -> Bool {
   if not 0 < at < words.size or letters.starts_with_apostrophe(words[at].as_given()) {
     return false
@@ -237,17 +238,22 @@ spec fn is_read_as(known: Vocabulary, triggers: Triggers, word: Word, part: Part
 }
 
 // A word has the entry and the senses that its spelling has, unless it's a mutated form. The one
-// entry that's passed over is a name's, for a lowercase trigger that's spelled like it. A variant
-// with no entry of its own may have its trigger's.
+// entry that's passed over is a name's, for a trigger that's spelled like it, and that's lowercase
+// or has a sense. A variant with no entry of its own may have its trigger's. A sense that's named
+// is the trigger's own, though as an ending that has no senses.
 spec fn is_looked_up(known: Vocabulary, triggers: Triggers, word: Word) -> Bool {
-  (word.sense_name is none or triggers.are_named(word.senses, word.sense_name))
+  (word.sense_name is none
+      or triggers.are_named(word.senses, word.sense_name)
+      or (word.senses.is_empty()
+        and word.sense_name is some(name)
+        and triggers.has_sense(word.text, name)))
     and (word.origin is :written_mutated or is_identified(known, triggers, word))
 }
 
 spec fn is_identified(known: Vocabulary, triggers: Triggers, word: Word) -> Bool {
   listed = triggers.find(word.text)
   is_like_name = listed.size > 0
-    and not letters.is_capitalized(word.text)
+    and (word.sense_name is not none or not letters.is_capitalized(word.text))
     and known.get(word.text) is some(name)
     and letters.is_capitalized(name.word)
   is_unlisted = known.get(word.text) is none or is_like_name
@@ -345,6 +351,39 @@ fn Reader.add(edit self, part: Part) {
 }
 
 fn Reader.add_text(edit self, text: Str, origin: Origin) {
+  proved require origin is not :written_mutated
+
+  spec part = if origin is :written { Part.written(text) } else { Part.dictionary_forms(text) }
+
+  claim if succeeds { @continues(old self, text, part) }
+
+  var at = 0
+  named = senses.find(@triggers, text)
+  for done, span in named {
+    invariant at == if done == 0 { 0 } else { named[done - 1].end }
+    invariant text.is_boundary(at) and @continues(old self, text[..at], part)
+
+    @add_words(text[at..span.start], origin)
+    @add_named(text[span.start..span.end], origin)
+    at = span.end
+  }
+
+  @add_words(text[at..], origin)
+}
+
+// The text is a trigger and its sense.
+fn Reader.add_named(edit self, text: Str, origin: Origin) {
+  proved require origin is not :written_mutated
+
+  spec part = if origin is :written { Part.written(text) } else { Part.dictionary_forms(text) }
+
+  claim if succeeds { @continues(old self, text, part) }
+
+  (spelling, name) = text.cut_last(':')
+  @push(Word { ..@identify(spelling, origin, has_sense: true), sense_name: name })
+}
+
+fn Reader.add_words(edit self, text: Str, origin: Origin) {
   proved require origin is not :written_mutated
 
   spec part = if origin is :written { Part.written(text) } else { Part.dictionary_forms(text) }
@@ -452,24 +491,37 @@ fn Reader.add_word(
     word = @read_word(text, first_size, start, origin)
   }
 
-  if not @words.is_empty() and is_ending(@gap, text) {
-    word = Word { ..word, senses: [], is_particle: false }
-  }
-
+  // Here a sense can only be on a mutated form of its trigger, or be one that's refused.
   var used = word.text.size
-  if @sense_after(word, text[used..]) is some(name) and not is_in_mailbox(used) {
+  if @sense_after(word, text[used..]) is some(name)
+      and not @is_at_ending(text)
+      and not is_in_mailbox(used) {
     word.sense_name = name
     used += 1 + name.size
   }
 
-  word.senses = @triggers.narrow(word.text, word.senses, word.sense_name)
+  @push(word)
+  used
+}
+
+fn Reader.is_at_ending(self, text: Str) -> Bool { not @words.is_empty() and is_ending(@gap, text) }
+
+// Adds the word after the gap that has been read, with the senses that it can have there.
+fn Reader.push(edit self, take word: Word) {
+  proved require @triggers.has(word.senses)
+
+  if @is_at_ending(word.text) {
+    word = Word { ..word, senses: [], is_particle: false }
+  } else {
+    word.senses = @triggers.narrow(word.text, word.senses, word.sense_name)
+  }
+
   if word.is_particle and entry_of_trigger(@vocabulary, @triggers, word.senses) is some(entry) {
     word = Word { ..word, entry, is_particle: false }
   }
 
   word.gap = replace(edit @gap, "")
   @words.push(word)
-  used
 }
 
 // Finds the word that the text starts with. A trigger has to fit in the first `room` bytes.
@@ -603,11 +655,12 @@ fn Reader.find_entry(self, text: Str) -> Match? {
   if found.lacks_capitals and @triggers.longest_match(text) > 0 { none } else { found }
 }
 
-// If a name is spelled like a trigger, as Dan is like dan, a capital says which it is.
-fn Reader.identify(self, text: Str, origin: Origin) -> Word {
+// If a name is spelled like a trigger, as Dan is like dan, a capital says which it is, unless a
+// sense does.
+fn Reader.identify(self, text: Str, origin: Origin, has_sense: Bool = false) -> Word {
   var entry = @vocabulary.get(text), senses = @triggers.find(text)
   if entry is some(name) and letters.is_capitalized(name.word) and not senses.is_empty() {
-    if letters.is_capitalized(text) { senses = [] } else { entry = none }
+    if letters.is_capitalized(text) and not has_sense { senses = [] } else { entry = none }
   }
 
   Word {

@@ -347,6 +347,10 @@ pub fn Triggers.contraction(self, first: Size, second: Size) -> Size? {
   @contractions.get((first, second))
 }
 
+pub fn Triggers.has_sense(self, spelling: Str, name: Str) -> Bool {
+  @find(spelling).any(id => @sense(id).name == letters.key(name))
+}
+
 pub fn Triggers.has_named_sense(self, ids: [Size]) -> Bool {
   proved require @has(ids)
 

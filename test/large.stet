@@ -59,6 +59,8 @@ fn main() {
     welsh.fill(`{nothing}'r [cath] `.repeat(count), values),
     "'r gath ".repeat(count),
   )
+  check("many senses", welsh.phrase("ni:not.".repeat(count)), "ni.".repeat(count))
+  check("many other colons", welsh.fill(`a:b[c:d]`.repeat(count), []), "a:bc:d".repeat(count))
   check("one word of many slots", welsh.fill(`{n}`.repeat(count), values), "dwy".repeat(count))
   check(
     "many acronyms and addresses",

@@ -45,6 +45,12 @@ test "a sense is left out even where a value makes its trigger an ending" {
   name = each("Mari", "Mari-", "Gw")
   expect welsh().fill(`{x}yn:in {y}`, [("x", name), ("y", "Bangor")]) == name + "yn Bangor"
   expect welsh().fill(`{x}'yn:in {y}'`, [("x", name), ("y", "Bangor")]) == name + "'ym Mangor'"
+  expect welsh().fill(`{x}[n]i:not {y}`, [("x", "yr"), ("y", "cath")]) == "yrni cath"
+}
+
+test "a colon that names none of a trigger's senses is plain text" {
+  text = each("yn :in Bangor", "Pen-yn:in Bangor", "Ni: da", "NI:Belfast", "cath:in Bangor")
+  expect welsh_with([Entry { word: "NI" }]).phrase(text) == text
 }
 
 fn draw(edit rng: Rng, choices: [Str]) -> Text { choices[rng.below(choices.size)] }

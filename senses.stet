@@ -1,0 +1,77 @@
+// Finds each trigger that has one of its senses written on it, as ei:her has. The vocabulary has no
+// say in this, so no name can hide one.
+
+import unicode
+import ./letters { Span }
+import ./triggers { Triggers }
+import ./verbatim
+
+// Returns where each one lies, with its sense, in order. The sense and the trigger's last letter
+// are past `offset`, though the trigger may start before it. It starts a word, or else is an ending
+// that starts at `value_end` or at `offset`.
+pub fn find(triggers: Triggers, text: Str, offset: Size = 0, value_end: Size = 0) -> List<Span> {
+  require text.is_boundary(offset), text.is_boundary(value_end), value_end <= offset
+
+  claim every span in result { text.is_boundary(span.start) and text.is_boundary(span.end) }
+  claim every at in 1..result.size { result[at - 1].end <= result[at].start }
+
+  if not text[offset..].has(':') { return [] }
+  mailboxes = verbatim.find_mailboxes(text, offset)
+  var spans = List<Span>(), at = offset, free = 0
+  while text[at..].find(':') is some(distance) {
+    decreases text.size - at
+    invariant text.is_boundary(at) and text.is_boundary(free) and free <= at and offset <= at
+
+    colon = at + distance
+    at = colon + 1
+    name = letters.first_word(text[at..])
+    follows_word = letters.starts_with_word_char(letters.last_letter(text[offset..colon]))
+    if name.is_empty() or not follows_word or letters.covers(mailboxes, colon) { continue }
+    size = trigger_size(triggers, text[free..colon], name)
+      else trigger_size(triggers, text[max(free, value_end)..colon], name)
+      else trigger_size(triggers, text[max(free, offset)..colon], name)
+      else continue
+    at += name.size
+    spans.push(Span { start: colon - size, end: at })
+    free = at
+  }
+
+  spans
+}
+
+// Returns the size of the longest trigger that the text ends with, and that has this sense.
+fn trigger_size(triggers: Triggers, text: Str, name: Str) -> Size? {
+  claim if result is some(size) { text.is_boundary(text.size - size) }
+
+  var at = without_last_words(text, triggers.most_words).size
+  while letters.next_word(text, at) is some(word) {
+    decreases text.size - at
+    invariant text.is_boundary(at)
+
+    at = word.end
+    bare = word.start + letters.opening_quotes(text[word.start..]).size
+    for start in [letters.without_apostrophe(text[..bare]).size, bare] {
+      spelling = text[start..]
+      if triggers.has_sense(spelling, name) and letters.paragraph_size(spelling) == spelling.size {
+        return spelling.size
+      }
+    }
+  }
+
+  none
+}
+
+// The gap before each word goes with it.
+fn without_last_words(text: Str, count: Size) -> Str {
+  claim text.is_boundary(result.size)
+
+  var rest = text
+  for _ in 0..count {
+    invariant text.starts_with(rest) and text.is_boundary(rest.size)
+
+    rest = unicode.split_suffix_where(rest, c => letters.is_word_char(c) or c == '-').0
+    rest = unicode.split_suffix_where(rest, c => not letters.is_word_char(c)).0
+  }
+
+  rest
+}
