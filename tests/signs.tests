@@ -1,4 +1,9 @@
-import ./helpers { irish, welsh }
+import mutations { Contraction, Grammar, Language, Trigger, Variant }
+import random
+import unicode
+import ../samples
+import ./helpers { irish, typed_triggers, welsh }
+import ./placing { Placing, draw_gaps }
 
 test "in a sign, however short, a respelled trigger is all in capitals" {
   expect welsh().fill(`DILYNWCH Y {x}`, [("x", "A470")]) == "DILYNWCH YR A470"
@@ -20,4 +25,70 @@ test "outside a sign, a lone capital is still a title" {
   expect welsh().fill(`<a title="Y {x}">Y {x}</a>`, [("x", "A470")])
     == `<a title="Yr A470">YR A470</a>`
   expect welsh().fill(`eu {x}`, [("x", "E LYFRAU")]) == "eu He LYFRAU"
+}
+
+// Adds a trigger of several words with a variant, one that takes the article's place, and a prefix
+// for a digit.
+fn wider_welsh() -> Grammar {
+  var grammar = samples.welsh()
+  variants: List<Variant> = [Variant { spelling: "o dan yr", starts: ["V"] }]
+  grammar.triggers.push(Trigger { word: "o dan y", mutation: "soft", variants })
+  grammar.contractions.push(Contraction { first: "am", second: "y", gives: "fy" })
+  for edit mutation in grammar.mutations { mutation.prefixes["8"] = "h" }
+  grammar
+}
+
+// A sense keeps its small letters, which don't stop a sign.
+fn in_capitals(typed: Str) -> Text {
+  (word, _) = typed.cut(':')
+  unicode.upper(word) + typed[word.size..]
+}
+
+test "a sign gains no small letter, except in a prefix that stays lowercase" (
+  seed: u64,
+  is_welsh: Bool,
+) {
+  var grammar = if is_welsh { wider_welsh() } else { samples.irish() }
+  grammar.default_gender = :feminine
+  language = Language(grammar)
+  var rng = random.new(seed)
+  short: List<Text> = ["A470", "M4", "O", "É", "E'R", "E-1", "8FED", "GA", "Y A", "Y A1", "AN Ó"]
+  triggers = typed_triggers(grammar)
+  choices = [short, triggers, triggers, grammar.vocabulary.map(entry => entry.word)]
+  for _ in 0..100 {
+    size = 2 + rng.below(3)
+    gaps = draw_gaps(edit rng, size)
+    names = List.filled_by(size, at => "v{at}")
+    words = names.map(_ => {
+      kind = choices[rng.below(choices.size)]
+      in_capitals(kind[rng.below(kind.size)])
+    })
+
+    var message = "", values = List<(Str, Str)>()
+    for at, word in words {
+      placing = Placing.all[rng.below(Placing.all.size)]
+      message.add(
+        gaps[at] + (if word.has(':') { placing.for_trigger(word) } else { placing }).markup(
+          word,
+          names[at],
+        )
+      )
+      values.push((names[at], word))
+    }
+
+    var text = language.fill(message, values) catch :other_article(_)
+        | :unclear_name(_)
+        | :needs_sense(_) {
+      continue
+    }
+
+    for tag in gaps.flat_map(gap => gap.split(' ').map(each => copy each)) {
+      if not tag.is_empty() { text = text.replace(tag, "") }
+    }
+
+    for word in text.words() {
+      rest = if is_welsh { word } else { unicode.split_prefix_where(word, unicode.is_lower).1 }
+      expect not rest.chars.any(unicode.is_lower)
+    }
+  }
 }
