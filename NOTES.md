@@ -17,6 +17,7 @@
 10. The rules for inline tags change nothing in a message that has none.
 11. A sense that's written on a trigger never reaches the reader, whatever the values and the
     vocabulary are.
+12. A sign gains no small letter, except in a prefix that the grammar keeps lowercase.
 
 ## Other rules
 - A word affects the next one only across white space, which may have inline tags in it.
@@ -60,8 +61,8 @@
   a slot, a bracket or a tag comes between them.
 - An adjective that agrees with an acronym or an address still needs its gender.
 - A word that already has a lowercase prefix before its capital (*tUisce*) isn't mutated again.
-- A word of two or more capitals and no small letters stays in capitals. A trigger that's a lone
-  capital, such as *Y*, is respelled in the case of the next word.
+- A word of two or more capitals and no small letters stays in capitals. Outside a sign, a trigger
+  that's a lone capital, such as *Y*, is respelled in the case of the next word.
 - `mutate` changes nothing if its text starts with a space or punctuation. A grammar is refused if a
   table lists one of those, or if a unit has a space inside it.
 - A trigger that gains an apostrophe takes the space beside it, even if that came from a value.

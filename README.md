@@ -73,7 +73,8 @@ still respelled to suit (*ac ODT*).
 
 - An acronym (*PDF*, *GPs*, *LlC*) is a word that starts with two capital letters and that the
   vocabulary doesn't list. A two-letter consonant counts as one letter. A paragraph with no small
-  letters, slot names, senses and inline tags aside, is a sign and has no acronyms.
+  letters, slot names, senses and inline tags aside, is a sign and has no acronyms. However short
+  it is, whatever changes in it is in capitals (*YR A470*), except a prefix that stays lowercase.
 - An address (*mam@example.org*, *gov.wales*) starts with a word that runs on, through any letters,
   digits, hyphens and underscores, into a full stop with a letter straight after it. Or it runs
   on into an @, through any letters, digits, apostrophes and `-_./:?=&#%+~` (*o'brien+x@example.org*).

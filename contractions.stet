@@ -62,7 +62,6 @@ pub fn contract(
   claim if succeeds { is_contracting_of(alphabet, triggers, result, words, ending) }
 
   is_verbatim = verbatim.find(alphabet, words, ending)
-  is_in_sign = verbatim.find_signs(words, ending)
   var contracted = List<Word>(), at = 0
   while at < words.size {
     decreases words.size - at
@@ -73,7 +72,7 @@ pub fn contract(
     if may_contract(triggers, words, at)
         and not is_verbatim[at]
         and not is_verbatim[at + 1]
-        and merge(known, triggers, words[at], words[at + 1], is_in_sign[at]) is some(merged) {
+        and merge(known, triggers, words[at], words[at + 1]) is some(merged) {
       contracted.push(merged)
       at += 2
     } else {
@@ -118,17 +117,11 @@ fn can_be_replaced(word: Word) -> Bool {
     and not letters.starts_with_apostrophe(word.text)
 }
 
-fn merge(
-  known: Vocabulary,
-  triggers: Triggers,
-  first: Word,
-  second: Word,
-  is_in_sign: Bool,
-) -> Word? {
+fn merge(known: Vocabulary, triggers: Triggers, first: Word, second: Word) -> Word? {
   [one] = first.senses else fail Error.needs_sense(first.text)
   [other] = second.senses else fail Error.needs_sense(second.text)
   id = try triggers.contraction(one, other)
-  casing: Casing = if is_in_sign {
+  casing: Casing = if first.is_in_sign {
     :upper
   } else if letters.is_capitalized(first.text) {
     :title
@@ -146,6 +139,6 @@ fn merge(
     senses: [id],
     role: :contraction,
     given: first.as_given() + second.gap + second.as_given(),
-    is_in_sign,
+    is_in_sign: first.is_in_sign,
   }
 }

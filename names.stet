@@ -4,7 +4,7 @@ import unicode
 import ./errors { Error }
 import ./forms
 import ./grammar { Entry, Gender }
-import ./letters
+import ./letters { Casing }
 import ./reading { Name, Word, given_text, has_senses_of, is_beside, keeps_words }
 import ./tables { Tables }
 import ./triggers { Reading, Triggers }
@@ -133,7 +133,6 @@ pub fn Names.divide(self, words: [Word], ending: Str) -> List<Word> {
   claim @is_dividing_of(result, words, ending)
 
   is_verbatim = verbatim.find(@tables.alphabet, words, ending)
-  is_in_sign = verbatim.find_signs(words, ending)
   var fitted = List<Word>()
   for at, word in words {
     invariant has_senses_of(@triggers, fitted) and keeps_words(fitted, words[..at])
@@ -149,7 +148,7 @@ pub fn Names.divide(self, words: [Word], ending: Str) -> List<Word> {
     spec earlier = fitted
     rest = @past_article(word, split)
     if is_beside(words, at) and not is_verbatim[at] and split.rest.ends_with(word.kept) {
-      @add_article(edit fitted, @article(word, split, is_in_sign[at]))
+      @add_article(edit fitted, @article(word, split))
       prove every each in fitted { earlier.has(each) or @is_article_of(each, split) }
       prove every each in fitted { earlier.has(each) or @is_made_from(each, words, ending, at) }
       prove @is_made_from(rest, words, ending, at)
@@ -167,20 +166,20 @@ pub fn Names.divide(self, words: [Word], ending: Str) -> List<Word> {
   fitted
 }
 
-fn Names.article(self, name: Word, split: Split, is_in_sign: Bool) -> Word {
+fn Names.article(self, name: Word, split: Split) -> Word {
   proved require @triggers.has(split.senses)
 
   entry = reading.entry_of_trigger(@vocabulary, @triggers, split.senses)
   Word {
     gap: name.gap,
-    text: if is_in_sign { split.article } else { unicode.lower_simple(split.article) },
+    text: if name.is_in_sign { split.article } else { unicode.lower_simple(split.article) },
     origin: :dictionary_form,
     is_particle: entry is none,
     entry,
     senses: split.senses,
     role: :article,
     given: split.article,
-    is_in_sign,
+    is_in_sign: name.is_in_sign,
   }
 }
 
@@ -238,6 +237,7 @@ fn Names.longer_trigger(self, words: [Word], article: Word) -> Word {
     entry,
     senses,
     given: before + article.as_given(),
+    is_in_sign: article.is_in_sign,
   }
 }
 
@@ -275,7 +275,7 @@ fn Names.past_article(self, name: Word, split: Split) -> Word {
   // The entry that a value starts with may be just the article's.
   listed_as = @split(name.entry?.word else "")
   own: Entry? = if listed_as is none { none } else { name.entry }
-  (readings, is_listed) = @readings(split, own)
+  (readings, is_listed) = @readings(split, own, name.is_in_sign)
   is_word = listed_as is some(spelled)
     and not verbatim.starts_with_two_capitals(@tables.alphabet, spelled.rest)
   Word {
@@ -287,6 +287,7 @@ fn Names.past_article(self, name: Word, split: Split) -> Word {
     is_particle: true,
     has_unread_words: true,
     kept: name.kept,
+    is_in_sign: name.is_in_sign,
     role: :past_article(Name {
       text: name.text,
       article: split.senses,
@@ -298,7 +299,7 @@ fn Names.past_article(self, name: Word, split: Split) -> Word {
 
 // Returns the likeliest readings that the article would spell as the name does, and whether they're
 // listed words. Those come first, then mutated readings and then unmutated ones.
-fn Names.readings(self, split: Split, own: Entry?) -> (List<Reading>, Bool) {
+fn Names.readings(self, split: Split, own: Entry?, is_in_sign: Bool) -> (List<Reading>, Bool) {
   proved require @triggers.suits(@tables) and @triggers.has(split.senses)
 
   claim every each in result.0 { @is_reading_of(each, split) }
@@ -306,7 +307,7 @@ fn Names.readings(self, split: Split, own: Entry?) -> (List<Reading>, Bool) {
   own_resists = own?.resists else []
   var listed = List<Reading>(), unlisted = List<Reading>()
   for candidate in forms.undo_by_tables(@tables, @vocabulary, split.rest) {
-    form = candidate.word
+    form: Text = if is_in_sign { first_word_in_capitals(candidate.word) } else { candidate.word }
     found = @vocabulary.find(form)?.entry
     resists = (found?.resists else []) + own_resists
     for gender in Gender.all {
@@ -329,6 +330,12 @@ fn Names.readings(self, split: Split, own: Entry?) -> (List<Reading>, Bool) {
   unlisted.retain(each => each.form == split.rest)
   unmutated = unlisted.filter(each => @gives(each, split))
   (if unmutated.is_empty() { unlisted } else { unmutated }, false)
+}
+
+// Undoing takes a lone capital for a title, and so gives Ga for A.
+fn first_word_in_capitals(form: Str) -> Text {
+  word = letters.first_word(form)
+  if letters.has_small_letter(word) { Casing.upper.apply(word) + form[word.size..] } else { form }
 }
 
 // Where a form could have either gender, keeps only the one that's expected.

@@ -68,24 +68,33 @@ spec fn Syntax.is_allowed(
   if not 0 <= at < words.size { return false }
   if words[at].role is :past_article(name)
       and is_article_replaced(words, at, name)
-      and any each in name.readings { is_form_of(tables, each, spelling, mutation) } {
+      and any each in name.readings {
+        is_form_of(tables, each, words[at].is_in_sign, spelling, mutation)
+      } {
     return true
   }
 
   any base: Text {
     @may_start_as(words, at, base) and match mutation {
       none => spelling == base
-      some(name) =>
-        may_take(words, at, name) and tables.has(name) and spelling == tables.apply(base, name)
+      some(name) => may_take(words, at, name)
+        and tables.has(name)
+        and spelling == tables.apply(base, name, words[at].is_in_sign)
     }
   }
 }
 
-spec fn is_form_of(tables: Tables, each: Reading, spelling: Str, mutation: Text?) -> Bool {
+spec fn is_form_of(
+  tables: Tables,
+  each: Reading,
+  is_in_sign: Bool,
+  spelling: Str,
+  mutation: Text?,
+) -> Bool {
   name = mutation else return spelling == each.form
   tables.has(name)
     and not vocabulary.is_exempt(each.entry, name)
-    and spelling == tables.apply(each.form, name)
+    and spelling == tables.apply(each.form, name, is_in_sign)
 }
 
 // Whether the rest of the name may change, since another trigger stands in its article's place.
@@ -328,7 +337,7 @@ fn Syntax.decide_past_article(
   sense = @triggers.sense(trigger)
   var decision: Decision? = none
   for each in name.readings {
-    (spelling, mutation) = sense.mutate(tables, each)
+    (spelling, mutation) = sense.mutate(tables, each, word.is_in_sign)
     changes =
       tables.form_key(spelling) != tables.form_key(word.text) and spelling.ends_with(word.kept)
     outcome = if changes { Decision { ..unchanged, spelling, mutation } } else { unchanged }
@@ -347,7 +356,7 @@ spec fn is_outcome(tables: Tables, word: Word, name: Name, decision: Decision) -
     and decision.word == word.as_given()
     and ((decision.spelling == word.text and decision.mutation is none)
       or (decision.spelling.ends_with(word.kept) and any each in name.readings {
-        is_form_of(tables, each, decision.spelling, decision.mutation)
+        is_form_of(tables, each, word.is_in_sign, decision.spelling, decision.mutation)
       }))
 }
 
@@ -389,7 +398,7 @@ fn spell(tables: Tables, word: Word, base: Str, choice: Text?) -> Decision {
 
   unmutated = Decision { gap: word.gap, word: word.as_given(), spelling: base, mutation: none }
   mutation = choice else return unmutated
-  spelling = vocabulary.mutate(tables, base, word.entry, mutation)
+  spelling = vocabulary.mutate(tables, base, word.entry, mutation, word.is_in_sign)
   if spelling == base or not spelling.ends_with(word.kept) { return unmutated }
   Decision { ..unmutated, spelling, mutation }
 }

@@ -74,7 +74,7 @@ pub data Word {
   kept: Text = "",  // The end of a joined word, from a value that's marked unchanging.
   role: Role = :as_read,
   given: Text? = none,  // The word or words that it was made from, if they're spelled otherwise.
-  is_in_sign: Bool = false,  // It was made in a sign, so any spelling of it is in capitals.
+  is_in_sign: Bool = false,  // Its paragraph has no small letters, and mustn't gain any.
 }
 
 pub fn Word.as_given(self) -> Str {
@@ -333,7 +333,14 @@ pub fn Reader.new(
     }
   }
 
+  reader.mark_signs(verbatim.find_signs(reader.words, reader.gap))
   reader
+}
+
+pub fn Reader.mark_signs(edit self, is_in_sign: [Bool]) {
+  proved require is_in_sign.size == @words.size
+
+  for at, edit word in @words { word.is_in_sign = is_in_sign[at] }
 }
 
 fn Reader.add(edit self, part: Part) {

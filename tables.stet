@@ -131,12 +131,23 @@ spec fn Tables.change(self, text: Str, mutation: Str) -> Change? {
   if @alphabet.is_vowel(initial) { rows.get(Sound.vowel) } else { none }
 }
 
+// In a sign even a lone capital is all capitals, and so is a digit, unless its prefix stays
+// lowercase.
+fn Tables.casing_of(self, text: Str, is_in_sign: Bool) -> Casing {
+  casing = letters.casing_of(text)
+  if not is_in_sign or (casing is :lower and @capitals.prefixes_stay_lowercase) {
+    casing
+  } else {
+    :upper
+  }
+}
+
 // Changes the text's first unit as the table says, whatever the word is.
-pub fn Tables.apply(self, text: Str, mutation: Str) -> Text {
+pub fn Tables.apply(self, text: Str, mutation: Str, is_in_sign: Bool = false) -> Text {
   require @has(mutation)
 
   spec after = text[@alphabet.initial(text).size..]
-  spec casing = letters.casing_of(text)
+  spec casing = @casing_of(text, is_in_sign)
   spec row = @change(text, mutation)
 
   // The whole unit is replaced or given a prefix, and the new start is in the word's case.
@@ -182,8 +193,8 @@ pub fn Tables.apply(self, text: Str, mutation: Str) -> Text {
   if not @can_change(text, initial, rest) or @has_lowercase_prefix(text) { return text }
   change = @by_name[mutation].change_for(@alphabet, initial) else return text
   match change {
-    :replace(start) => replaced(text, start, rest)
-    :prefix(start) => @prefixed(start, text)
+    :replace(start) => replaced(text, start, rest, @casing_of(text, is_in_sign))
+    :prefix(start) => @prefixed(start, text, @casing_of(text, is_in_sign))
   }
 }
 
@@ -198,8 +209,7 @@ fn Tables.can_change(self, text: Str, initial: Str, rest: Str) -> Bool {
     or (@alphabet.is_vowel(initial) and not letters.starts_with(rest, unicode.is_digit))
 }
 
-fn replaced(text: Str, start: Str, rest: Str) -> Text {
-  casing = letters.casing_of(text)
+fn replaced(text: Str, start: Str, rest: Str, casing: Casing) -> Text {
   if not start.is_empty() { return casing.apply(start) + rest }
 
   // No word vanishes.
@@ -207,11 +217,10 @@ fn replaced(text: Str, start: Str, rest: Str) -> Text {
   if casing is :title { casing.apply(rest) } else { rest }
 }
 
-fn Tables.prefixed(self, prefix: Str, word: Str) -> Text {
+fn Tables.prefixed(self, prefix: Str, word: Str, casing: Casing) -> Text {
   claim result.ends_with(word[letters.first_letter(word).size..])
   claim word.is_empty() or not result.is_empty()
 
-  casing = letters.casing_of(word)
   if casing is :lower { return prefix + word }
   start = @before_capital(prefix)
   if @capitals.prefixes_stay_lowercase { return start + word }

@@ -262,20 +262,25 @@ pub fn Sense.adjust(
   spelling = variant?.spelling else @word
   if letters.key(spelling) == letters.key(written) { return written }
 
-  // A lone capital could be a title or all capitals, so the next word settles it.
+  // A lone capital could be a title or all capitals, so outside a sign the next word settles it.
   is_lone_capital = letters.is_capitalized(written) and letters.first_letter(written) == written
   is_upper = is_in_sign or (is_lone_capital and letters.casing_of(next) is :upper)
   if is_upper { Casing.upper.apply(spelling) } else { letters.casing_of(written).apply(spelling) }
 }
 
 // Returns how the word is spelled after this trigger, and the mutation that changed it, if one did.
-pub fn Sense.mutate(self, tables: Tables, reading: Reading) -> (Text, Text?) {
+pub fn Sense.mutate(
+  self,
+  tables: Tables,
+  reading: Reading,
+  is_in_sign: Bool = false,
+) -> (Text, Text?) {
   proved require @rules.suits(tables)
 
   traits = Traits { kind: reading.entry.kind, gender: reading.gender, number: reading.entry.number }
   mutation =
     @rules.verdict(tables.alphabet, reading.form, traits)?.mutation else return (reading.form, none)
-  spelling = vocabulary.mutate(tables, reading.form, reading.entry, mutation)
+  spelling = vocabulary.mutate(tables, reading.form, reading.entry, mutation, is_in_sign)
   if spelling == reading.form { (spelling, none) } else { (spelling, mutation) }
 }
 

@@ -10,12 +10,11 @@ pub fn find(alphabet: Alphabet, words: [Word], ending: Str) -> List<Bool> {
   claim result.size == words.size
 
   (text, starts) = lay_out(words, ending)
-  signs = paragraphs_in_capitals(text)
   in_addresses = addresses(text)
   var found = List<Bool>()
   for at, word in words {
     start = starts[at]
-    is_acronym = looks_like_acronym(alphabet, word, text[start..]) and not covers(signs, start)
+    is_acronym = not word.is_in_sign and looks_like_acronym(alphabet, word, text[start..])
     found.push(is_acronym or covers(in_addresses, start))
   }
 

@@ -139,17 +139,23 @@ pub fn Vocabulary.mutate(self, tables: Tables, text: Str, mutation: Str) -> Text
 }
 
 // Applies a mutation unless the word's entry makes it an exception.
-pub fn mutate(tables: Tables, text: Str, entry: Entry?, mutation: Str) -> Text {
+pub fn mutate(
+  tables: Tables,
+  text: Str,
+  entry: Entry?,
+  mutation: Str,
+  is_in_sign: Bool = false,
+) -> Text {
   require tables.has(mutation)
 
   claim if is_exempt(entry, mutation) {
     result == text
   } else {
-    result == tables.apply(text, mutation)
+    result == tables.apply(text, mutation, is_in_sign)
   }
 
   if entry is some(known) and (known.is_unchanging or known.resists.has(mutation)) { return text }
-  tables.apply(text, mutation)
+  tables.apply(text, mutation, is_in_sign)
 }
 
 pub spec fn is_exempt(entry: Entry?, mutation: Str) -> Bool {

@@ -16,7 +16,7 @@ test "in a sign, however short, a respelled trigger is all in capitals" {
 test "so is a mutation, unless it's a prefix that the grammar keeps lowercase" {
   expect welsh().fill(`EU {x}`, [("x", "E LYFRAU")]) == "EU HE LYFRAU"
   expect irish().fill(`FÁILTE I {x}`, [("x", "CORCAIGH")]) == "FÁILTE I gCORCAIGH"
-  expect irish().phrase("LE Ó BRIAIN") == "LE hÓ BRIAIN"
+  expect irish().phrase("LE E BUS") == "LE hE BUS"
 }
 
 test "outside a sign, a lone capital is still a title" {
