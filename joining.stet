@@ -215,31 +215,38 @@ data Layout {
 
 fn Layout.new(triggers: Triggers, parts: [Part]) -> Layout {
   claim result.ends.size == parts.size
+  claim every span in result.named { result.text.is_boundary(span.end) }
 
-  var layout = Layout {}, value_end = 0
+  // A trigger may be divided among the parts from `free` on, and may follow a bracketed value.
+  var layout = Layout {}, free = 0, value_end = 0
   for at, part in parts {
+    invariant layout.text.is_boundary(free) and layout.text.is_boundary(value_end)
+    invariant every span in layout.named { layout.text.is_boundary(span.end) }
+
     start = layout.text.size
     layout.text.add(part.text())
-    layout.ends.push(layout.text.size)
-    if part.is_value_of_words() { layout.values.push(Span { start, end: layout.text.size }) }
-    if part is :slot_end { layout.slot_ends.push(start) }
+    end = layout.text.size
+    layout.ends.push(end)
     layout.mailboxes.append(verbatim.find_mailboxes(layout.text, start))
-    if part is not :value(_, _) { layout.add_named(triggers, start, value_end) }
-    if parts.get(at + 1) is some(:slot_end) and not part.text().is_empty() {
-      value_end = layout.text.size
+    if part is :slot_end {
+      layout.slot_ends.push(start)
+    } else if part.is_value_of_words() {
+      layout.values.push(Span { start, end })
+      free = end
+    } else if part is not :value(_, _) {
+      named = senses.find(triggers, layout.text[free..], start - free, max(0, value_end - free))
+      layout.named.append(named.map(each => Span {
+        start: free + each.start,
+        end: free + each.end,
+      }))
+
+      free += named.last()?.end else 0
     }
+
+    if start < end and parts.get(at + 1) is some(:slot_end) { value_end = end }
   }
 
   layout
-}
-
-// Finds the senses that are named in the last part. A trigger may start in an earlier one, or in a
-// value that has been bracketed.
-fn Layout.add_named(edit self, triggers: Triggers, part_start: Size, value_end: Size) {
-  free = max(@values.last()?.end else 0, @named.last()?.end else 0)
-  for span in senses.find(triggers, @text[free..], part_start - free, max(0, value_end - free)) {
-    @named.push(Span { start: free + span.start, end: free + span.end })
-  }
 }
 
 // A trigger has to end before the next value starts.
@@ -312,6 +319,8 @@ fn Reader.find_stops(self, text: Str, seams: [Size]) -> List<Size> {
 // Returns where each entry or trigger lies in the parts' text, when that's read as a whole. None of
 // them runs past one of the stops, or into a trigger whose sense is named.
 fn Reader.find_listed(self, parts: [Part], layout: Layout, stops: [Size]) -> List<Span> {
+  proved require every span in layout.named { layout.text.is_boundary(span.end) }
+
   (text, ends) = (layout.text[..], layout.ends[..])
   var spans = List<Span>(), at = letters.opening_quotes(text).size, paragraph_end = 0
   while letters.next_word(text, at) is some(found) {
@@ -340,7 +349,8 @@ fn Reader.find_listed(self, parts: [Part], layout: Layout, stops: [Size]) -> Lis
       stops.get(stops.partition_point(each => each <= next.start)) else text.size,
       named?.start else text.size,
     )
-    rest = text[next.start..paragraph_end].first_bytes(stop - next.start)
+    paragraph = text[next.start..paragraph_end]
+    rest = paragraph.slice(0, stop - next.start) else paragraph
     first_size = min(next.end - next.start, rest.size)
 
     room = layout.room_at(next.start)
@@ -364,6 +374,7 @@ fn Reader.find_listed(self, parts: [Part], layout: Layout, stops: [Size]) -> Lis
     if can_act or word.entry is not none { spans.push(Span { start: next.start, end: at }) }
 
     // What's joined on after a stop is an ending, so nothing starts there.
+    at = max(at, next.end)
     if at == stop and letters.next_word(text, at) is some(ending) { at = ending.end }
   }
 

@@ -66,7 +66,11 @@ pub fn starts_with_space(text: Str) -> Bool { starts_with(text, c => c.is_space(
 
 pub fn starts_with_apostrophe(text: Str) -> Bool { starts_with(text, is_apostrophe) }
 
-pub fn opening_quotes(text: Str) -> Str { unicode.split_prefix_where(text, is_apostrophe).0 }
+pub fn opening_quotes(text: Str) -> Str {
+  claim text.starts_with(result) and text.is_boundary(result.size)
+
+  unicode.split_prefix_where(text, is_apostrophe).0
+}
 
 pub fn ends_with_apostrophe(text: Str) -> Bool { text.ends_with("'") or text.ends_with("’") }
 

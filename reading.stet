@@ -242,6 +242,8 @@ spec fn is_read_as(known: Vocabulary, triggers: Triggers, word: Word, part: Part
 // or has a sense. A variant with no entry of its own may have its trigger's. A sense that's named
 // is the trigger's own, though as an ending that has no senses.
 spec fn is_looked_up(known: Vocabulary, triggers: Triggers, word: Word) -> Bool {
+  opaque
+
   (word.sense_name is none
       or triggers.are_named(word.senses, word.sense_name)
       or (word.senses.is_empty()
@@ -307,6 +309,21 @@ spec fn Reader.continues(self, earlier: Reader, added: [u8], part: Part) -> Bool
     }
 }
 
+// Whether this reader is the earlier one, with one word added that was read from this text.
+spec fn Reader.has_added(self, earlier: Reader, text: [u8], origin: Origin) -> Bool {
+  identical(@vocabulary, earlier.vocabulary)
+    and identical(@triggers, earlier.triggers)
+    and @words.last() is some(word)
+    and @words == earlier.words + [word]
+    and @gap == ""
+    and word.gap == earlier.gap
+    and word.role is :as_read
+    and word.given is none
+    and word.source() == earlier.gap.bytes + text
+    and (word.origin is :dictionary_form) == (origin is :dictionary_form)
+    and is_looked_up(@vocabulary, @triggers, word)
+}
+
 pub fn Reader.new(
   tables: read Tables,
   known: read Vocabulary,
@@ -333,12 +350,27 @@ pub fn Reader.new(
     }
   }
 
+  spec unmarked = reader
   reader.mark_signs(verbatim.find_signs(reader.words, reader.gap))
+  proof signs_change_no_reading(unmarked, reader, parts)
   reader
+}
+
+// Whether this reader is the other one, apart from which of its words are in a sign.
+pub spec fn Reader.is_marking_of(self, other: Reader) -> Bool {
+  identical(@vocabulary, other.vocabulary)
+    and identical(@triggers, other.triggers)
+    and @gap == other.gap
+    and @words.size == other.words.size
+    and every at, word in other.words {
+      @words[at] == Word { ..word, is_in_sign: @words[at].is_in_sign }
+    }
 }
 
 pub fn Reader.mark_signs(edit self, is_in_sign: [Bool]) {
   proved require is_in_sign.size == @words.size
+
+  claim @is_marking_of(old self)
 
   for at, edit word in @words { word.is_in_sign = is_in_sign[at] }
 }
@@ -366,28 +398,26 @@ fn Reader.add_text(edit self, text: Str, origin: Origin) {
 
   var at = 0
   named = senses.find(@triggers, text)
-  for done, span in named {
+  for done, each in named {
     invariant at == if done == 0 { 0 } else { named[done - 1].end }
     invariant text.is_boundary(at) and @continues(old self, text[..at], part)
 
-    @add_words(text[at..span.start], origin)
-    @add_named(text[span.start..span.end], origin)
-    at = span.end
+    @add_words(text[at..each.start], origin)
+    @add_named(text[each.start..each.colon], text[each.colon + 1..each.end], origin)
+    at = each.end
   }
 
   @add_words(text[at..], origin)
 }
 
-// The text is a trigger and its sense.
-fn Reader.add_named(edit self, text: Str, origin: Origin) {
-  proved require origin is not :written_mutated
+fn Reader.add_named(edit self, trigger: Str, name: Str, origin: Origin) {
+  proved require origin is not :written_mutated and @triggers.has_sense(trigger, name)
 
-  spec part = if origin is :written { Part.written(text) } else { Part.dictionary_forms(text) }
+  claim if succeeds {
+    @has_added(old self, trigger.bytes + ":" + name.bytes, origin)
+  }
 
-  claim if succeeds { @continues(old self, text, part) }
-
-  (spelling, name) = text.cut_last(':')
-  @push(Word { ..@identify(spelling, origin, has_sense: true), sense_name: name })
+  @push(Word { ..@identify(trigger, origin, has_sense: true), sense_name: name })
 }
 
 fn Reader.add_words(edit self, text: Str, origin: Origin) {
@@ -414,10 +444,12 @@ fn Reader.add_words(edit self, text: Str, origin: Origin) {
     }
 
     @gap.add(text[at..next.start])
-    at = next.start
-      + @add_word(text[next.start..paragraph_end], next.end - next.start, origin, offset => {
-        letters.covers(mailboxes, next.start + offset)
-      })
+    rest = text[next.start..paragraph_end]
+    used = @add_word(rest, next.end - next.start, origin, offset => {
+      letters.covers(mailboxes, next.start + offset)
+    })
+
+    at = next.start + used
   }
 
   @gap.add(text[at..])
@@ -480,18 +512,7 @@ fn Reader.add_word(
   require text.is_boundary(first_size)
 
   claim if succeeds { text.is_boundary(result) and result >= first_size }
-  claim identical(@vocabulary, old @vocabulary) and identical(@triggers, old @triggers)
-  claim if succeeds {
-    @words.last() is some(word)
-      and @words == old @words + [word]
-      and @gap == ""
-      and word.gap == old @gap
-      and word.role is :as_read
-      and word.given is none
-      and word.source() == old @gap.bytes + text.bytes[..result]
-      and (word.origin is :dictionary_form) == (origin is :dictionary_form)
-      and is_looked_up(@vocabulary, @triggers, word)
-  }
+  claim if succeeds { @has_added(old self, text.bytes[..result], origin) }
 
   var word = @read_word(text, first_size, text.size, origin)
   if origin is :dictionary_form and @hidden_name_start(word, text, first_size) is some(start) {

@@ -2,25 +2,39 @@
 // say in this, so no name can hide one.
 
 import unicode
-import ./letters { Span }
+import ./letters
 import ./triggers { Triggers }
 import ./verbatim
 
-// Returns where each one lies, with its sense, in order. The sense and the trigger's last letter
+// Where the trigger starts, and where its sense starts and ends.
+pub data Named { start: Size, colon: Size, end: Size } where start <= colon < end
+
+pub spec fn Named.is_in(self, triggers: Triggers, text: Str) -> Bool {
+  text.is_boundary(@start)
+    and text.is_boundary(@colon)
+    and text.is_boundary(@colon + 1)
+    and text.is_boundary(@end)
+    and text[@colon] == ':'
+    and triggers.has_sense(text[@start..@colon], text[@colon + 1..@end])
+}
+
+// Returns each one in order. The sense and the trigger's last letter
 // are past `offset`, though the trigger may start before it. It starts a word, or else is an ending
 // that starts at `value_end` or at `offset`.
-pub fn find(triggers: Triggers, text: Str, offset: Size = 0, value_end: Size = 0) -> List<Span> {
+pub fn find(triggers: Triggers, text: Str, offset: Size = 0, value_end: Size = 0) -> List<Named> {
   require text.is_boundary(offset), text.is_boundary(value_end), value_end <= offset
 
-  claim every span in result { text.is_boundary(span.start) and text.is_boundary(span.end) }
+  claim every each in result { each.is_in(triggers, text) }
   claim every at in 1..result.size { result[at - 1].end <= result[at].start }
 
   if not text[offset..].has(':') { return [] }
   mailboxes = verbatim.find_mailboxes(text, offset)
-  var spans = List<Span>(), at = offset, free = 0
+  var found = List<Named>(), at = offset, free = 0
   while text[at..].find(':') is some(distance) {
     decreases text.size - at
     invariant text.is_boundary(at) and text.is_boundary(free) and free <= at and offset <= at
+    invariant every each in found { each.is_in(triggers, text) and each.end <= free }
+    invariant every place in 1..found.size { found[place - 1].end <= found[place].start }
 
     colon = at + distance
     at = colon + 1
@@ -32,16 +46,18 @@ pub fn find(triggers: Triggers, text: Str, offset: Size = 0, value_end: Size = 0
       else trigger_size(triggers, text[max(free, offset)..colon], name)
       else continue
     at += name.size
-    spans.push(Span { start: colon - size, end: at })
+    found.push(Named { start: colon - size, colon, end: at })
     free = at
   }
 
-  spans
+  found
 }
 
 // Returns the size of the longest trigger that the text ends with, and that has this sense.
 fn trigger_size(triggers: Triggers, text: Str, name: Str) -> Size? {
-  claim if result is some(size) { text.is_boundary(text.size - size) }
+  claim if result is some(size) {
+    text.is_boundary(text.size - size) and triggers.has_sense(text[text.size - size..], name)
+  }
 
   var at = without_last_words(text, triggers.most_words).size
   while letters.next_word(text, at) is some(word) {

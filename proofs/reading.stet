@@ -53,3 +53,29 @@ pub proof fn marked_values_are_kept(parts: [Part], given: [Part], text: Str) {
     }
   }
 }
+
+pub proof fn signs_change_no_reading(before: Reader, after: Reader, parts: [Part]) {
+  require before.has_read(parts), after.is_marking_of(before)
+
+  claim after.has_read(parts)
+
+  prove every at in 0..=before.words.size {
+    source_of(after.words[..at]) == source_of(before.words[..at])
+  } by {
+    flat_map_same(
+      after.words[..at],
+      word => word.source(),
+      before.words[..at],
+      word => word.source(),
+    )
+  }
+
+  prove source_of(after.words) == source_of(before.words)
+  prove every at, word in before.words {
+    every part in parts {
+      if is_read_as(before.vocabulary, before.triggers, word, part) {
+        is_read_as(after.vocabulary, after.triggers, after.words[at], part)
+      }
+    }
+  }
+}
