@@ -11,13 +11,14 @@ import ./errors
 import ./fitting
 import ./forms { Forms }
 import ./grammar
-import ./letters
+import ./letters { Span }
 import ./names { Names }
 import ./phrases { Syntax }
 import ./reading { Part, Reader, Word, has_senses_of }
 import ./tables { Tables }
 import ./tags { Stretch }
 import ./template
+import ./verbatim
 import ./vocabulary { Vocabulary }
 
 pub type Grammar = grammar.Grammar
@@ -309,7 +310,7 @@ fn Language.spell_message(self, filled: [Part]) -> Text {
 }
 
 // Returns the text of each stretch. What a reader sees is spelled as one message with no tags, and
-// what's in their quotes as another.
+// what's in each pair of their quotes as another.
 fn Language.spell_tagged(self, stretches: [Stretch]) -> List<Text> {
   proved require tags.count_shown(stretches) > 0
 
@@ -334,12 +335,30 @@ fn Language.spell_tagged(self, stretches: [Stretch]) -> List<Text> {
   texts
 }
 
-// Returns a text for each stretch, though only those in quotes are spelled. The others are read
-// first to leave out their senses, whose small letters don't stop a sign.
+// Returns a text for each stretch, which is empty unless that's in quotes.
 fn Language.spell_quotes(self, stretches: [Stretch]) -> List<Text> {
   proved require tags.count_shown(stretches) > 0
 
   claim if succeeds { result.size == stretches.size }
+
+  (text, starts) = @without_senses(stretches)
+  signs = verbatim.paragraphs_in_capitals(text)
+  var texts = List<Text>()
+  for at, stretch in stretches {
+    texts.push(
+      if stretch.place is :quoted { @spell_quoted(stretch.parts, starts[at], signs) } else { "" }
+    )
+  }
+
+  texts
+}
+
+// Returns the whole message, and where each stretch starts in it. The senses are left out, since
+// their small letters don't stop a sign.
+fn Language.without_senses(self, stretches: [Stretch]) -> (Text, List<Size>) {
+  proved require tags.count_shown(stretches) > 0
+
+  claim if succeeds { result.1.size == stretches.size }
 
   shown = tags.shown_parts(stretches)
   filled = unite(shown)
@@ -347,7 +366,27 @@ fn Language.spell_quotes(self, stretches: [Stretch]) -> List<Text> {
   reader = @read_words(@join(given))
   texts = cutting.cut_as_given(reader.words, reader.gap, cutting.find_cuts(shown, reader.words))
   around = tags.replace_shown(stretches, texts)
-  @spell_stretches(tags.quoted_parts(stretches, around))
+  var text = "", starts = List<Size>()
+  for at, stretch in stretches {
+    starts.push(text.size)
+    if stretch.place is :quoted {
+      quoted = @read_words(@join(@bracket_triggers(stretch.parts)))
+      text.add(verbatim.lay_out(quoted.words, quoted.gap).0)
+    } else {
+      text.add(around[at])
+    }
+  }
+
+  (text, starts)
+}
+
+// Spells what's in one pair of quotes, at this offset in a message that has these signs.
+fn Language.spell_quoted(self, filled: [Part], offset: Size, signs: [Span]) -> Text {
+  given = @bracket_triggers(filled)
+  parts = @join(given)
+  var reader = @read_words(parts)
+  reader.mark_signs(verbatim.find_signs_at(reader.words, offset, signs))
+  @spell_words(reader.words, reader.gap)
 }
 
 // Spells the stretches as one message, and returns the text of each.

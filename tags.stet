@@ -154,31 +154,6 @@ pub fn replace_shown(stretches: [Stretch], shown: [Text]) -> List<Text> {
   texts
 }
 
-// Returns the parts of each stretch that's in quotes. Any other is just its text, kept as it is,
-// which still shows whether a paragraph is a sign.
-pub fn quoted_parts(stretches: [Stretch], texts: [Text]) -> List<List<Part>> {
-  from stretches, texts
-
-  require texts.size == stretches.size
-
-  claim result.size == stretches.size and every at, stretch in stretches {
-    if stretch.place is :quoted { result[at] == stretch.parts }
-  }
-
-  var parts = List<List<Part>>()
-  for at, stretch in stretches {
-    parts.push(
-      if stretch.place is :quoted {
-        stretch.parts
-      } else {
-        [Part.value(texts[at], is_unchanging: true)]
-      }
-    )
-  }
-
-  parts
-}
-
 // Blots out all but the space in values and brackets, so that they can't start, name or end a tag.
 fn own_text(parts: [Part]) -> List<u8> {
   claim result.size == text_of(parts).size

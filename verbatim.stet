@@ -34,8 +34,15 @@ pub fn find_signs(words: [Word], ending: Str) -> List<Bool> {
   starts.map(start => covers(signs, start))
 }
 
+// The same, for words that stand at this offset in a longer text, which has these signs.
+pub fn find_signs_at(words: [Word], offset: Size, signs: [Span]) -> List<Bool> {
+  claim result.size == words.size
+
+  lay_out(words, "").1.map(start => covers(signs, offset + start))
+}
+
 // Returns the text as it was given, with no slot names or senses, and where each word starts in it.
-fn lay_out(words: [Word], ending: Str) -> (Text, List<Size>) {
+pub fn lay_out(words: [Word], ending: Str) -> (Text, List<Size>) {
   claim result.1.size == words.size and every start in result.1 { result.0.is_boundary(start) }
 
   var text = "", starts = List<Size>()
@@ -66,7 +73,7 @@ pub fn starts_with_two_capitals(alphabet: Alphabet, text: Str) -> Bool {
   letters.is_capitalized(text) and letters.is_capitalized(text[alphabet.initial(text).size..])
 }
 
-fn paragraphs_in_capitals(text: Str) -> List<Span> {
+pub fn paragraphs_in_capitals(text: Str) -> List<Span> {
   var spans = List<Span>(), end = 0
   while letters.next_word(text, end) is some(first) {
     decreases text.size - end
