@@ -259,8 +259,8 @@ listed word, acronym, address and tag in the first place.
   mutation. That the article's own mutation is undone first, and that the word takes none that it
   resists, are only tested.
 - A `{name:unchanging}` value is in the result, spelled as it was given, from its first letter or
-  digit to its last. Where it's only part of a listed name, or the message has inline tags, that's
-  checked on every call.
+  digit to its last, with no inline tag inside it. Where it's only part of a listed name, each call
+  checks that the name's mutation would keep it, and otherwise leaves the name as it is.
 - A word that the vocabulary marks unchanging keeps its spelling. Without its capitals, though, a
   name gives way to a trigger or a common word that the text starts with (*dan*, *an post*).
 - An acronym or an address keeps its spelling. It isn't contracted, or taken for a name's article.
@@ -283,9 +283,8 @@ listed word, acronym, address and tag in the first place.
 
 **Any call**
 
-- Each of the package's loops ends, and it can panic in only one place. That's the check that an
-  unchanging value has come out whole in a message with inline tags, which no test has made fail.
-  This doesn't cover running out of memory, or the insides of Stet's `unicode` and `json`.
+- The package's own code never panics, and each of its loops ends. That doesn't cover running out of
+  memory, or the insides of Stet's `unicode` and `json`.
 
 ## What's only tested
 

@@ -3,13 +3,13 @@
 import unicode
 import ./letters
 import ./phrases { Decision }
-import ./reading { Part, Word }
+import ./reading { Kept, Part, Word, is_in_one }
 
 // A count of bytes from the start of the given text.
 pub type Offset = i128
 
-// A word or a gap, as it was given and as it's spelled.
-data Change { given: Str, spelled: Str }
+// A word or a gap, as it was given and as it's spelled. One that's whole is never cut in two.
+data Change { given: Str, spelled: Str, is_whole: Bool = false }
 
 // A word and the gap before it.
 data Token { gap: Change, word: Change }
@@ -19,6 +19,14 @@ spec fn Token.spelled(self) -> [u8] { @gap.spelled.bytes + @word.spelled.bytes }
 spec fn spelling_of(tokens: [Token]) -> [u8] { tokens.flat_map(token => token.spelled()) }
 
 spec fn text_of(changes: [Change]) -> [u8] { changes.flat_map(change => change.spelled.bytes) }
+
+spec fn has_whole_change(changes: [Change], text: Str) -> Bool {
+  any change in changes { change.is_whole and change.spelled == text }
+}
+
+spec fn has_whole_token(tokens: [Token], text: Str) -> Bool {
+  any token in tokens { token.word.is_whole and token.word.spelled == text }
+}
 
 pub spec fn whole(pieces: [Text]) -> [u8] { pieces.flat_map(piece => piece.bytes) }
 
@@ -74,9 +82,21 @@ pub fn cut(words: [Word], decisions: [Decision], ending: Str, cuts: [Offset]) ->
   claim result.size == cuts.size + 1
   claim is_respacing_of(whole(result), phrases.joined(decisions) + ending.bytes)
 
+  // No cut falls inside a value that's marked unchanging.
+  claim every at, word in words {
+    if decisions[at].spelling.ends_with(word.kept.text) {
+      every piece in word.kept.pieces { is_in_one(result, piece) }
+    }
+  }
+
   var tokens = List<Token>()
   for at, decision in decisions {
     invariant spelling_of(tokens) == phrases.joined(decisions[..at])
+    invariant every done, word in words[..at] {
+      if decisions[done].spelling.ends_with(word.kept.text) {
+        every piece in word.kept.pieces { has_whole_token(tokens, piece) }
+      }
+    }
 
     tokens.append(tokens_of(words[at], decision))
   }
@@ -102,6 +122,9 @@ fn tokens_of(word: Word, decision: Decision) -> List<Token> {
   from word, decision
 
   claim spelling_of(result) == decision.gap.bytes + decision.spelling.bytes
+  claim if decision.spelling.ends_with(word.kept.text) {
+    every piece in word.kept.pieces { has_whole_token(result, piece) }
+  }
 
   given = if word.role is :contraction {
     split_at_space(decision.word).0
@@ -115,7 +138,10 @@ fn tokens_of(word: Word, decision: Decision) -> List<Token> {
   }
 
   // Only a trigger that may be respelled can change past its first word.
-  var tokens: List<Token> = if word.senses.is_empty() or not word.kept.is_empty() {
+  var tokens: List<Token> = if not word.kept.pieces.is_empty()
+      and decision.spelling.ends_with(word.kept.text) {
+    split_off_kept(own, word.kept)
+  } else if word.senses.is_empty() {
     [own]
   } else {
     pair_words(own)
@@ -127,6 +153,35 @@ fn tokens_of(word: Word, decision: Decision) -> List<Token> {
       gap: Change { given: space, spelled: "" },
       word: Change { given: gone, spelled: "" },
     }))
+  }
+
+  tokens
+}
+
+// Gives each kept piece of the word a token of its own.
+fn split_off_kept(token: Token, kept: Kept) -> List<Token> {
+  from token, kept
+
+  proved require token.word.spelled.ends_with(kept.text)
+
+  claim spelling_of(result) == token.spelled()
+  claim every piece in kept.pieces { has_whole_token(result, piece) }
+
+  start = Change {
+    given: token.word.given.trim_suffix(kept.text),
+    spelled: token.word.spelled.trim_suffix(kept.text),
+  }
+
+  var tokens: List<Token> = [Token { gap: token.gap, word: start }]
+  for at, piece in kept.pieces {
+    invariant spelling_of(tokens)
+      == token.gap.spelled.bytes + start.spelled.bytes + whole(kept.pieces[..at])
+    invariant every done in kept.pieces[..at] { has_whole_token(tokens, done) }
+
+    tokens.push(Token {
+      gap: Change { given: "", spelled: "" },
+      word: Change { given: piece, spelled: piece, is_whole: true },
+    })
   }
 
   tokens
@@ -179,18 +234,25 @@ fn place_merged_words(tokens: [Token], cuts: [Offset]) -> List<Change> {
   from tokens
 
   claim is_respacing_of(text_of(result), spelling_of(tokens))
+  claim every token in tokens {
+    if token.word.is_whole { has_whole_change(result, token.word.spelled) }
+  }
 
   var changes = List<Change>(), start: Offset = 0
   var emptied = List<Change>(), first_cut_gap: Size? = none
   spec var spacings = List<Spacing>()
   for done, token in tokens {
     invariant respaces(spacings, text_of(changes), spelling_of(tokens[..done]))
+    invariant every each in tokens[..done] {
+      if each.word.is_whole { has_whole_change(changes, each.word.spelled) }
+    }
+
     invariant every change in emptied { change.spelled == "" }
     invariant if first_cut_gap is some(at) { at < emptied.size and is_space(emptied[at].given) }
 
     gap_end = start + token.gap.given.size
     if token.has_merged() {
-      changes.push(Change { given: "", spelled: token.word.spelled })
+      changes.push(Change { ..token.word, given: "" })
       if first_cut_gap is none and has_cut(cuts, start, gap_end) { first_cut_gap = emptied.size }
       emptied.push(token.gap)
       emptied.push(Change { given: token.word.given, spelled: "" })
@@ -226,10 +288,14 @@ fn has_cut(cuts: [Offset], start: Offset, end: Offset) -> Bool {
 // A cut goes after a change that had no text, as the 'r of i'r hasn't.
 fn cut_changes(changes: [Change], cuts: [Offset]) -> List<Text> {
   claim result.size == cuts.size + 1 and whole(result) == text_of(changes)
+  claim every change in changes {
+    if change.is_whole { is_in_one(result, change.spelled) }
+  }
 
   var pieces = List<Text>(), piece = "", start: Offset = 0
   for at, change in changes {
     invariant pieces.size <= cuts.size and whole(pieces) + piece.bytes == text_of(changes[..at])
+    invariant are_whole_in(pieces, piece, changes[..at])
 
     end = start + change.given.size
     same_end = change.given.common_suffix(change.spelled).size
@@ -237,9 +303,11 @@ fn cut_changes(changes: [Change], cuts: [Offset]) -> List<Text> {
     while cuts.get(pieces.size) is some(offset) and offset < end {
       decreases cuts.size - pieces.size
       invariant whole(pieces) + piece.bytes + rest.bytes == text_of(changes[..at + 1])
+      invariant are_whole_in(pieces, piece, changes[..at])
+      invariant not change.is_whole or rest == change.spelled
 
       written = change.spelled.size - rest.size
-      inside = if offset <= start { 0 } else { Int(offset - start) }
+      inside = if offset <= start or change.is_whole { 0 } else { Int(offset - start) }
       head = rest.first_bytes(change.place_of(inside, same_end) - written)
       pieces.push(replace(edit piece, "") + head)
       rest = rest[head.size..]
@@ -252,6 +320,14 @@ fn cut_changes(changes: [Change], cuts: [Offset]) -> List<Text> {
   pieces.push(piece)
   pieces.grow_to(cuts.size + 1, "")
   pieces
+}
+
+spec fn are_whole_in(pieces: [Text], last: Str, changes: [Change]) -> Bool {
+  every change in changes {
+    if change.is_whole {
+      is_in_one(pieces, change.spelled) or last.contains(change.spelled)
+    }
+  }
 }
 
 // Turns an offset in the given text into one in the spelled text. Those end with the same
@@ -268,27 +344,15 @@ fn Change.place_of(self, offset: Size, same_end: Size) -> Int {
 
 pub fn join(pieces: [Text]) -> Text {
   claim result == whole(pieces)
+  claim every piece in pieces { result.contains(piece) }
 
   var text = ""
-  for piece in pieces { text.add(piece) }
+  for at, piece in pieces {
+    invariant text == whole(pieces[..at])
+    invariant every done in pieces[..at] { text.contains(done) }
+
+    text.add(piece)
+  }
 
   text
-}
-
-// No cut should fall inside a value that's marked unchanging. That isn't proved, so it's checked.
-pub fn check_marked_values(text: Str, parts: [Part]) {
-  claim every part in parts {
-    if part is :value(value, true) { text.contains(letters.trim_to_words(value)) }
-  }
-
-  var rest = text
-  for at, part in parts {
-    invariant text.ends_with(rest) and every done in parts[..at] {
-      if done is :value(value, true) { text.contains(letters.trim_to_words(value)) }
-    }
-
-    :value(value, true) = part else continue
-    (_, after) = rest.cut_text(letters.split_around_words(value).1)
-    rest = after else panic("an inline tag was put back inside an unchanging value")
-  }
 }

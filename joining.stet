@@ -8,9 +8,9 @@ pub type Joined {
   pub readonly text: Text = "",
   is_written: Bool,  // It starts in the message's own text.
   pub readonly has_value: Bool = false,
-  pub readonly kept: Text = "",  // The text from the first value that's marked unchanging.
+  pub readonly kept: Kept = Kept {},
 }
-  claim @text.ends_with(@kept)
+  claim @text.ends_with(@kept.text)
 
 // How many bytes of a listed spelling lie on each side of a part's end.
 data Division { before: Size, after: Size }
@@ -84,7 +84,8 @@ pub spec fn Joined.holds(self, value: Part) -> Bool {
   words = letters.trim_to_words(value.text())
   @has_value
     and @text.bytes.contains(words)
-    and (value is not :value(_, true) or @kept.bytes.contains(words))
+    and (value is not :value(_, true)
+      or (@kept.text.bytes.contains(words) and is_in_one(@kept.pieces, words)))
 }
 
 // Whether the text has each value that's marked unchanging, as it was given.
@@ -93,7 +94,7 @@ pub spec fn keeps_marked_values(text: Str, parts: [Part]) -> Bool {
     if part is :value(value, true) { text.contains(letters.trim_to_words(value)) }
   }
     and every part in parts {
-      if part is :joined(joined) and joined.has_value { text.contains(joined.kept) }
+      if part is :joined(joined) and joined.has_value { text.contains(joined.kept.text) }
     }
 }
 
@@ -199,7 +200,7 @@ fn Joined.add(edit self, text: Str, part: Part) {
 
   is_value = part.is_value_of_words()
   if is_value { @has_value = true }
-  if not @kept.is_empty() or (is_value and part is :value(_, true)) { @kept.add(text) }
+  if not @kept.text.is_empty() or (is_value and part is :value(_, true)) { @kept.add(text) }
   @text.add(text)
 }
 
@@ -408,7 +409,7 @@ fn Reader.add_joined(edit self, joined: Joined) {
     word = Word { ..word, text, senses: [], has_unread_words: true }
   }
 
-  if joined.kept == text {
+  if joined.kept.text == text {
     word.entry = unchanging(word.entry, text)
     word.senses = []
   }

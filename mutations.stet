@@ -14,7 +14,7 @@ import ./grammar
 import ./letters { Span }
 import ./names { Names }
 import ./phrases { Syntax }
-import ./reading { Part, Reader, Word, has_senses_of }
+import ./reading { Part, Reader, Word, has_marked_values, has_senses_of }
 import ./tables { Tables }
 import ./tags { Stretch }
 import ./template
@@ -237,8 +237,9 @@ pub fn Language.fill(self, message: Str, values: [(Str, Str)]) -> Text fails Err
   filled = template.fill_slots(message, values)
   if tags.divide(filled) is some(stretches) {
     if is_plain(message) { return message }
-    tagged = cutting.join(@spell_tagged(stretches))
-    cutting.check_marked_values(tagged, filled)
+    texts = @spell_tagged(stretches)
+    tagged = cutting.join(texts)
+    proof tags.marked_values_are_kept(filled, stretches, texts, tagged)
     return tagged
   }
 
@@ -325,6 +326,10 @@ fn Language.spell_tagged(self, stretches: [Stretch]) -> List<Text> {
     }
   }
 
+  claim if succeeds {
+    every stretch in stretches { has_marked_values(result, stretch.parts) }
+  }
+
   var texts = tags.replace_shown(stretches, @spell_stretches(tags.shown_parts(stretches)))
   if not stretches.any(stretch => stretch.place is :quoted) { return texts }
   quoted = @spell_quotes(stretches)
@@ -340,6 +345,11 @@ fn Language.spell_quotes(self, stretches: [Stretch]) -> List<Text> {
   proved require tags.count_shown(stretches) > 0
 
   claim if succeeds { result.size == stretches.size }
+  claim if succeeds {
+    every at, stretch in stretches {
+      if stretch.place is :quoted { has_marked_values([result[at]], stretch.parts) }
+    }
+  }
 
   (text, starts) = @without_senses(stretches)
   signs = verbatim.paragraphs_in_capitals(text)
@@ -382,11 +392,20 @@ fn Language.without_senses(self, stretches: [Stretch]) -> (Text, List<Size>) {
 
 // Spells what's in one pair of quotes, at this offset in a message that has these signs.
 fn Language.spell_quoted(self, filled: [Part], offset: Size, signs: [Span]) -> Text {
+  claim if succeeds { has_marked_values([result], filled) }
+
   given = @bracket_triggers(filled)
   parts = @join(given)
   var reader = @read_words(parts)
+  spec unmarked = reader
   reader.mark_signs(verbatim.find_signs_at(reader.words, offset, signs))
-  @spell_words(reader.words, reader.gap)
+  spec marked = reader
+  proof reading.signs_change_no_reading(unmarked, marked, parts)
+  proof reading.words_are_as_read(marked, parts)
+  text = @spell_words(reader.words, reader.gap)
+  proof reading.marked_words_are_kept(marked, parts, text)
+  proof reading.marked_values_are_kept(parts, given, text)
+  text
 }
 
 // Spells the stretches as one message, and returns the text of each.
@@ -409,16 +428,31 @@ fn Language.spell_stretches(self, stretches: [List<Part>]) -> List<Text> {
       )
   }
 
+  claim if succeeds {
+    every parts in stretches { has_marked_values(result, parts) }
+  }
+
   filled = unite(stretches)
   given = @bracket_triggers(filled)
-  reader = @read_words(@join(given))
+  parts = @join(given)
+  reader = @read_words(parts)
+  spec before = reader
   cuts = cutting.find_cuts(stretches, reader.words)
   fitted = @fit(reader.words, reader.gap)
-  cutting.cut(fitted, @syntax.decide(@tables, fitted, reader.gap), reader.gap, cuts)
+  texts = cutting.cut(fitted, @syntax.decide(@tables, fitted, reader.gap), reader.gap, cuts)
+  proof reading.words_are_as_read(before, parts)
+  proof reading.kept_pieces_are_kept(fitted, before.words, texts)
+  proof reading.marked_values_are_whole(before, parts, given, texts)
+  prove has_marked_values(texts, filled)
+  texts
 }
 
 fn unite(stretches: [List<Part>]) -> List<Part> {
   from stretches
+
+  claim every parts in stretches {
+    every part in parts { result.has(part) }
+  }
 
   stretches.flat_map(parts => parts)
 }
@@ -513,9 +547,9 @@ fn Language.spell_words(self, take words: List<Word>, ending: Str) -> Text {
   prove @spells_by(old words, ending, fitted, decisions, text)
   prove every at, _ in fitted { text.contains(decisions[at].spelling) }
   prove every at, word in fitted {
-    if word.text.ends_with(word.kept) { text.contains(word.kept) }
+    if word.text.ends_with(word.kept.text) { text.contains(word.kept.text) }
   } by {
-    letters.contains_inner(text, decisions[at].spelling, word.kept)
+    letters.contains_inner(text, decisions[at].spelling, word.kept.text)
   }
 
   prove every word in fitted {

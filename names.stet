@@ -147,7 +147,7 @@ pub fn Names.divide(self, words: [Word], ending: Str) -> List<Word> {
 
     spec earlier = fitted
     rest = @past_article(word, split)
-    if is_beside(words, at) and not is_verbatim[at] and split.rest.ends_with(word.kept) {
+    if is_beside(words, at) and not is_verbatim[at] and split.rest.ends_with(word.kept.text) {
       @add_article(edit fitted, @article(word, split))
       prove every each in fitted { earlier.has(each) or @is_article_of(each, split) }
       prove every each in fitted { earlier.has(each) or @is_made_from(each, words, ending, at) }
@@ -262,7 +262,7 @@ fn may_join_trigger(word: Word) -> Bool {
   word.role is :as_read
     and word.given is none
     and word.sense_name is none
-    and word.kept.is_empty()
+    and word.kept.text.is_empty()
     and not word.is_value
     and not word.is_unchanging()
 }

@@ -158,7 +158,7 @@ pub fn Syntax.decide(self, tables: Tables, words: [Word], ending: Str) -> List<D
   // So does an unchanging value at the end of a joined word.
   claim if succeeds {
     every at, word in words {
-      if word.text.ends_with(word.kept) { result[at].spelling.ends_with(word.kept) }
+      if word.text.ends_with(word.kept.text) { result[at].spelling.ends_with(word.kept.text) }
     }
   }
 
@@ -184,7 +184,7 @@ pub fn Syntax.decide(self, tables: Tables, words: [Word], ending: Str) -> List<D
         and @is_allowed(tables, words, place, decision.spelling, decision.mutation)
         and (not is_verbatim[place] or decision.spelling == words[place].text)
         and (decision.spelling == words[place].text
-          or decision.spelling.ends_with(words[place].kept))
+          or decision.spelling.ends_with(words[place].kept.text))
     }
 
     base = @adjusted(tables.alphabet, words, is_verbatim, at, decisions.last()?.spelling else "")
@@ -228,7 +228,7 @@ fn Syntax.adjusted(
 fn may_respell(words: [Word], at: Size) -> Bool {
   require at < words.size
 
-  if words[at].is_unchanging() or not words[at].kept.is_empty() { return false }
+  if words[at].is_unchanging() or not words[at].kept.text.is_empty() { return false }
   if not is_linked(words, at + 1) { return false }
   match words[at].origin {
     :dictionary_form => true
@@ -294,7 +294,7 @@ fn Syntax.decide_word(self, tables: Tables, words: [Word], place: Place, base: S
     result.spelling == base
       or (not place.is_spared
         and (result.spelling == words[place.at].text
-          or result.spelling.ends_with(words[place.at].kept)))
+          or result.spelling.ends_with(words[place.at].kept.text)))
   }
 
   word = words[place.at]
@@ -339,7 +339,7 @@ fn Syntax.decide_past_article(
   for each in name.readings {
     (spelling, mutation) = sense.mutate(tables, each, word.is_in_sign)
     changes =
-      tables.form_key(spelling) != tables.form_key(word.text) and spelling.ends_with(word.kept)
+      tables.form_key(spelling) != tables.form_key(word.text) and spelling.ends_with(word.kept.text)
     outcome = if changes { Decision { ..unchanged, spelling, mutation } } else { unchanged }
     if decision is some(other) and other.spelling != outcome.spelling {
       fail Error.unclear_name(name.text)
@@ -355,7 +355,7 @@ spec fn is_outcome(tables: Tables, word: Word, name: Name, decision: Decision) -
   decision.gap == word.gap
     and decision.word == word.as_given()
     and ((decision.spelling == word.text and decision.mutation is none)
-      or (decision.spelling.ends_with(word.kept) and any each in name.readings {
+      or (decision.spelling.ends_with(word.kept.text) and any each in name.readings {
         is_form_of(tables, each, word.is_in_sign, decision.spelling, decision.mutation)
       }))
 }
@@ -399,7 +399,7 @@ fn spell(tables: Tables, word: Word, base: Str, choice: Text?) -> Decision {
   unmutated = Decision { gap: word.gap, word: word.as_given(), spelling: base, mutation: none }
   mutation = choice else return unmutated
   spelling = vocabulary.mutate(tables, base, word.entry, mutation, word.is_in_sign)
-  if spelling == base or not spelling.ends_with(word.kept) { return unmutated }
+  if spelling == base or not spelling.ends_with(word.kept.text) { return unmutated }
   Decision { ..unmutated, spelling, mutation }
 }
 

@@ -60,6 +60,23 @@ pub data Name {
   is_listed: Bool,          // The vocabulary shows that word to be no acronym.
 }
 
+// The end of a word, from the first value in it that's marked unchanging. Each of its pieces came
+// from one part of the message, so a tag can only stand between two of them.
+pub type Kept { pub readonly text: Text = "", pub readonly pieces: List<Text> = [] }
+  claim @text == @pieces.flat_map(piece => piece.bytes)
+
+fn Kept.add(edit self, piece: Str) {
+  claim @text == old @text + piece and @pieces == old @pieces + [piece]
+
+  @text.add(piece)
+  @pieces.push(piece)
+}
+
+// Whether one of the pieces has the whole text.
+pub spec fn is_in_one(pieces: [Text], text: [u8]) -> Bool {
+  any piece in pieces { piece.bytes.contains(text) }
+}
+
 // A word, or several that the grammar lists together, such as a name.
 pub data Word {
   gap: Text,  // The spaces and punctuation before it.
@@ -71,7 +88,7 @@ pub data Word {
   is_particle: Bool,  // A trigger that isn't in the vocabulary, and so is never mutated.
   is_value: Bool = false,  // It's a value that isn't only a trigger, or it runs into one.
   has_unread_words: Bool = false,  // A value that goes on past its first entry or trigger.
-  kept: Text = "",  // The end of a joined word, from a value that's marked unchanging.
+  kept: Kept = Kept {},
   role: Role = :as_read,
   given: Text? = none,  // The word or words that it was made from, if they're spelled otherwise.
   is_in_sign: Bool = false,  // Its paragraph has no small letters, and mustn't gain any.
@@ -113,13 +130,13 @@ pub spec fn keeps_words(fitted: [Word], words: [Word]) -> Bool {
 
 // A name's article may be dropped, whatever its own entry says.
 pub spec fn Word.has_fixed_text(self) -> Bool {
-  @role is not :article and (@is_unchanging() or not @kept.is_empty())
+  @role is not :article and (@is_unchanging() or not @kept.text.is_empty())
 }
 
 pub spec fn Word.keeps(self, word: Word) -> Bool {
   @role is not :article
     and @kept == word.kept
-    and (not word.text.ends_with(word.kept) or @text.ends_with(@kept))
+    and (not word.text.ends_with(word.kept.text) or @text.ends_with(@kept.text))
     and (not word.is_unchanging() or (@is_unchanging() and @text == word.text))
 }
 
@@ -278,7 +295,7 @@ spec fn is_value(
     and word.senses.is_empty()
     and word.sense_name is none
     and if is_unchanging {
-      word.is_unchanging()
+      word.is_unchanging() and word.kept.text == word.text and word.kept.pieces == [word.text]
     } else if gives_way_to_article(triggers, known.find(word.text), word.text) {
       word.entry is none
     } else {
@@ -290,7 +307,7 @@ spec fn is_joined(known: Vocabulary, triggers: Triggers, word: Word, joined: Joi
   word.text == joined.text
     and word.kept == joined.kept
     and word.sense_name is none
-    and if joined.kept == joined.text {
+    and if joined.kept.text == joined.text {
       word.is_unchanging()
     } else {
       word.has_unread_words or is_looked_up(known, triggers, word)
@@ -477,6 +494,8 @@ fn Reader.add_value(edit self, value: Str, is_unchanging: Bool) {
   trigger_size = @triggers.longest_match(text)
   is_particle = entry is none and trigger_size > 0
   has_unread_words = max(found?.size else 0, trigger_size) < text.size
+  var kept = Kept {}
+  if is_unchanging { kept.add(text) }
   gap = replace(edit @gap, after)
   @words.push(Word {
     gap,
@@ -487,6 +506,7 @@ fn Reader.add_value(edit self, value: Str, is_unchanging: Bool) {
     is_particle,
     is_value: true,
     has_unread_words,
+    kept,
   })
 }
 

@@ -1,7 +1,7 @@
 // Finds the inline tags in a message's own text, such as <b> and <a href="…">.
 
 import ./letters { Span }
-import ./reading { Part, text_of }
+import ./reading { Part, has_marked_values, text_of }
 
 pub type Place =
   | shown   // Outside the inline tags.
@@ -23,9 +23,15 @@ const after_name = ascii_set(" \t\n\u{c}\r/>")
 
 fn Stretch.text(self) -> Text {
   claim result == text_of(@parts)
+  claim has_marked_values([result], @parts)
 
   var text = ""
-  for part in @parts { text.add(part.text()) }
+  for at, part in @parts {
+    invariant text == text_of(@parts[..at])
+    invariant every done in @parts[..at] { text.contains(done.text()) }
+
+    text.add(part.text())
+  }
 
   text
 }
@@ -136,12 +142,20 @@ pub fn replace_shown(stretches: [Stretch], shown: [Text]) -> List<Text> {
 
   claim has_shown(stretches, result, shown)
   claim every at, stretch in stretches {
-    stretch.place is :shown or result[at] == text_of(stretch.parts)
+    stretch.place is :shown
+      or (result[at] == text_of(stretch.parts) and has_marked_values([result[at]], stretch.parts))
+  }
+
+  claim every text in shown {
+    any at, stretch in stretches { stretch.place is :shown and result[at] == text }
   }
 
   var texts = List<Text>(), next = 0
   for at, stretch in stretches {
     invariant next == count_shown(stretches[..at]) and has_shown(stretches[..at], texts, shown)
+    invariant every text in shown[..next] {
+      any done, each in stretches[..at] { each.place is :shown and texts[done] == text }
+    }
 
     if stretch.place is :shown {
       texts.push(shown[next])
@@ -152,6 +166,33 @@ pub fn replace_shown(stretches: [Stretch], shown: [Text]) -> List<Text> {
   }
 
   texts
+}
+
+pub proof fn marked_values_are_kept(
+  parts: [Part],
+  stretches: [Stretch],
+  texts: [Text],
+  whole: Str,
+) {
+  require is_dividing_of(stretches, parts)
+  require every stretch in stretches { has_marked_values(texts, stretch.parts) }
+  require every text in texts { whole.contains(text) }
+
+  claim every part in parts {
+    if part is :value(value, true) { whole.contains(letters.trim_to_words(value)) }
+  }
+
+  prove every part in parts {
+    part is :written(_)
+      or stretches
+        .flat_map(stretch => stretch.parts)
+        .filter(each => each is not :written(_))
+        .has(part)
+  }
+
+  prove every part in parts {
+    part is :written(_) or any stretch in stretches { stretch.parts.has(part) }
+  }
 }
 
 // Blots out all but the space in values and brackets, so that they can't start, name or end a tag.

@@ -14,7 +14,7 @@ pub spec fn has_fixed_texts(text: Str, words: [Word]) -> Bool {
     if word.is_unchanging() { text.contains(word.text) }
   }
     and every word in words {
-      if word.text.ends_with(word.kept) { text.contains(word.kept) }
+      if word.text.ends_with(word.kept.text) { text.contains(word.kept.text) }
     }
 }
 
@@ -33,7 +33,9 @@ pub proof fn marked_words_are_kept(reader: Reader, parts: [Part], text: Str) {
 
   prove every part in parts {
     if part is :joined(joined) and joined.has_value {
-      any word in reader.words { word.kept == joined.kept and word.text.ends_with(word.kept) }
+      any word in reader.words {
+        word.kept == joined.kept and word.text.ends_with(word.kept.text)
+      }
     }
   }
 }
@@ -75,6 +77,50 @@ pub proof fn signs_change_no_reading(before: Reader, after: Reader, parts: [Part
     every part in parts {
       if is_read_as(before.vocabulary, before.triggers, word, part) {
         is_read_as(after.vocabulary, after.triggers, after.words[at], part)
+      }
+    }
+  }
+}
+
+// Whether each value that's marked unchanging is in one of the texts, as it was given.
+pub spec fn has_marked_values(texts: [Text], parts: [Part]) -> Bool {
+  every part in parts {
+    if part is :value(value, true) { is_in_one(texts, letters.trim_to_words(value)) }
+  }
+}
+
+pub spec fn has_kept_pieces(texts: [Text], words: [Word]) -> Bool {
+  every word in words {
+    if word.text.ends_with(word.kept.text) and not word.kept.text.is_empty() {
+      every piece in word.kept.pieces { is_in_one(texts, piece) }
+    }
+  }
+}
+
+pub proof fn kept_pieces_are_kept(fitted: [Word], words: [Word], texts: [Text]) {
+  require keeps_words(fitted, words), every word in words { word.role is :as_read }
+  require has_kept_pieces(texts, fitted)
+
+  claim has_kept_pieces(texts, words)
+}
+
+pub proof fn marked_values_are_whole(reader: Reader, parts: [Part], given: [Part], texts: [Text]) {
+  require reader.has_read(parts), is_joining_of(parts, given)
+  require has_kept_pieces(texts, reader.words), texts.size > 0
+
+  claim has_marked_values(texts, given)
+
+  prove every each in given {
+    if each is :value(value, true) { is_in_one(texts, letters.trim_to_words(value)) }
+  } by {
+    if each is :value(value, true) {
+      prove texts[0].bytes.contains([])
+      prove if not letters.trim_to_words(value).is_empty() {
+        any word in reader.words {
+          word.text.ends_with(word.kept.text)
+            and not word.kept.text.is_empty()
+            and is_in_one(word.kept.pieces, letters.trim_to_words(value))
+        }
       }
     }
   }
