@@ -413,6 +413,7 @@ fn Reader.add_text(edit self, text: Str, origin: Origin) {
 
   claim if succeeds { @continues(old self, text, part) }
 
+  if text.is_empty() { return }
   var at = 0
   named = senses.find(@triggers, text)
   for done, each in named {

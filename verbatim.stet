@@ -89,6 +89,7 @@ pub fn paragraphs_in_capitals(text: Str) -> List<Span> {
 
 // Each span goes on to the address's end, since its last word may be spelled like a trigger.
 fn addresses(text: Str) -> List<Span> {
+  if not text.has('@') and not text.has('.') { return [] }
   mailboxes = find_mailboxes(text, 0)
   var spans = List<Span>(), end = 0
   while letters.next_word(text, end) is some(first) {
