@@ -1,5 +1,12 @@
 # Notes
 
+## Open questions
+- **Is *ni:not@example.org* an address, or a trigger with a sense?** Rules 7 and 11 can't both hold
+  there. A colon that runs on into an @ is the address's, unless a slot, a bracket or a tag comes
+  between them. Elsewhere in an address (*gov.wales/ni:not*) it names a sense.
+- **Should a sense that the grammar doesn't give a word be refused?** `eu:their {x}` is plain text,
+  as *at:Gareth* is, since *eu* has no named senses. So the reader sees it.
+
 ## Rules that must always hold
 1. A word takes at most one mutation. The one that a name's article made is replaced, and never
    added to.
@@ -24,7 +31,7 @@
   Punctuation, quotes, other tags and a blank line stop it.
 - A hyphen joins a word (*Pen-y-bont*), and an apostrophe starts a new one (*i* + *'r*).
 - An apostrophe that follows no word is a quotation mark, unless it starts a trigger that's joined
-  to a slot. That trigger doesn't affect the word before it, or take a value's space.
+  to a slot or has a sense. That trigger doesn't affect the word before it, or take a value's space.
 - Text that's joined to a slot or a bracket, directly or by a hyphen, is an ending and not a trigger
   (`{hour}am`). If the two spell an entry, they're read as that entry (`{x}od` with *cath*).
 - Any divided entry, and not only a name, is found before an ending if its last letter is a slot's
@@ -52,13 +59,10 @@
 - A message's own mutated word counts as its dictionary form if `undo` finds exactly one.
 - Initials and labels (*T. H. Parry*, *Ll Jones*, *M4*, *A470*) aren't mutated. A capital vowel is
   an initial only before a full stop.
-- A trigger that has one of its own senses written on it (`YN:in`) is never an acronym, a name, a
-  part of a name or the start of a quotation. As an ending it does nothing, but the sense is still
-  left out.
+- A trigger that has one of its own senses written on it (`YN:in`) is never an acronym, a name or a
+  part of one. As an ending (`{x}yn:in`) it does nothing, but the sense is still left out.
 - An address goes on through letters, digits and any of `-_@./:?=&#%+~`, and before an @ through
   apostrophes too.
-- A colon that runs on into an @ is the address's and names no sense (*ni:not@example.org*), unless
-  a slot, a bracket or a tag comes between them.
 - An adjective that agrees with an acronym or an address still needs its gender.
 - A word that already has a lowercase prefix before its capital (*tUisce*) isn't mutated again.
 - A word of two or more capitals and no small letters stays in capitals. Outside a sign, a trigger

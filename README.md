@@ -50,7 +50,7 @@ value or contract with one. Write it between backticks, so that Stet leaves its 
 | `{place}` | A value in its dictionary form. Only its first word is mutated, or the one after its article. |
 | `{user:unchanging}` | A value that keeps its spelling, such as a person's name. |
 | `[bach]` | Dictionary forms, which are mutated as in a phrase: `y {animal} [bach]`. |
-| `ei:her` | One sense of a trigger that has several. This works in a phrase too. |
+| `ei:her` | One sense of a trigger that has several, even if a name is spelled alike. This works in a phrase too. |
 | `{{` `}}` `[[` `]]` | The bracket itself. |
 
 A vocabulary entry is found across slots and brackets, and a trigger across brackets, wherever its
@@ -235,12 +235,12 @@ These hold for every grammar and every text. Those about a result cover the call
 **`phrase` and `fill`**
 
 These limit what may change. That the right thing does change is only tested, and so is finding each
-listed word, acronym, address and tag in the first place.
+listed word, acronym, address, sense and tag in the first place.
 
 - A message is split at its own slots and brackets, and each slot gets the value with its name. One
   with no `{}`, `[]` or colon comes back as it was.
 - The result has every word of the input, in order, with the text that was between them, except that:
-  - Markup is left out.
+  - Slots' names, brackets and each sense that's found are left out.
   - A listed pair may contract.
   - A name's doubled article may be dropped. That no other word goes with it is only tested.
   - A word that has changed may lose the space beside its apostrophe (*i'r*), but never a line break.
@@ -262,7 +262,8 @@ listed word, acronym, address and tag in the first place.
   digit to its last, with no inline tag inside it. Where it's only part of a listed name, each call
   checks that the name's mutation would keep it, and otherwise leaves the name as it is.
 - A word that the vocabulary marks unchanging keeps its spelling. Without its capitals, though, a
-  name gives way to a trigger or a common word that the text starts with (*dan*, *an post*).
+  name gives way to a trigger or a common word that the text starts with (*dan*, *an post*). With
+  them, it still gives way to a trigger whose sense is named (`Ni:not`).
 - An acronym or an address keeps its spelling. It isn't contracted, or taken for a name's article.
 
 **Inline tags**
@@ -296,7 +297,11 @@ listed word, acronym, address and tag in the first place.
 - **Finding** an acronym, an address, a value that's a trigger, and an entry or a trigger that a
   message divides among slots and brackets. So it's only tested that `{first} {last}` keeps an
   unchanging name from the vocabulary. Entries and triggers are cut at drawn places, and compared
-  with the whole.
+  with the whole, with and without an ending after them.
+- **Senses and joined triggers:** that no value or vocabulary lets a sense reach the reader, and
+  that a trigger that's joined to a slot acts whatever the value ends in. Both are tried on drawn
+  values.
+- **Signs:** finding them, and that one gains no small letter. That's tried on drawn signs.
 - **Fitting a name:** finding its article, any longer trigger that this ends, and whether the word
   before already has an article. So are the name's gender and dictionary form, and that the rest of
   the name keeps its letters and capitals. Names are compared with the Irish model, and with their

@@ -207,18 +207,19 @@ fn Joined.add(edit self, text: Str, part: Part) {
 // The parts' text as a whole, and where things lie in it.
 data Layout {
   text: Text = "",
-  ends: List<Size> = [],
-  values: List<Span> = [],
+  ends: List<Size> = [],    // Of each part.
+  values: List<Span> = [],  // Only those that have words.
   slot_ends: List<Size> = [],
-  mailboxes: List<Span> = [],
-  named: List<Span> = [],  // Each trigger that has a sense written on it, with that sense.
+  mailboxes: List<Span> = [],  // Each lies in one part.
+  named: List<Span> = [],      // Each trigger that has a sense written on it, with that sense.
 }
 
 fn Layout.new(triggers: Triggers, parts: [Part]) -> Layout {
   claim result.ends.size == parts.size
   claim every span in result.named { result.text.is_boundary(span.end) }
 
-  // A trigger may be divided among the parts from `free` on, and may follow a bracketed value.
+  // A trigger can't start before `free`, which is past the last value or sense. A value that's been
+  // bracketed doesn't count, so a trigger may start in that, or straight after it at `value_end`.
   var layout = Layout {}, free = 0, value_end = 0
   for at, part in parts {
     invariant layout.text.is_boundary(free) and layout.text.is_boundary(value_end)
@@ -365,7 +366,7 @@ fn Reader.find_listed(self, parts: [Part], layout: Layout, stops: [Size]) -> Lis
     at = next.start + word.text.size
     can_act = not word.senses.is_empty() and word.text.size <= room
 
-    // A sense is named in the part where its trigger ends.
+    // Any other sense is named in the part where its trigger ends, and may yet be refused.
     if can_act
         and not letters.covers(layout.mailboxes, at)
         and ends.get(ends.partition_point(end => end < at)) is some(end) {

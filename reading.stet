@@ -18,7 +18,7 @@ pub type Part =
   | dictionary_forms(Str)
   | value(text: Str, is_unchanging: Bool)
   | joined(Joined)
-  | slot_end  // It has no text, and still shows where a value was once that's bracketed or joined.
+  | slot_end  // Follows each value, even one that's then bracketed or joined. It has no text.
 
 pub fn Part.text(self) -> Str {
   from self
@@ -186,8 +186,8 @@ pub type Reader {
   forms: read Forms,
   pub readonly triggers: read Triggers,
   pub readonly words: List<Word> = [],
-  pub readonly gap: Text = "",  // What has been read since the last word.
-  is_at_slot_end: Bool = false,
+  pub readonly gap: Text = "",   // What has been read since the last word.
+  is_at_slot_end: Bool = false,  // No text has been read since a slot ended.
 }
   claim has_senses_of(@triggers, @words)
 
@@ -533,6 +533,7 @@ fn Reader.add_word(
   require text.is_boundary(first_size)
 
   claim if succeeds { text.is_boundary(result) and result >= first_size }
+  claim identical(@vocabulary, old @vocabulary) and identical(@triggers, old @triggers)
   claim if succeeds { @has_added(old self, text.bytes[..result], origin) }
 
   var word = @read_word(text, first_size, text.size, origin)

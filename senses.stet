@@ -6,7 +6,7 @@ import ./letters
 import ./triggers { Triggers }
 import ./verbatim
 
-// Where the trigger starts, and where its sense starts and ends.
+// Where the trigger starts, where its colon is, and where its sense ends.
 pub data Named { start: Size, colon: Size, end: Size } where start <= colon < end
 
 pub spec fn Named.is_in(self, triggers: Triggers, text: Str) -> Bool {
@@ -18,13 +18,13 @@ pub spec fn Named.is_in(self, triggers: Triggers, text: Str) -> Bool {
     and triggers.has_sense(text[@start..@colon], text[@colon + 1..@end])
 }
 
-// Returns each one in order. The sense and the trigger's last letter
-// are past `offset`, though the trigger may start before it. It starts a word, or else is an ending
-// that starts at `value_end` or at `offset`.
+// Returns each one in order. The sense and the trigger's last letter are past `offset`, though the
+// trigger may start before it. It starts a word, or else is an ending that starts at `value_end` or
+// at `offset`.
 pub fn find(triggers: Triggers, text: Str, offset: Size = 0, value_end: Size = 0) -> List<Named> {
   require text.is_boundary(offset), text.is_boundary(value_end), value_end <= offset
 
-  claim every each in result { each.is_in(triggers, text) }
+  claim every named in result { named.is_in(triggers, text) }
   claim every at in 1..result.size { result[at - 1].end <= result[at].start }
 
   if not text[offset..].has(':') { return [] }

@@ -7,7 +7,7 @@ pub type Piece =
   | written(Str)
   | dictionary_forms(Str)
   | slot(name: Str, is_unchanging: Bool)
-  | slot_end
+  | slot_end  // Follows each slot, and has no markup of its own.
 
 pub const brackets = ascii_set("\{}[]")
 
