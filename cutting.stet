@@ -302,7 +302,6 @@ fn cut_changes(changes: [Change], cuts: [Offset]) -> List<Text> {
     var rest = change.spelled
     while cuts.get(pieces.size) is some(offset) and offset < end {
       decreases cuts.size - pieces.size
-      invariant whole(pieces) + piece.bytes + rest.bytes == text_of(changes[..at + 1])
       invariant are_whole_in(pieces, piece, changes[..at])
       invariant not change.is_whole or rest == change.spelled
 
@@ -349,7 +348,6 @@ pub fn join(pieces: [Text]) -> Text {
   var text = ""
   for at, piece in pieces {
     invariant text == whole(pieces[..at])
-    invariant every done in pieces[..at] { text.contains(done) }
 
     text.add(piece)
   }

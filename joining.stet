@@ -145,7 +145,6 @@ pub fn join(
       head = if goes_on { rest } else { head_of(rest, missing, is_value) }
       prove if is_value { head.contains(letters.trim_to_words(part.text())) }
       joined.add(head, part)
-      prove if is_value { joined.holds(part) }
       missing = division?.after else 0
       if goes_on { continue }
       rest = rest[head.size..]

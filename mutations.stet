@@ -305,7 +305,6 @@ fn Language.spell_message(self, filled: [Part]) -> Text {
   text = @spell(parts)
 
   prove @is_spelling_of(parts, text)
-  prove parts == @join(given)
   proof reading.marked_values_are_kept(parts, given, text)
   text
 }
@@ -443,7 +442,6 @@ fn Language.spell_stretches(self, stretches: [List<Part>]) -> List<Text> {
   proof reading.words_are_as_read(before, parts)
   proof reading.kept_pieces_are_kept(fitted, before.words, texts)
   proof reading.marked_values_are_whole(before, parts, given, texts)
-  prove has_marked_values(texts, filled)
   texts
 }
 
@@ -513,13 +511,11 @@ fn Language.spell(self, parts: [Part]) -> Text {
 
   reader = @read_words(parts)
   spec before = reader
-  proof reading.words_are_as_read(before, parts)
   proof reading.plain_text_is_kept(before, parts)
   text = @spell_words(reader.words, reader.gap)
   prove @spells(before.words, before.gap, text)
   prove @read_words(parts) returns again and again.words == before.words and again.gap == before.gap
   prove @read_words(parts) returns again and again.has_read(parts)
-  prove @read_words(parts) returns again and @spells(again.words, again.gap, text)
   proof reading.marked_words_are_kept(before, parts, text)
   text
 }

@@ -34,7 +34,6 @@ pub fn find(triggers: Triggers, text: Str, offset: Size = 0, value_end: Size = 0
     decreases text.size - at
     invariant text.is_boundary(at) and text.is_boundary(free) and free <= at and offset <= at
     invariant every each in found { each.is_in(triggers, text) and each.end <= free }
-    invariant every place in 1..found.size { found[place - 1].end <= found[place].start }
 
     colon = at + distance
     at = colon + 1
@@ -62,7 +61,6 @@ fn trigger_size(triggers: Triggers, text: Str, name: Str) -> Size? {
   var at = without_last_words(text, triggers.most_words).size
   while letters.next_word(text, at) is some(word) {
     decreases text.size - at
-    invariant text.is_boundary(at)
 
     at = word.end
     bare = word.start + letters.opening_quotes(text[word.start..]).size

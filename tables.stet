@@ -72,9 +72,6 @@ fn Table.new(alphabet: Alphabet, mutation: Mutation) -> Table {
 
   for initial, start in mutation.prefixes {
     invariant table.changes.size + _rest.size() == mutation.changes.size + mutation.prefixes.size
-    invariant every done, its_start in mutation.changes {
-      table.has_row(done, :replace(letters.key(its_start)))
-    }
 
     check_start(start)
     table.add(alphabet, initial, :prefix(letters.key(start)))

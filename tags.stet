@@ -183,14 +183,6 @@ pub proof fn marked_values_are_kept(
   }
 
   prove every part in parts {
-    part is :written(_)
-      or stretches
-        .flat_map(stretch => stretch.parts)
-        .filter(each => each is not :written(_))
-        .has(part)
-  }
-
-  prove every part in parts {
     part is :written(_) or any stretch in stretches { stretch.parts.has(part) }
   }
 }

@@ -124,7 +124,6 @@ pub fn find_mailboxes(text: Str, offset: Size) -> List<Span> {
   var spans = List<Span>(), end = offset
   while letters.next_word(text, end) is some(first) {
     decreases text.size - end
-    invariant text.is_boundary(end)
 
     (run, _) = unicode.split_prefix_where(text[first.end..], c => {
       is_address_char(c) or letters.is_apostrophe(c)

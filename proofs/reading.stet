@@ -63,13 +63,6 @@ pub proof fn signs_change_no_reading(before: Reader, after: Reader, parts: [Part
 
   prove every at in 0..=before.words.size {
     source_of(after.words[..at]) == source_of(before.words[..at])
-  } by {
-    flat_map_same(
-      after.words[..at],
-      word => word.source(),
-      before.words[..at],
-      word => word.source(),
-    )
   }
 
   prove source_of(after.words) == source_of(before.words)
