@@ -544,13 +544,17 @@ fn Reader.add_word(
   // Here a sense can only be on a mutated form of its trigger, or be one that's refused.
   var used = word.text.size
   if @sense_after(word, text[used..]) is some(name)
-      and not @is_at_ending(text)
+      and not @is_at_ending(word.text)
       and not is_in_mailbox(used) {
     word.sense_name = name
     used += 1 + name.size
   }
 
+  // These steps keep the claim on the new word quick to prove.
+  prove word.origin is :written_mutated or is_identified(@vocabulary, @triggers, word)
+  prove word.source() == word.gap.bytes + text.bytes[..used]
   @push(word)
+  prove @words.last() is some(added) and is_looked_up(@vocabulary, @triggers, added)
   used
 }
 
