@@ -56,8 +56,8 @@ value or contract with one. Write it between backticks, so that Stet leaves its 
 A vocabulary entry is found across slots and brackets, and a trigger across brackets, wherever its
 words would be found if written together. The result is as if they all stood in the slot, bracket or
 text that holds the first of them. So `gan {first} {last}` gives *gan Dewi Sant*, and `ar [an] {x}`
-gives *ar an mbord*. An entry that ends where a slot or a bracket does is found whatever is joined on
-after it, as in `{first} {last}-Jones`. A value that's marked unchanging keeps its spelling
+gives *ar an mbord*. An entry that ends where a slot or a bracket does is found whatever is joined
+on after it, as in `{first} {last}-Jones`. A value that's marked unchanging keeps its spelling
 regardless.
 
 A value that's a trigger, and nothing more, acts just as it would in brackets, if it has no capital
@@ -77,7 +77,7 @@ still respelled to suit (*ac ODT*).
   it is, whatever changes in it is in capitals (*YR A470*), except a prefix that stays lowercase.
 - An address (*mam@example.org*, *gov.wales*) starts with a word that runs on, through any letters,
   digits, hyphens and underscores, into a full stop with a letter straight after it. Or it runs
-  on into an @, through any letters, digits, apostrophes and `-_./:?=&#%+~` (*o'brien+x@example.org*).
+  on into an @, through any letters, digits, apostrophes and `-_./:?=&#%+~` (*o'brien@example.org*).
 
 A call fails with an `Error` if the spelling depends on a gender that the vocabulary doesn't give,
 or on a sense that the text doesn't name. To assume a gender, set the grammar's `default_gender`.
@@ -208,8 +208,8 @@ an Irish one to start from. They're small, and aren't a full account of either l
   or without an accent.
 - The first of the `rules` that fits a word decides, and one with no `mutation` is an exception.
 - `variants` respell a trigger to suit the next word, after that word has been mutated. One may be
-  `only_after_vowel`, and `not_after` lists triggers that it can't follow, in any of their spellings.
-  That's how the Welsh sample has *hi'n*, but *ac yn*.
+  `only_after_vowel`, and `not_after` lists triggers that it can't follow, in any of their
+  spellings. That's how the Welsh sample has *hi'n*, but *ac yn*.
 - All three parts of a contraction are triggers, with a sense where one is needed (`ei:his`). A
   grammar is refused if one isn't, or if it lists a pair twice.
 - A capital moves to the new first letter (*Nghaerdydd*). For Irish (*gCorcaigh*, *nAthair*), add
