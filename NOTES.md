@@ -1,11 +1,6 @@
 # Notes
 
-## Open questions
-- **Is *ni:not@example.org* an address, or a trigger with a sense?** Rules 7 and 11 can't both hold
-  there. A colon that runs on into an @ is the address's, unless a slot, a bracket or a tag comes
-  between them. Elsewhere in an address (*gov.wales/ni:not*) it names a sense.
-- **Should a sense that the grammar doesn't give a word be refused?** `eu:their {x}` is plain text,
-  as *at:Gareth* is, since *eu* has no named senses. So the reader sees it.
+There are no open questions about the spec.
 
 ## Rules that must always hold
 1. A word takes at most one mutation. The one that a name's article made is replaced, and never
@@ -14,94 +9,118 @@
    brackets and inline tags.
 3. Undoing a mutation always lists the original word, and no word that couldn't give that form.
 4. A two-letter consonant is never split: *ll* isn't *l*, and *ch* isn't *c*.
-5. Capitals follow the language's declared convention, and only a name's article may lose a capital.
+5. Capitals follow the language's declared convention, and a capitalized word still has a capital
+   once it's mutated. A name's article may lose its capital, and so may a trigger that's respelled
+   or contracted (*i Y tref* gives *i'r dref*, and *Ynglŷn Â* gives *Ynglŷn ag*).
 6. Only a word's beginning and its trigger change. The rest of a name or a message is left alone, so
    past its article and the start of the next word, a name comes out letter for letter.
 7. An acronym or an address comes out letter for letter as it went in.
 8. No word is lost, except into the contraction that's listed for it, or as a doubled article.
 9. No inline tag is lost, added or reordered. Apart from its slots and what's in its quotes, each
    comes out as written.
-10. The rules for inline tags change nothing in a message that has none.
-11. A sense that's written on a trigger never reaches the reader, whatever the values and the
-    vocabulary are.
-12. A sign gains no small letter, except in a prefix that the grammar keeps lowercase.
+10. Where a message or a phrase names one of the senses that the grammar gives a trigger, that sense
+    never reaches the reader, whatever the values and the vocabulary are. "Senses" below says when
+    a colon names one.
+11. A sign gains no small letter, except in a prefix that the grammar keeps lowercase.
 
 ## Other rules
+
+### Words
 - A word affects the next one only across white space, which may have inline tags in it.
-  Punctuation, quotes, other tags and a blank line stop it.
+  Punctuation, quotes and a blank line stop it.
 - A hyphen joins a word (*Pen-y-bont*), and an apostrophe starts a new one (*i* + *'r*).
 - An apostrophe that follows no word is a quotation mark, unless it starts a trigger that's joined
   to a slot or has a sense. That trigger doesn't affect the word before it, or take a value's space.
 - Text that's joined to a slot or a bracket, directly or by a hyphen, is an ending and not a trigger
   (`{hour}am`). If the two spell an entry, they're read as that entry (`{x}od` with *cath*).
-- Any divided entry, and not only a name, is found before an ending if its last letter is a slot's
-  or a bracket's. So `{first} {last}os` has *Dewi Sant*, and `{first} Sant<b>os</b>` doesn't.
-- An entry that runs into a value takes all of that value with it, so the rest of the value isn't
-  mutated and has the entry's gender. An entry may also start partway through a value.
-- A divided entry isn't mutated or respelled if that would alter an unchanging value inside it.
+- Initials and labels (*T. H. Parry*, *Ll Jones*, *M4*, *A470*) aren't mutated. A capital vowel is
+  an initial only before a full stop.
+- A word that already has a lowercase prefix before its capital (*tUisce*) isn't mutated again.
+- `mutate` changes nothing if its text starts with a space or punctuation. A grammar is refused if a
+  table lists one of those, or if a unit has a space inside it.
+
+### Looking words up
 - Lookups ignore case, spacing, the shape of an apostrophe and how an accent is encoded, but not the
   accent itself. A capital tells a name from a word or a trigger that's spelled like it (*Gwyn*).
   So text with no capitals isn't a name if it starts with one of those (*an post*, *tŷ mawr*).
 - The longest entry or trigger wins, unless it would take just the start of an unchanging name.
   Nor does a trigger hide a listed name by taking its article (*ar An Ghearmáin*).
-- A word that the grammar doesn't list is taken for a singular noun of unknown gender.
+- A message's own mutated word counts as its dictionary form if `undo` finds exactly one.
+- Any divided entry, and not only a name, is found before an ending if its last letter is a slot's
+  or a bracket's. So `{first} {last}os` has *Dewi Sant*, and `{first} Sant<b>os</b>` doesn't.
+- An entry may start partway through a value. One that runs into a value takes all of that value
+  with it, so the rest of the value isn't mutated and has the entry's gender.
+- A divided entry isn't mutated or respelled if that would alter an unchanging value inside it.
+
+### Values and genders
+- An empty value passes the trigger on to the next word. A value that no slot uses is ignored.
+- A value may have space around it and still be only a trigger, but not punctuation (*#i*).
+- A word that the grammar doesn't list is taken for a singular noun of unknown gender. That includes
+  an acronym or an address, so an adjective that agrees with one still needs its gender.
 - A value has the gender of the entry that it starts with. If that has none (*hen gath*), the
   gender is unknown, unless the value is only a trigger, an adjective that agrees with a noun, or an
   article and a listed word.
-- A trigger isn't mutated unless it's in the vocabulary, and nor is an unlisted value that starts
-  with one (*dan glo*). A trigger that's marked unchanging isn't respelled either.
-- A trigger's rules come before the rules for adjectives.
 - An adjective agrees with the noun before it, through other adjectives, or else the one after it.
+  A trigger's rules come before the rules for adjectives.
+
+### Triggers
+- A trigger isn't mutated unless it's in the vocabulary, and nor is an unlisted value that starts
+  with one (*dan glo*).
 - A trigger's variant, such as *yr* or *ym*, is read as that trigger, with its entry in the
   vocabulary, and is respelled if need be. One that ends with an apostrophe, such as *m'*, is plain
   text.
-- A trigger with several senses needs one named, unless one of them has no name.
-- A message's own mutated word counts as its dictionary form if `undo` finds exactly one.
-- Initials and labels (*T. H. Parry*, *Ll Jones*, *M4*, *A470*) aren't mutated. A capital vowel is
-  an initial only before a full stop.
-- A trigger that has one of its own senses written on it (`YN:in`) is never an acronym, a name or a
-  part of one. As an ending (`{x}yn:in`) it does nothing, but the sense is still left out.
-- An address goes on through letters, digits and any of `-_@./:?=&#%+~`, and before an @ through
-  apostrophes too.
-- An adjective that agrees with an acronym or an address still needs its gender.
-- A word that already has a lowercase prefix before its capital (*tUisce*) isn't mutated again.
-- A word of two or more capitals and no small letters stays in capitals. Outside a sign, a trigger
-  that's a lone capital, such as *Y*, is respelled in the case of the next word.
-- `mutate` changes nothing if its text starts with a space or punctuation. A grammar is refused if a
-  table lists one of those, or if a unit has a space inside it.
+- A trigger is neither respelled nor contracted if it's unchanging, an acronym, the end of an
+  address, already mutated or joined to the word before.
 - A trigger that gains an apostrophe takes the space beside it, even if that came from a value.
   It never takes a line break, and a line's first word isn't shortened to suit the line before.
-- A value may have space around it and still be only a trigger, but not punctuation (*#i*).
-- An empty value passes the trigger on to the next word. A value that no slot uses is ignored.
-- Word endings never change, so the caller supplies a case form such as Irish *Éirinn*.
 - A contraction or a variant's `not_after` names each trigger by its own spelling, and not by a
   variant.
 - `not_after` only looks at a word that's read as a trigger. So *yn* is still shortened after an
   ending or a name (*Anna'n*, *Fitamin A'n*).
-- A trigger that can't be respelled doesn't contract: one that's unchanging, an acronym, the end of
-  an address, already mutated or joined to the word before.
+
+### Senses
+- A trigger with several senses needs one named, unless one of them has no name.
+- A colon names a sense only in a phrase, in brackets or in a message's own text. It has to stand in
+  the same piece of text as the sense and the trigger's last letter, with no tag between them.
+- On a word that has no named senses, a sense that the grammar doesn't give is plain text
+  (`eu:their`, *at:Gareth*). On a trigger that has some, it's refused (`ei:their`).
+- A colon that runs on into an @ is the address's, so *ni:not@example.org* is an address, unless a
+  slot, a bracket or a tag comes between them. Elsewhere in an address (*gov.wales/ni:not*) it
+  names a sense.
+- A trigger that has one of its own senses written on it (`YN:in`) is never an acronym, a name or a
+  part of one. As an ending (`{x}yn:in`) it does nothing, but the sense is still left out.
+
+### Contractions
+- A pair with a word in brackets contracts even before a message's own word, and needs its senses.
 - A contraction counts as the message's own word if its first word was, so it isn't mutated and the
   message's trigger before it stays as written.
-- A pair with a word in brackets contracts even before a message's own word, and needs its senses.
+
+### Names that start with the article
 - A name in a message's own text stays as written, article included, and so does one that starts a
   line, even after an article on the line before.
 - An entry that's a trigger too is read as that trigger, even if it starts with an article.
-- A dropped article takes the space before it, and an explanation shows it with the word before.
 - An acronym or an address that's spelled like an article counts as one before a name.
+- A dropped article takes the space before it, and an explanation shows it with the word before.
 - If the word after a name's article could have either gender, it has that of the name's entry, or
   else the default. If nothing would give its spelling (*Na Oileáin*), it's a dictionary form.
 - That word resists whatever its own entry or the name's does. It's no acronym if it's a form of a
   listed word, or if the name's entry spells it with small letters.
 - A listed word gives a name its gender only if it's spelled as the article calls for, so *y gath*
   has one and *y cath* doesn't. It also stands in for an entry that has no gender.
-- An inline tag with no space beside it doesn't part two words. So `i<b>{x}</b>` isn't mutated,
-  `<b>{hour}</b>am` has an ending, and `<b>{x}</b>@example.org` is an address.
-- An entry or a trigger is found across inline tags (`ar <b>an</b> {x}`), but a sense isn't. A line
-  with only inline tags on it is blank.
+
+### Capitals, signs and addresses
+- A word of two or more capitals and no small letters stays in capitals. Outside a sign, a trigger
+  that's a lone capital, such as *Y*, is respelled in the case of the next word.
+- For the text in an inline tag's quotes, every small letter of the paragraph stops a sign, even a
+  tag's. So `<a title="ALLFORIO I {x}">` keeps *PDF*.
+- An address goes on through letters, digits and any of `-_@./:?=&#%+~`, and before an @ through
+  apostrophes too.
+
+### Inline tags
 - A tag's name is followed by space, `/` or `>`, and its quotes are `"` or `'`. A `>` or a quote in
   a value or in brackets ends nothing. Outside a tag's quotes, those are put in with no mutation.
 - An inline tag is found even in a comment or in the quotes of some other kind of tag.
-- For the text in an inline tag's quotes, every small letter of the paragraph stops a sign, even a
-  tag's. So `<a title="ALLFORIO I {x}">` keeps *PDF*.
+- An entry, a trigger, an ending or an address is found across inline tags (`ar <b>an</b> {x}`,
+  `<b>{hour}</b>am`, `<b>{x}</b>@example.org`). A line with only inline tags on it is blank.
 - Two words that merge with no tag between them keep the space after the second: `<b>i [y]</b> {x}`
   gives `<b>i'r</b> gath`. Where more merge, the first space that has a tag is the one that's kept.
