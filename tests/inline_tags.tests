@@ -45,6 +45,26 @@ test "what's in a tag's quotes is spelled, apart from the text around the tag" {
   expect fit(welsh(), `<a title="y {x}">`, "pont") fails Error.unknown_gender("pont")
 }
 
+test "a tag's quotes may hold a divided name, a contraction or a trigger that's joined to a slot" {
+  values = [("a", "Dewi"), ("b", "Sant"), ("c", "cath")]
+  expect welsh().fill(`<a title="gan {a} {b}-Jones a [ei:her] {c}">gan <b>{a}</b> {b}</a>`, values)
+    == `<a title="gan Dewi Sant-Jones a'i chath">gan <b>Dewi</b> Sant</a>`
+  message = `<a title="Mae {x:unchanging}'n:predicate {y}">`
+  expect welsh().fill(message, [("x", "Mari (hi)"), ("y", "coch")])
+    == `<a title="Mae Mari (hi)'n goch">`
+}
+
+test "the text that's shown is refused before any attribute, and those in their order" {
+  values = [("x", "pont"), ("y", "cath")]
+  expect welsh().fill(`<a title="y {x}" id="ei {y}">`, values) fails Error.unknown_gender("pont")
+  expect welsh().fill(`<a title="y {x}">ei {y}</a>`, values) fails Error.needs_sense("ei")
+}
+
+test "a sense in a tag's quotes doesn't stop a sign" {
+  expect welsh().fill(`<A TITLE="YN:in {x}">Y {y}</A>`, [("x", "CAERNARFON"), ("y", "A470")])
+    == `<A TITLE="YNG NGHAERNARFON">YR A470</A>`
+}
+
 test "any small letter in the paragraph stops a tag's quotes from being a sign" {
   expect fit(welsh(), `I <a title="I {x}">{x}</a>`, "PDF") == `I <a title="I PDF">BDF</a>`
   expect fit(welsh(), `<A TITLE="I {x}">yma</A>`, "PDF") == `<A TITLE="I PDF">yma</A>`

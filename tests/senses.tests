@@ -53,6 +53,12 @@ test "a colon that names none of a trigger's senses is plain text" {
   expect welsh_with([Entry { word: "NI" }]).phrase(text) == text
 }
 
+test "a colon that runs on into an @ is an address's, unless they're in different parts" {
+  expect welsh().phrase("ni:not@example.org") == "ni:not@example.org"
+  expect welsh().fill(`ni:not{x}`, [("x", "@example.org")]) == "ni@example.org"
+  expect welsh().phrase("gov.wales/ni:not cath") == "gov.wales/ni chath"
+}
+
 fn draw(edit rng: Rng, choices: [Str]) -> Text { choices[rng.below(choices.size)] }
 
 // The value may be a trigger, or the end of a divided name, and may end in anything or be empty.
