@@ -1,6 +1,6 @@
 // Finds the noun whose gender and number each word has.
 
-import ./reading { Word, is_linked }
+import ./words { Word, is_linked }
 
 // Returns a position for each word. An adjective belongs to the noun before it, through any other
 // adjectives, or else to the noun after it. Any other word stands for itself, and so does a value

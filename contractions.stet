@@ -3,10 +3,11 @@
 import ./alphabet { Alphabet }
 import ./errors { Error }
 import ./letters { Casing }
-import ./reading { Word, given_text, has_senses_of, is_beside, is_linked, keeps_words }
+import ./reading
 import ./triggers { Triggers }
 import ./verbatim
 import ./vocabulary { Vocabulary }
+import ./words { Word, given_text, has_senses_of, is_beside, is_linked, keeps_words }
 
 // Whether each word is one of the given ones, or is the contraction that's listed for two of them.
 pub spec fn is_contracting_of(

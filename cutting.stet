@@ -2,8 +2,10 @@
 
 import unicode
 import ./letters
+import ./parts { Part }
 import ./phrases { Decision }
-import ./reading { Kept, Part, Word, is_in_one }
+import ./unchanging { Kept, is_in_one }
+import ./words { Word }
 
 // A count of bytes from the start of the given text.
 pub type Offset = i128

@@ -3,7 +3,7 @@
 
 import ./contractions
 import ./names { Names }
-import ./reading { Word, has_senses_of, keeps_words }
+import ./words { Word, has_senses_of, keeps_words }
 
 // Whether the fitted words come from the given ones by those steps, and nothing is lost.
 pub spec fn is_fitting_of(finder: Names, fitted: [Word], words: [Word], ending: Str) -> Bool {

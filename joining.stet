@@ -3,15 +3,6 @@
 
 part of reading
 
-// A listed spelling that was divided, with all the words of any value that it runs into.
-pub type Joined {
-  pub readonly text: Text = "",
-  is_written: Bool,  // It starts in the message's own text.
-  pub readonly has_value: Bool = false,
-  pub readonly kept: Kept = Kept {},
-}
-  claim @text.ends_with(@kept.text)
-
 // How many bytes of a listed spelling lie on each side of a part's end.
 data Division { before: Size, after: Size }
 
@@ -55,8 +46,6 @@ pub spec fn is_joining_of(parts: [Part], given: [Part]) -> Bool {
   }
 }
 
-pub spec fn text_of(parts: [Part]) -> [u8] { parts.flat_map(part => part.source()) }
-
 spec fn all_start_in(parts: [Part], given: [Part]) -> Bool {
   every at, part in parts {
     size = if part is :joined(_) { 0 } else { part.source().size }
@@ -71,21 +60,6 @@ spec fn lies_in(given: [Part], origin: Origin, start: Int, size: Int) -> Bool {
       and offset_of(given, place) <= start
       and start + size <= offset_of(given, place + 1)
   }
-}
-
-pub spec fn Part.holds(self, value: Part) -> Bool {
-  self == value or (self is :joined(joined) and joined.holds(value))
-}
-
-// Whether this has all of the value's words, and keeps them if they're marked unchanging.
-pub spec fn Joined.holds(self, value: Part) -> Bool {
-  opaque
-
-  words = letters.trim_to_words(value.text())
-  @has_value
-    and @text.bytes.contains(words)
-    and (value is not :value(_, true)
-      or (@kept.text.bytes.contains(words) and is_in_one(@kept.pieces, words)))
 }
 
 // Whether the text has each value that's marked unchanging, as it was given.
@@ -154,7 +128,7 @@ pub fn join(
 
     if division is some(next) {
       tail = tail_of(rest, next.before, is_value)
-      var joined = Joined { is_written: part.origin() is :written }
+      var joined = Joined(is_written: part.origin() is :written)
       joined.add(tail, part)
       open = joined
       missing = next.after
@@ -185,22 +159,6 @@ fn tail_of(text: Str, size: Size, is_value: Bool) -> Str {
   if not is_value { return text.last_bytes(size) }
   (before, _, _) = letters.split_around_words(text)
   text[before.size..]
-}
-
-fn Joined.add(edit self, text: Str, part: Part) {
-  claim @text == old @text + text and @is_written == old @is_written
-  claim every value: Part {
-    if (old self).holds(value) { @holds(value) }
-  }
-
-  claim if part.is_value_of_words() and text.contains(letters.trim_to_words(part.text())) {
-    @holds(part)
-  }
-
-  is_value = part.is_value_of_words()
-  if is_value { @has_value = true }
-  if not @kept.text.is_empty() or (is_value and part is :value(_, true)) { @kept.add(text) }
-  @text.add(text)
 }
 
 // The parts' text as a whole, and where things lie in it.

@@ -13,13 +13,15 @@ import ./forms { Forms }
 import ./grammar
 import ./letters { Span }
 import ./names { Names }
+import ./parts { Part }
 import ./phrases { Syntax }
-import ./reading { Part, Reader, Word, has_marked_values, has_senses_of }
+import ./reading { Reader, has_marked_values }
 import ./tables { Tables }
 import ./tags { Stretch }
 import ./template
 import ./verbatim
 import ./vocabulary { Vocabulary }
+import ./words { Word, has_senses_of }
 
 pub type Grammar = grammar.Grammar
 pub type Capitals = grammar.Capitals

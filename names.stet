@@ -5,11 +5,12 @@ import ./errors { Error }
 import ./forms
 import ./grammar { Entry, Gender }
 import ./letters { Casing }
-import ./reading { Name, Word, given_text, has_senses_of, is_beside, keeps_words }
+import ./reading
 import ./tables { Tables }
 import ./triggers { Reading, Triggers }
 import ./verbatim
 import ./vocabulary { Vocabulary }
+import ./words { Name, Word, given_text, has_senses_of, is_beside, is_ending, keeps_words }
 
 pub data Names {
   tables: read Tables,
@@ -249,8 +250,8 @@ fn Names.longer_trigger_start(self, words: [Word], article: Word) -> Size? {
   for at in reverse max(0, words.size + 1 - @triggers.most_words)..words.size {
     word = words[at]
     if not may_join_trigger(word) { break }
-    is_ending = at > 0 and reading.is_ending(word.gap, word.text)
-    if not is_ending and not @triggers.find(word.text + text).is_empty() { found = at }
+    may_start = at == 0 or not is_ending(word.gap, word.text)
+    if may_start and not @triggers.find(word.text + text).is_empty() { found = at }
     if letters.paragraph_size(word.gap) < word.gap.size { break }
     text = word.gap + word.text + text
   }

@@ -6,12 +6,12 @@ import ./alphabet { Alphabet }
 import ./errors { Error }
 import ./grammar { Gender, Grammar }
 import ./letters
-import ./reading { Name, Word, has_senses_of, is_beside, is_linked }
 import ./rules { Rules, Traits }
 import ./tables { Tables }
 import ./triggers { Preceding, Reading, Sense, Triggers }
 import ./verbatim
 import ./vocabulary
+import ./words { Name, Word, has_senses_of, is_beside, is_linked }
 
 // What became of one word, or of several that merged. `mutation` is none unless a mutation changed
 // its spelling.

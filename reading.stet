@@ -2,182 +2,25 @@
 
 part joining, proofs/reading
 
-import unicode
 import ./forms { Forms }
-import ./grammar { Entry, Kind }
+import ./grammar { Entry }
 import ./letters { Span }
+import ./parts { Joined, Part, offset_of, text_of }
 import ./senses
 import ./tables { Tables }
-import ./triggers { Reading, Triggers }
+import ./triggers { Triggers }
+import ./unchanging { Kept, is_in_one }
 import ./verbatim
 import ./vocabulary { Match, Vocabulary }
-
-// A stretch of a phrase, or of a message whose slots have been filled.
-pub type Part =
-  | written(Str)
-  | dictionary_forms(Str)
-  | value(text: Str, is_unchanging: Bool)
-  | joined(Joined)
-  | slot_end  // Follows each value, even one that's then bracketed or joined. It has no text.
-
-pub fn Part.text(self) -> Str {
-  from self
-
-  match self {
-    :written(text) | :dictionary_forms(text) | :value(text, _) => text
-    :joined(joined) => joined.text
-    :slot_end => ""
-  }
-}
-
-pub spec fn Part.source(self) -> [u8] { @text().bytes }
-
-fn Part.origin(self) -> Origin {
-  match self {
-    :written(_) | :slot_end => :written
-    :dictionary_forms(_) | :value(_, _) => :dictionary_form
-    :joined(joined) => if joined.is_written { :written } else { :dictionary_form }
-  }
-}
-
-fn Part.is_value_of_words(self) -> Bool {
-  self is :value(value, _) and not letters.split_around_words(value).1.is_empty()
-}
-
-pub type Origin =
-  | dictionary_form  // It takes whatever mutation its place calls for.
-  | written  // A message's own word, which is never mutated, since it may have been already.
-  | written_mutated  // The same, where it's a mutated form of its entry.
-
-// What fitting a word to its neighbors has made of it.
-pub type Role = as_read | contraction | article | past_article(Name)
-
-// A name that has been divided after its article.
-pub data Name {
-  text: Text,               // All of it, for errors.
-  article: List<Size>,      // Its article's senses.
-  readings: List<Reading>,  // What the word after the article could be.
-  is_listed: Bool,          // The vocabulary shows that word to be no acronym.
-}
-
-// The end of a word, from the first value in it that's marked unchanging. Each of its pieces came
-// from one part of the message, so a tag can only stand between two of them.
-pub type Kept { pub readonly text: Text = "", pub readonly pieces: List<Text> = [] }
-  claim @text == @pieces.flat_map(piece => piece.bytes)
-
-fn Kept.add(edit self, piece: Str) {
-  claim @text == old @text + piece and @pieces == old @pieces + [piece]
-
-  @text.add(piece)
-  @pieces.push(piece)
-}
-
-// Whether one of the pieces has the whole text.
-pub spec fn is_in_one(pieces: [Text], text: [u8]) -> Bool {
-  any piece in pieces { piece.bytes.contains(text) }
-}
-
-// A word, or several that the grammar lists together, such as a name.
-pub data Word {
-  gap: Text,  // The spaces and punctuation before it.
-  text: Text,
-  origin: Origin,
-  entry: Entry?,
-  sense_name: Text? = none,  // As in ei:her. It's markup, so it's left out of the result.
-  senses: List<Size>,  // What it could mean as a trigger.
-  is_particle: Bool,  // A trigger that isn't in the vocabulary, and so is never mutated.
-  is_value: Bool = false,  // It's a value that isn't only a trigger, or it runs into one.
-  has_unread_words: Bool = false,  // A value that goes on past its first entry or trigger.
-  kept: Kept = Kept {},
-  role: Role = :as_read,
-  given: Text? = none,  // The word or words that it was made from, if they're spelled otherwise.
-  is_in_sign: Bool = false,  // Its paragraph has no small letters, and mustn't gain any.
-}
-
-pub fn Word.as_given(self) -> Str {
-  from self
-
-  @given else @text
-}
-
-pub fn Word.is_unchanging(self) -> Bool { @entry is some(entry) and entry.is_unchanging }
-
-pub spec fn Word.is_written_as_read(self) -> Bool {
-  @origin is not :dictionary_form and @role is :as_read and @given is none
-}
-
-pub spec fn Word.with_gap(self) -> [u8] { @gap.bytes + @text.bytes }
-
-// All of the text that the word was read from.
-spec fn Word.source(self) -> [u8] {
-  @with_gap() + if @sense_name is some(name) { ":" + name.bytes } else { [] }
-}
+import ./words { Origin, Word, has_senses_of, is_ending, keeps_words }
 
 spec fn source_of(words: [Word]) -> [u8] { words.flat_map(word => word.source()) }
-
-pub spec fn given_text(words: [Word]) -> [u8] {
-  words.flat_map(word => word.gap.bytes + word.as_given().bytes)
-}
-
-// Whether the fitted words stand for the same text as the others, and still have what's unchanging.
-pub spec fn keeps_words(fitted: [Word], words: [Word]) -> Bool {
-  given_text(fitted) == given_text(words) and every word in words {
-    if word.has_fixed_text() {
-      any each in fitted { each.keeps(word) }
-    }
-  }
-}
-
-// A name's article may be dropped, whatever its own entry says.
-pub spec fn Word.has_fixed_text(self) -> Bool {
-  @role is not :article and (@is_unchanging() or not @kept.text.is_empty())
-}
-
-pub spec fn Word.keeps(self, word: Word) -> Bool {
-  @role is not :article
-    and @kept == word.kept
-    and (not word.text.ends_with(word.kept.text) or @text.ends_with(@kept.text))
-    and (not word.is_unchanging() or (@is_unchanging() and @text == word.text))
-}
 
 // Whether the word, without its gap, comes from between these offsets in the source.
 spec fn lies_between(words: [Word], at: Int, start: Int, end: Int) -> Bool {
   0 <= at < words.size
     and start <= source_of(words[..at]).size + words[at].gap.size
     and source_of(words[..at]).size + words[at].source().size <= end
-}
-
-spec fn offset_of(parts: [Part], at: Int) -> Int {
-  parts.first_items(at).flat_map(part => part.source()).size
-}
-
-// A word that the grammar doesn't list is taken for a noun, as most names are.
-pub fn Word.kind(self) -> Kind {
-  @entry?.kind else if @is_particle { :other } else { :noun }
-}
-
-// Whether adjectives could agree with this word, or with a noun that's inside it.
-pub fn Word.may_hold_noun(self) -> Bool { @kind() is :noun or @has_unread_words }
-
-// For a word and the one before it to affect each other, they have to be in one paragraph, with
-// only space between them. One that starts with an apostrophe is already joined to something, even
-// if a value has left only space before it.
-pub fn is_linked(words: [Word], at: Int) -> Bool {
-  if not 0 < at < words.size or letters.starts_with_apostrophe(words[at].as_given()) {
-    return false
-  }
-
-  gap = words[at].gap
-  not gap.is_empty() and unicode.trim(gap).is_empty() and letters.paragraph_size(gap) == gap.size
-}
-
-// Whether the word is linked to the one before it, and is on the same line.
-pub fn is_beside(words: [Word], at: Int) -> Bool {
-  is_linked(words, at) and not letters.has_line_break(words[at].gap)
-}
-
-pub spec fn has_senses_of(triggers: Triggers, words: [Word]) -> Bool {
-  every word in words { triggers.has(word.senses) }
 }
 
 pub type Reader {
@@ -210,10 +53,6 @@ pub spec fn Reader.has_read(self, parts: [Part]) -> Bool {
         any word in @words { is_read_as(@vocabulary, @triggers, word, part) }
       }
     }
-}
-
-spec fn Part.is_one_word(self) -> Bool {
-  @is_value_of_words() or (self is :joined(joined) and joined.has_value)
 }
 
 pub proof fn words_are_as_read(reader: Reader, parts: [Part]) {
@@ -495,7 +334,7 @@ fn Reader.add_value(edit self, value: Str, is_unchanging: Bool) {
   trigger_size = @triggers.longest_match(text)
   is_particle = entry is none and trigger_size > 0
   has_unread_words = max(found?.size else 0, trigger_size) < text.size
-  var kept = Kept {}
+  var kept = Kept()
   if is_unchanging { kept.add(text) }
   gap = replace(edit @gap, after)
   @words.push(Word {
@@ -643,11 +482,6 @@ pub fn entry_of_trigger(known: Vocabulary, triggers: Triggers, senses: [Size]) -
   [id] = senses else return none
   entry = try known.get(triggers.sense(id).word)
   if letters.is_capitalized(entry.word) { none } else { entry }
-}
-
-// Whether the text carries on the word before it, as in `{hour}am`, and so can't be a trigger.
-pub fn is_ending(gap: Str, text: Str) -> Bool {
-  (gap == "-" or gap.is_empty()) and not letters.starts_with_apostrophe(text)
 }
 
 // The longest listed spelling wins, unless it would take in just the start of an unchanging name,

@@ -1,7 +1,8 @@
 // Finds the inline tags in a message's own text, such as <b> and <a href="…">.
 
 import ./letters { Span }
-import ./reading { Part, has_marked_values, text_of }
+import ./parts { Part, text_of }
+import ./reading { has_marked_values }
 
 pub type Place =
   | shown   // Outside the inline tags.

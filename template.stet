@@ -1,7 +1,7 @@
 // Splits a message into its own text, its slots and its bracketed words.
 
 import ./errors { Error }
-import ./reading { Part }
+import ./parts { Part }
 
 pub type Piece =
   | written(Str)

@@ -3,7 +3,7 @@
 import unicode
 import ./alphabet { Alphabet }
 import ./letters { Span, covers }
-import ./reading { Word }
+import ./words { Word }
 
 // Says of each word whether it's one of those. `ending` is the text after the last word.
 pub fn find(alphabet: Alphabet, words: [Word], ending: Str) -> List<Bool> {

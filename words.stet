@@ -1,0 +1,118 @@
+// The words that a text is read into, and how each stands to its neighbors.
+
+import unicode
+import ./grammar { Entry, Kind }
+import ./letters
+import ./triggers { Reading, Triggers }
+import ./unchanging { Kept }
+
+// A word, or several that the grammar lists together, such as a name.
+pub data Word {
+  gap: Text,  // The spaces and punctuation before it.
+  text: Text,
+  origin: Origin,
+  entry: Entry?,
+  sense_name: Text? = none,  // As in ei:her. It's markup, so it's left out of the result.
+  senses: List<Size>,  // What it could mean as a trigger.
+  is_particle: Bool,  // A trigger that isn't in the vocabulary, and so is never mutated.
+  is_value: Bool = false,  // It's a value that isn't only a trigger, or it runs into one.
+  has_unread_words: Bool = false,  // A value that goes on past its first entry or trigger.
+  kept: Kept = Kept(),
+  role: Role = :as_read,
+  given: Text? = none,  // The word or words that it was made from, if they're spelled otherwise.
+  is_in_sign: Bool = false,  // Its paragraph has no small letters, and mustn't gain any.
+}
+
+pub type Origin =
+  | dictionary_form  // It takes whatever mutation its place calls for.
+  | written  // A message's own word, which is never mutated, since it may have been already.
+  | written_mutated  // The same, where it's a mutated form of its entry.
+
+// What fitting a word to its neighbors has made of it.
+pub type Role = as_read | contraction | article | past_article(Name)
+
+// A name that has been divided after its article.
+pub data Name {
+  text: Text,               // All of it, for errors.
+  article: List<Size>,      // Its article's senses.
+  readings: List<Reading>,  // What the word after the article could be.
+  is_listed: Bool,          // The vocabulary shows that word to be no acronym.
+}
+
+pub fn Word.as_given(self) -> Str {
+  from self
+
+  @given else @text
+}
+
+pub fn Word.is_unchanging(self) -> Bool { @entry is some(entry) and entry.is_unchanging }
+
+// A word that the grammar doesn't list is taken for a noun, as most names are.
+pub fn Word.kind(self) -> Kind {
+  @entry?.kind else if @is_particle { :other } else { :noun }
+}
+
+// Whether adjectives could agree with this word, or with a noun that's inside it.
+pub fn Word.may_hold_noun(self) -> Bool { @kind() is :noun or @has_unread_words }
+
+// For a word and the one before it to affect each other, they have to be in one paragraph, with
+// only space between them. One that starts with an apostrophe is already joined to something, even
+// if a value has left only space before it.
+pub fn is_linked(words: [Word], at: Int) -> Bool {
+  if not 0 < at < words.size or letters.starts_with_apostrophe(words[at].as_given()) {
+    return false
+  }
+
+  gap = words[at].gap
+  not gap.is_empty() and unicode.trim(gap).is_empty() and letters.paragraph_size(gap) == gap.size
+}
+
+// Whether the word is linked to the one before it, and is on the same line.
+pub fn is_beside(words: [Word], at: Int) -> Bool {
+  is_linked(words, at) and not letters.has_line_break(words[at].gap)
+}
+
+// Whether the text carries on the word before it, as in `{hour}am`, and so can't be a trigger.
+pub fn is_ending(gap: Str, text: Str) -> Bool {
+  (gap == "-" or gap.is_empty()) and not letters.starts_with_apostrophe(text)
+}
+
+pub spec fn has_senses_of(triggers: Triggers, words: [Word]) -> Bool {
+  every word in words { triggers.has(word.senses) }
+}
+
+pub spec fn Word.is_written_as_read(self) -> Bool {
+  @origin is not :dictionary_form and @role is :as_read and @given is none
+}
+
+pub spec fn Word.with_gap(self) -> [u8] { @gap.bytes + @text.bytes }
+
+// All of the text that the word was read from.
+pub spec fn Word.source(self) -> [u8] {
+  @with_gap() + if @sense_name is some(name) { ":" + name.bytes } else { [] }
+}
+
+pub spec fn given_text(words: [Word]) -> [u8] {
+  words.flat_map(word => word.gap.bytes + word.as_given().bytes)
+}
+
+// Whether the fitted words stand for the same text as the others, and still have what's unchanging.
+pub spec fn keeps_words(fitted: [Word], words: [Word]) -> Bool {
+  given_text(fitted) == given_text(words) and every word in words {
+    if word.has_fixed_text() {
+      any each in fitted { each.keeps(word) }
+    }
+  }
+}
+
+// A name's article may be dropped, whatever its own entry says.
+pub spec fn Word.has_fixed_text(self) -> Bool {
+  @role is not :article and (@is_unchanging() or not @kept.text.is_empty())
+}
+
+pub spec fn Word.keeps(self, word: Word) -> Bool {
+  @role is not :article
+    and @kept == word.kept
+    and (not word.text.ends_with(word.kept.text) or @text.ends_with(@kept.text))
+    and (not word.is_unchanging() or (@is_unchanging() and @text == word.text))
+}
