@@ -3,7 +3,7 @@
 import ./alphabet { Alphabet }
 import ./errors { Error }
 import ./letters { Casing }
-import ./reading
+import ./lookups { entry_of_trigger }
 import ./triggers { Triggers }
 import ./verbatim
 import ./vocabulary { Vocabulary }
@@ -130,7 +130,7 @@ fn merge(known: Vocabulary, triggers: Triggers, first: Word, second: Word) -> Wo
     :lower
   }
 
-  entry = reading.entry_of_trigger(known, triggers, [id])
+  entry = entry_of_trigger(known, triggers, [id])
   Word {
     gap: first.gap,
     text: casing.apply(triggers.sense(id).word),

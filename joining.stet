@@ -1,26 +1,32 @@
 // Prepares a message's parts for reading. A value that's a trigger is put in brackets, and each
 // name or trigger that's divided among parts is brought together.
 
-part of reading
+import ./letters { Span }
+import ./lookups { Lookups, entry_of_trigger }
+import ./parts { Joined, Part, offset_of, text_of }
+import ./senses
+import ./triggers { Triggers }
+import ./verbatim
+import ./words { Origin }
 
 // How many bytes of a listed spelling lie on each side of a part's end.
 data Division { before: Size, after: Size }
 
 // Puts each value that's a trigger, and nothing more, in brackets.
-pub fn bracket_triggers(known: Vocabulary, triggers: Triggers, given: [Part]) -> List<Part> {
+pub fn bracket_triggers(lookups: Lookups, given: [Part]) -> List<Part> {
   from given
 
   claim result.size == given.size and every at, part in given {
     result[at] == part
       or (part is :value(value, false)
         and result[at] == :dictionary_forms(value)
-        and triggers.find(value).size > 0)
+        and lookups.triggers.find(value).size > 0)
   }
 
   var parts = List<Part>()
   for part in given {
     parts.push(match part {
-      :value(value, false) if is_trigger(known, triggers, value) => :dictionary_forms(value)
+      :value(value, false) if is_trigger(lookups, value) => :dictionary_forms(value)
       else => part
     })
   }
@@ -29,12 +35,12 @@ pub fn bracket_triggers(known: Vocabulary, triggers: Triggers, given: [Part]) ->
 }
 
 // With a capital, a word that the vocabulary doesn't list may be a name, as Dan is.
-fn is_trigger(known: Vocabulary, triggers: Triggers, value: Str) -> Bool {
-  senses = triggers.find(value)
+fn is_trigger(lookups: Lookups, value: Str) -> Bool {
+  senses = lookups.triggers.find(value)
   if senses.is_empty() { return false }
   not letters.has_capital(value)
-    or known.get(value) is not none
-    or entry_of_trigger(known, triggers, senses) is not none
+    or lookups.vocabulary.get(value) is not none
+    or entry_of_trigger(lookups.vocabulary, lookups.triggers, senses) is not none
 }
 
 // Whether the parts make up the same text as the given ones, and divide none of their values.
@@ -73,20 +79,14 @@ pub spec fn keeps_marked_values(text: Str, parts: [Part]) -> Bool {
 }
 
 // Returns the same text, with each divided spelling moved into a part of its own.
-pub fn join(
-  tables: read Tables,
-  known: read Vocabulary,
-  forms: read Forms,
-  triggers: read Triggers,
-  given: [Part],
-) -> List<Part> {
+pub fn join(lookups: Lookups, given: [Part]) -> List<Part> {
   from given
 
   claim is_joining_of(result, given)
   claim if given.size == 1 { result == given }
 
   if given.size == 1 { return given }
-  divisions = Reader { tables, vocabulary: known, forms, triggers }.find_divisions(given)
+  divisions = find_divisions(lookups, given)
   var parts = List<Part>(), open: Joined? = none, missing: Size = 0
   for at, part in given {
     invariant text_of(parts) + (open?.text else "").bytes == text_of(given[..at])
@@ -214,16 +214,16 @@ fn Layout.room_at(self, offset: Size) -> Int {
 }
 
 // Says how the end of each part divides an entry or a trigger, if it does.
-fn Reader.find_divisions(self, parts: [Part]) -> List<Division?> {
+fn find_divisions(lookups: Lookups, parts: [Part]) -> List<Division?> {
   claim result.size == parts.size
 
-  layout = Layout(@triggers, parts)
-  var listed = @find_listed(parts, layout, stops: [])
+  layout = Layout(lookups.triggers, parts)
+  var listed = find_listed(lookups, parts, layout, stops: [])
 
   // A word that's listed whole, as cathod is in `{x}od`, isn't stopped short.
   seams = find_seams(parts, layout).filter(seam => division_at(listed, seam) is none)
-  stops = @find_stops(layout.text, seams)
-  if not stops.is_empty() { listed = @find_listed(parts, layout, stops) }
+  stops = find_stops(lookups, layout.text, seams)
+  if not stops.is_empty() { listed = find_listed(lookups, parts, layout, stops) }
   layout.ends.map(end => division_at(listed, end))
 }
 
@@ -254,18 +254,18 @@ fn find_seams(parts: [Part], layout: Layout) -> List<Size> {
 }
 
 // Returns the seams where an entry ends. Of those that start at one word, the longest wins.
-fn Reader.find_stops(self, text: Str, seams: [Size]) -> List<Size> {
+fn find_stops(lookups: Lookups, text: Str, seams: [Size]) -> List<Size> {
   var stops = List<Size>(), at = letters.opening_quotes(text).size
   while at < (seams.last() else 0) and letters.next_word(text, at) is some(next) {
     decreases text.size - at
 
     at = next.end
-    rest = @vocabulary.within_reach(text[next.start..])
+    rest = lookups.vocabulary.within_reach(text[next.start..])
     passed = max(next.start, stops.last() else 0)
     var stop: Size? = none
     for seam in seams[seams.partition_point(each => each <= passed)..] {
       spelling = rest.slice(0, seam - next.start) else break
-      is_entry = @find_entry(spelling)?.size == spelling.size
+      is_entry = lookups.find_entry(spelling)?.size == spelling.size
       if is_entry and letters.paragraph_size(spelling) == spelling.size { stop = seam }
     }
 
@@ -277,7 +277,7 @@ fn Reader.find_stops(self, text: Str, seams: [Size]) -> List<Size> {
 
 // Returns where each entry or trigger lies in the parts' text, when that's read as a whole. None of
 // them runs past one of the stops, or into a trigger whose sense is named.
-fn Reader.find_listed(self, parts: [Part], layout: Layout, stops: [Size]) -> List<Span> {
+fn find_listed(lookups: Lookups, parts: [Part], layout: Layout, stops: [Size]) -> List<Span> {
   proved require every span in layout.named { layout.text.is_boundary(span.end) }
 
   (text, ends) = (layout.text[..], layout.ends[..])
@@ -286,7 +286,7 @@ fn Reader.find_listed(self, parts: [Part], layout: Layout, stops: [Size]) -> Lis
     decreases text.size - at
 
     next = Span {
-      start: @joined_trigger_start(layout, found.start) else found.start,
+      start: joined_trigger_start(lookups, layout, found.start) else found.start,
       end: found.end,
     }
 
@@ -313,11 +313,11 @@ fn Reader.find_listed(self, parts: [Part], layout: Layout, stops: [Size]) -> Lis
     first_size = min(next.end - next.start, rest.size)
 
     room = layout.room_at(next.start)
-    var word = @read_word(rest, first_size, room, parts[place].origin())
-    if @hidden_name_start(word, rest, first_size) is some(start)
+    var word = lookups.read_word(rest, first_size, room, parts[place].origin())
+    if lookups.hidden_name_start(word, rest, first_size) is some(start)
         and parts.get(ends.partition_point(end => end <= next.start + start)) is some(holder)
         and holder.origin() is :dictionary_form {
-      word = @read_word(rest, first_size, start, parts[place].origin())
+      word = lookups.read_word(rest, first_size, start, parts[place].origin())
     }
 
     at = next.start + word.text.size
@@ -327,7 +327,9 @@ fn Reader.find_listed(self, parts: [Part], layout: Layout, stops: [Size]) -> Lis
     if can_act
         and not letters.covers(layout.mailboxes, at)
         and ends.get(ends.partition_point(end => end < at)) is some(end) {
-      if @sense_after(word, text[at..].first_bytes(end - at)) is some(name) { at += 1 + name.size }
+      if lookups.sense_after(word, text[at..].first_bytes(end - at)) is some(name) {
+        at += 1 + name.size
+      }
     }
 
     if can_act or word.entry is not none { spans.push(Span { start: next.start, end: at }) }
@@ -341,39 +343,12 @@ fn Reader.find_listed(self, parts: [Part], layout: Layout, stops: [Size]) -> Lis
 }
 
 // If the apostrophe before this word starts a trigger that's joined to a slot, returns where it is.
-fn Reader.joined_trigger_start(self, layout: Layout, word_start: Size) -> Size? {
+fn joined_trigger_start(lookups: Lookups, layout: Layout, word_start: Size) -> Size? {
   claim if result is some(start) { start < word_start and layout.text.is_boundary(start) }
 
   ends = layout.slot_ends[..layout.slot_ends.partition_point(end => end < word_start)]
   start = try ends.last()
   if layout.text.slice(start, word_start) is not some("'" | "’") { return none }
   text = layout.text[start..].first_bytes(layout.room_at(start))
-  if @starts_with_joined_trigger(text) { start } else { none }
-}
-
-// Like a value, this is one word however many it holds, and has the entry that it starts with.
-fn Reader.add_joined(edit self, joined: Joined) {
-  proved require joined.has_value
-
-  claim if succeeds { @continues(old self, joined.text, :joined(joined)) }
-  claim if succeeds { @words.size > old @words.size }
-
-  text = joined.text
-  size = max(letters.first_word(text).size, @longest_match(text, text.size))
-  var word =
-    @read_word(text, size, text.size, if joined.is_written { :written } else { :dictionary_form })
-  word.senses = @triggers.narrow(word.text, word.senses, none)
-  if word.text != text {
-    word = Word { ..word, text, senses: [], has_unread_words: true }
-  }
-
-  if joined.kept.text == text {
-    word.entry = unchanging(word.entry, text)
-    word.senses = []
-  }
-
-  word.is_value = true
-  word.kept = joined.kept
-  word.gap = replace(edit @gap, "")
-  @words.push(word)
+  if lookups.starts_with_joined_trigger(text) { start } else { none }
 }

@@ -11,7 +11,9 @@ import ./errors
 import ./fitting
 import ./forms { Forms }
 import ./grammar
+import ./joining
 import ./letters { Span }
+import ./lookups { Lookups }
 import ./names { Names }
 import ./parts { Part }
 import ./phrases { Syntax }
@@ -208,7 +210,7 @@ pub fn Language.explain(self, text: Str) -> List<Decision> fails Error {
 pub fn Language.fill(self, message: Str, values: [(Str, Str)]) -> Text fails Error {
   claim if succeeds and tags.divide(template.fill_slots(message, values)) is none {
     given = @bracket_triggers(template.fill_slots(message, values))
-    reading.is_joining_of(@join(given), given) and @is_spelling_of(@join(given), result)
+    joining.is_joining_of(@join(given), given) and @is_spelling_of(@join(given), result)
   }
 
   claim if succeeds and tags.divide(template.fill_slots(message, values)) is some(stretches) {
@@ -291,7 +293,7 @@ spec fn Language.spells_by(
 fn Language.spell_message(self, filled: [Part]) -> Text {
   claim if succeeds {
     given = @bracket_triggers(filled)
-    reading.is_joining_of(@join(given), given) and @is_spelling_of(@join(given), result)
+    joining.is_joining_of(@join(given), given) and @is_spelling_of(@join(given), result)
   }
 
   claim if succeeds {
@@ -419,7 +421,7 @@ fn Language.spell_stretches(self, stretches: [List<Part>]) -> List<Text> {
     reader = @read_words(@join(given))
     fitted = @fit(reader.words, reader.gap)
     decisions = @syntax.decide(@tables, fitted, reader.gap)
-    reading.is_joining_of(@join(given), given)
+    joining.is_joining_of(@join(given), given)
       and reader.has_read(@join(given))
       and fitting.is_fitting_of(@names(), fitted, reader.words, reader.gap)
       and @syntax.allows(@tables, fitted, decisions)
@@ -460,25 +462,29 @@ fn unite(stretches: [List<Part>]) -> List<Part> {
 fn Language.bracket_triggers(self, parts: [Part]) -> List<Part> {
   from parts
 
-  reading.bracket_triggers(@vocabulary, @syntax.triggers, parts)
+  joining.bracket_triggers(@lookups(), parts)
 }
 
 fn Language.join(self, parts: [Part]) -> List<Part> {
   from parts
 
-  reading.join(@tables, @vocabulary, @forms, @syntax.triggers, parts)
+  joining.join(@lookups(), parts)
 }
 
 fn Language.read_words(self, parts: [Part]) -> Reader {
   from self
 
   claim if succeeds {
-    result.has_read(parts)
-      and identical(result.vocabulary, @vocabulary)
-      and identical(result.triggers, @syntax.triggers)
+    result.has_read(parts) and identical(result.lookups, @lookups())
   }
 
-  Reader(@tables, @vocabulary, @forms, @syntax.triggers, parts)
+  Reader(@lookups(), parts)
+}
+
+fn Language.lookups(self) -> Lookups {
+  from self
+
+  Lookups { tables: @tables, vocabulary: @vocabulary, forms: @forms, triggers: @syntax.triggers }
 }
 
 fn Language.names(self) -> Names {
@@ -508,7 +514,7 @@ fn Language.spell(self, parts: [Part]) -> Text {
       ) + words_read.gap
   }
 
-  claim if succeeds { reading.keeps_marked_values(result, parts) }
+  claim if succeeds { joining.keeps_marked_values(result, parts) }
   claim if succeeds and parts is [:written(text)] and not text.has(':') { result == text }
 
   reader = @read_words(parts)

@@ -5,7 +5,7 @@ import ./errors { Error }
 import ./forms
 import ./grammar { Entry, Gender }
 import ./letters { Casing }
-import ./reading
+import ./lookups { entry_of_trigger }
 import ./tables { Tables }
 import ./triggers { Reading, Triggers }
 import ./verbatim
@@ -170,7 +170,7 @@ pub fn Names.divide(self, words: [Word], ending: Str) -> List<Word> {
 fn Names.article(self, name: Word, split: Split) -> Word {
   proved require @triggers.has(split.senses)
 
-  entry = reading.entry_of_trigger(@vocabulary, @triggers, split.senses)
+  entry = entry_of_trigger(@vocabulary, @triggers, split.senses)
   Word {
     gap: name.gap,
     text: if name.is_in_sign { split.article } else { unicode.lower_simple(split.article) },
@@ -229,7 +229,7 @@ fn Names.longer_trigger(self, words: [Word], article: Word) -> Word {
   before.add(article.gap)
   text = before + article.text
   senses = @triggers.without_sense(@triggers.find(text))
-  entry = reading.entry_of_trigger(@vocabulary, @triggers, senses)
+  entry = entry_of_trigger(@vocabulary, @triggers, senses)
   Word {
     gap: first.gap,
     text,

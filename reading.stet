@@ -1,17 +1,17 @@
-// Splits text into words, and finds each one in the vocabulary and among the triggers.
+// Reads the parts of a phrase or a message into words.
 
-part joining, proofs/reading
+part proofs/reading
 
-import ./forms { Forms }
 import ./grammar { Entry }
-import ./letters { Span }
-import ./parts { Joined, Part, offset_of, text_of }
+import ./joining { is_joining_of, keeps_marked_values }
+import ./letters
+import ./lookups { Lookups, entry_of_trigger }
+import ./parts { Joined, Part, offset_of }
 import ./senses
-import ./tables { Tables }
 import ./triggers { Triggers }
 import ./unchanging { Kept, is_in_one }
 import ./verbatim
-import ./vocabulary { Match, Vocabulary }
+import ./vocabulary { Match }
 import ./words { Origin, Word, has_senses_of, is_ending, keeps_words }
 
 spec fn source_of(words: [Word]) -> [u8] { words.flat_map(word => word.source()) }
@@ -24,15 +24,12 @@ spec fn lies_between(words: [Word], at: Int, start: Int, end: Int) -> Bool {
 }
 
 pub type Reader {
-  tables: read Tables,
-  pub readonly vocabulary: read Vocabulary,
-  forms: read Forms,
-  pub readonly triggers: read Triggers,
+  pub readonly lookups: Lookups,
   pub readonly words: List<Word> = [],
   pub readonly gap: Text = "",   // What has been read since the last word.
   is_at_slot_end: Bool = false,  // No text has been read since a slot ended.
 }
-  claim has_senses_of(@triggers, @words)
+  claim has_senses_of(@lookups.triggers, @words)
 
 spec fn Reader.source(self) -> [u8] { source_of(@words) + @gap.bytes }
 
@@ -45,12 +42,12 @@ pub spec fn Reader.has_read(self, parts: [Part]) -> Bool {
     and every at, word in @words {
       any place, part in parts {
         lies_between(@words, at, offset_of(parts, place), offset_of(parts, place + 1))
-          and is_read_as(@vocabulary, @triggers, word, part)
+          and is_read_as(@lookups, word, part)
       }
     }
     and every part in parts {
       if part.is_one_word() {
-        any word in @words { is_read_as(@vocabulary, @triggers, word, part) }
+        any word in @words { is_read_as(@lookups, word, part) }
       }
     }
 }
@@ -80,16 +77,16 @@ pub proof fn plain_text_is_kept(reader: Reader, parts: [Part]) {
   }
 }
 
-spec fn is_read_as(known: Vocabulary, triggers: Triggers, word: Word, part: Part) -> Bool {
+spec fn is_read_as(lookups: Lookups, word: Word, part: Part) -> Bool {
   opaque
 
   (word.origin is :dictionary_form) == (part.origin() is :dictionary_form)
     and word.role is :as_read
     and word.given is none
     and match part {
-      :value(value, is_unchanging) => is_value(known, triggers, word, value, is_unchanging)
-      :joined(joined) if joined.has_value => is_joined(known, triggers, word, joined)
-      else => is_looked_up(known, triggers, word)
+      :value(value, is_unchanging) => is_value(lookups, word, value, is_unchanging)
+      :joined(joined) if joined.has_value => is_joined(lookups, word, joined)
+      else => is_looked_up(lookups, word)
     }
 }
 
@@ -97,18 +94,19 @@ spec fn is_read_as(known: Vocabulary, triggers: Triggers, word: Word, part: Part
 // entry that's passed over is a name's, for a trigger that's spelled like it, and that's lowercase
 // or has a sense. A variant with no entry of its own may have its trigger's. A sense that's named
 // is the trigger's own, though as an ending that has no senses.
-spec fn is_looked_up(known: Vocabulary, triggers: Triggers, word: Word) -> Bool {
+spec fn is_looked_up(lookups: Lookups, word: Word) -> Bool {
   opaque
 
   (word.sense_name is none
-      or triggers.are_named(word.senses, word.sense_name)
+      or lookups.triggers.are_named(word.senses, word.sense_name)
       or (word.senses.is_empty()
         and word.sense_name is some(name)
-        and triggers.has_sense(word.text, name)))
-    and (word.origin is :written_mutated or is_identified(known, triggers, word))
+        and lookups.triggers.has_sense(word.text, name)))
+    and (word.origin is :written_mutated or is_identified(lookups, word))
 }
 
-spec fn is_identified(known: Vocabulary, triggers: Triggers, word: Word) -> Bool {
+spec fn is_identified(lookups: Lookups, word: Word) -> Bool {
+  (known, triggers) = (lookups.vocabulary, lookups.triggers)
   listed = triggers.find(word.text)
   is_like_name = listed.size > 0
     and (word.sense_name is not none or not letters.is_capitalized(word.text))
@@ -122,53 +120,49 @@ spec fn is_identified(known: Vocabulary, triggers: Triggers, word: Word) -> Bool
       or (is_unlisted and (word.entry is none or has_triggers_entry)))
 }
 
-spec fn is_value(
-  known: Vocabulary,
-  triggers: Triggers,
-  word: Word,
-  value: Str,
-  is_unchanging: Bool,
-) -> Bool {
+spec fn is_value(lookups: Lookups, word: Word, value: Str, is_unchanging: Bool) -> Bool {
   word.text == letters.trim_to_words(value)
     and word.origin is :dictionary_form
     and word.senses.is_empty()
     and word.sense_name is none
     and if is_unchanging {
       word.is_unchanging() and word.kept.text == word.text and word.kept.pieces == [word.text]
-    } else if gives_way_to_article(triggers, known.find(word.text), word.text) {
+    } else if gives_way_to_article(
+      lookups.triggers,
+      lookups.vocabulary.find(word.text),
+      word.text,
+    ) {
       word.entry is none
     } else {
-      word.entry == known.find(word.text)?.entry
+      word.entry == lookups.vocabulary.find(word.text)?.entry
     }
 }
 
-spec fn is_joined(known: Vocabulary, triggers: Triggers, word: Word, joined: Joined) -> Bool {
+spec fn is_joined(lookups: Lookups, word: Word, joined: Joined) -> Bool {
   word.text == joined.text
     and word.kept == joined.kept
     and word.sense_name is none
     and if joined.kept.text == joined.text {
       word.is_unchanging()
     } else {
-      word.has_unread_words or is_looked_up(known, triggers, word)
+      word.has_unread_words or is_looked_up(lookups, word)
     }
 }
 
 // Whether this reader is the earlier one, with just this part's text and words added.
 spec fn Reader.continues(self, earlier: Reader, added: [u8], part: Part) -> Bool {
-  identical(@vocabulary, earlier.vocabulary)
-    and identical(@triggers, earlier.triggers)
+  identical(@lookups, earlier.lookups)
     and @source() == earlier.source() + added
     and earlier.words.is_prefix_of(@words)
     and every at in earlier.words.size..@words.size {
       lies_between(@words, at, earlier.source().size, @source().size)
-        and is_read_as(@vocabulary, @triggers, @words[at], part)
+        and is_read_as(@lookups, @words[at], part)
     }
 }
 
 // Whether this reader is the earlier one, with one word added that was read from this text.
 spec fn Reader.has_added(self, earlier: Reader, text: [u8], origin: Origin) -> Bool {
-  identical(@vocabulary, earlier.vocabulary)
-    and identical(@triggers, earlier.triggers)
+  identical(@lookups, earlier.lookups)
     and @words.last() is some(word)
     and @words == earlier.words + [word]
     and @gap == ""
@@ -177,33 +171,22 @@ spec fn Reader.has_added(self, earlier: Reader, text: [u8], origin: Origin) -> B
     and word.given is none
     and word.source() == earlier.gap.bytes + text
     and (word.origin is :dictionary_form) == (origin is :dictionary_form)
-    and is_looked_up(@vocabulary, @triggers, word)
+    and is_looked_up(@lookups, word)
 }
 
-pub fn Reader.new(
-  tables: read Tables,
-  known: read Vocabulary,
-  forms: read Forms,
-  triggers: read Triggers,
-  parts: [Part],
-) -> Reader {
-  from tables, known, forms, triggers
+pub fn Reader.new(lookups: Lookups, parts: [Part]) -> Reader {
+  from lookups
 
-  claim if succeeds {
-    identical(result.vocabulary, known) and identical(result.triggers, triggers)
-  }
-
+  claim if succeeds { identical(result.lookups, lookups) }
   claim if succeeds { result.has_read(parts) }
 
-  var reader = Reader { tables, vocabulary: known, forms, triggers }
+  var reader = Reader { lookups }
   for at, part in parts {
     invariant reader.has_read(parts[..at])
 
     spec earlier = reader
     reader.add(part)
-    prove if part.is_one_word() {
-      is_read_as(known, triggers, reader.words[earlier.words.size], part)
-    }
+    prove if part.is_one_word() { is_read_as(lookups, reader.words[earlier.words.size], part) }
   }
 
   spec unmarked = reader
@@ -214,8 +197,7 @@ pub fn Reader.new(
 
 // Whether this reader is the other one, apart from which of its words are in a sign.
 pub spec fn Reader.is_marking_of(self, other: Reader) -> Bool {
-  identical(@vocabulary, other.vocabulary)
-    and identical(@triggers, other.triggers)
+  identical(@lookups, other.lookups)
     and @gap == other.gap
     and @words.size == other.words.size
     and every at, word in other.words {
@@ -254,7 +236,7 @@ fn Reader.add_text(edit self, text: Str, origin: Origin) {
 
   if text.is_empty() { return }
   var at = 0
-  named = senses.find(@triggers, text)
+  named = senses.find(@lookups.triggers, text)
   for done, each in named {
     invariant at == if done == 0 { 0 } else { named[done - 1].end }
     invariant text.is_boundary(at) and @continues(old self, text[..at], part)
@@ -268,13 +250,13 @@ fn Reader.add_text(edit self, text: Str, origin: Origin) {
 }
 
 fn Reader.add_named(edit self, trigger: Str, name: Str, origin: Origin) {
-  proved require origin is not :written_mutated and @triggers.has_sense(trigger, name)
+  proved require origin is not :written_mutated and @lookups.triggers.has_sense(trigger, name)
 
   claim if succeeds {
     @has_added(old self, trigger.bytes + ":" + name.bytes, origin)
   }
 
-  @push(Word { ..@identify(trigger, origin, has_sense: true), sense_name: name })
+  @push(Word { ..@lookups.identify(trigger, origin, has_sense: true), sense_name: name })
 }
 
 fn Reader.add_words(edit self, text: Str, origin: Origin) {
@@ -287,7 +269,7 @@ fn Reader.add_words(edit self, text: Str, origin: Origin) {
   // An apostrophe that doesn't follow a word is an opening quotation mark. Before a trigger, any
   // slot counts as a word.
   follows_word = (@gap.is_empty() and not @words.is_empty())
-    or (@is_at_slot_end and @starts_with_joined_trigger(text))
+    or (@is_at_slot_end and @lookups.starts_with_joined_trigger(text))
   quotes = if follows_word { "" } else { letters.opening_quotes(text) }
   @gap.add(quotes)
   mailboxes = verbatim.find_mailboxes(text, 0)
@@ -312,10 +294,6 @@ fn Reader.add_words(edit self, text: Str, origin: Origin) {
   @gap.add(text[at..])
 }
 
-fn Reader.starts_with_joined_trigger(self, text: Str) -> Bool {
-  letters.starts_with_apostrophe(text) and @triggers.longest_match(text) > 0
-}
-
 // A value is one word, however many it holds, so nothing inside it is a trigger or is mutated.
 fn Reader.add_value(edit self, value: Str, is_unchanging: Bool) {
   claim @continues(old self, value, :value(value, is_unchanging))
@@ -328,10 +306,10 @@ fn Reader.add_value(edit self, value: Str, is_unchanging: Bool) {
     return
   }
 
-  var found = @vocabulary.find(text)
-  if not is_unchanging and gives_way_to_article(@triggers, found, text) { found = none }
+  var found = @lookups.vocabulary.find(text)
+  if not is_unchanging and gives_way_to_article(@lookups.triggers, found, text) { found = none }
   entry: Entry? = if is_unchanging { unchanging(found?.entry, text) } else { found?.entry }
-  trigger_size = @triggers.longest_match(text)
+  trigger_size = @lookups.triggers.longest_match(text)
   is_particle = entry is none and trigger_size > 0
   has_unread_words = max(found?.size else 0, trigger_size) < text.size
   var kept = Kept()
@@ -348,6 +326,37 @@ fn Reader.add_value(edit self, value: Str, is_unchanging: Bool) {
     has_unread_words,
     kept,
   })
+}
+
+// Like a value, this is one word however many it holds, and has the entry that it starts with.
+fn Reader.add_joined(edit self, joined: Joined) {
+  proved require joined.has_value
+
+  claim if succeeds { @continues(old self, joined.text, :joined(joined)) }
+  claim if succeeds { @words.size > old @words.size }
+
+  text = joined.text
+  size = max(letters.first_word(text).size, @lookups.longest_match(text, text.size))
+  var word = @lookups.read_word(
+    text,
+    size,
+    text.size,
+    if joined.is_written { :written } else { :dictionary_form },
+  )
+  word.senses = @lookups.triggers.narrow(word.text, word.senses, none)
+  if word.text != text {
+    word = Word { ..word, text, senses: [], has_unread_words: true }
+  }
+
+  if joined.kept.text == text {
+    word.entry = unchanging(word.entry, text)
+    word.senses = []
+  }
+
+  word.is_value = true
+  word.kept = joined.kept
+  word.gap = replace(edit @gap, "")
+  @words.push(word)
 }
 
 // Without its capitals, "an post" isn't An Post.
@@ -372,17 +381,18 @@ fn Reader.add_word(
   require text.is_boundary(first_size)
 
   claim if succeeds { text.is_boundary(result) and result >= first_size }
-  claim identical(@vocabulary, old @vocabulary) and identical(@triggers, old @triggers)
+  claim identical(@lookups, old @lookups)
   claim if succeeds { @has_added(old self, text.bytes[..result], origin) }
 
-  var word = @read_word(text, first_size, text.size, origin)
-  if origin is :dictionary_form and @hidden_name_start(word, text, first_size) is some(start) {
-    word = @read_word(text, first_size, start, origin)
+  var word = @lookups.read_word(text, first_size, text.size, origin)
+  if origin is :dictionary_form
+      and @lookups.hidden_name_start(word, text, first_size) is some(start) {
+    word = @lookups.read_word(text, first_size, start, origin)
   }
 
   // Here a sense can only be on a mutated form of its trigger, or be one that's refused.
   var used = word.text.size
-  if @sense_after(word, text[used..]) is some(name)
+  if @lookups.sense_after(word, text[used..]) is some(name)
       and not @is_at_ending(word.text)
       and not is_in_mailbox(used) {
     word.sense_name = name
@@ -390,10 +400,10 @@ fn Reader.add_word(
   }
 
   // These steps keep the claim on the new word quick to prove.
-  prove word.origin is :written_mutated or is_identified(@vocabulary, @triggers, word)
+  prove word.origin is :written_mutated or is_identified(@lookups, word)
   prove word.source() == word.gap.bytes + text.bytes[..used]
   @push(word)
-  prove @words.last() is some(added) and is_looked_up(@vocabulary, @triggers, added)
+  prove @words.last() is some(added) and is_looked_up(@lookups, added)
   used
 }
 
@@ -401,169 +411,19 @@ fn Reader.is_at_ending(self, text: Str) -> Bool { not @words.is_empty() and is_e
 
 // Adds the word after the gap that has been read, with the senses that it can have there.
 fn Reader.push(edit self, take word: Word) {
-  proved require @triggers.has(word.senses)
+  proved require @lookups.triggers.has(word.senses)
 
   if @is_at_ending(word.text) {
     word = Word { ..word, senses: [], is_particle: false }
   } else {
-    word.senses = @triggers.narrow(word.text, word.senses, word.sense_name)
+    word.senses = @lookups.triggers.narrow(word.text, word.senses, word.sense_name)
   }
 
-  if word.is_particle and entry_of_trigger(@vocabulary, @triggers, word.senses) is some(entry) {
+  if word.is_particle
+      and entry_of_trigger(@lookups.vocabulary, @lookups.triggers, word.senses) is some(entry) {
     word = Word { ..word, entry, is_particle: false }
   }
 
   word.gap = replace(edit @gap, "")
   @words.push(word)
-}
-
-// Finds the word that the text starts with. A trigger has to fit in the first `room` bytes.
-fn Reader.read_word(self, text: Str, first_size: Size, room: Int, origin: Origin) -> Word {
-  require text.is_boundary(first_size)
-
-  claim text.is_boundary(result.text.size) and result.text == text[..result.text.size]
-  claim result.text.size >= first_size
-    and result.sense_name is none
-    and result.role is :as_read
-    and result.given is none
-    and @triggers.has(result.senses)
-  claim result.origin == origin or (origin is :written and result.origin is :written_mutated)
-
-  var size = @word_size(text, first_size, room)
-  if origin is :written and @forms.long_form_size(text) is some(long) { size = max(size, long) }
-  word = @identify(text[..size], origin)
-  if origin is :written and word.entry is none and not word.is_particle {
-    if @only_dictionary_form(word.text) is some(form) {
-      return Word { ..@identify(form, :written_mutated), text: word.text }
-    }
-  }
-
-  word
-}
-
-// The text starts with the word. If that's a trigger that has taken a listed name's article, as
-// "ar an" has in "ar An Ghearmáin", returns where the name starts.
-fn Reader.hidden_name_start(self, word: Word, text: Str, first_size: Size) -> Size? {
-  require text.is_boundary(word.text.size), text.is_boundary(first_size)
-
-  if word.senses.is_empty() { return none }
-  var end = first_size
-  while end < word.text.size and letters.next_word(text, end) is some(inner) {
-    decreases word.text.size - end
-
-    end = inner.end
-    size = word.text.size - inner.start
-    found = @find_entry(text[inner.start..]) else continue
-    if found.size > size
-        and @triggers.article_size(text[inner.start..]) == size
-        and letters.starts_with_space(text[word.text.size..]) {
-      return inner.start
-    }
-  }
-
-  none
-}
-
-// Returns the name of the sense that the text after a trigger gives it, as in ei:her.
-fn Reader.sense_after(self, word: Word, after: Str) -> Str? {
-  from after
-
-  proved require @triggers.has(word.senses)
-
-  if not @triggers.has_named_sense(word.senses) { return none }
-  name = letters.first_word(try after.strip_prefix(":"))
-  if name.is_empty() { none } else { name }
-}
-
-// A variant, such as tuag, has the entry that its trigger has. That's never a name's.
-pub fn entry_of_trigger(known: Vocabulary, triggers: Triggers, senses: [Size]) -> Entry? {
-  proved require triggers.has(senses)
-
-  [id] = senses else return none
-  entry = try known.get(triggers.sense(id).word)
-  if letters.is_capitalized(entry.word) { none } else { entry }
-}
-
-// The longest listed spelling wins, unless it would take in just the start of an unchanging name,
-// as the trigger "ar an" would in "ar An Post".
-fn Reader.word_size(self, text: Str, shortest: Size, room: Int) -> Size {
-  require text.is_boundary(shortest)
-
-  claim text.is_boundary(result) and result >= shortest
-
-  var size = max(shortest, @longest_match(text, room))
-  while @end_before_split_name(text, shortest, size) is some(end) {
-    decreases size
-
-    size = max(shortest, @longest_match(text[..end], room))
-  }
-
-  size
-}
-
-// If an unchanging name starts inside the text's first `size` bytes and runs past them, returns
-// where the word before that name ends.
-fn Reader.end_before_split_name(self, text: Str, first_end: Size, size: Size) -> Size? {
-  require text.is_boundary(first_end), text.is_boundary(size)
-
-  claim if result is some(end) { first_end <= end < size and text.is_boundary(end) }
-
-  if size == first_end or @unchanging_size(text[..size]) == size { return none }
-  var end = first_end
-  while end < size and letters.next_word(text, end) is some(inner) {
-    decreases size - end
-
-    if @unchanging_size(text[inner.start..]) is some(name) and inner.start + name > size {
-      return end
-    }
-
-    end = inner.end
-  }
-
-  none
-}
-
-// Returns the size of the unchanging name that the text starts with.
-fn Reader.unchanging_size(self, text: Str) -> Size? {
-  found = try @find_entry(text)
-  if found.entry.is_unchanging { found.size } else { none }
-}
-
-fn Reader.longest_match(self, text: Str, room: Int) -> Size {
-  claim text.is_boundary(result)
-
-  max(@find_entry(text)?.size else 0, @triggers.longest_match(text.first_bytes(room)))
-}
-
-// A name that lacks its capitals gives way to a trigger, so "an post" isn't An Post.
-fn Reader.find_entry(self, text: Str) -> Match? {
-  claim if result is some(found) { text.is_boundary(found.size) }
-
-  found = try @vocabulary.find(text)
-  if found.lacks_capitals and @triggers.longest_match(text) > 0 { none } else { found }
-}
-
-// If a name is spelled like a trigger, as Dan is like dan, a capital says which it is, unless a
-// sense does.
-fn Reader.identify(self, text: Str, origin: Origin, has_sense: Bool = false) -> Word {
-  var entry = @vocabulary.get(text), senses = @triggers.find(text)
-  if entry is some(name) and letters.is_capitalized(name.word) and not senses.is_empty() {
-    if letters.is_capitalized(text) and not has_sense { senses = [] } else { entry = none }
-  }
-
-  Word {
-    gap: "",
-    text,
-    origin,
-    is_particle: entry is none and not senses.is_empty(),
-    entry,
-    senses,
-  }
-}
-
-// Lets "y gath {colour}" find the gender of cath.
-fn Reader.only_dictionary_form(self, form: Str) -> Text? {
-  candidates = @forms.candidates(@tables.form_key(form))
-  first = try candidates.first()
-  if candidates.all(each => each.word == first.word) { first.word } else { none }
 }

@@ -68,9 +68,7 @@ pub proof fn signs_change_no_reading(before: Reader, after: Reader, parts: [Part
   prove source_of(after.words) == source_of(before.words)
   prove every at, word in before.words {
     every part in parts {
-      if is_read_as(before.vocabulary, before.triggers, word, part) {
-        is_read_as(after.vocabulary, after.triggers, after.words[at], part)
-      }
+      if is_read_as(before.lookups, word, part) { is_read_as(after.lookups, after.words[at], part) }
     }
   }
 }
