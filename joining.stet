@@ -1,12 +1,11 @@
 // Prepares a message's parts for reading. A value that's a trigger is put in brackets, and each
 // name or trigger that's divided among parts is brought together.
 
+import ./layout { Layout }
 import ./letters { Span }
 import ./lookups { Lookups, entry_of_trigger }
 import ./parts { Joined, Part, offset_of, text_of }
-import ./senses
-import ./triggers { Triggers }
-import ./verbatim
+import ./walking { Walk }
 import ./words { Origin }
 
 // How many bytes of a listed spelling lie on each side of a part's end.
@@ -161,69 +160,17 @@ fn tail_of(text: Str, size: Size, is_value: Bool) -> Str {
   text[before.size..]
 }
 
-// The parts' text as a whole, and where things lie in it.
-data Layout {
-  text: Text = "",
-  ends: List<Size> = [],    // Of each part.
-  values: List<Span> = [],  // Only those that have words.
-  slot_ends: List<Size> = [],
-  mailboxes: List<Span> = [],  // Each lies in one part.
-  named: List<Span> = [],      // Each trigger that has a sense written on it, with that sense.
-}
-
-fn Layout.new(triggers: Triggers, parts: [Part]) -> Layout {
-  claim result.ends.size == parts.size
-  claim every span in result.named { result.text.is_boundary(span.end) }
-
-  // A trigger can't start before `free`, which is past the last value or sense. A value that's been
-  // bracketed doesn't count, so a trigger may start in that, or straight after it at `value_end`.
-  var layout = Layout {}, free = 0, value_end = 0
-  for at, part in parts {
-    invariant layout.text.is_boundary(free) and layout.text.is_boundary(value_end)
-    invariant every span in layout.named { layout.text.is_boundary(span.end) }
-
-    start = layout.text.size
-    layout.text.add(part.text())
-    end = layout.text.size
-    layout.ends.push(end)
-    layout.mailboxes.append(verbatim.find_mailboxes(layout.text, start))
-    if part is :slot_end {
-      layout.slot_ends.push(start)
-    } else if part.is_value_of_words() {
-      layout.values.push(Span { start, end })
-      free = end
-    } else if part is not :value(_, _) {
-      named = senses.find(triggers, layout.text[free..], start - free, max(0, value_end - free))
-      layout.named.append(named.map(each => Span {
-        start: free + each.start,
-        end: free + each.end,
-      }))
-
-      free += named.last()?.end else 0
-    }
-
-    if start < end and parts.get(at + 1) is some(:slot_end) { value_end = end }
-  }
-
-  layout
-}
-
-// A trigger has to end before the next value starts.
-fn Layout.room_at(self, offset: Size) -> Int {
-  (letters.first_ending_after(@values, offset)?.start else @text.size) - offset
-}
-
 // Says how the end of each part divides an entry or a trigger, if it does.
 fn find_divisions(lookups: Lookups, parts: [Part]) -> List<Division?> {
   claim result.size == parts.size
 
   layout = Layout(lookups.triggers, parts)
-  var listed = find_listed(lookups, parts, layout, stops: [])
+  var listed = find_listed(lookups, layout, stops: [])
 
   // A word that's listed whole, as cathod is in `{x}od`, isn't stopped short.
   seams = find_seams(parts, layout).filter(seam => division_at(listed, seam) is none)
   stops = find_stops(lookups, layout.text, seams)
-  if not stops.is_empty() { listed = find_listed(lookups, parts, layout, stops) }
+  if not stops.is_empty() { listed = find_listed(lookups, layout, stops) }
   layout.ends.map(end => division_at(listed, end))
 }
 
@@ -277,78 +224,35 @@ fn find_stops(lookups: Lookups, text: Str, seams: [Size]) -> List<Size> {
 
 // Returns where each entry or trigger lies in the parts' text, when that's read as a whole. None of
 // them runs past one of the stops, or into a trigger whose sense is named.
-fn find_listed(lookups: Lookups, parts: [Part], layout: Layout, stops: [Size]) -> List<Span> {
-  proved require every span in layout.named { layout.text.is_boundary(span.end) }
+fn find_listed(lookups: Lookups, layout: Layout, stops: [Size]) -> List<Span> {
+  var spans = List<Span>(), walk = Walk(lookups, layout, follows_word: false)
+  while walk.next_word() is some(first) {
+    decreases layout.text.size - walk.at
+    invariant identical(walk.lookups, lookups) and identical(walk.layout, layout)
 
-  (text, ends) = (layout.text[..], layout.ends[..])
-  var spans = List<Span>(), at = letters.opening_quotes(text).size, paragraph_end = 0
-  while letters.next_word(text, at) is some(found) {
-    decreases text.size - at
-
-    next = Span {
-      start: joined_trigger_start(lookups, layout, found.start) else found.start,
-      end: found.end,
-    }
-
-    named = letters.first_ending_after(layout.named, at)
-    if named is some(trigger) and trigger.start <= next.start {
+    named = letters.first_ending_after(layout.named, walk.at)
+    if named is some(trigger) and trigger.start <= first.start {
       spans.push(trigger)
-      at = trigger.end
+      walk.skip_to(trigger.end)
       continue
     }
 
     // Nothing that starts in the last part is divided.
-    place = ends.partition_point(end => end <= next.start)
-    if place >= parts.size - 1 { break }
-    if paragraph_end < next.end {
-      paragraph_end = next.end + letters.paragraph_size(text[next.end..])
-    }
-
+    if layout.part_at(first.start) >= layout.ends.size - 1 { break }
     stop = min(
-      stops.get(stops.partition_point(each => each <= next.start)) else text.size,
-      named?.start else text.size,
+      stops.get(stops.partition_point(each => each <= first.start)) else layout.text.size,
+      named?.start else layout.text.size,
     )
-    paragraph = text[next.start..paragraph_end]
-    rest = paragraph.slice(0, stop - next.start) else paragraph
-    first_size = min(next.end - next.start, rest.size)
-
-    room = layout.room_at(next.start)
-    var word = lookups.read_word(rest, first_size, room, parts[place].origin())
-    if lookups.hidden_name_start(word, rest, first_size) is some(start)
-        and parts.get(ends.partition_point(end => end <= next.start + start)) is some(holder)
-        and holder.origin() is :dictionary_form {
-      word = lookups.read_word(rest, first_size, start, parts[place].origin())
+    word = walk.read_word(first, stop)
+    _ = walk.read_sense(word)
+    if not word.senses.is_empty() or word.entry is not none {
+      spans.push(Span { start: first.start, end: walk.at })
     }
-
-    at = next.start + word.text.size
-    can_act = not word.senses.is_empty() and word.text.size <= room
-
-    // Any other sense is named in the part where its trigger ends, and may yet be refused.
-    if can_act
-        and not letters.covers(layout.mailboxes, at)
-        and ends.get(ends.partition_point(end => end < at)) is some(end) {
-      if lookups.sense_after(word, text[at..].first_bytes(end - at)) is some(name) {
-        at += 1 + name.size
-      }
-    }
-
-    if can_act or word.entry is not none { spans.push(Span { start: next.start, end: at }) }
 
     // What's joined on after a stop is an ending, so nothing starts there.
-    at = max(at, next.end)
-    if at == stop and letters.next_word(text, at) is some(ending) { at = ending.end }
+    walk.skip_to(first.end)
+    if walk.at == stop and walk.next_word() is some(ending) { walk.skip_to(ending.end) }
   }
 
   spans
-}
-
-// If the apostrophe before this word starts a trigger that's joined to a slot, returns where it is.
-fn joined_trigger_start(lookups: Lookups, layout: Layout, word_start: Size) -> Size? {
-  claim if result is some(start) { start < word_start and layout.text.is_boundary(start) }
-
-  ends = layout.slot_ends[..layout.slot_ends.partition_point(end => end < word_start)]
-  start = try ends.last()
-  if layout.text.slice(start, word_start) is not some("'" | "’") { return none }
-  text = layout.text[start..].first_bytes(layout.room_at(start))
-  if lookups.starts_with_joined_trigger(text) { start } else { none }
 }

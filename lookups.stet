@@ -16,17 +16,40 @@ pub data Lookups {
   triggers: read Triggers,
 }
 
+// Whether the word has the entry and the senses that its spelling has. The one entry that's passed
+// over is a name's, for a trigger that's spelled like it, and that's lowercase or has a sense. A
+// variant with no entry of its own may have its trigger's.
+pub spec fn Lookups.identifies(self, word: Word) -> Bool {
+  listed = @triggers.find(word.text)
+  is_like_name = listed.size > 0
+    and (word.sense_name is not none or not letters.is_capitalized(word.text))
+    and @vocabulary.get(word.text) is some(name)
+    and letters.is_capitalized(name.word)
+  is_unlisted = @vocabulary.get(word.text) is none or is_like_name
+  has_triggers_entry = word.senses is [id]
+    and @triggers.has([id])
+    and word.entry == @vocabulary.get(@triggers.sense(id).word)
+  every each in word.senses { listed.has(each) }
+    and (word.entry == @vocabulary.get(word.text)
+      or (is_unlisted and (word.entry is none or has_triggers_entry)))
+}
+
+// Whether the word is as it was looked up. A message's own word may be a mutated form.
+pub spec fn Lookups.has_read(self, word: Word, origin: Origin) -> Bool {
+  word.sense_name is none
+    and word.role is :as_read
+    and word.given is none
+    and @triggers.has(word.senses)
+    and (word.origin == origin or (origin is :written and word.origin is :written_mutated))
+    and (word.origin is :written_mutated or @identifies(word))
+}
+
 // Finds the word that the text starts with. A trigger has to fit in the first `room` bytes.
 pub fn Lookups.read_word(self, text: Str, first_size: Size, room: Int, origin: Origin) -> Word {
   require text.is_boundary(first_size)
 
   claim text.is_boundary(result.text.size) and result.text == text[..result.text.size]
-  claim result.text.size >= first_size
-    and result.sense_name is none
-    and result.role is :as_read
-    and result.given is none
-    and @triggers.has(result.senses)
-  claim result.origin == origin or (origin is :written and result.origin is :written_mutated)
+  claim result.text.size >= first_size and @has_read(result, origin)
 
   var size = @word_size(text, first_size, room)
   if origin is :written and @forms.long_form_size(text) is some(long) { size = max(size, long) }
@@ -122,44 +145,6 @@ fn Lookups.only_dictionary_form(self, form: Str) -> Text? {
   candidates = @forms.candidates(@tables.form_key(form))
   first = try candidates.first()
   if candidates.all(each => each.word == first.word) { first.word } else { none }
-}
-
-// The text starts with the word. If that's a trigger that has taken a listed name's article, as
-// "ar an" has in "ar An Ghearmáin", returns where the name starts.
-pub fn Lookups.hidden_name_start(self, word: Word, text: Str, first_size: Size) -> Size? {
-  require text.is_boundary(word.text.size), text.is_boundary(first_size)
-
-  if word.senses.is_empty() { return none }
-  var end = first_size
-  while end < word.text.size and letters.next_word(text, end) is some(inner) {
-    decreases word.text.size - end
-
-    end = inner.end
-    size = word.text.size - inner.start
-    found = @find_entry(text[inner.start..]) else continue
-    if found.size > size
-        and @triggers.article_size(text[inner.start..]) == size
-        and letters.starts_with_space(text[word.text.size..]) {
-      return inner.start
-    }
-  }
-
-  none
-}
-
-// Returns the name of the sense that the text after a trigger gives it, as in ei:her.
-pub fn Lookups.sense_after(self, word: Word, after: Str) -> Str? {
-  from after
-
-  proved require @triggers.has(word.senses)
-
-  if not @triggers.has_named_sense(word.senses) { return none }
-  name = letters.first_word(try after.strip_prefix(":"))
-  if name.is_empty() { none } else { name }
-}
-
-pub fn Lookups.starts_with_joined_trigger(self, text: Str) -> Bool {
-  letters.starts_with_apostrophe(text) and @triggers.longest_match(text) > 0
 }
 
 // A variant, such as tuag, has the entry that its trigger has. That's never a name's.

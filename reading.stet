@@ -4,6 +4,7 @@ part proofs/reading
 
 import ./grammar { Entry }
 import ./joining { is_joining_of, keeps_marked_values }
+import ./layout { Layout }
 import ./letters
 import ./lookups { Lookups, entry_of_trigger }
 import ./parts { Joined, Part, offset_of }
@@ -12,6 +13,7 @@ import ./triggers { Triggers }
 import ./unchanging { Kept, is_in_one }
 import ./verbatim
 import ./vocabulary { Match }
+import ./walking { Walk }
 import ./words { Origin, Word, has_senses_of, is_ending, keeps_words }
 
 spec fn source_of(words: [Word]) -> [u8] { words.flat_map(word => word.source()) }
@@ -26,8 +28,7 @@ spec fn lies_between(words: [Word], at: Int, start: Int, end: Int) -> Bool {
 pub type Reader {
   pub readonly lookups: Lookups,
   pub readonly words: List<Word> = [],
-  pub readonly gap: Text = "",   // What has been read since the last word.
-  is_at_slot_end: Bool = false,  // No text has been read since a slot ended.
+  pub readonly gap: Text = "",  // What has been read since the last word.
 }
   claim has_senses_of(@lookups.triggers, @words)
 
@@ -90,10 +91,8 @@ spec fn is_read_as(lookups: Lookups, word: Word, part: Part) -> Bool {
     }
 }
 
-// A word has the entry and the senses that its spelling has, unless it's a mutated form. The one
-// entry that's passed over is a name's, for a trigger that's spelled like it, and that's lowercase
-// or has a sense. A variant with no entry of its own may have its trigger's. A sense that's named
-// is the trigger's own, though as an ending that has no senses.
+// A word has the entry and the senses that its spelling has, unless it's a mutated form. A sense
+// that's named is the trigger's own, though as an ending that has no senses.
 spec fn is_looked_up(lookups: Lookups, word: Word) -> Bool {
   opaque
 
@@ -102,22 +101,7 @@ spec fn is_looked_up(lookups: Lookups, word: Word) -> Bool {
       or (word.senses.is_empty()
         and word.sense_name is some(name)
         and lookups.triggers.has_sense(word.text, name)))
-    and (word.origin is :written_mutated or is_identified(lookups, word))
-}
-
-spec fn is_identified(lookups: Lookups, word: Word) -> Bool {
-  (known, triggers) = (lookups.vocabulary, lookups.triggers)
-  listed = triggers.find(word.text)
-  is_like_name = listed.size > 0
-    and (word.sense_name is not none or not letters.is_capitalized(word.text))
-    and known.get(word.text) is some(name)
-    and letters.is_capitalized(name.word)
-  is_unlisted = known.get(word.text) is none or is_like_name
-  has_triggers_entry =
-    word.senses is [id] and triggers.has([id]) and word.entry == known.get(triggers.sense(id).word)
-  every each in word.senses { listed.has(each) }
-    and (word.entry == known.get(word.text)
-      or (is_unlisted and (word.entry is none or has_triggers_entry)))
+    and (word.origin is :written_mutated or lookups.identifies(word))
 }
 
 spec fn is_value(lookups: Lookups, word: Word, value: Str, is_unchanging: Bool) -> Bool {
@@ -180,12 +164,13 @@ pub fn Reader.new(lookups: Lookups, parts: [Part]) -> Reader {
   claim if succeeds { identical(result.lookups, lookups) }
   claim if succeeds { result.has_read(parts) }
 
-  var reader = Reader { lookups }
+  var reader = Reader { lookups }, follows_slot = false
   for at, part in parts {
     invariant reader.has_read(parts[..at])
 
     spec earlier = reader
-    reader.add(part)
+    reader.add(part, follows_slot)
+    follows_slot = part is :slot_end or (follows_slot and part.text().is_empty())
     prove if part.is_one_word() { is_read_as(lookups, reader.words[earlier.words.size], part) }
   }
 
@@ -213,21 +198,18 @@ pub fn Reader.mark_signs(edit self, is_in_sign: [Bool]) {
   for at, edit word in @words { word.is_in_sign = is_in_sign[at] }
 }
 
-fn Reader.add(edit self, part: Part) {
+fn Reader.add(edit self, part: Part, follows_slot: Bool) {
   claim if succeeds { @continues(old self, part.source(), part) }
   claim if succeeds and part.is_one_word() { @words.size > old @words.size }
 
   match part {
     :value(text, is_unchanging) => @add_value(text, is_unchanging)
     :joined(joined) if joined.has_value => @add_joined(joined)
-    :slot_end => @is_at_slot_end = true
-    else => @add_text(part.text(), part.origin())
+    else => @add_text(part.text(), part.origin(), follows_slot)
   }
-
-  if not part.text().is_empty() { @is_at_slot_end = false }
 }
 
-fn Reader.add_text(edit self, text: Str, origin: Origin) {
+fn Reader.add_text(edit self, text: Str, origin: Origin, follows_slot: Bool) {
   proved require origin is not :written_mutated
 
   spec part = if origin is :written { Part.written(text) } else { Part.dictionary_forms(text) }
@@ -236,17 +218,17 @@ fn Reader.add_text(edit self, text: Str, origin: Origin) {
 
   if text.is_empty() { return }
   var at = 0
-  named = senses.find(@lookups.triggers, text)
+  named = senses.find_named(@lookups.triggers, text, senses.find_marks(text))
   for done, each in named {
-    invariant at == if done == 0 { 0 } else { named[done - 1].end }
+    invariant at == if done == 0 { 0 } else { named[done - 1].mark.end }
     invariant text.is_boundary(at) and @continues(old self, text[..at], part)
 
-    @add_words(text[at..each.start], origin)
-    @add_named(text[each.start..each.colon], text[each.colon + 1..each.end], origin)
-    at = each.end
+    @add_words(text[at..each.start], origin, follows_slot and at == 0)
+    @add_named(text[each.start..each.mark.start], text[each.mark.start + 1..each.mark.end], origin)
+    at = each.mark.end
   }
 
-  @add_words(text[at..], origin)
+  @add_words(text[at..], origin, follows_slot and at == 0)
 }
 
 fn Reader.add_named(edit self, trigger: Str, name: Str, origin: Origin) {
@@ -259,39 +241,28 @@ fn Reader.add_named(edit self, trigger: Str, name: Str, origin: Origin) {
   @push(Word { ..@lookups.identify(trigger, origin, has_sense: true), sense_name: name })
 }
 
-fn Reader.add_words(edit self, text: Str, origin: Origin) {
+fn Reader.add_words(edit self, text: Str, origin: Origin, follows_slot: Bool) {
   proved require origin is not :written_mutated
 
   spec part = if origin is :written { Part.written(text) } else { Part.dictionary_forms(text) }
 
   claim if succeeds { @continues(old self, text, part) }
 
-  // An apostrophe that doesn't follow a word is an opening quotation mark. Before a trigger, any
-  // slot counts as a word.
-  follows_word = (@gap.is_empty() and not @words.is_empty())
-    or (@is_at_slot_end and @lookups.starts_with_joined_trigger(text))
-  quotes = if follows_word { "" } else { letters.opening_quotes(text) }
-  @gap.add(quotes)
-  mailboxes = verbatim.find_mailboxes(text, 0)
-  var at = quotes.size, paragraph_end = 0
-  while letters.next_word(text, at) is some(next) {
-    decreases text.size - at
-    invariant text.is_boundary(at) and @continues(old self, text[..at], part)
+  if text.is_empty() { return }
+  layout = Layout.of_text(text, origin, follows_slot)
+  var walk = Walk(@lookups, layout, follows_word: @gap.is_empty() and not @words.is_empty())
+  while walk.next_word() is some(first) {
+    decreases text.size - walk.at
+    invariant identical(walk.lookups, @lookups) and identical(walk.layout, layout)
+    invariant @continues(old self, text[..walk.at], part)
 
-    if paragraph_end < next.end {
-      paragraph_end = next.end + letters.paragraph_size(text[next.end..])
-    }
-
-    @gap.add(text[at..next.start])
-    rest = text[next.start..paragraph_end]
-    used = @add_word(rest, next.end - next.start, origin, offset => {
-      letters.covers(mailboxes, next.start + offset)
-    })
-
-    at = next.start + used
+    @gap.add(text[walk.at..first.start])
+    var word = walk.read_word(first, stop: text.size)
+    if not @is_at_ending(word.text) { word.sense_name = walk.read_sense(word) }
+    @push(word)
   }
 
-  @gap.add(text[at..])
+  @gap.add(text[walk.at..])
 }
 
 // A value is one word, however many it holds, so nothing inside it is a trigger or is mutated.
@@ -366,45 +337,6 @@ fn gives_way_to_article(triggers: Triggers, found: Match?, text: Str) -> Bool {
 
 fn unchanging(take entry: Entry?, text: Str) -> Entry {
   Entry { ..(entry else Entry { word: text }), is_unchanging: true }
-}
-
-// Adds the word that the text starts with, and returns how much of the text that used. That's at
-// least `first_size`, the size of the text's first word, and more for a name or a sense. A colon in
-// an e-mail address names no sense.
-fn Reader.add_word(
-  edit self,
-  text: Str,
-  first_size: Size,
-  origin: Origin,
-  is_in_mailbox: fn(Size) -> Bool,
-) -> Size {
-  require text.is_boundary(first_size)
-
-  claim if succeeds { text.is_boundary(result) and result >= first_size }
-  claim identical(@lookups, old @lookups)
-  claim if succeeds { @has_added(old self, text.bytes[..result], origin) }
-
-  var word = @lookups.read_word(text, first_size, text.size, origin)
-  if origin is :dictionary_form
-      and @lookups.hidden_name_start(word, text, first_size) is some(start) {
-    word = @lookups.read_word(text, first_size, start, origin)
-  }
-
-  // Here a sense can only be on a mutated form of its trigger, or be one that's refused.
-  var used = word.text.size
-  if @lookups.sense_after(word, text[used..]) is some(name)
-      and not @is_at_ending(word.text)
-      and not is_in_mailbox(used) {
-    word.sense_name = name
-    used += 1 + name.size
-  }
-
-  // These steps keep the claim on the new word quick to prove.
-  prove word.origin is :written_mutated or is_identified(@lookups, word)
-  prove word.source() == word.gap.bytes + text.bytes[..used]
-  @push(word)
-  prove @words.last() is some(added) and is_looked_up(@lookups, added)
-  used
 }
 
 fn Reader.is_at_ending(self, text: Str) -> Bool { not @words.is_empty() and is_ending(@gap, text) }
