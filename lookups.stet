@@ -155,3 +155,8 @@ pub fn entry_of_trigger(known: Vocabulary, triggers: Triggers, senses: [Size]) -
   entry = try known.get(triggers.sense(id).word)
   if letters.is_capitalized(entry.word) { none } else { entry }
 }
+
+// Without its capitals, "an post" isn't An Post.
+pub fn Lookups.gives_way_to_article(self, found: Match?, text: Str) -> Bool {
+  found is some(name) and name.lacks_capitals and @triggers.article_size(text) > 0
+}

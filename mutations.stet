@@ -16,8 +16,9 @@ import ./letters { Span }
 import ./lookups { Lookups }
 import ./names { Names }
 import ./parts { Part }
+import ./passages { Passage }
 import ./phrases { Syntax }
-import ./reading { Reader, has_marked_values }
+import ./reading { has_marked_values }
 import ./tables { Tables }
 import ./tags { Stretch }
 import ./template
@@ -163,7 +164,7 @@ pub fn Language.undo_by_tables(self, form: Str) -> List<Candidate> {
 pub fn Language.phrase(self, text: Str) -> Text fails Error {
   claim if succeeds { @is_spelling_of([:dictionary_forms(text)], result) }
   claim if succeeds and @explain(text) returns decisions {
-    result == phrases.joined(decisions) + @read_words([:dictionary_forms(text)]).gap
+    result == phrases.joined(decisions) + @read_words([:dictionary_forms(text)]).ending
   }
 
   @spell([:dictionary_forms(text)])
@@ -172,17 +173,17 @@ pub fn Language.phrase(self, text: Str) -> Text fails Error {
 // Says what `phrase` does to each word.
 pub fn Language.explain(self, text: Str) -> List<Decision> fails Error {
   claim if succeeds {
-    words_read = @read_words([:dictionary_forms(text)])
-    words = @fit(words_read.words, words_read.gap)
-    fitting.is_fitting_of(@names(), words, words_read.words, words_read.gap)
+    passage = @read_words([:dictionary_forms(text)])
+    words = @fit(passage.words, passage.ending)
+    fitting.is_fitting_of(@names(), words, passage.words, passage.ending)
       and @syntax.allows(@tables, words, result)
   }
 
   // A name that the vocabulary marks unchanging keeps its spelling. A word with a sense isn't one.
   claim if succeeds {
-    words_read = @read_words([:dictionary_forms(text)])
-    words = @fit(words_read.words, words_read.gap)
-    every word in words_read.words {
+    passage = @read_words([:dictionary_forms(text)])
+    words = @fit(passage.words, passage.ending)
+    every word in passage.words {
       if letters.is_capitalized(word.text)
           and word.sense_name is none
           and @vocabulary.get(word.text) returns some(entry)
@@ -195,8 +196,8 @@ pub fn Language.explain(self, text: Str) -> List<Decision> fails Error {
       }
   }
 
-  reader = @read_words([:dictionary_forms(text)])
-  @syntax.decide(@tables, @fit(reader.words, reader.gap), reader.gap)
+  passage = @read_words([:dictionary_forms(text)])
+  @syntax.decide(@tables, @fit(passage.words, passage.ending), passage.ending)
 }
 
 // Puts values into a message, such as `Croeso i {place}!`, and mutates them to fit.
@@ -262,9 +263,9 @@ fn is_plain(message: Str) -> Bool {
 spec fn Language.is_spelling_of(self, parts: [Part], text: Str) -> Bool {
   opaque
 
-  @read_words(parts) returns reader
-    and reader.has_read(parts)
-    and @spells(reader.words, reader.gap, text)
+  @read_words(parts) returns passage
+    and passage.is_reading_of(@lookups(), parts)
+    and @spells(passage.words, passage.ending, text)
 }
 
 spec fn Language.spells(self, words: [Word], ending: Str, text: Str) -> Bool {
@@ -376,15 +377,16 @@ fn Language.without_senses(self, stretches: [Stretch]) -> (Text, List<Size>) {
   shown = tags.shown_parts(stretches)
   filled = unite(shown)
   given = @bracket_triggers(filled)
-  reader = @read_words(@join(given))
-  texts = cutting.cut_as_given(reader.words, reader.gap, cutting.find_cuts(shown, reader.words))
+  passage = @read_words(@join(given))
+  texts =
+    cutting.cut_as_given(passage.words, passage.ending, cutting.find_cuts(shown, passage.words))
   around = tags.replace_shown(stretches, texts)
   var text = "", starts = List<Size>()
   for at, stretch in stretches {
     starts.push(text.size)
     if stretch.place is :quoted {
       quoted = @read_words(@join(@bracket_triggers(stretch.parts)))
-      text.add(verbatim.lay_out(quoted.words, quoted.gap).0)
+      text.add(verbatim.lay_out(quoted.words, quoted.ending).0)
     } else {
       text.add(around[at])
     }
@@ -399,14 +401,14 @@ fn Language.spell_quoted(self, filled: [Part], offset: Size, signs: [Span]) -> T
 
   given = @bracket_triggers(filled)
   parts = @join(given)
-  var reader = @read_words(parts)
-  spec unmarked = reader
-  reader.mark_signs(verbatim.find_signs_at(reader.words, offset, signs))
-  spec marked = reader
-  proof reading.signs_change_no_reading(unmarked, marked, parts)
-  proof reading.words_are_as_read(marked, parts)
-  text = @spell_words(reader.words, reader.gap)
-  proof reading.marked_words_are_kept(marked, parts, text)
+  var passage = @read_words(parts)
+  spec unmarked = passage
+  passage.mark_signs(verbatim.find_signs_at(passage.words, offset, signs))
+  spec marked = passage
+  proof reading.signs_change_no_reading(@lookups(), unmarked, marked, parts)
+  proof passages.words_are_as_read(@lookups(), marked, parts)
+  text = @spell_words(passage.words, passage.ending)
+  proof reading.marked_words_are_kept(@lookups(), marked, parts, text)
   proof reading.marked_values_are_kept(parts, given, text)
   text
 }
@@ -418,16 +420,16 @@ fn Language.spell_stretches(self, stretches: [List<Part>]) -> List<Text> {
   claim if succeeds { result.size == stretches.size }
   claim if succeeds {
     given = @bracket_triggers(unite(stretches))
-    reader = @read_words(@join(given))
-    fitted = @fit(reader.words, reader.gap)
-    decisions = @syntax.decide(@tables, fitted, reader.gap)
+    passage = @read_words(@join(given))
+    fitted = @fit(passage.words, passage.ending)
+    decisions = @syntax.decide(@tables, fitted, passage.ending)
     joining.is_joining_of(@join(given), given)
-      and reader.has_read(@join(given))
-      and fitting.is_fitting_of(@names(), fitted, reader.words, reader.gap)
+      and passage.is_reading_of(@lookups(), @join(given))
+      and fitting.is_fitting_of(@names(), fitted, passage.words, passage.ending)
       and @syntax.allows(@tables, fitted, decisions)
       and cutting.is_respacing_of(
         cutting.whole(result),
-        phrases.joined(decisions) + reader.gap.bytes,
+        phrases.joined(decisions) + passage.ending.bytes,
       )
   }
 
@@ -438,14 +440,14 @@ fn Language.spell_stretches(self, stretches: [List<Part>]) -> List<Text> {
   filled = unite(stretches)
   given = @bracket_triggers(filled)
   parts = @join(given)
-  reader = @read_words(parts)
-  spec before = reader
-  cuts = cutting.find_cuts(stretches, reader.words)
-  fitted = @fit(reader.words, reader.gap)
-  texts = cutting.cut(fitted, @syntax.decide(@tables, fitted, reader.gap), reader.gap, cuts)
-  proof reading.words_are_as_read(before, parts)
+  passage = @read_words(parts)
+  spec before = passage
+  cuts = cutting.find_cuts(stretches, passage.words)
+  fitted = @fit(passage.words, passage.ending)
+  texts = cutting.cut(fitted, @syntax.decide(@tables, fitted, passage.ending), passage.ending, cuts)
+  proof passages.words_are_as_read(@lookups(), before, parts)
   proof reading.kept_pieces_are_kept(fitted, before.words, texts)
-  proof reading.marked_values_are_whole(before, parts, given, texts)
+  proof reading.marked_values_are_whole(@lookups(), before, parts, given, texts)
   texts
 }
 
@@ -471,15 +473,7 @@ fn Language.join(self, parts: [Part]) -> List<Part> {
   joining.join(@lookups(), parts)
 }
 
-fn Language.read_words(self, parts: [Part]) -> Reader {
-  from self
-
-  claim if succeeds {
-    result.has_read(parts) and identical(result.lookups, @lookups())
-  }
-
-  Reader(@lookups(), parts)
-}
+fn Language.read_words(self, parts: [Part]) -> Passage { reading.read_parts(@lookups(), parts) }
 
 fn Language.lookups(self) -> Lookups {
   from self
@@ -507,24 +501,26 @@ fn Language.fit(self, take words: List<Word>, ending: Str) -> List<Word> {
 fn Language.spell(self, parts: [Part]) -> Text {
   claim if succeeds { @is_spelling_of(parts, result) }
   claim if succeeds {
-    words_read = @read_words(parts)
+    passage = @read_words(parts)
     result
       == phrases.joined(
-        @syntax.decide(@tables, @fit(words_read.words, words_read.gap), words_read.gap)
-      ) + words_read.gap
+        @syntax.decide(@tables, @fit(passage.words, passage.ending), passage.ending)
+      ) + passage.ending
   }
 
   claim if succeeds { joining.keeps_marked_values(result, parts) }
   claim if succeeds and parts is [:written(text)] and not text.has(':') { result == text }
 
-  reader = @read_words(parts)
-  spec before = reader
-  proof reading.plain_text_is_kept(before, parts)
-  text = @spell_words(reader.words, reader.gap)
-  prove @spells(before.words, before.gap, text)
-  prove @read_words(parts) returns again and again.words == before.words and again.gap == before.gap
-  prove @read_words(parts) returns again and again.has_read(parts)
-  proof reading.marked_words_are_kept(before, parts, text)
+  passage = @read_words(parts)
+  spec before = passage
+  proof passages.plain_text_is_kept(@lookups(), before, parts)
+  text = @spell_words(passage.words, passage.ending)
+  prove @spells(before.words, before.ending, text)
+  prove @read_words(parts) returns again
+    and again.words == before.words
+    and again.ending == before.ending
+  prove @read_words(parts) returns again and again.is_reading_of(@lookups(), parts)
+  proof reading.marked_words_are_kept(@lookups(), before, parts, text)
   text
 }
 

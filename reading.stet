@@ -7,196 +7,43 @@ import ./joining { is_joining_of, keeps_marked_values }
 import ./layout { Layout }
 import ./letters
 import ./lookups { Lookups, entry_of_trigger }
-import ./parts { Joined, Part, offset_of }
+import ./parts { Joined, Part }
+import ./passages { Passage, is_looked_up, is_read_as, lies_between, source_of }
 import ./senses
-import ./triggers { Triggers }
 import ./unchanging { Kept, is_in_one }
 import ./verbatim
-import ./vocabulary { Match }
 import ./walking { Walk }
 import ./words { Origin, Word, has_senses_of, is_ending, keeps_words }
 
-spec fn source_of(words: [Word]) -> [u8] { words.flat_map(word => word.source()) }
-
-// Whether the word, without its gap, comes from between these offsets in the source.
-spec fn lies_between(words: [Word], at: Int, start: Int, end: Int) -> Bool {
-  0 <= at < words.size
-    and start <= source_of(words[..at]).size + words[at].gap.size
-    and source_of(words[..at]).size + words[at].source().size <= end
-}
-
-pub type Reader {
-  pub readonly lookups: Lookups,
-  pub readonly words: List<Word> = [],
-  pub readonly gap: Text = "",  // What has been read since the last word.
-}
-  claim has_senses_of(@lookups.triggers, @words)
-
-spec fn Reader.source(self) -> [u8] { source_of(@words) + @gap.bytes }
-
-// Whether the words and gaps make up the parts, with nothing lost, and each word is read as the
-// part that it lies in calls for.
-pub spec fn Reader.has_read(self, parts: [Part]) -> Bool {
-  opaque
-
-  @source() == parts.flat_map(part => part.source())
-    and every at, word in @words {
-      any place, part in parts {
-        lies_between(@words, at, offset_of(parts, place), offset_of(parts, place + 1))
-          and is_read_as(@lookups, word, part)
-      }
-    }
-    and every part in parts {
-      if part.is_one_word() {
-        any word in @words { is_read_as(@lookups, word, part) }
-      }
-    }
-}
-
-pub proof fn words_are_as_read(reader: Reader, parts: [Part]) {
-  require reader.has_read(parts)
-
-  claim every word in reader.words { word.role is :as_read }
-}
-
-// Text with no colon names no sense, so its words and gaps are all that there is to it.
-pub proof fn plain_text_is_kept(reader: Reader, parts: [Part]) {
-  require reader.has_read(parts)
-
-  claim if parts is [:written(text)] and not text.has(':') {
-    every word in reader.words { word.is_written_as_read() }
-      and reader.words.flat_map(word => word.with_gap()) + reader.gap.bytes == text
+pub fn read_parts(lookups: Lookups, parts: [Part]) -> Passage {
+  claim if succeeds {
+    result.is_reading_of(lookups, parts) and has_senses_of(lookups.triggers, result.words)
   }
-
-  [:written(text)] = parts else return
-  if text.has(':') { return }
-  prove every at, word in reader.words { word.sense_name is none } by {
-    // A word that named a sense would have a colon after it in the text.
-    prove if word.sense_name is not none {
-      text[source_of(reader.words[..at]).size + word.gap.size + word.text.size] == ':'
-    }
-  }
-}
-
-spec fn is_read_as(lookups: Lookups, word: Word, part: Part) -> Bool {
-  opaque
-
-  (word.origin is :dictionary_form) == (part.origin() is :dictionary_form)
-    and word.role is :as_read
-    and word.given is none
-    and match part {
-      :value(value, is_unchanging) => is_value(lookups, word, value, is_unchanging)
-      :joined(joined) if joined.has_value => is_joined(lookups, word, joined)
-      else => is_looked_up(lookups, word)
-    }
-}
-
-// A word has the entry and the senses that its spelling has, unless it's a mutated form. A sense
-// that's named is the trigger's own, though as an ending that has no senses.
-spec fn is_looked_up(lookups: Lookups, word: Word) -> Bool {
-  opaque
-
-  (word.sense_name is none
-      or lookups.triggers.are_named(word.senses, word.sense_name)
-      or (word.senses.is_empty()
-        and word.sense_name is some(name)
-        and lookups.triggers.has_sense(word.text, name)))
-    and (word.origin is :written_mutated or lookups.identifies(word))
-}
-
-spec fn is_value(lookups: Lookups, word: Word, value: Str, is_unchanging: Bool) -> Bool {
-  word.text == letters.trim_to_words(value)
-    and word.origin is :dictionary_form
-    and word.senses.is_empty()
-    and word.sense_name is none
-    and if is_unchanging {
-      word.is_unchanging() and word.kept.text == word.text and word.kept.pieces == [word.text]
-    } else if gives_way_to_article(
-      lookups.triggers,
-      lookups.vocabulary.find(word.text),
-      word.text,
-    ) {
-      word.entry is none
-    } else {
-      word.entry == lookups.vocabulary.find(word.text)?.entry
-    }
-}
-
-spec fn is_joined(lookups: Lookups, word: Word, joined: Joined) -> Bool {
-  word.text == joined.text
-    and word.kept == joined.kept
-    and word.sense_name is none
-    and if joined.kept.text == joined.text {
-      word.is_unchanging()
-    } else {
-      word.has_unread_words or is_looked_up(lookups, word)
-    }
-}
-
-// Whether this reader is the earlier one, with just this part's text and words added.
-spec fn Reader.continues(self, earlier: Reader, added: [u8], part: Part) -> Bool {
-  identical(@lookups, earlier.lookups)
-    and @source() == earlier.source() + added
-    and earlier.words.is_prefix_of(@words)
-    and every at in earlier.words.size..@words.size {
-      lies_between(@words, at, earlier.source().size, @source().size)
-        and is_read_as(@lookups, @words[at], part)
-    }
-}
-
-// Whether this reader is the earlier one, with one word added that was read from this text.
-spec fn Reader.has_added(self, earlier: Reader, text: [u8], origin: Origin) -> Bool {
-  identical(@lookups, earlier.lookups)
-    and @words.last() is some(word)
-    and @words == earlier.words + [word]
-    and @gap == ""
-    and word.gap == earlier.gap
-    and word.role is :as_read
-    and word.given is none
-    and word.source() == earlier.gap.bytes + text
-    and (word.origin is :dictionary_form) == (origin is :dictionary_form)
-    and is_looked_up(@lookups, word)
-}
-
-pub fn Reader.new(lookups: Lookups, parts: [Part]) -> Reader {
-  from lookups
-
-  claim if succeeds { identical(result.lookups, lookups) }
-  claim if succeeds { result.has_read(parts) }
 
   var reader = Reader { lookups }, follows_slot = false
   for at, part in parts {
-    invariant reader.has_read(parts[..at])
+    invariant identical(reader.lookups, lookups)
+    invariant reader.passage().is_reading_of(lookups, parts[..at])
 
     spec earlier = reader
     reader.add(part, follows_slot)
-    follows_slot = part is :slot_end or (follows_slot and part.text().is_empty())
     prove if part.is_one_word() { is_read_as(lookups, reader.words[earlier.words.size], part) }
+    follows_slot = part is :slot_end or (follows_slot and part.text().is_empty())
   }
 
-  spec unmarked = reader
-  reader.mark_signs(verbatim.find_signs(reader.words, reader.gap))
-  proof signs_change_no_reading(unmarked, reader, parts)
-  reader
+  var passage = Passage { words: take reader.words, ending: take reader.gap }
+  spec unmarked = passage
+  passage.mark_signs(verbatim.find_signs(passage.words, passage.ending))
+  proof signs_change_no_reading(lookups, unmarked, passage, parts)
+  passage
 }
 
-// Whether this reader is the other one, apart from which of its words are in a sign.
-pub spec fn Reader.is_marking_of(self, other: Reader) -> Bool {
-  identical(@lookups, other.lookups)
-    and @gap == other.gap
-    and @words.size == other.words.size
-    and every at, word in other.words {
-      @words[at] == Word { ..word, is_in_sign: @words[at].is_in_sign }
-    }
+type Reader {
+  lookups: Lookups,
+  words: List<Word> = [],
+  gap: Text = "",  // What has been read since the last word.
 }
-
-pub fn Reader.mark_signs(edit self, is_in_sign: [Bool]) {
-  proved require is_in_sign.size == @words.size
-
-  claim @is_marking_of(old self)
-
-  for at, edit word in @words { word.is_in_sign = is_in_sign[at] }
-}
+  claim has_senses_of(@lookups.triggers, @words)
 
 fn Reader.add(edit self, part: Part, follows_slot: Bool) {
   claim if succeeds { @continues(old self, part.source(), part) }
@@ -278,7 +125,7 @@ fn Reader.add_value(edit self, value: Str, is_unchanging: Bool) {
   }
 
   var found = @lookups.vocabulary.find(text)
-  if not is_unchanging and gives_way_to_article(@lookups.triggers, found, text) { found = none }
+  if not is_unchanging and @lookups.gives_way_to_article(found, text) { found = none }
   entry: Entry? = if is_unchanging { unchanging(found?.entry, text) } else { found?.entry }
   trigger_size = @lookups.triggers.longest_match(text)
   is_particle = entry is none and trigger_size > 0
@@ -328,11 +175,6 @@ fn Reader.add_joined(edit self, joined: Joined) {
   word.kept = joined.kept
   word.gap = replace(edit @gap, "")
   @words.push(word)
-}
-
-// Without its capitals, "an post" isn't An Post.
-fn gives_way_to_article(triggers: Triggers, found: Match?, text: Str) -> Bool {
-  found is some(name) and name.lacks_capitals and triggers.article_size(text) > 0
 }
 
 fn unchanging(take entry: Entry?, text: Str) -> Entry {

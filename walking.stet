@@ -1,6 +1,5 @@
 // Walks through a text's words. Joining walks a whole message, to see what its parts divide, and
-// the reader then walks each part. They have to find the same words, so the rules for that are
-// here.
+// the reader then walks each part. They have to find the same words, so they share these rules.
 
 import ./layout { Layout }
 import ./letters { Span }
