@@ -2,7 +2,7 @@
 
 import ./alphabet { Alphabet }
 import ./errors { Error }
-import ./letters { Casing }
+import ./letters
 import ./lookups { entry_of_trigger }
 import ./triggers { Triggers }
 import ./verbatim
@@ -122,14 +122,7 @@ fn merge(known: Vocabulary, triggers: Triggers, first: Word, second: Word) -> Wo
   [one] = first.senses else fail Error.needs_sense(first.text)
   [other] = second.senses else fail Error.needs_sense(second.text)
   id = try triggers.contraction(one, other)
-  casing: Casing = if first.is_in_sign {
-    :upper
-  } else if letters.is_capitalized(first.text) {
-    :title
-  } else {
-    :lower
-  }
-
+  casing = first.lettering.contraction_casing(first.text)
   entry = entry_of_trigger(known, triggers, [id])
   Word {
     gap: first.gap,
@@ -140,6 +133,6 @@ fn merge(known: Vocabulary, triggers: Triggers, first: Word, second: Word) -> Wo
     senses: [id],
     role: :contraction,
     given: first.as_given() + second.gap + second.as_given(),
-    is_in_sign: first.is_in_sign,
+    lettering: first.lettering,
   }
 }

@@ -137,6 +137,7 @@ pub fn Lookups.identify(self, text: Str, origin: Origin, has_sense: Bool = false
     is_particle: entry is none and not senses.is_empty(),
     entry,
     senses,
+    lettering: :ordinary,
   }
 }
 

@@ -12,19 +12,19 @@ import ./fitting
 import ./forms { Forms }
 import ./grammar
 import ./joining
-import ./letters { Span }
+import ./letters
 import ./lookups { Lookups }
 import ./names { Names }
 import ./parts { Part }
 import ./passages { Passage }
 import ./phrases { Syntax }
 import ./reading { has_marked_values }
+import ./signs { Signs }
 import ./tables { Tables }
 import ./tags { Stretch }
 import ./template
-import ./verbatim
 import ./vocabulary { Vocabulary }
-import ./words { Word, has_senses_of }
+import ./words { Word, has_senses_of, lay_out }
 
 pub type Grammar = grammar.Grammar
 pub type Capitals = grammar.Capitals
@@ -127,7 +127,7 @@ pub fn Language.mutate(self, word: Str, mutation: Str) -> Text fails Error {
   }
 
   claim if succeeds and not vocabulary.is_exempt(@look_up(word), mutation) {
-    result == @tables.apply(word, mutation)
+    result == @tables.apply(word, mutation, :ordinary)
   }
 
   if not @tables.has(mutation) { fail Error.unknown_mutation(mutation) }
@@ -356,7 +356,7 @@ fn Language.spell_quotes(self, stretches: [Stretch]) -> List<Text> {
   }
 
   (text, starts) = @without_senses(stretches)
-  signs = verbatim.paragraphs_in_capitals(text)
+  signs = Signs(text)
   var texts = List<Text>()
   for at, stretch in stretches {
     texts.push(
@@ -386,7 +386,7 @@ fn Language.without_senses(self, stretches: [Stretch]) -> (Text, List<Size>) {
     starts.push(text.size)
     if stretch.place is :quoted {
       quoted = @read_words(@join(@bracket_triggers(stretch.parts)))
-      text.add(verbatim.lay_out(quoted.words, quoted.ending).0)
+      text.add(lay_out(quoted.words, quoted.ending).0)
     } else {
       text.add(around[at])
     }
@@ -396,14 +396,14 @@ fn Language.without_senses(self, stretches: [Stretch]) -> (Text, List<Size>) {
 }
 
 // Spells what's in one pair of quotes, at this offset in a message that has these signs.
-fn Language.spell_quoted(self, filled: [Part], offset: Size, signs: [Span]) -> Text {
+fn Language.spell_quoted(self, filled: [Part], offset: Size, signs: Signs) -> Text {
   claim if succeeds { has_marked_values([result], filled) }
 
   given = @bracket_triggers(filled)
   parts = @join(given)
   var passage = @read_words(parts)
   spec unmarked = passage
-  passage.mark_signs(verbatim.find_signs_at(passage.words, offset, signs))
+  passage.mark_signs(:within(signs, offset))
   spec marked = passage
   proof reading.signs_change_no_reading(@lookups(), unmarked, marked, parts)
   proof passages.words_are_as_read(@lookups(), marked, parts)

@@ -4,8 +4,9 @@ import unicode
 import ./errors { Error }
 import ./forms
 import ./grammar { Entry, Gender }
-import ./letters { Casing }
+import ./letters
 import ./lookups { entry_of_trigger }
+import ./signs { Lettering }
 import ./tables { Tables }
 import ./triggers { Reading, Triggers }
 import ./verbatim
@@ -173,14 +174,14 @@ fn Names.article(self, name: Word, split: Split) -> Word {
   entry = entry_of_trigger(@vocabulary, @triggers, split.senses)
   Word {
     gap: name.gap,
-    text: if name.is_in_sign { split.article } else { unicode.lower_simple(split.article) },
+    text: name.lettering.inner_article(split.article),
     origin: :dictionary_form,
     is_particle: entry is none,
     entry,
     senses: split.senses,
     role: :article,
     given: split.article,
-    is_in_sign: name.is_in_sign,
+    lettering: name.lettering,
   }
 }
 
@@ -238,7 +239,7 @@ fn Names.longer_trigger(self, words: [Word], article: Word) -> Word {
     entry,
     senses,
     given: before + article.as_given(),
-    is_in_sign: article.is_in_sign,
+    lettering: article.lettering,
   }
 }
 
@@ -276,7 +277,7 @@ fn Names.past_article(self, name: Word, split: Split) -> Word {
   // The entry that a value starts with may be just the article's.
   listed_as = @split(name.entry?.word else "")
   own: Entry? = if listed_as is none { none } else { name.entry }
-  (readings, is_listed) = @readings(split, own, name.is_in_sign)
+  (readings, is_listed) = @readings(split, own, name.lettering)
   is_word = listed_as is some(spelled)
     and not verbatim.starts_with_two_capitals(@tables.alphabet, spelled.rest)
   Word {
@@ -288,7 +289,7 @@ fn Names.past_article(self, name: Word, split: Split) -> Word {
     is_particle: true,
     has_unread_words: true,
     kept: name.kept,
-    is_in_sign: name.is_in_sign,
+    lettering: name.lettering,
     role: :past_article(Name {
       text: name.text,
       article: split.senses,
@@ -300,7 +301,7 @@ fn Names.past_article(self, name: Word, split: Split) -> Word {
 
 // Returns the likeliest readings that the article would spell as the name does, and whether they're
 // listed words. Those come first, then mutated readings and then unmutated ones.
-fn Names.readings(self, split: Split, own: Entry?, is_in_sign: Bool) -> (List<Reading>, Bool) {
+fn Names.readings(self, split: Split, own: Entry?, lettering: Lettering) -> (List<Reading>, Bool) {
   proved require @triggers.suits(@tables) and @triggers.has(split.senses)
 
   claim every each in result.0 { @is_reading_of(each, split) }
@@ -308,7 +309,7 @@ fn Names.readings(self, split: Split, own: Entry?, is_in_sign: Bool) -> (List<Re
   own_resists = own?.resists else []
   var listed = List<Reading>(), unlisted = List<Reading>()
   for candidate in forms.undo_by_tables(@tables, @vocabulary, split.rest) {
-    form: Text = if is_in_sign { first_word_in_capitals(candidate.word) } else { candidate.word }
+    form = lettering.undone_form(candidate.word)
     found = @vocabulary.find(form)?.entry
     resists = (found?.resists else []) + own_resists
     for gender in Gender.all {
@@ -333,12 +334,6 @@ fn Names.readings(self, split: Split, own: Entry?, is_in_sign: Bool) -> (List<Re
   (if unmutated.is_empty() { unlisted } else { unmutated }, false)
 }
 
-// Undoing takes a lone capital for a title, and so gives Ga for A.
-fn first_word_in_capitals(form: Str) -> Text {
-  word = letters.first_word(form)
-  if letters.has_small_letter(word) { Casing.upper.apply(word) + form[word.size..] } else { form }
-}
-
 // Where a form could have either gender, keeps only the one that's expected.
 fn narrow_genders(readings: [Reading], expected: Gender?) -> List<Reading> {
   readings.filter(each => {
@@ -351,7 +346,9 @@ fn Names.gives(self, reading: Reading, split: Split) -> Bool {
   proved require @triggers.suits(@tables) and @triggers.has(split.senses)
 
   key = @tables.form_key(split.rest)
-  split.senses.any(id => @tables.form_key(@triggers.sense(id).mutate(@tables, reading).0) == key)
+  split.senses.any(id => {
+    @tables.form_key(@triggers.sense(id).mutate(@tables, reading, :ordinary).0) == key
+  })
 }
 
 // Returns what adjectives agree with: the name's own entry, or else the word after its article.

@@ -3,7 +3,8 @@
 import ./letters
 import ./lookups { Lookups }
 import ./parts { Joined, Part, offset_of }
-import ./words { Word }
+import ./signs { Lettering, Signs }
+import ./words { Word, lay_out }
 
 pub data Passage {
   words: List<Word>,
@@ -117,14 +118,27 @@ pub proof fn plain_text_is_kept(lookups: Lookups, passage: Passage, parts: [Part
 // Whether this passage is the other one, apart from which of its words are in a sign.
 pub spec fn Passage.is_marking_of(self, other: Passage) -> Bool {
   @ending == other.ending and @words.size == other.words.size and every at, word in other.words {
-    @words[at] == Word { ..word, is_in_sign: @words[at].is_in_sign }
+    @words[at] == Word { ..word, lettering: @words[at].lettering }
   }
 }
 
-pub fn Passage.mark_signs(edit self, is_in_sign: [Bool]) {
-  proved require is_in_sign.size == @words.size
+// Where a passage stands. One that's part of a longer text has that text's signs.
+pub type Setting = alone | within(signs: read Signs, offset: Size)
 
+pub fn Passage.mark_signs(edit self, setting: Setting) {
   claim @is_marking_of(old self)
 
-  for at, edit word in @words { word.is_in_sign = is_in_sign[at] }
+  (text, starts) = lay_out(@words, @ending)
+  letterings = match setting {
+    :alone => letterings_at(Signs(text), 0, starts)
+    :within(signs, offset) => letterings_at(signs, offset, starts)
+  }
+
+  for at, edit word in @words { word.lettering = letterings[at] }
+}
+
+fn letterings_at(signs: Signs, offset: Size, starts: [Size]) -> List<Lettering> {
+  claim result.size == starts.size
+
+  starts.map(start => signs.lettering_at(offset + start))
 }

@@ -7,6 +7,7 @@ import ./errors { Error }
 import ./grammar { Gender, Grammar }
 import ./letters
 import ./rules { Rules, Traits }
+import ./signs { Lettering }
 import ./tables { Tables }
 import ./triggers { Preceding, Reading, Sense, Triggers }
 import ./verbatim
@@ -69,7 +70,7 @@ spec fn Syntax.is_allowed(
   if words[at].role is :past_article(name)
       and is_article_replaced(words, at, name)
       and any each in name.readings {
-        is_form_of(tables, each, words[at].is_in_sign, spelling, mutation)
+        is_form_of(tables, each, words[at].lettering, spelling, mutation)
       } {
     return true
   }
@@ -79,7 +80,7 @@ spec fn Syntax.is_allowed(
       none => spelling == base
       some(name) => may_take(words, at, name)
         and tables.has(name)
-        and spelling == tables.apply(base, name, words[at].is_in_sign)
+        and spelling == tables.apply(base, name, words[at].lettering)
     }
   }
 }
@@ -87,14 +88,14 @@ spec fn Syntax.is_allowed(
 spec fn is_form_of(
   tables: Tables,
   each: Reading,
-  is_in_sign: Bool,
+  lettering: Lettering,
   spelling: Str,
   mutation: Text?,
 ) -> Bool {
   name = mutation else return spelling == each.form
   tables.has(name)
     and not vocabulary.is_exempt(each.entry, name)
-    and spelling == tables.apply(each.form, name, is_in_sign)
+    and spelling == tables.apply(each.form, name, lettering)
 }
 
 // Whether the rest of the name may change, since another trigger stands in its article's place.
@@ -222,7 +223,7 @@ fn Syntax.adjusted(
     before.senses = words[at - 1].senses
   }
 
-  sense.adjust(alphabet, word.text, before, word.is_in_sign, next)
+  sense.adjust(alphabet, word.text, before, word.lettering, next)
 }
 
 fn may_respell(words: [Word], at: Size) -> Bool {
@@ -337,7 +338,7 @@ fn Syntax.decide_past_article(
   sense = @triggers.sense(trigger)
   var decision: Decision? = none
   for each in name.readings {
-    (spelling, mutation) = sense.mutate(tables, each, word.is_in_sign)
+    (spelling, mutation) = sense.mutate(tables, each, word.lettering)
     changes =
       tables.form_key(spelling) != tables.form_key(word.text) and spelling.ends_with(word.kept.text)
     outcome = if changes { Decision { ..unchanged, spelling, mutation } } else { unchanged }
@@ -356,7 +357,7 @@ spec fn is_outcome(tables: Tables, word: Word, name: Name, decision: Decision) -
     and decision.word == word.as_given()
     and ((decision.spelling == word.text and decision.mutation is none)
       or (decision.spelling.ends_with(word.kept.text) and any each in name.readings {
-        is_form_of(tables, each, word.is_in_sign, decision.spelling, decision.mutation)
+        is_form_of(tables, each, word.lettering, decision.spelling, decision.mutation)
       }))
 }
 
@@ -398,7 +399,7 @@ fn spell(tables: Tables, word: Word, base: Str, choice: Text?) -> Decision {
 
   unmutated = Decision { gap: word.gap, word: word.as_given(), spelling: base, mutation: none }
   mutation = choice else return unmutated
-  spelling = vocabulary.mutate(tables, base, word.entry, mutation, word.is_in_sign)
+  spelling = vocabulary.mutate(tables, base, word.entry, mutation, word.lettering)
   if spelling == base or not spelling.ends_with(word.kept.text) { return unmutated }
   Decision { ..unmutated, spelling, mutation }
 }

@@ -11,7 +11,6 @@ import ./parts { Joined, Part }
 import ./passages { Passage, is_looked_up, is_read_as, lies_between, source_of }
 import ./senses
 import ./unchanging { Kept, is_in_one }
-import ./verbatim
 import ./walking { Walk }
 import ./words { Origin, Word, has_senses_of, is_ending, keeps_words }
 
@@ -33,7 +32,7 @@ pub fn read_parts(lookups: Lookups, parts: [Part]) -> Passage {
 
   var passage = Passage { words: take reader.words, ending: take reader.gap }
   spec unmarked = passage
-  passage.mark_signs(verbatim.find_signs(passage.words, passage.ending))
+  passage.mark_signs(:alone)
   proof signs_change_no_reading(lookups, unmarked, passage, parts)
   passage
 }
@@ -143,6 +142,7 @@ fn Reader.add_value(edit self, value: Str, is_unchanging: Bool) {
     is_value: true,
     has_unread_words,
     kept,
+    lettering: :ordinary,
   })
 }
 

@@ -6,6 +6,7 @@ import unicode
 import ./alphabet { Alphabet, Sound }
 import ./grammar { Capitals, Grammar, GrammarError, Mutation }
 import ./letters { Casing }
+import ./signs { Lettering }
 
 type Change = replace(Text) | prefix(Text)
 
@@ -128,23 +129,12 @@ spec fn Tables.change(self, text: Str, mutation: Str) -> Change? {
   if @alphabet.is_vowel(initial) { rows.get(Sound.vowel) } else { none }
 }
 
-// In a sign even a lone capital is all capitals, and so is a digit, unless its prefix stays
-// lowercase.
-fn Tables.casing_of(self, text: Str, is_in_sign: Bool) -> Casing {
-  casing = letters.casing_of(text)
-  if not is_in_sign or (casing is :lower and @capitals.prefixes_stay_lowercase) {
-    casing
-  } else {
-    :upper
-  }
-}
-
 // Changes the text's first unit as the table says, whatever the word is.
-pub fn Tables.apply(self, text: Str, mutation: Str, is_in_sign: Bool = false) -> Text {
+pub fn Tables.apply(self, text: Str, mutation: Str, lettering: Lettering) -> Text {
   require @has(mutation)
 
   spec after = text[@alphabet.initial(text).size..]
-  spec casing = @casing_of(text, is_in_sign)
+  spec casing = lettering.mutation_casing(text, @capitals)
   spec row = @change(text, mutation)
 
   // The whole unit is replaced or given a prefix, and the new start is in the word's case.
@@ -190,8 +180,8 @@ pub fn Tables.apply(self, text: Str, mutation: Str, is_in_sign: Bool = false) ->
   if not @can_change(text, initial, rest) or @has_lowercase_prefix(text) { return text }
   change = @by_name[mutation].change_for(@alphabet, initial) else return text
   match change {
-    :replace(start) => replaced(text, start, rest, @casing_of(text, is_in_sign))
-    :prefix(start) => @prefixed(start, text, @casing_of(text, is_in_sign))
+    :replace(start) => replaced(text, start, rest, lettering.mutation_casing(text, @capitals))
+    :prefix(start) => @prefixed(start, text, lettering.mutation_casing(text, @capitals))
   }
 }
 
@@ -272,8 +262,8 @@ pub spec fn Tables.shows_capitals(self, word: Str, mutation: Str, form: Str) -> 
 pub spec fn Tables.is_source(self, word: Str, mutation: Str, form: Str) -> Bool {
   @has(mutation)
     and word != form
-    and @apply(word, mutation) returns _
-    and @apply(word, mutation) == form
+    and @apply(word, mutation, :ordinary) returns _
+    and @apply(word, mutation, :ordinary) == form
     and @shows_capitals(word, mutation, form)
 }
 

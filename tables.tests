@@ -9,7 +9,7 @@ test "a form shows the capitals of any word that's written in the usual way" {
     words: List<Text> = [entry.word, lower, Casing.title.apply(lower), unicode.upper(lower)]
     claim every word in words {
       every mutation in tables.names() {
-        tables.shows_capitals(word, mutation, tables.apply(word, mutation))
+        tables.shows_capitals(word, mutation, tables.apply(word, mutation, :ordinary))
       }
     }
   }
@@ -18,5 +18,5 @@ test "a form shows the capitals of any word that's written in the usual way" {
 test "a form doesn't show odd capitals" {
   tables = Tables(samples.welsh())
   word = each("LLanelli", "GA", "gWyn")
-  claim not tables.shows_capitals(word, "soft", tables.apply(word, "soft"))
+  claim not tables.shows_capitals(word, "soft", tables.apply(word, "soft", :ordinary))
 }

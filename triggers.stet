@@ -7,6 +7,7 @@ import ./grammar { Entry, Gender, Grammar, GrammarError, Rule, Trigger, Variant 
 import ./letters { Casing }
 import ./lexicon { Lexicon }
 import ./rules { Filter, Rules, Traits }
+import ./signs { Lettering }
 import ./tables { Tables }
 import ./vocabulary
 
@@ -250,7 +251,7 @@ pub fn Sense.adjust(
   alphabet: Alphabet,
   written: Str,
   before: Preceding,
-  is_in_sign: Bool,
+  lettering: Lettering,
   next: Str,
 ) -> Text {
   claim result == written or @can_be_spelled(result)
@@ -261,26 +262,17 @@ pub fn Sense.adjust(
     @variants.first_where(each => each.may_follow(before) and each.next.accepts(alphabet, next))
   spelling = variant?.spelling else @word
   if letters.key(spelling) == letters.key(written) { return written }
-
-  // A lone capital could be a title or all capitals, so outside a sign the next word settles it.
-  is_lone_capital = letters.is_capitalized(written) and letters.first_letter(written) == written
-  is_upper = is_in_sign or (is_lone_capital and letters.casing_of(next) is :upper)
-  if is_upper { Casing.upper.apply(spelling) } else { letters.casing_of(written).apply(spelling) }
+  lettering.variant_casing(written, next).apply(spelling)
 }
 
 // Returns how the word is spelled after this trigger, and the mutation that changed it, if one did.
-pub fn Sense.mutate(
-  self,
-  tables: Tables,
-  reading: Reading,
-  is_in_sign: Bool = false,
-) -> (Text, Text?) {
+pub fn Sense.mutate(self, tables: Tables, reading: Reading, lettering: Lettering) -> (Text, Text?) {
   proved require @rules.suits(tables)
 
   traits = Traits { kind: reading.entry.kind, gender: reading.gender, number: reading.entry.number }
   mutation =
     @rules.verdict(tables.alphabet, reading.form, traits)?.mutation else return (reading.form, none)
-  spelling = vocabulary.mutate(tables, reading.form, reading.entry, mutation, is_in_sign)
+  spelling = vocabulary.mutate(tables, reading.form, reading.entry, mutation, lettering)
   if spelling == reading.form { (spelling, none) } else { (spelling, mutation) }
 }
 

@@ -3,7 +3,7 @@
 import unicode
 import ./alphabet { Alphabet }
 import ./letters { Span, covers }
-import ./words { Word }
+import ./words { Word, lay_out }
 
 // Says of each word whether it's one of those. `ending` is the text after the last word.
 pub fn find(alphabet: Alphabet, words: [Word], ending: Str) -> List<Bool> {
@@ -14,7 +14,7 @@ pub fn find(alphabet: Alphabet, words: [Word], ending: Str) -> List<Bool> {
   var found = List<Bool>()
   for at, word in words {
     start = starts[at]
-    is_acronym = not word.is_in_sign and looks_like_acronym(alphabet, word, text[start..])
+    is_acronym = word.lettering is :ordinary and looks_like_acronym(alphabet, word, text[start..])
     found.push(is_acronym or covers(in_addresses, start))
   }
 
@@ -23,39 +23,6 @@ pub fn find(alphabet: Alphabet, words: [Word], ending: Str) -> List<Bool> {
 
 pub spec fn is_found(alphabet: Alphabet, words: [Word], ending: Str, at: Int) -> Bool {
   find(alphabet, words, ending) returns _ and find(alphabet, words, ending).get(at) == true
-}
-
-// Says of each word whether its paragraph is a sign.
-pub fn find_signs(words: [Word], ending: Str) -> List<Bool> {
-  claim result.size == words.size
-
-  (text, starts) = lay_out(words, ending)
-  signs = paragraphs_in_capitals(text)
-  starts.map(start => covers(signs, start))
-}
-
-// The same, for words that stand at this offset in a longer text, which has these signs.
-pub fn find_signs_at(words: [Word], offset: Size, signs: [Span]) -> List<Bool> {
-  claim result.size == words.size
-
-  lay_out(words, "").1.map(start => covers(signs, offset + start))
-}
-
-// Returns the text as it was given, with no slot names or senses, and where each word starts in it.
-pub fn lay_out(words: [Word], ending: Str) -> (Text, List<Size>) {
-  claim result.1.size == words.size and every start in result.1 { result.0.is_boundary(start) }
-
-  var text = "", starts = List<Size>()
-  for word in words {
-    invariant every start in starts { text.is_boundary(start) }
-
-    text.add(word.gap)
-    starts.push(text.size)
-    text.add(word.as_given())
-  }
-
-  text.add(ending)
-  (text, starts)
 }
 
 // `text` starts with the word. A named sense, as in YN:in, shows that it's meant as a trigger.
@@ -71,20 +38,6 @@ fn looks_like_acronym(alphabet: Alphabet, word: Word, text: Str) -> Bool {
 
 pub fn starts_with_two_capitals(alphabet: Alphabet, text: Str) -> Bool {
   letters.is_capitalized(text) and letters.is_capitalized(text[alphabet.initial(text).size..])
-}
-
-pub fn paragraphs_in_capitals(text: Str) -> List<Span> {
-  var spans = List<Span>(), end = 0
-  while letters.next_word(text, end) is some(first) {
-    decreases text.size - end
-
-    end = first.end + letters.paragraph_size(text[first.end..])
-    if not letters.has_small_letter(text[first.start..end]) {
-      spans.push(Span { start: first.start, end })
-    }
-  }
-
-  spans
 }
 
 // Each span goes on to the address's end, since its last word may be spelled like a trigger.

@@ -4,6 +4,7 @@ import unicode
 import ./grammar { Entry, GrammarError }
 import ./letters
 import ./lexicon { Lexicon }
+import ./signs { Lettering }
 import ./tables { Tables }
 
 pub type Vocabulary {
@@ -131,11 +132,11 @@ pub fn Vocabulary.get(self, spelling: Str) -> Entry? {
   found.first_where(each => has_same_case(each.word, spelling)) else found.first()
 }
 
-// Applies a mutation to whichever word the text starts with.
+// Applies a mutation to whichever word the text starts with. A word by itself is in no sign.
 pub fn Vocabulary.mutate(self, tables: Tables, text: Str, mutation: Str) -> Text {
   require tables.has(mutation)
 
-  mutate(tables, text, @find(text)?.entry, mutation)
+  mutate(tables, text, @find(text)?.entry, mutation, :ordinary)
 }
 
 // Applies a mutation unless the word's entry makes it an exception.
@@ -144,18 +145,18 @@ pub fn mutate(
   text: Str,
   entry: Entry?,
   mutation: Str,
-  is_in_sign: Bool = false,
+  lettering: Lettering,
 ) -> Text {
   require tables.has(mutation)
 
   claim if is_exempt(entry, mutation) {
     result == text
   } else {
-    result == tables.apply(text, mutation, is_in_sign)
+    result == tables.apply(text, mutation, lettering)
   }
 
   if entry is some(known) and (known.is_unchanging or known.resists.has(mutation)) { return text }
-  tables.apply(text, mutation, is_in_sign)
+  tables.apply(text, mutation, lettering)
 }
 
 pub spec fn is_exempt(entry: Entry?, mutation: Str) -> Bool {

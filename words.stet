@@ -3,6 +3,7 @@
 import unicode
 import ./grammar { Entry, Kind }
 import ./letters
+import ./signs { Lettering }
 import ./triggers { Reading, Triggers }
 import ./unchanging { Kept }
 
@@ -19,8 +20,8 @@ pub data Word {
   has_unread_words: Bool = false,  // A value that goes on past its first entry or trigger.
   kept: Kept = Kept(),
   role: Role = :as_read,
-  given: Text? = none,  // The word or words that it was made from, if they're spelled otherwise.
-  is_in_sign: Bool = false,  // Its paragraph has no small letters, and mustn't gain any.
+  given: Text? = none,   // The word or words that it was made from, if they're spelled otherwise.
+  lettering: Lettering,  // Every word is read as ordinary, until its passage's signs are marked.
 }
 
 pub type Origin =
@@ -75,6 +76,23 @@ pub fn is_beside(words: [Word], at: Int) -> Bool {
 // Whether the text carries on the word before it, as in `{hour}am`, and so can't be a trigger.
 pub fn is_ending(gap: Str, text: Str) -> Bool {
   (gap == "-" or gap.is_empty()) and not letters.starts_with_apostrophe(text)
+}
+
+// Returns the text as it was given, with no slot names or senses, and where each word starts in it.
+pub fn lay_out(words: [Word], ending: Str) -> (Text, List<Size>) {
+  claim result.1.size == words.size and every start in result.1 { result.0.is_boundary(start) }
+
+  var text = "", starts = List<Size>()
+  for word in words {
+    invariant every start in starts { text.is_boundary(start) }
+
+    text.add(word.gap)
+    starts.push(text.size)
+    text.add(word.as_given())
+  }
+
+  text.add(ending)
+  (text, starts)
 }
 
 pub spec fn has_senses_of(triggers: Triggers, words: [Word]) -> Bool {
