@@ -1,27 +1,24 @@
 // Merges each pair of triggers that the grammar lists into the trigger that it gives.
 
-import ./alphabet { Alphabet }
 import ./errors { Error }
 import ./letters
-import ./lookups { entry_of_trigger }
+import ./lookups { Lookups }
 import ./triggers { Triggers }
 import ./verbatim
-import ./vocabulary { Vocabulary }
 import ./words { Word, given_text, has_senses_of, is_beside, is_linked, keeps_words }
 
 // Whether each word is one of the given ones, or is the contraction that's listed for two of them.
 pub spec fn is_contracting_of(
-  alphabet: Alphabet,
-  triggers: Triggers,
+  lookups: Lookups,
   contracted: [Word],
   words: [Word],
   ending: Str,
 ) -> Bool {
   every word in contracted {
     words.has(word) or any at in 0..words.size - 1 {
-      is_contraction(triggers, word, words, at)
-        and not verbatim.is_found(alphabet, words, ending, at)
-        and not verbatim.is_found(alphabet, words, ending, at + 1)
+      is_contraction(lookups.triggers, word, words, at)
+        and not verbatim.is_found(lookups.tables.alphabet, words, ending, at)
+        and not verbatim.is_found(lookups.tables.alphabet, words, ending, at + 1)
     }
   }
 }
@@ -47,33 +44,27 @@ spec fn is_contraction(triggers: Triggers, word: Word, words: [Word], at: Int) -
 }
 
 // Where pairs overlap the earlier wins. `ending` is the text after the last word.
-pub fn contract(
-  alphabet: Alphabet,
-  known: Vocabulary,
-  triggers: Triggers,
-  words: [Word],
-  ending: Str,
-) -> List<Word> {
-  proved require has_senses_of(triggers, words)
+pub fn contract(lookups: Lookups, words: [Word], ending: Str) -> List<Word> {
+  proved require has_senses_of(lookups.triggers, words)
 
   claim if succeeds {
-    has_senses_of(triggers, result) and keeps_words(result, words)
+    has_senses_of(lookups.triggers, result) and keeps_words(result, words)
   }
 
-  claim if succeeds { is_contracting_of(alphabet, triggers, result, words, ending) }
+  claim if succeeds { is_contracting_of(lookups, result, words, ending) }
 
-  is_verbatim = verbatim.find(alphabet, words, ending)
+  is_verbatim = verbatim.find(lookups.tables.alphabet, words, ending)
   var contracted = List<Word>(), at = 0
   while at < words.size {
     decreases words.size - at
-    invariant 0 <= at <= words.size and has_senses_of(triggers, contracted)
+    invariant 0 <= at <= words.size and has_senses_of(lookups.triggers, contracted)
     invariant keeps_words(contracted, words[..at])
-    invariant is_contracting_of(alphabet, triggers, contracted, words, ending)
+    invariant is_contracting_of(lookups, contracted, words, ending)
 
-    if may_contract(triggers, words, at)
+    if may_contract(lookups.triggers, words, at)
         and not is_verbatim[at]
         and not is_verbatim[at + 1]
-        and merge(known, triggers, words[at], words[at + 1]) is some(merged) {
+        and merge(lookups, words[at], words[at + 1]) is some(merged) {
       contracted.push(merged)
       at += 2
     } else {
@@ -118,21 +109,11 @@ fn can_be_replaced(word: Word) -> Bool {
     and not letters.starts_with_apostrophe(word.text)
 }
 
-fn merge(known: Vocabulary, triggers: Triggers, first: Word, second: Word) -> Word? {
+fn merge(lookups: Lookups, first: Word, second: Word) -> Word? {
   [one] = first.senses else fail Error.needs_sense(first.text)
   [other] = second.senses else fail Error.needs_sense(second.text)
-  id = try triggers.contraction(one, other)
-  casing = first.lettering.contraction_casing(first.text)
-  entry = entry_of_trigger(known, triggers, [id])
-  Word {
-    gap: first.gap,
-    text: casing.apply(triggers.sense(id).word),
-    origin: first.origin,
-    is_particle: entry is none,
-    entry,
-    senses: [id],
-    role: :contraction,
-    given: first.as_given() + second.gap + second.as_given(),
-    lettering: first.lettering,
-  }
+  id = try lookups.triggers.contraction(one, other)
+  text = first.lettering.contraction_casing(first.text).apply(lookups.triggers.sense(id).word)
+  given = first.as_given() + second.gap + second.as_given()
+  lookups.make_trigger(first, text, given, senses: [id], role: :contraction)
 }

@@ -3,7 +3,7 @@
 
 import ./layout { Layout }
 import ./letters { Span }
-import ./lookups { Lookups, entry_of_trigger }
+import ./lookups { Lookups }
 import ./parts { Joined, Part, offset_of, text_of }
 import ./walking { Walk }
 import ./words { Origin }
@@ -39,7 +39,7 @@ fn is_trigger(lookups: Lookups, value: Str) -> Bool {
   if senses.is_empty() { return false }
   not letters.has_capital(value)
     or lookups.vocabulary.get(value) is not none
-    or entry_of_trigger(lookups.vocabulary, lookups.triggers, senses) is not none
+    or lookups.entry_of_trigger(senses) is not none
 }
 
 // Whether the parts make up the same text as the given ones, and divide none of their values.

@@ -1,12 +1,12 @@
 // Finds a text's first word in the vocabulary and among the triggers.
 
 import ./forms { Forms }
-import ./grammar { Entry }
+import ./grammar { Entry, Gender }
 import ./letters
 import ./tables { Tables }
 import ./triggers { Triggers }
 import ./vocabulary { Match, Vocabulary }
-import ./words { Origin, Word }
+import ./words { Origin, Role, Word }
 
 // What a language says of its words.
 pub data Lookups {
@@ -14,6 +14,7 @@ pub data Lookups {
   vocabulary: read Vocabulary,
   forms: read Forms,
   triggers: read Triggers,
+  default_gender: Gender?,
 }
 
 // Whether the word has the entry and the senses that its spelling has. The one entry that's passed
@@ -149,12 +150,38 @@ fn Lookups.only_dictionary_form(self, form: Str) -> Text? {
 }
 
 // A variant, such as tuag, has the entry that its trigger has. That's never a name's.
-pub fn entry_of_trigger(known: Vocabulary, triggers: Triggers, senses: [Size]) -> Entry? {
-  proved require triggers.has(senses)
+pub fn Lookups.entry_of_trigger(self, senses: [Size]) -> Entry? {
+  proved require @triggers.has(senses)
 
   [id] = senses else return none
-  entry = try known.get(triggers.sense(id).word)
+  entry = try @vocabulary.get(@triggers.sense(id).word)
   if letters.is_capitalized(entry.word) { none } else { entry }
+}
+
+// Makes the trigger that takes the place of some words, starting with `first`. `given` is their
+// text.
+pub fn Lookups.make_trigger(
+  self,
+  first: Word,
+  take text: Text,
+  take given: Text,
+  take senses: List<Size>,
+  take role: Role,
+) -> Word {
+  proved require @triggers.has(senses)
+
+  entry = @entry_of_trigger(senses)
+  Word {
+    gap: first.gap,
+    text,
+    origin: if first.origin is :dictionary_form { :dictionary_form } else { :written },
+    is_particle: entry is none,
+    entry,
+    senses,
+    role,
+    given,
+    lettering: first.lettering,
+  }
 }
 
 // Without its capitals, "an post" isn't An Post.

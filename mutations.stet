@@ -14,7 +14,6 @@ import ./grammar
 import ./joining
 import ./letters
 import ./lookups { Lookups }
-import ./names { Names }
 import ./parts { Part }
 import ./passages { Passage }
 import ./phrases { Syntax }
@@ -175,7 +174,7 @@ pub fn Language.explain(self, text: Str) -> List<Decision> fails Error {
   claim if succeeds {
     passage = @read_words([:dictionary_forms(text)])
     words = @fit(passage.words, passage.ending)
-    fitting.is_fitting_of(@names(), words, passage.words, passage.ending)
+    fitting.is_fitting_of(@lookups(), words, passage.words, passage.ending)
       and @syntax.allows(@tables, words, result)
   }
 
@@ -286,7 +285,7 @@ spec fn Language.spells_by(
 ) -> Bool {
   opaque
 
-  fitting.is_fitting_of(@names(), fitted, words, ending)
+  fitting.is_fitting_of(@lookups(), fitted, words, ending)
     and @syntax.allows(@tables, fitted, decisions)
     and text == phrases.joined(decisions) + ending
 }
@@ -425,7 +424,7 @@ fn Language.spell_stretches(self, stretches: [List<Part>]) -> List<Text> {
     decisions = @syntax.decide(@tables, fitted, passage.ending)
     joining.is_joining_of(@join(given), given)
       and passage.is_reading_of(@lookups(), @join(given))
-      and fitting.is_fitting_of(@names(), fitted, passage.words, passage.ending)
+      and fitting.is_fitting_of(@lookups(), fitted, passage.words, passage.ending)
       and @syntax.allows(@tables, fitted, decisions)
       and cutting.is_respacing_of(
         cutting.whole(result),
@@ -478,15 +477,10 @@ fn Language.read_words(self, parts: [Part]) -> Passage { reading.read_parts(@loo
 fn Language.lookups(self) -> Lookups {
   from self
 
-  Lookups { tables: @tables, vocabulary: @vocabulary, forms: @forms, triggers: @syntax.triggers }
-}
-
-fn Language.names(self) -> Names {
-  from self
-
-  Names {
+  Lookups {
     tables: @tables,
     vocabulary: @vocabulary,
+    forms: @forms,
     triggers: @syntax.triggers,
     default_gender: @syntax.default_gender,
   }
@@ -495,7 +489,7 @@ fn Language.names(self) -> Names {
 fn Language.fit(self, take words: List<Word>, ending: Str) -> List<Word> {
   proved require has_senses_of(@syntax.triggers, words)
 
-  fitting.fit(@names(), words, ending)
+  fitting.fit(@lookups(), words, ending)
 }
 
 fn Language.spell(self, parts: [Part]) -> Text {

@@ -5,43 +5,34 @@ import ./errors { Error }
 import ./forms
 import ./grammar { Entry, Gender }
 import ./letters
-import ./lookups { entry_of_trigger }
+import ./lookups { Lookups }
 import ./signs { Lettering }
-import ./tables { Tables }
 import ./triggers { Reading, Triggers }
 import ./verbatim
-import ./vocabulary { Vocabulary }
 import ./words { Name, Word, given_text, has_senses_of, is_beside, is_ending, keeps_words }
-
-pub data Names {
-  tables: read Tables,
-  vocabulary: read Vocabulary,
-  triggers: read Triggers,
-  default_gender: Gender?,
-}
 
 // A name's text, divided after its article.
 data Split { article: Str, space: Str, rest: Str, senses: List<Size> }
 
-pub fn Names.is_name(self, word: Word) -> Bool { @split_name(word) is not none }
+pub fn is_name(lookups: Lookups, word: Word) -> Bool { split_name(lookups, word) is not none }
 
-fn Names.split_name(self, word: Word) -> Split? {
+fn split_name(lookups: Lookups, word: Word) -> Split? {
   from word
 
   claim if result is some(split) {
     split.article.bytes + split.space.bytes + split.rest.bytes == word.text
-      and @triggers.has(split.senses)
+      and lookups.triggers.has(split.senses)
   }
 
   if word.origin is not :dictionary_form or not word.senses.is_empty() { return none }
   if word.role is not :as_read or word.given is not none { return none }
   if word.is_unchanging() or not may_have_space(word.text) { return none }
-  split = try @split(word.text)
+  split = try split_text(lookups, word.text)
 
   // With a capital, a listed name that's spelled like the article isn't one.
   if word.entry is some(entry)
       and letters.is_capitalized(entry.word)
-      and @split(entry.word) is none {
+      and split_text(lookups, entry.word) is none {
     return none
   }
 
@@ -51,33 +42,33 @@ fn Names.split_name(self, word: Word) -> Split? {
 // This spares most words a search among the articles.
 fn may_have_space(text: Str) -> Bool { text.bytes.any(byte => byte <= ' ' or byte >= 0x80) }
 
-fn Names.split(self, text: Str) -> Split? {
+fn split_text(lookups: Lookups, text: Str) -> Split? {
   from text
 
-  size = @triggers.article_size(text)
+  size = lookups.triggers.article_size(text)
   (space, rest) = unicode.split_prefix_where(text[size..], c => c.is_space())
   if size == 0 or space.is_empty() or letters.paragraph_size(space) < space.size { return none }
-  senses = @triggers.find_article(text[..size])
+  senses = lookups.triggers.find_article(text[..size])
   if senses.is_empty() or not letters.starts_with_word_char(rest) { return none }
   Split { article: text[..size], space, rest, senses }
 }
 
 // Whether each word is one of the given ones, or is made from a name among them.
-pub spec fn Names.is_dividing_of(self, divided: [Word], words: [Word], ending: Str) -> Bool {
+pub spec fn is_dividing_of(lookups: Lookups, divided: [Word], words: [Word], ending: Str) -> Bool {
   every word in divided {
-    words.has(word) or any at in 0..words.size { @is_made_from(word, words, ending, at) }
+    words.has(word) or any at in 0..words.size { is_made_from(lookups, word, words, ending, at) }
   }
 }
 
-spec fn Names.is_made_from(self, word: Word, words: [Word], ending: Str, at: Int) -> Bool {
+spec fn is_made_from(lookups: Lookups, word: Word, words: [Word], ending: Str, at: Int) -> Bool {
   opaque
 
   name = words.get(at) else return false
-  split = @split_name(name) else return false
+  split = split_name(lookups, name) else return false
   is_as_given(word, name)
     or (is_beside(words, at)
-      and not verbatim.is_found(@tables.alphabet, words, ending, at)
-      and (@is_article_of(word, split) or @is_rest_of(word, split)))
+      and not verbatim.is_found(lookups.tables.alphabet, words, ending, at)
+      and (is_article_of(lookups, word, split) or is_rest_of(lookups, word, split)))
 }
 
 // The name keeps its text, and takes no mutation.
@@ -90,7 +81,7 @@ spec fn is_as_given(word: Word, name: Word) -> Bool {
 }
 
 // The word is the article, perhaps at the end of a longer trigger, and only that has lost capitals.
-spec fn Names.is_article_of(self, word: Word, split: Split) -> Bool {
+spec fn is_article_of(lookups: Lookups, word: Word, split: Split) -> Bool {
   lower = unicode.lower_simple(split.article)
   if word.role is :article {
     return word.given == split.article
@@ -98,68 +89,73 @@ spec fn Names.is_article_of(self, word: Word, split: Split) -> Bool {
       and (word.text == split.article or word.text == lower)
   }
 
-  @ends_longer_trigger(word, split.article, split.article)
-    or @ends_longer_trigger(word, split.article, lower)
+  ends_longer_trigger(lookups, word, split.article, split.article)
+    or ends_longer_trigger(lookups, word, split.article, lower)
 }
 
-spec fn Names.ends_longer_trigger(self, word: Word, given: Str, article: Str) -> Bool {
+spec fn ends_longer_trigger(lookups: Lookups, word: Word, given: Str, article: Str) -> Bool {
   word.role is :as_read
-    and (every id in word.senses { @triggers.find(word.text).has(id) })
+    and (every id in word.senses { lookups.triggers.find(word.text).has(id) })
     and word.as_given().ends_with(given)
     and word.text.bytes
       == word.as_given().bytes[..word.as_given().size - given.size] + article.bytes
 }
 
 // Each reading of the rest is either its own spelling, or one that the article would give that.
-spec fn Names.is_rest_of(self, word: Word, split: Split) -> Bool {
+spec fn is_rest_of(lookups: Lookups, word: Word, split: Split) -> Bool {
   word.text == split.rest
     and word.given is none
     and word.is_particle
     and word.senses.is_empty()
     and word.role is :past_article(name)
     and name.article == split.senses
-    and every each in name.readings { @is_reading_of(each, split) }
+    and every each in name.readings { is_reading_of(lookups, each, split) }
 }
 
-spec fn Names.is_reading_of(self, each: Reading, split: Split) -> Bool {
+spec fn is_reading_of(lookups: Lookups, each: Reading, split: Split) -> Bool {
   each.form == split.rest
-    or (@triggers.suits(@tables) and @triggers.has(split.senses) and @gives(each, split))
+    or (lookups.triggers.suits(lookups.tables)
+      and lookups.triggers.has(split.senses)
+      and gives(lookups, each, split))
 }
 
 // Divides each name that follows a word into its article and the rest, so that the article acts as
 // a trigger. `ending` is the text after the last word.
-pub fn Names.divide(self, words: [Word], ending: Str) -> List<Word> {
-  proved require @triggers.suits(@tables) and has_senses_of(@triggers, words)
+pub fn divide(lookups: Lookups, words: [Word], ending: Str) -> List<Word> {
+  proved require lookups.triggers.suits(lookups.tables) and has_senses_of(lookups.triggers, words)
 
-  claim has_senses_of(@triggers, result) and keeps_words(result, words)
-  claim @is_dividing_of(result, words, ending)
+  claim has_senses_of(lookups.triggers, result) and keeps_words(result, words)
+  claim is_dividing_of(lookups, result, words, ending)
 
-  is_verbatim = verbatim.find(@tables.alphabet, words, ending)
+  is_verbatim = verbatim.find(lookups.tables.alphabet, words, ending)
   var fitted = List<Word>()
   for at, word in words {
-    invariant has_senses_of(@triggers, fitted) and keeps_words(fitted, words[..at])
-    invariant @is_dividing_of(fitted, words, ending)
+    invariant has_senses_of(lookups.triggers, fitted) and keeps_words(fitted, words[..at])
+    invariant is_dividing_of(lookups, fitted, words, ending)
 
     prove given_text(words[..at + 1])
       == given_text(words[..at]) + word.gap.bytes + word.as_given().bytes
-    split = @split_name(word) else {
+    split = split_name(lookups, word) else {
       fitted.push(word)
       continue
     }
 
     spec earlier = fitted
-    rest = @past_article(word, split)
+    rest = past_article(lookups, word, split)
     if is_beside(words, at) and not is_verbatim[at] and split.rest.ends_with(word.kept.text) {
-      @add_article(edit fitted, @article(word, split))
-      prove every each in fitted { earlier.has(each) or @is_article_of(each, split) }
-      prove every each in fitted { earlier.has(each) or @is_made_from(each, words, ending, at) }
-      prove @is_made_from(rest, words, ending, at)
+      add_article(lookups, edit fitted, article_of(lookups, word, split))
+      prove every each in fitted { earlier.has(each) or is_article_of(lookups, each, split) }
+      prove every each in fitted {
+        earlier.has(each) or is_made_from(lookups, each, words, ending, at)
+      }
+
+      prove is_made_from(lookups, rest, words, ending, at)
       prove rest.keeps(word)
       fitted.push(rest)
       prove given_text(fitted) == given_text(words[..at + 1])
     } else {
       as_given = Word { ..word, entry: rest.entry, is_particle: true }
-      prove @is_made_from(as_given, words, ending, at)
+      prove is_made_from(lookups, as_given, words, ending, at)
       prove as_given.keeps(word)
       fitted.push(as_given)
     }
@@ -168,53 +164,43 @@ pub fn Names.divide(self, words: [Word], ending: Str) -> List<Word> {
   fitted
 }
 
-fn Names.article(self, name: Word, split: Split) -> Word {
-  proved require @triggers.has(split.senses)
+fn article_of(lookups: Lookups, name: Word, split: Split) -> Word {
+  proved require lookups.triggers.has(split.senses)
 
-  entry = entry_of_trigger(@vocabulary, @triggers, split.senses)
-  Word {
-    gap: name.gap,
-    text: name.lettering.inner_article(split.article),
-    origin: :dictionary_form,
-    is_particle: entry is none,
-    entry,
-    senses: split.senses,
-    role: :article,
-    given: split.article,
-    lettering: name.lettering,
-  }
+  text = name.lettering.inner_article(split.article)
+  lookups.make_trigger(name, text, given: split.article, senses: split.senses, role: :article)
 }
 
 // The article may end a longer trigger, as in "ar an", which then replaces the words that it
 // covers.
-fn Names.add_article(self, edit fitted: List<Word>, take article: Word) {
-  proved require has_senses_of(@triggers, fitted) and @triggers.has(article.senses)
+fn add_article(lookups: Lookups, edit fitted: List<Word>, take article: Word) {
+  proved require has_senses_of(lookups.triggers, fitted) and lookups.triggers.has(article.senses)
 
-  claim has_senses_of(@triggers, fitted)
+  claim has_senses_of(lookups.triggers, fitted)
   claim given_text(fitted)
     == given_text(old fitted) + (old article).gap.bytes + (old article).as_given().bytes
   claim every word in old fitted { may_join_trigger(word) or fitted.has(word) }
   claim every word in fitted {
     (old fitted).has(word)
       or word == old article
-      or @ends_longer_trigger(word, (old article).as_given(), (old article).text)
+      or ends_longer_trigger(lookups, word, (old article).as_given(), (old article).text)
   }
 
-  start = @longer_trigger_start(fitted, article) else {
+  start = longer_trigger_start(lookups, fitted, article) else {
     fitted.push(article)
     return
   }
 
-  longer = @longer_trigger(fitted[start..], article)
+  longer = longer_trigger(lookups, fitted[start..], article)
   fitted.truncate(start)
   fitted.push(longer)
 }
 
-fn Names.longer_trigger(self, words: [Word], article: Word) -> Word {
+fn longer_trigger(lookups: Lookups, words: [Word], article: Word) -> Word {
   require words.size > 0
 
-  claim @triggers.has(result.senses)
-    and @ends_longer_trigger(result, article.as_given(), article.text)
+  claim lookups.triggers.has(result.senses)
+    and ends_longer_trigger(lookups, result, article.as_given(), article.text)
   claim result.gap.bytes + result.as_given().bytes
     == given_text(words) + article.gap.bytes + article.as_given().bytes
 
@@ -229,30 +215,26 @@ fn Names.longer_trigger(self, words: [Word], article: Word) -> Word {
 
   before.add(article.gap)
   text = before + article.text
-  senses = @triggers.without_sense(@triggers.find(text))
-  entry = entry_of_trigger(@vocabulary, @triggers, senses)
-  Word {
-    gap: first.gap,
+  senses = lookups.triggers.without_sense(lookups.triggers.find(text))
+  lookups.make_trigger(
+    first,
     text,
-    origin: if first.origin is :dictionary_form { :dictionary_form } else { :written },
-    is_particle: entry is none,
-    entry,
-    senses,
     given: before + article.as_given(),
-    lettering: article.lettering,
-  }
+    senses: senses,
+    role: :as_read,
+  )
 }
 
 // Returns the earliest of the words from which they spell a trigger, once the article is added.
-fn Names.longer_trigger_start(self, words: [Word], article: Word) -> Size? {
+fn longer_trigger_start(lookups: Lookups, words: [Word], article: Word) -> Size? {
   claim if result is some(start) { start < words.size and words[start..].all(may_join_trigger) }
 
   var found: Size? = none, text = article.gap + article.text
-  for at in reverse max(0, words.size + 1 - @triggers.most_words)..words.size {
+  for at in reverse max(0, words.size + 1 - lookups.triggers.most_words)..words.size {
     word = words[at]
     if not may_join_trigger(word) { break }
     may_start = at == 0 or not is_ending(word.gap, word.text)
-    if may_start and not @triggers.find(word.text + text).is_empty() { found = at }
+    if may_start and not lookups.triggers.find(word.text + text).is_empty() { found = at }
     if letters.paragraph_size(word.gap) < word.gap.size { break }
     text = word.gap + word.text + text
   }
@@ -269,17 +251,19 @@ fn may_join_trigger(word: Word) -> Bool {
     and not word.is_unchanging()
 }
 
-fn Names.past_article(self, name: Word, split: Split) -> Word {
-  proved require @triggers.suits(@tables) and @triggers.has(split.senses)
+fn past_article(lookups: Lookups, name: Word, split: Split) -> Word {
+  proved require lookups.triggers.suits(lookups.tables) and lookups.triggers.has(split.senses)
 
-  claim @is_rest_of(result, split) and result.gap == split.space and result.kept == name.kept
+  claim is_rest_of(lookups, result, split)
+    and result.gap == split.space
+    and result.kept == name.kept
 
   // The entry that a value starts with may be just the article's.
-  listed_as = @split(name.entry?.word else "")
+  listed_as = split_text(lookups, name.entry?.word else "")
   own: Entry? = if listed_as is none { none } else { name.entry }
-  (readings, is_listed) = @readings(split, own, name.lettering)
+  (readings, is_listed) = find_readings(lookups, split, own, name.lettering)
   is_word = listed_as is some(spelled)
-    and not verbatim.starts_with_two_capitals(@tables.alphabet, spelled.rest)
+    and not verbatim.starts_with_two_capitals(lookups.tables.alphabet, spelled.rest)
   Word {
     gap: split.space,
     text: split.rest,
@@ -293,7 +277,7 @@ fn Names.past_article(self, name: Word, split: Split) -> Word {
     role: :past_article(Name {
       text: name.text,
       article: split.senses,
-      readings: narrow_genders(readings, own?.gender else @default_gender),
+      readings: narrow_genders(readings, own?.gender else lookups.default_gender),
       is_listed: is_listed or is_word,
     }),
   }
@@ -301,16 +285,21 @@ fn Names.past_article(self, name: Word, split: Split) -> Word {
 
 // Returns the likeliest readings that the article would spell as the name does, and whether they're
 // listed words. Those come first, then mutated readings and then unmutated ones.
-fn Names.readings(self, split: Split, own: Entry?, lettering: Lettering) -> (List<Reading>, Bool) {
-  proved require @triggers.suits(@tables) and @triggers.has(split.senses)
+fn find_readings(
+  lookups: Lookups,
+  split: Split,
+  own: Entry?,
+  lettering: Lettering,
+) -> (List<Reading>, Bool) {
+  proved require lookups.triggers.suits(lookups.tables) and lookups.triggers.has(split.senses)
 
-  claim every each in result.0 { @is_reading_of(each, split) }
+  claim every each in result.0 { is_reading_of(lookups, each, split) }
 
   own_resists = own?.resists else []
   var listed = List<Reading>(), unlisted = List<Reading>()
-  for candidate in forms.undo_by_tables(@tables, @vocabulary, split.rest) {
+  for candidate in forms.undo_by_tables(lookups.tables, lookups.vocabulary, split.rest) {
     form = lettering.undone_form(candidate.word)
-    found = @vocabulary.find(form)?.entry
+    found = lookups.vocabulary.find(form)?.entry
     resists = (found?.resists else []) + own_resists
     for gender in Gender.all {
       unlisted.push(Reading {
@@ -325,12 +314,12 @@ fn Names.readings(self, split: Split, own: Entry?, lettering: Lettering) -> (Lis
     }
   }
 
-  listed.retain(each => @gives(each, split))
+  listed.retain(each => gives(lookups, each, split))
   if not listed.is_empty() { return (listed, true) }
-  mutated = unlisted.filter(each => each.form != split.rest and @gives(each, split))
+  mutated = unlisted.filter(each => each.form != split.rest and gives(lookups, each, split))
   if not mutated.is_empty() { return (mutated, false) }
   unlisted.retain(each => each.form == split.rest)
-  unmutated = unlisted.filter(each => @gives(each, split))
+  unmutated = unlisted.filter(each => gives(lookups, each, split))
   (if unmutated.is_empty() { unlisted } else { unmutated }, false)
 }
 
@@ -342,12 +331,13 @@ fn narrow_genders(readings: [Reading], expected: Gender?) -> List<Reading> {
   })
 }
 
-fn Names.gives(self, reading: Reading, split: Split) -> Bool {
-  proved require @triggers.suits(@tables) and @triggers.has(split.senses)
+fn gives(lookups: Lookups, reading: Reading, split: Split) -> Bool {
+  proved require lookups.triggers.suits(lookups.tables) and lookups.triggers.has(split.senses)
 
-  key = @tables.form_key(split.rest)
+  key = lookups.tables.form_key(split.rest)
   split.senses.any(id => {
-    @tables.form_key(@triggers.sense(id).mutate(@tables, reading, :ordinary).0) == key
+    lookups.tables.form_key(lookups.triggers.sense(id).mutate(lookups.tables, reading, :ordinary).0)
+      == key
   })
 }
 

@@ -6,7 +6,7 @@ import ./grammar { Entry }
 import ./joining { is_joining_of, keeps_marked_values }
 import ./layout { Layout }
 import ./letters
-import ./lookups { Lookups, entry_of_trigger }
+import ./lookups { Lookups }
 import ./parts { Joined, Part }
 import ./passages { Passage, is_looked_up, is_read_as, lies_between, source_of }
 import ./senses
@@ -193,8 +193,7 @@ fn Reader.push(edit self, take word: Word) {
     word.senses = @lookups.triggers.narrow(word.text, word.senses, word.sense_name)
   }
 
-  if word.is_particle
-      and entry_of_trigger(@lookups.vocabulary, @lookups.triggers, word.senses) is some(entry) {
+  if word.is_particle and @lookups.entry_of_trigger(word.senses) is some(entry) {
     word = Word { ..word, entry, is_particle: false }
   }
 
