@@ -82,7 +82,7 @@ pub fn cut(words: [Word], decisions: [Decision], ending: Str, cuts: [Offset]) ->
   require decisions.size == words.size
 
   claim result.size == cuts.size + 1
-  claim is_respacing_of(whole(result), phrases.joined(decisions) + ending.bytes)
+  claim is_respacing_of(whole(result), phrases.spelled_text(decisions) + ending.bytes)
 
   // No cut falls inside a value that's marked unchanging.
   claim every at, word in words {
@@ -93,7 +93,7 @@ pub fn cut(words: [Word], decisions: [Decision], ending: Str, cuts: [Offset]) ->
 
   var tokens = List<Token>()
   for at, decision in decisions {
-    invariant spelling_of(tokens) == phrases.joined(decisions[..at])
+    invariant spelling_of(tokens) == phrases.spelled_text(decisions[..at])
     invariant every done, word in words[..at] {
       if decisions[done].spelling.ends_with(word.kept.text) {
         every piece in word.kept.pieces { has_whole_token(tokens, piece) }
@@ -343,7 +343,7 @@ fn Change.place_of(self, offset: Size, same_end: Size) -> Int {
   }
 }
 
-pub fn join(pieces: [Text]) -> Text {
+pub fn concatenate(pieces: [Text]) -> Text {
   claim result == whole(pieces)
   claim every piece in pieces { result.contains(piece) }
 

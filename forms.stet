@@ -171,7 +171,6 @@ spec fn Forms.keeps(self, earlier: Forms) -> Bool {
   }
 }
 
-// Whether the mutation changes the word into the form, and leaves a trace of its capitals.
 // The same as `Tables.is_source`, for a word that the vocabulary doesn't exempt.
 spec fn is_source(tables: Tables, known: Vocabulary, word: Str, mutation: Str, form: Str) -> Bool {
   tables.is_source(word, mutation, form) and known.mutate(tables, word, mutation) == form

@@ -78,7 +78,7 @@ pub spec fn keeps_marked_values(text: Str, parts: [Part]) -> Bool {
 }
 
 // Returns the same text, with each divided spelling moved into a part of its own.
-pub fn join(lookups: Lookups, given: [Part]) -> List<Part> {
+pub fn join_divided(lookups: Lookups, given: [Part]) -> List<Part> {
   from given
 
   claim is_joining_of(result, given)

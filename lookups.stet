@@ -55,7 +55,7 @@ pub fn Lookups.read_word(self, text: Str, first_size: Size, room: Int, origin: O
   var size = @word_size(text, first_size, room)
   if origin is :written and @forms.long_form_size(text) is some(long) { size = max(size, long) }
   word = @identify(text[..size], origin)
-  if origin is :written and word.entry is none and not word.is_particle {
+  if origin is :written and word.entry is none and word.senses.is_empty() {
     if @only_dictionary_form(word.text) is some(form) {
       return Word { ..@identify(form, :written_mutated), text: word.text }
     }
@@ -135,7 +135,7 @@ pub fn Lookups.identify(self, text: Str, origin: Origin, has_sense: Bool = false
     gap: "",
     text,
     origin,
-    is_particle: entry is none and not senses.is_empty(),
+    immunity: if entry is none and not senses.is_empty() { :unlisted_trigger } else { none },
     entry,
     senses,
     lettering: :ordinary,
@@ -175,7 +175,7 @@ pub fn Lookups.make_trigger(
     gap: first.gap,
     text,
     origin: if first.origin is :dictionary_form { :dictionary_form } else { :written },
-    is_particle: entry is none,
+    immunity: if entry is none { :unlisted_trigger } else { none },
     entry,
     senses,
     role,

@@ -163,7 +163,7 @@ pub fn Language.undo_by_tables(self, form: Str) -> List<Candidate> {
 pub fn Language.phrase(self, text: Str) -> Text fails Error {
   claim if succeeds { @is_spelling_of([:dictionary_forms(text)], result) }
   claim if succeeds and @explain(text) returns decisions {
-    result == phrases.joined(decisions) + @read_words([:dictionary_forms(text)]).ending
+    result == phrases.spelled_text(decisions) + @read_words([:dictionary_forms(text)]).ending
   }
 
   @spell([:dictionary_forms(text)])
@@ -210,7 +210,8 @@ pub fn Language.explain(self, text: Str) -> List<Decision> fails Error {
 pub fn Language.fill(self, message: Str, values: [(Str, Str)]) -> Text fails Error {
   claim if succeeds and tags.divide(template.fill_slots(message, values)) is none {
     given = @bracket_triggers(template.fill_slots(message, values))
-    joining.is_joining_of(@join(given), given) and @is_spelling_of(@join(given), result)
+    joining.is_joining_of(@join_divided(given), given)
+      and @is_spelling_of(@join_divided(given), result)
   }
 
   claim if succeeds and tags.divide(template.fill_slots(message, values)) is some(stretches) {
@@ -242,14 +243,17 @@ pub fn Language.fill(self, message: Str, values: [(Str, Str)]) -> Text fails Err
   if tags.divide(filled) is some(stretches) {
     if is_plain(message) { return message }
     texts = @spell_tagged(stretches)
-    tagged = cutting.join(texts)
+    tagged = cutting.concatenate(texts)
     proof tags.marked_values_are_kept(filled, stretches, texts, tagged)
     return tagged
   }
 
   text = @spell_message(filled)
-  prove @is_spelling_of(@join(@bracket_triggers(filled)), text)
-  prove @is_spelling_of(@join(@bracket_triggers(template.fill_slots(message, values))), text)
+  prove @is_spelling_of(@join_divided(@bracket_triggers(filled)), text)
+  prove @is_spelling_of(
+    @join_divided(@bracket_triggers(template.fill_slots(message, values))),
+    text,
+  )
   text
 }
 
@@ -287,13 +291,14 @@ spec fn Language.spells_by(
 
   fitting.is_fitting_of(@lookups(), fitted, words, ending)
     and @syntax.allows(@tables, fitted, decisions)
-    and text == phrases.joined(decisions) + ending
+    and text == phrases.spelled_text(decisions) + ending
 }
 
 fn Language.spell_message(self, filled: [Part]) -> Text {
   claim if succeeds {
     given = @bracket_triggers(filled)
-    joining.is_joining_of(@join(given), given) and @is_spelling_of(@join(given), result)
+    joining.is_joining_of(@join_divided(given), given)
+      and @is_spelling_of(@join_divided(given), result)
   }
 
   claim if succeeds {
@@ -305,7 +310,7 @@ fn Language.spell_message(self, filled: [Part]) -> Text {
   claim if succeeds and filled is [:written(text)] and not text.has(':') { result == text }
 
   given = @bracket_triggers(filled)
-  parts = @join(given)
+  parts = @join_divided(given)
   text = @spell(parts)
 
   prove @is_spelling_of(parts, text)
@@ -376,7 +381,7 @@ fn Language.without_senses(self, stretches: [Stretch]) -> (Text, List<Size>) {
   shown = tags.shown_parts(stretches)
   filled = unite(shown)
   given = @bracket_triggers(filled)
-  passage = @read_words(@join(given))
+  passage = @read_words(@join_divided(given))
   texts =
     cutting.cut_as_given(passage.words, passage.ending, cutting.find_cuts(shown, passage.words))
   around = tags.replace_shown(stretches, texts)
@@ -384,7 +389,7 @@ fn Language.without_senses(self, stretches: [Stretch]) -> (Text, List<Size>) {
   for at, stretch in stretches {
     starts.push(text.size)
     if stretch.place is :quoted {
-      quoted = @read_words(@join(@bracket_triggers(stretch.parts)))
+      quoted = @read_words(@join_divided(@bracket_triggers(stretch.parts)))
       text.add(lay_out(quoted.words, quoted.ending).0)
     } else {
       text.add(around[at])
@@ -399,7 +404,7 @@ fn Language.spell_quoted(self, filled: [Part], offset: Size, signs: Signs) -> Te
   claim if succeeds { has_marked_values([result], filled) }
 
   given = @bracket_triggers(filled)
-  parts = @join(given)
+  parts = @join_divided(given)
   var passage = @read_words(parts)
   spec unmarked = passage
   passage.mark_signs(:within(signs, offset))
@@ -419,16 +424,16 @@ fn Language.spell_stretches(self, stretches: [List<Part>]) -> List<Text> {
   claim if succeeds { result.size == stretches.size }
   claim if succeeds {
     given = @bracket_triggers(unite(stretches))
-    passage = @read_words(@join(given))
+    passage = @read_words(@join_divided(given))
     fitted = @fit(passage.words, passage.ending)
     decisions = @syntax.decide(@tables, fitted, passage.ending)
-    joining.is_joining_of(@join(given), given)
-      and passage.is_reading_of(@lookups(), @join(given))
+    joining.is_joining_of(@join_divided(given), given)
+      and passage.is_reading_of(@lookups(), @join_divided(given))
       and fitting.is_fitting_of(@lookups(), fitted, passage.words, passage.ending)
       and @syntax.allows(@tables, fitted, decisions)
       and cutting.is_respacing_of(
         cutting.whole(result),
-        phrases.joined(decisions) + passage.ending.bytes,
+        phrases.spelled_text(decisions) + passage.ending.bytes,
       )
   }
 
@@ -438,7 +443,7 @@ fn Language.spell_stretches(self, stretches: [List<Part>]) -> List<Text> {
 
   filled = unite(stretches)
   given = @bracket_triggers(filled)
-  parts = @join(given)
+  parts = @join_divided(given)
   passage = @read_words(parts)
   spec before = passage
   cuts = cutting.find_cuts(stretches, passage.words)
@@ -466,10 +471,10 @@ fn Language.bracket_triggers(self, parts: [Part]) -> List<Part> {
   joining.bracket_triggers(@lookups(), parts)
 }
 
-fn Language.join(self, parts: [Part]) -> List<Part> {
+fn Language.join_divided(self, parts: [Part]) -> List<Part> {
   from parts
 
-  joining.join(@lookups(), parts)
+  joining.join_divided(@lookups(), parts)
 }
 
 fn Language.read_words(self, parts: [Part]) -> Passage { reading.read_parts(@lookups(), parts) }
@@ -497,7 +502,7 @@ fn Language.spell(self, parts: [Part]) -> Text {
   claim if succeeds {
     passage = @read_words(parts)
     result
-      == phrases.joined(
+      == phrases.spelled_text(
         @syntax.decide(@tables, @fit(passage.words, passage.ending), passage.ending)
       ) + passage.ending
   }
@@ -527,7 +532,8 @@ fn Language.spell_words(self, take words: List<Word>, ending: Str) -> Text {
   }
 
   claim if succeeds {
-    result == phrases.joined(@syntax.decide(@tables, @fit(old words, ending), ending)) + ending
+    result
+      == phrases.spelled_text(@syntax.decide(@tables, @fit(old words, ending), ending)) + ending
   }
 
   claim if succeeds and every word in old words { word.is_written_as_read() } {
@@ -537,7 +543,7 @@ fn Language.spell_words(self, take words: List<Word>, ending: Str) -> Text {
   fitted = @fit(words, ending)
   decisions = @syntax.decide(@tables, fitted, ending)
   proof phrases.written_words_are_kept(@syntax, @tables, fitted, decisions)
-  text = phrases.join(decisions) + ending
+  text = phrases.write_out(decisions) + ending
   prove @spells_by(old words, ending, fitted, decisions, text)
   prove every at, _ in fitted { text.contains(decisions[at].spelling) }
   prove every at, word in fitted {

@@ -7,7 +7,7 @@ import ./grammar { Entry, Gender }
 import ./letters
 import ./lookups { Lookups }
 import ./signs { Lettering }
-import ./triggers { Reading, Triggers }
+import ./triggers { BaseForm, Triggers }
 import ./verbatim
 import ./words { Name, Word, given_text, has_senses_of, is_beside, is_ending, keeps_words }
 
@@ -74,7 +74,7 @@ spec fn is_made_from(lookups: Lookups, word: Word, words: [Word], ending: Str, a
 // The name keeps its text, and takes no mutation.
 spec fn is_as_given(word: Word, name: Word) -> Bool {
   word.text == name.text
-    and word.is_particle
+    and word.immunity is some(:own_article)
     and word.senses.is_empty()
     and word.role is :as_read
     and word.given == name.given
@@ -101,18 +101,18 @@ spec fn ends_longer_trigger(lookups: Lookups, word: Word, given: Str, article: S
       == word.as_given().bytes[..word.as_given().size - given.size] + article.bytes
 }
 
-// Each reading of the rest is either its own spelling, or one that the article would give that.
+// Each base form of the rest is either its own spelling, or one that the article would give that.
 spec fn is_rest_of(lookups: Lookups, word: Word, split: Split) -> Bool {
   word.text == split.rest
     and word.given is none
-    and word.is_particle
+    and word.immunity is some(:own_article)
     and word.senses.is_empty()
     and word.role is :past_article(name)
     and name.article == split.senses
-    and every each in name.readings { is_reading_of(lookups, each, split) }
+    and every each in name.base_forms { is_base_form(lookups, each, split) }
 }
 
-spec fn is_reading_of(lookups: Lookups, each: Reading, split: Split) -> Bool {
+spec fn is_base_form(lookups: Lookups, each: BaseForm, split: Split) -> Bool {
   each.form == split.rest
     or (lookups.triggers.suits(lookups.tables)
       and lookups.triggers.has(split.senses)
@@ -154,7 +154,7 @@ pub fn divide(lookups: Lookups, words: [Word], ending: Str) -> List<Word> {
       fitted.push(rest)
       prove given_text(fitted) == given_text(words[..at + 1])
     } else {
-      as_given = Word { ..word, entry: rest.entry, is_particle: true }
+      as_given = Word { ..word, entry: rest.entry, immunity: :own_article }
       prove is_made_from(lookups, as_given, words, ending, at)
       prove as_given.keeps(word)
       fitted.push(as_given)
@@ -261,55 +261,56 @@ fn past_article(lookups: Lookups, name: Word, split: Split) -> Word {
   // The entry that a value starts with may be just the article's.
   listed_as = split_text(lookups, name.entry?.word else "")
   own: Entry? = if listed_as is none { none } else { name.entry }
-  (readings, is_listed) = find_readings(lookups, split, own, name.lettering)
+  (base_forms, is_listed) = find_base_forms(lookups, split, own, name.lettering)
   is_word = listed_as is some(spelled)
     and not verbatim.starts_with_two_capitals(lookups.tables.alphabet, spelled.rest)
   Word {
     gap: split.space,
     text: split.rest,
     origin: :dictionary_form,
-    entry: if is_listed { agreeing_entry(name.text, own, readings) } else { own },
+    entry: if is_listed { agreeing_entry(name.text, own, base_forms) } else { own },
     senses: [],
-    is_particle: true,
+    immunity: :own_article,
     has_unread_words: true,
     kept: name.kept,
     lettering: name.lettering,
     role: :past_article(Name {
       text: name.text,
       article: split.senses,
-      readings: narrow_genders(readings, own?.gender else lookups.default_gender),
+      base_forms: narrow_genders(base_forms, own?.gender else lookups.default_gender),
       is_listed: is_listed or is_word,
     }),
   }
 }
 
-// Returns the likeliest readings that the article would spell as the name does, and whether they're
-// listed words. Those come first, then mutated readings and then unmutated ones.
-fn find_readings(
+// Returns the likeliest base forms that the article would spell as the name does, and whether
+// they're listed words. Those come first, then any that it would mutate, and then the rest as it's
+// spelled.
+fn find_base_forms(
   lookups: Lookups,
   split: Split,
   own: Entry?,
   lettering: Lettering,
-) -> (List<Reading>, Bool) {
+) -> (List<BaseForm>, Bool) {
   proved require lookups.triggers.suits(lookups.tables) and lookups.triggers.has(split.senses)
 
-  claim every each in result.0 { is_reading_of(lookups, each, split) }
+  claim every each in result.0 { is_base_form(lookups, each, split) }
 
   own_resists = own?.resists else []
-  var listed = List<Reading>(), unlisted = List<Reading>()
+  var listed = List<BaseForm>(), unlisted = List<BaseForm>()
   for candidate in forms.undo_by_tables(lookups.tables, lookups.vocabulary, split.rest) {
     form = lettering.undone_form(candidate.word)
     found = lookups.vocabulary.find(form)?.entry
     resists = (found?.resists else []) + own_resists
     for gender in Gender.all {
-      unlisted.push(Reading {
+      unlisted.push(BaseForm {
         form,
         entry: Entry { word: form, number: own?.number else :singular, resists },
         gender,
       })
 
       if found is some(entry) and (entry.gender else gender) == gender {
-        listed.push(Reading { form, entry: Entry { ..entry, resists }, gender })
+        listed.push(BaseForm { form, entry: Entry { ..entry, resists }, gender })
       }
     }
   }
@@ -324,25 +325,26 @@ fn find_readings(
 }
 
 // Where a form could have either gender, keeps only the one that's expected.
-fn narrow_genders(readings: [Reading], expected: Gender?) -> List<Reading> {
-  readings.filter(each => {
+fn narrow_genders(base_forms: [BaseForm], expected: Gender?) -> List<BaseForm> {
+  base_forms.filter(each => {
     each.gender == expected
-      or not readings.any(other => other.form == each.form and other.gender == expected)
+      or not base_forms.any(other => other.form == each.form and other.gender == expected)
   })
 }
 
-fn gives(lookups: Lookups, reading: Reading, split: Split) -> Bool {
+fn gives(lookups: Lookups, base_form: BaseForm, split: Split) -> Bool {
   proved require lookups.triggers.suits(lookups.tables) and lookups.triggers.has(split.senses)
 
   key = lookups.tables.form_key(split.rest)
   split.senses.any(id => {
-    lookups.tables.form_key(lookups.triggers.sense(id).mutate(lookups.tables, reading, :ordinary).0)
-      == key
+    lookups.tables.form_key(
+      lookups.triggers.sense(id).mutate(lookups.tables, base_form, :ordinary).0
+    ) == key
   })
 }
 
 // Returns what adjectives agree with: the name's own entry, or else the word after its article.
-fn agreeing_entry(name: Str, own: Entry?, listed: [Reading]) -> Entry? {
+fn agreeing_entry(name: Str, own: Entry?, listed: [BaseForm]) -> Entry? {
   if own?.gender is not none { return own }
   first = listed.first()?.entry else return own
   is_clear =

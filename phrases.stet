@@ -9,7 +9,7 @@ import ./letters
 import ./rules { Rules, Traits }
 import ./signs { Lettering }
 import ./tables { Tables }
-import ./triggers { Preceding, Reading, Sense, Triggers }
+import ./triggers { BaseForm, Preceding, Sense, Triggers }
 import ./verbatim
 import ./vocabulary
 import ./words { Name, Word, has_senses_of, is_beside, is_linked }
@@ -69,7 +69,7 @@ spec fn Syntax.is_allowed(
   if not 0 <= at < words.size { return false }
   if words[at].role is :past_article(name)
       and is_article_replaced(words, at, name)
-      and any each in name.readings {
+      and any each in name.base_forms {
         is_form_of(tables, each, words[at].lettering, spelling, mutation)
       } {
     return true
@@ -87,7 +87,7 @@ spec fn Syntax.is_allowed(
 
 spec fn is_form_of(
   tables: Tables,
-  each: Reading,
+  each: BaseForm,
   lettering: Lettering,
   spelling: Str,
   mutation: Text?,
@@ -122,7 +122,7 @@ spec fn Syntax.may_start_as(self, words: [Word], at: Int, base: Str) -> Bool {
 spec fn may_take(words: [Word], at: Int, mutation: Str) -> Bool {
   is_linked(words, at)
     and words[at].origin is :dictionary_form
-    and not words[at].is_particle
+    and words[at].immunity is none
     and not vocabulary.is_exempt(words[at].entry, mutation)
 }
 
@@ -322,7 +322,7 @@ fn Syntax.decide_word(self, tables: Tables, words: [Word], place: Place, base: S
   decision
 }
 
-// Several readings of the word are only refused if the spelling depends on which is right.
+// Several base forms of the word are only refused if the spelling depends on which is right.
 fn Syntax.decide_past_article(
   self,
   tables: Tables,
@@ -337,7 +337,7 @@ fn Syntax.decide_past_article(
   unchanged = Decision { gap: word.gap, word: word.as_given(), spelling: word.text, mutation: none }
   sense = @triggers.sense(trigger)
   var decision: Decision? = none
-  for each in name.readings {
+  for each in name.base_forms {
     (spelling, mutation) = sense.mutate(tables, each, word.lettering)
     changes =
       tables.form_key(spelling) != tables.form_key(word.text) and spelling.ends_with(word.kept.text)
@@ -356,7 +356,7 @@ spec fn is_outcome(tables: Tables, word: Word, name: Name, decision: Decision) -
   decision.gap == word.gap
     and decision.word == word.as_given()
     and ((decision.spelling == word.text and decision.mutation is none)
-      or (decision.spelling.ends_with(word.kept.text) and any each in name.readings {
+      or (decision.spelling.ends_with(word.kept.text) and any each in name.base_forms {
         is_form_of(tables, each, word.lettering, decision.spelling, decision.mutation)
       }))
 }
@@ -368,7 +368,7 @@ fn Syntax.choose(self, alphabet: Alphabet, words: [Word], place: Place, gender: 
 
   word = words[place.at]
   if word.origin is not :dictionary_form or not is_linked(words, place.at) { return none }
-  if word.is_particle or place.is_spared { return none }
+  if word.immunity is not none or place.is_spared { return none }
 
   traits = Traits {
     kind: word.kind(),
@@ -404,17 +404,17 @@ fn spell(tables: Tables, word: Word, base: Str, choice: Text?) -> Decision {
   Decision { ..unmutated, spelling, mutation }
 }
 
-pub spec fn joined(decisions: [Decision]) -> [u8] {
+pub spec fn spelled_text(decisions: [Decision]) -> [u8] {
   decisions.flat_map(decision => decision.gap.bytes + decision.spelling.bytes)
 }
 
-pub fn join(decisions: [Decision]) -> Text {
-  claim result == joined(decisions)
+pub fn write_out(decisions: [Decision]) -> Text {
+  claim result == spelled_text(decisions)
   claim every decision in decisions { result.contains(decision.spelling) }
 
   var text = ""
   for at, decision in decisions {
-    invariant text == joined(decisions[..at])
+    invariant text == spelled_text(decisions[..at])
     invariant every done in decisions[..at] { text.contains(done.spelling) }
 
     text.add(decision.gap)
@@ -433,7 +433,7 @@ pub proof fn written_words_are_kept(
   require syntax.allows(tables, words, decisions)
 
   claim if every word in words { word.is_written_as_read() } {
-    joined(decisions) == words.flat_map(word => word.with_gap())
+    spelled_text(decisions) == words.flat_map(word => word.with_gap())
   }
 
   if words.any(word => not word.is_written_as_read()) { return }

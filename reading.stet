@@ -127,7 +127,6 @@ fn Reader.add_value(edit self, value: Str, is_unchanging: Bool) {
   if not is_unchanging and @lookups.gives_way_to_article(found, text) { found = none }
   entry: Entry? = if is_unchanging { unchanging(found?.entry, text) } else { found?.entry }
   trigger_size = @lookups.triggers.longest_match(text)
-  is_particle = entry is none and trigger_size > 0
   has_unread_words = max(found?.size else 0, trigger_size) < text.size
   var kept = Kept()
   if is_unchanging { kept.add(text) }
@@ -138,7 +137,7 @@ fn Reader.add_value(edit self, value: Str, is_unchanging: Bool) {
     origin: :dictionary_form,
     entry,
     senses: [],
-    is_particle,
+    immunity: if entry is none and trigger_size > 0 { :unlisted_trigger } else { none },
     is_value: true,
     has_unread_words,
     kept,
@@ -188,13 +187,14 @@ fn Reader.push(edit self, take word: Word) {
   proved require @lookups.triggers.has(word.senses)
 
   if @is_at_ending(word.text) {
-    word = Word { ..word, senses: [], is_particle: false }
+    word = Word { ..word, senses: [], immunity: none }
   } else {
     word.senses = @lookups.triggers.narrow(word.text, word.senses, word.sense_name)
   }
 
-  if word.is_particle and @lookups.entry_of_trigger(word.senses) is some(entry) {
-    word = Word { ..word, entry, is_particle: false }
+  if word.immunity is some(:unlisted_trigger)
+      and @lookups.entry_of_trigger(word.senses) is some(entry) {
+    word = Word { ..word, entry, immunity: none }
   }
 
   word.gap = replace(edit @gap, "")

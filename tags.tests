@@ -43,7 +43,7 @@ test "a tag may have slots and brackets, which don't start, name or end one" {
   expect marked(`<b{x}>`, " id=3") == "«<b id=3>»"
 }
 
-// Reads a tag from its start, as the ticket describes it, and returns its size and its marked text.
+// Reads a tag from its start, as README.md describes it, and returns its size and its marked text.
 fn plain_tag(text: Str) -> (Int, Text)? {
   starts = ["<a", "<b", "</a", "</b"].flat_map(name => [name + " ", name + ">", name + "/"])
   if not starts.any(start => text.starts_with(start)) { return none }

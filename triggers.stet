@@ -21,7 +21,7 @@ pub type Sense {
 }
 
 // A dictionary form and a gender that a word could have. The entry says what else is known of it.
-pub data Reading { form: Text, entry: Entry, gender: Gender }
+pub data BaseForm { form: Text, entry: Entry, gender: Gender }
 
 type Alternative { spelling: Text, next: Filter, only_after_vowel: Bool, not_after: List<Size> }
 
@@ -266,14 +266,24 @@ pub fn Sense.adjust(
 }
 
 // Returns how the word is spelled after this trigger, and the mutation that changed it, if one did.
-pub fn Sense.mutate(self, tables: Tables, reading: Reading, lettering: Lettering) -> (Text, Text?) {
+pub fn Sense.mutate(
+  self,
+  tables: Tables,
+  base_form: BaseForm,
+  lettering: Lettering,
+) -> (Text, Text?) {
   proved require @rules.suits(tables)
 
-  traits = Traits { kind: reading.entry.kind, gender: reading.gender, number: reading.entry.number }
-  mutation =
-    @rules.verdict(tables.alphabet, reading.form, traits)?.mutation else return (reading.form, none)
-  spelling = vocabulary.mutate(tables, reading.form, reading.entry, mutation, lettering)
-  if spelling == reading.form { (spelling, none) } else { (spelling, mutation) }
+  traits = Traits {
+    kind: base_form.entry.kind,
+    gender: base_form.gender,
+    number: base_form.entry.number,
+  }
+
+  mutation = @rules.verdict(tables.alphabet, base_form.form, traits)?.mutation
+    else return (base_form.form, none)
+  spelling = vocabulary.mutate(tables, base_form.form, base_form.entry, mutation, lettering)
+  if spelling == base_form.form { (spelling, none) } else { (spelling, mutation) }
 }
 
 pub fn Triggers.sense(self, id: Size) -> read Sense {

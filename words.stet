@@ -4,7 +4,7 @@ import unicode
 import ./grammar { Entry, Kind }
 import ./letters
 import ./signs { Lettering }
-import ./triggers { Reading, Triggers }
+import ./triggers { BaseForm, Triggers }
 import ./unchanging { Kept }
 
 // A word, or several that the grammar lists together, such as a name.
@@ -14,9 +14,9 @@ pub data Word {
   origin: Origin,
   entry: Entry?,
   sense_name: Text? = none,  // As in ei:her. It's markup, so it's left out of the result.
-  senses: List<Size>,  // What it could mean as a trigger.
-  is_particle: Bool,  // A trigger that isn't in the vocabulary, and so is never mutated.
-  is_value: Bool = false,  // It's a value that isn't only a trigger, or it runs into one.
+  senses: List<Size>,        // What it could mean as a trigger.
+  immunity: Immunity?,
+  is_value: Bool = false,          // It's a value that isn't only a trigger, or it runs into one.
   has_unread_words: Bool = false,  // A value that goes on past its first entry or trigger.
   kept: Kept = Kept(),
   role: Role = :as_read,
@@ -32,12 +32,17 @@ pub type Origin =
 // What fitting a word to its neighbors has made of it.
 pub type Role = as_read | contraction | article | past_article(Name)
 
+// Why the words before this one don't mutate it, whatever the vocabulary says.
+pub type Immunity =
+  | unlisted_trigger  // It is, or starts with, a trigger that isn't in the vocabulary.
+  | own_article       // It's a name, or the rest of one, whose article has made its mutation.
+
 // A name that has been divided after its article.
 pub data Name {
-  text: Text,               // All of it, for errors.
-  article: List<Size>,      // Its article's senses.
-  readings: List<Reading>,  // What the word after the article could be.
-  is_listed: Bool,          // The vocabulary shows that word to be no acronym.
+  text: Text,                  // All of it, for errors.
+  article: List<Size>,         // Its article's senses.
+  base_forms: List<BaseForm>,  // What the word after the article could be.
+  is_listed: Bool,             // The vocabulary shows that word to be no acronym.
 }
 
 pub fn Word.as_given(self) -> Str {
@@ -48,9 +53,10 @@ pub fn Word.as_given(self) -> Str {
 
 pub fn Word.is_unchanging(self) -> Bool { @entry is some(entry) and entry.is_unchanging }
 
-// A word that the grammar doesn't list is taken for a noun, as most names are.
+// A word that the vocabulary doesn't list is taken for a noun, as most names are, unless it's known
+// to start with a trigger or to follow its own article.
 pub fn Word.kind(self) -> Kind {
-  @entry?.kind else if @is_particle { :other } else { :noun }
+  @entry?.kind else if @immunity is none { :noun } else { :other }
 }
 
 // Whether adjectives could agree with this word, or with a noun that's inside it.
