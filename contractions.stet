@@ -35,10 +35,8 @@ spec fn is_contraction(triggers: Triggers, word: Word, words: [Word], at: Int) -
     and word.origin == first.origin
     and word.role is :contraction
     and (first.origin is :dictionary_form or second.origin is :dictionary_form)
-    and not first.is_unchanging()
-    and not second.is_unchanging()
-    and first.kept.text.is_empty()
-    and second.kept.text.is_empty()
+    and not first.has_unchanging_text()
+    and not second.has_unchanging_text()
     and is_beside(words, at + 1)
     and is_linked(words, at + 2)
 }
@@ -103,8 +101,7 @@ fn may_contract(triggers: Triggers, words: [Word], at: Size) -> Bool {
 
 // A word that starts with an apostrophe is already joined to the one before, as 'r is.
 fn can_be_replaced(word: Word) -> Bool {
-  not word.is_unchanging()
-    and word.kept.text.is_empty()
+  not word.has_unchanging_text()
     and word.origin is not :written_mutated
     and not letters.starts_with_apostrophe(word.text)
 }

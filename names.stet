@@ -246,9 +246,8 @@ fn may_join_trigger(word: Word) -> Bool {
   word.role is :as_read
     and word.given is none
     and word.sense_name is none
-    and word.kept.text.is_empty()
     and not word.is_value
-    and not word.is_unchanging()
+    and not word.has_unchanging_text()
 }
 
 fn past_article(lookups: Lookups, name: Word, split: Split) -> Word {

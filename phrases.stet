@@ -123,6 +123,7 @@ spec fn may_take(words: [Word], at: Int, mutation: Str) -> Bool {
   is_linked(words, at)
     and words[at].origin is :dictionary_form
     and words[at].immunity is none
+    and not words[at].is_unchanging()
     and not vocabulary.is_exempt(words[at].entry, mutation)
 }
 
@@ -229,8 +230,7 @@ fn Syntax.adjusted(
 fn may_respell(words: [Word], at: Size) -> Bool {
   require at < words.size
 
-  if words[at].is_unchanging() or not words[at].kept.text.is_empty() { return false }
-  if not is_linked(words, at + 1) { return false }
+  if words[at].has_unchanging_text() or not is_linked(words, at + 1) { return false }
   match words[at].origin {
     :dictionary_form => true
     :written => words[at + 1].origin is :dictionary_form or words[at].role is :contraction
@@ -399,6 +399,7 @@ fn spell(tables: Tables, word: Word, base: Str, choice: Text?) -> Decision {
 
   unmutated = Decision { gap: word.gap, word: word.as_given(), spelling: base, mutation: none }
   mutation = choice else return unmutated
+  if word.is_unchanging() { return unmutated }
   spelling = vocabulary.mutate(tables, base, word.entry, mutation, word.lettering)
   if spelling == base or not spelling.ends_with(word.kept.text) { return unmutated }
   Decision { ..unmutated, spelling, mutation }

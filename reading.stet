@@ -2,7 +2,6 @@
 
 part proofs/reading
 
-import ./grammar { Entry }
 import ./joining { is_joining_of, keeps_marked_values }
 import ./layout { Layout }
 import ./letters
@@ -123,21 +122,24 @@ fn Reader.add_value(edit self, value: Str, is_unchanging: Bool) {
     return
   }
 
-  var found = @lookups.vocabulary.find(text)
-  if not is_unchanging and @lookups.gives_way_to_article(found, text) { found = none }
-  entry: Entry? = if is_unchanging { unchanging(found?.entry, text) } else { found?.entry }
+  var found = @lookups.vocabulary.find(text), kept = Kept()
+  if is_unchanging {
+    kept.add(text)
+  } else if @lookups.gives_way_to_article(found, text) {
+    found = none
+  }
+
   trigger_size = @lookups.triggers.longest_match(text)
+  is_immune = found is none and trigger_size > 0 and not is_unchanging
   has_unread_words = max(found?.size else 0, trigger_size) < text.size
-  var kept = Kept()
-  if is_unchanging { kept.add(text) }
   gap = replace(edit @gap, after)
   @words.push(Word {
     gap,
     text,
     origin: :dictionary_form,
-    entry,
+    entry: found?.entry,
     senses: [],
-    immunity: if entry is none and trigger_size > 0 { :unlisted_trigger } else { none },
+    immunity: if is_immune { :unlisted_trigger } else { none },
     is_value: true,
     has_unread_words,
     kept,
@@ -165,19 +167,11 @@ fn Reader.add_joined(edit self, joined: Joined) {
     word = Word { ..word, text, senses: [], has_unread_words: true }
   }
 
-  if joined.kept.text == text {
-    word.entry = unchanging(word.entry, text)
-    word.senses = []
-  }
-
   word.is_value = true
   word.kept = joined.kept
+  if word.is_marked() { word.senses = [] }
   word.gap = replace(edit @gap, "")
   @words.push(word)
-}
-
-fn unchanging(take entry: Entry?, text: Str) -> Entry {
-  Entry { ..(entry else Entry { word: text }), is_unchanging: true }
 }
 
 fn Reader.is_at_ending(self, text: Str) -> Bool { not @words.is_empty() and is_ending(@gap, text) }

@@ -28,7 +28,7 @@ pub spec fn is_found(alphabet: Alphabet, words: [Word], ending: Str, at: Int) ->
 // `text` starts with the word. A named sense, as in YN:in, shows that it's meant as a trigger.
 fn looks_like_acronym(alphabet: Alphabet, word: Word, text: Str) -> Bool {
   is_known = match word.role {
-    :as_read => word.entry is not none or word.sense_name is not none
+    :as_read => word.entry is not none or word.sense_name is not none or word.is_marked()
     :contraction | :article => true
     :past_article(name) => name.is_listed
   }

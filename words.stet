@@ -51,12 +51,24 @@ pub fn Word.as_given(self) -> Str {
   @given else @text
 }
 
-pub fn Word.is_unchanging(self) -> Bool { @entry is some(entry) and entry.is_unchanging }
+// Whether the word is, or starts with, a value that's marked unchanging. The rest of a name doesn't
+// count, since the word that it was cut from started with its article.
+pub fn Word.is_marked(self) -> Bool {
+  not @kept.text.is_empty() and @kept.text == @text and @role is :as_read
+}
 
-// A word that the vocabulary doesn't list is taken for a noun, as most names are, unless it's known
-// to start with a trigger or to follow its own article.
+// Whether all of the word keeps its spelling, because the message or the vocabulary says so.
+pub fn Word.is_unchanging(self) -> Bool {
+  @is_marked() or (@entry is some(entry) and entry.is_unchanging)
+}
+
+// Whether any of it does. Such a word may be mutated, but is never replaced by another spelling.
+pub fn Word.has_unchanging_text(self) -> Bool { @is_unchanging() or not @kept.text.is_empty() }
+
+// A word that the vocabulary doesn't list is taken for a noun, as most names are. One that has an
+// immunity isn't, unless it's marked as a name.
 pub fn Word.kind(self) -> Kind {
-  @entry?.kind else if @immunity is none { :noun } else { :other }
+  @entry?.kind else if @immunity is none or @is_marked() { :noun } else { :other }
 }
 
 // Whether adjectives could agree with this word, or with a noun that's inside it.
@@ -121,17 +133,13 @@ pub spec fn given_text(words: [Word]) -> [u8] {
 }
 
 // Whether the fitted words stand for the same text as the others, and still have what's unchanging.
+// A name's article may be dropped, whatever its own entry says.
 pub spec fn keeps_words(fitted: [Word], words: [Word]) -> Bool {
   given_text(fitted) == given_text(words) and every word in words {
-    if word.has_fixed_text() {
+    if word.has_unchanging_text() and word.role is not :article {
       any each in fitted { each.keeps(word) }
     }
   }
-}
-
-// A name's article may be dropped, whatever its own entry says.
-pub spec fn Word.has_fixed_text(self) -> Bool {
-  @role is not :article and (@is_unchanging() or not @kept.text.is_empty())
 }
 
 pub spec fn Word.keeps(self, word: Word) -> Bool {
