@@ -4,8 +4,7 @@ import unicode
 import ./letters
 import ./parts { Part }
 import ./phrases { Decision }
-import ./unchanging { Kept, is_in_one }
-import ./words { Word }
+import ./words { Kept, Word, is_in_one, lay_out }
 
 // A count of bytes from the start of the given text.
 pub type Offset = i128
@@ -108,13 +107,11 @@ pub fn cut(words: [Word], decisions: [Decision], ending: Str, cuts: [Offset]) ->
   cut_changes(place_merged_words(tokens, cuts), cuts)
 }
 
-// Returns the words' own text before, between and after the cuts.
+// Returns the text that the words were given as, before, between and after the cuts.
 pub fn cut_as_given(words: [Word], ending: Str, cuts: [Offset]) -> List<Text> {
   claim result.size == cuts.size + 1
 
-  var text = ""
-  for word in words { text.add(word.gap + word.text) }
-  text.add(ending)
+  (text, _) = lay_out(words, ending)
   cut_changes([Change { given: text, spelled: text }], cuts)
 }
 

@@ -67,16 +67,6 @@ spec fn lies_in(given: [Part], origin: Origin, start: Int, size: Int) -> Bool {
   }
 }
 
-// Whether the text has each value that's marked unchanging, as it was given.
-pub spec fn keeps_marked_values(text: Str, parts: [Part]) -> Bool {
-  every part in parts {
-    if part is :value(value, true) { text.contains(letters.trim_to_words(value)) }
-  }
-    and every part in parts {
-      if part is :joined(joined) and joined.has_value { text.contains(joined.kept.text) }
-    }
-}
-
 // Returns the same text, with each divided spelling moved into a part of its own.
 pub fn join_divided(lookups: Lookups, given: [Part]) -> List<Part> {
   from given

@@ -1,8 +1,7 @@
 // The parts that a phrase or a filled message is made of.
 
 import ./letters
-import ./unchanging { Kept, is_in_one }
-import ./words { Origin }
+import ./words { Kept, Origin, is_in_one }
 
 // A stretch of a phrase, or of a message whose slots have been filled.
 pub type Part =

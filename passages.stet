@@ -90,20 +90,17 @@ spec fn is_joined(lookups: Lookups, word: Word, joined: Joined) -> Bool {
     }
 }
 
-pub proof fn words_are_as_read(lookups: Lookups, passage: Passage, parts: [Part]) {
-  require passage.is_reading_of(lookups, parts)
-
-  claim every word in passage.words { word.role is :as_read }
+// Whether the passage is all a message's own words, and makes up just this text.
+pub spec fn Passage.is_written_as(self, text: Str) -> Bool {
+  every word in @words { word.is_written_as_read() }
+    and @words.flat_map(word => word.with_gap()) + @ending.bytes == text
 }
 
 // Text with no colon names no sense, so its words and gaps are all that there is to it.
 pub proof fn plain_text_is_kept(lookups: Lookups, passage: Passage, parts: [Part]) {
   require passage.is_reading_of(lookups, parts)
 
-  claim if parts is [:written(text)] and not text.has(':') {
-    every word in passage.words { word.is_written_as_read() }
-      and passage.words.flat_map(word => word.with_gap()) + passage.ending.bytes == text
-  }
+  claim if parts is [:written(text)] and not text.has(':') { passage.is_written_as(text) }
 
   [:written(text)] = parts else return
   if text.has(':') { return }
@@ -116,7 +113,7 @@ pub proof fn plain_text_is_kept(lookups: Lookups, passage: Passage, parts: [Part
 }
 
 // Whether this passage is the other one, apart from which of its words are in a sign.
-pub spec fn Passage.is_marking_of(self, other: Passage) -> Bool {
+pub spec fn Passage.has_words_of(self, other: Passage) -> Bool {
   @ending == other.ending and @words.size == other.words.size and every at, word in other.words {
     @words[at] == Word { ..word, lettering: @words[at].lettering }
   }
@@ -125,8 +122,9 @@ pub spec fn Passage.is_marking_of(self, other: Passage) -> Bool {
 // Where a passage stands. One that's part of a longer text has that text's signs.
 pub type Setting = alone | within(signs: read Signs, offset: Size)
 
-pub fn Passage.mark_signs(edit self, setting: Setting) {
-  claim @is_marking_of(old self)
+// Gives each word the lettering of its paragraph.
+pub fn Passage.with_signs(take self, setting: Setting) -> Passage {
+  claim result.has_words_of(old self)
 
   (text, starts) = lay_out(@words, @ending)
   letterings = match setting {
@@ -135,6 +133,7 @@ pub fn Passage.mark_signs(edit self, setting: Setting) {
   }
 
   for at, edit word in @words { word.lettering = letterings[at] }
+  self
 }
 
 fn letterings_at(signs: Signs, offset: Size, starts: [Size]) -> List<Lettering> {

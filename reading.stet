@@ -2,16 +2,14 @@
 
 part proofs/reading
 
-import ./joining { is_joining_of, keeps_marked_values }
 import ./layout { Layout }
 import ./letters
 import ./lookups { Lookups }
 import ./parts { Joined, Part }
 import ./passages { Passage, is_looked_up, is_read_as, lies_between, source_of }
 import ./senses
-import ./unchanging { Kept, is_in_one }
 import ./walking { Walk }
-import ./words { Origin, Word, has_senses_of, is_ending, keeps_words }
+import ./words { Kept, Origin, Word, has_senses_of, is_ending }
 
 pub fn read_parts(lookups: Lookups, parts: [Part]) -> Passage {
   claim if succeeds {
@@ -29,11 +27,7 @@ pub fn read_parts(lookups: Lookups, parts: [Part]) -> Passage {
     follows_slot = part is :slot_end or (follows_slot and part.text().is_empty())
   }
 
-  var passage = Passage { words: take reader.words, ending: take reader.gap }
-  spec unmarked = passage
-  passage.mark_signs(:alone)
-  proof signs_change_no_reading(lookups, unmarked, passage, parts)
-  passage
+  Passage { words: take reader.words, ending: take reader.gap }
 }
 
 type Reader {

@@ -2,7 +2,7 @@
 
 import ./letters { Span }
 import ./parts { Part, text_of }
-import ./reading { has_marked_values }
+import ./unchanging { has_marked_values }
 
 pub type Place =
   | shown   // Outside the inline tags.
@@ -169,19 +169,18 @@ pub fn replace_shown(stretches: [Stretch], shown: [Text]) -> List<Text> {
   texts
 }
 
-pub proof fn marked_values_are_kept(
+// What each stretch has kept of its values, the whole message has.
+pub proof fn stretches_hold_every_value(
   parts: [Part],
   stretches: [Stretch],
   texts: [Text],
-  whole: Str,
+  whole: Text,
 ) {
   require is_dividing_of(stretches, parts)
   require every stretch in stretches { has_marked_values(texts, stretch.parts) }
   require every text in texts { whole.contains(text) }
 
-  claim every part in parts {
-    if part is :value(value, true) { whole.contains(letters.trim_to_words(value)) }
-  }
+  claim has_marked_values([whole], parts)
 
   prove every part in parts {
     part is :written(_) or any stretch in stretches { stretch.parts.has(part) }

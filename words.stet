@@ -5,7 +5,6 @@ import ./grammar { Entry, Kind }
 import ./letters
 import ./signs { Lettering }
 import ./triggers { BaseForm, Triggers }
-import ./unchanging { Kept }
 
 // A word, or several that the grammar lists together, such as a name.
 pub data Word {
@@ -21,7 +20,7 @@ pub data Word {
   kept: Kept = Kept(),
   role: Role = :as_read,
   given: Text? = none,   // The word or words that it was made from, if they're spelled otherwise.
-  lettering: Lettering,  // Every word is read as ordinary, until its passage's signs are marked.
+  lettering: Lettering,  // Every word is read as ordinary, until its passage's signs are found.
 }
 
 pub type Origin =
@@ -43,6 +42,26 @@ pub data Name {
   article: List<Size>,         // Its article's senses.
   base_forms: List<BaseForm>,  // What the word after the article could be.
   is_listed: Bool,             // The vocabulary shows that word to be no acronym.
+}
+
+// The end of a word, from the first value in it that's marked unchanging. Each of its pieces came
+// from one part of the message, so a tag can only stand between two of them.
+pub type Kept { pub readonly text: Text = "", pub readonly pieces: List<Text> = [] }
+  claim @text == @pieces.flat_map(piece => piece.bytes)
+  claim every piece in @pieces { @text.contains(piece) }
+
+pub fn Kept.new() -> Kept { Kept {} }
+
+pub fn Kept.add(edit self, piece: Str) {
+  claim @text == old @text + piece and @pieces == old @pieces + [piece]
+
+  @text.add(piece)
+  @pieces.push(piece)
+}
+
+// Whether one of the pieces has the whole text.
+pub spec fn is_in_one(pieces: [Text], text: [u8]) -> Bool {
+  any piece in pieces { piece.bytes.contains(text) }
 }
 
 pub fn Word.as_given(self) -> Str {
