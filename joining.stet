@@ -4,7 +4,7 @@
 import ./layout { Layout }
 import ./letters { Span }
 import ./lookups { Lookups }
-import ./parts { Joined, Part, offset_of, text_of }
+import ./parts { Joined, Part, concatenate_parts, offset_of, text_of }
 import ./walking { Walk }
 import ./words { Origin }
 
@@ -74,7 +74,7 @@ pub fn join_divided(lookups: Lookups, given: [Part]) -> List<Part> {
   claim is_joining_of(result, given)
   claim if given.size == 1 { result == given }
 
-  if given.size == 1 { return given }
+  if given.size <= 1 { return given }
   divisions = find_divisions(lookups, given)
   var parts = List<Part>(), open: Joined? = none, missing: Size = 0
   for at, part in given {
@@ -152,16 +152,19 @@ fn tail_of(text: Str, size: Size, is_value: Bool) -> Str {
 
 // Says how the end of each part divides an entry or a trigger, if it does.
 fn find_divisions(lookups: Lookups, parts: [Part]) -> List<Division?> {
+  require parts.size > 0
+
   claim result.size == parts.size
 
-  layout = Layout(lookups.triggers, parts)
+  text = concatenate_parts(parts)
+  layout = Layout(lookups.triggers, parts, text)
   var listed = find_listed(lookups, layout, stops: [])
 
   // A word that's listed whole, as cathod is in `{x}od`, isn't stopped short.
   seams = find_seams(parts, layout).filter(seam => division_at(listed, seam) is none)
-  stops = find_stops(lookups, layout.text, seams)
+  stops = find_stops(lookups, text, seams)
   if not stops.is_empty() { listed = find_listed(lookups, layout, stops) }
-  layout.ends.map(end => division_at(listed, end))
+  List.filled_by(parts.size, at => division_at(listed, layout.end_of(at)))
 }
 
 fn division_at(listed: [Span], offset: Size) -> Division? {
@@ -175,13 +178,11 @@ fn division_at(listed: [Span], offset: Size) -> Division? {
 
 // Returns each place where a slot's or a bracket's last word ends, and an ending is joined to it.
 fn find_seams(parts: [Part], layout: Layout) -> List<Size> {
-  require layout.ends.size == parts.size
-
   var seams = List<Size>()
   for at, part in parts {
     if part is :written(_) { continue }
     (_, words, after) = letters.split_around_words(part.text())
-    rest = layout.text.last_bytes(layout.text.size - layout.ends[at] + after.size)
+    rest = layout.text.last_bytes(layout.text.size - layout.end_of(at) + after.size)
     if not words.is_empty() and letters.starts_with_word_char(rest.trim_prefix("-")) {
       seams.push(layout.text.size - rest.size)
     }
@@ -228,7 +229,7 @@ fn find_listed(lookups: Lookups, layout: Layout, stops: [Size]) -> List<Span> {
     }
 
     // Nothing that starts in the last part is divided.
-    if layout.part_at(first.start) >= layout.ends.size - 1 { break }
+    if first.start >= layout.last_part_start() { break }
     stop = min(
       stops.get(stops.partition_point(each => each <= first.start)) else layout.text.size,
       named?.start else layout.text.size,

@@ -1,47 +1,55 @@
 // Lays parts out as one text, for a walk through its words.
 
 import ./letters { Span }
-import ./parts { Part }
+import ./parts { Part, offset_of, text_of }
 import ./senses { Bounds }
 import ./triggers { Triggers }
 import ./words { Origin }
 
+// The reader makes one of these for each stretch of text, so one of a single part holds no lists.
 pub type Layout {
-  pub readonly text: Text = "",
-  pub readonly ends: List<Size> = [],  // Of each part.
-  origins: List<Origin> = [],          // Of each part.
-  values: List<Span> = [],             // Only those that have words.
+  pub readonly text: Str,
+  first_origin: Origin,
+  later_parts: List<Start> = [],
+  values: List<Span> = [],  // Only those that have words.
   slot_ends: List<Size> = [],
   pub readonly marks: List<Span> = [],  // Each lies in one part.
   pub readonly named: List<Span> = [],  // Each trigger that has its own sense, with that mark.
 }
-  claim @ends.size == @origins.size
   claim every mark in @marks { senses.is_mark(@text, mark) }
   claim every span in @named { @text.is_boundary(span.end) }
 
-pub fn Layout.new(triggers: Triggers, parts: [Part]) -> Layout {
-  claim result.ends.size == parts.size
+data Start { at: Size, origin: Origin }
+
+// `text` is all of the parts' text.
+pub fn Layout.new(triggers: Triggers, parts: [Part], text: Str) -> Layout {
+  from text
+
+  require parts.size > 0
+  proved require text == text_of(parts)
 
   // A trigger can't start before `free`, which is past the last value or sense. A value that's been
   // bracketed doesn't count, so a trigger may start in that, or straight after it at `value_end`.
-  var layout = Layout {}, free = 0, value_end = 0
+  var layout = Layout { text, first_origin: parts[0].origin() }, end = 0, free = 0, value_end = 0
   for at, part in parts {
-    invariant layout.text.is_boundary(free) and layout.text.is_boundary(value_end)
+    invariant layout.text == text and end == offset_of(parts, at) and max(free, value_end) <= end
+    invariant text.is_boundary(end) and text.is_boundary(free) and text.is_boundary(value_end)
 
-    start = layout.text.size
-    layout.text.add(part.text())
-    end = layout.text.size
-    layout.ends.push(end)
-    layout.origins.push(part.origin())
+    start = end
+    end += part.text().size
+    if at > 0 {
+      layout.later_parts.push(Start { at: start, origin: part.origin() })
+    }
+
     if part is :slot_end {
       layout.slot_ends.push(start)
     } else if part.is_value_of_words() {
       layout.values.push(Span { start, end })
       free = end
     } else if part is not :value(_, _) {
-      marks = senses.find_marks(layout.text, start)
+      marks = senses.find_marks(text[..end], start)
       bounds = Bounds { earliest: free, value_end, offset: start }
-      named = senses.find_named(triggers, layout.text, marks, bounds)
+      named = senses.find_named(triggers, text[..end], marks, bounds)
       layout.marks.append(marks)
       layout.named.append(named.map(each => Span { start: each.start, end: each.mark.end }))
       free = named.last()?.mark.end else free
@@ -55,21 +63,29 @@ pub fn Layout.new(triggers: Triggers, parts: [Part]) -> Layout {
 
 // Lays out a stretch of one part, in which no trigger has its own sense marked on it.
 pub fn Layout.of_text(text: Str, origin: Origin, follows_slot: Bool) -> Layout {
+  from text
+
   claim result.text == text and every offset in 0..text.size { result.origin_at(offset) == origin }
 
   Layout {
     text,
-    ends: [text.size],
-    origins: [origin],
+    first_origin: origin,
     slot_ends: if follows_slot { [0] } else { [] },
     marks: senses.find_marks(text),
   }
 }
 
-// Returns the position of the part that has the byte at this offset.
-pub fn Layout.part_at(self, offset: Size) -> Size { @ends.partition_point(end => end <= offset) }
+pub fn Layout.origin_at(self, offset: Size) -> Origin {
+  started = @later_parts[..@later_parts.partition_point(part => part.at <= offset)]
+  started.last()?.origin else @first_origin
+}
 
-pub fn Layout.origin_at(self, offset: Size) -> Origin { @origins[@part_at(offset)] }
+// Returns where the part at this position ends.
+pub fn Layout.end_of(self, part: Size) -> Size { @later_parts.get(part)?.at else @text.size }
+
+pub fn Layout.last_part_start(self) -> Size { @later_parts.last()?.at else 0 }
+
+pub fn Layout.is_all_written(self) -> Bool { @first_origin is :written and @later_parts.is_empty() }
 
 // Returns the distance to the next value, which is where a trigger has to end.
 pub fn Layout.room_at(self, offset: Size) -> Int {

@@ -185,13 +185,13 @@ pub fn next_word(text: Str, offset: Size) -> Span? {
   claim if result is some(word) { offset <= word.start and word.end <= text.size }
   claim if result is some(word) { text.is_boundary(word.start) and text.is_boundary(word.end) }
 
-  var start = offset
-  if first_word(text[start..]).is_empty() {
+  var start = offset, word = first_word(text[offset..])
+  if word.is_empty() {
     (gap, _) = unicode.split_prefix_where(text[start..], c => not is_word_char(c))
     start += gap.size
+    word = first_word(text[start..])
   }
 
-  word = first_word(text[start..])
   if word.is_empty() { none } else { Span { start, end: start + word.size } }
 }
 

@@ -41,6 +41,21 @@ pub spec fn Part.is_one_word(self) -> Bool {
 
 pub spec fn text_of(parts: [Part]) -> [u8] { parts.flat_map(part => part.source()) }
 
+pub fn concatenate_parts(parts: [Part]) -> Text {
+  claim result == text_of(parts)
+  claim every part in parts { result.contains(part.text()) }
+
+  var text = ""
+  for at, part in parts {
+    invariant text == text_of(parts[..at])
+    invariant every done in parts[..at] { text.contains(done.text()) }
+
+    text.add(part.text())
+  }
+
+  text
+}
+
 pub spec fn offset_of(parts: [Part], at: Int) -> Int {
   parts.first_items(at).flat_map(part => part.source()).size
 }

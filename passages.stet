@@ -3,7 +3,7 @@
 import ./letters
 import ./lookups { Lookups }
 import ./parts { Joined, Part, offset_of }
-import ./signs { Lettering, Signs }
+import ./signs { Signs }
 import ./words { Word, lay_out }
 
 pub data Passage {
@@ -127,17 +127,16 @@ pub fn Passage.with_signs(take self, setting: Setting) -> Passage {
   claim result.has_words_of(old self)
 
   (text, starts) = lay_out(@words, @ending)
-  letterings = match setting {
-    :alone => letterings_at(Signs(text), 0, starts)
-    :within(signs, offset) => letterings_at(signs, offset, starts)
+  match setting {
+    :alone => set_letterings(edit @words, starts, Signs(text), 0)
+    :within(signs, offset) => set_letterings(edit @words, starts, signs, offset)
   }
 
-  for at, edit word in @words { word.lettering = letterings[at] }
   self
 }
 
-fn letterings_at(signs: Signs, offset: Size, starts: [Size]) -> List<Lettering> {
-  claim result.size == starts.size
+fn set_letterings(edit words: List<Word>, starts: [Size], signs: Signs, offset: Size) {
+  proved require starts.size == words.size
 
-  starts.map(start => signs.lettering_at(offset + start))
+  for at, edit word in words { word.lettering = signs.lettering_at(offset + starts[at]) }
 }

@@ -1,7 +1,7 @@
 // Finds the inline tags in a message's own text, such as <b> and <a href="…">.
 
 import ./letters { Span }
-import ./parts { Part, text_of }
+import ./parts { Part, concatenate_parts, text_of }
 import ./unchanging { has_marked_values }
 
 pub type Place =
@@ -26,15 +26,7 @@ fn Stretch.text(self) -> Text {
   claim result == text_of(@parts)
   claim has_marked_values([result], @parts)
 
-  var text = ""
-  for at, part in @parts {
-    invariant text == text_of(@parts[..at])
-    invariant every done in @parts[..at] { text.contains(done.text()) }
-
-    text.add(part.text())
-  }
-
-  text
+  concatenate_parts(@parts)
 }
 
 // Whether the stretches make up the parts' text, and have each value and bracket whole, in order.

@@ -26,7 +26,7 @@ pub fn Walk.new(lookups: Lookups, layout: read Layout, follows_word: Bool) -> Wa
 pub fn Walk.next_word(self) -> Span? {
   claim if result is some(word) { @is_ahead(word) }
 
-  text = @layout.text[..]
+  text = @layout.text
   offset = if @at == 0 and not @follows_word { letters.opening_quotes(text).size } else { @at }
   word = try letters.next_word(text, offset)
   Span { start: @joined_trigger_start(word.start) else word.start, end: word.end }
@@ -69,7 +69,8 @@ pub fn Walk.read_word(edit self, first: Span, stop: Size) -> Word {
   var word = @lookups.read_word(text, first_size, room, origin)
 
   // A name in a message's own text stays as written, so a trigger may take its article.
-  if @hidden_name_start(word, text, first_size) is some(start)
+  if not @layout.is_all_written()
+      and @hidden_name_start(word, text, first_size) is some(start)
       and @layout.origin_at(first.start + start) is :dictionary_form {
     word = @lookups.read_word(text, first_size, start, origin)
   }
