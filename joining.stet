@@ -127,7 +127,14 @@ pub fn join_divided(lookups: Lookups, given: [Part]) -> List<Part> {
     parts.push(if part.origin() is :written { :written(rest) } else { :dictionary_forms(rest) })
   }
 
-  if open is some(joined) { parts.push(:joined(joined)) }
+  if open is some(joined) {
+    spec earlier = parts
+    parts.push(:joined(joined))
+    prove every at in 0..=earlier.size { offset_of(parts, at) == offset_of(earlier, at) }
+    prove lies_in(given, parts[earlier.size].origin(), offset_of(parts, earlier.size), 0)
+    prove all_start_in(parts, given)
+  }
+
   parts
 }
 

@@ -37,6 +37,9 @@ pub fn Layout.new(triggers: Triggers, parts: [Part], text: Str) -> Layout {
 
     start = end
     end += part.text().size
+    prove text == text_of(parts[..at]) + part.source() + text_of(parts[at + 1..])
+    prove appears_at(text, part.text(), start)
+    proof utf8_match(text, part.text(), start)
     if at > 0 {
       layout.later_parts.push(Start { at: start, origin: part.origin() })
     }

@@ -18,21 +18,15 @@ pub data Lookups {
 }
 
 // Whether the word has the entry and the senses that its spelling has. The one entry that's passed
-// over is a name's, for a trigger that's spelled like it, and that's lowercase or has a sense. A
-// variant with no entry of its own may have its trigger's.
+// over is a name's, for a trigger that's spelled like it, and that's lowercase or has a sense.
 pub spec fn Lookups.identifies(self, word: Word) -> Bool {
   listed = @triggers.find(word.text)
   is_like_name = listed.size > 0
     and (word.sense_name is not none or not letters.is_capitalized(word.text))
     and @vocabulary.get(word.text) is some(name)
     and letters.is_capitalized(name.word)
-  is_unlisted = @vocabulary.get(word.text) is none or is_like_name
-  has_triggers_entry = word.senses is [id]
-    and @triggers.has([id])
-    and word.entry == @vocabulary.get(@triggers.sense(id).word)
   every each in word.senses { listed.has(each) }
-    and (word.entry == @vocabulary.get(word.text)
-      or (is_unlisted and (word.entry is none or has_triggers_entry)))
+    and (word.entry == @vocabulary.get(word.text) or (is_like_name and word.entry is none))
 }
 
 // Whether the word is as it was looked up. A message's own word may be a mutated form.

@@ -4,7 +4,7 @@ import ./letters
 import ./lookups { Lookups }
 import ./parts { Joined, Part, offset_of }
 import ./signs { Signs }
-import ./words { Word, lay_out }
+import ./words { Word, keeps_words, lay_out }
 
 pub data Passage {
   words: List<Word>,
@@ -62,7 +62,17 @@ pub spec fn is_looked_up(lookups: Lookups, word: Word) -> Bool {
       or (word.senses.is_empty()
         and word.sense_name is some(name)
         and lookups.triggers.has_sense(word.text, name)))
-    and (word.origin is :written_mutated or lookups.identifies(word))
+    and (word.origin is :written_mutated
+      or lookups.identifies(word)
+      or has_triggers_entry(lookups, word))
+}
+
+// A variant with no entry of its own may have its trigger's.
+spec fn has_triggers_entry(lookups: Lookups, word: Word) -> Bool {
+  word.senses is [id]
+    and lookups.triggers.has([id])
+    and word.entry == lookups.vocabulary.get(lookups.triggers.sense(id).word)
+    and lookups.identifies(Word { ..word, entry: none })
 }
 
 spec fn is_value(lookups: Lookups, word: Word, value: Str, is_unchanging: Bool) -> Bool {
@@ -139,4 +149,17 @@ fn set_letterings(edit words: List<Word>, starts: [Size], signs: Signs, offset: 
   proved require starts.size == words.size
 
   for at, edit word in words { word.lettering = signs.lettering_at(offset + starts[at]) }
+}
+
+pub proof fn lettering_keeps_words(passage: Passage, lettered: Passage, fitted: [Word]) {
+  require lettered.has_words_of(passage), keeps_words(fitted, lettered.words)
+
+  claim keeps_words(fitted, passage.words)
+
+  flat_map_same(
+    lettered.words,
+    word => word.gap.bytes + word.as_given().bytes,
+    passage.words,
+    word => word.gap.bytes + word.as_given().bytes,
+  )
 }

@@ -3,9 +3,9 @@
 part proofs/reading
 
 import ./layout { Layout }
-import ./letters
+import ./letters { Span }
 import ./lookups { Lookups }
-import ./parts { Joined, Part }
+import ./parts { Joined, Part, offset_of }
 import ./passages { Passage, is_looked_up, is_read_as, lies_between, source_of }
 import ./senses
 import ./walking { Walk }
@@ -23,7 +23,7 @@ pub fn read_parts(lookups: Lookups, parts: [Part]) -> Passage {
 
     spec earlier = reader
     reader.add(part, follows_slot)
-    prove if part.is_one_word() { is_read_as(lookups, reader.words[earlier.words.size], part) }
+    proof reading_continues(earlier, reader, parts, at)
     follows_slot = part is :slot_end or (follows_slot and part.text().is_empty())
   }
 
@@ -96,12 +96,27 @@ fn Reader.add_words(edit self, text: Str, origin: Origin, follows_slot: Bool) {
     invariant @continues(old self, text[..walk.at], part)
 
     @gap.add(text[walk.at..first.start])
-    var word = walk.read_word(first, stop: text.size)
-    if not @is_at_ending(word.text) { word.sense_name = walk.read_sense(word) }
-    @push(word)
+    @add_word(edit walk, first)
   }
 
   @gap.add(text[walk.at..])
+}
+
+fn Reader.add_word(edit self, edit walk: Walk, first: Span) {
+  from constants
+
+  proved require walk.is_ahead(first) and identical(walk.lookups, @lookups)
+
+  claim identical(walk.lookups, old walk.lookups) and identical(walk.layout, old walk.layout)
+  claim first.end <= walk.at
+  claim if succeeds {
+    @has_added(old self, walk.layout.text[first.start..walk.at], walk.layout.origin_at(first.start))
+  }
+
+  var word = walk.read_word(first, stop: walk.layout.text.size)
+  if not @is_at_ending(word.text) { word.sense_name = walk.read_sense(word) }
+  prove word.with_sense() == walk.layout.text.bytes[first.start..walk.at]
+  @push(word)
 }
 
 // A value is one word, however many it holds, so nothing inside it is a trigger or is mutated.
@@ -172,7 +187,15 @@ fn Reader.is_at_ending(self, text: Str) -> Bool { not @words.is_empty() and is_e
 
 // Adds the word after the gap that has been read, with the senses that it can have there.
 fn Reader.push(edit self, take word: Word) {
-  proved require @lookups.triggers.has(word.senses)
+  proved require @lookups.triggers.has(word.senses) and word.role is :as_read and word.given is none
+  proved require word.origin is :written_mutated or @lookups.identifies(word)
+  proved require if word.sense_name is some(name) and @is_at_ending(word.text) {
+    @lookups.triggers.has_sense(word.text, name)
+  }
+
+  claim if succeeds {
+    @has_added(old self, (old word).with_sense(), old word.origin)
+  }
 
   if @is_at_ending(word.text) {
     word = Word { ..word, senses: [], immunity: none }
@@ -180,8 +203,7 @@ fn Reader.push(edit self, take word: Word) {
     word.senses = @lookups.triggers.narrow(word.text, word.senses, word.sense_name)
   }
 
-  if word.immunity is some(:unlisted_trigger)
-      and @lookups.entry_of_trigger(word.senses) is some(entry) {
+  if word.entry is none and @lookups.entry_of_trigger(word.senses) is some(entry) {
     word = Word { ..word, entry, immunity: none }
   }
 

@@ -80,7 +80,9 @@ fn Language.decide(self, take passage: Passage, setting: Setting) -> Spelling {
   }
 
   Passage { words, ending } = passage.with_signs(setting)
+  spec lettered = words
   fitted = fitting.fit(@lookups(), words, ending)
+  proof passages.lettering_keeps_words(old passage, Passage { words: lettered, ending }, fitted)
   decisions = @syntax.decide(@tables, fitted, ending)
   proof phrases.written_words_are_kept(@syntax, @tables, fitted, decisions)
   Spelling { words: fitted, decisions, ending }

@@ -32,7 +32,7 @@ pub fn Walk.next_word(self) -> Span? {
   Span { start: @joined_trigger_start(word.start) else word.start, end: word.end }
 }
 
-spec fn Walk.is_ahead(self, word: Span) -> Bool {
+pub spec fn Walk.is_ahead(self, word: Span) -> Bool {
   @at <= word.start and @layout.text.is_boundary(word.start) and @layout.text.is_boundary(word.end)
 }
 

@@ -72,9 +72,7 @@ pub fn Word.as_given(self) -> Str {
 
 // Whether the word is, or starts with, a value that's marked unchanging. The rest of a name doesn't
 // count, since the word that it was cut from started with its article.
-pub fn Word.is_marked(self) -> Bool {
-  not @kept.text.is_empty() and @kept.text == @text and @role is :as_read
-}
+pub fn Word.is_marked(self) -> Bool { @kept.text == @text and @role is :as_read }
 
 // Whether all of the word keeps its spelling, because the message or the vocabulary says so.
 pub fn Word.is_unchanging(self) -> Bool {
@@ -142,10 +140,12 @@ pub spec fn Word.is_written_as_read(self) -> Bool {
 
 pub spec fn Word.with_gap(self) -> [u8] { @gap.bytes + @text.bytes }
 
-// All of the text that the word was read from.
-pub spec fn Word.source(self) -> [u8] {
-  @with_gap() + if @sense_name is some(name) { ":" + name.bytes } else { [] }
+pub spec fn Word.with_sense(self) -> [u8] {
+  @text.bytes + if @sense_name is some(name) { ":" + name.bytes } else { [] }
 }
+
+// All of the text that the word was read from.
+pub spec fn Word.source(self) -> [u8] { @gap.bytes + @with_sense() }
 
 pub spec fn given_text(words: [Word]) -> [u8] {
   words.flat_map(word => word.gap.bytes + word.as_given().bytes)

@@ -30,3 +30,26 @@ spec fn Reader.has_added(self, earlier: Reader, text: [u8], origin: Origin) -> B
     and (word.origin is :dictionary_form) == (origin is :dictionary_form)
     and is_looked_up(@lookups, word)
 }
+
+proof fn reading_continues(earlier: Reader, reader: Reader, parts: [Part], at: Size) {
+  require at < parts.size
+  require earlier.passage().is_reading_of(earlier.lookups, parts[..at])
+  require reader.continues(earlier, parts[at].source(), parts[at])
+  require not parts[at].is_one_word() or reader.words.size > earlier.words.size
+
+  claim reader.passage().is_reading_of(earlier.lookups, parts[..at + 1])
+
+  (done, next) = (parts[..at], parts[..at + 1])
+  prove earlier.source() == done.flat_map(part => part.source())
+  prove reader.source() == next.flat_map(part => part.source())
+  prove every place in 0..=at { offset_of(next, place) == offset_of(done, place) }
+  prove offset_of(next, at) == earlier.source().size
+  prove offset_of(next, at + 1) == reader.source().size
+  prove every each in 0..earlier.words.size {
+    reader.words[..each] == earlier.words[..each] and reader.words[each] == earlier.words[each]
+  }
+
+  prove if parts[at].is_one_word() {
+    is_read_as(earlier.lookups, reader.words[earlier.words.size], parts[at])
+  }
+}
