@@ -115,6 +115,7 @@ fn Reader.add_word(edit self, edit walk: Walk, first: Span) {
 
   var word = walk.read_word(first, stop: walk.layout.text.size)
   if not @is_at_ending(word.text) { word.sense_name = walk.read_sense(word) }
+  prove @may_push(word)
   prove word.with_sense() == walk.layout.text.bytes[first.start..walk.at]
   @push(word)
 }
@@ -187,13 +188,9 @@ fn Reader.is_at_ending(self, text: Str) -> Bool { not @words.is_empty() and is_e
 
 // Adds the word after the gap that has been read, with the senses that it can have there.
 fn Reader.push(edit self, take word: Word) {
-  proved require @lookups.triggers.has(word.senses) and word.role is :as_read and word.given is none
-  proved require word.origin is :written_mutated or @lookups.identifies(word)
-  proved require if word.sense_name is some(name) and @is_at_ending(word.text) {
-    @lookups.triggers.has_sense(word.text, name)
-  }
+  proved require @lookups.triggers.has(word.senses)
 
-  claim if succeeds {
+  claim if succeeds and (old self).may_push(old word) {
     @has_added(old self, (old word).with_sense(), old word.origin)
   }
 

@@ -17,6 +17,17 @@ spec fn Reader.continues(self, earlier: Reader, added: [u8], part: Part) -> Bool
     }
 }
 
+// Whether the word has been looked up. An ending isn't narrowed to its sense, so it can only have
+// one that's known to be its own.
+spec fn Reader.may_push(self, word: Word) -> Bool {
+  word.role is :as_read
+    and word.given is none
+    and (word.origin is :written_mutated or @lookups.identifies(word))
+    and if word.sense_name is some(name) and @is_at_ending(word.text) {
+      @lookups.triggers.has_sense(word.text, name)
+    }
+}
+
 // Whether this reader is the earlier one, with one word added that was read from this text.
 spec fn Reader.has_added(self, earlier: Reader, text: [u8], origin: Origin) -> Bool {
   identical(@lookups, earlier.lookups)
