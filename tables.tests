@@ -2,7 +2,7 @@ import ./samples
 
 // The proof that undoing lists the original only covers words that pass this.
 test "a form shows the capitals of any word that's written in the usual way" {
-  grammar = if each(true, false) { samples.welsh() } else { samples.irish() }
+  grammar = each(samples.welsh(), samples.irish())
   tables = Tables(grammar)
   for entry in grammar.vocabulary {
     lower = unicode.lower(entry.word)

@@ -1,7 +1,6 @@
 import mutations { Error, Language }
 import unicode
-import ../samples
-import ./helpers { irish, typed_triggers, welsh }
+import ./helpers { Sample, irish, typed_triggers, welsh }
 
 test "an acronym takes no mutation, and needs no gender" {
   expect welsh().fill(`Allforio i {x}`, [("x", "PDF")]) == "Allforio i PDF"
@@ -21,7 +20,7 @@ test "a listed name, a two-letter consonant and a sign in capitals aren't acrony
 test "a named mutation still applies to an acronym" { expect welsh().mutate("GP", "soft") == "P" }
 
 test "any acronym after any trigger is spelled as an unchanging name would be" {
-  grammar = if each(true, false) { samples.welsh() } else { samples.irish() }
+  grammar = each(Sample.all).grammar()
   language = Language(grammar)
   alphabet = "A B C D E F G H I L M N O P R S T U W Y Â É E\u{301}".words().map(each => copy each)
   units =
@@ -41,7 +40,7 @@ test "any acronym after any trigger is spelled as an unchanging name would be" {
 }
 
 test "an acronym that's spelled like a trigger comes out letter for letter" {
-  grammar = if each(true, false) { samples.welsh() } else { samples.irish() }
+  grammar = each(Sample.all).grammar()
   language = Language(grammar)
   for trigger in grammar.triggers.filter(each => each.sense is none) {
     for spelling in [trigger.word] + trigger.variants.map(each => each.spelling) {

@@ -1,7 +1,6 @@
 import mutations { Grammar, Language }
 import random
-import ../samples
-import ./helpers { irish, typed_triggers, welsh }
+import ./helpers { Sample, irish, typed_triggers, welsh }
 
 test "an address takes no mutation, and its trigger still suits it" {
   address = each("mam@example.org", "gareth@example.org", "gareth_2.jones@example.org")
@@ -45,9 +44,9 @@ fn single_words(grammar: Grammar) -> List<Text> {
 
 test "any address after any trigger is spelled as an unchanging name would be" (
   seed: u64,
-  is_welsh: Bool,
+  sample: Sample,
 ) {
-  grammar = if is_welsh { samples.welsh() } else { samples.irish() }
+  grammar = sample.grammar()
   language = Language(grammar)
   var rng = random.new(seed)
   words = single_words(grammar)
@@ -68,9 +67,9 @@ test "any address after any trigger is spelled as an unchanging name would be" (
 
 test "any run of address characters into an @ comes out letter for letter" (
   seed: u64,
-  is_welsh: Bool,
+  sample: Sample,
 ) {
-  grammar = if is_welsh { samples.welsh() } else { samples.irish() }
+  grammar = sample.grammar()
   language = Language(grammar)
   var rng = random.new(seed)
   triggers = typed_triggers(grammar).filter(each => not each.has(' '))
@@ -98,7 +97,7 @@ test "any run of address characters into an @ comes out letter for letter" (
 }
 
 test "an address that ends like a trigger comes out letter for letter" {
-  grammar = if each(true, false) { samples.welsh() } else { samples.irish() }
+  grammar = each(Sample.all).grammar()
   language = Language(grammar)
   start = each("example.", "mam@", "a.b@c_", "gov.wales/", "gov.wales/?lang=", "(2 gov.")
   for last in single_words(grammar) {

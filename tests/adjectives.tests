@@ -1,6 +1,5 @@
-import mutations { Error, Language, Rule, Trigger }
-import ../samples
-import ./helpers { irish, welsh }
+import mutations { Error, Rule, Trigger }
+import ./helpers { irish, welsh, welsh_with }
 
 test "every adjective after a feminine singular noun is mutated" {
   expect welsh().phrase("y cath bach du") == "y gath fach ddu"
@@ -34,9 +33,8 @@ test "a noun can make an exception of an adjective" {
 test "a word with two reasons to mutate takes only its trigger's mutation" {
   // Twice would give "och": coch, goch, och.
   expect welsh().phrase("cath hen coch") == "cath hen goch"
-  var grammar = samples.welsh()
-  grammar.triggers.push(Trigger { word: "cath", rules: [Rule { mutation: "nasal" }] })
-  expect Language(grammar).phrase("cath coch du") == "cath nghoch ddu"
+  language = welsh_with(triggers: [Trigger { word: "cath", rules: [Rule { mutation: "nasal" }] }])
+  expect language.phrase("cath coch du") == "cath nghoch ddu"
 }
 
 test "the noun is named if an adjective needs its gender" {

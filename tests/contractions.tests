@@ -1,6 +1,6 @@
-import mutations { Contraction, Entry, Error, Grammar, GrammarError, Language, Trigger }
+import mutations { Contraction, Entry, Error, Grammar, GrammarError, Language }
 import ../samples
-import ./helpers { filled, irish, welsh, welsh_with }
+import ./helpers { filled, irish, irish_with, welsh, welsh_with }
 
 test "a contraction that's already written is a trigger, with senses of its own" {
   expect welsh().fill(`i'w:her {x}`, [("x", "tad")]) == "i'w thad"
@@ -42,10 +42,7 @@ test "each of the samples' contractions mutates as the trigger that it's modeled
   expect mutate_alike(samples.welsh(), "i'w:their", "eu")
 }
 
-fn with_contraction(take grammar: Grammar, first: Str, second: Str, gives: Str) -> Language {
-  grammar.contractions.push(Contraction { first, second, gives })
-  Language(grammar)
-}
+fn pair(first: Str, second: Str, gives: Str) -> Contraction { Contraction { first, second, gives } }
 
 test "a contraction is refused unless it names three triggers" {
   var grammar = samples.irish()
@@ -53,20 +50,14 @@ test "a contraction is refused unless it names three triggers" {
   expect Language(grammar) fails GrammarError.unknown_trigger("sa")
 
   name = each("cath", "", "ei", "ei:their", "i:to", "i:", "yr")
-  expect with_contraction(samples.welsh(), name, "eu", "am") fails GrammarError.unknown_trigger(
-    name
-  )
-  expect with_contraction(samples.welsh(), "at", name, "am") fails GrammarError.unknown_trigger(
-    name
-  )
-  expect with_contraction(samples.welsh(), "at", "eu", name) fails GrammarError.unknown_trigger(
-    name
-  )
+  expect welsh_with(contractions: [pair(name, "eu", "am")]) fails GrammarError.unknown_trigger(name)
+  expect welsh_with(contractions: [pair("at", name, "am")]) fails GrammarError.unknown_trigger(name)
+  expect welsh_with(contractions: [pair("at", "eu", name)]) fails GrammarError.unknown_trigger(name)
 }
 
 test "a pair can't be listed twice, however it's written" {
-  expect with_contraction(samples.irish(), "i", "an", "sa") fails GrammarError.repeated("i an")
-  expect with_contraction(samples.welsh(), "A", "Ei:HIS", "am") fails GrammarError.repeated(_)
+  expect irish_with(contractions: [pair("i", "an", "sa")]) fails GrammarError.repeated("i an")
+  expect welsh_with(contractions: [pair("A", "Ei:HIS", "am")]) fails GrammarError.repeated(_)
 }
 
 test "a listed pair is replaced by a third trigger, whose own rules and variants apply" {
@@ -115,11 +106,11 @@ test "a contraction takes the first word's capital, or all capitals in a sign" {
 }
 
 test "of two pairs that overlap the earlier wins, and a contraction doesn't contract again" {
-  language = with_contraction(samples.irish(), "an", "mo", "ár")
+  language = irish_with(contractions: [pair("an", "mo", "ár")])
   expect language.phrase("i an mo cat, an mo cat") == "sa mo chat, ár gcat"
-  expect with_contraction(samples.irish(), "sa", "mo", "ár").phrase("i an mo cat, sa mo cat")
+  expect irish_with(contractions: [pair("sa", "mo", "ár")]).phrase("i an mo cat, sa mo cat")
     == "sa mo chat, ár gcat"
-  expect with_contraction(samples.irish(), "ó", "sa", "ár").phrase("ó i an cat") == "ó sa chat"
+  expect irish_with(contractions: [pair("ó", "sa", "ár")]).phrase("ó i an cat") == "ó sa chat"
 }
 
 test "a pair needs its senses named" {
@@ -136,13 +127,11 @@ test "an acronym, an address or an unchanging word doesn't contract" {
 }
 
 test "a trigger that's mutated or joined in the text doesn't contract" {
-  expect with_contraction(samples.welsh(), "y", "eu", "am").phrase("i'r eu ysgol")
-    == "i'r eu hysgol"
-  expect with_contraction(samples.welsh(), "dau", "eu", "am")
-      .fill(`ddau [eu] {x}`, [("x", "ysgol")])
+  expect welsh_with(contractions: [pair("y", "eu", "am")]).phrase("i'r eu ysgol") == "i'r eu hysgol"
+  expect welsh_with(contractions: [pair("dau", "eu", "am")]).fill(`ddau [eu] {x}`, [("x", "ysgol")])
     == "ddau eu hysgol"
 }
 
 test "a contraction that's in the vocabulary is mutated" {
-  expect with_contraction(samples.welsh(), "at", "eu", "dau").phrase("i at eu ci") == "i ddau gi"
+  expect welsh_with(contractions: [pair("at", "eu", "dau")]).phrase("i at eu ci") == "i ddau gi"
 }

@@ -1,7 +1,6 @@
-import mutations { Entry, Grammar, Language, Trigger, Variant }
+import mutations { Entry, Gender, Grammar, Language, Trigger, Variant }
 import random { Rng }
-import ../samples
-import ./helpers { filled, irish, typed_triggers, welsh, welsh_with }
+import ./helpers { Sample, filled, irish, typed_triggers, welsh, welsh_with }
 import ./placing { Placing }
 
 test "a name is found across slots" {
@@ -23,7 +22,7 @@ fn with_long_spellings(take grammar: Grammar) -> Grammar {
     "Capel Mair", "Pont ar Tywi", "Tad Du", "Cath O'Brien", "Pen-y-bont", "Y Bala", "Bean Mór",
     "tri deg", "An Daingean", "bord oíche",
   ] {
-    gender = if at % 2 == 0 { mutations.Gender.masculine } else { :feminine }
+    gender = if at % 2 == 0 { Gender.masculine } else { :feminine }
     grammar.vocabulary.push(Entry { word, gender, is_unchanging: at % 3 == 2 })
   }
 
@@ -59,9 +58,9 @@ const endings: List<Text> = ["", "!", " [du]", " [mór]", " [afal]", " [bord]", 
 
 test "any entry that's divided comes out as if it stood whole where it starts" (
   seed: u64,
-  is_welsh: Bool,
+  sample: Sample,
 ) {
-  grammar = with_long_spellings(if is_welsh { samples.welsh() } else { samples.irish() })
+  grammar = with_long_spellings(sample.grammar())
   language = Language(grammar)
   var rng = random.new(seed)
   triggers = typed_triggers(grammar)
@@ -80,9 +79,9 @@ test "any entry that's divided comes out as if it stood whole where it starts" (
 
 test "so does one that ends with a slot or a bracket, whatever is joined on after it" (
   seed: u64,
-  is_welsh: Bool,
+  sample: Sample,
 ) {
-  grammar = with_long_spellings(if is_welsh { samples.welsh() } else { samples.irish() })
+  grammar = with_long_spellings(sample.grammar())
   language = Language(grammar)
   var rng = random.new(seed)
   triggers = typed_triggers(grammar)
@@ -101,9 +100,9 @@ test "so does one that ends with a slot or a bracket, whatever is joined on afte
 
 test "any trigger that's divided among brackets comes out as if it stood whole where it starts" (
   seed: u64,
-  is_welsh: Bool,
+  sample: Sample,
 ) {
-  grammar = with_long_spellings(if is_welsh { samples.welsh() } else { samples.irish() })
+  grammar = with_long_spellings(sample.grammar())
   language = Language(grammar)
   var rng = random.new(seed)
   for trigger in grammar.triggers.filter(each => each.word.char_count() > 1) {
@@ -119,9 +118,9 @@ test "any trigger that's divided among brackets comes out as if it stood whole w
 
 test "an unchanging name or value keeps its spelling, however a message divides it" (
   seed: u64,
-  is_welsh: Bool,
+  sample: Sample,
 ) {
-  grammar = with_long_spellings(if is_welsh { samples.welsh() } else { samples.irish() })
+  grammar = with_long_spellings(sample.grammar())
   language = Language(grammar)
   var rng = random.new(seed)
   triggers = typed_triggers(grammar)

@@ -1,13 +1,51 @@
-import mutations { Entry, Grammar, Language }
+import mutations { Contraction, Entry, Grammar, Language, Trigger }
 import ../samples
 
+// Lets a test run on either sample, by `each(Sample.all)` or as a drawn parameter.
+pub type Sample = welsh | irish
+
+pub fn Sample.grammar(self) -> Grammar {
+  match self {
+    :welsh => samples.welsh()
+    :irish => samples.irish()
+  }
+}
+
 pub fn welsh() -> Language { Language(samples.welsh()) }
+
 pub fn irish() -> Language { Language(samples.irish()) }
 
-pub fn welsh_with(entries: [Entry]) -> Language {
-  var grammar = samples.welsh()
+pub fn welsh_with(
+  entries: [Entry] = [],
+  triggers: [Trigger] = [],
+  contractions: [Contraction] = [],
+) -> Language {
+  extended(samples.welsh(), entries, triggers, contractions)
+}
+
+pub fn irish_with(
+  entries: [Entry] = [],
+  triggers: [Trigger] = [],
+  contractions: [Contraction] = [],
+) -> Language {
+  extended(samples.irish(), entries, triggers, contractions)
+}
+
+fn extended(
+  take grammar: Grammar,
+  entries: [Entry],
+  triggers: [Trigger],
+  contractions: [Contraction],
+) -> Language {
   grammar.vocabulary.extend(entries)
+  grammar.triggers.extend(triggers)
+  grammar.contractions.extend(contractions)
   Language(grammar)
+}
+
+// Fills a message whose only slot is named x.
+pub fn fill_x(language: Language, message: Str, value: Str) -> Text {
+  language.fill(message, [("x", value)])
 }
 
 // Mutates each word of a list that's separated by spaces.

@@ -80,10 +80,8 @@ test "a sense on a word that has no named senses is plain text" {
 }
 
 test "a respelled trigger of several words loses a later capital" {
-  var grammar = samples.welsh()
   variants: List<Variant> = [Variant { spelling: "ynglŷn ag", starts: ["V"] }]
-  grammar.triggers.push(Trigger { word: "ynglŷn â", variants })
-  language = Language(grammar)
+  language = welsh_with(triggers: [Trigger { word: "ynglŷn â", variants }])
   expect language.fill(`Ynglŷn Â {x}`, [("x", "Abertawe")]) == "Ynglŷn ag Abertawe"
   expect language.fill(`Ynglŷn Â {x}`, [("x", "Bangor")]) == "Ynglŷn Â Bangor"
 }

@@ -1,7 +1,6 @@
 import mutations { Grammar, Language }
 import random { Rng }
-import ../samples
-import ./helpers { irish, spelled, typed_triggers, welsh }
+import ./helpers { Sample, irish, spelled, typed_triggers, welsh }
 
 test "a trigger doesn't join two lines" {
   values = [("name", "Mari"), ("x", "cath")]
@@ -29,8 +28,8 @@ fn draw_words(edit rng: Rng, grammar: Grammar) -> List<Text> {
   text.words().map(word => copy word)
 }
 
-test "each paragraph is spelled as if it stood alone" (seed: u64, is_welsh: Bool) {
-  grammar = if is_welsh { samples.welsh() } else { samples.irish() }
+test "each paragraph is spelled as if it stood alone" (seed: u64, sample: Sample) {
+  grammar = sample.grammar()
   language = Language(grammar)
   var rng = random.new(seed)
   words = draw_words(edit rng, grammar)

@@ -1,10 +1,9 @@
 import mutations { Entry, Error, Language }
-import ../samples
-import ./helpers { irish, welsh, welsh_with }
+import ./helpers { Sample, fill_x, irish, welsh, welsh_with }
 
 // Fills the slot {x} with each value, and joins the results.
 fn fill_each(language: Language, message: Str, values: [Str]) -> Text {
-  values.map(value => language.fill(message, [("x", value)])).join(" / ")
+  values.map(value => fill_x(language, message, value)).join(" / ")
 }
 
 test "a value is mutated, and its trigger is adjusted" {
@@ -59,12 +58,9 @@ test "a value's gender isn't guessed because it starts with an article or an adj
 }
 
 test "an adjective agrees with the noun inside a value, or the call is refused" {
-  (grammar, adjective, if_feminine) = if each(true, false) {
-    (samples.welsh(), "du", "ddu")
-  } else {
-    (samples.irish(), "mór", "mhór")
-  }
-
+  (sample, adjective, if_feminine) =
+    each((Sample.welsh, "du", "ddu"), (Sample.irish, "mór", "mhór"))
+  grammar = sample.grammar()
   language = Language(grammar)
   for first in grammar.triggers.map(each => each.word) + grammar.vocabulary.map(each => each.word) {
     entry = language.look_up(first)
@@ -111,13 +107,8 @@ fn adjective_after(language: Language, text: Str, adjective: Str) -> Text? {
 }
 
 test "a written entry affects a value in the same way under each of its mutations" {
-  (sample, adjective) = if each(true, false) {
-    (samples.welsh(), "du")
-  } else {
-    (samples.irish(), "mór")
-  }
-
-  var grammar = sample
+  (sample, adjective) = each((Sample.welsh, "du"), (Sample.irish, "mór"))
+  var grammar = sample.grammar()
   for word in [
     "Capel Mair", "Pont ar Tywi", "Baile an Athair", "Úll Bean Mór", "bord oíche", "Cath O'Brien",
   ] {

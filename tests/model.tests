@@ -1,11 +1,10 @@
 // Compares the package with a plain model of a little Welsh, which is written from the grammar
 // books and shares nothing with the code or the sample's JSON.
 
-import mutations { Entry }
+import mutations { Entry, Language }
 import random
 import unicode
-import ../samples
-import ./helpers { irish, welsh }
+import ./helpers { Sample, irish, welsh, welsh_with }
 import ./placing { Placing, draw_gaps, fill_words, merged_gap, spaces }
 
 type Role = trigger | masculine | feminine | adjective
@@ -137,7 +136,7 @@ fn model(given: [Token], given_placings: [Placing], given_gaps: [Text]) -> Text?
   gaps[0] + text
 }
 
-fn agrees_with_model(language: mutations.Language, tokens: [Token]) -> Bool {
+fn agrees_with_model(language: Language, tokens: [Token]) -> Bool {
   actual: Text? = language.phrase(
     tokens.map(each => each.typed).join(" ")
   ) catch :unknown_gender(_) {
@@ -147,7 +146,7 @@ fn agrees_with_model(language: mutations.Language, tokens: [Token]) -> Bool {
   actual == model(tokens, tokens.map(_ => Placing.bracketed), spaces(tokens.size))
 }
 
-fn message_agrees(language: mutations.Language, words: [(Token, Placing)], gaps: [Text]) -> Bool {
+fn message_agrees(language: Language, words: [(Token, Placing)], gaps: [Text]) -> Bool {
   tokens = words.map(each => each.0)
   placings = words.map(each => if each.0.role == :trigger {
     each.1.for_trigger(each.0.typed)
@@ -209,8 +208,8 @@ test "triggers that may merge agree with the model, among inline tags" (seed: u6
 }
 
 test "undoing lists exactly the words that mutate to a form" {
-  grammar = if each(true, false) { samples.welsh() } else { samples.irish() }
-  language = mutations.Language(grammar)
+  grammar = each(Sample.all).grammar()
+  language = Language(grammar)
   var forms = List<(Text, Text)>()
   for entry in grammar.vocabulary {
     forms.push((entry.word, entry.word))
@@ -228,8 +227,8 @@ test "undoing lists exactly the words that mutate to a form" {
 test "a mutation keeps a capital, and all but the start of any text" (start: u8, rest: Text) {
   starts = ["Caer", "Gwyr", "Llan", "Éire", "Sráid", "Fear", "Ynys", "Tŷn"]
   name = starts[Int(start) % starts.size]
-  for grammar in [samples.welsh(), samples.irish()] {
-    language = mutations.Language(grammar)
+  for grammar in Sample.all.map(sample => sample.grammar()) {
+    language = Language(grammar)
     for mutation in grammar.mutations {
       form = language.mutate(name + rest, mutation.name)
       expect form.ends_with(name[name.first_chars(2).size..] + rest)
@@ -256,7 +255,7 @@ test "any unchanging name in the vocabulary is kept, wherever it stands" (
   before: List<Token>,
 ) {
   word = (["Pen"] + name.map(each => each.word)).join(" ")
-  language = helpers.welsh_with([Entry { word, gender: :masculine, is_unchanging: true }])
+  language = welsh_with([Entry { word, gender: :masculine, is_unchanging: true }])
   text = before.map(each => each.typed + " ").join("") + word
   spelled = language.phrase(text) catch :unknown_gender(_) { return }
   expect spelled.ends_with(word)

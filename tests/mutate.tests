@@ -1,7 +1,6 @@
 import json
 import mutations { Error, GrammarError, Language, Trigger }
-import ../samples
-import ./helpers { irish, mutate_each, welsh }
+import ./helpers { Sample, irish, mutate_each, welsh }
 
 test "the Welsh tables" {
   words = "pen tad cath brawd drws gardd mam llaw rhaw afal"
@@ -90,7 +89,7 @@ test "an initial that's a vowel takes no prefix" {
 }
 
 test "no mutation changes an initial, however it gets into the text" {
-  var grammar = if each(true, false) { samples.welsh() } else { samples.irish() }
+  var grammar = each(Sample.all).grammar()
   mutation = grammar.mutations[each(0..4)].name
   grammar.triggers = [Trigger { word: "ger", mutation }]
   grammar.contractions = []

@@ -2,17 +2,7 @@ import mutations { Contraction, Entry, Error, Gender, Language, Rule, Trigger }
 import random
 import unicode
 import ../samples
-import ./helpers { filled, irish, typed_triggers, welsh, welsh_with }
-
-fn irish_with(entries: [Entry]) -> Language {
-  var grammar = samples.irish()
-  grammar.vocabulary.extend(entries)
-  Language(grammar)
-}
-
-fn fit(language: Language, message: Str, name: Str) -> Text {
-  language.fill(message, [("x", name)])
-}
+import ./helpers { Sample, fill_x, irish, irish_with, typed_triggers, welsh, welsh_with }
 
 test "an adjective agrees with the listed word after a name's article" {
   expect welsh().fill(`gan {x} [du]`, [("x", "y gath")]) == "gan y gath ddu"
@@ -43,55 +33,54 @@ test "a name stays as given unless only space separates it from an earlier word 
 }
 
 test "a name's article loses its capital after a word, except in a sign, and is respelled" {
-  expect fit(welsh(), `Croeso i {x}!`, "Y Bala") == "Croeso i'r Bala!"
-  expect fit(welsh(), `Croeso i {x}!`, "Yr Wyddgrug") == "Croeso i'r Wyddgrug!"
-  expect fit(welsh(), `Byw yn:in {x}`, "Y Fenni") == "Byw yn y Fenni"
-  expect fit(welsh(), `Bangor ac {x}`, "Y Barri") == "Bangor a'r Barri"
-  expect fit(welsh(), `Gweler {x}`, "Yr Wyddgrug") == "Gweler yr Wyddgrug"
-  expect fit(welsh(), `CROESO I {x}`, "Y BALA") == "CROESO I'R BALA"
-  expect fit(welsh(), `CROESO I {x}`, "Y 3 CHOPA") == "CROESO I'R 3 CHOPA"
-  expect fit(welsh(), `BYW YN:in {x}`, "Y FENNI") == "BYW YN Y FENNI"
+  expect fill_x(welsh(), `Croeso i {x}!`, "Y Bala") == "Croeso i'r Bala!"
+  expect fill_x(welsh(), `Croeso i {x}!`, "Yr Wyddgrug") == "Croeso i'r Wyddgrug!"
+  expect fill_x(welsh(), `Byw yn:in {x}`, "Y Fenni") == "Byw yn y Fenni"
+  expect fill_x(welsh(), `Bangor ac {x}`, "Y Barri") == "Bangor a'r Barri"
+  expect fill_x(welsh(), `Gweler {x}`, "Yr Wyddgrug") == "Gweler yr Wyddgrug"
+  expect fill_x(welsh(), `CROESO I {x}`, "Y BALA") == "CROESO I'R BALA"
+  expect fill_x(welsh(), `CROESO I {x}`, "Y 3 CHOPA") == "CROESO I'R 3 CHOPA"
+  expect fill_x(welsh(), `BYW YN:in {x}`, "Y FENNI") == "BYW YN Y FENNI"
 }
 
 test "a name's article contracts" {
-  expect fit(irish(), `i {x}`, "An Fhrainc") == "sa Fhrainc"
-  expect fit(irish(), `i {x}`, "An Cabhán") == "sa Chabhán"
-  expect fit(irish(), `i {x}`, "An tAonach") == "san Aonach"
-  expect fit(irish(), `i {x}`, "An tSeapáin") == "sa tSeapáin"
-  expect fit(irish(), `i {x}`, "An Sruthán") == "sa Sruthán"
-  expect fit(irish(), `i {x}`, "Na Forbacha") == "sna Forbacha"
-  expect fit(irish(), `I {x}`, "An Daingean") == "Sa Daingean"
+  expect fill_x(irish(), `i {x}`, "An Fhrainc") == "sa Fhrainc"
+  expect fill_x(irish(), `i {x}`, "An Cabhán") == "sa Chabhán"
+  expect fill_x(irish(), `i {x}`, "An tAonach") == "san Aonach"
+  expect fill_x(irish(), `i {x}`, "An tSeapáin") == "sa tSeapáin"
+  expect fill_x(irish(), `i {x}`, "An Sruthán") == "sa Sruthán"
+  expect fill_x(irish(), `i {x}`, "Na Forbacha") == "sna Forbacha"
+  expect fill_x(irish(), `I {x}`, "An Daingean") == "Sa Daingean"
 }
 
 test "the article's mutation is replaced by that of the trigger that takes its place" {
-  expect fit(irish(), `ó {x}`, "An Bhreatain Bheag") == "ón mBreatain Bheag"
-  expect fit(irish(), `ó {x}`, "An Spidéal") == "ón Spidéal"
-  expect fit(irish(), `ó {x}`, "An BBC") == "ón BBC"
-  expect fit(irish(), `ó {x}`, "Na Forbacha") == "ó na Forbacha"
-  expect fit(irish(), `do {x}`, "An Iodáil") == "don Iodáil"
-  expect fit(irish(), `go {x}`, "An Fhrainc") == "go dtí an Fhrainc"
-  expect fit(irish(), `ó {x} [beag]`, "an fhuinneog") == "ón bhfuinneog bheag"
-  expect fit(irish(), `Ó {x}, DO [CAT]`, "AN FHRAINC") == "ÓN bhFRAINC, DO CHAT"
+  expect fill_x(irish(), `ó {x}`, "An Bhreatain Bheag") == "ón mBreatain Bheag"
+  expect fill_x(irish(), `ó {x}`, "An Spidéal") == "ón Spidéal"
+  expect fill_x(irish(), `ó {x}`, "An BBC") == "ón BBC"
+  expect fill_x(irish(), `ó {x}`, "Na Forbacha") == "ó na Forbacha"
+  expect fill_x(irish(), `do {x}`, "An Iodáil") == "don Iodáil"
+  expect fill_x(irish(), `go {x}`, "An Fhrainc") == "go dtí an Fhrainc"
+  expect fill_x(irish(), `ó {x} [beag]`, "an fhuinneog") == "ón bhfuinneog bheag"
+  expect fill_x(irish(), `Ó {x}, DO [CAT]`, "AN FHRAINC") == "ÓN bhFRAINC, DO CHAT"
 }
 
 test "a name that's marked unchanging keeps its article" {
-  expect fit(irish(), `i {x}`, "An Post") == "in An Post"
-  expect fit(irish(), `i {x}`, "an post") == "sa phost"
-  expect fit(irish(), `ó {x}`, "An Nguyen") == "ón Nguyen"
-  expect fit(irish(), `ó {x:unchanging}`, "An Nguyen") == "ó An Nguyen"
-  expect fit(welsh(), `i {x:unchanging}`, "Y Bala") == "i Y Bala"
+  expect fill_x(irish(), `i {x}`, "An Post") == "in An Post"
+  expect fill_x(irish(), `i {x}`, "an post") == "sa phost"
+  expect fill_x(irish(), `ó {x}`, "An Nguyen") == "ón Nguyen"
+  expect fill_x(irish(), `ó {x:unchanging}`, "An Nguyen") == "ó An Nguyen"
+  expect fill_x(welsh(), `i {x:unchanging}`, "Y Bala") == "i Y Bala"
 }
 
 test "a name needs an article, space and another word" {
   value = each("Y", "Y-Bala", "Y 'Bala", "Y\n\nBala", "Y. Bala", "Ynys Môn")
-  expect fit(welsh(), `i {x}`, value) == "i {value}"
-  expect fit(irish_with([Entry { word: "An" }]), `ó {x}`, "An Nguyen") == "ó An Nguyen"
+  expect fill_x(welsh(), `i {x}`, value) == "i {value}"
+  expect fill_x(irish_with([Entry { word: "An" }]), `ó {x}`, "An Nguyen") == "ó An Nguyen"
 }
 
 test "an article is found even where a longer trigger starts with it" {
-  var grammar = samples.welsh()
-  grammar.triggers.push(Trigger { word: "y holl", mutation: "soft" })
-  expect fit(Language(grammar), `i {x}`, "y holl bobl") == "i'r holl bobl"
+  language = welsh_with(triggers: [Trigger { word: "y holl", mutation: "soft" }])
+  expect fill_x(language, `i {x}`, "y holl bobl") == "i'r holl bobl"
 }
 
 test "an entry is a name in a phrase, in brackets or in pieces, but not in a message's own text" {
@@ -110,19 +99,19 @@ test "an entry is a name in a phrase, in brackets or in pieces, but not in a mes
 }
 
 test "an acronym or an address in a name is kept, even one that's spelled like the article" {
-  expect fit(welsh(), `Croeso i {x}`, "YR WYDDGRUG") == "Croeso i YR WYDDGRUG"
-  expect fit(irish(), `ó {x}`, "an chat@example.org") == "ón chat@example.org"
-  expect fit(irish(), `ó {x}.ie`, "an bord") == "ón bord.ie"
-  expect fit(irish(), `Féach: DE {x}`, "An Fhrainc") == "Féach: DE an Fhrainc"
+  expect fill_x(welsh(), `Croeso i {x}`, "YR WYDDGRUG") == "Croeso i YR WYDDGRUG"
+  expect fill_x(irish(), `ó {x}`, "an chat@example.org") == "ón chat@example.org"
+  expect fill_x(irish(), `ó {x}.ie`, "an bord") == "ón bord.ie"
+  expect fill_x(irish(), `Féach: DE {x}`, "An Fhrainc") == "Féach: DE an Fhrainc"
   language = irish_with([Entry { word: "An BBC" }, Entry { word: "An Fhrainc" }])
   expect language.phrase("ó An BBC, ó AN FHRAINC") == "ón BBC, ón bhFRAINC"
-  expect fit(language, `ó {x}`, "an BHEAN") == "ón mBEAN"
+  expect fill_x(language, `ó {x}`, "an BHEAN") == "ón mBEAN"
 }
 
 test "the word after the article keeps its exceptions, and the name's" {
-  expect fit(irish(), `ó {x}`, "An Google") == "ón Google"
+  expect fill_x(irish(), `ó {x}`, "An Google") == "ón Google"
   language = irish_with([Entry { word: each("Cabhán", "An Cabhán"), resists: ["eclipsis"] }])
-  expect fit(language, `ó {x}`, "An Cabhán") == "ón Cabhán"
+  expect fill_x(language, `ó {x}`, "An Cabhán") == "ón Cabhán"
 }
 
 // In this Welsh, "at y" contracts to a trigger that has these rules.
@@ -137,20 +126,22 @@ fn welsh_contracting(rules: [Rule], entries: [Entry], default_gender: Gender? = 
 
 test "a listed word comes first, then a mutated reading, and then an unmutated one" {
   rules = [Rule { mutation: "aspirate" }]
-  expect fit(welsh_contracting(rules, []), `at {x}`, "y gath") == "aty chath"
-  expect fit(
+  expect fill_x(welsh_contracting(rules, []), `at {x}`, "y gath") == "aty chath"
+  expect fill_x(
     welsh_contracting(rules, [Entry { word: "gof", gender: :masculine }]),
     `at {x}`,
     "y gof",
   ) == "aty gof"
-  expect fit(irish(), `ó {x}`, "an chat") == "ón gcat"
-  expect fit(irish(), `i {x}`, "Na Oileáin") == "sna hOileáin"
+  expect fill_x(irish(), `ó {x}`, "an chat") == "ón gcat"
+  expect fill_x(irish(), `i {x}`, "Na Oileáin") == "sna hOileáin"
 }
 
 test "several readings are refused only if they give different results" {
-  expect fit(welsh_contracting([Rule { mutation: "soft" }], []), `at {x}`, "Y Fenni") == "aty Fenni"
-  expect fit(welsh_contracting([], []), `at {x}`, "Y Fenni") fails Error.unclear_name("Y Fenni")
-  expect fit(welsh_contracting([], [Entry { word: "Benni" }]), `at {x}`, "Y Fenni") == "aty Benni"
+  expect fill_x(welsh_contracting([Rule { mutation: "soft" }], []), `at {x}`, "Y Fenni")
+    == "aty Fenni"
+  expect fill_x(welsh_contracting([], []), `at {x}`, "Y Fenni") fails Error.unclear_name("Y Fenni")
+  expect fill_x(welsh_contracting([], [Entry { word: "Benni" }]), `at {x}`, "Y Fenni")
+    == "aty Benni"
 }
 
 test "a gender that the spelling leaves open is the name's, or else the default" {
@@ -159,12 +150,12 @@ test "a gender that the spelling leaves open is the name's, or else the default"
     if trigger.word == "ón" { trigger.rules = [Rule { gender: :masculine }] }
   }
 
-  expect fit(Language(grammar), `ó {x}`, "An Daingean") fails Error.unclear_name("An Daingean")
+  expect fill_x(Language(grammar), `ó {x}`, "An Daingean") fails Error.unclear_name("An Daingean")
   grammar.default_gender = Gender.feminine
-  expect fit(Language(grammar), `ó {x}`, "An Daingean") == "ón nDaingean"
-  expect fit(Language(grammar), `ó {x}`, "An Cabhán") == "ón Cabhán"
+  expect fill_x(Language(grammar), `ó {x}`, "An Daingean") == "ón nDaingean"
+  expect fill_x(Language(grammar), `ó {x}`, "An Cabhán") == "ón Cabhán"
   grammar.vocabulary.push(Entry { word: "An Daingean", gender: :masculine })
-  expect fit(Language(grammar), `ó {x}`, "An Daingean") == "ón Daingean"
+  expect fill_x(Language(grammar), `ó {x}`, "An Daingean") == "ón Daingean"
 }
 
 test "a name's article ends a longer trigger" {
@@ -172,16 +163,14 @@ test "a name's article ends a longer trigger" {
   message = each(`ar {x}`, `[ar] {x}`, `{ar} {x}`)
   expect irish().fill(message, values) == "ar an nGearmáin"
   expect irish().fill(`leis {x}, AR {x}`, values) == "leis an nGearmáin, AR an nGearmáin"
-  expect fit(irish(), `ar {x}`, "Na Forbacha") == "ar na Forbacha"
+  expect fill_x(irish(), `ar {x}`, "Na Forbacha") == "ar na Forbacha"
 }
 
 test "the longest such trigger wins, if its words would be read together" {
-  var grammar = samples.irish()
-  grammar.triggers.push(Trigger { word: "thall ar an" })
-  language = Language(grammar)
-  expect fit(language, "thall\n[ar] \{x}", "An Ghearmáin") == "thall\nar an Gearmáin"
+  language = irish_with(triggers: [Trigger { word: "thall ar an" }])
+  expect fill_x(language, "thall\n[ar] \{x}", "An Ghearmáin") == "thall\nar an Gearmáin"
   before = each("thall\n\n", "thall, ")
-  expect fit(language, before + `ar {x}`, "An Ghearmáin") == before + "ar an nGearmáin"
+  expect fill_x(language, before + `ar {x}`, "An Ghearmáin") == before + "ar an nGearmáin"
 }
 
 test "a longer trigger doesn't start in a value or an ending" {
@@ -191,24 +180,24 @@ test "a longer trigger doesn't start in a value or an ending" {
 }
 
 test "the article isn't doubled" {
-  expect fit(welsh(), `Mynd i'r {x}`, "Y Bala") == "Mynd i'r Bala"
-  expect fit(welsh(), `y {x}`, "Yr Wyddgrug") == "yr Wyddgrug"
-  expect fit(welsh(), `i [y] {x}`, "Y Fenni") == "i'r Fenni"
-  expect fit(irish(), `An {x}`, "An tSeapáin") == "An tSeapáin"
-  expect fit(irish(), each(`ón {x}`, `ó [an] {x}`), "An Fhrainc") == "ón bhFrainc"
-  expect fit(irish(), `ar an {x}`, "An Fhrainc") == "ar an bhFrainc"
-  expect fit(irish(), `sa {x}`, "An tAonach") == "san Aonach"
-  expect fit(irish(), `leis na {x}`, "Na hOileáin") == "leis na hOileáin"
+  expect fill_x(welsh(), `Mynd i'r {x}`, "Y Bala") == "Mynd i'r Bala"
+  expect fill_x(welsh(), `y {x}`, "Yr Wyddgrug") == "yr Wyddgrug"
+  expect fill_x(welsh(), `i [y] {x}`, "Y Fenni") == "i'r Fenni"
+  expect fill_x(irish(), `An {x}`, "An tSeapáin") == "An tSeapáin"
+  expect fill_x(irish(), each(`ón {x}`, `ó [an] {x}`), "An Fhrainc") == "ón bhFrainc"
+  expect fill_x(irish(), `ar an {x}`, "An Fhrainc") == "ar an bhFrainc"
+  expect fill_x(irish(), `sa {x}`, "An tAonach") == "san Aonach"
+  expect fill_x(irish(), `leis na {x}`, "Na hOileáin") == "leis na hOileáin"
 }
 
 test "a name is refused after a different article" {
-  expect fit(irish(), `sa {x}`, "Na Forbacha") fails Error.other_article("sa")
-  expect fit(
+  expect fill_x(irish(), `sa {x}`, "Na Forbacha") fails Error.other_article("sa")
+  expect fill_x(
     irish(),
     each(`an {x}`, `ar an {x}`, `ó [an] {x}`),
     "Na Forbacha",
   ) fails Error.other_article(_)
-  expect fit(
+  expect fill_x(
     irish(),
     each(`na {x}`, `sna {x}`, `go dtí na {x}`),
     "An Fhrainc",
@@ -216,9 +205,9 @@ test "a name is refused after a different article" {
 }
 
 test "the article isn't doubled after a contraction that brings its own" {
-  var grammar = samples.irish()
-  grammar.contractions.push(Contraction { first: "ar", second: "go", gives: "go dtí an" })
-  expect fit(Language(grammar), `ar [go] {x}`, "An Fhrainc") == "go dtí an Fhrainc"
+  language =
+    irish_with(contractions: [Contraction { first: "ar", second: "go", gives: "go dtí an" }])
+  expect fill_x(language, `ar [go] {x}`, "An Fhrainc") == "go dtí an Fhrainc"
 }
 
 test "a dropped article is explained with the word before it" {
@@ -228,9 +217,8 @@ test "a dropped article is explained with the word before it" {
 }
 
 test "only the sense that's an article counts as one" {
-  var grammar = samples.welsh()
-  grammar.triggers.push(Trigger { word: "y", sense: "that" })
-  expect fit(Language(grammar), `y:that {x}, y {x}`, "Y Bala") == "y'r Bala, y Bala"
+  language = welsh_with(triggers: [Trigger { word: "y", sense: "that" }])
+  expect fill_x(language, `y:that {x}, y {x}`, "Y Bala") == "y'r Bala, y Bala"
 }
 
 test "a longer trigger doesn't hide a listed name by taking its article" {
@@ -239,11 +227,11 @@ test "a longer trigger doesn't hide a listed name by taking its article" {
   expect language.phrase("ar An Ghearmáin mór, leis An Ghearmáin")
     == "ar an nGearmáin mhór, leis an nGearmáin"
   message = each(`ar [An Ghearmáin]`, `[ar An] {x}`, `ar [An] {x}`, `[ar] [An] Ghearmáin`)
-  expect fit(language, message, "Ghearmáin") == "ar an nGearmáin"
+  expect fill_x(language, message, "Ghearmáin") == "ar an nGearmáin"
 
   // A message's own article is no part of the value after it.
-  expect fit(language, `ar an {x}`, "Cabhán") == "ar an gCabhán"
-  expect fit(language, `[ar] an {x}`, "Cabhán") == "ar an gCabhán"
+  expect fill_x(language, `ar an {x}`, "Cabhán") == "ar an gCabhán"
+  expect fill_x(language, `[ar] an {x}`, "Cabhán") == "ar an gCabhán"
 }
 
 test "any unlisted name comes out as its article and dictionary form would if they were listed" {
@@ -256,7 +244,7 @@ test "any unlisted name comes out as its article and dictionary form would if th
   for noun in nouns {
     name = knows.phrase("{article} {noun.word}")
     for trigger in ["i", "de", "do", "ó", "faoi", "le", "go", "ar", "leis", "mo", "cat"] {
-      expect fit(language, trigger + ` {x}`, name)
+      expect fill_x(language, trigger + ` {x}`, name)
         == knows.phrase("{trigger} {article} {noun.word}")
     }
   }
@@ -264,13 +252,13 @@ test "any unlisted name comes out as its article and dictionary form would if th
 
 test "past its article and the start of the next word, any name comes out letter for letter" (
   seed: u64,
-  is_welsh: Bool,
+  sample: Sample,
   rest: Text,
 ) {
-  grammar = if is_welsh { samples.welsh() } else { samples.irish() }
+  grammar = sample.grammar()
   language = Language(grammar)
   var rng = random.new(seed)
-  articles = if is_welsh { ["Y ", "Yr  ", "y\n"] } else { ["An ", "Na  ", "an\n"] }
+  articles = if sample is :welsh { ["Y ", "Yr  ", "y\n"] } else { ["An ", "Na  ", "an\n"] }
   starts = ["Fhr", "tS", "Ca", "hO", "tA", "Ar", "Gw", "BB", "Lla", "Bhr", "E\u{301}"]
   for trigger in typed_triggers(grammar) {
     ending = "ín ar an Bord" + rest
@@ -281,8 +269,8 @@ test "past its article and the start of the next word, any name comes out letter
   }
 }
 
-test "an explanation accounts for each word of any phrase" (seed: u64, is_welsh: Bool) {
-  var grammar = if is_welsh { samples.welsh() } else { samples.irish() }
+test "an explanation accounts for each word of any phrase" (seed: u64, sample: Sample) {
+  var grammar = sample.grammar()
   names: List<Text> = ["Y Fenni", "Yr Wyddgrug", "An Fhrainc", "An tAonach", "Na Forbacha"]
   grammar.vocabulary.extend(names.map(word => Entry { word, gender: :feminine }))
   language = Language(grammar)

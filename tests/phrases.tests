@@ -44,16 +44,9 @@ test "a name is one word, and an unchanging one keeps its spelling" {
 }
 
 test "a trigger that gives way to one unchanging name doesn't take the start of another" {
-  var grammar = samples.welsh()
-  for word in ["Pen Coch", "Tad Du"] {
-    grammar.vocabulary.push(Entry { word, is_unchanging: true })
-  }
-
-  for word in ["i pen", "i pen coch tad"] {
-    grammar.triggers.push(Trigger { word, mutation: "soft" })
-  }
-
-  expect Language(grammar).phrase("i Pen Coch Tad Du") == "i Pen Coch Tad Du"
+  names = ["Pen Coch", "Tad Du"].map(word => Entry { word, is_unchanging: true })
+  triggers = ["i pen", "i pen coch tad"].map(word => Trigger { word, mutation: "soft" })
+  expect welsh_with(names, triggers).phrase("i Pen Coch Tad Du") == "i Pen Coch Tad Du"
 }
 
 test "an entry may end with an unchanging name, and two such names may overlap" {
@@ -91,31 +84,19 @@ test "a phrase can be explained word by word" {
   expect decisions.map(each => each.mutation else "-") == ["-", "-", "-", "aspirate"]
 }
 
-fn with_trigger(trigger: Trigger) -> Language {
-  var grammar = samples.welsh()
-  grammar.triggers.push(trigger)
-  Language(grammar)
-}
-
 test "a sense is named in any case" {
-  language = with_trigger(Trigger { word: "x", sense: "Hers", mutation: "soft" })
+  language = welsh_with(triggers: [Trigger { word: "x", sense: "Hers", mutation: "soft" }])
   expect language.phrase("x:hers cath, x:HERS cath") == "x gath, x gath"
 }
 
 test "a trigger that couldn't work is refused" {
-  expect with_trigger(Trigger { word: "I" }) fails GrammarError.repeated("I")
-  expect with_trigger(Trigger { word: "ei", sense: "her" }) fails GrammarError.repeated("ei")
-  expect with_trigger(Trigger { word: "x", sense: "a b" }) fails GrammarError.not_one_word("a b")
-  expect with_trigger(Trigger { word: "x", mutation: "sfot" }) fails GrammarError.unknown_mutation(
-    "sfot"
+  (trigger, reason) = each(
+    (Trigger { word: "I" }, GrammarError.repeated("I")),
+    (Trigger { word: "ei", sense: "her" }, GrammarError.repeated("ei")),
+    (Trigger { word: "x", sense: "a b" }, GrammarError.not_one_word("a b")),
+    (Trigger { word: "x", mutation: "sfot" }, GrammarError.unknown_mutation("sfot")),
+    (Trigger { word: "x", rules: [Rule { starts: [""] }] }, GrammarError.not_letters("")),
+    (Trigger { word: "x", rules: [Rule { words: ["a b"] }] }, GrammarError.not_one_word("a b")),
   )
-  expect with_trigger(Trigger {
-    word: "x",
-    rules: [Rule { starts: [""] }],
-  }) fails GrammarError.not_letters("")
-
-  expect with_trigger(Trigger {
-    word: "x",
-    rules: [Rule { words: ["a b"] }],
-  }) fails GrammarError.not_one_word("a b")
+  expect welsh_with(triggers: [trigger]) fails reason
 }

@@ -1,8 +1,7 @@
 import mutations { Entry, Language, Trigger }
 import random { Rng }
 import unicode
-import ../samples
-import ./helpers { filled, typed_triggers, welsh, welsh_with }
+import ./helpers { Sample, filled, typed_triggers, welsh, welsh_with }
 
 test "a sense on a trigger that's joined to a slot is left out, whatever the value ends in" {
   name = each("Mari", "Mari (hi)", "Mari A.", "Mari ", "")
@@ -72,10 +71,8 @@ fn draw_value(edit rng: Rng) -> Text {
 test "a trigger that's joined to a slot acts as it does after Mari, and leaves the value alone" (
   seed: u64,
 ) {
-  var grammar = samples.welsh()
-  grammar.triggers.push(Trigger { word: "'r un", mutation: "nasal" })
-  grammar.vocabulary.push(Entry { word: "R Williams" })
-  language = Language(grammar)
+  language =
+    welsh_with([Entry { word: "R Williams" }], [Trigger { word: "'r un", mutation: "nasal" }])
   var rng = random.new(seed)
   for _ in 0..40 {
     start = draw(edit rng, ["", "Mae ", "gan ", "[ac] ", "gan [Dewi] "])
@@ -105,14 +102,14 @@ test "a trigger that's joined to a slot acts as it does after Mari, and leaves t
 
 test "a sense never reaches the reader, whatever the values and the vocabulary are" (
   seed: u64,
-  is_welsh: Bool,
+  sample: Sample,
 ) {
-  var grammar = if is_welsh { samples.welsh() } else { samples.irish() }
+  var grammar = sample.grammar()
   grammar.default_gender = :feminine
   grammar.triggers.push(Trigger { word: "o dan a", sense: "under" })
   var rng = random.new(seed)
   named = typed_triggers(grammar).filter(each => each.has(':'))
-    + if is_welsh { ["'n:verb"] } else { [] }
+    + if sample is :welsh { ["'n:verb"] } else { [] }
   typed = named[rng.below(named.size)]
   (word, sense) = typed.cut(':')
   trigger = if rng.below(2) == 0 { unicode.upper(word) } else { copy word }

@@ -2,7 +2,7 @@ import mutations { Contraction, Grammar, Language, Trigger, Variant }
 import random
 import unicode
 import ../samples
-import ./helpers { irish, typed_triggers, welsh }
+import ./helpers { Sample, irish, typed_triggers, welsh }
 import ./placing { Placing, draw_gaps }
 
 test "in a sign, however short, a respelled trigger is all in capitals" {
@@ -46,9 +46,9 @@ fn in_capitals(typed: Str) -> Text {
 
 test "a sign gains no small letter, except in a prefix that stays lowercase" (
   seed: u64,
-  is_welsh: Bool,
+  sample: Sample,
 ) {
-  var grammar = if is_welsh { wider_welsh() } else { samples.irish() }
+  var grammar = if sample is :welsh { wider_welsh() } else { samples.irish() }
   grammar.default_gender = :feminine
   language = Language(grammar)
   var rng = random.new(seed)
@@ -87,7 +87,12 @@ test "a sign gains no small letter, except in a prefix that stays lowercase" (
     }
 
     for word in text.words() {
-      rest = if is_welsh { word } else { unicode.split_prefix_where(word, unicode.is_lower).1 }
+      rest = if sample is :welsh {
+        word
+      } else {
+        unicode.split_prefix_where(word, unicode.is_lower).1
+      }
+
       expect not rest.chars.any(unicode.is_lower)
     }
   }

@@ -1,7 +1,6 @@
 import mutations { Candidate, Entry, Language }
 import unicode
-import ../samples
-import ./helpers { irish, welsh, welsh_with }
+import ./helpers { Sample, irish, welsh, welsh_with }
 
 fn listed(candidates: [Candidate]) -> Text {
   candidates.map(each => "{each.word}:{each.mutation else "none"}").join(" ")
@@ -27,7 +26,7 @@ test "a lowercase prefix isn't mistaken for a word's own letter" {
 }
 
 test "every sample word is found again, in every casing" {
-  grammar = if each(true, false) { samples.welsh() } else { samples.irish() }
+  grammar = each(Sample.all).grammar()
   language = Language(grammar)
   for entry in grammar.vocabulary {
     first = entry.word.first_chars(1)
@@ -66,7 +65,7 @@ test "the tables undo a form whose capitals are odd" {
 }
 
 test "the tables give back the very spelling of every short word" {
-  grammar = if each(true, false) { samples.welsh() } else { samples.irish() }
+  grammar = each(Sample.all).grammar()
   language = Language(grammar)
   alphabet = "abcdfghlmnprstŵé".char_list()
   for a in alphabet {
@@ -84,9 +83,9 @@ test "the tables give back the very spelling of every short word" {
 test "the tables give back any text, apart from its capitals" (
   start: u8,
   ending: Text,
-  is_welsh: Bool,
+  sample: Sample,
 ) {
-  grammar = if is_welsh { samples.welsh() } else { samples.irish() }
+  grammar = sample.grammar()
   language = Language(grammar)
   starts = ["", "g", "G", "c", "C", "ll", "LL", "a", "É", "s", "f", "F", "t", "d"]
   word = starts[Int(start) % starts.size] + ending

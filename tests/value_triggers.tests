@@ -1,7 +1,6 @@
 import mutations { Entry, Error, Grammar, Language }
 import unicode
-import ../samples
-import ./helpers { filled, irish, welsh, welsh_with }
+import ./helpers { Sample, filled, irish, welsh, welsh_with }
 
 test "a value that's only a trigger affects the next word" {
   expect welsh().fill(`y {n} {x} [du]`, [("n", "dwy"), ("x", "cath")]) == "y ddwy gath ddu"
@@ -24,7 +23,7 @@ fn trigger_spellings(grammar: Grammar) -> List<Text> {
 }
 
 test "any trigger does the same in a slot as in brackets, unless only a capital makes it a name" {
-  grammar = if each(true, false) { samples.welsh() } else { samples.irish() }
+  grammar = each(Sample.all).grammar()
   language = Language(grammar)
   for lower in trigger_spellings(grammar) {
     for trigger in [copy lower, " {lower} ", unicode.upper(lower)] {
@@ -46,7 +45,7 @@ test "any trigger does the same in a slot as in brackets, unless only a capital 
 }
 
 test "a trigger does nothing in a value that holds more, or that's marked unchanging" {
-  grammar = if each(true, false) { samples.welsh() } else { samples.irish() }
+  grammar = each(Sample.all).grammar()
   language = Language(grammar)
   for trigger in trigger_spellings(grammar) {
     for next in ["cath", "afal", "bád", "athair"] {

@@ -70,7 +70,7 @@ test "a variant is mutated, and is followed by 'r, as its trigger would be" {
 }
 
 test "a phrase comes out the same whichever spelling of a trigger it's written with" {
-  var grammar = if each(true, false) { grammar_with_tua() } else { samples.irish() }
+  var grammar = each(grammar_with_tua(), samples.irish())
   grammar.triggers.push(Trigger {
     word: "ger",
     rules: [Rule { words: ["tua"], mutation: grammar.mutations[0].name }],
@@ -115,22 +115,18 @@ test "a variant that the message has to keep isn't followed by 'r" {
 }
 
 test "a variant that's another trigger's own spelling is read as that trigger" {
-  var grammar = samples.welsh()
-  grammar.triggers.push(Trigger { word: "ac", mutation: "soft" })
-  expect Language(grammar).phrase("ac cath, a afal") == "ac gath, ac afal"
+  language = welsh_with(triggers: [Trigger { word: "ac", mutation: "soft" }])
+  expect language.phrase("ac cath, a afal") == "ac gath, ac afal"
 }
 
 test "a variant has to be a word" {
-  var grammar = samples.welsh()
   spelling = each("", "'", " x", "x.")
-  grammar.triggers.push(Trigger { word: "tua", variants: [Variant { spelling }] })
-  expect Language(grammar) fails GrammarError.not_words(spelling)
+  trigger = Trigger { word: "tua", variants: [Variant { spelling }] }
+  expect welsh_with(triggers: [trigger]) fails GrammarError.not_words(spelling)
 }
 
 test "a variant can only be kept from following a trigger" {
-  var grammar = samples.welsh()
   name = each("cath", "ac", "ei", "a:b")
-  variants: List<Variant> = [Variant { spelling: "tuag", not_after: [name] }]
-  grammar.triggers.push(Trigger { word: "tua", variants })
-  expect Language(grammar) fails GrammarError.unknown_trigger(name)
+  trigger = Trigger { word: "tua", variants: [Variant { spelling: "tuag", not_after: [name] }] }
+  expect welsh_with(triggers: [trigger]) fails GrammarError.unknown_trigger(name)
 }

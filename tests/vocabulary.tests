@@ -1,8 +1,7 @@
 import mutations { Entry, GrammarError, Language }
 import random
 import unicode
-import ../samples
-import ./helpers { irish, mutate_each, spelled, welsh, welsh_with }
+import ./helpers { Sample, irish, mutate_each, spelled, welsh, welsh_with }
 
 test "an unchanging name keeps its spelling, however it's written" {
   name =
@@ -37,11 +36,11 @@ fn capitalized(word: Str) -> Text {
 
 test "listing a name changes nothing for the lowercase words that it's made of" (
   seed: u64,
-  is_welsh: Bool,
+  sample: Sample,
   is_unchanging: Bool,
 ) {
   var rng = random.new(seed)
-  var grammar = if is_welsh { samples.welsh() } else { samples.irish() }
+  var grammar = sample.grammar()
   without = Language(grammar)
   triggers = grammar.triggers.filter(each => each.sense is none).map(each => each.word)
   common = grammar.vocabulary.map(each => each.word).filter(word => word == unicode.lower(word))
