@@ -1,6 +1,6 @@
 import mutations { Grammar, Language }
 import random
-import ./helpers { Sample, irish, typed_triggers, welsh }
+import ./helpers { Sample, draw, irish, typed_triggers, welsh }
 
 test "an address takes no mutation, and its trigger still suits it" {
   address = each("mam@example.org", "gareth@example.org", "gareth_2.jones@example.org")
@@ -53,8 +53,8 @@ test "any address after any trigger is spelled as an unchanging name would be" (
   middles = ["", "2", "_", "-", "_2-b", "--é", "-e\u{301}__"]
   endings = ["@", "@example.org", "@2", ".wales", ".Éire", ".b/c"]
   for trigger in typed_triggers(grammar) {
-    start = words[rng.below(words.size)]
-    rest = middles[rng.below(middles.size)] + endings[rng.below(endings.size)]
+    start = draw(edit rng, words)
+    rest = draw(edit rng, middles) + draw(edit rng, endings)
     values = [("x", start[..]), ("rest", rest[..]), ("whole", "{start}{rest}"[..])]
     expected = language.fill(trigger + ` {whole:unchanging}`, values)
     expect expected.ends_with(start + rest)
@@ -76,11 +76,11 @@ test "any run of address characters into an @ comes out letter for letter" (
   words = single_words(grammar) + triggers + triggers + ["1990", "é", "e\u{301}"]
   marks = "-_./:?=&#%+~'’".char_list()
   for trigger in typed_triggers(grammar) {
-    start = words[rng.below(words.size)]
+    start = draw(edit rng, words)
     var rest = ""
     for _ in 0..rng.below(4) {
-      rest.push_char(marks[rng.below(marks.size)])
-      if rng.below(4) > 0 { rest.add(words[rng.below(words.size)]) }
+      rest.push_char(draw(edit rng, marks))
+      if rng.below(4) > 0 { rest.add(draw(edit rng, words)) }
     }
 
     rest.add("@example.org")

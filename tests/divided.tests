@@ -1,7 +1,7 @@
 import mutations { Entry, Gender, Grammar, Language, Trigger, Variant }
 import random { Rng }
-import ./helpers { Sample, filled, irish, typed_triggers, welsh, welsh_with }
-import ./placing { Placing }
+import ./helpers { Sample, draw, irish, typed_triggers, welsh, welsh_with }
+import ./placing { Message, Placing }
 
 test "a name is found across slots" {
   values = [("first", "Dewi"), ("last", "Sant"), ("other", "Jones")]
@@ -35,14 +35,11 @@ fn with_long_spellings(take grammar: Grammar) -> Grammar {
 
 // Fills a message that has the pieces, each placed as it says, between two stretches of markup.
 fn fill_pieces(language: Language, before: Str, pieces: [(Text, Placing)], after: Str) -> Text {
-  names = List.filled_by(pieces.size, at => "v{at}")
-  var message = copy before, values = List<(Str, Str)>()
-  for at, piece in pieces {
-    message.add(piece.1.markup(piece.0, names[at]))
-    values.push((names[at], piece.0))
-  }
-
-  filled(language, message + after, values)
+  var message = Message()
+  message.add(before)
+  for (text, placing) in pieces { message.add(text, placing) }
+  message.add(after)
+  message.filled(language)
 }
 
 // Cuts the text into two or three pieces, between words or inside one.
@@ -51,7 +48,7 @@ fn divide(edit rng: Rng, text: Str, placings: [Placing]) -> List<(Text, Placing)
   first = 1 + rng.below(chars.size - 1)
   second = first + rng.below(chars.size - first + 1)
   [chars[..first], chars[first..second], chars[second..]].list()
-    .map(piece => { (Text.from_chars(piece), placings[rng.below(placings.size)]) })
+    .map(piece => { (Text.from_chars(piece), draw(edit rng, placings)) })
 }
 
 const endings: List<Text> = ["", "!", " [du]", " [mór]", " [afal]", " [bord]", " [cath] [du]"]
@@ -65,10 +62,10 @@ test "any entry that's divided comes out as if it stood whole where it starts" (
   var rng = random.new(seed)
   triggers = typed_triggers(grammar)
   for entry in grammar.vocabulary {
-    before = triggers[rng.below(triggers.size)] + " "
-    after = endings[rng.below(endings.size)]
+    before = draw(edit rng, triggers) + " "
+    after = draw(edit rng, endings)
     var pieces = divide(edit rng, entry.word, [:written, :bracketed, :value])
-    pieces[0].1 = Placing.all[rng.below(Placing.all.size)]
+    pieces[0].1 = draw(edit rng, Placing.all)
 
     // The trigger before it could take the message's own article, as in "ar An {x}".
     if before == "ar " and entry.word == "An Daingean" and pieces[0].1 == :written { continue }
@@ -87,12 +84,12 @@ test "so does one that ends with a slot or a bracket, whatever is joined on afte
   triggers = typed_triggers(grammar)
   joined = ["Heddiw", "-Jones", "od", "edd", "2", "[x]", "<b>é</b>", "</i>-[du]", "ar [an]", "'n"]
   for entry in grammar.vocabulary {
-    before = triggers[rng.below(triggers.size)] + " "
-    after = joined[rng.below(joined.size)] + endings[rng.below(endings.size)]
+    before = draw(edit rng, triggers) + " "
+    after = draw(edit rng, joined) + draw(edit rng, endings)
     var pieces = divide(edit rng, entry.word, [:written, :bracketed, :value])
     pieces.retain(piece => not piece.0.is_empty())
-    pieces[0].1 = [Placing.bracketed, :value, :unchanging_value][rng.below(3)]
-    pieces[pieces.size - 1].1 = [Placing.bracketed, :value][rng.below(2)]
+    pieces[0].1 = draw(edit rng, [Placing.bracketed, :value, :unchanging_value])
+    pieces[pieces.size - 1].1 = draw(edit rng, [Placing.bracketed, :value])
     expect fill_pieces(language, before, pieces, after)
       == fill_pieces(language, before, [(entry.word, pieces[0].1)], after)
   }
@@ -126,10 +123,10 @@ test "an unchanging name or value keeps its spelling, however a message divides 
   triggers = typed_triggers(grammar)
   for entry in grammar.vocabulary {
     var pieces = divide(edit rng, entry.word, Placing.all)
-    before = triggers[rng.below(triggers.size)] + " "
+    before = draw(edit rng, triggers) + " "
 
     // The name may start partway through a value or a bracket.
-    pieces[0].0.insert(0, ["", "cath ", "bean ", "3 ar "][rng.below(4)])
+    pieces[0].0.insert(0, draw(edit rng, ["", "cath ", "bean ", "3 ar "]))
     text = fill_pieces(language, before, pieces, "")
     if text.starts_with("refused: the spelling depends on the gender") { continue }
     expect not entry.is_unchanging or text.ends_with(entry.word)

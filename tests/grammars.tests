@@ -4,6 +4,7 @@
 import mutations { Candidate, Capitals, Entry, Grammar, Language, Mutation }
 import random { Rng }
 import unicode
+import ./helpers { draw }
 
 const vowels = "aâ"
 const letters: List<Text> = ["a", "â", "c", "h", "l"]
@@ -21,7 +22,7 @@ fn cased(word: Str, case: Case) -> Text {
 }
 
 fn draw_letters(edit rng: Rng, count: Size) -> Text {
-  List.filled_by(count, _ => letters[rng.below(letters.size)]).join("")
+  List.filled_by(count, _ => draw(edit rng, letters)).join("")
 }
 
 fn draw_prefix(edit rng: Rng) -> Text {
@@ -92,7 +93,7 @@ test "any grammar's tables agree with a plain model" (seed: u64) {
   language = Language(grammar)
   for _ in 0..20 {
     (word, case) = draw_word(edit rng)
-    after = ["", " cath", " Cath", ", a"][rng.below(4)]
+    after = draw(edit rng, ["", " cath", " Cath", ", a"])
     for mutation in grammar.mutations {
       expect language.mutate(cased(word, case) + after, mutation.name)
         == model(grammar, mutation, word, case) + after

@@ -1,4 +1,5 @@
 import mutations { Contraction, Entry, Grammar, Language, Trigger }
+import random { Rng }
 import ../samples
 
 // Lets a test run on either sample, by `each(Sample.all)` or as a drawn parameter.
@@ -67,3 +68,5 @@ pub fn typed_triggers(grammar: Grammar) -> List<Text> {
 pub fn filled(language: Language, message: Str, values: [(Str, Str)]) -> Text {
   language.fill(message, values) catch error { "refused: {error}" }
 }
+
+pub fn draw<T: Copy>(edit rng: Rng, choices: [T]) -> T { choices[rng.below(choices.size)] }

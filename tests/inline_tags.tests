@@ -2,8 +2,8 @@ import mutations { Entry, Error, Language, Mutation, Trigger, Variant }
 import random { Rng }
 import unicode
 import ../samples
-import ./helpers { Sample, fill_x, filled, irish, typed_triggers, welsh, welsh_with }
-import ./placing { Placing }
+import ./helpers { Sample, draw, fill_x, irish, typed_triggers, welsh, welsh_with }
+import ./placing { Message, Placing }
 
 test "a trigger reaches across inline tags, and is respelled to suit" {
   expect fill_x(welsh(), `Croeso i <b>{x}</b>!`, "Caerdydd") == "Croeso i <b>Gaerdydd</b>!"
@@ -203,7 +203,7 @@ test "a mutation that adds a space doesn't move a tag off an unchanging value" {
 // Returns a few words, cut at drawn places, as often inside a word as beside a space.
 fn draw_pieces(edit rng: Rng, words: [Text]) -> List<Text> {
   gaps = [" ", " ", " ", " ", "  ", "\u{a0}", "\n", ", ", "", "\n\n", "'"]
-  text = List.filled_by(4, _ => words[rng.below(words.size)] + gaps[rng.below(gaps.size)]).join("")
+  text = List.filled_by(4, _ => draw(edit rng, words) + draw(edit rng, gaps)).join("")
   var pieces: List<Text> = [""], last = ' '
   for char in text.chars {
     if rng.below(if char == ' ' or last == ' ' { 2 } else { 6 }) == 0 { pieces.push("") }
@@ -225,18 +225,18 @@ test "tags anywhere come out in order, and change nothing but space" (seed: u64,
     + List.filled(6, names).flat_map(each => each)
   for _ in 0..20 {
     pieces = draw_pieces(edit rng, words)
-    slots = List.filled_by(pieces.size, at => "v{at}")
-    placings = pieces.map(_ => Placing.all[rng.below(Placing.all.size)])
-    tags = slots.map(slot => if rng.below(2) == 0 { "<a id='{slot}'>" } else { "</B {slot}>" })
-    var values: List<(Str, Str)> = [("nothing", "")], plain = "", tagged = ""
+    placings = pieces.map(_ => draw(edit rng, Placing.all))
+    tags = List.filled_by(pieces.size, at => draw(edit rng, ["<a id='v{at}'>", "</B v{at}>"]))
+    var plain = Message(), tagged = Message()
     for at, piece in pieces {
-      values.push((slots[at], piece))
-      plain.add(placings[at].markup(piece, slots[at]) + `{nothing}`)
-      tagged.add(placings[at].markup(piece, slots[at]) + tags[at])
+      plain.add(piece, placings[at])
+      plain.add("", :value)
+      tagged.add(piece, placings[at])
+      tagged.add(tags[at])
     }
 
-    expected = filled(language, plain, values)
-    var rest = filled(language, tagged, values), shown = ""
+    expected = plain.filled(language)
+    var rest = tagged.filled(language), shown = ""
     if expected.starts_with("refused") {
       expect rest == expected
       continue

@@ -3,7 +3,7 @@
 
 import mutations { Language }
 import random
-import ./helpers { irish }
+import ./helpers { draw, irish }
 import ./placing { Placing, draw_gaps, fill_words, merged_gap, spaces }
 
 type Role = trigger | masculine | feminine | unlisted | adjective
@@ -174,9 +174,7 @@ test "longer Irish phrases and messages agree with the model" (seed: u64) {
   language = irish()
   var rng = random.new(seed)
   for size in 3..10 {
-    words = List.filled_by(size, _ => {
-      (Token.all[rng.below(Token.all.size)], Placing.all[rng.below(Placing.all.size)])
-    })
+    words = List.filled_by(size, _ => { (draw(edit rng, Token.all), draw(edit rng, Placing.all)) })
 
     expect phrase_agrees(language, words.map(each => each.0))
     expect message_agrees(language, words, spaces(size))
@@ -194,8 +192,8 @@ test "a name that starts with the article agrees with the model of its two words
   language = irish()
   var rng = random.new(seed)
   for noun in Token.all.filter(each => each.role is :masculine | :feminine and each != :post) {
-    var tokens = List.filled_by(1 + rng.below(3), _ => Token.all[rng.below(Token.all.size)])
-    var placings = tokens.map(_ => if rng.below(2) == 0 { Placing.written } else { :bracketed })
+    var tokens = List.filled_by(1 + rng.below(3), _ => draw(edit rng, Token.all))
+    var placings = tokens.map(_ => draw(edit rng, [Placing.written, :bracketed]))
     name = with_the(noun)
     typed: List<Str> = tokens.map(each => each.typed()) + [name[..], "mór"]
     var all_gaps = [spaces(typed.size), draw_gaps(edit rng, typed.size)]

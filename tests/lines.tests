@@ -1,6 +1,6 @@
 import mutations { Grammar, Language }
 import random { Rng }
-import ./helpers { Sample, irish, spelled, typed_triggers, welsh }
+import ./helpers { Sample, draw, irish, spelled, typed_triggers, welsh }
 
 test "a trigger doesn't join two lines" {
   values = [("name", "Mari"), ("x", "cath")]
@@ -24,7 +24,7 @@ fn spellings(grammar: Grammar) -> List<Text> {
 
 fn draw_words(edit rng: Rng, grammar: Grammar) -> List<Text> {
   all = spellings(grammar)
-  text = List.filled_by(4, _ => all[rng.below(all.size)]).join(" ")
+  text = List.filled_by(4, _ => draw(edit rng, all)).join(" ")
   text.words().map(word => copy word)
 }
 

@@ -4,7 +4,7 @@
 import mutations { Entry, Language }
 import random
 import unicode
-import ./helpers { Sample, irish, welsh, welsh_with }
+import ./helpers { Sample, draw, irish, welsh, welsh_with }
 import ./placing { Placing, draw_gaps, fill_words, merged_gap, spaces }
 
 type Role = trigger | masculine | feminine | adjective
@@ -187,9 +187,7 @@ test "longer messages agree with the model" (seed: u64) {
   language = welsh()
   var rng = random.new(seed)
   for size in 3..10 {
-    words = List.filled_by(size, _ => {
-      (Token.all[rng.below(Token.all.size)], Placing.all[rng.below(Placing.all.size)])
-    })
+    words = List.filled_by(size, _ => { (draw(edit rng, Token.all), draw(edit rng, Placing.all)) })
 
     expect message_agrees(language, words, spaces(size))
     expect message_agrees(language, words, draw_gaps(edit rng, size))
@@ -201,8 +199,8 @@ test "triggers that may merge agree with the model, among inline tags" (seed: u6
   var rng = random.new(seed)
   triggers = [Token.to, :also, :her, :being, :the]
   for size in 2..6 {
-    tokens = List.filled_by(size, _ => triggers[rng.below(triggers.size)]) + [Token.garden]
-    words = tokens.map(token => (token, Placing.all[rng.below(Placing.all.size)]))
+    tokens = List.filled_by(size, _ => draw(edit rng, triggers)) + [Token.garden]
+    words = tokens.map(token => (token, draw(edit rng, Placing.all)))
     expect message_agrees(language, words, draw_gaps(edit rng, words.size))
   }
 }

@@ -2,7 +2,7 @@ import mutations { Contraction, Entry, Error, Gender, Language, Rule, Trigger }
 import random
 import unicode
 import ../samples
-import ./helpers { Sample, fill_x, irish, irish_with, typed_triggers, welsh, welsh_with }
+import ./helpers { Sample, draw, fill_x, irish, irish_with, typed_triggers, welsh, welsh_with }
 
 test "an adjective agrees with the listed word after a name's article" {
   expect welsh().fill(`gan {x} [du]`, [("x", "y gath")]) == "gan y gath ddu"
@@ -262,7 +262,7 @@ test "past its article and the start of the next word, any name comes out letter
   starts = ["Fhr", "tS", "Ca", "hO", "tA", "Ar", "Gw", "BB", "Lla", "Bhr", "E\u{301}"]
   for trigger in typed_triggers(grammar) {
     ending = "ín ar an Bord" + rest
-    name = articles[rng.below(3)] + starts[rng.below(starts.size)] + ending
+    name = draw(edit rng, articles) + draw(edit rng, starts) + ending
     text = language.fill(trigger + ` {x}`, [("x", name)]) catch :other_article(_) { continue }
     expect text.ends_with(ending)
     expect text.char_list().count(unicode.is_upper) >= name[1..].char_list().count(unicode.is_upper)
@@ -280,7 +280,7 @@ test "an explanation accounts for each word of any phrase" (seed: u64, sample: S
     + names
     + ["ar", "y"]
   for _ in 0..20 {
-    typed = List.filled_by(5, _ => words[rng.below(words.size)])
+    typed = List.filled_by(5, _ => draw(edit rng, words))
     decisions = language.explain(typed.join(" ")) catch :other_article(_) { continue }
     expect decisions.map(each => each.word).join(" ")
       == typed.map(each => each.cut(':').0).join(" ")

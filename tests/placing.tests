@@ -1,7 +1,8 @@
-// Builds messages for the models of Welsh and Irish.
+// Builds a message from words that are placed in it in different ways.
 
 import mutations { Language }
 import random { Rng }
+import ./helpers { draw, filled }
 
 // The ways in which a word can get into a message.
 pub type Placing = written | bracketed | value | unchanging_value
@@ -18,14 +19,43 @@ pub fn Placing.for_trigger(self, typed: Str) -> Placing {
   }
 }
 
-// How a message writes the text, if any slot that it needs has this name.
-pub fn Placing.markup(self, text: Str, name: Str) -> Text {
-  match self {
-    :written => text
+// A message that's being built, and the values of its slots.
+pub type Message { markup: Text = "", values: List<(Text, Text)> = [] }
+
+pub fn Message.new() -> Message { Message {} }
+
+// Text that's written may hold any markup.
+pub fn Message.add(edit self, text: Str, placing: Placing = :written) {
+  name = "v{@values.size}"
+  if placing is :value | :unchanging_value { @values.push((name, text)) }
+  @markup.add(match placing {
+    :written => "{text}"
     :bracketed => "[{text}]"
     :value => "\{{name}}"
     :unchanging_value => "\{{name}:unchanging}"
+  })
+}
+
+pub fn Message.fill(self, language: Language) -> Text { language.fill(@markup, @slots()) }
+
+// Returns the reason in place of the text if the message is refused.
+pub fn Message.filled(self, language: Language) -> Text { filled(language, @markup, @slots()) }
+
+fn Message.slots(self) -> List<(Str, Str)> {
+  from self
+
+  List.filled_by(@values.size, at => (@values[at].0[..], @values[at].1[..]))
+}
+
+// Makes a message of these words, each after its gap.
+pub fn place_words(words: [Str], placings: [Placing], gaps: [Text]) -> Message {
+  var message = Message()
+  for at, word in words {
+    message.add(gaps[at])
+    message.add(word, placings[at])
   }
+
+  message
 }
 
 // The text before each of a message's words, if there's one space between each two.
@@ -36,7 +66,7 @@ pub fn spaces(count: Size) -> List<Text> {
 // The same, with inline tags around most of the spaces.
 pub fn draw_gaps(edit rng: Rng, count: Size) -> List<Text> {
   tags = ["", "<b>", "</I>", "<a\thref='i'>", "</em><u>"]
-  spaces(count).map(space => tags[rng.below(tags.size)] + space + tags[rng.below(tags.size)])
+  spaces(count).map(space => draw(edit rng, tags) + space + draw(edit rng, tags))
 }
 
 // What follows two words that have merged, given what was between them and what was after them.
@@ -46,9 +76,5 @@ pub fn merged_gap(between: Str, after: Str) -> Text {
 
 // Fills a message of these words. Returns none if it's refused for want of a gender.
 pub fn fill_words(language: Language, words: [Str], placings: [Placing], gaps: [Text]) -> Text? {
-  names = List.filled_by(words.size, at => "v{at}")
-  parts = List.filled_by(words.size, at => gaps[at] + placings[at].markup(words[at], names[at]))
-  var values = List<(Str, Str)>()
-  for at, word in words { values.push((names[at], word)) }
-  language.fill(parts.join(""), values) catch :unknown_gender(_) { none }
+  place_words(words, placings, gaps).fill(language) catch :unknown_gender(_) { none }
 }

@@ -1,7 +1,7 @@
 import mutations { Entry, Language, Trigger }
 import random { Rng }
 import unicode
-import ./helpers { Sample, filled, typed_triggers, welsh, welsh_with }
+import ./helpers { Sample, draw, filled, typed_triggers, welsh, welsh_with }
 
 test "a sense on a trigger that's joined to a slot is left out, whatever the value ends in" {
   name = each("Mari", "Mari (hi)", "Mari A.", "Mari ", "")
@@ -58,8 +58,6 @@ test "a colon that runs on into an @ is an address's, unless they're in differen
   expect welsh().phrase("gov.wales/ni:not cath") == "gov.wales/ni chath"
 }
 
-fn draw(edit rng: Rng, choices: [Str]) -> Text { choices[rng.below(choices.size)] }
-
 // The value may be a trigger, or the end of a divided name, and may end in anything or be empty.
 fn draw_value(edit rng: Rng) -> Text {
   ends = ["", "", " ", "!", ")", ".", " 🌸", "'", "’", "-", "\n", "\n\n", "@", ":"]
@@ -110,7 +108,7 @@ test "a sense never reaches the reader, whatever the values and the vocabulary a
   var rng = random.new(seed)
   named = typed_triggers(grammar).filter(each => each.has(':'))
     + if sample is :welsh { ["'n:verb"] } else { [] }
-  typed = named[rng.below(named.size)]
+  typed = draw(edit rng, named)
   (word, sense) = typed.cut(':')
   trigger = if rng.below(2) == 0 { unicode.upper(word) } else { copy word }
   mark = ":" + (sense else "")

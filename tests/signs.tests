@@ -2,8 +2,8 @@ import mutations { Contraction, Grammar, Language, Trigger, Variant }
 import random
 import unicode
 import ../samples
-import ./helpers { Sample, irish, typed_triggers, welsh }
-import ./placing { Placing, draw_gaps }
+import ./helpers { Sample, draw, irish, typed_triggers, welsh }
+import ./placing { Placing, draw_gaps, place_words }
 
 test "in a sign, however short, a respelled trigger is all in capitals" {
   expect welsh().fill(`DILYNWCH Y {x}`, [("x", "A470")]) == "DILYNWCH YR A470"
@@ -58,27 +58,18 @@ test "a sign gains no small letter, except in a prefix that stays lowercase" (
   for _ in 0..100 {
     size = 2 + rng.below(3)
     gaps = draw_gaps(edit rng, size)
-    names = List.filled_by(size, at => "v{at}")
-    words = names.map(_ => {
-      kind = choices[rng.below(choices.size)]
-      in_capitals(kind[rng.below(kind.size)])
+    words = gaps.map(_ => {
+      kind = draw(edit rng, choices)
+      in_capitals(draw(edit rng, kind))
     })
 
-    var message = "", values = List<(Str, Str)>()
-    for at, word in words {
-      placing = Placing.all[rng.below(Placing.all.size)]
-      message.add(
-        gaps[at] + (if word.has(':') { placing.for_trigger(word) } else { placing }).markup(
-          word,
-          names[at],
-        )
-      )
-      values.push((names[at], word))
-    }
+    placings = words.map(word => {
+      placing = draw(edit rng, Placing.all)
+      if word.has(':') { placing.for_trigger(word) } else { placing }
+    })
 
-    var text = language.fill(message, values) catch :other_article(_)
-        | :unclear_name(_)
-        | :needs_sense(_) {
+    message = place_words(words.map(word => word[..]), placings, gaps)
+    var text = message.fill(language) catch :other_article(_) | :unclear_name(_) | :needs_sense(_) {
       continue
     }
 

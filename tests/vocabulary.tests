@@ -1,7 +1,7 @@
 import mutations { Entry, GrammarError, Language }
 import random
 import unicode
-import ./helpers { Sample, irish, mutate_each, spelled, welsh, welsh_with }
+import ./helpers { Sample, draw, irish, mutate_each, spelled, welsh, welsh_with }
 
 test "an unchanging name keeps its spelling, however it's written" {
   name =
@@ -45,7 +45,7 @@ test "listing a name changes nothing for the lowercase words that it's made of" 
   triggers = grammar.triggers.filter(each => each.sense is none).map(each => each.word)
   common = grammar.vocabulary.map(each => each.word).filter(word => word == unicode.lower(word))
   starts = triggers + common
-  words = starts[rng.below(starts.size)] + " " + common[rng.below(common.size)]
+  words = draw(edit rng, starts) + " " + draw(edit rng, common)
   name = words.words().map(capitalized).join(" ")
   grammar.vocabulary.push(Entry { word: name, gender: :feminine, is_unchanging })
   language = Language(grammar)
