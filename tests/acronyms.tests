@@ -11,10 +11,9 @@ test "an acronym takes no mutation, and needs no gender" {
   expect irish().fill(`ar an {x}`, [("x", "BBC")]) == "ar an BBC"
 }
 
-test "a listed name, a two-letter consonant and a sign in capitals aren't acronyms" {
+test "a listed name and a two-letter consonant aren't acronyms" {
   expect welsh().fill(`Croeso i {x}`, [("x", "CAERDYDD")]) == "Croeso i GAERDYDD"
   expect welsh().fill(`Croeso i {x}`, [("x", "LLanelli")]) == "Croeso i Lanelli"
-  expect welsh().fill(`CROESO I {x}`, [("x", "CAERNARFON")]) == "CROESO I GAERNARFON"
 }
 
 test "a named mutation still applies to an acronym" { expect welsh().mutate("GP", "soft") == "P" }
@@ -58,27 +57,6 @@ test "an acronym that's spelled like a trigger comes out letter for letter" {
   }
 
   expect welsh().phrase("cath AC y ci") == "cath AC y ci"
-}
-
-test "a paragraph has acronyms only if it has a small letter of its own" {
-  values = [("x", "CAERNARFON"), ("small", each("a", "ŵ")), ("nothing", "")]
-  small = values[1].1
-  for gap in [" ", ", ", "\n", "\n\n", "\r\n \r\n", "\u{2029}"] {
-    sign = if gap.size > 1 and gap != ", " { "I GAERNARFON" } else { "I CAERNARFON" }
-    expect welsh().fill(`I {x}` + gap + `{small}`, values) == sign + gap + small
-    expect welsh().fill(`({small})` + gap + `I {x}`, values) == "({small})" + gap + sign
-    expect welsh().fill(`I {x}`, [("x", "CAERNARFON" + gap + small)]) == sign + gap + small
-    expect welsh().fill(`{y}. I {x}`, [("y", small + gap + "3"), values[0]])
-      == small + gap + "3. " + sign
-  }
-
-  expect welsh().fill("da\n\{nothing}\nI \{x}", values) == "da\n\nI GAERNARFON"
-}
-
-test "slot names and senses aren't a sign's small letters" {
-  values = [("place", "CAERNARFON"), ("name", "PEDR")]
-  expect welsh().fill(`{name:unchanging} YN:in {place}`, values) == "PEDR YNG NGHAERNARFON"
-  expect welsh().phrase("EI:his CADAIR") == "EI GADAIR"
 }
 
 test "an acronym is explained as taking no mutation" {

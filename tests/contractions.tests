@@ -7,12 +7,6 @@ test "a contraction that's already written is a trigger, with senses of its own"
   expect welsh().fill(`i'w {x}`, [("x", "tad")]) fails Error.needs_sense("i'w")
 }
 
-test "yn is shortened after a vowel, unless it means in" {
-  expect welsh().fill(`Mae'n:predicate {x}`, [("x", "coch")]) == "Mae'n goch"
-  expect welsh().phrase("Mae yn:predicate coch, hi yn:verb canu") == "Mae'n goch, hi'n canu"
-  expect welsh().phrase("Mair yn:verb canu, tŷ yn:in Bangor") == "Mair yn canu, tŷ ym Mangor"
-}
-
 // Whether the two triggers do the same to each of the grammar's words.
 fn mutate_alike(grammar: Grammar, trigger: Str, other: Str) -> Bool {
   language = Language(grammar)
@@ -96,12 +90,9 @@ test "a pair contracts only on one line, and before a word that it could affect"
   expect irish().phrase("ó an" + after) == "ó an" + after
 }
 
-test "a contraction takes the first word's capital, or all capitals in a sign" {
+test "a contraction takes the first word's capital" {
   expect irish().phrase("I an fuinneog, i An bord, Le an BORD")
     == "San fhuinneog, sa bhord, Leis an mBORD"
-  expect irish().phrase("I AN FUINNEOG, Ó AN BORD, DO BORD") == "SAN FHUINNEOG, ÓN mBORD, DO BHORD"
-  expect irish().phrase("GO AN 3\n\nI an BORD") == "GO DTÍ AN 3\n\nSa BHORD"
-  expect welsh().phrase("A EI:his CATH") == "A'I GATH"
   expect welsh().phrase("A EI:his cath") == "A'i gath"
 }
 

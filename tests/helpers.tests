@@ -70,3 +70,12 @@ pub fn filled(language: Language, message: Str, values: [(Str, Str)]) -> Text {
 }
 
 pub fn draw<T: Copy>(edit rng: Rng, choices: [T]) -> T { choices[rng.below(choices.size)] }
+
+// Draws a Welsh value. It may be a trigger, or the end of a divided name, and may end in anything
+// or be empty.
+pub fn draw_value(edit rng: Rng) -> Text {
+  ends = ["", "", " ", "!", ")", ".", " 🌸", "'", "’", "-", "\n", "\n\n", "@", ":"]
+  draw(edit rng, ["", "", "Mari", "Sant", "i", "ac", "yr", "cath", "3", "Y Bala", "a@b.c"])
+    + draw(edit rng, ends)
+    + draw(edit rng, ends)
+}

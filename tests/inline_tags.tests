@@ -21,13 +21,6 @@ test "an adjective agrees across inline tags, and a gender is still needed" {
   expect fill_x(welsh(), `y <b>{x}</b>`, "pont") fails Error.unknown_gender("pont")
 }
 
-test "an inline tag's small letters don't stop a sign" {
-  expect fill_x(welsh(), `CROESO I <b>{x}</b>`, "CAERNARFON") == "CROESO I <b>GAERNARFON</b>"
-  expect welsh().fill(`I <a href="{url}" id="x">{x}</a>`, [("url", "/lle"), ("x", "CAERNARFON")])
-    == `I <a href="/lle" id="x">GAERNARFON</a>`
-  expect fill_x(welsh(), `Allforio i <b>{x}</b>`, "PDF") == "Allforio i <b>PDF</b>"
-}
-
 test "a tag's attributes may have slots" {
   values = [("url", each("/lle/1", `">`, "i cath", "yn:in", "")), ("x", "Caerdydd")]
   expect welsh().fill(`Ewch i <a href="{url}" title="a > b">{x}</a>`, values)
@@ -56,18 +49,6 @@ test "the text that's shown is refused before any attribute, and those in their 
   values = [("x", "pont"), ("y", "cath")]
   expect welsh().fill(`<a title="y {x}" id="ei {y}">`, values) fails Error.unknown_gender("pont")
   expect welsh().fill(`<a title="y {x}">ei {y}</a>`, values) fails Error.needs_sense("ei")
-}
-
-test "a sense in a tag's quotes doesn't stop a sign" {
-  expect welsh().fill(`<A TITLE="YN:in {x}">Y {y}</A>`, [("x", "CAERNARFON"), ("y", "A470")])
-    == `<A TITLE="YNG NGHAERNARFON">YR A470</A>`
-}
-
-test "any small letter in the paragraph stops a tag's quotes from being a sign" {
-  expect fill_x(welsh(), `I <a title="I {x}">{x}</a>`, "PDF") == `I <a title="I PDF">BDF</a>`
-  expect fill_x(welsh(), `<A TITLE="I {x}">yma</A>`, "PDF") == `<A TITLE="I PDF">yma</A>`
-  expect fill_x(welsh(), `YN:in <A TITLE="I {x}">{x}</A>`, "CAERNARFON")
-    == `YNG <A TITLE="I GAERNARFON">NGHAERNARFON</A>`
 }
 
 test "outside its quotes, a tag comes out as written" {

@@ -1,5 +1,6 @@
 import json
 import mutations { Error, GrammarError, Language, Trigger }
+import unicode
 import ./helpers { Sample, irish, mutate_each, welsh }
 
 test "the Welsh tables" {
@@ -70,6 +71,19 @@ test "only the start of a name changes" {
   expect welsh().mutate("Pen-y-bont ar Ogwr", "nasal") == "Mhen-y-bont ar Ogwr"
   expect irish().mutate("Baile Átha Cliath", "eclipsis") == "mBaile Átha Cliath"
   expect irish().mutate("E\u{301}irinn", "h-prefix") == "hE\u{301}irinn"
+}
+
+test "a mutation keeps a capital, and all but the start of any text" (start: u8, rest: Text) {
+  starts = ["Caer", "Gwyr", "Llan", "Éire", "Sráid", "Fear", "Ynys", "Tŷn"]
+  name = starts[Int(start) % starts.size]
+  for grammar in Sample.all.map(sample => sample.grammar()) {
+    language = Language(grammar)
+    for mutation in grammar.mutations {
+      form = language.mutate(name + rest, mutation.name)
+      expect form.ends_with(name[name.first_chars(2).size..] + rest)
+      expect form.trim_suffix(rest).char_list().count(unicode.is_upper) == 1
+    }
+  }
 }
 
 test "initials, labels and what isn't a word are left alone" {

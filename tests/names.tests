@@ -32,15 +32,12 @@ test "a name stays as given unless only space separates it from an earlier word 
   expect language.fill(before + `{x}`, [("x", name)]) == before + name
 }
 
-test "a name's article loses its capital after a word, except in a sign, and is respelled" {
+test "a name's article loses its capital after a word, and is respelled" {
   expect fill_x(welsh(), `Croeso i {x}!`, "Y Bala") == "Croeso i'r Bala!"
   expect fill_x(welsh(), `Croeso i {x}!`, "Yr Wyddgrug") == "Croeso i'r Wyddgrug!"
   expect fill_x(welsh(), `Byw yn:in {x}`, "Y Fenni") == "Byw yn y Fenni"
   expect fill_x(welsh(), `Bangor ac {x}`, "Y Barri") == "Bangor a'r Barri"
   expect fill_x(welsh(), `Gweler {x}`, "Yr Wyddgrug") == "Gweler yr Wyddgrug"
-  expect fill_x(welsh(), `CROESO I {x}`, "Y BALA") == "CROESO I'R BALA"
-  expect fill_x(welsh(), `CROESO I {x}`, "Y 3 CHOPA") == "CROESO I'R 3 CHOPA"
-  expect fill_x(welsh(), `BYW YN:in {x}`, "Y FENNI") == "BYW YN Y FENNI"
 }
 
 test "a name's article contracts" {

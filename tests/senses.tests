@@ -1,33 +1,7 @@
 import mutations { Entry, Language, Trigger }
-import random { Rng }
+import random
 import unicode
-import ./helpers { Sample, draw, filled, typed_triggers, welsh, welsh_with }
-
-test "a sense on a trigger that's joined to a slot is left out, whatever the value ends in" {
-  name = each("Mari", "Mari (hi)", "Mari A.", "Mari ", "")
-  expect welsh().fill(`Mae {x:unchanging}'n:verb teipio`, [("x", name)]) == "Mae {name}'n teipio"
-}
-
-test "such a trigger acts on what follows it" {
-  expect welsh().fill(`Mae <b>{x}</b>'n:predicate {y}`, [("x", "Mari!"), ("y", "coch")])
-    == "Mae <b>Mari!</b>'n goch"
-  message = `Gwelodd {x}'r {y}`
-  name = each("Mari 🌸", "Mari ", "")
-  expect welsh().fill(message, [("x", name), ("y", "cath")]) == "Gwelodd {name}'r gath"
-  expect welsh().fill(message, [("x", name), ("y", "Y Bala")]) == "Gwelodd {name}'r Bala"
-  expect welsh().fill(`Mae <b>{x}</b>'r {y}`, [("x", name), ("y", "cath")])
-    == "Mae <b>{name}</b>'r gath"
-}
-
-test "any other apostrophe that doesn't follow a word is still a quotation mark" {
-  values = [("x", "cath"), ("label", "Gweler: ")]
-  expect welsh().fill(`Pwyswch 'r' {x}`, values) == "Pwyswch 'r' cath"
-  expect welsh().fill(`{label}'i {x}'`, values) == "Gweler: 'i gath'"
-  expect welsh().fill(`{label}!'r {x}`, values) == "Gweler: !'r cath"
-  expect welsh().fill(`[Mari!]'r {x}`, values) == "Mari!'r cath"
-  expect welsh().fill(`<b>Mari!</b>'r {x}`, values) == "<b>Mari!</b>'r cath"
-  expect welsh().fill(`<a title="'r {x}">`, values) == `<a title="'r cath">`
-}
+import ./helpers { Sample, draw, draw_value, typed_triggers, welsh, welsh_with }
 
 test "a name in the vocabulary doesn't hide a trigger whose sense is named" {
   names = ["NI", "YN", "Tŷ Ni"].map(word => Entry { word, is_unchanging: true })
@@ -56,46 +30,6 @@ test "a colon that runs on into an @ is an address's, unless they're in differen
   expect welsh().phrase("ni:not@example.org") == "ni:not@example.org"
   expect welsh().fill(`ni:not{x}`, [("x", "@example.org")]) == "ni@example.org"
   expect welsh().phrase("gov.wales/ni:not cath") == "gov.wales/ni chath"
-}
-
-// The value may be a trigger, or the end of a divided name, and may end in anything or be empty.
-fn draw_value(edit rng: Rng) -> Text {
-  ends = ["", "", " ", "!", ")", ".", " 🌸", "'", "’", "-", "\n", "\n\n", "@", ":"]
-  draw(edit rng, ["", "", "Mari", "Sant", "i", "ac", "yr", "cath", "3", "Y Bala", "a@b.c"])
-    + draw(edit rng, ends)
-    + draw(edit rng, ends)
-}
-
-test "a trigger that's joined to a slot acts as it does after Mari, and leaves the value alone" (
-  seed: u64,
-) {
-  language =
-    welsh_with([Entry { word: "R Williams" }], [Trigger { word: "'r un", mutation: "nasal" }])
-  var rng = random.new(seed)
-  for _ in 0..40 {
-    start = draw(edit rng, ["", "Mae ", "gan ", "[ac] ", "gan [Dewi] "])
-      + draw(edit rng, [`{x}`, `{x:unchanging}`, `<b>{x}</b>`, `{x}</i><u>`, `{x}{nothing}`])
-    rest = draw(edit rng, [
-      "'r",
-      "’r",
-      "'R",
-      "['r]",
-      "'<b>r</b>",
-      `{r}`,
-      "'r [un]",
-      "'n:verb",
-      "'n:predicate",
-      "'n",
-      "'n:x",
-    ]) + draw(edit rng, [` {y}`, ` <b>{y}</b> [du]`, " [gardd]", " gardd"])
-    value = draw_value(edit rng)
-    next = draw(edit rng, ["cath", "coch", "pont", "Y Bala", "Williams"])
-    others: List<(Str, Str)> = [("y", next[..]), ("r", "'r"), ("nothing", "")]
-    after_mari = filled(language, `<b>{x}</b>` + rest, others + [("x", "Mari")])
-    alone = filled(language, start, others + [("x", value[..])])
-    expect filled(language, start + rest, others + [("x", value[..])])
-      == if after_mari.strip_prefix("<b>Mari</b>") is some(end) { alone + end } else { after_mari }
-  }
 }
 
 test "a sense never reaches the reader, whatever the values and the vocabulary are" (

@@ -49,6 +49,23 @@ test "every sample word is found again, in every casing" {
   }
 }
 
+test "undoing lists exactly the words that mutate to a form" {
+  grammar = each(Sample.all).grammar()
+  language = Language(grammar)
+  var forms = List<(Text, Text)>()
+  for entry in grammar.vocabulary {
+    forms.push((entry.word, entry.word))
+    for mutation in grammar.mutations {
+      forms.push((language.mutate(entry.word, mutation.name), entry.word))
+    }
+  }
+
+  for (form, _) in forms {
+    expected = forms.filter(pair => unicode.equals_no_case(pair.0, form)).map(pair => pair.1)
+    expect Set.of(language.undo(form).map(each => each.word)) == Set.of(expected)
+  }
+}
+
 test "the tables undo words that aren't in the vocabulary" {
   expect listed(welsh().undo_by_tables("Fara")) == "Fara:none Bara:soft Gfara:soft Mara:soft"
   expect listed(irish().undo_by_tables("bhFrainc"))

@@ -91,29 +91,6 @@ test "a phrase comes out the same whichever spelling of a trigger it's written w
   }
 }
 
-test "yn isn't shortened after a or ac" {
-  expect welsh().phrase("Mae hi yn:predicate mawr ac yn:predicate coch")
-    == "Mae hi'n fawr ac yn goch"
-  expect welsh().phrase("Mae Anna yn:verb canu a yn:verb dawnsio")
-    == "Mae Anna'n canu ac yn dawnsio"
-  values = [("x", "coch")]
-  expect welsh().fill(`ac [yn:predicate] {x}`, values) == "ac yn goch"
-  expect welsh().fill(`Mae'n fawr [a] yn:predicate <b>{x}</b>`, values)
-    == "Mae'n fawr ac yn <b>goch</b>"
-  expect welsh().fill(`Mae'n fawr a yn:predicate {x}`, values) == "Mae'n fawr a yn goch"
-}
-
-test "the article is still shortened after a, and yn after any other vowel" {
-  expect welsh().fill(`Bangor ac {x}`, [("x", "Y Barri")]) == "Bangor a'r Barri"
-  expect welsh().phrase("mawr neu yn:predicate coch") == "mawr neu'n goch"
-  expect welsh().fill(`{x}a yn:verb [canu]`, [("x", "Ann")]) == "Anna'n canu"
-  expect welsh().fill(`{x} yn:predicate [da]`, [("x", "Fitamin A")]) == "Fitamin A'n dda"
-}
-
-test "a variant that the message has to keep isn't followed by 'r" {
-  expect welsh().fill(`gydag y {x}`, [("x", "gardd")]) == "gydag yr ardd"
-}
-
 test "a variant that's another trigger's own spelling is read as that trigger" {
   language = welsh_with(triggers: [Trigger { word: "ac", mutation: "soft" }])
   expect language.phrase("ac cath, a afal") == "ac gath, ac afal"

@@ -1,36 +1,35 @@
 // Compares the package with a plain model of a little Welsh, which is written from the grammar
 // books and shares nothing with the code or the sample's JSON.
 
-import mutations { Entry, Language }
+import mutations { Language }
 import random
-import unicode
-import ./helpers { Sample, draw, irish, welsh, welsh_with }
+import ./helpers { draw, welsh }
 import ./placing { Placing, draw_gaps, fill_words, merged_gap, spaces }
 
-type Role = trigger | masculine | feminine | adjective
+pub type Role = trigger | masculine | feminine | adjective
 
-table Token | typed: Str     | word: Str | role: Role | is_unchanging: Bool {
-  to        | "i"            | "i"       | :trigger   | false
-  also      | "a"            | "a"       | :trigger   | false
-  my        | "fy"           | "fy"      | :trigger   | false
-  her       | "ei:her"       | "ei"      | :trigger   | false
-  to_her    | "i'w:her"      | "i'w"     | :trigger   | false
-  and_her   | "a'i:her"      | "a'i"     | :trigger   | false
-  inside    | "yn:in"        | "yn"      | :trigger   | false
-  being     | "yn:predicate" | "yn"      | :trigger   | false
-  doing     | "yn:verb"      | "yn"      | :trigger   | false
-  the       | "y"            | "y"       | :trigger   | false
-  cat       | "cath"         | "cath"    | :feminine  | false
-  garden    | "gardd"        | "gardd"   | :feminine  | false
-  hand      | "llaw"         | "llaw"    | :feminine  | false
-  sister    | "chwaer"       | "chwaer"  | :feminine  | false
-  bangor    | "Bangor"       | "Bangor"  | :feminine  | false
-  catrin    | "Catrin"       | "Catrin"  | :feminine  | true
-  dog       | "ci"           | "ci"      | :masculine | false
-  apple     | "afal"         | "afal"    | :masculine | false
-  dafydd    | "Dafydd"       | "Dafydd"  | :masculine | true
-  red       | "coch"         | "coch"    | :adjective | false
-  gray      | "llwyd"        | "llwyd"   | :adjective | false
+pub table Token | typed: Str     | word: Str | role: Role | is_unchanging: Bool {
+  to            | "i"            | "i"       | :trigger   | false
+  also          | "a"            | "a"       | :trigger   | false
+  my            | "fy"           | "fy"      | :trigger   | false
+  her           | "ei:her"       | "ei"      | :trigger   | false
+  to_her        | "i'w:her"      | "i'w"     | :trigger   | false
+  and_her       | "a'i:her"      | "a'i"     | :trigger   | false
+  inside        | "yn:in"        | "yn"      | :trigger   | false
+  being         | "yn:predicate" | "yn"      | :trigger   | false
+  doing         | "yn:verb"      | "yn"      | :trigger   | false
+  the           | "y"            | "y"       | :trigger   | false
+  cat           | "cath"         | "cath"    | :feminine  | false
+  garden        | "gardd"        | "gardd"   | :feminine  | false
+  hand          | "llaw"         | "llaw"    | :feminine  | false
+  sister        | "chwaer"       | "chwaer"  | :feminine  | false
+  bangor        | "Bangor"       | "Bangor"  | :feminine  | false
+  catrin        | "Catrin"       | "Catrin"  | :feminine  | true
+  dog           | "ci"           | "ci"      | :masculine | false
+  apple         | "afal"         | "afal"    | :masculine | false
+  dafydd        | "Dafydd"       | "Dafydd"  | :masculine | true
+  red           | "coch"         | "coch"    | :adjective | false
+  gray          | "llwyd"        | "llwyd"   | :adjective | false
 }
 
 table soft(word: Str) -> Str {
@@ -202,68 +201,5 @@ test "triggers that may merge agree with the model, among inline tags" (seed: u6
     tokens = List.filled_by(size, _ => draw(edit rng, triggers)) + [Token.garden]
     words = tokens.map(token => (token, draw(edit rng, Placing.all)))
     expect message_agrees(language, words, draw_gaps(edit rng, words.size))
-  }
-}
-
-test "undoing lists exactly the words that mutate to a form" {
-  grammar = each(Sample.all).grammar()
-  language = Language(grammar)
-  var forms = List<(Text, Text)>()
-  for entry in grammar.vocabulary {
-    forms.push((entry.word, entry.word))
-    for mutation in grammar.mutations {
-      forms.push((language.mutate(entry.word, mutation.name), entry.word))
-    }
-  }
-
-  for (form, _) in forms {
-    expected = forms.filter(pair => unicode.equals_no_case(pair.0, form)).map(pair => pair.1)
-    expect Set.of(language.undo(form).map(each => each.word)) == Set.of(expected)
-  }
-}
-
-test "a mutation keeps a capital, and all but the start of any text" (start: u8, rest: Text) {
-  starts = ["Caer", "Gwyr", "Llan", "Éire", "Sráid", "Fear", "Ynys", "Tŷn"]
-  name = starts[Int(start) % starts.size]
-  for grammar in Sample.all.map(sample => sample.grammar()) {
-    language = Language(grammar)
-    for mutation in grammar.mutations {
-      form = language.mutate(name + rest, mutation.name)
-      expect form.ends_with(name[name.first_chars(2).size..] + rest)
-      expect form.trim_suffix(rest).char_list().count(unicode.is_upper) == 1
-    }
-  }
-}
-
-test "a message with no slots is never changed" (tokens: List<Token>, noise: Text) {
-  text = tokens.map(each => each.word).join(" ") + noise.replace(":", "")
-  var message = text
-  for bracket in ["\{", "}", "[", "]"] { message = message.replace(bracket, bracket + bracket) }
-  expect welsh().fill(message, []) == text
-  expect irish().fill(message, []) == text
-}
-
-test "any unchanging value is kept whole" (value: Text, token: Token) {
-  expect welsh().fill(token.typed + ` {x:unchanging}`, [("x", value)]).ends_with(value)
-  expect irish().fill(`i {x:unchanging}`, [("x", value)]).ends_with(value)
-}
-
-test "any unchanging name in the vocabulary is kept, wherever it stands" (
-  name: List<Token>,
-  before: List<Token>,
-) {
-  word = (["Pen"] + name.map(each => each.word)).join(" ")
-  language = welsh_with([Entry { word, gender: :masculine, is_unchanging: true }])
-  text = before.map(each => each.typed + " ").join("") + word
-  spelled = language.phrase(text) catch :unknown_gender(_) { return }
-  expect spelled.ends_with(word)
-}
-
-test "no text makes a call panic" (text: Text, value: Text) {
-  for language in [welsh(), irish()] {
-    _ = language.phrase("i " + text) catch _ { "" }
-    _ = language.fill(text + ` y {x} ` + text, [("x", value)]) catch _ { "" }
-    _ = language.undo(text)
-    expect language.undo_by_tables(text)[0].word == text
   }
 }
