@@ -226,7 +226,6 @@ fn find_listed(lookups: Lookups, layout: Layout, stops: [Size]) -> List<Span> {
   var spans = List<Span>(), walk = Walk(lookups, layout, follows_word: false)
   while walk.next_word() is some(first) {
     decreases layout.text.size - walk.at
-    invariant identical(walk.lookups, lookups) and identical(walk.layout, layout)
 
     named = letters.first_ending_after(layout.named, walk.at)
     if named is some(trigger) and trigger.start <= first.start {

@@ -18,7 +18,6 @@ pub fn read_parts(lookups: Lookups, parts: [Part]) -> Passage {
 
   var reader = Reader { lookups }, follows_slot = false
   for at, part in parts {
-    invariant identical(reader.lookups, lookups)
     invariant reader.passage().is_reading_of(lookups, parts[..at])
 
     spec earlier = reader
@@ -92,7 +91,6 @@ fn Reader.add_words(edit self, text: Str, origin: Origin, follows_slot: Bool) {
   var walk = Walk(@lookups, layout, follows_word: @gap.is_empty() and not @words.is_empty())
   while walk.next_word() is some(first) {
     decreases text.size - walk.at
-    invariant identical(walk.lookups, @lookups) and identical(walk.layout, layout)
     invariant @continues(old self, text[..walk.at], part)
 
     @gap.add(text[walk.at..first.start])

@@ -73,8 +73,7 @@ pub fn find_named(
   claim every at in 1..result.size { result[at - 1].mark.end <= result[at].start }
 
   var found = List<Named>(), free = bounds.earliest
-  for at, mark in marks {
-    invariant text.is_boundary(free) and (at == marks.size or free <= marks[at].start)
+  for mark in marks {
     invariant every each in found { each.is_in(triggers, text) and each.mark.end <= free }
 
     (colon, name) = (mark.start, text[mark.start + 1..mark.end])

@@ -66,6 +66,7 @@ pub proof fn marked_values_are_kept(parts: [Part], words: [Word], fitted: [Word]
 
   claim has_marked_values(texts, parts)
 
+  // Each value is still in a word once they are fitted, and so is whole in a text.
   prove holds_marked_values(fitted, parts)
 
   // A value with no words is in any text.
